@@ -1,0 +1,59 @@
+const dock_header = "dock,x_mm,y_mm,heading_deg\n"
+const stop_header = "robot,dock,x_mm,y_mm,heading_deg\n"
+
+fn read(stops: Str) -> List<Stop> {
+  read_stops(stops, read_docks(dock_header + "East,0,0,0\nNorth,500,500,90\n"))
+}
+
+fn complaint(stops: Str) -> Text {
+  _ = read(stops) catch e { return e.message }
+  "none"
+}
+
+test "each stop is measured from its own dock" {
+  expect read(stop_header + "R1,East,2,0,0.25\nR2,North,500,502,90.25\n") == [
+    Stop { robot: "R1", dock: "East", pose: Pose { forward: 2000, turn: 250 } },
+    Stop { robot: "R2", dock: "North", pose: Pose { forward: 2000, turn: 250 } },
+  ]
+}
+
+test "a spreadsheet's export is read" {
+  text =
+    "\u{feff}Run, Dock ,Robot,heading_deg,X_mm,y_mm\r\n7, East ,\"R, 1\",0, 1.5 ,0\r\n,,,,,\r\n"
+  expect read(text) == [Stop { robot: "R, 1", dock: "East", pose: Pose { forward: 1500 } }]
+}
+
+test "a row that can't be used is refused, with its line" {
+  row = each(
+    "R1,West,0,0,0",
+    ",East,0,0,0",
+    "R1,East,,0,0",
+    "R1,East,abc,0,0",
+    "R1,East,0,NaN,0",
+    "R1,East,0,0,inf",
+    "R1,East,1e11,0,0",
+    "R1,East,0,0",
+    "R1,East,0,0,0,0",
+    "\"R1,East,0,0,0",
+  )
+  expect complaint(stop_header + "R1,East,0,0,0\n{row}\n").contains("line 3")
+}
+
+test "a file with no stops, or without a column, is refused" {
+  expect complaint(each("", stop_header)) == "there are no stops"
+  expect complaint("robot,dock,x_mm,y_mm\nR1,East,0,0\n").contains("heading_deg")
+}
+
+test "docks have to be listed, and just once each" {
+  expect read_docks(dock_header) fails Invalid { message: "there are no docks" }
+  expect read_docks(dock_header + "A,0,0,0\nA,1,1,1\n") fails Invalid {
+    message: "line 3: dock A is listed twice",
+  }
+}
+
+test "a damaged file is read or refused, and never panics" (position: u16, new_byte: Ascii?) {
+  var bytes = concat([stop_header, "R1,East,1.5,-2e1,0\n\"R 2\",North,500,502,90\n"])
+  at = Int(position) % bytes.size
+  if new_byte is some(byte) { bytes[at] = byte } else { bytes.truncate(at) }
+  _ = complaint(bytes.utf8_lossy())
+}
