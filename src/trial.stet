@@ -4,6 +4,16 @@ import ./pose { Coordinate, FloorPose, Pose }
 
 pub data Stop { robot: Text, dock: Text, pose: Pose }
 
+pub type Side = robot | dock
+
+pub fn Side.other(self) -> Side {
+  if self is :robot { :dock } else { :robot }
+}
+
+pub fn Stop.name(self, side: Side) -> Str {
+  if side is :robot { @robot } else { @dock }
+}
+
 // Says what's wrong with a file, and on which line.
 pub data Invalid { message: Text }
 

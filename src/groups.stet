@@ -1,0 +1,50 @@
+// Splits a trial into groups of robots and docks that are linked by their stops. Nothing in one
+// group can be compared with anything in another.
+import graph
+import ./trial { Side, Stop }
+
+pub data Group { robots: List<Text>, docks: List<Text>, stops: List<Stop> }
+
+// Returns the groups in the order of their first robots' names.
+pub fn linked(stops: [Stop]) -> List<Group> {
+  robots = positions(names(stops, :robot))
+  docks = positions(names(stops, :dock))
+  var links = graph.UnionFind.new()
+  for stop in stops {
+    _ = links.union(robots[stop.robot], robots.size + docks[stop.dock])
+  }
+
+  roots = links.labels(robots.size)
+  var by_root = Map<Int, List<Stop>>()
+  for root in roots { by_root[root] = [] }
+  for stop in stops { by_root[roots[robots[stop.robot]]].push(stop) }
+
+  by_root.map((_, own) => Group {
+    robots: names(own, :robot),
+    docks: names(own, :dock),
+    stops: own,
+  })
+}
+
+// Returns each robot or each dock once, with R2 before R10.
+pub fn names(stops: [Stop], side: Side) -> List<Text> {
+  var seen = Set<Text>()
+  for stop in stops { seen.add(stop.name(side)) }
+  seen.keys().map(name => (with_padded_numbers(name), name)).sorted().map(((_, name)) => name)
+}
+
+pub fn positions(ordered: [Text]) -> Map<Text, Size> {
+  var found = Map<Text, Size>()
+  for at, name in ordered { found[name] = at }
+  found
+}
+
+fn with_padded_numbers(name: Str) -> List<u8> {
+  var key = List<u8>()
+  for run in name.bytes.chunks_by(byte => byte.is_digit()) {
+    if run[0].is_digit() { key.grow_by(max(20 - run.size, 0), '0') }
+    key.extend(run)
+  }
+
+  key
+}
