@@ -2,6 +2,7 @@
 import cli
 import io
 import system
+import ./findings { Report }
 import ./pose { Tolerance }
 import ./sheet
 import ./trial
@@ -58,7 +59,7 @@ fn run(options: Options) {
     turn: options.heading.units,
   }
 
-  picture = sheet.draw(stops, tolerance)
+  picture = sheet.draw(Report.of(stops, tolerance))
   io.save_or_print(options.out?.path(), add => add(picture)) catch e {
     fail Failure.write_failed("the picture wasn't written: {e.unquoted()}")
   }

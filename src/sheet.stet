@@ -1,17 +1,98 @@
 // Lays out the whole picture.
+import markup
+import unicode
+import ./findings { Finding, Report }
+import ./plot { Scale }
 import ./pose { Tolerance }
+import ./suspects { Subject }
 import ./svg
-import ./tally { Tally }
-import ./trial { Stop }
 import ./wording
 
-const width = 1200
 const margin = 30
+const gap = 12
+const columns = 4
+const card_width = 276
+const card_height = 320
+const width = 2 * margin + columns * card_width + (columns - 1) * gap
 
-pub fn draw(stops: [Stop], tolerance: Tolerance) -> Text {
-  title = "Robot docking: {wording.pass_count(Tally.of(stops, tolerance))}"
-  svg.document(width, 100, title, [
-    svg.text(margin, 52, "title", title),
-    svg.text(margin, 76, "quiet", wording.tolerance_limits(tolerance)),
-  ])
+table Section | title: Str {
+  robots      | "Robots"
+  docks       | "Docks"
+  together    | "Robots and docks together"
+}
+
+table Section.of(subject: Subject) -> Section {
+  :alone(:robot, _) => :robots
+  :alone(:dock, _)  => :docks
+  :together(_, _)   => :together
+}
+
+// The picture so far, which grows down the page.
+type Page { parts: List<Html> = [], height: Int = margin }
+
+fn Page.add(edit self, height: Int, parts: [Html]) {
+  @parts.push(svg.moved(margin, @height, parts))
+  @height += height
+}
+
+fn Page.add_line(edit self, class: Str, words: Str) { @add(20, [svg.text(0, 14, class, words)]) }
+
+fn Page.add_heading(edit self, words: Str) { @add(46, [svg.text(0, 34, "heading", words)]) }
+
+pub fn draw(report: Report) -> Text {
+  title = "Robot docking: {wording.pass_count(report.tally)}"
+  var page = Page {}
+  page.add(34, [svg.text(0, 22, "title", title)])
+  page.add_line("quiet", wording.tolerance_limits(report.tolerance))
+  add_cards(edit page, report)
+  svg.document(width, page.height + margin, title, page.parts)
+}
+
+fn add_cards(edit page: Page, report: Report) {
+  usual = usual_scale(report.findings.map(it => Scale.to_fit(it.enclosing, report.tolerance)))
+  for section in Section.all {
+    cards = report.findings
+      .filter(finding => Section.of(finding.subject) == section)
+      .map(finding => card(finding, report.tolerance, usual))
+    if cards.is_empty() { continue }
+
+    page.add_heading(section.title)
+    for row in cards.chunks(columns) {
+      placed = List.filled_by(row.size, at => svg.moved(at * (card_width + gap), 0, row[at]))
+      page.add(card_height + gap, placed)
+    }
+  }
+}
+
+// Plots share a scale so that they can be compared, but one wild stop mustn't shrink them all.
+fn usual_scale(needed: [Scale]) -> Scale {
+  tightest = needed.min_by(scale => scale.reach) else panic("a trial has at least one group")
+  needed.filter(scale => scale.reach <= 3.0 * tightest.reach).max_by(scale => scale.reach)
+    else panic("the tightest scale is among them")
+}
+
+fn card(finding: Finding, tolerance: Tolerance, usual: Scale) -> List<Html> {
+  needed = Scale.to_fit(finding.enclosing, tolerance)
+  is_zoomed_out = needed.reach > usual.reach
+  scale = if is_zoomed_out { needed } else { usual }
+  target = plot.target(finding.stops, finding.enclosing, tolerance, scale)
+  name = wording.subject(finding.subject)
+  var parts: List<Html> = [
+    "<title>{name}</title>\n",
+    svg.rectangle(0.0, 0.0, F64(card_width), F64(card_height), "card"),
+    svg.text(14, 24, "name", unicode.truncate(name, 28)),
+    svg.text(14, 42, "", wording.pass_count(finding.tally)),
+    svg.moved(card_width / 2, 52 + plot.radius, target),
+    svg.text(
+      14,
+      310,
+      "quiet",
+      "Circle radius {wording.millimeters(F64(finding.enclosing.radius))}",
+    ),
+  ]
+  if is_zoomed_out {
+    parts.push(svg.text(14, 52 + 2 * plot.radius, "tiny warning", "zoomed out"))
+  }
+
+  parts
 }

@@ -1,5 +1,9 @@
 // The few pieces of SVG that the sheet and its plots are made of.
 import markup
+import vectors { Vec2 }
+
+// A place in pixels, to the right and down.
+pub type Point = Vec2<F64>
 
 const style: Html = embed "style.html"
 
@@ -17,3 +21,25 @@ pub fn document(width: Int, height: Int, title: Str, body: [Html]) -> Text {
     """
   page.xml()
 }
+
+pub fn moved(x: Int, y: Int, body: [Html]) -> Html {
+  "<g transform='translate({x} {y})'>\n{body}</g>\n"
+}
+
+pub fn rectangle(x: F64, y: F64, width: F64, height: F64, class: Str) -> Html {
+  size = (number(width), number(height))
+  "<rect x='{number(x)}' y='{number(y)}' width='{size.0}' height='{size.1}' class='{class}'/>\n"
+}
+
+pub fn circle(center: Point, radius: F64, class: Str) -> Html {
+  "<circle cx='{number(center.x)}' cy='{number(center.y)}' r='{number(radius)}' class='{class}'/>\n"
+}
+
+pub fn path(steps: Str, class: Str) -> Html {
+  if steps.is_empty() { "" } else { "<path class='{class}' d='{steps}'/>\n" }
+}
+
+pub fn pair(point: Point) -> Text { "{number(point.x)} {number(point.y)}" }
+
+// A hundredth of a pixel is fine enough to zoom in on.
+fn number(pixels: F64) -> F64 { pixels.round_to(2) + 0.0 }

@@ -1,5 +1,6 @@
 // Puts the results into words.
-import ./pose { Tolerance }
+import ./pose { Tolerance, units_per_mm }
+import ./suspects { Subject }
 import ./tally { Tally }
 
 // Writes micrometers as millimeters, or millidegrees as degrees, with no rounding.
@@ -14,4 +15,20 @@ pub fn pass_count(tally: Tally) -> Text {
 pub fn tolerance_limits(tolerance: Tolerance) -> Text {
   "Tolerance: ±{thousandths(tolerance.forward)} mm along the dock’s heading, "
     + "±{thousandths(tolerance.left)} mm across it, and ±{thousandths(tolerance.turn)}° of heading."
+}
+
+pub fn millimeters(micrometers: F64) -> Text {
+  "{(micrometers / F64(units_per_mm)).to_fixed(1)} mm"
+}
+
+pub fn subject(who: Subject) -> Text {
+  match who {
+    :alone(:robot, name) => "Robot {name}"
+    :alone(:dock, name) => "Dock {name}"
+    :together(robots, docks) => "{members(robots, "robots")} + {members(docks, "docks")}"
+  }
+}
+
+fn members(names: [Text], plural: Str) -> Text {
+  if names is [only] { only } else { "{names.size.with_commas()} {plural}" }
 }

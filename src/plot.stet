@@ -1,0 +1,101 @@
+// Draws one target plot, around the origin. Forward is up the page, and left is left.
+import markup
+import vectors { vec2 }
+import ./circle { Circle }
+import ./pose { Pose, Tolerance, units_per_degree }
+import ./svg { Point }
+import ./trial { Stop }
+import ./wording
+
+pub const radius = 120
+const tick_length = 10.0
+
+// A failure has its own shape as well as its own color. `shape` is a path from the stop's place.
+pub table Mark | label: Str     | shape: Str {
+  pass         | "Passed"       | "h0"
+  turned       | "Heading out"  | "m0-3.2l3.2 3.2-3.2 3.2-3.2-3.2z"
+  displaced    | "Position out" | "m-2.5-2.5l5 5m0-5l-5 5"
+}
+
+fn Mark.of(pose: Pose, tolerance: Tolerance) -> Mark {
+  if tolerance.allows(pose) { return :pass }
+  if tolerance.allows_position(pose) { :turned } else { :displaced }
+}
+
+// `reach` is the distance in micrometers from the middle of a target to its edge.
+pub data Scale { reach: F64 }
+
+// Leaves room for the whole tolerance box and the whole circle, and so for every stop.
+pub fn Scale.to_fit(enclosing: Circle, tolerance: Tolerance) -> Scale {
+  to_corner = F64(tolerance.forward).hypot(F64(tolerance.left))
+  to_far_side = F64(enclosing.forward).hypot(F64(enclosing.left)) + F64(enclosing.radius)
+  Scale { reach: 1.06 * max(to_corner, to_far_side) }
+}
+
+fn Scale.pixels(self, micrometers: F64) -> F64 { micrometers / @reach * F64(radius) }
+
+fn Scale.place(self, forward: Int, left: Int) -> Point {
+  vec2(-@pixels(F64(left)), -@pixels(F64(forward)))
+}
+
+// Returns the smallest round distance that gives at most three rings.
+fn Scale.ring_spacing(self) -> Int {
+  var power = 1
+  loop {
+    for digit in [1, 2, 5] {
+      if F64(4 * digit * power) > @reach { return digit * power }
+    }
+
+    power *= 10
+  }
+}
+
+// A degree is too little to see, so ticks lean this many times as far as the robot was turned.
+pub fn tick_gain(tolerance: Tolerance) -> Int { max(1, 30 * units_per_degree / tolerance.turn) }
+
+// The exaggeration stops at sideways, or a robot that's far out could look straight.
+fn tick(turn: Int, tolerance: Tolerance) -> Point {
+  degrees = F64(turn.abs()) / F64(units_per_degree)
+  lean = max(degrees, min(degrees * F64(tick_gain(tolerance)), 90.0)) * F64(turn.sign())
+  vec2(-lean.to_radians().sin(), -lean.to_radians().cos()) * tick_length
+}
+
+pub fn target(stops: [Stop], enclosing: Circle, tolerance: Tolerance, scale: Scale) -> List<Html> {
+  corner = scale.place(tolerance.forward, tolerance.left)
+  center = scale.place(enclosing.forward, enclosing.left)
+  var parts: List<Html> = [
+    svg.circle(vec2(0.0, 0.0), F64(radius), "target"),
+    svg.rectangle(corner.x, corner.y, -2.0 * corner.x, -2.0 * corner.y, "tolerance"),
+  ]
+  parts.append(rings(scale))
+  parts.push(svg.circle(center, scale.pixels(F64(enclosing.radius)), "enclosing"))
+  for mark in Mark.all { parts.append(marks(stops, mark, tolerance, scale)) }
+  parts
+}
+
+fn rings(scale: Scale) -> List<Html> {
+  spacing = scale.ring_spacing()
+  var parts: List<Html> = [
+    svg.path("M-{radius} 0H{radius}M0-{radius}V{radius}", "ring"),
+    svg.text(radius + 4, radius, "tiny quiet end", "rings {wording.thousandths(spacing)} mm"),
+  ]
+  for ring in 1..=3 {
+    pixels = scale.pixels(F64(ring * spacing))
+    if pixels < F64(radius) { parts.push(svg.circle(vec2(0.0, 0.0), pixels, "ring")) }
+  }
+
+  parts
+}
+
+// All the stops of one kind share two paths, which keeps a large trial's file small.
+fn marks(stops: [Stop], mark: Mark, tolerance: Tolerance, scale: Scale) -> List<Html> {
+  var ticks = "", shapes = ""
+  for stop in stops {
+    if Mark.of(stop.pose, tolerance) != mark { continue }
+    start = "M{svg.pair(scale.place(stop.pose.forward, stop.pose.left))}"
+    ticks.add("{start}l{svg.pair(tick(stop.pose.turn, tolerance))}")
+    shapes.add("{start}{mark.shape}")
+  }
+
+  [svg.path(ticks, "tick {mark.name}"), svg.path(shapes, "stop {mark.name}")]
+}

@@ -1,0 +1,35 @@
+const tolerance = Tolerance { forward: 10_000, left: 5000, turn: 1000 }
+
+// At this scale a millimeter is two pixels.
+fn drawn(poses: [Pose]) -> Text {
+  stops = poses.map(pose => Stop { robot: "R", dock: "D", pose })
+  parts = target(stops, circle.enclosing(poses), tolerance, Scale { reach: 60_000.0 })
+  parts.map(part => Text(part.text())).join("")
+}
+
+test "forward is up, left is left, and the box is the tolerance" {
+  picture = drawn([Pose { forward: 4000, left: 3000 }, Pose { forward: -4000, left: -3000 }])
+  expect picture.contains("class='stop pass' d='M-6 -8h0M6 8h0'")
+  expect picture.contains("x='-10' y='-20' width='20' height='40' class='tolerance'")
+  expect picture.contains("cx='0' cy='0' r='10' class='enclosing'")
+  expect picture.contains("rings 20 mm")
+}
+
+test "a stop is marked by why it failed" {
+  expect drawn([Pose { turn: 1001 }]).contains("stop turned")
+  expect drawn([Pose { left: 5001, turn: each(0, 1001) }]).contains("stop displaced")
+  expect not drawn([each(Pose { turn: 1001 }, Pose { left: 5001 })]).contains("stop pass")
+}
+
+test "a tick leans the way the robot was turned, and never comes back around" {
+  expect svg.pair(tick(0, tolerance)) == "0 -10"
+  expect svg.pair(tick(1000, tolerance)) == "-5 -8.66"
+  expect svg.pair(tick(-12_000, tolerance)) == "10 0"
+  expect svg.pair(tick(180_000, tolerance)) == "0 10"
+}
+
+test "every stop lands on the target" (first: (i32, i32), rest: List<(i32, i32)>) {
+  poses = ([first] + rest).map(((forward, left)) => Pose { forward, left })
+  scale = Scale.to_fit(circle.enclosing(poses), tolerance)
+  expect poses.all(pose => scale.place(pose.forward, pose.left).length() < F64(radius))
+}

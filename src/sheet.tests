@@ -1,0 +1,45 @@
+import ./pose { Pose }
+import ./trial { Stop }
+
+const tolerance = Tolerance { forward: 10_000, left: 5000, turn: 1000 }
+
+fn stop(robot: Str, dock: Str, forward: Int) -> Stop {
+  Stop { robot, dock, pose: Pose { forward } }
+}
+
+fn drawn(stops: [Stop]) -> Text { draw(Report.of(stops, tolerance)) }
+
+// Returns the source of the card with this title.
+fn card_of(picture: Str, title: Str) -> Text {
+  (_, some(rest)) = picture.cut_text("<title>{title}</title>") else panic("no card for {title}")
+  rest.cut_text("<title>").0
+}
+
+test "each card counts its own stops" {
+  picture = drawn([stop("R1", "D1", 0), stop("R1", "D2", 11_000), stop("R2", "D1", 0)])
+  expect card_of(picture, "Robot R1").contains(">1 of 2 passed<")
+  expect card_of(picture, "Robot R2").contains(">1 of 1 passed<")
+  expect card_of(picture, "Dock D1").contains(">2 of 2 passed<")
+  expect card_of(picture, "Dock D2").contains(">0 of 1 passed<")
+  expect card_of(picture, "2 robots + 2 docks").contains(">2 of 3 passed<")
+}
+
+test "a lone pair has one card" {
+  picture = drawn([stop("R1", "D1", 0)])
+  expect picture.count("class='card'") == 1 and picture.contains("<title>R1 + D1</title>")
+}
+
+test "a wild stop only zooms out the plots that it's in" {
+  picture = drawn([stop("R1", "D1", 0), stop("R2", "D2", 14_000), stop("R3", "D3", 2_000_000)])
+  for title in ["R1 + D1", "R2 + D2"] {
+    expect card_of(picture, title).contains("rings 5 mm")
+    expect not card_of(picture, title).contains("zoomed out")
+  }
+
+  expect card_of(picture, "R3 + D3").contains("zoomed out")
+}
+
+test "a name can't add markup" {
+  picture = drawn([stop("<script>&\u{1}", "D1", 0)])
+  expect picture.contains("&lt;script&gt;&amp;\u{fffd}") and not picture.contains("<script")
+}
