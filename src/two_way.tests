@@ -1,0 +1,50 @@
+import vectors { vec3 }
+
+type Count = Int where 1 <= it <= 5
+type Drawn { row: u8, column: u8, count: Count, value: i8 }
+
+// A staircase of cells links every row and column, and the drawn cells go on top of it.
+fn linked_table(row_count: Count, column_count: Count, drawn: [Drawn]) -> List<Cell> {
+  var cells = Map<(Int, Int), Cell>()
+  for step in 0..row_count + column_count + 5 {
+    (row, column) = (min(step / 2, row_count - 1), min((step + 1) / 2, column_count - 1))
+    cells[(row, column)] = Cell { row, column, count: 1, mean: vec3(F64(step), 0.0, 1.0) }
+  }
+
+  for it in drawn {
+    (row, column) = (Int(it.row) % row_count, Int(it.column) % column_count)
+    mean = vec3(F64(it.value), F64(it.value) * F64(it.value), -1.0)
+    cells[(row, column)] = Cell { row, column, count: it.count, mean }
+  }
+
+  cells.values()
+}
+
+test "a row that mostly met a bad column isn't mistaken for a bad row" {
+  (good, bad) = (vec3(0.0, 0.0, 0.0), vec3(9.0, 0.0, 0.0))
+  solution = solve(2, 2, [
+    Cell { row: 0, column: 0, count: 50, mean: good },
+    Cell { row: 1, column: 0, count: 1, mean: good },
+    Cell { row: 1, column: 1, count: 50, mean: bad },
+  ])
+  expect (solution.rows[1] - solution.rows[0]).length() < 1e-9
+  expect (solution.columns[1] - solution.columns[0] - bad).length() < 1e-9
+}
+
+// That's what it means to be a least-squares fit.
+test "what's left over adds up to zero in each row and each column" (
+  row_count: Count,
+  column_count: Count,
+  drawn: List<Drawn>,
+) {
+  cells = linked_table(row_count, column_count, drawn)
+  solution = solve(row_count, column_count, cells)
+  var totals = List.filled(row_count + column_count, Reading.zero())
+  for cell in cells {
+    left_over = cell.mean - solution.rows[cell.row] - solution.columns[cell.column]
+    totals[cell.row] += left_over * F64(cell.count)
+    totals[row_count + cell.column] += left_over * F64(cell.count)
+  }
+
+  expect totals.all(total => total.length() < 1e-6)
+}
