@@ -1,0 +1,38 @@
+// Decides what counts as "no offset" for a group's robots and for its docks, on one axis.
+//
+// A trial only measures a robot's effect plus a dock's, so this takes the simplest story: the one
+// whose offsets add up to the least, counting an offset that they all share as one more. Averages
+// wouldn't do, since they spread one robot's fault over all the good ones.
+
+// A robot's own offset is its effect less `robots`, and a dock's is its effect less `docks`. The
+// sum of the two is the offset that they share.
+pub data Baseline { robots: F64, docks: F64 }
+
+pub fn choose(robot_effects: [F64], dock_effects: [F64]) -> Baseline {
+  (robots, docks) = (middle(robot_effects, 3), middle(dock_effects, 3))
+  shared = Span { low: robots.low + docks.low, high: robots.high + docks.high }.nearest(0.0)
+
+  // Given that much shared, the median of everyone's effects makes their own offsets least.
+  allowed = Span {
+    low: robots.nearest(shared - docks.high),
+    high: robots.nearest(shared - docks.low),
+  }
+
+  median = middle(robot_effects + dock_effects.map(effect => shared - effect), 2)
+  (low, high) = (allowed.nearest(median.low), allowed.nearest(median.high))
+  for_robots = (low + high) / 2.0
+  Baseline { robots: for_robots, docks: shared - for_robots }
+}
+
+type Span { low: F64, high: F64 }
+
+fn Span.nearest(self, value: F64) -> F64 { max(@low, min(value, @high)) }
+
+// Drops the lowest and highest values until at most `keep` are left. Within the middle three,
+// moving a baseline costs the members no more than it saves in the shared offset. A member with no
+// peers is its own baseline, and so never has an offset of its own.
+fn middle(values: [F64], keep: Int) -> Span {
+  ordered = values.sorted_by(value => value)
+  dropped = max(ordered.size - keep + 1, 0) / 2
+  Span { low: ordered[dropped], high: ordered[ordered.size - 1 - dropped] }
+}

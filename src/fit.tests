@@ -1,0 +1,57 @@
+import ./made_up { full_trial, visit }
+import ./pose { shortest_turn }
+import ./trial { Stop }
+
+type Peers = Int where 2 <= it <= 6
+
+const good = Pose {}
+const long = Pose { forward: 9000, turn: -400 }
+const wide = Pose { forward: 1000, left: -7000 }
+
+// Returns the offsets that aren't zero.
+fn offsets(stops: [Stop]) -> List<(Subject, Pose)> {
+  Fit.of(groups.linked(stops)).estimates
+    .map((subject, estimate) => (subject, estimate.offset))
+    .filter(((_, offset)) => offset != good)
+}
+
+test "a bad robot and a bad dock each get their own offset" {
+  stops = full_trial([good, long, good], [good, good, wide], 2)
+  expect offsets(stops) == [(:alone(:robot, "R2"), long), (:alone(:dock, "D3"), wide)]
+}
+
+test "a good robot that mostly used the bad dock isn't blamed" {
+  visits = [(1, 1), (1, 2), (2, 2), (2, 3)] + List.filled(30, (3, 3))
+  stops = visits.map(((robot, dock)) => visit([good, good, good], [good, good, wide], robot, dock))
+  expect offsets(stops) == [(:alone(:dock, "D3"), wide)]
+}
+
+test "one bad member takes all the blame, in a fleet of any size" (
+  robot_count: Peers,
+  dock_count: Peers,
+  is_robot: Bool,
+  fault: (i16, i16, i32),
+) {
+  offset = Pose { forward: fault.0, left: fault.1, turn: shortest_turn(fault.2) }
+  var robots = List.filled(robot_count, good), docks = List.filled(dock_count, good)
+  if is_robot { robots[1] = offset } else { docks[1] = offset }
+  culprit: Subject = if is_robot { :alone(:robot, "R2") } else { :alone(:dock, "D2") }
+  found = offsets(full_trial(robots, docks, 1))
+  if offset == good { expect found.is_empty() } else { expect found == [(culprit, offset)] }
+}
+
+test "a lone pair shares its offset, whatever else is in the trial" {
+  stops = full_trial([good, good], [good], 1) + [Stop { robot: "R9", dock: "D9", pose: long }]
+  expect offsets(stops) == [(:together(["R9"], ["D9"]), long)]
+}
+
+test "an offset that every robot has at every dock is the group's" {
+  stops = full_trial([long, long, long], [good, good], 1)
+  expect offsets(stops) == [(:together(["R1", "R2", "R3"], ["D1", "D2"]), long)]
+}
+
+test "a robot that docks backwards is off by half a turn" {
+  stops = [179_000, -179_000].map(turn => Stop { robot: "R2", dock: "D1", pose: Pose { turn } })
+  expect offsets(full_trial([good], [good], 2) + stops)
+    == [(:alone(:robot, "R2"), Pose { turn: 180_000 })]
+}

@@ -1,0 +1,24 @@
+// Makes up trials whose true offsets are known.
+import ./pose { Pose, shortest_turn }
+import ./trial { Stop }
+
+// Robots are named R1, R2 and so on, and docks D1, D2. Each has the offset at its place in the
+// list.
+pub fn visit(robots: [Pose], docks: [Pose], robot: Int, dock: Int) -> Stop {
+  (a, b) = (robots[robot - 1], docks[dock - 1])
+  turn = shortest_turn(a.turn + b.turn)
+  pose = Pose { forward: a.forward + b.forward, left: a.left + b.left, turn }
+  Stop { robot: "R{robot}", dock: "D{dock}", pose }
+}
+
+// Every robot stops at every dock, with no scatter.
+pub fn full_trial(robots: [Pose], docks: [Pose], repeats: Int) -> List<Stop> {
+  var stops = List<Stop>()
+  for robot in 1..=robots.size {
+    for dock in 1..=docks.size {
+      for _ in 0..repeats { stops.push(visit(robots, docks, robot, dock)) }
+    }
+  }
+
+  stops
+}

@@ -1,0 +1,31 @@
+// Converts between poses, whose headings go around a circle, and readings that can be averaged.
+import vectors { vec3 }
+import ./pose { Pose, full_turn, nearest_unit, shortest_turn }
+import ./two_way { Reading }
+
+// Cuts the circle of headings at its widest gap, or 179° and -179° would average to 0°.
+pub fn of(poses: [Pose]) -> List<Reading> {
+  cut = middle_of_widest_gap(poses.map(pose => pose.turn.floor_mod(full_turn)).sorted())
+  poses.map(pose => {
+    turn = pose.turn.floor_mod(full_turn)
+    vec3(F64(pose.forward), F64(pose.left), F64(if turn > cut { turn - full_turn } else { turn }))
+  })
+}
+
+pub fn to_pose(reading: Reading) -> Pose {
+  Pose {
+    forward: nearest_unit(reading.x),
+    left: nearest_unit(reading.y),
+    turn: shortest_turn(nearest_unit(reading.z)),
+  }
+}
+
+fn middle_of_widest_gap(ordered: [Int]) -> Int {
+  var previous = ordered[ordered.size - 1] - full_turn, widest = 0, middle = 0
+  for turn in ordered {
+    if turn - previous > widest { (widest, middle) = (turn - previous, (turn + previous) / 2) }
+    previous = turn
+  }
+
+  middle.floor_mod(full_turn)
+}
