@@ -63,3 +63,22 @@ pub spec fn is_inside(tolerance: Tolerance, forward: Int, left: Int, turn: Int) 
     and -tolerance.left <= left <= tolerance.left
     and (turn.floor_mod(360_000) <= tolerance.turn or (-turn).floor_mod(360_000) <= tolerance.turn)
 }
+
+// Returns the round step, such as 0.1 mm, that's fine enough to state a figure against this limit.
+pub fn precision(limit: Int) -> Int { 10.pow(max(limit / 50, 1).ilog10()) }
+
+pub fn round_for(limit: Int, units: F64) -> Int {
+  nearest_unit(units / F64(precision(limit))) * precision(limit)
+}
+
+pub fn Tolerance.rounded(self, pose: Pose) -> Pose {
+  Pose {
+    forward: round_for(@forward, F64(pose.forward)),
+    left: round_for(@left, F64(pose.left)),
+    turn: round_for(@turn, F64(pose.turn)),
+  }
+}
+
+pub fn Pose.minus(self, other: Pose) -> Pose {
+  Pose { forward: @forward - other.forward, left: @left - other.left, turn: @turn - other.turn }
+}

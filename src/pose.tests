@@ -46,3 +46,10 @@ test "one axis out is enough to fail" {
   expect not tolerance.allows(Pose { turn: sign * 1001 })
   expect not tolerance.allows(Pose { turn: sign * half_turn })
 }
+
+test "figures are rounded more finely for a tighter tolerance" {
+  pose = Pose { forward: 9462, left: -9462, turn: 846 }
+  expect tolerance.rounded(pose) == Pose { forward: 9500, left: -9500, turn: 850 }
+  expect Tolerance { forward: 500, left: 1, turn: 5000 }.rounded(pose)
+    == Pose { forward: 9460, left: -9462, turn: 800 }
+}

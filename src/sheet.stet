@@ -1,9 +1,10 @@
 // Lays out the whole picture.
 import markup
 import unicode
+import ./corrections { Correction }
 import ./findings { Finding, Report }
 import ./plot { Scale }
-import ./pose { Tolerance }
+import ./pose { Pose, Tolerance }
 import ./suspects { Subject }
 import ./svg
 import ./wording
@@ -44,8 +45,49 @@ pub fn draw(report: Report) -> Text {
   var page = Page {}
   page.add(34, [svg.text(0, 22, "title", title)])
   page.add_line("quiet", wording.tolerance_limits(report.tolerance))
+  add_ranking(edit page, report)
   add_cards(edit page, report)
   svg.document(width, page.height + margin, title, page.parts)
+}
+
+fn add_ranking(edit page: Page, report: Report) {
+  page.add_heading("Corrections, by the failed stops that each alone would have brought inside")
+  best = report.ranking.first() else {
+    reason = if report.tally.failed == 0 { "No stop failed." } else { "None would have helped." }
+    return page.add_line("", reason)
+  }
+
+  page.add(22, [
+    svg.text(Column.subject.x, 14, "quiet", "Correct"),
+    svg.text(Column.movement.x, 14, "quiet", "By moving its stops"),
+    svg.text(Column.brought_in.x, 14, "quiet", "Brought inside"),
+    svg.text(Column.pushed_out.x, 14, "quiet end", "Pushed outside"),
+  ])
+  for at, correction in report.ranking {
+    page.add(32, ranking_row(at + 1, correction, best.brought_in))
+  }
+}
+
+table Column | x: Int {
+  rank       | 30
+  subject    | 44
+  movement   | 300
+  brought_in | 760
+  pushed_out | 1126
+}
+
+fn ranking_row(rank: Int, correction: Correction, most_brought_in: Int) -> List<Html> {
+  bar_length = 210 * correction.brought_in / max(most_brought_in, 1)
+  name = unicode.truncate(wording.subject(correction.subject), 28)
+  [
+    svg.rectangle(0.0, 0.0, F64(width - 2 * margin), 28.0, "card"),
+    svg.text(Column.rank.x, 19, "quiet end", "{rank}"),
+    svg.text(Column.subject.x, 19, "name", name),
+    svg.text(Column.movement.x, 19, "", wording.movement(Pose {}.minus(correction.offset))),
+    svg.rectangle(F64(Column.brought_in.x), 7.0, F64(bar_length), 14.0, "bar"),
+    svg.text(Column.brought_in.x + bar_length + 6, 19, "name", correction.brought_in.with_commas()),
+    svg.text(Column.pushed_out.x, 19, "end", correction.pushed_out.with_commas()),
+  ]
 }
 
 fn add_cards(edit page: Page, report: Report) {

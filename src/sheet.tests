@@ -1,4 +1,4 @@
-import ./pose { Pose }
+import ./made_up { full_trial }
 import ./trial { Stop }
 
 const tolerance = Tolerance { forward: 10_000, left: 5000, turn: 1000 }
@@ -15,6 +15,27 @@ fn card_of(picture: Str, title: Str) -> Text {
   rest.cut_text("<title>").0
 }
 
+// Returns the words of a picture, or of part of one, with a bar after each piece.
+fn words_of(source: Str) -> Text {
+  source.lines()
+    .filter_map(line => line.strip_suffix("</text>"))
+    .map(line => "{line.cut_last('>').1 else ""}|")
+    .join("")
+}
+
+test "the corrections are listed with the most useful first" {
+  good = Pose {}
+  stops = full_trial([good, Pose { forward: 12_000 }, good], [good, Pose { left: -6000 }], 2)
+  words = words_of(drawn(stops))
+  expect words.contains("|1|Dock D2|6 mm left|4|0|2|Robot R2|12 mm back|2|0|Robots|")
+}
+
+test "an empty ranking says why" {
+  expect drawn([stop("R1", "D1", 0)]).contains("No stop failed.")
+  expect drawn([stop("R1", "D1", 11_000), stop("R1", "D1", -11_000)])
+    .contains("None would have helped.")
+}
+
 test "each card counts its own stops" {
   picture = drawn([stop("R1", "D1", 0), stop("R1", "D2", 11_000), stop("R2", "D1", 0)])
   expect card_of(picture, "Robot R1").contains(">1 of 2 passed<")
@@ -26,7 +47,7 @@ test "each card counts its own stops" {
 
 test "a lone pair has one card" {
   picture = drawn([stop("R1", "D1", 0)])
-  expect picture.count("class='card'") == 1 and picture.contains("<title>R1 + D1</title>")
+  expect picture.count("class='target'") == 1 and picture.contains("<title>R1 + D1</title>")
 }
 
 test "a wild stop only zooms out the plots that it's in" {

@@ -11,6 +11,7 @@ path, circle, ellipse { fill: none; stroke-linecap: round; stroke-linejoin: roun
 .end { text-anchor: end }
 .quiet { fill: #616e7c }
 .warning { fill: #b3261e; font-weight: bold }
+.bar { fill: #2f8f5b }
 .target { fill: #f7f9fb; stroke: #c5ced8 }
 .ring { stroke: #9aa8b7; stroke-opacity: .35 }
 .tolerance { fill: #e3f4e8; stroke: #2f8f5b; stroke-width: 1.2 }

@@ -1,5 +1,5 @@
 // Puts the results into words.
-import ./pose { Tolerance, units_per_mm }
+import ./pose { Pose, Tolerance, units_per_mm }
 import ./suspects { Subject }
 import ./tally { Tally }
 
@@ -32,3 +32,20 @@ pub fn subject(who: Subject) -> Text {
 fn members(names: [Text], plural: Str) -> Text {
   if names is [only] { only } else { "{names.size.with_commas()} {plural}" }
 }
+
+// Describes a movement, such as "9.5 mm back, 0.2° clockwise".
+pub fn movement(by: Pose) -> Text {
+  axes = [
+    (by.forward, " mm forward", " mm back"),
+    (by.left, " mm left", " mm right"),
+    (by.turn, "° counterclockwise", "° clockwise"),
+  ]
+  parts = axes.filter(axis => axis.0 != 0).map(((units, positive, negative)) => {
+    "{thousandths(units.abs())}{if units > 0 { positive } else { negative }}"
+  })
+
+  if parts.is_empty() { "nothing" } else { parts.join(", ") }
+}
+
+expect movement(Pose { forward: -9500, turn: 20 }) == "9.5 mm back, 0.02° counterclockwise"
+expect movement(Pose { left: 10_000, turn: -1000 }) == "10 mm left, 1° clockwise"
