@@ -29,8 +29,8 @@ fn Fit.add_group(edit self, group: Group) {
   shared = readings.to_pose(for_robots + for_docks)
 
   @estimates[Subject.of(group)] = Estimate { offset: shared, shared: Pose {} }
-  @add_members(:robot, group.robots, solution.rows.map(it => it - for_robots), shared)
-  @add_members(:dock, group.docks, solution.columns.map(it => it - for_docks), shared)
+  @add_members(:robot, group.robots, solution.rows.map(it => it.value - for_robots), shared)
+  @add_members(:dock, group.docks, solution.columns.map(it => it.value - for_docks), shared)
 }
 
 fn Fit.add_members(edit self, side: Side, names: [Text], offsets: [Reading], shared: Pose) {
@@ -60,8 +60,8 @@ fn mean(values: [Reading]) -> Reading {
 fn baselines(solution: Solution) -> (Reading, Reading) {
   [x, y, z] = [0, 1, 2].map(axis => {
     baseline.choose(
-      solution.rows.map(effect => effect.component(axis)),
-      solution.columns.map(effect => effect.component(axis)),
+      solution.rows.map(effect => effect.value.component(axis)),
+      solution.columns.map(effect => effect.value.component(axis)),
     )
   }) else panic("there are three axes")
 

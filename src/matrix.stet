@@ -23,3 +23,11 @@ pub fn inverse(take rows: Matrix) -> Matrix {
 }
 
 expect inverse([[2.0, 1.0], [1.0, 1.0]]) == [[1.0, -1.0], [-1.0, 2.0]]
+
+pub fn dot(a: [F64], b: [F64]) -> F64 {
+  var total = 0.0
+  for at, entry in a { total += entry * b[at] }
+  total
+}
+
+pub fn times(rows: Matrix, vector: [F64]) -> List<F64> { rows.map(row => dot(row, vector)) }

@@ -11,10 +11,19 @@ pub type Reading = Vec3<F64>
 
 pub data Cell { row: Size, column: Size, count: Int, mean: Reading }
 
-pub data Solution { rows: List<Reading>, columns: List<Reading> }
+// Each variance here is a multiple of one reading's. An effect's is for its difference from the
+// mean of the other rows or columns, and is zero if there are none.
+pub data Effect { value: Reading, variance: F64 }
+
+pub data Solution {
+  rows: List<Effect>,
+  columns: List<Effect>,
+  overall_variance: F64,      // of the rows' mean plus the columns' mean
+  cell_variances: List<F64>,  // of each cell's fitted value
+}
 
 // The part of a row's readings that's in one column.
-type Share { column: Size, fraction: F64 }
+type Share { cell: Size, column: Size, fraction: F64 }
 
 type Row { count: F64, mean: Reading, shares: List<Share> }
 
@@ -23,7 +32,7 @@ pub fn solve(row_count: Size, column_count: Size, cells: [Cell]) -> Solution {
 
   transposed = cells.map(cell => Cell { ..cell, row: cell.column, column: cell.row })
   solution = solve_tall(column_count, row_count, transposed)
-  Solution { rows: solution.columns, columns: solution.rows }
+  Solution { ..solution, rows: solution.columns, columns: solution.rows }
 }
 
 // A row's effect follows from the columns', so only the columns need a system of equations.
@@ -42,17 +51,26 @@ fn solve_tall(row_count: Size, column_count: Size, cells: [Cell]) -> Solution {
     effect
   })
 
-  Solution { rows: rows.map(row => row.effect(columns)), columns }
+  spread = Spread.of(rows, inverse)
+  Solution {
+    rows: rows.map(row => Effect { value: row.effect(columns), variance: spread.of_row(row) }),
+    columns: List.filled_by(column_count, at => Effect {
+      value: columns[at],
+      variance: spread.of_column(at),
+    }),
+    overall_variance: spread.overall(),
+    cell_variances: spread.of_cells(rows, cells.size),
+  }
 }
 
 fn summarize_rows(row_count: Size, cells: [Cell]) -> List<Row> {
   var rows = List.filled(row_count, Row { count: 0.0, mean: Reading.zero(), shares: [] })
   for cell in cells { rows[cell.row].count += F64(cell.count) }
-  for cell in cells {
+  for at, cell in cells {
     edit row = rows[cell.row]
     fraction = F64(cell.count) / row.count
     row.mean += cell.mean * fraction
-    row.shares.push(Share { column: cell.column, fraction })
+    row.shares.push(Share { cell: at, column: cell.column, fraction })
   }
 
   rows
@@ -78,4 +96,74 @@ fn Row.effect(self, columns: [Reading]) -> Reading {
   var effect = @mean
   for share in @shares { effect -= columns[share.column] * share.fraction }
   effect
+}
+
+// Works out how noise in the readings carries into the effects. The rows' means are independent of
+// each other and of the columns' effects. Any weighted sum of those effects whose weights w add up
+// to zero has the variance w·(inverse w).
+type Spread {
+  inverse: Matrix,
+  row_count: F64,
+  mean_reciprocal: F64,      // the mean of 1 / count over the rows
+  mean_shares: List<F64>,    // each column's mean share of a row
+  mean_response: List<F64>,  // the inverse times mean_shares
+}
+
+fn Spread.of(rows: [Row], take inverse: Matrix) -> Spread {
+  row_count = F64(rows.size)
+  var mean_reciprocal = 0.0, mean_shares = List.filled(inverse.size, 0.0)
+  for row in rows {
+    mean_reciprocal += 1.0 / row.count / row_count
+    for share in row.shares { mean_shares[share.column] += share.fraction / row_count }
+  }
+
+  mean_response = matrix.times(inverse, mean_shares)
+  Spread { inverse, row_count, mean_reciprocal, mean_shares, mean_response }
+}
+
+// Returns one entry of the inverse times the row's shares.
+fn Spread.response(self, row: Row, column: Size) -> F64 {
+  row.weighted(other => @inverse[column][other])
+}
+
+fn Spread.of_row(self, row: Row) -> F64 {
+  from_means = (1.0 - 2.0 / @row_count) / row.count + @mean_reciprocal / @row_count
+  from_columns = row.weighted(column => @response(row, column) - 2.0 * @mean_response[column])
+    + matrix.dot(@mean_shares, @mean_response)
+  against_others(from_means + from_columns, @row_count)
+}
+
+// Every row of the inverse adds up to 1 / count, because of the ones in the equations.
+fn Spread.of_column(self, column: Size) -> F64 {
+  count = F64(@inverse.size)
+  against_others(@inverse[column][column] - 1.0 / (count * count), count)
+}
+
+fn Spread.overall(self) -> F64 {
+  weights = @mean_shares.map(share => 1.0 / F64(@mean_shares.size) - share)
+  @mean_reciprocal / @row_count + matrix.dot(weights, matrix.times(@inverse, weights))
+}
+
+fn Spread.of_cells(self, rows: [Row], cell_count: Size) -> List<F64> {
+  var variances = List.filled(cell_count, 0.0)
+  for row in rows {
+    common = 1.0 / row.count + row.weighted(column => @response(row, column))
+    for share in row.shares {
+      variances[share.cell] =
+        common + @inverse[share.column][share.column] - 2.0 * @response(row, share.column)
+    }
+  }
+
+  variances
+}
+
+fn Row.weighted(self, of_column: fn(Size) -> F64) -> F64 {
+  var total = 0.0
+  for share in @shares { total += share.fraction * of_column(share.column) }
+  total
+}
+
+// Converts the variance of a difference from the mean of all to one from the mean of the others.
+fn against_others(variance: F64, count: F64) -> F64 {
+  if count == 1.0 { 0.0 } else { variance * (count / (count - 1.0)).powi(2) }
 }

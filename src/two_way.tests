@@ -27,8 +27,8 @@ test "a row that mostly met a bad column isn't mistaken for a bad row" {
     Cell { row: 1, column: 0, count: 1, mean: good },
     Cell { row: 1, column: 1, count: 50, mean: bad },
   ])
-  expect (solution.rows[1] - solution.rows[0]).length() < 1e-9
-  expect (solution.columns[1] - solution.columns[0] - bad).length() < 1e-9
+  expect (solution.rows[1].value - solution.rows[0].value).length() < 1e-9
+  expect (solution.columns[1].value - solution.columns[0].value - bad).length() < 1e-9
 }
 
 // That's what it means to be a least-squares fit.
@@ -41,10 +41,48 @@ test "what's left over adds up to zero in each row and each column" (
   solution = solve(row_count, column_count, cells)
   var totals = List.filled(row_count + column_count, Reading.zero())
   for cell in cells {
-    left_over = cell.mean - solution.rows[cell.row] - solution.columns[cell.column]
+    left_over = cell.mean - solution.rows[cell.row].value - solution.columns[cell.column].value
     totals[cell.row] += left_over * F64(cell.count)
     totals[row_count + cell.column] += left_over * F64(cell.count)
   }
 
   expect totals.all(total => total.length() < 1e-6)
+}
+
+fn mean_of(effects: [Effect]) -> F64 {
+  var total = 0.0
+  for effect in effects { total += effect.value.x }
+  total / F64(effects.size)
+}
+
+fn from_others(effects: [Effect], at: Int) -> F64 {
+  if effects.size == 1 { return 0.0 }
+  effects[at].value.x - mean_of(effects[..at] + effects[at + 1..])
+}
+
+// The fit is linear, so a figure's variance adds up from how far each cell's mean moves it.
+test "each variance is what the noise in the cells would cause" (
+  row_count: Count,
+  column_count: Count,
+  drawn: List<Drawn>,
+) {
+  cells = linked_table(row_count, column_count, drawn)
+  solution = solve(row_count, column_count, cells)
+  stated = (solution.rows + solution.columns).map(effect => effect.variance)
+    + solution.cell_variances
+    + [solution.overall_variance]
+
+  var caused = List.filled(stated.size, 0.0)
+  for at, cell in cells {
+    var nudged = cells.map(it => Cell { ..it, mean: Reading.zero() })
+    nudged[at].mean.x = 1.0
+    moved = solve(row_count, column_count, nudged)
+    figures = List.filled_by(row_count, row => from_others(moved.rows, row))
+      + List.filled_by(column_count, column => from_others(moved.columns, column))
+      + cells.map(it => moved.rows[it.row].value.x + moved.columns[it.column].value.x)
+      + [mean_of(moved.rows) + mean_of(moved.columns)]
+    for figure, amount in figures { caused[figure] += amount * amount / F64(cell.count) }
+  }
+
+  for figure, variance in stated { expect (variance - caused[figure]).abs() < 1e-9 }
 }
