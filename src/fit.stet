@@ -4,12 +4,16 @@ import ./baseline
 import ./groups { Group }
 import ./pose { Pose }
 import ./readings
+import ./scatter { Residue }
 import ./suspects { Subject }
 import ./trial { Side }
 import ./two_way { Cell, Reading, Solution }
 
 // `offset` is the subject's own, and comes on top of `shared`, which is zero for a whole group.
-pub data Estimate { offset: Pose, shared: Pose }
+pub data Estimate { offset: Pose, shared: Pose, residue: Residue }
+
+// Where the subject would stop on average, if its partners had no offsets of their own.
+pub fn Estimate.center(self) -> Pose { @shared.plus(@offset) }
 
 pub type Fit { pub readonly estimates: Map<Subject, Estimate> = Map() }
 
@@ -19,24 +23,63 @@ pub fn Fit.of(linked: [Group]) -> Fit {
   fit
 }
 
+// One robot at one dock, by their positions in the group.
+type Pair { robot: Size, dock: Size, residue: Residue }
+
+fn Pair.position(self, side: Side) -> Size {
+  if side is :robot { @robot } else { @dock }
+}
+
 fn Fit.add_group(edit self, group: Group) {
-  cells = by_pair(group).map(((robot, dock), own) => {
-    Cell { row: robot, column: dock, count: own.size, mean: mean(own) }
+  (solution, pairs) = solve(group)
+  (for_robots, for_docks) = baselines(solution)
+  shared = readings.to_pose(for_robots + for_docks)
+  var residue = Residue {}
+  for pair in pairs { residue += pair.residue }
+  @estimates[Subject.of(group)] = Estimate { offset: shared, shared: Pose {}, residue }
+
+  for side in Side.all {
+    (effects, zero) = if side is :robot {
+      (solution.rows, for_robots)
+    } else {
+      (solution.columns, for_docks)
+    }
+
+    residues = residues_by(side, group, pairs)
+    for at, name in group.members(side) {
+      offset = readings.to_pose(effects[at].value - zero)
+      @estimates[:alone(side, name)] = Estimate { offset, shared, residue: residues[at] }
+    }
+  }
+}
+
+fn solve(group: Group) -> (Solution, List<Pair>) {
+  values = by_pair(group)
+  cells = values.map(((row, column), own) => Cell {
+    row,
+    column,
+    count: own.size,
+    mean: scatter.mean(own),
   })
 
   solution = two_way.solve(group.robots.size, group.docks.size, cells)
-  (for_robots, for_docks) = baselines(solution)
-  shared = readings.to_pose(for_robots + for_docks)
+  pairs = List.filled_by(cells.size, at => {
+    (robot, dock) = (cells[at].row, cells[at].column)
+    fitted = solution.rows[robot].value + solution.columns[dock].value
+    Pair {
+      robot,
+      dock,
+      residue: Residue.of_pair(values[(robot, dock)], fitted, solution.cell_variances[at]),
+    }
+  })
 
-  @estimates[Subject.of(group)] = Estimate { offset: shared, shared: Pose {} }
-  @add_members(:robot, group.robots, solution.rows.map(it => it.value - for_robots), shared)
-  @add_members(:dock, group.docks, solution.columns.map(it => it.value - for_docks), shared)
+  (solution, pairs)
 }
 
-fn Fit.add_members(edit self, side: Side, names: [Text], offsets: [Reading], shared: Pose) {
-  for at, name in names {
-    @estimates[:alone(side, name)] = Estimate { offset: readings.to_pose(offsets[at]), shared }
-  }
+fn residues_by(side: Side, group: Group, pairs: [Pair]) -> List<Residue> {
+  var residues = List.filled(group.members(side).size, Residue {})
+  for pair in pairs { residues[pair.position(side)] += pair.residue }
+  residues
 }
 
 // Sorts a group's readings by the positions of their robot and their dock.
@@ -49,12 +92,6 @@ fn by_pair(group: Group) -> Map<(Size, Size), List<Reading>> {
   }
 
   pairs
-}
-
-fn mean(values: [Reading]) -> Reading {
-  var total = Reading.zero()
-  for value in values { total += value }
-  total / F64(values.size)
 }
 
 fn baselines(solution: Solution) -> (Reading, Reading) {

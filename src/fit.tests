@@ -55,3 +55,16 @@ test "a robot that docks backwards is off by half a turn" {
   expect offsets(full_trial([good], [good], 2) + stops)
     == [(:alone(:robot, "R2"), Pose { turn: 180_000 })]
 }
+
+test "offsets don't count as scatter" {
+  var stops = full_trial([good, long], [good, wide], 2)
+  for at, edit stop in stops {
+    if stop.robot == "R2" {
+      stop.pose.left += if at % 2 == 0 { 100 } else { -100 }
+    }
+  }
+
+  estimates = Fit.of(groups.linked(stops)).estimates
+  expect estimates[:alone(:robot, "R1")].residue.scatter().variance() == vec3(0.0, 0.0, 0.0)
+  expect estimates[:alone(:robot, "R2")].residue.scatter().variance() == vec3(0.0, 20_000.0, 0.0)
+}

@@ -5,6 +5,10 @@ import ./trial { Side, Stop }
 
 pub data Group { robots: List<Text>, docks: List<Text>, stops: List<Stop> }
 
+pub fn Group.members(self, side: Side) -> [Text] {
+  if side is :robot { @robots } else { @docks }
+}
+
 // Returns the groups in the order of their first robots' names.
 pub fn linked(stops: [Stop]) -> List<Group> {
   robots = positions(names(stops, :robot))

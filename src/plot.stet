@@ -1,8 +1,10 @@
 // Draws one target plot, around the origin. Forward is up the page, and left is left.
 import markup
 import vectors { vec2 }
-import ./circle { Circle }
+import ./findings { Finding }
+import ./fit { Estimate }
 import ./pose { Pose, Tolerance, units_per_degree }
+import ./scatter { Ellipse }
 import ./svg { Point }
 import ./trial { Stop }
 import ./wording
@@ -25,12 +27,19 @@ fn Mark.of(pose: Pose, tolerance: Tolerance) -> Mark {
 // `reach` is the distance in micrometers from the middle of a target to its edge.
 pub data Scale { reach: F64 }
 
-// Leaves room for the whole tolerance box and the whole circle, and so for every stop.
-pub fn Scale.to_fit(enclosing: Circle, tolerance: Tolerance) -> Scale {
-  to_corner = F64(tolerance.forward).hypot(F64(tolerance.left))
-  to_far_side = F64(enclosing.forward).hypot(F64(enclosing.left)) + F64(enclosing.radius)
-  Scale { reach: 1.06 * max(to_corner, to_far_side) }
+// Leaves room for all that's drawn. The enclosing circle stands for the stops.
+pub fn Scale.to_fit(finding: Finding, tolerance: Tolerance) -> Scale {
+  (circle, estimate) = (finding.enclosing, finding.estimate)
+  center = estimate.center()
+  box = distance(tolerance.forward, tolerance.left)
+  stops = distance(circle.forward, circle.left) + F64(circle.radius)
+  ellipse =
+    distance(center.forward, center.left) + (estimate.residue.scatter().ellipse()?.major else 0.0)
+  arrow = distance(estimate.shared.forward, estimate.shared.left)
+  Scale { reach: 1.06 * max(max(box, stops), max(ellipse, arrow)) }
 }
+
+fn distance(forward: Int, left: Int) -> F64 { F64(forward).hypot(F64(left)) }
 
 fn Scale.pixels(self, micrometers: F64) -> F64 { micrometers / @reach * F64(radius) }
 
@@ -60,7 +69,8 @@ fn tick(turn: Int, tolerance: Tolerance) -> Point {
   vec2(-lean.to_radians().sin(), -lean.to_radians().cos()) * tick_length
 }
 
-pub fn target(stops: [Stop], enclosing: Circle, tolerance: Tolerance, scale: Scale) -> List<Html> {
+pub fn target(finding: Finding, tolerance: Tolerance, scale: Scale) -> List<Html> {
+  enclosing = finding.enclosing
   corner = scale.place(tolerance.forward, tolerance.left)
   center = scale.place(enclosing.forward, enclosing.left)
   var parts: List<Html> = [
@@ -69,8 +79,33 @@ pub fn target(stops: [Stop], enclosing: Circle, tolerance: Tolerance, scale: Sca
   ]
   parts.append(rings(scale))
   parts.push(svg.circle(center, scale.pixels(F64(enclosing.radius)), "enclosing"))
-  for mark in Mark.all { parts.append(marks(stops, mark, tolerance, scale)) }
-  parts
+  for mark in Mark.all { parts.append(marks(finding.stops, mark, tolerance, scale)) }
+  parts + fitted(finding.estimate, scale)
+}
+
+// The arrow is the subject's own offset, and the ellipse is where it would stop with good partners.
+fn fitted(estimate: Estimate, scale: Scale) -> List<Html> {
+  center = estimate.center()
+  tip = scale.place(center.forward, center.left)
+  var parts = List<Html>()
+  if estimate.residue.scatter().ellipse() is some(shape) { parts.push(ellipse(tip, shape, scale)) }
+  parts + arrow(scale.place(estimate.shared.forward, estimate.shared.left), tip)
+}
+
+fn ellipse(center: Point, shape: Ellipse, scale: Scale) -> Html {
+  degrees = (-shape.direction.x).atan2(-shape.direction.y).to_degrees()
+  svg.ellipse(center, scale.pixels(shape.major), scale.pixels(shape.minor), degrees, "scatter")
+}
+
+pub fn arrow(tail: Point, tip: Point) -> List<Html> {
+  head = 7.0
+  length = (tip - tail).length()
+  if length < head { return [] }
+
+  back = (tail - tip) / length * head
+  (one, other) = (tip + back + back.perpendicular() / 2.0, tip + back - back.perpendicular() / 2.0)
+  steps = "M{svg.pair(tail)}L{svg.pair(tip)}M{svg.pair(one)}L{svg.pair(tip)}L{svg.pair(other)}"
+  [svg.path(steps, "halo"), svg.path(steps, "offset")]
 }
 
 fn rings(scale: Scale) -> List<Html> {

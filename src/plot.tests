@@ -1,9 +1,14 @@
+import ./findings { Report }
+
 const tolerance = Tolerance { forward: 10_000, left: 5000, turn: 1000 }
+
+fn lone_pair(poses: [Pose]) -> Finding {
+  Report.of(poses.map(pose => Stop { robot: "R", dock: "D", pose }), tolerance).findings[0]
+}
 
 // At this scale a millimeter is two pixels.
 fn drawn(poses: [Pose]) -> Text {
-  stops = poses.map(pose => Stop { robot: "R", dock: "D", pose })
-  parts = target(stops, circle.enclosing(poses), tolerance, Scale { reach: 60_000.0 })
+  parts = target(lone_pair(poses), tolerance, Scale { reach: 60_000.0 })
   parts.map(part => Text(part.text())).join("")
 }
 
@@ -13,6 +18,12 @@ test "forward is up, left is left, and the box is the tolerance" {
   expect picture.contains("x='-10' y='-20' width='20' height='40' class='tolerance'")
   expect picture.contains("cx='0' cy='0' r='10' class='enclosing'")
   expect picture.contains("rings 20 mm")
+}
+
+test "the arrow points to the offset, and the ellipse lies along the stops" {
+  picture = drawn([-1000, 0, 1000].map(step => Pose { forward: 20_000 + step, left: 5000 + step }))
+  expect picture.contains("class='offset' d='M0 0L-10 -40M")
+  expect picture.contains("transform='translate(-10 -40) rotate(-135)' rx='6.92' ry='0'")
 }
 
 test "a stop is marked by why it failed" {
@@ -30,6 +41,6 @@ test "a tick leans the way the robot was turned, and never comes back around" {
 
 test "every stop lands on the target" (first: (i32, i32), rest: List<(i32, i32)>) {
   poses = ([first] + rest).map(((forward, left)) => Pose { forward, left })
-  scale = Scale.to_fit(circle.enclosing(poses), tolerance)
+  scale = Scale.to_fit(lone_pair(poses), tolerance)
   expect poses.all(pose => scale.place(pose.forward, pose.left).length() < F64(radius))
 }

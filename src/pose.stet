@@ -82,3 +82,7 @@ pub fn Tolerance.rounded(self, pose: Pose) -> Pose {
 pub fn Pose.minus(self, other: Pose) -> Pose {
   Pose { forward: @forward - other.forward, left: @left - other.left, turn: @turn - other.turn }
 }
+
+pub fn Pose.plus(self, other: Pose) -> Pose {
+  Pose { forward: @forward + other.forward, left: @left + other.left, turn: @turn + other.turn }
+}

@@ -13,7 +13,7 @@ const margin = 30
 const gap = 12
 const columns = 4
 const card_width = 276
-const card_height = 320
+const card_height = 370
 const width = 2 * margin + columns * card_width + (columns - 1) * gap
 
 table Section | title: Str {
@@ -91,7 +91,7 @@ fn ranking_row(rank: Int, correction: Correction, most_brought_in: Int) -> List<
 }
 
 fn add_cards(edit page: Page, report: Report) {
-  usual = usual_scale(report.findings.map(it => Scale.to_fit(it.enclosing, report.tolerance)))
+  usual = usual_scale(report.findings.map(it => Scale.to_fit(it, report.tolerance)))
   for section in Section.all {
     cards = report.findings
       .filter(finding => Section.of(finding.subject) == section)
@@ -114,10 +114,10 @@ fn usual_scale(needed: [Scale]) -> Scale {
 }
 
 fn card(finding: Finding, tolerance: Tolerance, usual: Scale) -> List<Html> {
-  needed = Scale.to_fit(finding.enclosing, tolerance)
+  needed = Scale.to_fit(finding, tolerance)
   is_zoomed_out = needed.reach > usual.reach
   scale = if is_zoomed_out { needed } else { usual }
-  target = plot.target(finding.stops, finding.enclosing, tolerance, scale)
+  target = plot.target(finding, tolerance, scale)
   name = wording.subject(finding.subject)
   var parts: List<Html> = [
     "<title>{name}</title>\n",
@@ -125,13 +125,12 @@ fn card(finding: Finding, tolerance: Tolerance, usual: Scale) -> List<Html> {
     svg.text(14, 24, "name", unicode.truncate(name, 28)),
     svg.text(14, 42, "", wording.pass_count(finding.tally)),
     svg.moved(card_width / 2, 52 + plot.radius, target),
-    svg.text(
-      14,
-      310,
-      "quiet",
-      "Circle radius {wording.millimeters(F64(finding.enclosing.radius))}",
-    ),
   ]
+  for at, (label, figures) in wording.figures(finding, tolerance) {
+    y = 72 + 2 * plot.radius + 16 * at
+    parts.append([svg.text(14, y, "small quiet", label), svg.text(58, y, "small", figures)])
+  }
+
   if is_zoomed_out {
     parts.push(svg.text(14, 52 + 2 * plot.radius, "tiny warning", "zoomed out"))
   }

@@ -45,6 +45,12 @@ test "each card counts its own stops" {
   expect card_of(picture, "2 robots + 2 docks").contains(">2 of 3 passed<")
 }
 
+test "a card states the offset, the scatter and the circle" {
+  picture = drawn([stop("R1", "D1", 2990), stop("R1", "D1", 4000), stop("R1", "D1", 5010)])
+  expect words_of(picture)
+    .contains("|Offset|4 mm fwd|Scatter|σ 1 mm along, 0 mm across, 0°|Circle|1.1 mm radius|")
+}
+
 test "a lone pair has one card" {
   picture = drawn([stop("R1", "D1", 0)])
   expect picture.count("class='target'") == 1 and picture.contains("<title>R1 + D1</title>")

@@ -7,6 +7,7 @@ path, circle, ellipse { fill: none; stroke-linecap: round; stroke-linejoin: roun
 .heading { font-size: 17px; font-weight: bold }
 .name { font-size: 14px; font-weight: bold }
 .lead { font-size: 15px }
+.small { font-size: 11px }
 .tiny { font-size: 10px }
 .end { text-anchor: end }
 .quiet { fill: #616e7c }
@@ -16,6 +17,9 @@ path, circle, ellipse { fill: none; stroke-linecap: round; stroke-linejoin: roun
 .ring { stroke: #9aa8b7; stroke-opacity: .35 }
 .tolerance { fill: #e3f4e8; stroke: #2f8f5b; stroke-width: 1.2 }
 .enclosing { stroke: #3e4c59; stroke-dasharray: 4 4 }
+.scatter { stroke: #7a3fb8; stroke-width: 1.5; fill: #7a3fb8; fill-opacity: .07 }
+.halo { stroke: #fff; stroke-width: 4; opacity: .8 }
+.offset { stroke: #111820; stroke-width: 1.8 }
 .tick { stroke-width: .8; opacity: .55 }
 .pass { stroke: #2f6f9f }
 .turned { stroke: #d98200 }

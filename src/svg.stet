@@ -35,6 +35,11 @@ pub fn circle(center: Point, radius: F64, class: Str) -> Html {
   "<circle cx='{number(center.x)}' cy='{number(center.y)}' r='{number(radius)}' class='{class}'/>\n"
 }
 
+pub fn ellipse(center: Point, long: F64, short: F64, degrees: F64, class: Str) -> Html {
+  placement = "translate({pair(center)}) rotate({number(degrees)})"
+  "<ellipse transform='{placement}' rx='{number(long)}' ry='{number(short)}' class='{class}'/>\n"
+}
+
 pub fn path(steps: Str, class: Str) -> Html {
   if steps.is_empty() { "" } else { "<path class='{class}' d='{steps}'/>\n" }
 }

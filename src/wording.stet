@@ -1,5 +1,7 @@
 // Puts the results into words.
-import ./pose { Pose, Tolerance, units_per_mm }
+import ./findings { Finding }
+import ./pose { Pose, Tolerance, precision, round_for }
+import ./scatter { Scatter }
 import ./suspects { Subject }
 import ./tally { Tally }
 
@@ -15,10 +17,6 @@ pub fn pass_count(tally: Tally) -> Text {
 pub fn tolerance_limits(tolerance: Tolerance) -> Text {
   "Tolerance: ±{thousandths(tolerance.forward)} mm along the dock’s heading, "
     + "±{thousandths(tolerance.left)} mm across it, and ±{thousandths(tolerance.turn)}° of heading."
-}
-
-pub fn millimeters(micrometers: F64) -> Text {
-  "{(micrometers / F64(units_per_mm)).to_fixed(1)} mm"
 }
 
 pub fn subject(who: Subject) -> Text {
@@ -44,8 +42,33 @@ pub fn movement(by: Pose) -> Text {
     "{thousandths(units.abs())}{if units > 0 { positive } else { negative }}"
   })
 
-  if parts.is_empty() { "nothing" } else { parts.join(", ") }
+  if parts.is_empty() { "none" } else { parts.join(", ") }
 }
 
 expect movement(Pose { forward: -9500, turn: 20 }) == "9.5 mm back, 0.02° counterclockwise"
 expect movement(Pose { left: 10_000, turn: -1000 }) == "10 mm left, 1° clockwise"
+
+// The labeled lines under a plot.
+pub fn figures(finding: Finding, tolerance: Tolerance) -> List<(Text, Text)> {
+  // The radius is rounded up, so that a circle of the stated size still holds every stop.
+  radius = finding.enclosing.radius.round_up(precision(min(tolerance.forward, tolerance.left)))
+  [
+    (
+      "Offset",
+      movement(finding.correction.offset)
+        .replace("counterclockwise", "ccw")
+        .replace("clockwise", "cw")
+        .replace("forward", "fwd"),
+    ),
+    ("Scatter", deviations(finding.estimate.residue.scatter(), tolerance)),
+    ("Circle", "{thousandths(radius)} mm radius"),
+  ]
+}
+
+fn deviations(scatter: Scatter, tolerance: Tolerance) -> Text {
+  variance = scatter.variance() else return "too few stops to tell"
+  along = thousandths(round_for(tolerance.forward, variance.x.sqrt()))
+  across = thousandths(round_for(tolerance.left, variance.y.sqrt()))
+  turn = thousandths(round_for(tolerance.turn, variance.z.sqrt()))
+  "σ {along} mm along, {across} mm across, {turn}°"
+}

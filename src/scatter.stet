@@ -1,0 +1,65 @@
+// Measures what the steady offsets leave unexplained.
+import vectors { Vec2, vec2 }
+import ./two_way { Reading }
+
+// Sums of squared deviations, which can be added and subtracted. `freedom` is their degrees of
+// freedom, and `cross` is the sum of forward times left.
+pub data Scatter { freedom: F64 = 0.0, squares: Reading = Reading.zero(), cross: F64 = 0.0 }
+
+pub Scatter is vector
+
+// `random` is how stops differ when one robot repeats one dock. `misfit` is how the means of those
+// pairs differ from a robot's offset plus a dock's.
+pub data Residue { random: Scatter = Scatter {}, misfit: Scatter = Scatter {} }
+
+pub Residue is vector
+
+// The major axis points along `direction`, whose x is forward and y is left.
+pub data Ellipse { major: F64, minor: F64, direction: Vec2<F64> }
+
+// This many standard deviations hold 95% of a normal scatter in two dimensions: sqrt(-2 ln 0.05).
+const ellipse_deviations = 2.4477
+
+fn squared(deviation: Reading) -> Scatter {
+  Scatter { squares: deviation * deviation, cross: deviation.x * deviation.y }
+}
+
+pub fn mean(values: [Reading]) -> Reading {
+  var total = Reading.zero()
+  for value in values { total += value }
+  total / F64(values.size)
+}
+
+// Takes the readings of one robot at one dock, what the fit expects there, and its variance.
+pub fn Residue.of_pair(values: [Reading], fitted: Reading, fitted_variance: F64) -> Residue {
+  (count, center) = (F64(values.size), mean(values))
+  var random = Scatter { freedom: count - 1.0 }
+  for value in values { random += squared(value - center) }
+  misfit = Scatter { ..squared(center - fitted) * count, freedom: 1.0 - count * fitted_variance }
+  Residue { random, misfit }
+}
+
+pub fn Residue.total(self) -> Scatter { @random + @misfit }
+
+// Repeats show the scatter best. Where there are few of them, the misfit has to stand in.
+pub fn Residue.scatter(self) -> Scatter {
+  if @random.freedom >= @misfit.freedom { @random } else { @total() }
+}
+
+// Returns none if there's too little to go on. A fit's rounding can leave a trace of freedom where
+// there's really none.
+pub fn Scatter.variance(self) -> Reading? {
+  if @freedom < 1e-3 { none } else { (@squares / @freedom).max(Reading.zero()) }
+}
+
+pub fn Scatter.ellipse(self) -> Ellipse? {
+  variance = try @variance()
+  middle = (variance.x + variance.y) / 2.0
+  skew = vec2((variance.x - variance.y) / 2.0, @cross / @freedom)
+  angle = skew.y.atan2(skew.x) / 2.0
+  Ellipse {
+    major: ellipse_deviations * (middle + skew.length()).sqrt(),
+    minor: ellipse_deviations * max(middle - skew.length(), 0.0).sqrt(),
+    direction: vec2(angle.cos(), angle.sin()),
+  }
+}
