@@ -5,8 +5,9 @@
 // wouldn't do, since they spread one robot's fault over all the good ones.
 
 // A robot's own offset is its effect less `robots`, and a dock's is its effect less `docks`. The
-// sum of the two is the offset that they share.
-pub data Baseline { robots: F64, docks: F64 }
+// sum of the two is the offset that they share. Moving up to `leeway` from one side to the other
+// would make just as simple a story.
+pub data Baseline { robots: F64, docks: F64, leeway: F64 = 0.0 }
 
 pub fn choose(robot_effects: [F64], dock_effects: [F64]) -> Baseline {
   (robots, docks) = (middle(robot_effects, 3), middle(dock_effects, 3))
@@ -21,7 +22,7 @@ pub fn choose(robot_effects: [F64], dock_effects: [F64]) -> Baseline {
   median = middle(robot_effects + dock_effects.map(effect => shared - effect), 2)
   (low, high) = (allowed.nearest(median.low), allowed.nearest(median.high))
   for_robots = (low + high) / 2.0
-  Baseline { robots: for_robots, docks: shared - for_robots }
+  Baseline { robots: for_robots, docks: shared - for_robots, leeway: (high - low) / 2.0 }
 }
 
 type Span { low: F64, high: F64 }

@@ -15,6 +15,10 @@ test "two bad robots of three don't make the good one look bad" {
   expect choose([0.0, 8.0, 12.0], [0.0, 0.0, 0.0]) == Baseline { robots: 0.0, docks: 0.0 }
 }
 
+test "two stories that are as simple as each other leave leeway" {
+  expect choose([0.0, 10.0], [0.0, -10.0]) == Baseline { robots: 5.0, docks: -5.0, leeway: 5.0 }
+}
+
 fn total_offsets(robots: [F64], docks: [F64], baseline: Baseline) -> F64 {
   var total = (baseline.robots + baseline.docks).abs()
   for effect in robots { total += (effect - baseline.robots).abs() }

@@ -7,6 +7,7 @@ import ./pose { Tolerance }
 import ./suspects { Subject, Suspect }
 import ./tally { Tally }
 import ./trial { Stop }
+import ./verdict
 
 pub data Finding {
   subject: Subject,
@@ -15,6 +16,7 @@ pub data Finding {
   enclosing: Circle,
   estimate: Estimate,
   correction: Correction,
+  offset: verdict.Offset,
 }
 
 pub data Report {
@@ -29,7 +31,14 @@ pub fn Report.of(stops: [Stop], tolerance: Tolerance) -> Report {
   fit = Fit.of(linked)
   findings = suspects.all(stops, linked)
     .map(suspect => examine(suspect, fit.estimates[suspect.subject], tolerance))
-  useful = findings.map(finding => finding.correction).filter(it => it.brought_in > 0)
+  useful = findings.filter_map(finding => {
+    if finding.correction.brought_in > 0 or finding.offset is :costly {
+      finding.correction
+    } else {
+      none
+    }
+  })
+
   Report {
     tolerance,
     tally: Tally.of(stops, tolerance),
@@ -39,13 +48,17 @@ pub fn Report.of(stops: [Stop], tolerance: Tolerance) -> Report {
 }
 
 fn examine(suspect: Suspect, estimate: Estimate, tolerance: Tolerance) -> Finding {
+  // Rounding comes first, so that the counts are for the very correction that's printed.
+  correction = Correction.of(suspect, tolerance.rounded(estimate.offset), tolerance)
   Finding {
     subject: suspect.subject,
     stops: suspect.stops,
     tally: Tally.of(suspect.stops, tolerance),
     enclosing: circle.enclosing(suspect.stops.map(stop => stop.pose)),
     estimate,
-    // Rounding comes first, so that the counts are for the very correction that's printed.
-    correction: Correction.of(suspect, tolerance.rounded(estimate.offset), tolerance),
+    correction,
+    offset: verdict.Offset.of(estimate, correction, tolerance),
   }
 }
+
+pub fn Finding.is_at_fault(self) -> Bool { @offset is :costly }

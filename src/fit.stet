@@ -9,8 +9,14 @@ import ./suspects { Subject }
 import ./trial { Side }
 import ./two_way { Cell, Reading, Solution }
 
-// `offset` is the subject's own, and comes on top of `shared`, which is zero for a whole group.
-pub data Estimate { offset: Pose, shared: Pose, residue: Residue }
+pub data Estimate {
+  offset: Pose,     // the subject's own
+  shared: Pose,     // what that comes on top of, which is zero for a whole group
+  variance: F64,    // of the offset, as a multiple of one stop's
+  leeway: Reading,  // how much of the offset could as well be the partners'
+  residue: Residue,
+  group_residue: Residue,
+}
 
 // Where the subject would stop on average, if its partners had no offsets of their own.
 pub fn Estimate.center(self) -> Pose { @shared.plus(@offset) }
@@ -32,11 +38,18 @@ fn Pair.position(self, side: Side) -> Size {
 
 fn Fit.add_group(edit self, group: Group) {
   (solution, pairs) = solve(group)
-  (for_robots, for_docks) = baselines(solution)
+  (for_robots, for_docks, leeway) = baselines(solution)
   shared = readings.to_pose(for_robots + for_docks)
   var residue = Residue {}
   for pair in pairs { residue += pair.residue }
-  @estimates[Subject.of(group)] = Estimate { offset: shared, shared: Pose {}, residue }
+  @estimates[Subject.of(group)] = Estimate {
+    offset: shared,
+    shared: Pose {},
+    variance: solution.overall_variance,
+    leeway: Reading.zero(),
+    residue,
+    group_residue: residue,
+  }
 
   for side in Side.all {
     (effects, zero) = if side is :robot {
@@ -47,8 +60,14 @@ fn Fit.add_group(edit self, group: Group) {
 
     residues = residues_by(side, group, pairs)
     for at, name in group.members(side) {
-      offset = readings.to_pose(effects[at].value - zero)
-      @estimates[:alone(side, name)] = Estimate { offset, shared, residue: residues[at] }
+      @estimates[:alone(side, name)] = Estimate {
+        offset: readings.to_pose(effects[at].value - zero),
+        shared,
+        variance: effects[at].variance,
+        leeway,
+        residue: residues[at],
+        group_residue: residue,
+      }
     }
   }
 }
@@ -94,7 +113,8 @@ fn by_pair(group: Group) -> Map<(Size, Size), List<Reading>> {
   pairs
 }
 
-fn baselines(solution: Solution) -> (Reading, Reading) {
+// Returns the robots' baseline, the docks' and the leeway between them.
+fn baselines(solution: Solution) -> (Reading, Reading, Reading) {
   [x, y, z] = [0, 1, 2].map(axis => {
     baseline.choose(
       solution.rows.map(effect => effect.value.component(axis)),
@@ -102,5 +122,9 @@ fn baselines(solution: Solution) -> (Reading, Reading) {
     )
   }) else panic("there are three axes")
 
-  (vec3(x.robots, y.robots, z.robots), vec3(x.docks, y.docks, z.docks))
+  (
+    vec3(x.robots, y.robots, z.robots),
+    vec3(x.docks, y.docks, z.docks),
+    vec3(x.leeway, y.leeway, z.leeway),
+  )
 }

@@ -1,5 +1,6 @@
 // Makes up trials whose true offsets are known.
-import ./pose { Pose, shortest_turn }
+import random
+import ./pose { Pose, nearest_unit, shortest_turn }
 import ./trial { Stop }
 
 // Robots are named R1, R2 and so on, and docks D1, D2. Each has the offset at its place in the
@@ -21,4 +22,20 @@ pub fn full_trial(robots: [Pose], docks: [Pose], repeats: Int) -> List<Stop> {
   }
 
   stops
+}
+
+// Adds normal scatter with these standard deviations.
+pub fn scattered(stops: [Stop], deviations: Pose, seed: Int) -> List<Stop> {
+  var rng = random.new(seed), moved = List<Stop>()
+  for stop in stops {
+    noise = Pose {
+      forward: nearest_unit(rng.normal() * F64(deviations.forward)),
+      left: nearest_unit(rng.normal() * F64(deviations.left)),
+      turn: nearest_unit(rng.normal() * F64(deviations.turn)),
+    }
+
+    moved.push(Stop { ..stop, pose: stop.pose.plus(noise) })
+  }
+
+  moved
 }

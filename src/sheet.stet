@@ -7,13 +7,16 @@ import ./plot { Scale }
 import ./pose { Pose, Tolerance }
 import ./suspects { Subject }
 import ./svg
+import ./verdict { Offset }
 import ./wording
 
 const margin = 30
 const gap = 12
 const columns = 4
 const card_width = 276
-const card_height = 370
+const target_top = 70
+const target_bottom = target_top + 2 * plot.radius
+const card_height = target_bottom + 68
 const width = 2 * margin + columns * card_width + (columns - 1) * gap
 
 table Section | title: Str {
@@ -63,8 +66,9 @@ fn add_ranking(edit page: Page, report: Report) {
     svg.text(Column.brought_in.x, 14, "quiet", "Brought inside"),
     svg.text(Column.pushed_out.x, 14, "quiet end", "Pushed outside"),
   ])
+  offsets = Map.of(report.findings, finding => (finding.subject, finding.offset))
   for at, correction in report.ranking {
-    page.add(32, ranking_row(at + 1, correction, best.brought_in))
+    page.add(32, ranking_row(at + 1, correction, offsets[correction.subject], best.brought_in))
   }
 }
 
@@ -76,15 +80,27 @@ table Column | x: Int {
   pushed_out | 1126
 }
 
-fn ranking_row(rank: Int, correction: Correction, most_brought_in: Int) -> List<Html> {
+fn ranking_row(
+  rank: Int,
+  correction: Correction,
+  offset: Offset,
+  most_brought_in: Int,
+) -> List<Html> {
   bar_length = 210 * correction.brought_in / max(most_brought_in, 1)
   name = unicode.truncate(wording.subject(correction.subject), 28)
+  tone = if offset.is_clear() { "" } else { " faint" }
   [
     svg.rectangle(0.0, 0.0, F64(width - 2 * margin), 28.0, "card"),
     svg.text(Column.rank.x, 19, "quiet end", "{rank}"),
-    svg.text(Column.subject.x, 19, "name", name),
+    svg.text(Column.subject.x, 19, "name{tone}", name),
     svg.text(Column.movement.x, 19, "", wording.movement(Pose {}.minus(correction.offset))),
-    svg.rectangle(F64(Column.brought_in.x), 7.0, F64(bar_length), 14.0, "bar"),
+    svg.text(
+      Column.brought_in.x - 12,
+      19,
+      "small quiet end",
+      wording.caveat(correction.subject, offset),
+    ),
+    svg.rectangle(F64(Column.brought_in.x), 7.0, F64(bar_length), 14.0, "bar{tone}"),
     svg.text(Column.brought_in.x + bar_length + 6, 19, "name", correction.brought_in.with_commas()),
     svg.text(Column.pushed_out.x, 19, "end", correction.pushed_out.with_commas()),
   ]
@@ -124,15 +140,21 @@ fn card(finding: Finding, tolerance: Tolerance, usual: Scale) -> List<Html> {
     svg.rectangle(0.0, 0.0, F64(card_width), F64(card_height), "card"),
     svg.text(14, 24, "name", unicode.truncate(name, 28)),
     svg.text(14, 42, "", wording.pass_count(finding.tally)),
-    svg.moved(card_width / 2, 52 + plot.radius, target),
+    svg.text(
+      14,
+      59,
+      if finding.is_at_fault() { "warning" } else { "quiet" },
+      wording.headline(finding.subject, finding.offset),
+    ),
+    svg.moved(card_width / 2, target_top + plot.radius, target),
   ]
   for at, (label, figures) in wording.figures(finding, tolerance) {
-    y = 72 + 2 * plot.radius + 16 * at
+    y = target_bottom + 22 + 16 * at
     parts.append([svg.text(14, y, "small quiet", label), svg.text(58, y, "small", figures)])
   }
 
   if is_zoomed_out {
-    parts.push(svg.text(14, 52 + 2 * plot.radius, "tiny warning", "zoomed out"))
+    parts.push(svg.text(14, target_bottom, "tiny warning", "zoomed out"))
   }
 
   parts

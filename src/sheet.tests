@@ -27,7 +27,7 @@ test "the corrections are listed with the most useful first" {
   good = Pose {}
   stops = full_trial([good, Pose { forward: 12_000 }, good], [good, Pose { left: -6000 }], 2)
   words = words_of(drawn(stops))
-  expect words.contains("|1|Dock D2|6 mm left|4|0|2|Robot R2|12 mm back|2|0|Robots|")
+  expect words.contains("|1|Dock D2|6 mm left||4|0|2|Robot R2|12 mm back||2|0|Robots|")
 }
 
 test "an empty ranking says why" {
@@ -49,6 +49,16 @@ test "a card states the offset, the scatter and the circle" {
   picture = drawn([stop("R1", "D1", 2990), stop("R1", "D1", 4000), stop("R1", "D1", 5010)])
   expect words_of(picture)
     .contains("|Offset|4 mm fwd|Scatter|σ 1 mm along, 0 mm across, 0°|Circle|1.1 mm radius|")
+}
+
+test "the cards say who is at fault" {
+  good = Pose {}
+  stops = full_trial([good, Pose { forward: 12_000 }], [good, Pose { left: -6000 }], 2)
+  picture = drawn(stops + List.filled(3, stop("R9", "D9", 12_000)))
+  expect card_of(picture, "Robot R2").contains("Robot at fault")
+  expect card_of(picture, "Dock D2").contains("Dock at fault")
+  expect card_of(picture, "R9 + D9").contains("can’t tell robot from dock")
+  expect picture.count("at fault") == 2
 }
 
 test "a lone pair has one card" {

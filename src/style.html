@@ -13,6 +13,7 @@ path, circle, ellipse { fill: none; stroke-linecap: round; stroke-linejoin: roun
 .quiet { fill: #616e7c }
 .warning { fill: #b3261e; font-weight: bold }
 .bar { fill: #2f8f5b }
+.faint { fill: #8794a1 }
 .target { fill: #f7f9fb; stroke: #c5ced8 }
 .ring { stroke: #9aa8b7; stroke-opacity: .35 }
 .tolerance { fill: #e3f4e8; stroke: #2f8f5b; stroke-width: 1.2 }

@@ -4,6 +4,7 @@ import ./pose { Pose, Tolerance, precision, round_for }
 import ./scatter { Scatter }
 import ./suspects { Subject }
 import ./tally { Tally }
+import ./verdict { Offset }
 
 // Writes micrometers as millimeters, or millidegrees as degrees, with no rounding.
 pub fn thousandths(units: Int) -> Text { Decimal3.units(units).text().without_trailing_zeros() }
@@ -71,4 +72,22 @@ fn deviations(scatter: Scatter, tolerance: Tolerance) -> Text {
   across = thousandths(round_for(tolerance.left, variance.y.sqrt()))
   turn = thousandths(round_for(tolerance.turn, variance.z.sqrt()))
   "σ {along} mm along, {across} mm across, {turn}°"
+}
+
+pub table headline(who: Subject, offset: Offset) -> Str {
+  _                 | :unknown => "Too few stops to judge"
+  :alone(:robot, _) | :costly  => "Robot at fault: steady offset"
+  :alone(:dock, _)  | :costly  => "Dock at fault: steady offset"
+  :alone(_, _)      | :steady  => "Steady offset, but it cost no passes"
+  :alone(_, _)      | _        => "No clear fault of its own"
+  _                 | :costly  => "Shared offset: can’t tell robot from dock"
+  _                 | :steady  => "Shared offset, but it cost no passes"
+  _                 | _        => "No clear shared fault"
+}
+
+// The note beside a correction.
+pub table caveat(who: Subject, offset: Offset) -> Str {
+  _               | :unknown or :unclear => "may be chance"
+  :together(_, _) | _                    => "shared: adjust one side only"
+  _               | _                    => ""
 }

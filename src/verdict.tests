@@ -1,0 +1,72 @@
+import ./findings { Report }
+import ./made_up { full_trial, scattered }
+import ./trial { Stop }
+import ./wording
+
+const tolerance = Tolerance { forward: 10_000, left: 10_000, turn: 1000 }
+const noise = Pose { forward: 2000, left: 2000, turn: 200 }
+const good = Pose {}
+
+fn blamed(stops: [Stop]) -> Text {
+  faults = Report.of(stops, tolerance).findings.filter(finding => finding.is_at_fault())
+  faults.map(finding => wording.subject(finding.subject)).join(", ")
+}
+
+fn lone_pair(misses: [Int]) -> Offset {
+  stops = misses.map(forward => Stop { robot: "R", dock: "D", pose: Pose { forward } })
+  Report.of(stops, tolerance).findings[0].offset
+}
+
+test "each kind of offset" {
+  expect lone_pair([50_000]) == :unknown
+  expect lone_pair([11_000, 14_000]) == :unclear
+  expect lone_pair([900, 901, 902]) == :slight
+  expect lone_pair([5000, 5001, 5002]) == :steady
+  expect lone_pair([9900, 9950, 9950, 10_001]) == :costly
+}
+
+test "the faults are found through the scatter, and nothing else is blamed" {
+  robots = [good, Pose { forward: 10_000 }, good, Pose { turn: -1000 }]
+  stops = full_trial(robots, [good, good, Pose { left: 10_000 }], 8)
+  expect blamed(scattered(stops, noise, each(0..20))) == "Robot R2, Robot R4, Dock D3"
+}
+
+test "a robot and a dock are both blamed when neither correction is enough" {
+  stops = full_trial([good, good, Pose { forward: 12_000 }], [good, good, Pose { left: 12_000 }], 2)
+  expect blamed(stops.filter(stop => stop.robot != "R3" or stop.dock == "D3"))
+    == "Robot R3, Dock D3"
+}
+
+// Three axes at three standard deviations should flag a bit under 1% of the 1,400 subjects.
+test "scatter alone is seldom taken for an offset" {
+  stops = full_trial([good, good, good], [good, good, good], each(1, 2, 8))
+  var flagged = 0
+  for seed in 0..200 {
+    findings = Report.of(scattered(stops, noise, seed), tolerance).findings
+    flagged += findings.count(finding => finding.offset.is_clear())
+  }
+
+  expect flagged <= 14
+}
+
+test "one stop that links two fleets doesn't get either blamed" {
+  fleet = scattered(full_trial([good, good, good], [good, good, good], 30), noise, 1)
+  other = fleet.map(stop => Stop { ..stop, robot: "{stop.robot}b", dock: "{stop.dock}b" })
+  link = Stop { robot: "R1", dock: "D1b", pose: Pose { forward: 5000 } }
+  findings = Report.of(fleet + other + [link], tolerance).findings
+  expect not findings.any(finding => finding.offset.is_clear())
+}
+
+test "nobody is blamed when the other two would explain it as well" {
+  robots = [good, Pose { forward: 12_000 }]
+  expect blamed(full_trial(robots, [good, Pose { forward: -12_000 }], 4)) == ""
+}
+
+test "a robot that's only off at one dock isn't given a steady offset, and nor is the dock" {
+  var stops = scattered(full_trial(List.filled(4, good), List.filled(4, good), 8), noise, 1)
+  for edit stop in stops {
+    if stop.robot == "R2" and stop.dock == "D3" { stop.pose.forward += 15_000 }
+  }
+
+  expect not Report.of(stops, tolerance).findings.any(finding => finding.offset.is_clear())
+}
