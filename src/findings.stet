@@ -8,6 +8,7 @@ import ./suspects { Subject, Suspect }
 import ./tally { Tally }
 import ./trial { Stop }
 import ./verdict
+import ./wild
 
 pub data Finding {
   subject: Subject,
@@ -17,6 +18,7 @@ pub data Finding {
   estimate: Estimate,
   correction: Correction,
   offset: verdict.Offset,
+  spread: verdict.Spread,
 }
 
 pub data Report {
@@ -24,13 +26,15 @@ pub data Report {
   tally: Tally,
   findings: List<Finding>,
   ranking: List<Correction>,
+  wild_count: Int,  // how many stops were kept from the fit
 }
 
 pub fn Report.of(stops: [Stop], tolerance: Tolerance) -> Report {
-  linked = groups.linked(stops)
-  fit = Fit.of(linked)
-  findings = suspects.all(stops, linked)
+  typical = wild.without(stops, tolerance)
+  fit = Fit.of(groups.linked(typical))
+  var findings = suspects.all(stops, groups.linked(stops))
     .map(suspect => examine(suspect, fit.estimates[suspect.subject], tolerance))
+  excuse_groups(edit findings)
   useful = findings.filter_map(finding => {
     if finding.correction.brought_in > 0 or finding.offset is :costly {
       finding.correction
@@ -44,21 +48,35 @@ pub fn Report.of(stops: [Stop], tolerance: Tolerance) -> Report {
     tally: Tally.of(stops, tolerance),
     findings,
     ranking: corrections.ranked(useful),
+    wild_count: stops.size - typical.size,
   }
 }
 
 fn examine(suspect: Suspect, estimate: Estimate, tolerance: Tolerance) -> Finding {
   // Rounding comes first, so that the counts are for the very correction that's printed.
   correction = Correction.of(suspect, tolerance.rounded(estimate.offset), tolerance)
+  tally = Tally.of(suspect.stops, tolerance)
   Finding {
     subject: suspect.subject,
     stops: suspect.stops,
-    tally: Tally.of(suspect.stops, tolerance),
+    tally,
     enclosing: circle.enclosing(suspect.stops.map(stop => stop.pose)),
     estimate,
     correction,
     offset: verdict.Offset.of(estimate, correction, tolerance),
+    spread: verdict.Spread.of(suspect.subject, estimate, tally, tolerance),
   }
 }
 
-pub fn Finding.is_at_fault(self) -> Bool { @offset is :costly }
+// A group isn't blamed for scatter that has been traced to one of its members.
+fn excuse_groups(edit findings: [Finding]) {
+  wide = Set.of(findings.filter_map(it => if it.spread is :wide { it.subject } else { none }))
+  for edit finding in findings {
+    is_traced = finding.subject is :together(robots, docks)
+      and (robots.any(name => wide.has(:alone(:robot, name)))
+        or docks.any(name => wide.has(:alone(:dock, name))))
+    if is_traced and finding.spread is :wide { finding.spread = :ordinary }
+  }
+}
+
+pub fn Finding.is_at_fault(self) -> Bool { @offset is :costly or @spread is :wide }

@@ -4,7 +4,7 @@ import ./baseline
 import ./groups { Group }
 import ./pose { Pose }
 import ./readings
-import ./scatter { Residue }
+import ./scatter { Comparison, Residue }
 import ./suspects { Subject }
 import ./trial { Side }
 import ./two_way { Cell, Reading, Solution }
@@ -16,6 +16,7 @@ pub data Estimate {
   leeway: Reading,  // how much of the offset could as well be the partners'
   residue: Residue,
   group_residue: Residue,
+  comparison: Comparison = Comparison {},
 }
 
 // Where the subject would stop on average, if its partners had no offsets of their own.
@@ -59,6 +60,7 @@ fn Fit.add_group(edit self, group: Group) {
     }
 
     residues = residues_by(side, group, pairs)
+    comparisons = comparisons_by(side, group, pairs)
     for at, name in group.members(side) {
       @estimates[:alone(side, name)] = Estimate {
         offset: readings.to_pose(effects[at].value - zero),
@@ -67,6 +69,7 @@ fn Fit.add_group(edit self, group: Group) {
         leeway,
         residue: residues[at],
         group_residue: residue,
+        comparison: comparisons[at],
       }
     }
   }
@@ -99,6 +102,18 @@ fn residues_by(side: Side, group: Group, pairs: [Pair]) -> List<Residue> {
   var residues = List.filled(group.members(side).size, Residue {})
   for pair in pairs { residues[pair.position(side)] += pair.residue }
   residues
+}
+
+fn comparisons_by(side: Side, group: Group, pairs: [Pair]) -> List<Comparison> {
+  partners = residues_by(side.other(), group, pairs)
+  var comparisons = List.filled(group.members(side).size, Comparison {})
+  for pair in pairs {
+    own = pair.residue.random
+    others = partners[pair.position(side.other())].random - own
+    comparisons[pair.position(side)] += Comparison.of(own, others)
+  }
+
+  comparisons
 }
 
 // Sorts a group's readings by the positions of their robot and their dock.

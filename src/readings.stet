@@ -1,6 +1,6 @@
 // Converts between poses, whose headings go around a circle, and readings that can be averaged.
 import vectors { vec3 }
-import ./pose { Pose, full_turn, nearest_unit, shortest_turn }
+import ./pose { Pose, Tolerance, full_turn, nearest_unit, shortest_turn }
 import ./two_way { Reading }
 
 // Cuts the circle of headings at its widest gap, or 179° and -179° would average to 0°.
@@ -18,6 +18,19 @@ pub fn to_pose(reading: Reading) -> Pose {
     left: nearest_unit(reading.y),
     turn: shortest_turn(nearest_unit(reading.z)),
   }
+}
+
+// Whether it's over the limit on any axis.
+pub fn exceeds(value: Reading, limit: Reading) -> Bool {
+  value.x > limit.x or value.y > limit.y or value.z > limit.z
+}
+
+pub fn sizes(pose: Pose) -> Reading {
+  vec3(F64(pose.forward), F64(pose.left), F64(pose.turn)).abs()
+}
+
+pub fn limits(tolerance: Tolerance) -> Reading {
+  vec3(F64(tolerance.forward), F64(tolerance.left), F64(tolerance.turn))
 }
 
 fn middle_of_widest_gap(ordered: [Int]) -> Int {

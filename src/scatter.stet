@@ -14,6 +14,16 @@ pub data Residue { random: Scatter = Scatter {}, misfit: Scatter = Scatter {} }
 
 pub Residue is vector
 
+// A robot's random scatter beside that of other robots at the same docks, or the same for a dock.
+// `own` and `peers` are sums of squares over equal numbers of stops.
+pub data Comparison {
+  own: Reading = Reading.zero(),
+  peers: Reading = Reading.zero(),
+  uncertainty: Reading = Reading.zero(),  // a quarter of the variance of their difference
+}
+
+pub Comparison is vector
+
 // The major axis points along `direction`, whose x is forward and y is left.
 pub data Ellipse { major: F64, minor: F64, direction: Vec2<F64> }
 
@@ -50,6 +60,23 @@ pub fn Residue.scatter(self) -> Scatter {
 // there's really none.
 pub fn Scatter.variance(self) -> Reading? {
   if @freedom < 1e-3 { none } else { (@squares / @freedom).max(Reading.zero()) }
+}
+
+// Compares one pair with all the other stops that its partner had.
+pub fn Comparison.of(own: Scatter, others: Scatter) -> Comparison {
+  (some(_), some(variance)) = (own.variance(), others.variance()) else return Comparison {}
+  peers = (variance + 1.0) * own.freedom  // Nothing is measured more finely than one unit.
+  Comparison {
+    own: own.squares,
+    peers,
+    uncertainty: peers * peers * (0.5 / own.freedom + 0.5 / others.freedom),
+  }
+}
+
+// Returns each axis's effective degrees of freedom, by Satterthwaite's rule. They're fewer than the
+// stops suggest when one shaky partner makes up most of the sums.
+pub fn Comparison.freedom(self) -> Reading? {
+  if @peers.x == 0.0 { none } else { @peers * @peers / @uncertainty }
 }
 
 pub fn Scatter.ellipse(self) -> Ellipse? {

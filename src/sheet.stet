@@ -48,6 +48,10 @@ pub fn draw(report: Report) -> Text {
   var page = Page {}
   page.add(34, [svg.text(0, 22, "title", title)])
   page.add_line("quiet", wording.tolerance_limits(report.tolerance))
+  if report.wild_count > 0 {
+    page.add_line("warning", wording.wild_stops(report.wild_count))
+  }
+
   add_ranking(edit page, report)
   add_cards(edit page, report)
   svg.document(width, page.height + margin, title, page.parts)
@@ -144,7 +148,7 @@ fn card(finding: Finding, tolerance: Tolerance, usual: Scale) -> List<Html> {
       14,
       59,
       if finding.is_at_fault() { "warning" } else { "quiet" },
-      wording.headline(finding.subject, finding.offset),
+      wording.headline(finding.subject, finding.offset, finding.spread),
     ),
     svg.moved(card_width / 2, target_top + plot.radius, target),
   ]

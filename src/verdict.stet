@@ -1,8 +1,10 @@
-// Tells a steady offset from chance, and decides whether it's a fault.
-import vectors { vec3 }
+// Tells a steady offset or a wide scatter from chance, and decides whether it's a fault.
 import ./corrections { Correction }
 import ./fit { Estimate }
-import ./pose { Pose, Tolerance, nearest_unit }
+import ./pose { Tolerance, nearest_unit }
+import ./readings { exceeds, limits, sizes }
+import ./suspects { Subject }
+import ./tally { Tally }
 import ./two_way { Reading }
 
 pub type Offset =
@@ -25,6 +27,53 @@ pub fn Offset.of(estimate: Estimate, correction: Correction, tolerance: Toleranc
   if is_out_by_itself or correction.brought_in > correction.pushed_out { :costly } else { :steady }
 }
 
+// What's left once the offsets are taken away. It's only held against a subject that had a failure.
+pub type Spread =
+  | ordinary
+  | wide    // For a group, it overflows the tolerance. For a member, it's well beyond its peers'.
+  | uneven  // The offset depends on the partner, so no one correction fits.
+
+pub fn Spread.of(
+  subject: Subject,
+  estimate: Estimate,
+  tally: Tally,
+  tolerance: Tolerance,
+) -> Spread {
+  if tally.failed == 0 { return :ordinary }
+
+  is_wide = match subject {
+    :alone(_, _) => is_wider_than_peers(estimate, tolerance)
+    :together(_, _) => overflows(estimate, tolerance)
+  }
+
+  if is_wide { return :wide }
+  if is_uneven(estimate, tally, tolerance) { :uneven } else { :ordinary }
+}
+
+fn is_wider_than_peers(estimate: Estimate, tolerance: Tolerance) -> Bool {
+  comparison = estimate.comparison
+  freedom = comparison.freedom() else return false
+
+  // By chance, the log of a ratio of standard deviations varies by about 1 / sqrt(freedom).
+  ratio = freedom.map(it => max((critical_value(it) / it.sqrt()).exp(), 1.5))
+  count = estimate.residue.random.freedom
+  limit = root(comparison.peers / count) * ratio
+  exceeds(root(comparison.own / count), limit.max(limits(tolerance) / 4.0))
+}
+
+fn overflows(estimate: Estimate, tolerance: Tolerance) -> Bool {
+  estimate.residue.scatter().variance() is some(variance)
+    and exceeds(root(variance) * 2.0, limits(tolerance))
+}
+
+fn is_uneven(estimate: Estimate, tally: Tally, tolerance: Tolerance) -> Bool {
+  (random, misfit) = (estimate.residue.random, estimate.residue.misfit)
+  (some(noise), some(_)) = (random.variance(), misfit.variance()) else return false
+  by_chance = noise * misfit.freedom * critical_value(random.freedom).powi(2)
+  noticeable = limits(tolerance) / 4.0
+  exceeds(misfit.squares, by_chance.max(noticeable * noticeable * F64(tally.total())))
+}
+
 // Takes the worst view of the noise: the whole group's, the subject's own, or how much its offset
 // changes from one partner to the next.
 fn margin_of_error(estimate: Estimate) -> Reading? {
@@ -34,7 +83,7 @@ fn margin_of_error(estimate: Estimate) -> Reading? {
     if own.variance() is some(variance) { noise = noise.max(variance) }
   }
 
-  standard_error = (noise * estimate.variance).map(it => it.sqrt())
+  standard_error = root(noise * estimate.variance)
   standard_error * critical_value(pooled.freedom) + estimate.leeway + 1.0  // The 1 is for rounding.
 }
 
@@ -62,14 +111,4 @@ table student_t(freedom: Int) -> F64 {
   else    => 3.08
 }
 
-fn exceeds(value: Reading, limit: Reading) -> Bool {
-  value.x > limit.x or value.y > limit.y or value.z > limit.z
-}
-
-fn sizes(pose: Pose) -> Reading {
-  vec3(F64(pose.forward), F64(pose.left), F64(pose.turn)).abs()
-}
-
-fn limits(tolerance: Tolerance) -> Reading {
-  vec3(F64(tolerance.forward), F64(tolerance.left), F64(tolerance.turn))
-}
+fn root(variance: Reading) -> Reading { variance.map(it => it.sqrt()) }

@@ -1,5 +1,6 @@
 import ./findings { Report }
 import ./made_up { full_trial, scattered }
+import ./pose { Pose }
 import ./trial { Stop }
 import ./wording
 
@@ -62,11 +63,40 @@ test "nobody is blamed when the other two would explain it as well" {
   expect blamed(full_trial(robots, [good, Pose { forward: -12_000 }], 4)) == ""
 }
 
-test "a robot that's only off at one dock isn't given a steady offset, and nor is the dock" {
+test "a robot that's only off at one dock is called uneven, and so is the dock" {
   var stops = scattered(full_trial(List.filled(4, good), List.filled(4, good), 8), noise, 1)
   for edit stop in stops {
     if stop.robot == "R2" and stop.dock == "D3" { stop.pose.forward += 15_000 }
   }
 
-  expect not Report.of(stops, tolerance).findings.any(finding => finding.offset.is_clear())
+  findings = Report.of(stops, tolerance).findings
+  expect not findings.any(finding => finding.offset.is_clear())
+  expect findings
+      .filter(it => it.spread != :ordinary)
+      .map(it => (wording.subject(it.subject), it.spread))
+    == [("Robot R2", :uneven), ("Dock D3", :uneven), ("4 robots + 4 docks", :uneven)]
+}
+
+// Adds much more scatter to the stops that this robot or dock had.
+fn with_shaky(name: Str, stops: [Stop], seed: Int) -> List<Stop> {
+  own = stops.filter(stop => stop.robot == name or stop.dock == name)
+  others = stops.filter(stop => stop.robot != name and stop.dock != name)
+  scattered(others, noise, seed) + scattered(own, Pose { forward: 9000 }, seed + 1000)
+}
+
+test "wide scatter is traced to the robot or the dock that has it" {
+  stops = full_trial(List.filled(5, good), List.filled(5, good), 10)
+  seed = each(0..10)
+  expect blamed(with_shaky("R2", stops, seed)) == "Robot R2"
+  expect blamed(with_shaky("D3", stops, seed)) == "Dock D3"
+}
+
+test "a dock isn't blamed for the shaky robot that used it most" {
+  stops = full_trial(List.filled(3, good), List.filled(3, good), 40)
+    .filter(stop => stop.dock != "D3" or stop.robot == "R2")
+  expect blamed(with_shaky("R2", stops, 1)) == "Robot R2"
+}
+
+test "a lone pair's scatter is held against both together" {
+  expect blamed(with_shaky("R1", full_trial([good], [good], 40), 1)) == "R1 + D1"
 }

@@ -4,7 +4,7 @@ import ./pose { Pose, Tolerance, precision, round_for }
 import ./scatter { Scatter }
 import ./suspects { Subject }
 import ./tally { Tally }
-import ./verdict { Offset }
+import ./verdict { Offset, Spread }
 
 // Writes micrometers as millimeters, or millidegrees as degrees, with no rounding.
 pub fn thousandths(units: Int) -> Text { Decimal3.units(units).text().without_trailing_zeros() }
@@ -74,15 +74,24 @@ fn deviations(scatter: Scatter, tolerance: Tolerance) -> Text {
   "σ {along} mm along, {across} mm across, {turn}°"
 }
 
-pub table headline(who: Subject, offset: Offset) -> Str {
-  _                 | :unknown => "Too few stops to judge"
-  :alone(:robot, _) | :costly  => "Robot at fault: steady offset"
-  :alone(:dock, _)  | :costly  => "Dock at fault: steady offset"
-  :alone(_, _)      | :steady  => "Steady offset, but it cost no passes"
-  :alone(_, _)      | _        => "No clear fault of its own"
-  _                 | :costly  => "Shared offset: can’t tell robot from dock"
-  _                 | :steady  => "Shared offset, but it cost no passes"
-  _                 | _        => "No clear shared fault"
+pub table headline(who: Subject, offset: Offset, spread: Spread) -> Str {
+  :alone(:robot, _) | :costly  | :wide   => "Robot at fault: offset and wide scatter"
+  :alone(:robot, _) | :costly  | _       => "Robot at fault: steady offset"
+  :alone(:robot, _) | _        | :wide   => "Robot at fault: wide scatter"
+  :alone(:robot, _) | _        | :uneven => "Its offset changes from dock to dock"
+  :alone(:dock, _)  | :costly  | :wide   => "Dock at fault: offset and wide scatter"
+  :alone(:dock, _)  | :costly  | _       => "Dock at fault: steady offset"
+  :alone(:dock, _)  | _        | :wide   => "Dock at fault: wide scatter"
+  :alone(:dock, _)  | _        | :uneven => "Its offset changes from robot to robot"
+  _                 | :unknown | _       => "Too few stops to judge"
+  :alone(_, _)      | :steady  | _       => "Steady offset, but no gain from correcting it"
+  :alone(_, _)      | _        | _       => "No clear fault of its own"
+  _                 | :costly  | :wide   => "Shared offset, and wide scatter overall"
+  _                 | :costly  | _       => "Shared offset: can’t tell robot from dock"
+  _                 | _        | :wide   => "Wide scatter overall"
+  _                 | _        | :uneven => "Some robot and dock pairings are off"
+  _                 | :steady  | _       => "Shared offset, but no gain from correcting it"
+  _                 | _        | _       => "No clear shared fault"
 }
 
 // The note beside a correction.
@@ -90,4 +99,8 @@ pub table caveat(who: Subject, offset: Offset) -> Str {
   _               | :unknown or :unclear => "may be chance"
   :together(_, _) | _                    => "shared: adjust one side only"
   _               | _                    => ""
+}
+
+pub fn wild_stops(count: Int) -> Text {
+  "Left out of the fit, but still drawn and counted: {count.with_noun("wild stop")}."
 }

@@ -1,0 +1,48 @@
+// Finds the stops that would wreck a least-squares fit, such as an approach that was aborted a
+// meter short. They're only kept from the fit, and are still drawn and counted.
+import ./pose { Tolerance }
+import ./readings
+import ./trial { Stop }
+import ./two_way { Reading }
+
+// Returns the other stops. Each robot keeps at least one at every dock that it used, so the same
+// robots and docks stay linked.
+pub fn without(stops: [Stop], tolerance: Tolerance) -> List<Stop> {
+  var by_pair = Map<(Text, Text), List<Stop>>()
+  for stop in stops {
+    by_pair.get_or_insert((stop.robot, stop.dock), []).push(stop)
+  }
+
+  var kept = List<Stop>()
+  for _, repeats in by_pair { kept.append(typical(repeats, tolerance)) }
+  kept
+}
+
+// A stop is wild if, on some axis, it's both three tolerances from the median of its repeats and
+// ten times as far from it as they usually are.
+fn typical(repeats: [Stop], tolerance: Tolerance) -> List<Stop> {
+  values = readings.of(repeats.map(stop => stop.pose))
+  center = median(values)
+  distances = values.map(value => (value - center).abs())
+  limit = (median(distances) * 10.0).max(readings.limits(tolerance) * 3.0)
+
+  var kept = List<Stop>()
+  for at, stop in repeats {
+    if not readings.exceeds(distances[at], limit) { kept.push(stop) }
+  }
+
+  if kept.is_empty() { copy repeats } else { kept }
+}
+
+fn median(values: [Reading]) -> Reading {
+  Reading {
+    x: middle(values.map(it => it.x)),
+    y: middle(values.map(it => it.y)),
+    z: middle(values.map(it => it.z)),
+  }
+}
+
+fn middle(values: [F64]) -> F64 {
+  ordered = values.sorted_by(value => value)
+  (ordered[(ordered.size - 1) / 2] + ordered[ordered.size / 2]) / 2.0
+}
