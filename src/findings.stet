@@ -26,7 +26,8 @@ pub data Report {
   tally: Tally,
   findings: List<Finding>,
   ranking: List<Correction>,
-  wild_count: Int,  // how many stops were kept from the fit
+  failed_without_offsets: Int,  // how many stops would fail if every offset were taken away
+  wild_count: Int,              // how many stops were kept from the fit
 }
 
 pub fn Report.of(stops: [Stop], tolerance: Tolerance) -> Report {
@@ -48,6 +49,9 @@ pub fn Report.of(stops: [Stop], tolerance: Tolerance) -> Report {
     tally: Tally.of(stops, tolerance),
     findings,
     ranking: corrections.ranked(useful),
+    failed_without_offsets: stops.count(
+      stop => not tolerance.allows(stop.pose.minus(fit.expected(stop)))
+    ),
     wild_count: stops.size - typical.size,
   }
 }

@@ -6,7 +6,7 @@ import ./pose { Pose }
 import ./readings
 import ./scatter { Comparison, Residue }
 import ./suspects { Subject }
-import ./trial { Side }
+import ./trial { Side, Stop }
 import ./two_way { Cell, Reading, Solution }
 
 pub data Estimate {
@@ -28,6 +28,11 @@ pub fn Fit.of(linked: [Group]) -> Fit {
   var fit = Fit {}
   for group in linked { fit.add_group(group) }
   fit
+}
+
+// Returns the sum of the offsets that apply to this stop.
+pub fn Fit.expected(self, stop: Stop) -> Pose {
+  @estimates[:alone(:robot, stop.robot)].center().plus(@estimates[:alone(:dock, stop.dock)].offset)
 }
 
 // One robot at one dock, by their positions in the group.

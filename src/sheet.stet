@@ -3,6 +3,7 @@ import markup
 import unicode
 import ./corrections { Correction }
 import ./findings { Finding, Report }
+import ./legend
 import ./plot { Scale }
 import ./pose { Pose, Tolerance }
 import ./suspects { Subject }
@@ -47,12 +48,16 @@ pub fn draw(report: Report) -> Text {
   title = "Robot docking: {wording.pass_count(report.tally)}"
   var page = Page {}
   page.add(34, [svg.text(0, 22, "title", title)])
+  page.add_line("lead", wording.summary(report))
   page.add_line("quiet", wording.tolerance_limits(report.tolerance))
   if report.wild_count > 0 {
     page.add_line("warning", wording.wild_stops(report.wild_count))
   }
 
   add_ranking(edit page, report)
+  page.add_heading("How to read the plots")
+  page.add_line("quiet", wording.how_to_read(plot.tick_gain(report.tolerance)))
+  page.add(legend.height, legend.draw())
   add_cards(edit page, report)
   svg.document(width, page.height + margin, title, page.parts)
 }

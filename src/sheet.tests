@@ -27,7 +27,14 @@ test "the corrections are listed with the most useful first" {
   good = Pose {}
   stops = full_trial([good, Pose { forward: 12_000 }, good], [good, Pose { left: -6000 }], 2)
   words = words_of(drawn(stops))
-  expect words.contains("|1|Dock D2|6 mm left||4|0|2|Robot R2|12 mm back||2|0|Robots|")
+  expect words.contains(
+    "|1|Dock D2|6 mm left||4|0|2|Robot R2|12 mm back||2|0|How to read the plots|"
+  )
+}
+
+test "the summary says how many failures the offsets don't explain" {
+  stops = [1000, 12_000, 12_000, 12_000, 23_000].map(forward => stop("R1", "D1", forward))
+  expect drawn(stops).contains("4 failed. With every fitted offset taken away, 2 would have.")
 }
 
 test "an empty ranking says why" {

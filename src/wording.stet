@@ -1,5 +1,5 @@
 // Puts the results into words.
-import ./findings { Finding }
+import ./findings { Finding, Report }
 import ./pose { Pose, Tolerance, precision, round_for }
 import ./scatter { Scatter }
 import ./suspects { Subject }
@@ -13,6 +13,22 @@ type Decimal3 = Decimal(3)
 
 pub fn pass_count(tally: Tally) -> Text {
   "{tally.passed.with_commas()} of {tally.total().with_commas()} passed"
+}
+
+pub fn summary(report: Report) -> Text {
+  if report.tally.failed == 0 { return "Every stop was in tolerance." }
+  "{report.tally.failed.with_commas()} failed. With every fitted offset taken away, "
+    + "{report.failed_without_offsets.with_commas()} would have."
+}
+
+pub fn how_to_read(tick_gain: Int) -> Text {
+  ticks = if tick_gain > 1 {
+    "exaggerated {tick_gain} times, as far as sideways"
+  } else {
+    "to scale"
+  }
+
+  "Each stop is drawn in its dock’s frame, with forward up the page. Its tick shows its heading, {ticks}."
 }
 
 pub fn tolerance_limits(tolerance: Tolerance) -> Text {
