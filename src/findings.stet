@@ -4,8 +4,8 @@ import ./corrections { Correction }
 import ./fit { Estimate, Fit }
 import ./groups
 import ./pose { Tolerance }
-import ./suspects { Subject, Suspect }
-import ./tally { Tally }
+import ./suspects { Subject, Suspect, was_compared }
+import ./tally { Tally, passes }
 import ./trial { Stop }
 import ./verdict
 import ./wild
@@ -30,25 +30,47 @@ pub data Report {
   wild_count: Int,              // how many stops were kept from the fit
 }
 
+// Whether a finding's counts and its circle are true to its stops.
+spec fn is_true_to_stops(finding: Finding, tolerance: Tolerance) -> Bool {
+  finding.tally.passed == finding.stops.count(stop => passes(stop, tolerance))
+    and finding.tally.passed + finding.tally.failed == finding.stops.size
+    and finding.correction.subject == finding.subject
+    and corrections.is_honest(finding.correction, finding.stops, tolerance)
+    and every stop in finding.stops { circle.contains(finding.enclosing, stop.pose) }
+}
+
+spec fn is_fair(subject: Subject, stops: [Stop]) -> Bool {
+  if subject is :alone(side, name) { was_compared(stops, side, name) } else { true }
+}
+
 pub fn Report.of(stops: [Stop], tolerance: Tolerance) -> Report {
+  claim result.tally.passed == stops.count(stop => passes(stop, tolerance))
+  claim result.tally.passed + result.tally.failed == stops.size
+  claim every finding in result.findings { is_true_to_stops(finding, tolerance) }
+  claim every finding in result.findings { is_fair(finding.subject, stops) }
+
+  // The ranking has only the findings' corrections, misses none that helps, and is in order.
+  claim every listed in result.ranking {
+    any finding in result.findings { finding.correction == listed }
+  }
+
+  claim every finding in result.findings {
+    if finding.correction.brought_in > 0 { result.ranking.has(finding.correction) }
+  }
+
+  claim every at in 1..result.ranking.size {
+    result.ranking[at - 1].brought_in >= result.ranking[at].brought_in
+  }
+
   typical = wild.without(stops, tolerance)
   fit = Fit.of(groups.linked(typical))
-  var findings = suspects.all(stops, groups.linked(stops))
-    .map(suspect => examine(suspect, fit.estimates[suspect.subject], tolerance))
-  excuse_groups(edit findings)
-  useful = findings.filter_map(finding => {
-    if finding.correction.brought_in > 0 or finding.offset is :costly {
-      finding.correction
-    } else {
-      none
-    }
-  })
-
+  everyone = suspects.all(stops, groups.linked(stops))
+  findings = examine_all(everyone, fit, tolerance)
   Report {
     tolerance,
     tally: Tally.of(stops, tolerance),
     findings,
-    ranking: corrections.ranked(useful),
+    ranking: corrections.ranked(worth_listing(findings)),
     failed_without_offsets: stops.count(
       stop => not tolerance.allows(stop.pose.minus(fit.expected(stop)))
     ),
@@ -56,7 +78,51 @@ pub fn Report.of(stops: [Stop], tolerance: Tolerance) -> Report {
   }
 }
 
-fn examine(suspect: Suspect, estimate: Estimate, tolerance: Tolerance) -> Finding {
+fn worth_listing(findings: [Finding]) -> List<Correction> {
+  claim every listed in result {
+    any finding in findings { finding.correction == listed }
+  }
+
+  claim every finding in findings {
+    if finding.correction.brought_in > 0 { result.has(finding.correction) }
+  }
+
+  var listed = List<Correction>()
+  for finding in findings {
+    if finding.correction.brought_in > 0 or finding.offset is :costly {
+      listed.push(finding.correction)
+    }
+  }
+
+  listed
+}
+
+// Members come before their groups, so a group's scatter may already have been traced to one.
+fn examine_all(everyone: [Suspect], fit: Fit, tolerance: Tolerance) -> List<Finding> {
+  claim result.size == everyone.size
+  claim every at, finding in result {
+    finding.subject == everyone[at].subject and is_true_to_stops(finding, tolerance)
+  }
+
+  var findings = List<Finding>(), wide = Set<Subject>()
+  for suspect in everyone {
+    finding = examine(suspect, fit.estimates[suspect.subject], wide, tolerance)
+    if finding.spread is :wide { wide.add(finding.subject) }
+    findings.push(finding)
+  }
+
+  findings
+}
+
+fn examine(
+  suspect: Suspect,
+  estimate: Estimate,
+  wide: Set<Subject>,
+  tolerance: Tolerance,
+) -> Finding {
+  claim result.subject == suspect.subject and result.stops == suspect.stops
+  claim is_true_to_stops(result, tolerance)
+
   // Rounding comes first, so that the counts are for the very correction that's printed.
   correction = Correction.of(suspect, tolerance.rounded(estimate.offset), tolerance)
   tally = Tally.of(suspect.stops, tolerance)
@@ -68,18 +134,7 @@ fn examine(suspect: Suspect, estimate: Estimate, tolerance: Tolerance) -> Findin
     estimate,
     correction,
     offset: verdict.Offset.of(estimate, correction, tolerance),
-    spread: verdict.Spread.of(suspect.subject, estimate, tally, tolerance),
-  }
-}
-
-// A group isn't blamed for scatter that has been traced to one of its members.
-fn excuse_groups(edit findings: [Finding]) {
-  wide = Set.of(findings.filter_map(it => if it.spread is :wide { it.subject } else { none }))
-  for edit finding in findings {
-    is_traced = finding.subject is :together(robots, docks)
-      and (robots.any(name => wide.has(:alone(:robot, name)))
-        or docks.any(name => wide.has(:alone(:dock, name))))
-    if is_traced and finding.spread is :wide { finding.spread = :ordinary }
+    spread: verdict.Spread.of(suspect.subject, estimate, tally, wide, tolerance),
   }
 }
 

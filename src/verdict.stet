@@ -33,17 +33,21 @@ pub type Spread =
   | wide    // For a group, it overflows the tolerance. For a member, it's well beyond its peers'.
   | uneven  // The offset depends on the partner, so no one correction fits.
 
+// `wide` has the robots and docks whose scatter is wide. Their groups aren't blamed for it too.
 pub fn Spread.of(
   subject: Subject,
   estimate: Estimate,
   tally: Tally,
+  wide: Set<Subject>,
   tolerance: Tolerance,
 ) -> Spread {
   if tally.failed == 0 { return :ordinary }
 
   is_wide = match subject {
     :alone(_, _) => is_wider_than_peers(estimate, tolerance)
-    :together(_, _) => overflows(estimate, tolerance)
+    :together(robots, docks) => overflows(estimate, tolerance)
+      and not robots.any(name => wide.has(:alone(:robot, name)))
+      and not docks.any(name => wide.has(:alone(:dock, name)))
   }
 
   if is_wide { return :wide }
