@@ -1,4 +1,5 @@
 import ./made_up { full_trial }
+import ./pose { shortest_turn }
 import ./trial { Stop }
 
 const tolerance = Tolerance { forward: 10_000, left: 5000, turn: 1000 }
@@ -86,4 +87,22 @@ test "a wild stop only zooms out the plots that it's in" {
 test "a name can't add markup" {
   picture = drawn([stop("<script>&\u{1}", "D1", 0)])
   expect picture.contains("&lt;script&gt;&amp;\u{fffd}") and not picture.contains("<script")
+}
+
+type Member = Int where 1 <= it <= 4
+type Limit = Int where 1 <= it <= 180_000
+
+// The farthest that two coordinates in a file can be apart, in micrometers.
+type Miss = Int where -28_300_000_000_000 <= it <= 28_300_000_000_000
+type Visit { robot: Member, dock: Member, forward: Miss, left: Miss, turn: i32 }
+
+test "any trial can be drawn" (first: Visit, rest: List<Visit>, limits: (Limit, Limit, Limit)) {
+  stops = ([first] + rest).map(visit => Stop {
+    robot: "R{visit.robot}",
+    dock: "D{visit.dock}",
+    pose: Pose { forward: visit.forward, left: visit.left, turn: shortest_turn(visit.turn) },
+  })
+
+  picture = draw(Report.of(stops, Tolerance { forward: limits.0, left: limits.1, turn: limits.2 }))
+  expect not picture.contains("NaN") and not picture.contains("Infinity")
 }

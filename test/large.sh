@@ -1,0 +1,27 @@
+#!/bin/sh
+# Runs a trial of 200,000 stops, by 500 robots at 200 docks, in which only R7 and D9 are off.
+set -eu
+
+awk 'BEGIN {
+  print "dock,x_mm,y_mm,heading_deg"
+  for (dock = 0; dock < 200; dock++) print "D" dock "," dock * 3000 ",0,90"
+}' > docks.csv
+
+# Each robot stops twice at each dock, with opposite noise, so the true offsets are exact.
+awk 'BEGIN {
+  srand(1)
+  print "robot,dock,x_mm,y_mm,heading_deg"
+  for (robot = 0; robot < 500; robot++) for (dock = 0; dock < 200; dock++) {
+    x = dock * 3000 + (dock == 9 ? 15 : 0)
+    y = robot == 7 ? 15 : 0
+    dx = 4 * rand() - 2; dy = 4 * rand() - 2; turn = rand() - 0.5
+    for (sign = -1; sign <= 1; sign += 2)
+      printf "R%d,D%d,%.2f,%.2f,%.2f\n", robot, dock, x + sign * dx, y + sign * dy, 90 + sign * turn
+  }
+}' > stops.csv
+
+"$PROGRAM" docks.csv stops.csv --along 10 --across 10 --heading 1 -o plot.svg
+grep -qF '198,602 of 200,000 passed' plot.svg
+test "$(grep -c 'at fault' plot.svg)" = 2
+grep -qF '>15 mm back<' plot.svg
+grep -qF '>15 mm left<' plot.svg
