@@ -17,7 +17,7 @@ pub fn draw() -> List<Html> {
       svg.path("M0 3{mark.shape}", "stop {mark.name}"),
     ],
     label: mark.label,
-    width: 7 * mark.label.size,
+    width: 24 + 4 * mark.label.size,
   })
 
   shapes = [
@@ -33,7 +33,7 @@ pub fn draw() -> List<Html> {
     },
     Entry {
       symbol: plot.arrow(vec2(-9.0, 0.0), vec2(9.0, 0.0)),
-      label: "Its own steady offset",
+      label: "Its own fitted offset",
       width: 130,
     },
     Entry {

@@ -96,12 +96,11 @@ fn ranking_row(
   most_brought_in: Int,
 ) -> List<Html> {
   bar_length = 210 * correction.brought_in / max(most_brought_in, 1)
-  name = unicode.truncate(wording.subject(correction.subject), 28)
   tone = if offset.is_clear() { "" } else { " faint" }
   [
     svg.rectangle(0.0, 0.0, F64(width - 2 * margin), 28.0, "card"),
     svg.text(Column.rank.x, 19, "quiet end", "{rank}"),
-    svg.text(Column.subject.x, 19, "name{tone}", name),
+    name_label(Column.subject.x, 19, tone, correction.subject),
     svg.text(Column.movement.x, 19, "", wording.movement(Pose {}.minus(correction.offset))),
     svg.text(
       Column.brought_in.x - 12,
@@ -147,7 +146,7 @@ fn card(finding: Finding, tolerance: Tolerance, usual: Scale) -> List<Html> {
   var parts: List<Html> = [
     "<title>{name}</title>\n",
     svg.rectangle(0.0, 0.0, F64(card_width), F64(card_height), "card"),
-    svg.text(14, 24, "name", unicode.truncate(name, 28)),
+    name_label(14, 24, "", finding.subject),
     svg.text(14, 42, "", wording.pass_count(finding.tally)),
     svg.text(
       14,
@@ -167,4 +166,26 @@ fn card(finding: Finding, tolerance: Tolerance, usual: Scale) -> List<Html> {
   }
 
   parts
+}
+
+// A long label is set smaller. If it's still too long, each name in it is shortened by itself, so
+// that a robot and a dock never read as one.
+fn name_label(x: Int, y: Int, tone: Str, subject: Subject) -> Html {
+  var label = wording.subject(subject)
+  size = if unicode.display_width(label) > 26 { " small" } else { "" }
+  if unicode.display_width(label) > 33 {
+    label = wording.subject(match subject {
+      :alone(side, name) => :alone(side, shortened(name, 27))
+      :together(robots, docks) =>
+        :together(robots.map(it => shortened(it, 15)), docks.map(it => shortened(it, 15)))
+    })
+  }
+
+  svg.text(x, y, "name{size}{tone}", label)
+}
+
+// Drops the middle, since serial numbers tend to differ at the end.
+fn shortened(name: Str, length: Int) -> Text {
+  if unicode.display_width(name) <= length { return name }
+  unicode.truncate(name, length - length / 2) + unicode.truncate_start(name, length / 2, "")
 }

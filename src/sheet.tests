@@ -35,7 +35,8 @@ test "the corrections are listed with the most useful first" {
 
 test "the summary says how many failures the offsets don't explain" {
   stops = [1000, 12_000, 12_000, 12_000, 23_000].map(forward => stop("R1", "D1", forward))
-  expect drawn(stops).contains("4 failed. With every fitted offset taken away, 2 would have.")
+  expect drawn(stops)
+    .contains("4 failed. With every fitted offset taken away, 2 would have failed.")
 }
 
 test "an empty ranking says why" {
@@ -50,7 +51,7 @@ test "each card counts its own stops" {
   expect card_of(picture, "Robot R2").contains(">1 of 1 passed<")
   expect card_of(picture, "Dock D1").contains(">2 of 2 passed<")
   expect card_of(picture, "Dock D2").contains(">0 of 1 passed<")
-  expect card_of(picture, "2 robots + 2 docks").contains(">2 of 3 passed<")
+  expect card_of(picture, "2 robots + 2 docks (with R1)").contains(">2 of 3 passed<")
 }
 
 test "a card states the offset, the scatter and the circle" {
@@ -82,6 +83,11 @@ test "a wild stop only zooms out the plots that it's in" {
   }
 
   expect card_of(picture, "R3 + D3").contains("zoomed out")
+}
+
+test "a long name keeps both of its ends" {
+  picture = drawn([stop("AMR-NORTH-WAREHOUSE-0012", "CHARGING-STATION-0007", 0)])
+  expect picture.contains(">AMR-NOR…SE-0012 + CHARGIN…ON-0007<")
 }
 
 test "a name can't add markup" {

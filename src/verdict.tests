@@ -74,7 +74,7 @@ test "a robot that's only off at one dock is called uneven, and so is the dock" 
   expect findings
       .filter(it => it.spread != :ordinary)
       .map(it => (wording.subject(it.subject), it.spread))
-    == [("Robot R2", :uneven), ("Dock D3", :uneven), ("4 robots + 4 docks", :uneven)]
+    == [("Robot R2", :uneven), ("Dock D3", :uneven), ("4 robots + 4 docks (with R1)", :uneven)]
 }
 
 // Adds much more scatter to the stops that this robot or dock had.

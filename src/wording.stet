@@ -18,7 +18,7 @@ pub fn pass_count(tally: Tally) -> Text {
 pub fn summary(report: Report) -> Text {
   if report.tally.failed == 0 { return "Every stop was in tolerance." }
   "{report.tally.failed.with_commas()} failed. With every fitted offset taken away, "
-    + "{report.failed_without_offsets.with_commas()} would have."
+    + "{report.failed_without_offsets.with_commas()} would have failed."
 }
 
 pub fn how_to_read(tick_gain: Int) -> Text {
@@ -40,7 +40,11 @@ pub fn subject(who: Subject) -> Text {
   match who {
     :alone(:robot, name) => "Robot {name}"
     :alone(:dock, name) => "Dock {name}"
-    :together(robots, docks) => "{members(robots, "robots")} + {members(docks, "docks")}"
+    :together(robots, docks) => {
+      // Two groups may be the same size, so at least one member is always named.
+      example = if robots.size > 1 and docks.size > 1 { " (with {robots[0]})" } else { "" }
+      "{members(robots, "robots")} + {members(docks, "docks")}{example}"
+    }
   }
 }
 
@@ -112,6 +116,7 @@ pub table headline(who: Subject, offset: Offset, spread: Spread) -> Str {
 
 // The note beside a correction.
 pub table caveat(who: Subject, offset: Offset) -> Str {
+  :together(_, _) | :unknown or :unclear => "shared, and may be chance"
   _               | :unknown or :unclear => "may be chance"
   :together(_, _) | _                    => "shared: adjust one side only"
   _               | _                    => ""

@@ -37,7 +37,7 @@ def misses_of(title):
     return [
         miss for robot, dock, miss in read_stops()
         if title in (f"Robot {robot}", f"Dock {dock}", f"{robot} + {dock}")
-        or (title == "4 robots + 4 docks" and robot != "R5")
+        or (title == "4 robots + 4 docks (with R1)" and robot != "R5")
     ]
 
 
