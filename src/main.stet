@@ -8,7 +8,10 @@ import ./sheet
 import ./trial
 
 type Thousandths = Decimal(3)
-type Millimeters = Thousandths where it > 0, "must be more than 0"
+
+type Millimeters = Thousandths
+  where 0 < it <= 10_000_000_000, "must be more than 0 and at most 1e10"
+
 type Degrees = Thousandths where 0 < it <= 180, "must be more than 0 and at most 180"
 
 // Plots where robots stopped at their docks as an SVG, and ranks the corrections.

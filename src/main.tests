@@ -34,6 +34,14 @@ test "each limit applies to its own axis" with scenarios {
   })
 }
 
+test "a tolerance can be as large as a coordinate, and no larger" with scenarios {
+  with_tool(() => {
+    expect run_command("docks stops --along 1e10 --across 1e10 --heading 180").stdout
+      .contains("4 of 4 passed")
+    expect run_command("docks stops --along 9e15 --across 5 --heading 1").exit_code == 2
+  })
+}
+
 test "bad data is named, and the last picture is kept" with scenarios {
   with_tool(() => {
     write_file("plot.svg", "old")
