@@ -21,3 +21,29 @@
 6. One bad robot doesn't get good docks blamed, nor one bad dock good robots, and scatter isn't
    passed off as a steady offset.
 7. No stop is dropped or guessed at: a row that can't be used stops the run, and its line is named.
+
+## Other rules
+- The edge of the tolerance passes. One tolerance applies to all the docks.
+- Coordinates, headings and tolerances can be at most 1e10 in size.
+- Names are matched exactly, apart from spaces around them. Column names ignore case.
+- A file with no rows, a dock that's listed twice and a stop at an unlisted dock are errors. A dock
+  with no stops isn't drawn. The output may not be one of the inputs.
+- Of all the ways to split the fit among robots, docks and the group, the one whose offsets add up
+  to the least is taken, axis by axis. That assumes most of the equipment is good. A tie goes to
+  less shared offset. If it's still a tie, the middle is shown and nobody is blamed for that part.
+- An offset is clear if, on some axis, it's beyond three standard errors, or more with few stops.
+  That will flag up to about one good robot or dock in a hundred.
+- A clear offset is a fault if it's over a tenth of the tolerance, and either correcting it gains
+  passes or it's out of tolerance by itself.
+- Scatter is a robot's or a dock's fault if it had a failure, and its standard deviation is over a
+  quarter of the tolerance, and clearly and over 1.5 times that of its peers at the same partners.
+  That needs repeated stops. Otherwise it's the group's, if two deviations exceed the tolerance.
+- When a robot is only off at some docks, the cards say that the offset changes with the partner.
+  No correction is offered for the one pairing.
+- A stop is wild, and left out of the fit, if it's three tolerances from the median of that robot at
+  that dock and ten times as far as is usual there. It takes three stops to tell. A wild stop is
+  still drawn, circled and counted.
+- A correction is rounded to a power of ten that's at most a fiftieth of the tolerance (but not
+  below 0.001), and counted as printed. Ties in the ranking go to the one that loses fewer passes.
+  One that brings nothing inside is listed only if its offset is a fault.
+- Plots share one scale, but one that needs over three times the tightest is marked "zoomed out".
