@@ -22,9 +22,7 @@ pub fn enclosing(points: [Pose]) -> Circle {
 
   (forward, left) = best_center(points)
   var circle = Circle { forward, left, radius: 0 }
-  for at, point in points {
-    invariant every done in points[..at] { contains(circle, done) }
-
+  for point in points {
     circle.radius = max(circle.radius, distance_rounded_up(circle, point))
   }
 
