@@ -1,14 +1,7 @@
 # Notes
 
 ## Open questions about the spec
-- **How far does "only tested together" reach?** It's taken to mean that there's nothing to compare
-  with. A robot is judged alone if another robot stopped at one of its docks, and a dock if one of
-  its robots also stopped at another dock. So five robots at one dock are each judged, and that dock
-  isn't.
-- **Who owns an offset that everything shares?** No trial can tell "every robot stops 5 mm long"
-  from "every dock is 5 mm off". Such an offset is given to the linked robots and docks together.
-- **What does "from many directions" mean?** It's taken to mean that docks face many ways, and that
-  each has one right heading. A dock that can be entered two ways needs two names.
+None.
 
 ## Rules that must always hold
 1. A stop passes only if both its position and its heading are in tolerance, whichever way its dock
@@ -23,6 +16,13 @@
 7. No stop is dropped or guessed at: a row that can't be used stops the run, and its line is named.
 
 ## Other rules
+- A robot is judged alone only if another robot stopped at one of its docks, and a dock only if one
+  of its robots also stopped at another dock. So five robots at one dock are each judged, and that
+  dock isn't.
+- An offset that all the linked robots and docks share is given to them together, since no trial can
+  tell "every robot stops 5 mm long" from "every dock is 5 mm off".
+- Docks may face any way, and each has one right heading. A dock that can be entered two ways needs
+  two names.
 - The edge of the tolerance passes. One tolerance applies to all the docks.
 - Coordinates, headings and tolerances can be at most 1e10 in size.
 - Names are matched exactly, apart from spaces around them. Column names ignore case.
