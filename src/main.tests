@@ -1,5 +1,6 @@
 // These tests run the real main on a simulated machine.
 import server/scenarios { CommandResult, read_file, run_command, write_file }
+import ./svg_text { words_of }
 
 const docks = "dock,x_mm,y_mm,heading_deg\nEast,0,0,0\nNorth,500,500,90\n"
 const header = "robot,dock,x_mm,y_mm,heading_deg\n"
@@ -74,5 +75,122 @@ test "a wrong command line, or a file that can't be used, has its own exit code"
     expect run_command("docks stops --along 0 --across 5 --heading 1").exit_code == 2
     expect run_command("docks stops --along 1 --across 5 --heading 181").exit_code == 2
     expect run_command("docks stops {limits} -o missing/plot.svg").exit_code == 3
+  })
+}
+
+const four_docks =
+  "dock,x_mm,y_mm,heading_deg\nD1,0,0,0\nD2,3000,0,90\nD3,6000,0,180\nD4,9000,0,270\n"
+
+// Runs the command on these stops at the four docks, and passes on the picture that it saved.
+fn with_picture(rows: Str, check: fn(Str)) {
+  with_tool(() => {
+    write_file("docks", four_docks)
+    write_file("stops", header + rows.words().list().join("\n"))
+    expect run_command("docks stops --along 10 --across 10 --heading 1 -o plot.svg")
+      == CommandResult {}
+    check(read_file("plot.svg") else panic("the picture was saved"))
+  })
+}
+
+// Returns the titles of the cards that blame their subject.
+fn blamed(picture: Str) -> Text {
+  cards = picture.split_text("<title>").list()
+  cards[2..]
+    .filter(card => card.contains("class='warning'"))
+    .map(card => card.cut('<').0)
+    .join(", ")
+}
+
+test "an aborted stop doesn't hide a fault, with one stop for each pairing" with scenarios {
+  rows = """
+    R1,D1,-0.5,1,0.1 R1,D2,3000,-0.5,90.1 R1,D3,5999.5,-1,179.9 R1,D4,8999,-1,270
+    R2,D1,12,1,-0.1 R2,D2,2999.5,11.5,90.1 R2,D3,5987,-0.5,180 R2,D4,8999.5,-11.5,270.1
+    R3,D1,-0.5,1,0 R3,D2,3001,-1,89.9 R3,D3,5999,1,180 R3,D4,9000,1,270
+    R4,D1,1,0.5,0.1 R4,D2,2999.5,0.5,90.1 R4,D3,5999,-0.5,179.9 R4,D4,8999,0,269.9
+    R5,D1,-0.5,0.5,-0.1 R5,D2,2999.5,0,90.1 R5,D3,6000,-0.5,180.1 R5,D4,9001,700,270
+    """
+
+  with_picture(rows, picture => {
+    expect picture.contains("Robot docking: 15 of 20 passed")
+    expect picture.contains("taken away, 1 would have failed.")
+    expect picture.contains(": 1 wild stop.") and picture.count("class='target'") == 10
+    expect blamed(picture) == "Robot R2"
+    expect words_of(picture).contains("|1|Robot R2|11.9 mm back||4|0|")
+  })
+}
+
+test "an aborted stop gets nobody blamed, with two stops for each pairing" with scenarios {
+  rows = """
+    R1,D1,-0.5,1,0.1 R1,D1,-0.5,0,0.1 R1,D2,2999,0.5,89.9 R1,D2,3001,1,90
+    R1,D3,6000,-1,179.9 R1,D3,6000.5,-0.5,180.1 R1,D4,9000.5,-1,270 R1,D4,8999.5,0.5,270.1
+    R2,D1,11.5,1,0 R2,D1,11,-1,-0.1 R2,D2,3001,13,90 R2,D2,3000,11,90
+    R2,D3,5987,-0.5,180.1 R2,D3,5987.5,-0.5,180.1 R2,D4,9000.5,-13,269.9 R2,D4,8999,-12,269.9
+    R3,D1,-0.5,0.5,-0.1 R3,D1,0,0.5,0.1 R3,D2,2999.5,0,90.1 R3,D2,2999,0.5,90
+    R3,D3,5999,-1,180 R3,D3,5999,0.5,180 R3,D4,9000,1,270.1 R3,D4,9000,0.5,270.1
+    R4,D1,1,1,-0.1 R4,D1,-0.5,1,0 R4,D2,3001,0,89.9 R4,D2,2999.5,0.5,89.9
+    R4,D3,6000,1,180 R4,D3,6000.5,1,180 R4,D4,9000.5,-0.5,269.9 R4,D4,9001,1,270.1
+    R5,D1,-1,0.5,0.1 R5,D1,1,0,0.1 R5,D2,2999,0,89.9 R5,D2,3000,-1,89.9
+    R5,D3,6001,1,180.1 R5,D3,5999,1,179.9 R5,D4,9000,-0.5,270.1 R5,D4,8999.5,700,270.1
+    """
+
+  with_picture(rows, picture => {
+    expect picture.contains("Robot docking: 31 of 40 passed")
+    expect picture.contains("taken away, 1 would have failed.")
+    expect picture.contains(": 1 wild stop.") and picture.count("class='target'") == 10
+    expect blamed(picture) == "Robot R2" and not picture.contains("offset changes")
+    expect words_of(picture).contains("|1|Robot R2|12.1 mm back||8|0|")
+  })
+}
+
+test "a stop that's turned far away is wild too" with scenarios {
+  rows = """
+    R1,D1,-0.5,1,0.1 R1,D2,3000,-0.5,90.1 R1,D3,5999.5,-13,179.9 R1,D4,8999,-1,270
+    R2,D1,0,1,-0.1 R2,D2,2999.5,-0.5,90.1 R2,D3,5999,-12.5,180 R2,D4,8999.5,0.5,270.1
+    R3,D1,-0.5,1,0 R3,D2,3001,-1,89.9 R3,D3,5999,-11,180 R3,D4,9000,1,270
+    R4,D1,1,0.5,0.1 R4,D2,2999.5,0.5,90.1 R4,D3,5999,-12.5,179.9 R4,D4,8999,0,269.9
+    R5,D1,-0.5,0.5,-0.1 R5,D2,2999.5,0,90.1 R5,D3,6000,-12.5,180.1 R5,D4,9001,-0.5,310
+    """
+
+  with_picture(rows, picture => {
+    expect picture.contains("Robot docking: 14 of 20 passed")
+    expect picture.contains("taken away, 1 would have failed.")
+    expect picture.contains(": 1 wild stop.") and picture.count("class='target'") == 10
+    expect blamed(picture) == "Dock D3" and not picture.lower_ascii().contains("wide scatter")
+  })
+}
+
+test "a robot that's far off at every stop is blamed" with scenarios {
+  rows = """
+    R1,D1,-0.5,1,0.1 R1,D2,3000,-0.5,90.1 R1,D3,5999.5,-1,179.9 R1,D4,8999,-1,270
+    R2,D1,-700,1,-0.1 R2,D2,2999.5,-700.5,90.1 R2,D3,6699,-0.5,180 R2,D4,8999.5,700.5,270.1
+    R3,D1,-0.5,1,0 R3,D2,3001,-1,89.9 R3,D3,5999,1,180 R3,D4,9000,1,270
+    R4,D1,1,0.5,0.1 R4,D2,2999.5,0.5,90.1 R4,D3,5999,-0.5,179.9 R4,D4,8999,0,269.9
+    R5,D1,-0.5,0.5,-0.1 R5,D2,2999.5,0,90.1 R5,D3,6000,-0.5,180.1 R5,D4,9001,-0.5,270
+    """
+
+  with_picture(rows, picture => {
+    expect blamed(picture) == "Robot R2" and not picture.contains("wild stop")
+  })
+}
+
+test "a robot and a dock that are far off at every stop are both blamed" with scenarios {
+  rows = """
+    R1,D1,-0.5,1,0.1 R1,D2,3000,-0.5,90.1 R1,D3,5949.5,-1,179.9 R1,D4,8999,-1,270
+    R2,D1,60,1,-0.1 R2,D2,2999.5,59.5,90.1 R2,D3,5889,-0.5,180 R2,D4,8999.5,-59.5,270.1
+    R3,D1,-0.5,1,0 R3,D2,3001,-1,89.9 R3,D3,5949,1,180 R3,D4,9000,1,270
+    R4,D1,1,0.5,0.1 R4,D2,2999.5,0.5,90.1 R4,D3,5949,-0.5,179.9 R4,D4,8999,0,269.9
+    R5,D1,-0.5,0.5,-0.1 R5,D2,2999.5,0,90.1 R5,D3,5950,-0.5,180.1 R5,D4,9001,-0.5,270
+    """
+
+  with_picture(rows, picture => {
+    expect blamed(picture) == "Robot R2, Dock D3" and not picture.contains("wild stop")
+    expect picture.contains("taken away, 0 would have failed.")
+  })
+}
+
+test "nothing says which of a lone pair's two stops is the stray" with scenarios {
+  with_picture("R1,D1,0,0,0 R1,D1,-700,0,0", picture => {
+    expect picture.contains("Robot docking: 1 of 2 passed") and not picture.contains("wild stop")
+    expect picture.count("class='target'") == 1 and blamed(picture) == "R1 + D1"
   })
 }

@@ -1,5 +1,6 @@
 import ./made_up { full_trial }
 import ./pose { shortest_turn }
+import ./svg_text { words_of }
 import ./trial { Stop }
 
 const tolerance = Tolerance { forward: 10_000, left: 5000, turn: 1000 }
@@ -14,14 +15,6 @@ fn drawn(stops: [Stop]) -> Text { draw(Report.of(stops, tolerance)) }
 fn card_of(picture: Str, title: Str) -> Text {
   (_, some(rest)) = picture.cut_text("<title>{title}</title>") else panic("no card for {title}")
   rest.cut_text("<title>").0
-}
-
-// Returns the words of a picture, or of part of one, with a bar after each piece.
-fn words_of(source: Str) -> Text {
-  source.lines()
-    .filter_map(line => line.strip_suffix("</text>"))
-    .map(line => "{line.cut_last('>').1 else ""}|")
-    .join("")
 }
 
 test "the corrections are listed with the most useful first" {
