@@ -1,5 +1,7 @@
+import random
 import ./findings { Report }
-import ./made_up { full_trial, scattered }
+import ./groups
+import ./made_up { full_trial, scattered, visit }
 import ./pose { Pose }
 import ./wording
 
@@ -31,4 +33,126 @@ test "an aborted approach is counted and circled, and doesn't hide a fault" {
   expect faults.map(finding => wording.subject(finding.subject)) == ["Robot R2"]
   expect (report.tally.passed, report.tally.failed, report.wild_count) == (32, 17, 1)
   expect report.findings[0].tally.failed == 1 and report.findings[0].enclosing.radius > 990_000
+}
+
+const noise = Pose { forward: 500, left: 500, turn: 50 }
+const small_faults = [Pose { forward: 12_000 }, Pose { left: -12_000 }, Pose { turn: 1500 }]
+
+const far_faults = [
+  Pose { forward: -700_000 },
+  Pose { forward: 60_000 },
+  Pose { forward: -50_000, left: 200_000 },
+  Pose { turn: 8000 },
+]
+
+const mishaps = [
+  Pose { forward: -700_000 },
+  Pose { forward: -100_000 },
+  Pose { forward: -2_000_000, left: 300_000, turn: -15_000 },
+  Pose { turn: 40_000 },
+  Pose { turn: 180_000 },
+]
+
+// A made-up trial, and one more stop that went astray.
+type Drawn { stops: List<Stop>, stray: Stop }
+
+fn pick<T: Copy>(edit rng: random.Rng, choices: [T]) -> T { choices[rng.below(choices.size)] }
+
+// Draws up to six robots and six docks, with up to three faults. A pairing has up to four stops,
+// and most have few or none.
+fn draw(seed: Int, faults: [Pose]) -> Drawn {
+  var rng = random.new(seed)
+  var robots = List.filled(rng.between(1, 6), Pose {})
+  var docks = List.filled(rng.between(1, 6), Pose {})
+  for _ in 0..rng.below(4) {
+    edit side = if rng.chance(0.5) { robots } else { docks }
+    side[rng.below(side.size)] = pick(edit rng, faults)
+  }
+
+  coverage = pick(edit rng, [0.3, 0.5, 0.8, 1.0])
+  var stops = List<Stop>()
+  for robot in 1..=robots.size {
+    for dock in 1..=docks.size {
+      repeats = if rng.chance(coverage) { pick(edit rng, [1, 1, 1, 2, 2, 4]) } else { 0 }
+      stops.grow_by(repeats, visit(robots, docks, robot, dock))
+    }
+  }
+
+  aimed = visit(robots, docks, rng.between(1, robots.size), rng.between(1, docks.size))
+  Drawn {
+    stops: scattered(stops, noise, seed),
+    stray: Stop { ..aimed, pose: aimed.pose.plus(pick(edit rng, mishaps)) },
+  }
+}
+
+fn are_linked(stops: [Stop], robot: Text, dock: Text) -> Bool {
+  groups.linked(stops).any(group => group.robots.has(robot) and group.docks.has(dock))
+}
+
+// Whether the other stops outvote the stray: they link its robot to its dock in two separate ways.
+fn Drawn.is_settled(self) -> Bool {
+  for at in 0..@stops.size {
+    if not are_linked(@stops[..at] + @stops[at + 1..], @stray.robot, @stray.dock) { return false }
+  }
+
+  not @stops.is_empty()
+}
+
+// Returns who is at fault, and the correction that each is given.
+fn verdicts(report: Report) -> List<(Text, Pose)> {
+  report.findings
+    .filter(finding => finding.is_at_fault())
+    .map(finding => (wording.subject(finding.subject), finding.correction.offset))
+}
+
+// The stray changes no verdict, and is counted once for each kind of plot.
+fn Drawn.expect_no_harm(self) {
+  before = Report.of(@stops, tolerance)
+  after = Report.of(@stops + [@stray], tolerance)
+  expect verdicts(after) == verdicts(before)
+  expect (before.wild_count, after.wild_count) == (0, 1)
+  expect before.findings.all(was => after.findings.any(now => now.subject == was.subject))
+  for finding in after.findings {
+    if finding.subject is :alone(side, name) {
+      expect finding.stops == (@stops + [@stray]).filter(stop => stop.name(side) == name)
+    }
+  }
+
+  group_plots = after.findings.filter(finding => finding.subject is :together(_, _))
+  expect group_plots.sum(finding => finding.tally.total()) == @stops.size + 1
+}
+
+test "a stray that the other stops outvote changes no verdict, whatever is far off" {
+  drawn = draw(each(0..1000), small_faults[..] + far_faults)
+  if drawn.is_settled() { drawn.expect_no_harm() }
+}
+
+test "where nothing is far off, any other stops that link its robot and dock show up a stray" {
+  drawn = draw(each(0..1000), small_faults)
+  if drawn.stops.size > 1 and are_linked(drawn.stops, drawn.stray.robot, drawn.stray.dock) {
+    drawn.expect_no_harm()
+  }
+}
+
+test "no stop is wild for its robot's or its dock's offset" {
+  stops = draw(each(0..1000), far_faults).stops
+  if not stops.is_empty() { expect Report.of(stops, tolerance).wild_count == 0 }
+}
+
+test "aborted stops don't hide a fault in a log of 600 stops by 20 robots at 15 docks" {
+  seed = each(0..100)
+  var rng = random.new(seed)
+  robots = List.filled_by(20, at => Pose { forward: if at == 1 { 12_000 } else { 0 } })
+  docks = List.filled(15, Pose {})
+  var log = List<Stop>()
+  for _ in 0..600 {
+    log.push(visit(robots, docks, rng.between(1, 20), rng.between(1, 15)))
+  }
+
+  var stops = scattered(log, Pose { forward: 1500, left: 1500, turn: 150 }, seed)
+  aborted = each(1, 3)
+  for edit stop in stops[..aborted] { stop.pose.forward -= 700_000 }
+  report = Report.of(stops, tolerance)
+  expect verdicts(report).map(((name, _)) => name) == ["Robot R2"]
+  expect report.wild_count == aborted
 }
