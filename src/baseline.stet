@@ -3,11 +3,29 @@
 // A trial only measures a robot's effect plus a dock's, so this takes the simplest story: the one
 // whose offsets add up to the least, counting an offset that they all share as one more. Averages
 // wouldn't do, since they spread one robot's fault over all the good ones.
+import vectors { vec3 }
+import ./two_way { Reading, Solution }
 
 // A robot's own offset is its effect less `robots`, and a dock's is its effect less `docks`. The
 // sum of the two is the offset that they share. Moving up to `leeway` from one side to the other
 // would make just as simple a story.
 pub data Baseline { robots: F64, docks: F64, leeway: F64 = 0.0 }
+
+// Returns the robots' baseline, the docks' and the leeway between them, on all three axes.
+pub fn of(solution: Solution) -> (Reading, Reading, Reading) {
+  [x, y, z] = [0, 1, 2].map(axis => {
+    choose(
+      solution.rows.map(effect => effect.value.component(axis)),
+      solution.columns.map(effect => effect.value.component(axis)),
+    )
+  }) else panic("there are three axes")
+
+  (
+    vec3(x.robots, y.robots, z.robots),
+    vec3(x.docks, y.docks, z.docks),
+    vec3(x.leeway, y.leeway, z.leeway),
+  )
+}
 
 pub fn choose(robot_effects: [F64], dock_effects: [F64]) -> Baseline {
   (robots, docks) = (middle(robot_effects, 3), middle(dock_effects, 3))

@@ -1,5 +1,4 @@
 // Fits a steady offset to each robot and each dock, and one that each linked group shares.
-import vectors { vec3 }
 import ./baseline
 import ./groups { Group }
 import ./pose { Pose }
@@ -44,7 +43,7 @@ fn Pair.position(self, side: Side) -> Size {
 
 fn Fit.add_group(edit self, group: Group) {
   (solution, pairs) = solve(group)
-  (for_robots, for_docks, leeway) = baselines(solution)
+  (for_robots, for_docks, leeway) = baseline.of(solution)
   shared = readings.to_pose(for_robots + for_docks)
   var residue = Residue {}
   for pair in pairs { residue += pair.residue }
@@ -131,20 +130,4 @@ fn by_pair(group: Group) -> Map<(Size, Size), List<Reading>> {
   }
 
   pairs
-}
-
-// Returns the robots' baseline, the docks' and the leeway between them.
-fn baselines(solution: Solution) -> (Reading, Reading, Reading) {
-  [x, y, z] = [0, 1, 2].map(axis => {
-    baseline.choose(
-      solution.rows.map(effect => effect.value.component(axis)),
-      solution.columns.map(effect => effect.value.component(axis)),
-    )
-  }) else panic("there are three axes")
-
-  (
-    vec3(x.robots, y.robots, z.robots),
-    vec3(x.docks, y.docks, z.docks),
-    vec3(x.leeway, y.leeway, z.leeway),
-  )
 }

@@ -1,3 +1,4 @@
+import vectors { vec3 }
 import ./made_up { full_trial, visit }
 import ./pose { shortest_turn }
 import ./trial { Stop }

@@ -3,7 +3,6 @@
 import ./pose { Tolerance }
 import ./readings
 import ./trial { Stop }
-import ./two_way { Reading }
 
 // Returns the other stops. Each robot keeps at least one at every dock that it used, so the same
 // robots and docks stay linked.
@@ -22,9 +21,9 @@ pub fn without(stops: [Stop], tolerance: Tolerance) -> List<Stop> {
 // ten times as far from it as they usually are.
 fn typical(repeats: [Stop], tolerance: Tolerance) -> List<Stop> {
   values = readings.of(repeats.map(stop => stop.pose))
-  center = median(values)
+  center = readings.median(values)
   distances = values.map(value => (value - center).abs())
-  limit = (median(distances) * 10.0).max(readings.limits(tolerance) * 3.0)
+  limit = readings.wild_limit(distances, tolerance)
 
   var kept = List<Stop>()
   for at, stop in repeats {
@@ -32,17 +31,4 @@ fn typical(repeats: [Stop], tolerance: Tolerance) -> List<Stop> {
   }
 
   if kept.is_empty() { copy repeats } else { kept }
-}
-
-fn median(values: [Reading]) -> Reading {
-  Reading {
-    x: middle(values.map(it => it.x)),
-    y: middle(values.map(it => it.y)),
-    z: middle(values.map(it => it.z)),
-  }
-}
-
-fn middle(values: [F64]) -> F64 {
-  ordered = values.sorted_by(value => value)
-  (ordered[(ordered.size - 1) / 2] + ordered[ordered.size / 2]) / 2.0
 }

@@ -1,0 +1,90 @@
+// Finds the offsets that most of a group's readings agree on. Least squares would spread one
+// stray reading over all the others, but here it's left standing out by its whole distance.
+import ./baseline
+import ./pose { Tolerance }
+import ./readings { exceeds, modest_median }
+import ./two_way { Cell, Reading, Solution }
+
+// One reading, with the positions of its robot and its dock in their group.
+pub data Vote { robot: Size, dock: Size, reading: Reading }
+
+// The votes have to link all the robots and docks.
+pub data Poll { robot_count: Size, dock_count: Size, votes: List<Vote> }
+
+pub type Consensus { shared: Reading, robots: List<Reading>, docks: List<Reading> }
+
+// Medians can get stuck where a robot or a dock is far off and has few stops. So if some votes
+// disagree, this tries again from a least-squares fit. It takes the answer that fewer votes
+// disagree with, and in a tie the one whose offsets add up to less.
+pub fn Consensus.of(poll: Poll, tolerance: Tolerance) -> Consensus {
+  first = poll.polish(Reading.zero(), List.filled(poll.dock_count, Reading.zero()))
+  limit = readings.wild_limit(poll.votes.map(vote => first.distance(vote)), tolerance)
+  if first.dissent(poll, limit) == 0 { return first }
+
+  solution = poll.without_worst(limit).least_squares()
+  (for_robots, for_docks, _) = baseline.of(solution)
+  second = poll.polish(for_robots + for_docks, solution.columns.map(it => it.value - for_docks))
+  [first, second].min_by(it => (it.dissent(poll, limit), it.total_offset(limit)))
+    else panic("there are two")
+}
+
+// How far a vote is from what its robot's and its dock's offsets lead one to expect.
+pub fn Consensus.distance(self, vote: Vote) -> Reading {
+  (vote.reading - @shared - @robots[vote.robot] - @docks[vote.dock]).abs()
+}
+
+fn Consensus.dissent(self, poll: Poll, limit: Reading) -> Int {
+  poll.votes.count(vote => exceeds(@distance(vote), limit))
+}
+
+fn Consensus.total_offset(self, unit: Reading) -> F64 {
+  var total = @shared.abs()
+  for offset in @robots + @docks { total += offset.abs() }
+  total.over(unit).length()
+}
+
+// Tukey's median polish: the robots and the docks take turns to move to the middle of their votes.
+fn Poll.polish(self, shared: Reading, first_docks: [Reading]) -> Consensus {
+  var robots = List<Reading>(), docks = copy first_docks
+  for _ in 0..2 {
+    robots = @middles(@robot_count, vote => (vote.robot, vote.reading - shared - docks[vote.dock]))
+    docks = @middles(@dock_count, vote => (vote.dock, vote.reading - shared - robots[vote.robot]))
+  }
+
+  Consensus { shared, robots, docks }
+}
+
+// `share` says whose a vote is, and what offset it asks for.
+fn Poll.middles(self, count: Size, share: fn(Vote) -> (Size, Reading)) -> List<Reading> {
+  var asked = List.filled(count, List<Reading>())
+  for vote in @votes {
+    (member, offset) = share(vote)
+    asked[member].push(offset)
+  }
+
+  asked.map(offsets => modest_median(offsets))
+}
+
+// Drops the vote whose loss most improves a least-squares fit. If there's just one stray and the
+// other votes can tell which, that's the one.
+fn Poll.without_worst(self, unit: Reading) -> Poll {
+  solution = @least_squares()
+  var worst: Size? = none, best_gain = 0.0
+  for at, vote in @votes {
+    // A vote with no freedom is the only link between its robot and its dock, and has to stay.
+    freedom = 1.0 - solution.cell_variances[at]
+    if freedom < 1e-3 { continue }
+
+    misfit = vote.reading - solution.rows[vote.robot].value - solution.columns[vote.dock].value
+    gain = misfit.over(unit).length_squared() / freedom
+    if gain > best_gain { (worst, best_gain) = (at, gain) }
+  }
+
+  at = worst else return self
+  Poll { ..self, votes: @votes[..at] + @votes[at + 1..] }
+}
+
+fn Poll.least_squares(self) -> Solution {
+  cells = @votes.map(it => Cell { row: it.robot, column: it.dock, count: 1, mean: it.reading })
+  two_way.solve(@robot_count, @dock_count, cells)
+}
