@@ -14,6 +14,8 @@ None.
 6. One bad robot doesn't get good docks blamed, nor one bad dock good robots, and scatter isn't
    passed off as a steady offset.
 7. No stop is dropped or guessed at: a row that can't be used stops the run, and its line is named.
+8. One stray stop doesn't hide a fault that the other stops show, or get good equipment blamed.
+9. A wild stop is still drawn, circled and counted, and every robot and dock keeps its plot.
 
 ## Other rules
 - A robot is judged alone only if another robot stopped at one of its docks, and a dock only if one
@@ -41,8 +43,14 @@ None.
 - When a robot is only off at some docks, the cards say that the offset changes with the partner.
   No correction is offered for the one pairing.
 - A stop is wild, and left out of the fit, if it's three tolerances from the median of that robot at
-  that dock and ten times as far as is usual there. It takes three stops to tell. A wild stop is
-  still drawn, circled and counted.
+  that dock and ten times as far as is usual there. It takes three stops to tell.
+- A stop is also wild if it's three tolerances from where the rest of its group puts that robot at
+  that dock, and ten times as far as is usual for the robot, the dock and the group. That goes by
+  medians, in which no pairing counts as more than two stops.
+- A pairing's far stops show that it's off or shaky, and the rest of the group can't make them wild,
+  if there are three or more, if they're its only two and agree, or if one agrees with a repeat
+  that isn't far. Two stops agree if they're closer than the limit for a wild stop.
+- Each robot and each dock keeps at least one stop in the fit.
 - A correction is rounded to a power of ten that's at most a fiftieth of the tolerance (but not
   below 0.001), and counted as printed. Ties in the ranking go to the one that loses fewer passes.
   One that brings nothing inside is listed only if its offset is a fault.

@@ -3,6 +3,7 @@
 import ./baseline
 import ./pose { Tolerance }
 import ./readings { exceeds, modest_median }
+import ./trial { Side }
 import ./two_way { Cell, Reading, Solution }
 
 // One reading, with the positions of its robot and its dock in their group.
@@ -47,22 +48,21 @@ fn Consensus.total_offset(self, unit: Reading) -> F64 {
 fn Poll.polish(self, shared: Reading, first_docks: [Reading]) -> Consensus {
   var robots = List<Reading>(), docks = copy first_docks
   for _ in 0..2 {
-    robots = @middles(@robot_count, vote => (vote.robot, vote.reading - shared - docks[vote.dock]))
-    docks = @middles(@dock_count, vote => (vote.dock, vote.reading - shared - robots[vote.robot]))
+    robots = @by_member(:robot, vote => vote.reading - shared - docks[vote.dock]).map(modest_median)
+    docks = @by_member(:dock, vote => vote.reading - shared - robots[vote.robot]).map(modest_median)
   }
 
   Consensus { shared, robots, docks }
 }
 
-// `share` says whose a vote is, and what offset it asks for.
-fn Poll.middles(self, count: Size, share: fn(Vote) -> (Size, Reading)) -> List<Reading> {
-  var asked = List.filled(count, List<Reading>())
+// Returns a list for each robot, or for each dock, with a figure for each of its votes.
+pub fn Poll.by_member(self, side: Side, figure: fn(Vote) -> Reading) -> List<List<Reading>> {
+  var lists = List.filled(if side is :robot { @robot_count } else { @dock_count }, List<Reading>())
   for vote in @votes {
-    (member, offset) = share(vote)
-    asked[member].push(offset)
+    lists[if side is :robot { vote.robot } else { vote.dock }].push(figure(vote))
   }
 
-  asked.map(offsets => modest_median(offsets))
+  lists
 }
 
 // Drops the vote whose loss most improves a least-squares fit. If there's just one stray and the

@@ -63,8 +63,9 @@ pub fn Report.of(stops: [Stop], tolerance: Tolerance) -> Report {
   }
 
   typical = wild.without(stops, tolerance)
-  fit = Fit.of(groups.linked(typical))
-  everyone = suspects.all(stops, groups.linked(stops))
+  linked = groups.linked(typical)
+  fit = Fit.of(linked)
+  everyone = suspects.all(stops, groups.with_stops(linked, stops))
   findings = examine_all(everyone, fit, tolerance)
   Report {
     tolerance,

@@ -30,6 +30,18 @@ pub fn linked(stops: [Stop]) -> List<Group> {
   })
 }
 
+// Returns the same groups with these stops in place of their own. Each goes to its robot's group.
+pub fn with_stops(original: [Group], stops: [Stop]) -> List<Group> {
+  var group_of_robot = Map<Text, Size>()
+  for at, group in original {
+    for robot in group.robots { group_of_robot[robot] = at }
+  }
+
+  var refilled = original.map(it => Group { robots: it.robots, docks: it.docks, stops: [] })
+  for stop in stops { refilled[group_of_robot[stop.robot]].stops.push(stop) }
+  refilled
+}
+
 // Returns each robot or each dock once, with R2 before R10.
 pub fn names(stops: [Stop], side: Side) -> List<Text> {
   var seen = Set<Text>()

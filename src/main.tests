@@ -115,7 +115,8 @@ test "an aborted stop doesn't hide a fault, with one stop for each pairing" with
     expect picture.contains("taken away, 1 would have failed.")
     expect picture.contains(": 1 wild stop.") and picture.count("class='target'") == 10
     expect blamed(picture) == "Robot R2"
-    expect words_of(picture).contains("|1|Robot R2|11.9 mm back||4|0|")
+    expect words_of(picture)
+      .contains("|1|Robot R2|11.9 mm back, 0.3 mm right, 0.01° clockwise||4|0|")
   })
 }
 
@@ -138,7 +139,7 @@ test "an aborted stop gets nobody blamed, with two stops for each pairing" with 
     expect picture.contains("taken away, 1 would have failed.")
     expect picture.contains(": 1 wild stop.") and picture.count("class='target'") == 10
     expect blamed(picture) == "Robot R2" and not picture.contains("offset changes")
-    expect words_of(picture).contains("|1|Robot R2|12.1 mm back||8|0|")
+    expect words_of(picture).contains("|1|Robot R2|12.1 mm back, 0.1 mm left||8|0|")
   })
 }
 

@@ -98,6 +98,10 @@ fn Drawn.is_settled(self) -> Bool {
   not @stops.is_empty()
 }
 
+fn Drawn.is_lone_pair_of_two(self) -> Bool {
+  @stops.count(stop => stop.robot == @stray.robot or stop.dock == @stray.dock) == 1
+}
+
 // Returns who is at fault, and the correction that each is given.
 fn verdicts(report: Report) -> List<(Text, Pose)> {
   report.findings
@@ -129,7 +133,10 @@ test "a stray that the other stops outvote changes no verdict, whatever is far o
 
 test "where nothing is far off, any other stops that link its robot and dock show up a stray" {
   drawn = draw(each(0..1000), small_faults)
-  if drawn.stops.size > 1 and are_linked(drawn.stops, drawn.stray.robot, drawn.stray.dock) {
+  if not are_linked(drawn.stops, drawn.stray.robot, drawn.stray.dock) { return }
+  if drawn.is_lone_pair_of_two() {
+    expect Report.of(drawn.stops + [drawn.stray], tolerance).wild_count == 0
+  } else {
     drawn.expect_no_harm()
   }
 }

@@ -1,0 +1,99 @@
+// Finds the wild stops that their own repeats can't give away, by comparing them with the rest of
+// their group.
+import arrays
+import ./consensus { Consensus, Poll, Vote }
+import ./groups { Group }
+import ./pose { Tolerance }
+import ./readings { exceeds, wild_limit }
+import ./trial { Side, Stop }
+import ./two_way { Reading }
+
+// It takes this many stops to tell what's usual for a pairing, a robot or a dock.
+pub const enough_to_tell = 3
+
+pub fn find(group: Group, tolerance: Tolerance) -> List<Stop> {
+  votes = votes_of(group)
+  pairings = positions_by_pairing(votes)
+  poll = Poll {
+    robot_count: group.robots.size,
+    dock_count: group.docks.size,
+    votes: pairings.flat_map(own => at_most_two(own.map(at => votes[at]))),
+  }
+
+  consensus = Consensus.of(poll, tolerance)
+  of_group = wild_limit(poll.votes.map(vote => consensus.distance(vote)), tolerance)
+  everyone = Poll { ..poll, votes }
+
+  // A shaky robot's or dock's stops are all far out, which is its fault and no accident.
+  [of_robot, of_dock] = arrays.map([Side.robot, Side.dock], side => {
+    everyone.by_member(side, vote => consensus.distance(vote)).map(own => {
+      if own.size < enough_to_tell { of_group } else { wild_limit(own, tolerance).max(of_group) }
+    })
+  })
+
+  found = pairings.flat_map(own => {
+    limit = of_robot[votes[own[0]].robot].max(of_dock[votes[own[0]].dock])
+    far = own.filter(at => exceeds(consensus.distance(votes[at]), limit))
+    if far.is_empty() or is_confirmed(far, own, votes, limit) { [] } else { far }
+  })
+
+  worst_first = found.sorted_by(at => -consensus.distance(votes[at]).over(of_group).length())
+  leaving_everyone_a_stop(worst_first, everyone).map(at => group.stops[at])
+}
+
+// Returns a vote for each stop.
+fn votes_of(group: Group) -> List<Vote> {
+  (robots, docks) = (groups.positions(group.robots), groups.positions(group.docks))
+  values = readings.of(group.stops.map(stop => stop.pose))
+  List.filled_by(values.size, at => Vote {
+    robot: robots[group.stops[at].robot],
+    dock: docks[group.stops[at].dock],
+    reading: values[at],
+  })
+}
+
+fn positions_by_pairing(votes: [Vote]) -> List<List<Size>> {
+  var positions = Map<(Size, Size), List<Size>>()
+  for at, vote in votes {
+    positions.get_or_insert((vote.robot, vote.dock), []).push(at)
+  }
+
+  positions.values()
+}
+
+// One busy pairing that's off mustn't outvote its robot's stops at all the other docks.
+fn at_most_two(repeats: [Vote]) -> List<Vote> {
+  if repeats.size < enough_to_tell { return copy repeats }
+  List.filled(2, Vote { ..repeats[0], reading: readings.median(repeats.map(it => it.reading)) })
+}
+
+// Whether a pairing's far stops show that the pairing itself is off, or shaky. They do if there are
+// enough of them, if they're its only two and agree, or if one is close to a stop that isn't far.
+fn is_confirmed(far: [Size], pairing: [Size], votes: [Vote], limit: Reading) -> Bool {
+  if far.size >= enough_to_tell { return true }
+  witnesses = if pairing.size == 2 { copy pairing } else { pairing.filter(at => not far.has(at)) }
+  far.any(at => witnesses.any(other => {
+    other != at and not exceeds((votes[other].reading - votes[at].reading).abs(), limit)
+  }))
+}
+
+// A robot or a dock can't be fitted without a stop, and each of its own may be out on another axis.
+fn leaving_everyone_a_stop(found: [Size], everyone: Poll) -> List<Size> {
+  var of_robot = List.filled(everyone.robot_count, 0), of_dock = List.filled(everyone.dock_count, 0)
+  for vote in everyone.votes {
+    of_robot[vote.robot] += 1
+    of_dock[vote.dock] += 1
+  }
+
+  var dropped = List<Size>()
+  for at in found {
+    Vote { robot, dock, .. } = everyone.votes[at]
+    if of_robot[robot] > 1 and of_dock[dock] > 1 {
+      of_robot[robot] -= 1
+      of_dock[dock] -= 1
+      dropped.push(at)
+    }
+  }
+
+  dropped
+}
