@@ -77,3 +77,20 @@ test "a robot or a dock keeps a stop when each is out on a different axis" {
   expect find(groups.linked(stops)[0], tolerance) == [short]
   expect Report.of(stops, tolerance).findings.size == 10
 }
+
+test "an aborted stop that's the only link to another robot and dock gets neither blamed" {
+  stops = fleet() + visits("R5", [(9, 0), (9, 1), (9, -1), (1, -700)])
+  expect blamed(stops) == "Robot R2"
+}
+
+test "a stop that's the only link still shows which of a robot and its own dock is far off" {
+  at_home = visits("R5", [(9, -700), (9, -701), (9, -699)])
+  expect blamed(fleet() + at_home + visits("R5", [(1, -700)])) == "Robot R2, Robot R5"
+  expect blamed(fleet() + at_home + visits("R5", [(1, 0)])) == "Robot R2, Dock D9"
+  expect blamed(fleet() + at_home + visits("R5", [(1, -300)])) == "Robot R2, Robot R5, Dock D9"
+}
+
+test "two stops elsewhere show that a robot was tuned to a dock that's off" {
+  stops = fleet() + visits("R5", [(9, 0), (9, 1), (9, -1), (1, 60), (each(1, 2), 60)])
+  expect blamed(stops) == "Robot R2, Robot R5, Dock D9"
+}
