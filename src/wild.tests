@@ -3,6 +3,7 @@ import ./findings { Report }
 import ./groups
 import ./made_up { full_trial, scattered, visit }
 import ./pose { Pose }
+import ./trial { Side }
 import ./wording
 
 const tolerance = Tolerance { forward: 10_000, left: 10_000, turn: 1000 }
@@ -131,9 +132,12 @@ test "a stray that the other stops outvote changes no verdict, whatever is far o
   if drawn.is_settled() { drawn.expect_no_harm() }
 }
 
-test "where nothing is far off, any other stops that link its robot and dock show up a stray" {
+test "where nothing is far off, any other stops of its robot and its dock show up a stray" {
   drawn = draw(each(0..1000), small_faults)
-  if not are_linked(drawn.stops, drawn.stray.robot, drawn.stray.dock) { return }
+  if Side.all.any(side => not groups.names(drawn.stops, side).has(drawn.stray.name(side))) {
+    return
+  }
+
   if drawn.is_lone_pair_of_two() {
     expect Report.of(drawn.stops + [drawn.stray], tolerance).wild_count == 0
   } else {
