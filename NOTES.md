@@ -50,6 +50,9 @@ None.
 - A pairing's far stops show that it's off or shaky, and the rest of the group can't make them wild,
   if there are three or more, if they're its only two and agree, or if one agrees with a repeat
   that isn't far. Two stops agree if they're closer than the limit for a wild stop.
+- A stop that's the only link between two parts of a group is wild if it's that far beyond anything
+  that its robot's median stop and its dock's could add up to. The parts are then separate groups,
+  and the stop is drawn with its robot's.
 - Each robot and each dock keeps at least one stop in the fit.
 - A correction is rounded to a power of ten that's at most a fiftieth of the tolerance (but not
   below 0.001), and counted as printed. Ties in the ranking go to the one that loses fewer passes.

@@ -1,5 +1,6 @@
 // Finds the offsets that most of a group's readings agree on. Least squares would spread one
 // stray reading over all the others, but here it's left standing out by its whole distance.
+import arrays
 import ./baseline
 import ./pose { Tolerance }
 import ./readings { exceeds, modest_median }
@@ -12,7 +13,15 @@ pub data Vote { robot: Size, dock: Size, reading: Reading }
 // The votes have to link all the robots and docks.
 pub data Poll { robot_count: Size, dock_count: Size, votes: List<Vote> }
 
-pub type Consensus { shared: Reading, robots: List<Reading>, docks: List<Reading> }
+// A robot and a dock, by their positions.
+type Pairing = (Size, Size)
+
+pub type Consensus {
+  shared: Reading,
+  robots: List<Reading>,
+  docks: List<Reading>,
+  only_links: Map<Pairing, Reading> = Map(),  // the distances of the votes that no fit can check
+}
 
 // Medians can get stuck where a robot or a dock is far off and has few stops. So if some votes
 // disagree, this tries again from a least-squares fit. It takes the answer that fewer votes
@@ -22,16 +31,19 @@ pub fn Consensus.of(poll: Poll, tolerance: Tolerance) -> Consensus {
   limit = readings.wild_limit(poll.votes.map(vote => first.distance(vote)), tolerance)
   if first.dissent(poll, limit) == 0 { return first }
 
-  solution = poll.without_worst(limit).least_squares()
+  whole = poll.least_squares()
+  solution = poll.without_worst(whole, limit).least_squares()
   (for_robots, for_docks, _) = baseline.of(solution)
   second = poll.polish(for_robots + for_docks, solution.columns.map(it => it.value - for_docks))
-  [first, second].min_by(it => (it.dissent(poll, limit), it.total_offset(limit)))
+  best = [first, second].min_by(it => (it.dissent(poll, limit), it.total_offset(limit)))
     else panic("there are two")
+  Consensus { ..best, only_links: poll.only_links(whole) }
 }
 
 // How far a vote is from what its robot's and its dock's offsets lead one to expect.
 pub fn Consensus.distance(self, vote: Vote) -> Reading {
-  (vote.reading - @shared - @robots[vote.robot] - @docks[vote.dock]).abs()
+  @only_links.get((vote.robot, vote.dock))
+    else (vote.reading - @shared - @robots[vote.robot] - @docks[vote.dock]).abs()
 }
 
 fn Consensus.dissent(self, poll: Poll, limit: Reading) -> Int {
@@ -67,22 +79,40 @@ pub fn Poll.by_member(self, side: Side, figure: fn(Vote) -> Reading) -> List<Lis
 
 // Drops the vote whose loss most improves a least-squares fit. If there's just one stray and the
 // other votes can tell which, that's the one.
-fn Poll.without_worst(self, unit: Reading) -> Poll {
-  solution = @least_squares()
+fn Poll.without_worst(self, solution: Solution, unit: Reading) -> Poll {
   var worst: Size? = none, best_gain = 0.0
   for at, vote in @votes {
-    // A vote with no freedom is the only link between its robot and its dock, and has to stay.
-    freedom = 1.0 - solution.cell_variances[at]
-    if freedom < 1e-3 { continue }
-
+    if is_only_link(solution, at) { continue }
     misfit = vote.reading - solution.rows[vote.robot].value - solution.columns[vote.dock].value
-    gain = misfit.over(unit).length_squared() / freedom
+    gain = misfit.over(unit).length_squared() / (1.0 - solution.cell_variances[at])
     if gain > best_gain { (worst, best_gain) = (at, gain) }
   }
 
   at = worst else return self
   Poll { ..self, votes: @votes[..at] + @votes[at + 1..] }
 }
+
+// A fit matches any vote that's the only link between two parts of a group, by giving one part's
+// robots and docks offsets that cancel. So such a vote is only believed as far as its robot's usual
+// reading, or its dock's, or some of each would account for it. Returns how far beyond that it is.
+fn Poll.only_links(self, solution: Solution) -> Map<Pairing, Reading> {
+  [robots, docks] = arrays.map([Side.robot, Side.dock], side => {
+    @by_member(side, vote => vote.reading).map(modest_median)
+  })
+
+  var distances = Map<Pairing, Reading>()
+  for at, vote in @votes {
+    if not is_only_link(solution, at) { continue }
+    (robot, dock) = (robots[vote.robot], docks[vote.dock])
+    (middle, reach) = ((robot + dock) / 2.0, (robot.abs() + dock.abs()) / 2.0)
+    distances[(vote.robot, vote.dock)] = ((vote.reading - middle).abs() - reach).max(Reading.zero())
+  }
+
+  distances
+}
+
+// Its fitted value then rests on that vote alone, so it has a whole reading's variance.
+fn is_only_link(solution: Solution, vote: Size) -> Bool { solution.cell_variances[vote] > 0.999 }
 
 fn Poll.least_squares(self) -> Solution {
   cells = @votes.map(it => Cell { row: it.robot, column: it.dock, count: 1, mean: it.reading })

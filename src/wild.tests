@@ -55,7 +55,7 @@ const mishaps = [
 ]
 
 // A made-up trial, and one more stop that went astray.
-type Drawn { stops: List<Stop>, stray: Stop }
+type Drawn { stops: List<Stop>, stray: Stop, has_opposite_faults: Bool }
 
 fn pick<T: Copy>(edit rng: random.Rng, choices: [T]) -> T { choices[rng.below(choices.size)] }
 
@@ -83,6 +83,7 @@ fn draw(seed: Int, faults: [Pose]) -> Drawn {
   Drawn {
     stops: scattered(stops, noise, seed),
     stray: Stop { ..aimed, pose: aimed.pose.plus(pick(edit rng, mishaps)) },
+    has_opposite_faults: robots.any(robot => docks.any(dock => robot.forward * dock.forward < 0)),
   }
 }
 
@@ -145,9 +146,15 @@ test "where nothing is far off, any other stops of its robot and its dock show u
   }
 }
 
+// Where a robot's and a dock's faults cancel, a stop that's their only link to the rest looks just
+// like a stray.
 test "no stop is wild for its robot's or its dock's offset" {
-  stops = draw(each(0..1000), far_faults).stops
-  if not stops.is_empty() { expect Report.of(stops, tolerance).wild_count == 0 }
+  drawn = draw(each(0..1000), far_faults)
+  kept = without(drawn.stops, tolerance)
+  for stop in drawn.stops.filter(it => not kept.has(it)) {
+    expect drawn.has_opposite_faults
+    expect not are_linked(drawn.stops.filter(it => it != stop), stop.robot, stop.dock)
+  }
 }
 
 test "aborted stops don't hide a fault in a log of 600 stops by 20 robots at 15 docks" {
