@@ -1,9 +1,9 @@
 // Finds the offsets that most of a group's readings agree on. Least squares would spread one
 // stray reading over all the others, but here it's left standing out by its whole distance.
-import arrays
+import graph
 import ./baseline
 import ./pose { Tolerance }
-import ./readings { exceeds, modest_median }
+import ./readings { exceeds, trimmed_mean }
 import ./trial { Side }
 import ./two_way { Cell, Reading, Solution }
 
@@ -23,21 +23,22 @@ pub type Consensus {
   only_links: Map<Pairing, Reading> = Map(),  // the distances of the votes that no fit can check
 }
 
-// Medians can get stuck where a robot or a dock is far off and has few stops. So if some votes
-// disagree, this tries again from a least-squares fit. It takes the answer that fewer votes
-// disagree with, and in a tie the one whose offsets add up to less.
+// Medians can get stuck where a robot or a dock is far off and has few stops. So unless the votes
+// that disagree are plainly outvoted, this tries again from a least-squares fit. It takes the
+// answer that fewer votes disagree with, and in a tie the one whose offsets add up to less.
 pub fn Consensus.of(poll: Poll, tolerance: Tolerance) -> Consensus {
-  first = poll.polish(Reading.zero(), List.filled(poll.dock_count, Reading.zero()))
-  limit = readings.wild_limit(poll.votes.map(vote => first.distance(vote)), tolerance)
-  if first.dissent(poll, limit) == 0 { return first }
+  limit = readings.least_wild_limit(tolerance)
+  first = poll.polish(Reading.zero(), List.filled(poll.dock_count, Reading.zero()), limit)
+  if first.outvotes_dissent(poll, limit) { return first }
 
   whole = poll.least_squares()
   solution = poll.without_worst(whole, limit).least_squares()
   (for_robots, for_docks, _) = baseline.of(solution)
-  second = poll.polish(for_robots + for_docks, solution.columns.map(it => it.value - for_docks))
+  second =
+    poll.polish(for_robots + for_docks, solution.columns.map(it => it.value - for_docks), limit)
   best = [first, second].min_by(it => (it.dissent(poll, limit), it.total_offset(limit)))
     else panic("there are two")
-  Consensus { ..best, only_links: poll.only_links(whole) }
+  Consensus { ..best, only_links: poll.only_links(whole, limit) }
 }
 
 // How far a vote is from what its robot's and its dock's offsets lead one to expect.
@@ -50,21 +51,42 @@ fn Consensus.dissent(self, poll: Poll, limit: Reading) -> Int {
   poll.votes.count(vote => exceeds(@distance(vote), limit))
 }
 
+// Whether each vote that disagrees has its robot linked to its dock in two separate ways, by votes
+// that agree. A vote goes into the second set of links only if the first has no use for it.
+fn Consensus.outvotes_dissent(self, poll: Poll, limit: Reading) -> Bool {
+  var once = graph.UnionFind.new(), twice = graph.UnionFind.new(), dissent = List<(Size, Size)>()
+  for vote in poll.votes {
+    (robot, dock) = (vote.robot, poll.robot_count + vote.dock)
+    if exceeds(@distance(vote), limit) {
+      dissent.push((robot, dock))
+    } else if not once.union(robot, dock) {
+      _ = twice.union(robot, dock)
+    }
+  }
+
+  dissent.all(((robot, dock)) => twice.find(robot) == twice.find(dock))
+}
+
 fn Consensus.total_offset(self, unit: Reading) -> F64 {
   var total = @shared.abs()
   for offset in @robots + @docks { total += offset.abs() }
   total.over(unit).length()
 }
 
-// Tukey's median polish: the robots and the docks take turns to move to the middle of their votes.
-fn Poll.polish(self, shared: Reading, first_docks: [Reading]) -> Consensus {
+// As in Tukey's median polish, the robots and the docks take turns to move to the middle of their
+// votes.
+fn Poll.polish(self, shared: Reading, first_docks: [Reading], limit: Reading) -> Consensus {
   var robots = List<Reading>(), docks = copy first_docks
   for _ in 0..2 {
-    robots = @by_member(:robot, vote => vote.reading - shared - docks[vote.dock]).map(modest_median)
-    docks = @by_member(:dock, vote => vote.reading - shared - robots[vote.robot]).map(modest_median)
+    robots = @centers(:robot, limit, vote => vote.reading - shared - docks[vote.dock])
+    docks = @centers(:dock, limit, vote => vote.reading - shared - robots[vote.robot])
   }
 
   Consensus { shared, robots, docks }
+}
+
+fn Poll.centers(self, side: Side, limit: Reading, figure: fn(Vote) -> Reading) -> List<Reading> {
+  @by_member(side, figure).map(figures => trimmed_mean(figures, limit))
 }
 
 // Returns a list for each robot, or for each dock, with a figure for each of its votes.
@@ -95,11 +117,9 @@ fn Poll.without_worst(self, solution: Solution, unit: Reading) -> Poll {
 // A fit matches any vote that's the only link between two parts of a group, by giving one part's
 // robots and docks offsets that cancel. So such a vote is only believed as far as its robot's usual
 // reading, or its dock's, or some of each would account for it. Returns how far beyond that it is.
-fn Poll.only_links(self, solution: Solution) -> Map<Pairing, Reading> {
-  [robots, docks] = arrays.map([Side.robot, Side.dock], side => {
-    @by_member(side, vote => vote.reading).map(modest_median)
-  })
-
+fn Poll.only_links(self, solution: Solution, limit: Reading) -> Map<Pairing, Reading> {
+  robots = @centers(:robot, limit, vote => vote.reading)
+  docks = @centers(:dock, limit, vote => vote.reading)
   var distances = Map<Pairing, Reading>()
   for at, vote in @votes {
     if not is_only_link(solution, at) { continue }

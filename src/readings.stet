@@ -1,7 +1,6 @@
 // Converts between poses, whose headings go around a circle, and readings that can be averaged.
-import arrays
 import sorted
-import vectors { vec3 }
+import vectors { Axis, vec3 }
 import ./pose { Pose, Tolerance, full_turn, nearest_unit, shortest_turn }
 import ./two_way { Reading }
 
@@ -37,27 +36,43 @@ pub fn limits(tolerance: Tolerance) -> Reading {
 
 // How far out a stop has to be to be wild, given how far out the comparable ones are.
 pub fn wild_limit(distances: [Reading], tolerance: Tolerance) -> Reading {
-  (median(distances) * 10.0).max(limits(tolerance) * 3.0)
+  (median(distances) * 10.0).max(least_wild_limit(tolerance))
 }
 
-pub fn median(values: [Reading]) -> Reading { middle(values, (low, high) => (low + high) / 2.0) }
+pub fn least_wild_limit(tolerance: Tolerance) -> Reading { limits(tolerance) * 3.0 }
 
-// Of two middle values, this takes the one nearer zero. Their mean would be half a stray.
-pub fn modest_median(values: [Reading]) -> Reading {
-  middle(values, (low, high) => if high.abs() < low.abs() { high } else { low })
-}
-
-// Passes each axis's two middle values to `choose`. They're the same one if the count is odd.
-fn middle(values: [Reading], choose: fn(F64, F64) -> F64) -> Reading {
-  [x, y, z] = arrays.map([0, 1, 2], axis => {
-    var parts = values.map(value => value.component(axis))
-    half = parts.size / 2
-    sorted.select_nth(edit parts, half, (a, b) => a < b)
-    low = parts[..parts.size - half].max() else panic("there's at least one value")
-    choose(low, parts[half])
+pub fn median(values: [Reading]) -> Reading {
+  by_axis(values, (_, parts) => {
+    (low, high) = middle_two(parts)
+    (low + high) / 2.0
   })
+}
 
-  vec3(x, y, z)
+// Averages the values that are within `limit` of the middle one. Of two middle values, it starts
+// from the one nearer zero, since their mean could be half a stray.
+pub fn trimmed_mean(values: [Reading], limit: Reading) -> Reading {
+  by_axis(values, (axis, parts) => {
+    (low, high) = middle_two(parts)
+    middle = if high.abs() < low.abs() { high } else { low }
+    near = parts.filter(part => (part - middle).abs() <= limit.component(axis))
+    near.sum() / F64(near.size)
+  })
+}
+
+fn by_axis(values: [Reading], summarize: fn(Axis, [F64]) -> F64) -> Reading {
+  vec3(
+    summarize(0, values.map(it => it.x)),
+    summarize(1, values.map(it => it.y)),
+    summarize(2, values.map(it => it.z)),
+  )
+}
+
+// They're the same value if the count is odd.
+fn middle_two(values: [F64]) -> (F64, F64) {
+  var parts = copy values
+  half = parts.size / 2
+  sorted.select_nth(edit parts, half, (a, b) => a < b)
+  (parts[..parts.size - half].max() else panic("there's at least one value"), parts[half])
 }
 
 fn middle_of_widest_gap(ordered: [Int]) -> Int {

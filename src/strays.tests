@@ -94,3 +94,14 @@ test "two stops elsewhere show that a robot was tuned to a dock that's off" {
   stops = fleet() + visits("R5", [(9, 0), (9, 1), (9, -1), (1, 60), (each(1, 2), 60)])
   expect blamed(stops) == "Robot R2, Robot R5, Dock D9"
 }
+
+test "a dock's offset isn't taken for the usual miss, which would let a small stray through" {
+  stops = each(
+    visits("R1", [(1, 12)]) + visits("R2", [(1, 12), (2, 0), (2, 0)]) + visits("R3", [(2, 0)]),
+    visits("R1", [(1, 12), (1, 12), (2, -38), (2, -38)])
+      + visits("R3", [(1, 12), (2, -38), (2, -38)]),
+  )
+
+  stray = visits("R3", [(1, -88)])
+  expect find(groups.linked(stops + stray)[0], tolerance) == stray
+}
