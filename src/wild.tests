@@ -36,6 +36,18 @@ test "an aborted approach is counted and circled, and doesn't hide a fault" {
   expect report.findings[0].tally.failed == 1 and report.findings[0].enclosing.radius > 990_000
 }
 
+test "an aborted approach isn't the failure that gets a robot's harmless scatter blamed" {
+  var stops = full_trial(List.filled(3, Pose {}), List.filled(2, Pose {}), 8)
+  for at, edit stop in stops {
+    stop.pose.forward = (at % 4 * 2 - 3) * (if stop.robot == "R1" { 2000 } else { 200 })
+  }
+
+  aborted = Stop { robot: "R1", dock: "D1", pose: Pose { forward: -700_000 } }
+  report = Report.of(stops + [aborted], tolerance)
+  expect (report.tally.failed, report.wild_count) == (1, 1)
+  expect verdicts(report) == []
+}
+
 const noise = Pose { forward: 500, left: 500, turn: 50 }
 const small_faults = [Pose { forward: 12_000 }, Pose { left: -12_000 }, Pose { turn: 1500 }]
 
