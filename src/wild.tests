@@ -186,3 +186,21 @@ test "aborted stops don't hide a fault in a log of 600 stops by 20 robots at 15 
   expect verdicts(report).map(((name, _)) => name) == ["Robot R2"]
   expect report.wild_count == aborted
 }
+
+// Here R1 scatters more than its peers, and R2 is off at D2 alone, mostly within the tolerance.
+test "a wild stop changes nothing that's said of anyone's offset or scatter" {
+  seed = each(0..200)
+  var rng = random.new(seed), stops = List<Stop>()
+  for at, stop in full_trial(List.filled(4, Pose {}), List.filled(3, Pose {}), rng.between(2, 6)) {
+    left = if stop.robot == "R2" and stop.dock == "D2" { 8000 } else { 0 }
+    deviations = if stop.robot == "R1" { Pose { ..noise, forward: 3500 } } else { noise }
+    stops += scattered([Stop { ..stop, pose: Pose { left } }], deviations, seed * 100 + at)
+  }
+
+  stray = Stop { ..pick(edit rng, stops), pose: pick(edit rng, mishaps) }
+  [before, after] = [stops, stops + [stray]].map(trial => {
+    Report.of(trial, tolerance).findings.map(it => (it.subject, it.offset, it.spread))
+  }) else panic("there are two")
+
+  expect after == before
+}
