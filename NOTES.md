@@ -54,6 +54,7 @@ None.
   that its robot's median stop and its dock's could add up to. The parts are then separate groups,
   and the stop is drawn with its robot's.
 - Each robot and each dock keeps at least one stop in the fit.
+- The verdicts ignore wild stops, so one doesn't count as the failure that makes scatter a fault.
 - A correction is rounded to a power of ten that's at most a fiftieth of the tolerance (but not
   below 0.001), and counted as printed. Ties in the ranking go to the one that loses fewer passes.
   One that brings nothing inside is listed only if its offset is a fault.

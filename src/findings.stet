@@ -62,11 +62,12 @@ pub fn Report.of(stops: [Stop], tolerance: Tolerance) -> Report {
     result.ranking[at - 1].brought_in >= result.ranking[at].brought_in
   }
 
-  typical = wild.without(stops, tolerance)
+  wild_stops = wild.find(stops, tolerance)
+  typical = stops.filter(stop => not wild_stops.has(stop))
   linked = groups.linked(typical)
   fit = Fit.of(linked)
   everyone = suspects.all(stops, groups.with_stops(linked, stops))
-  findings = examine_all(everyone, fit, tolerance)
+  findings = examine_all(everyone, fit, wild_stops, tolerance)
   Report {
     tolerance,
     tally: Tally.of(stops, tolerance),
@@ -99,7 +100,12 @@ fn worth_listing(findings: [Finding]) -> List<Correction> {
 }
 
 // Members come before their groups, so a group's scatter may already have been traced to one.
-fn examine_all(everyone: [Suspect], fit: Fit, tolerance: Tolerance) -> List<Finding> {
+fn examine_all(
+  everyone: [Suspect],
+  fit: Fit,
+  wild_stops: Set<Stop>,
+  tolerance: Tolerance,
+) -> List<Finding> {
   claim result.size == everyone.size
   claim every at, finding in result {
     finding.subject == everyone[at].subject and is_true_to_stops(finding, tolerance)
@@ -107,7 +113,7 @@ fn examine_all(everyone: [Suspect], fit: Fit, tolerance: Tolerance) -> List<Find
 
   var findings = List<Finding>(), wide = Set<Subject>()
   for suspect in everyone {
-    finding = examine(suspect, fit.estimates[suspect.subject], wide, tolerance)
+    finding = examine(suspect, fit.estimates[suspect.subject], wild_stops, wide, tolerance)
     if finding.spread is :wide { wide.add(finding.subject) }
     findings.push(finding)
   }
@@ -118,6 +124,7 @@ fn examine_all(everyone: [Suspect], fit: Fit, tolerance: Tolerance) -> List<Find
 fn examine(
   suspect: Suspect,
   estimate: Estimate,
+  wild_stops: Set<Stop>,
   wide: Set<Subject>,
   tolerance: Tolerance,
 ) -> Finding {
@@ -126,16 +133,20 @@ fn examine(
 
   // Rounding comes first, so that the counts are for the very correction that's printed.
   correction = Correction.of(suspect, tolerance.rounded(estimate.offset), tolerance)
-  tally = Tally.of(suspect.stops, tolerance)
+
+  // A wild stop is counted, but it's no evidence against anyone.
+  (subject, evidence) = (suspect.subject, suspect.stops.filter(stop => not wild_stops.has(stop)))
+  outcome = Tally.of(evidence, tolerance)
+  gain = Correction.of(Suspect { subject, stops: evidence }, correction.offset, tolerance)
   Finding {
-    subject: suspect.subject,
+    subject,
     stops: suspect.stops,
-    tally,
+    tally: Tally.of(suspect.stops, tolerance),
     enclosing: circle.enclosing(suspect.stops.map(stop => stop.pose)),
     estimate,
     correction,
-    offset: verdict.Offset.of(estimate, correction, tolerance),
-    spread: verdict.Spread.of(suspect.subject, estimate, tally, wide, tolerance),
+    offset: verdict.Offset.of(estimate, gain, tolerance),
+    spread: verdict.Spread.of(subject, estimate, outcome, wide, tolerance),
   }
 }
 

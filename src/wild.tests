@@ -9,10 +9,12 @@ import ./wording
 const tolerance = Tolerance { forward: 10_000, left: 10_000, turn: 1000 }
 
 fn kept(poses: [Pose]) -> Int {
-  without(poses.map(pose => Stop { robot: "R", dock: "D", pose }), tolerance).size
+  stops = poses.map(pose => Stop { robot: "R", dock: "D", pose })
+  found = find(stops, tolerance)
+  stops.count(stop => not found.has(stop))
 }
 
-test "only a stop that's far from its own repeats is wild" {
+test "in a lone pair, only a stop that's far from its own repeats is wild" {
   expect kept([0, 1000, 2_000_000].map(forward => Pose { forward })) == 2
   expect kept([180_000, 100, -100].map(turn => Pose { turn })) == 2
   expect kept([0, 0, 30_000].map(left => Pose { left })) == 3
@@ -162,8 +164,7 @@ test "where nothing is far off, any other stops of its robot and its dock show u
 // like a stray.
 test "no stop is wild for its robot's or its dock's offset" {
   drawn = draw(each(0..1000), far_faults)
-  kept = without(drawn.stops, tolerance)
-  for stop in drawn.stops.filter(it => not kept.has(it)) {
+  for stop in find(drawn.stops, tolerance) {
     expect drawn.has_opposite_faults
     expect not are_linked(drawn.stops.filter(it => it != stop), stop.robot, stop.dock)
   }
