@@ -1,7 +1,7 @@
 // Finds the stops that would wreck a least-squares fit, such as an approach that was aborted a
 // meter short. They're only kept from the fit and the verdicts, and are still drawn and counted.
 import ./groups
-import ./pose { Tolerance }
+import ./pose { Pose, Tolerance }
 import ./readings
 import ./strays { enough_to_tell }
 import ./trial { Stop }
@@ -9,30 +9,33 @@ import ./trial { Stop }
 // Each robot and each dock keeps at least one other stop, but they may not all stay linked.
 pub fn find(stops: [Stop], tolerance: Tolerance) -> Set<Stop> {
   var found = Set.of(groups.linked(stops).flat_map(group => strays.find(group, tolerance)))
-  var by_pair = Map<(Text, Text), List<Stop>>()
+  var by_pair = Map<(Text, Text), List<Pose>>()
   for stop in stops {
     if not found.has(stop) {
-      by_pair.get_or_insert((stop.robot, stop.dock), []).push(stop)
+      by_pair.get_or_insert((stop.robot, stop.dock), []).push(stop.pose)
     }
   }
 
-  for _, repeats in by_pair { found.extend(among_repeats(repeats, tolerance)) }
+  for (robot, dock), repeats in by_pair {
+    for pose in among_repeats(repeats, tolerance) { found.add(Stop { robot, dock, pose }) }
+  }
+
   found
 }
 
 // A stop is wild if, on some axis, it's both three tolerances from the median of its repeats and
 // ten times as far from it as they usually are.
-fn among_repeats(repeats: [Stop], tolerance: Tolerance) -> List<Stop> {
+fn among_repeats(repeats: [Pose], tolerance: Tolerance) -> List<Pose> {
   if repeats.size < enough_to_tell { return [] }
 
-  values = readings.of(repeats.map(stop => stop.pose))
+  values = readings.of(repeats)
   center = readings.median(values)
   distances = values.map(value => (value - center).abs())
   limit = readings.wild_limit(distances, tolerance)
 
-  var found = List<Stop>()
-  for at, stop in repeats {
-    if readings.exceeds(distances[at], limit) { found.push(stop) }
+  var found = List<Pose>()
+  for at, pose in repeats {
+    if readings.exceeds(distances[at], limit) { found.push(pose) }
   }
 
   if found.size == repeats.size { [] } else { found }
