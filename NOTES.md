@@ -46,7 +46,8 @@ None.
   that dock and ten times as far as is usual there. It takes three stops to tell.
 - A stop is also wild if it's three tolerances from where the rest of its group puts that robot at
   that dock, and ten times as far as is usual for the robot, the dock and the group. That goes by
-  medians, in which no pairing counts as more than two stops.
+  medians, in which no pairing counts as more than two stops. A robot's or a dock's usual distance is
+  the greater of along and across.
 - A pairing's far stops show that it's off or shaky, and the rest of the group can't make them wild,
   if there are three or more, if they're its only two and agree, or if one agrees with a repeat
   that isn't far. Two stops agree if they're closer than the limit for a wild stop.

@@ -27,7 +27,7 @@ pub fn find(group: Group, tolerance: Tolerance) -> List<Stop> {
   // A shaky robot's or dock's stops are all far out, which is its fault and no accident.
   [of_robot, of_dock] = arrays.map([Side.robot, Side.dock], side => {
     everyone.by_member(side, vote => consensus.distance(vote)).map(own => {
-      if own.size < enough_to_tell { of_group } else { wild_limit(own, tolerance).max(of_group) }
+      if own.size < enough_to_tell { of_group } else { member_limit(own, tolerance).max(of_group) }
     })
   })
 
@@ -39,6 +39,14 @@ pub fn find(group: Group, tolerance: Tolerance) -> List<Stop> {
 
   worst_first = found.sorted_by(at => -consensus.distance(votes[at]).over(of_group).length())
   leaving_everyone_a_stop(worst_first, everyone).map(at => group.stops[at])
+}
+
+// A few scattered stops can line up by chance, along the dock or across it. The odd one out mustn't
+// be dropped, or the others would pass for a steady offset. So both ways take the wider limit.
+fn member_limit(distances: [Reading], tolerance: Tolerance) -> Reading {
+  usual = readings.median(distances)
+  position = max(usual.x, usual.y)
+  wild_limit([Reading { ..usual, x: position, y: position }], tolerance)
 }
 
 // Returns a vote for each stop.

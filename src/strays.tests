@@ -58,6 +58,13 @@ test "a shaky robot's stops are only strays at ten times its usual miss" {
   expect strays_among(shaky + [(4, -700)]) == [-700]
 }
 
+test "a shaky robot's scatter isn't passed off as an offset when a few of its stops line up" {
+  var shaky = visits("R5", [(1, 20), (2, 21), (3, 22), (4, -35)])
+  for at, left in [30_000, -25_000, 5000, -10_000] { shaky[at].pose.left = left }
+  expect Report.of(fleet() + shaky, tolerance).wild_count == 0
+  expect not blamed(fleet() + shaky).contains("R5")
+}
+
 test "a robot with two stops is judged on the one that needs the smaller offset" {
   dock = each(1, 2)
   expect blamed(fleet() + visits("R5", [(1, -700), (dock, 0)])) == "Robot R2"
