@@ -46,14 +46,13 @@ None.
   that dock and ten times as far as is usual there. It takes three stops to tell.
 - A stop is also wild if it's three tolerances from where the rest of its group puts that robot at
   that dock, and ten times as far as is usual for the robot, the dock and the group. That goes by
-  medians, in which no pairing counts as more than two stops. A robot's or a dock's usual distance is
-  the greater of along and across.
+  the majority, in which no pairing counts as more than two stops. A robot's or a dock's usual
+  distance is the greater of along and across.
 - A pairing's far stops show that it's off or shaky, and the rest of the group can't make them wild,
   if there are three or more, if they're its only two and agree, or if one agrees with a repeat
   that isn't far. Two stops agree if they're closer than the limit for a wild stop.
 - A stop that's the only link between two parts of a group is wild if it's that far beyond anything
-  that its robot's median stop and its dock's could add up to. The parts are then separate groups,
-  and the stop is drawn with its robot's.
+  that its robot's usual stop and its dock's could add up to.
 - Each robot and each dock keeps at least one stop in the fit.
 - The verdicts ignore wild stops, so one doesn't count as the failure that makes scatter a fault.
 - A correction is rounded to a power of ten that's at most a fiftieth of the tolerance (but not

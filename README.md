@@ -28,10 +28,30 @@ side, and R5 and Cold-store were only tested with each other.
   ticks, the tolerance box, the smallest enclosing circle, an arrow for its own offset, and an
   ellipse for its scatter. Stops far from the ellipse usually show a partner's offset.
 - **Robots and docks that are linked by stops also have a target together,** for any offset that
-  they share. A robot or a dock with nothing to be compared with appears only there.
+  they share. A robot or a dock with nothing to be compared with appears only there. A wild stop
+  isn't a link, and is drawn with its robot's group.
 
 Each stop is fitted by least squares as its robot's offset, plus its dock's, plus a shared one.
 NOTES.md says how those are told apart, and what counts as a fault.
+
+## Wild stops
+A stop that went astray, such as an aborted approach, is left out of the fit and the verdicts. It's
+still drawn, circled and counted, and the picture says how many there were. It has to be over three
+tolerances, and ten times the usual distance, from its own repeats or from where the rest of the
+trial puts that robot at that dock. A robot or a dock that's far off at every stop has an offset.
+
+**Where the stops can't settle which one strayed, the smaller offsets are believed.** A robot whose
+only two stops were perfect and 700 mm short is taken to be good. That's wrong if the robot really is
+far off, and its good stop was the accident. Likewise, a robot and its own dock whose faults cancel
+are taken to be good if just one stop elsewhere says otherwise. More stops settle it.
+
+Some strays can't be recognized:
+- A robot's or a dock's only stop is taken as its offset, even if it was aborted.
+- A pair that was only tested together, twice, has nothing else to go by, and keeps both stops.
+- Two strays that land together, as a pairing's only stops, look like a pairing that's off. So do
+  three or more. They stay in the fit, and can hide a fault. In turn, a pairing that really is far
+  off, but was tried just once, looks like a stray.
+- A smaller miss is scatter, and in a small trial it can still blur a fault.
 
 ## What's proved, and what's tested
 These are proved for every trial, once its stops are in their docks' frames and rounded to 0.001 mm
@@ -45,7 +65,8 @@ and 0.001°:
   outside. Every fitted correction that brings one in is ranked, and none above one that brings more.
 
 The rest is only tested: reading the files, the rotation, which stops go in which plot, that the
-circle is the smallest (to 0.002 mm), the fit, the ellipses, the verdicts, and the drawing and its
-words. A script recomputes the sample's counts from its CSV files, and checks them against the SVG.
+circle is the smallest (to 0.002 mm), which stops are wild, the fit, the ellipses, the verdicts, and
+the drawing and its words. Drawn trials of many shapes check that a stray changes no verdict. A
+script recomputes the sample's counts from its CSV files, and checks them against the SVG.
 Overflow and indexes are checked at run time. A million stops take about 3 seconds, and make an SVG
 of about 110 MB.
