@@ -1,6 +1,5 @@
 // Finds the wild stops that their own repeats can't give away, by comparing them with the rest of
 // their group.
-import arrays
 import ./consensus { Consensus, Poll, Vote }
 import ./groups { Group }
 import ./pose { Tolerance }
@@ -25,14 +24,12 @@ pub fn find(group: Group, tolerance: Tolerance) -> List<Stop> {
   everyone = Poll { ..poll, votes }
 
   // A shaky robot's or dock's stops are all far out, which is its fault and no accident.
-  [of_robot, of_dock] = arrays.map([Side.robot, Side.dock], side => {
-    everyone.by_member(side, vote => consensus.distance(vote)).map(own => {
-      if own.size < enough_to_tell { of_group } else { member_limit(own, tolerance).max(of_group) }
-    })
-  })
+  of_robot = member_limits(everyone, :robot, consensus, tolerance)
+  of_dock = member_limits(everyone, :dock, consensus, tolerance)
 
   found = pairings.flat_map(own => {
-    limit = of_robot[votes[own[0]].robot].max(of_dock[votes[own[0]].dock])
+    Vote { robot, dock, .. } = votes[own[0]]
+    limit = of_group.max(of_robot[robot]).max(of_dock[dock])
     far = own.filter(at => exceeds(consensus.distance(votes[at]), limit))
     if far.is_empty() or is_confirmed(far, own, votes, limit) { [] } else { far }
   })
@@ -41,12 +38,22 @@ pub fn find(group: Group, tolerance: Tolerance) -> List<Stop> {
   leaving_everyone_a_stop(worst_first, everyone).map(at => group.stops[at])
 }
 
-// A few scattered stops can line up by chance, along the dock or across it. The odd one out mustn't
-// be dropped, or the others would pass for a steady offset. So both ways take the wider limit.
-fn member_limit(distances: [Reading], tolerance: Tolerance) -> Reading {
-  usual = readings.median(distances)
-  position = max(usual.x, usual.y)
-  wild_limit([Reading { ..usual, x: position, y: position }], tolerance)
+// Returns how far out a stop has to be to be wild for each robot, or for each dock.
+fn member_limits(
+  everyone: Poll,
+  side: Side,
+  consensus: Consensus,
+  tolerance: Tolerance,
+) -> List<Reading> {
+  everyone.by_member(side, vote => consensus.distance(vote)).map(distances => {
+    if distances.size < enough_to_tell { return readings.least_wild_limit(tolerance) }
+
+    // A few scattered stops can line up by chance, along the dock or across it, and would pass for
+    // a steady offset if the odd one out were dropped. So both ways go by the wider scatter.
+    usual = readings.median(distances)
+    position = max(usual.x, usual.y)
+    wild_limit([Reading { ..usual, x: position, y: position }], tolerance)
+  })
 }
 
 // Returns a vote for each stop.
