@@ -24,6 +24,23 @@ pub fn full_trial(robots: [Pose], docks: [Pose], repeats: Int) -> List<Stop> {
   stops
 }
 
+pub fn pick<T: Copy>(edit rng: random.Rng, choices: [T]) -> T { choices[rng.below(choices.size)] }
+
+// Up to four fifths of the pairings are never tried. The rest have from one to twelve stops, with
+// no scatter.
+pub fn sparse_trial(edit rng: random.Rng, robots: [Pose], docks: [Pose]) -> List<Stop> {
+  coverage = pick(edit rng, [0.2, 0.3, 0.5, 0.8])
+  var stops = List<Stop>()
+  for robot in 1..=robots.size {
+    for dock in 1..=docks.size {
+      repeats = if rng.chance(coverage) { pick(edit rng, [1, 1, 2, 4, 12]) } else { 0 }
+      stops.grow_by(repeats, visit(robots, docks, robot, dock))
+    }
+  }
+
+  stops
+}
+
 // Adds normal scatter with these standard deviations.
 pub fn scattered(stops: [Stop], deviations: Pose, seed: Int) -> List<Stop> {
   var rng = random.new(seed), moved = List<Stop>()

@@ -1,7 +1,7 @@
 import random
 import ./findings { Report }
 import ./groups
-import ./made_up { full_trial, scattered, visit }
+import ./made_up { full_trial, pick, scattered, visit }
 import ./pose { Pose }
 import ./trial { Side }
 import ./wording
@@ -70,8 +70,6 @@ const mishaps = [
 
 // A made-up trial, and one more stop that went astray.
 type Drawn { stops: List<Stop>, stray: Stop, has_opposite_faults: Bool }
-
-fn pick<T: Copy>(edit rng: random.Rng, choices: [T]) -> T { choices[rng.below(choices.size)] }
 
 // Draws up to six robots and six docks, with up to three faults. A pairing has up to four stops,
 // and most have few or none.
