@@ -34,7 +34,8 @@ None.
   to the least is taken, axis by axis. That assumes most of the equipment is good. A tie goes to
   less shared offset. If it's still a tie, the middle is shown and nobody is blamed for that part.
 - An offset is clear if, on some axis, it's beyond three standard errors, or more with few stops.
-  That will flag up to about one good robot or dock in a hundred.
+  That will flag up to about one good robot or dock in a hundred. The error goes by the widest of
+  its own scatter, its group's, and its partners' on average over its stops.
 - A clear offset is a fault if it's over a tenth of the tolerance, and either correcting it gains
   passes or it's out of tolerance by itself.
 - Scatter is a robot's or a dock's fault if it had a failure, and its standard deviation is over a

@@ -1,6 +1,6 @@
 // Tries the whole report on trials with gaps, in which just one robot or dock is bad.
 import random
-import ./made_up { pick, scattered, sparse_trial, visit }
+import ./made_up { full_trial, pick, scattered, sparse_trial, visit }
 import ./pose { Pose }
 import ./trial { Side }
 
@@ -96,4 +96,56 @@ test "an offset at the edge of the tolerance gets a good one blamed in under one
   })
 
   expect wrong < 10
+}
+
+// Gives the bad one's stops a standard deviation of nine tenths of the tolerance, and the rest one.
+fn Trial.with_shaky_one(self, seed: Int) -> Trial {
+  own = Trial { ..self, stops: @stops.filter(stop => stop.name(@side) == @bad_name()) }
+  others = Trial { ..self, stops: @stops.filter(stop => stop.name(@side) != @bad_name()) }
+  Trial { ..self, stops: own.with_scatter(9, seed).stops + others.with_scatter(1, -seed - 1).stops }
+}
+
+// D4 is good, but all that's known of it comes from R1, which is plainly shaky at the other docks.
+test "a shaky robot doesn't get a dock blamed that it alone used, nor a shaky dock a robot" {
+  (side, repeats) = (each(Side.all), each(1, 2))
+  four = List.filled(4, good)
+  only_use = if side is :robot { visit(four, four, 1, 4) } else { visit(four, four, 4, 1) }
+  stops = full_trial(four[..3], four[..3], 12) + List.filled(repeats, only_use)
+  var wrong = 0
+  for seed in 0..300 {
+    trial = Trial { stops, side }.with_shaky_one(seed)
+    blamed = trial.blamed()
+    expect blamed.has(trial.bad_one())
+    if blamed.size > 1 { wrong += 1 }
+  }
+
+  expect wrong <= 6
+}
+
+test "in sparse trials, a shaky one gets under one good one in 200 blamed" {
+  var judged = 0, wrong = 0
+  for seed in 0..1000 {
+    trial = draw(seed, good).with_shaky_one(seed)
+    good_ones = Report.of(trial.stops, tolerance).findings
+      .filter(it => it.subject is :alone(_, _) and it.subject != trial.bad_one())
+    judged += good_ones.size
+    wrong += good_ones.count(it => it.is_at_fault())
+  }
+
+  expect wrong * 200 < judged
+}
+
+test "eight shaky stops or more are passed off as an offset in under one sparse trial in 100" {
+  var judged = 0, wrong = 0
+  for seed in 0..1000 {
+    trial = draw(seed, good).with_shaky_one(seed)
+    findings = Report.of(trial.stops, tolerance).findings
+    if findings.first_where(it => it.subject == trial.bad_one()) is some(own)
+        and own.stops.size >= 8 {
+      judged += 1
+      if own.offset is :costly { wrong += 1 }
+    }
+  }
+
+  expect wrong * 100 < judged
 }

@@ -16,6 +16,7 @@ pub data Estimate {
   residue: Residue,
   group_residue: Residue,
   comparison: Comparison = Comparison {},
+  partners_noise: Reading = Reading.zero(),  // the variance of its partner, at its average stop
 }
 
 // Where the subject would stop on average, if its partners had no offsets of their own.
@@ -35,7 +36,7 @@ pub fn Fit.expected(self, stop: Stop) -> Pose {
 }
 
 // One robot at one dock, by their positions in the group.
-type Pair { robot: Size, dock: Size, residue: Residue }
+type Pair { robot: Size, dock: Size, stop_count: Int, residue: Residue }
 
 fn Pair.position(self, side: Side) -> Size {
   if side is :robot { @robot } else { @dock }
@@ -65,6 +66,7 @@ fn Fit.add_group(edit self, group: Group) {
 
     residues = residues_by(side, group, pairs)
     comparisons = comparisons_by(side, group, pairs)
+    partners_noise = partners_noise_by(side, group, pairs)
     for at, name in group.members(side) {
       @estimates[:alone(side, name)] = Estimate {
         offset: readings.to_pose(effects[at].value - zero),
@@ -74,6 +76,7 @@ fn Fit.add_group(edit self, group: Group) {
         residue: residues[at],
         group_residue: residue,
         comparison: comparisons[at],
+        partners_noise: partners_noise[at],
       }
     }
   }
@@ -95,6 +98,7 @@ fn solve(group: Group) -> (Solution, List<Pair>) {
     Pair {
       robot,
       dock,
+      stop_count: cells[at].count,
       residue: Residue.of_pair(values[(robot, dock)], fitted, solution.cell_variances[at]),
     }
   })
@@ -118,6 +122,21 @@ fn comparisons_by(side: Side, group: Group, pairs: [Pair]) -> List<Comparison> {
   }
 
   comparisons
+}
+
+// A partner whose scatter can't be measured adds nothing.
+fn partners_noise_by(side: Side, group: Group, pairs: [Pair]) -> List<Reading> {
+  variances = residues_by(side.other(), group, pairs).map(it => it.total().variance())
+  size = group.members(side).size
+  var totals = List.filled(size, Reading.zero()), counts = List.filled(size, 0)
+  for pair in pairs {
+    counts[pair.position(side)] += pair.stop_count
+    if variances[pair.position(side.other())] is some(variance) {
+      totals[pair.position(side)] += variance * F64(pair.stop_count)
+    }
+  }
+
+  List.filled_by(size, at => totals[at] / F64(counts[at]))
 }
 
 // Sorts a group's readings by the positions of their robot and their dock.

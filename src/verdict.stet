@@ -78,11 +78,11 @@ fn is_uneven(estimate: Estimate, tally: Tally, tolerance: Tolerance) -> Bool {
   exceeds(misfit.squares, by_chance.max(noticeable * noticeable * F64(tally.total())))
 }
 
-// Takes the worst view of the noise: the whole group's, the subject's own, or how much its offset
-// changes from one partner to the next.
+// Takes the worst view of the noise: the whole group's, the subject's own, its partners', or how
+// much its offset changes from one partner to the next.
 fn margin_of_error(estimate: Estimate) -> Reading? {
   pooled = estimate.group_residue.total()
-  var noise = try pooled.variance()
+  var noise = estimate.partners_noise.max(try pooled.variance())
   for own in [estimate.residue.total(), estimate.residue.misfit] {
     if own.variance() is some(variance) { noise = noise.max(variance) }
   }
