@@ -118,7 +118,8 @@ def check_card(card, misses, tolerance):
 
     [circle] = with_class(card, "enclosing")
     cx, cy, radius = (float(circle.get(key)) for key in ("cx", "cy", "r"))
-    assert abs(max(math.dist(point, (cx, cy)) for _, point in places[1:]) - radius) < 0.03
+    farthest = max(math.dist(point, (cx, cy)) for _, point in places[1:])
+    assert -0.03 < radius - farthest < 0.03 + 0.001 * scale  # It's rounded up to a micrometer.
     stated = float(figure(card, "Circle").split()[0])
     assert radius - 0.02 < stated * scale < radius + 0.02 + min(tolerance[:2]) / 50 * scale
 
