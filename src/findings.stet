@@ -2,11 +2,11 @@
 import ./circle { Circle }
 import ./corrections { Correction }
 import ./fit { Estimate, Fit }
-import ./groups
+import ./groups { Group }
 import ./pose { Tolerance }
-import ./suspects { Subject, Suspect, was_compared }
+import ./suspects { Subject, Suspect, are_apart, is_named, stops_of, was_compared }
 import ./tally { Tally, passes }
-import ./trial { Stop }
+import ./trial { Side, Stop }
 import ./verdict
 import ./wild
 
@@ -43,11 +43,39 @@ spec fn is_fair(subject: Subject, stops: [Stop]) -> Bool {
   if subject is :alone(side, name) { was_compared(stops, side, name) } else { true }
 }
 
+spec fn is_in_a_group(findings: [Finding], side: Side, name: Text) -> Bool {
+  any finding in findings {
+    finding.subject is :together(_, _) and is_named(finding.subject, side, name)
+  }
+}
+
 pub fn Report.of(stops: [Stop], tolerance: Tolerance) -> Report {
   claim result.tally.passed == stops.count(stop => passes(stop, tolerance))
   claim result.tally.passed + result.tally.failed == stops.size
   claim every finding in result.findings { is_true_to_stops(finding, tolerance) }
   claim every finding in result.findings { is_fair(finding.subject, stops) }
+
+  // A plot has all of its subject's stops, wild or not, and no others.
+  claim every finding in result.findings { finding.stops == stops_of(finding.subject, stops) }
+
+  // Every robot and dock is in a group's plot, and no robot's stops are in two of those.
+  claim every stop in stops {
+    is_in_a_group(result.findings, :robot, stop.robot)
+      and is_in_a_group(result.findings, :dock, stop.dock)
+  }
+
+  claim every at, finding in result.findings {
+    every earlier in 0..at { are_apart(finding.subject, result.findings[earlier].subject) }
+  }
+
+  // One that has a peer has its own plot too.
+  claim every side: Side {
+    every name: Text {
+      if was_compared(stops, side, name) {
+        any finding in result.findings { finding.subject == :alone(side, name) }
+      }
+    }
+  }
 
   // The ranking has only the findings' corrections, misses none that helps, and is in order.
   claim every listed in result.ranking {
@@ -65,8 +93,9 @@ pub fn Report.of(stops: [Stop], tolerance: Tolerance) -> Report {
   wild_stops = wild.find(stops, tolerance)
   typical = stops.filter(stop => not wild_stops.has(stop))
   linked = groups.linked(typical)
+  check_nobody_is_lost(linked, wild_stops)
   fit = Fit.of(linked)
-  everyone = suspects.all(stops, groups.with_stops(linked, stops))
+  everyone = suspects.all(stops, linked)
   findings = examine_all(everyone, fit, wild_stops, tolerance)
   Report {
     tolerance,
@@ -77,6 +106,20 @@ pub fn Report.of(stops: [Stop], tolerance: Tolerance) -> Report {
       stop => not tolerance.allows(stop.pose.minus(fit.expected(stop)))
     ),
     wild_count: stops.size - typical.size,
+  }
+}
+
+// wild.find leaves each robot and dock a stop, and so a group. That isn't proved, so it's checked.
+fn check_nobody_is_lost(linked: [Group], wild_stops: Set<Stop>) {
+  claim every stop in wild_stops {
+    (any group in linked { group.robots.has(stop.robot) })
+      and (any group in linked { group.docks.has(stop.dock) })
+  }
+
+  robots = Set.of(linked.flat_map(group => group.robots))
+  docks = Set.of(linked.flat_map(group => group.docks))
+  if not wild_stops.all(stop => robots.has(stop.robot) and docks.has(stop.dock)) {
+    panic("a robot or a dock has only wild stops")
   }
 }
 
@@ -108,7 +151,9 @@ fn examine_all(
 ) -> List<Finding> {
   claim result.size == everyone.size
   claim every at, finding in result {
-    finding.subject == everyone[at].subject and is_true_to_stops(finding, tolerance)
+    finding.subject == everyone[at].subject
+      and finding.stops == everyone[at].stops
+      and is_true_to_stops(finding, tolerance)
   }
 
   var findings = List<Finding>(), wide = Set<Subject>()

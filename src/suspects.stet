@@ -9,6 +9,21 @@ pub data Suspect { subject: Subject, stops: List<Stop> }
 
 pub fn Subject.of(group: Group) -> Subject { :together(group.robots, group.docks) }
 
+pub spec fn is_named(subject: Subject, side: Side, name: Text) -> Bool {
+  match subject {
+    :alone(its_side, its_name) => its_side == side and its_name == name
+    :together(robots, docks) => if side is :robot { robots.has(name) } else { docks.has(name) }
+  }
+}
+
+// A group has its robots' stops. Only a wild one can be at another group's dock.
+pub spec fn stops_of(subject: Subject, stops: [Stop]) -> [Stop] {
+  match subject {
+    :alone(side, name) => stops.filter(stop => stop.name(side) == name)
+    :together(robots, _) => stops.filter(stop => robots.has(stop.robot))
+  }
+}
+
 // Whether another robot stopped at one of this robot's docks, or the same for a dock.
 pub spec fn was_compared(stops: [Stop], side: Side, name: Str) -> Bool {
   any own in stops {
@@ -22,15 +37,55 @@ pub spec fn were_only_together(stops: [Stop], robot: Str, dock: Str) -> Bool {
   every stop in stops { (stop.robot == robot) == (stop.dock == dock) }
 }
 
-// Returns the robots that can be judged alone, then those docks, and then each whole group.
+// Returns the robots that have a peer, then those docks, and then each whole group.
 pub fn all(stops: [Stop], linked: [Group]) -> List<Suspect> {
+  proved require groups.share_no_robot(linked)
+
+  claim every suspect in result { suspect.stops == stops_of(suspect.subject, stops) }
   claim every suspect in result {
     if suspect.subject is :alone(side, name) { was_compared(stops, side, name) }
   }
 
-  lone_suspects(stops, :robot)
-    + lone_suspects(stops, :dock)
-    + linked.map(group => Suspect { subject: Subject.of(group), stops: group.stops })
+  claim every side: Side {
+    every name: Text {
+      if was_compared(stops, side, name) {
+        any suspect in result { suspect.subject == :alone(side, name) }
+      }
+    }
+  }
+
+  claim every group in linked {
+    any suspect in result { suspect.subject == Subject.of(group) }
+  }
+
+  claim every at, suspect in result {
+    every earlier in 0..at { are_apart(suspect.subject, result[earlier].subject) }
+  }
+
+  robots = lone_suspects(stops, :robot)
+  docks = lone_suspects(stops, :dock)
+  whole = whole_groups(stops, linked)
+  robots + docks + whole
+}
+
+// Whether two subjects, if both are groups, have no robot in common.
+pub spec fn are_apart(one: Subject, other: Subject) -> Bool {
+  if one is :together(robots, _) and other is :together(others, _) {
+    every robot in robots { not others.has(robot) }
+  } else {
+    true
+  }
+}
+
+fn whole_groups(stops: [Stop], linked: [Group]) -> List<Suspect> {
+  proved require groups.share_no_robot(linked)
+
+  claim result.size == linked.size
+  claim every at, suspect in result { suspect.subject == Subject.of(linked[at]) }
+  claim every suspect in result { suspect.stops == stops_of(suspect.subject, stops) }
+
+  groups.with_stops(linked, stops)
+    .map(group => Suspect { subject: Subject.of(group), stops: group.stops })
 }
 
 fn lone_suspects(stops: [Stop], side: Side) -> List<Suspect> {
@@ -40,17 +95,45 @@ fn lone_suspects(stops: [Stop], side: Side) -> List<Suspect> {
       and was_compared(stops, side, name)
   }
 
-  comparable = compared(stops, side)
-  var own_stops = Map<Text, List<Stop>>()
-  for stop in stops { own_stops.get_or_insert(stop.name(side), []).push(stop) }
+  claim every suspect in result { suspect.stops == stops_of(suspect.subject, stops) }
+  claim every name: Text {
+    if was_compared(stops, side, name) {
+      any suspect in result { suspect.subject == :alone(side, name) }
+    }
+  }
 
-  groups.names(stops, side)
-    .filter(name => comparable.has(name))
-    .map(name => Suspect { subject: :alone(side, name), stops: own_stops[name] })
+  comparable = compared(stops, side)
+  own_stops = by_name(stops, side)
+  listed = groups.names(stops, side).filter(name => comparable.has(name))
+  prove every name: Text {
+    if was_compared(stops, side, name) { listed.has(name) }
+  }
+
+  found = listed.map(name => Suspect { subject: :alone(side, name), stops: own_stops[name] })
+  prove every at, name in listed { found[at].subject == :alone(side, name) }
+  found
+}
+
+fn by_name(stops: [Stop], side: Side) -> Map<Text, List<Stop>> {
+  claim every name, own in result { own == stops.filter(stop => stop.name(side) == name) }
+
+  var found = Map<Text, List<Stop>>()
+  for at, stop in stops {
+    invariant every name: Text {
+      (found.get(name) else []) == stops[..at].filter(it => it.name(side) == name)
+    }
+
+    found.get_or_insert(stop.name(side), []).push(stop)
+  }
+
+  found
 }
 
 fn compared(stops: [Stop], side: Side) -> Set<Text> {
   claim every name in result { was_compared(stops, side, name) }
+  claim every name: Text {
+    if was_compared(stops, side, name) { result.has(name) }
+  }
 
   var first_with_partner = Map<Text, Size>(), found = Set<Text>()
   for at, stop in stops {
@@ -59,6 +142,11 @@ fn compared(stops: [Stop], side: Side) -> Set<Text> {
     }
 
     invariant every name in found { was_compared(stops, side, name) }
+    invariant every it in stops[..at] {
+      first_with_partner.get(it.name(side.other())) is some(first)
+        and (stops[first].name(side) == it.name(side)
+          or (found.has(it.name(side)) and found.has(stops[first].name(side))))
+    }
 
     earlier = stops[first_with_partner.get_or_insert(stop.name(side.other()), at)]
     if earlier.name(side) != stop.name(side) {

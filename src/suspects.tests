@@ -66,3 +66,21 @@ test "whatever has a peer in its group is judged alone" (pairs: List<(Number, Nu
     }
   }
 }
+
+// Returns the robots that this one is linked to, by adding stops until no more can be reached.
+fn reached_from(robot: Text, stops: [Stop]) -> Set<Text> {
+  var robots = Set.of([robot])
+  for _ in stops {
+    docks = stops.filter(stop => robots.has(stop.robot)).map(stop => stop.dock)
+    robots = Set.of(stops.filter(stop => docks.has(stop.dock)).map(stop => stop.robot))
+  }
+
+  robots
+}
+
+test "a group has just the robots that are linked by stops" (pairs: List<(Number, Number)>) {
+  stops = visits(pairs.map(((robot, dock)) => (Int(robot), Int(dock))))
+  for group in groups.linked(stops) {
+    expect Set.of(group.robots) == reached_from(group.robots[0], stops)
+  }
+}

@@ -203,3 +203,26 @@ test "a wild stop changes nothing that's said of anyone's offset or scatter" {
 
   expect after == before
 }
+
+type Member = Int where 1 <= it <= 3
+type Step = Int where -1 <= it <= 1
+type Visit { robot: Member, dock: Member, forward: Step, left: Step, turn: Step }
+
+// With so few places to stop, many stops are identical, and most of the rest are far apart.
+test "every robot and dock keeps a stop that isn't wild" (visits: List<Visit>) {
+  stops = visits.map(it => Stop {
+    robot: "R{it.robot}",
+    dock: "D{it.dock}",
+    pose: Pose {
+      forward: it.forward * 1_000_000,
+      left: it.left * 1_000_000,
+      turn: it.turn * 90_000,
+    },
+  })
+
+  found = find(stops, tolerance)
+  for side in Side.all {
+    expect groups.names(stops.filter(stop => not found.has(stop)), side)
+      == groups.names(stops, side)
+  }
+}
