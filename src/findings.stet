@@ -3,7 +3,7 @@ import ./circle { Circle }
 import ./corrections { Correction }
 import ./fit { Estimate, Fit }
 import ./groups { Group }
-import ./pose { Tolerance }
+import ./pose { Tolerance, is_inside }
 import ./suspects { Subject, Suspect, are_apart, is_named, stops_of, was_compared }
 import ./tally { Tally, passes }
 import ./trial { Side, Stop }
@@ -26,6 +26,8 @@ pub data Report {
   tally: Tally,
   findings: List<Finding>,
   ranking: List<Correction>,
+  fit: Fit,
+  wild_stops: Set<Stop>,
   failed_without_offsets: Int,  // how many stops would fail if every offset were taken away
   wild_count: Int,              // how many stops were kept from the fit
 }
@@ -47,6 +49,22 @@ spec fn is_in_a_group(findings: [Finding], side: Side, name: Text) -> Bool {
   any finding in findings {
     finding.subject is :together(_, _) and is_named(finding.subject, side, name)
   }
+}
+
+spec fn shows(finding: Finding, fit: Fit) -> Bool {
+  fit.estimates.get(finding.subject) is some(estimate) and identical(finding.estimate, estimate)
+}
+
+// A stop has three offsets: its robot's, its dock's, and the one that its robot's group shares.
+spec fn would_pass_without_offsets(stop: Stop, fit: Fit, tolerance: Tolerance) -> Bool {
+  robot = fit.estimates.get(:alone(:robot, stop.robot)) else return false
+  dock = fit.estimates.get(:alone(:dock, stop.dock)) else return false
+  is_inside(
+    tolerance,
+    stop.pose.forward - robot.offset.forward - dock.offset.forward - robot.shared.forward,
+    stop.pose.left - robot.offset.left - dock.offset.left - robot.shared.left,
+    stop.pose.turn - robot.offset.turn - dock.offset.turn - robot.shared.turn,
+  )
 }
 
 pub fn Report.of(stops: [Stop], tolerance: Tolerance) -> Report {
@@ -90,23 +108,91 @@ pub fn Report.of(stops: [Stop], tolerance: Tolerance) -> Report {
     result.ranking[at - 1].brought_in >= result.ranking[at].brought_in
   }
 
+  // The wild count is of the stops that the fit was made without.
+  claim result.wild_count == stops.count(stop => result.wild_stops.has(stop))
+  claim identical(result.fit, Fit.of(groups.linked(without(stops, result.wild_stops))))
+
+  // The plots show that fit, and every stop, wild or not, is replayed without its offsets.
+  claim every finding in result.findings { shows(finding, result.fit) }
+
+  claim result.failed_without_offsets
+    == stops.count(stop => not would_pass_without_offsets(stop, result.fit, tolerance))
+
   wild_stops = wild.find(stops, tolerance)
-  typical = stops.filter(stop => not wild_stops.has(stop))
+  typical = without(stops, wild_stops)
   linked = groups.linked(typical)
   check_nobody_is_lost(linked, wild_stops)
   fit = Fit.of(linked)
   everyone = suspects.all(stops, linked)
   findings = examine_all(everyone, fit, wild_stops, tolerance)
+  proof everyone_is_in_a_group(stops, wild_stops, linked, everyone, findings)
   Report {
     tolerance,
     tally: Tally.of(stops, tolerance),
     findings,
     ranking: corrections.ranked(worth_listing(findings)),
-    failed_without_offsets: stops.count(
-      stop => not tolerance.allows(stop.pose.minus(fit.expected(stop)))
-    ),
+    failed_without_offsets: count_failed_without_offsets(stops, fit, tolerance),
     wild_count: stops.size - typical.size,
+    fit,
+    wild_stops,
   }
+}
+
+proof fn everyone_is_in_a_group(
+  stops: [Stop],
+  wild_stops: Set<Stop>,
+  linked: [Group],
+  everyone: [Suspect],
+  findings: [Finding],
+) {
+  require every stop in stops.filter(stop => not wild_stops.has(stop)) {
+    any group in linked { group.robots.has(stop.robot) and group.docks.has(stop.dock) }
+  }
+
+  require every stop in wild_stops {
+    (any group in linked { group.robots.has(stop.robot) })
+      and (any group in linked { group.docks.has(stop.dock) })
+  }
+
+  require every group in linked {
+    any suspect in everyone { suspect.subject == Subject.of(group) }
+  }
+
+  require findings.size == everyone.size
+  require every at, finding in findings { finding.subject == everyone[at].subject }
+
+  claim every stop in stops {
+    is_in_a_group(findings, :robot, stop.robot) and is_in_a_group(findings, :dock, stop.dock)
+  }
+
+  prove every group in linked {
+    any finding in findings { finding.subject == Subject.of(group) }
+  }
+
+  prove every stop in stops {
+    any group in linked { group.robots.has(stop.robot) }
+  }
+
+  prove every stop in stops {
+    any group in linked { group.docks.has(stop.dock) }
+  }
+}
+
+fn without(stops: [Stop], wild_stops: Set<Stop>) -> List<Stop> {
+  claim result == stops.filter(stop => not wild_stops.has(stop))
+
+  stops.filter(stop => not wild_stops.has(stop))
+}
+
+fn count_failed_without_offsets(stops: [Stop], fit: Fit, tolerance: Tolerance) -> Int {
+  claim result == stops.count(stop => not would_pass_without_offsets(stop, fit, tolerance))
+
+  var failed = 0
+  for stop in stops {
+    if not tolerance.allows(stop.pose.minus(fit.expected(stop))) { failed += 1 }
+  }
+
+  failed
 }
 
 // wild.find leaves each robot and dock a stop, and so a group. That isn't proved, so it's checked.
@@ -156,6 +242,8 @@ fn examine_all(
       and is_true_to_stops(finding, tolerance)
   }
 
+  claim every finding in result { shows(finding, fit) }
+
   var findings = List<Finding>(), wide = Set<Subject>()
   for suspect in everyone {
     finding = examine(suspect, fit.estimates[suspect.subject], wild_stops, wide, tolerance)
@@ -175,12 +263,13 @@ fn examine(
 ) -> Finding {
   claim result.subject == suspect.subject and result.stops == suspect.stops
   claim is_true_to_stops(result, tolerance)
+  claim identical(result.estimate, estimate)
 
   // Rounding comes first, so that the counts are for the very correction that's printed.
   correction = Correction.of(suspect, tolerance.rounded(estimate.offset), tolerance)
 
   // A wild stop is counted, but it's no evidence against anyone.
-  (subject, evidence) = (suspect.subject, suspect.stops.filter(stop => not wild_stops.has(stop)))
+  (subject, evidence) = (suspect.subject, without(suspect.stops, wild_stops))
   outcome = Tally.of(evidence, tolerance)
   gain = Correction.of(Suspect { subject, stops: evidence }, correction.offset, tolerance)
   Finding {
