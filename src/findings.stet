@@ -3,8 +3,10 @@ import ./circle { Circle }
 import ./corrections { Correction }
 import ./fit { Estimate, Fit }
 import ./groups { Group }
-import ./pose { Tolerance, is_inside }
-import ./suspects { Subject, Suspect, are_apart, is_named, stops_of, was_compared }
+import ./pose { Pose, Tolerance, is_inside }
+import ./suspects {
+  Compared, Subject, Suspect, are_apart, is_fair, is_named, stops_of, was_compared,
+}
 import ./tally { Tally, passes }
 import ./trial { Side, Stop }
 import ./verdict
@@ -41,8 +43,9 @@ spec fn is_true_to_stops(finding: Finding, tolerance: Tolerance) -> Bool {
     and every stop in finding.stops { circle.contains(finding.enclosing, stop.pose) }
 }
 
-spec fn is_fair(subject: Subject, stops: [Stop]) -> Bool {
-  if subject is :alone(side, name) { was_compared(stops, side, name) } else { true }
+// Whether a finding blames its subject, or proposes to correct it.
+spec fn accuses(finding: Finding) -> Bool {
+  finding.is_at_fault() or finding.offset.is_clear() or finding.correction.offset != Pose {}
 }
 
 spec fn is_in_a_group(findings: [Finding], side: Side, name: Text) -> Bool {
@@ -67,11 +70,23 @@ spec fn would_pass_without_offsets(stop: Stop, fit: Fit, tolerance: Tolerance) -
   )
 }
 
+pub spec fn Report.evidence(self, stops: [Stop]) -> [Stop] {
+  stops.filter(stop => not @wild_stops.has(stop))
+}
+
 pub fn Report.of(stops: [Stop], tolerance: Tolerance) -> Report {
   claim result.tally.passed == stops.count(stop => passes(stop, tolerance))
   claim result.tally.passed + result.tally.failed == stops.size
   claim every finding in result.findings { is_true_to_stops(finding, tolerance) }
+
+  // Nobody has a plot alone without a peer, and a wild stop isn't enough to be accused or ranked
+  // on.
   claim every finding in result.findings { is_fair(finding.subject, stops) }
+  claim every finding in result.findings {
+    if accuses(finding) { is_fair(finding.subject, result.evidence(stops)) }
+  }
+
+  claim every listed in result.ranking { is_fair(listed.subject, result.evidence(stops)) }
 
   // A plot has all of its subject's stops, wild or not, and no others.
   claim every finding in result.findings { finding.stops == stops_of(finding.subject, stops) }
@@ -124,7 +139,7 @@ pub fn Report.of(stops: [Stop], tolerance: Tolerance) -> Report {
   check_nobody_is_lost(linked, wild_stops)
   fit = Fit.of(linked)
   everyone = suspects.all(stops, linked)
-  findings = examine_all(everyone, fit, wild_stops, tolerance)
+  findings = examine_all(everyone, Compared.by(typical), fit, wild_stops, tolerance)
   proof everyone_is_in_a_group(stops, wild_stops, linked, everyone, findings)
   Report {
     tolerance,
@@ -211,7 +226,9 @@ fn check_nobody_is_lost(linked: [Group], wild_stops: Set<Stop>) {
 
 fn worth_listing(findings: [Finding]) -> List<Correction> {
   claim every listed in result {
-    any finding in findings { finding.correction == listed }
+    any finding in findings {
+      finding.correction == listed and (listed.brought_in > 0 or finding.offset is :costly)
+    }
   }
 
   claim every finding in findings {
@@ -231,6 +248,7 @@ fn worth_listing(findings: [Finding]) -> List<Correction> {
 // Members come before their groups, so a group's scatter may already have been traced to one.
 fn examine_all(
   everyone: [Suspect],
+  compared: Compared,
   fit: Fit,
   wild_stops: Set<Stop>,
   tolerance: Tolerance,
@@ -243,10 +261,14 @@ fn examine_all(
   }
 
   claim every finding in result { shows(finding, fit) }
+  claim every finding in result {
+    if accuses(finding) or finding.correction.brought_in > 0 { compared.can_judge(finding.subject) }
+  }
 
   var findings = List<Finding>(), wide = Set<Subject>()
   for suspect in everyone {
-    finding = examine(suspect, fit.estimates[suspect.subject], wild_stops, wide, tolerance)
+    var finding = examine(suspect, fit.estimates[suspect.subject], wild_stops, wide, tolerance)
+    if not compared.can_judge(suspect.subject) { finding.withhold_blame(tolerance) }
     if finding.spread is :wide { wide.add(finding.subject) }
     findings.push(finding)
   }
@@ -282,6 +304,18 @@ fn examine(
     offset: verdict.Offset.of(estimate, gain, tolerance),
     spread: verdict.Spread.of(subject, estimate, outcome, wide, tolerance),
   }
+}
+
+// A robot or a dock whose only comparison is a wild stop keeps its plot, but its group answers for
+// it. The fit should already give it no offset, but that rests on floats, and this is proved.
+fn Finding.withhold_blame(edit self, tolerance: Tolerance) {
+  claim not accuses(self) and @correction.brought_in == 0
+  claim @subject == old @subject and @stops == old @stops and identical(@estimate, old @estimate)
+  claim if is_true_to_stops(old self, tolerance) { is_true_to_stops(self, tolerance) }
+
+  @correction = Correction.of(Suspect { subject: @subject, stops: @stops }, Pose {}, tolerance)
+  if @offset.is_clear() { @offset = :unclear }
+  @spread = :ordinary
 }
 
 pub fn Finding.is_at_fault(self) -> Bool { @offset is :costly or @spread is :wide }

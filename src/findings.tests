@@ -149,3 +149,18 @@ test "eight shaky stops or more are passed off as an offset in under one sparse 
 
   expect wrong * 100 < judged
 }
+
+// R9 and D9 are off, and were only tested together, but for one aborted stop elsewhere.
+test "a wild stop doesn't get either of a lone pair blamed, or corrected alone" {
+  (robot, dock) = each(("R9", "D1"), ("R1", "D9"))
+  pair = List.filled(each(3, 8), Stop { robot: "R9", dock: "D9", pose: Pose { forward: 12_000 } })
+  stops = scattered(full_trial([good, good], [good, good], 2) + pair, Pose { left: 500 }, 1)
+  report = Report.of(stops + [Stop { robot, dock, pose: Pose { forward: -700_000 } }], tolerance)
+  both: Subject = :together(["R9"], ["D9"])
+  expect report.wild_count == 1
+  expect report.findings.filter(it => it.is_at_fault()).map(it => it.subject) == [both]
+  expect report.ranking.map(it => it.subject) == [both]
+  for own_plot in [Subject.alone(:robot, "R9"), :alone(:dock, "D9")] {
+    expect report.findings.any(it => it.subject == own_plot and it.correction.offset == good)
+  }
+}

@@ -33,6 +33,11 @@ pub spec fn was_compared(stops: [Stop], side: Side, name: Str) -> Bool {
   }
 }
 
+// Whether these stops are enough to hold the subject responsible.
+pub spec fn is_fair(subject: Subject, stops: [Stop]) -> Bool {
+  if subject is :alone(side, name) { was_compared(stops, side, name) } else { true }
+}
+
 pub spec fn were_only_together(stops: [Stop], robot: Str, dock: Str) -> Bool {
   every stop in stops { (stop.robot == robot) == (stop.dock == dock) }
 }
@@ -127,6 +132,23 @@ fn by_name(stops: [Stop], side: Side) -> Map<Text, List<Stop>> {
   }
 
   found
+}
+
+// The robots and docks that some stops give a peer to be compared with.
+pub data Compared { robots: Set<Text>, docks: Set<Text> }
+
+pub fn Compared.by(stops: [Stop]) -> Compared {
+  claim every subject: Subject { result.can_judge(subject) == is_fair(subject, stops) }
+
+  Compared { robots: compared(stops, :robot), docks: compared(stops, :dock) }
+}
+
+pub fn Compared.can_judge(self, subject: Subject) -> Bool {
+  match subject {
+    :alone(:robot, name) => @robots.has(name)
+    :alone(:dock, name) => @docks.has(name)
+    :together(_, _) => true
+  }
 }
 
 fn compared(stops: [Stop], side: Side) -> Set<Text> {
