@@ -6,6 +6,7 @@ import ./groups { Group }
 import ./pose { Pose, Tolerance, is_inside }
 import ./suspects {
   Compared, Subject, Suspect, are_apart, is_fair, is_named, stops_of, was_compared,
+  were_only_together,
 }
 import ./tally { Tally, passes }
 import ./trial { Side, Stop }
@@ -44,8 +45,10 @@ spec fn is_true_to_stops(finding: Finding, tolerance: Tolerance) -> Bool {
 }
 
 // Whether a finding blames its subject, or proposes to correct it.
-spec fn accuses(finding: Finding) -> Bool {
-  finding.is_at_fault() or finding.offset.is_clear() or finding.correction.offset != Pose {}
+pub spec fn accuses(finding: Finding) -> Bool {
+  finding.offset is not :unknown | :unclear
+    or finding.spread is not :ordinary
+    or finding.correction.offset != Pose {}
 }
 
 spec fn is_in_a_group(findings: [Finding], side: Side, name: Text) -> Bool {
@@ -316,6 +319,31 @@ fn Finding.withhold_blame(edit self, tolerance: Tolerance) {
   @correction = Correction.of(Suspect { subject: @subject, stops: @stops }, Pose {}, tolerance)
   if @offset.is_clear() { @offset = :unclear }
   @spread = :ordinary
+}
+
+// A robot and a dock that were only tested together, but for any wild stops, are only accused
+// or ranked as part of a group.
+pub proof fn lone_pair_is_never_accused_alone(
+  stops: [Stop],
+  tolerance: Tolerance,
+  robot: Text,
+  dock: Text,
+) {
+  claim if Report.of(stops, tolerance) returns report {
+    if is_lone_pair(report, stops, robot, dock) {
+      (every finding in report.findings {
+        if is_one_of_pair(finding.subject, robot, dock) { not accuses(finding) }
+      }) and every listed in report.ranking { not is_one_of_pair(listed.subject, robot, dock) }
+    }
+  }
+}
+
+pub spec fn is_lone_pair(report: Report, stops: [Stop], robot: Text, dock: Text) -> Bool {
+  were_only_together(stops, robot, dock) or were_only_together(report.evidence(stops), robot, dock)
+}
+
+spec fn is_one_of_pair(subject: Subject, robot: Text, dock: Text) -> Bool {
+  subject == :alone(:robot, robot) or subject == :alone(:dock, dock)
 }
 
 pub fn Finding.is_at_fault(self) -> Bool { @offset is :costly or @spread is :wide }

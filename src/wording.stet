@@ -2,7 +2,8 @@
 import ./findings { Finding, Report }
 import ./pose { Pose, Tolerance, precision, round_for }
 import ./scatter { Scatter }
-import ./suspects { Subject }
+import ./suspects { Subject, is_named }
+import ./trial { Side, Stop }
 import ./tally { Tally }
 import ./verdict { Offset, Spread }
 
@@ -124,4 +125,63 @@ pub table caveat(who: Subject, offset: Offset) -> Str {
 
 pub fn wild_stops(count: Int) -> Text {
   "Left out of the fit, but still drawn and counted: {count.with_noun("wild stop")}."
+}
+
+// Whether the words say that someone is at fault, or mention just one of the two sides.
+fn singles_out(words: Str) -> Bool {
+  lower = words.lower_ascii()
+  lower.contains("at fault") or lower.contains("robot") != lower.contains("dock")
+}
+
+fn all_headlines() -> List<Text> {
+  var found = Set<Text>()
+  for who in [Subject.alone(:robot, ""), :alone(:dock, ""), :together([], [])] {
+    for offset in Offset.all {
+      for spread in Spread.all { found.add(headline(who, offset, spread)) }
+    }
+  }
+
+  found.keys()
+}
+
+// The build sorts the headlines by their words, for the claims below.
+const even_handed: List<Text> = all_headlines().filter(words => not singles_out(words))
+const blameless: List<Text> = all_headlines().filter(words => not words.contains("at fault"))
+
+pub proof fn group_is_never_worded_as_one_side(who: Subject, offset: Offset, spread: Spread) {
+  require who is :together(_, _)
+
+  claim even_handed.has(headline(who, offset, spread))
+  claim caveat(who, offset).starts_with("shared")
+}
+
+pub proof fn member_is_called_at_fault_just_when_it_is(finding: Finding, side: Side, name: Text) {
+  require finding.subject == :alone(side, name)
+
+  spec words = headline(finding.subject, finding.offset, finding.spread)
+  claim if finding.is_at_fault() {
+    words.starts_with(if side is :robot { "Robot at fault" } else { "Dock at fault" })
+  } else {
+    blameless.has(words)
+  }
+}
+
+// This joins the report's claims to the words, for any card that has either of the pair on it.
+pub proof fn lone_pair_is_never_singled_out(
+  stops: [Stop],
+  tolerance: Tolerance,
+  robot: Text,
+  dock: Text,
+) {
+  claim if Report.of(stops, tolerance) returns report {
+    if findings.is_lone_pair(report, stops, robot, dock) {
+      every finding in report.findings {
+        if is_named(finding.subject, :robot, robot) or is_named(finding.subject, :dock, dock) {
+          even_handed.has(headline(finding.subject, finding.offset, finding.spread))
+        }
+      }
+    }
+  }
+
+  findings.lone_pair_is_never_accused_alone(stops, tolerance, robot, dock)
 }
