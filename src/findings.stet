@@ -61,6 +61,10 @@ spec fn shows(finding: Finding, fit: Fit) -> Bool {
   fit.estimates.get(finding.subject) is some(estimate) and identical(finding.estimate, estimate)
 }
 
+spec fn corrects_by_fit(finding: Finding, tolerance: Tolerance) -> Bool {
+  finding.correction.offset == tolerance.rounded(finding.estimate.offset)
+}
+
 // A stop has three offsets: its robot's, its dock's, and the one that its robot's group shares.
 spec fn would_pass_without_offsets(stop: Stop, fit: Fit, tolerance: Tolerance) -> Bool {
   robot = fit.estimates.get(:alone(:robot, stop.robot)) else return false
@@ -78,12 +82,12 @@ pub spec fn Report.evidence(self, stops: [Stop]) -> [Stop] {
 }
 
 pub fn Report.of(stops: [Stop], tolerance: Tolerance) -> Report {
+  claim result.tolerance == tolerance
   claim result.tally.passed == stops.count(stop => passes(stop, tolerance))
   claim result.tally.passed + result.tally.failed == stops.size
   claim every finding in result.findings { is_true_to_stops(finding, tolerance) }
 
-  // Nobody has a plot alone without a peer, and a wild stop isn't enough to be accused or ranked
-  // on.
+  // Only one that was compared has its own plot. For blame, a wild stop is no comparison.
   claim every finding in result.findings { is_fair(finding.subject, stops) }
   claim every finding in result.findings {
     if accuses(finding) { is_fair(finding.subject, result.evidence(stops)) }
@@ -104,7 +108,7 @@ pub fn Report.of(stops: [Stop], tolerance: Tolerance) -> Report {
     every earlier in 0..at { are_apart(finding.subject, result.findings[earlier].subject) }
   }
 
-  // One that has a peer has its own plot too.
+  // Each one that was compared has its own plot too.
   claim every side: Side {
     every name: Text {
       if was_compared(stops, side, name) {
@@ -132,6 +136,10 @@ pub fn Report.of(stops: [Stop], tolerance: Tolerance) -> Report {
 
   // The plots show that fit, and every stop, wild or not, is replayed without its offsets.
   claim every finding in result.findings { shows(finding, result.fit) }
+
+  claim every finding in result.findings {
+    if is_fair(finding.subject, result.evidence(stops)) { corrects_by_fit(finding, tolerance) }
+  }
 
   claim result.failed_without_offsets
     == stops.count(stop => not would_pass_without_offsets(stop, result.fit, tolerance))
@@ -268,6 +276,10 @@ fn examine_all(
     if accuses(finding) or finding.correction.brought_in > 0 { compared.can_judge(finding.subject) }
   }
 
+  claim every finding in result {
+    if compared.can_judge(finding.subject) { corrects_by_fit(finding, tolerance) }
+  }
+
   var findings = List<Finding>(), wide = Set<Subject>()
   for suspect in everyone {
     var finding = examine(suspect, fit.estimates[suspect.subject], wild_stops, wide, tolerance)
@@ -288,7 +300,7 @@ fn examine(
 ) -> Finding {
   claim result.subject == suspect.subject and result.stops == suspect.stops
   claim is_true_to_stops(result, tolerance)
-  claim identical(result.estimate, estimate)
+  claim identical(result.estimate, estimate) and corrects_by_fit(result, tolerance)
 
   // Rounding comes first, so that the counts are for the very correction that's printed.
   correction = Correction.of(suspect, tolerance.rounded(estimate.offset), tolerance)

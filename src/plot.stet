@@ -3,7 +3,7 @@ import markup
 import vectors { vec2 }
 import ./findings { Finding }
 import ./fit { Estimate }
-import ./pose { Pose, Tolerance, units_per_degree }
+import ./pose { Pose, Tolerance, is_inside, units_per_degree }
 import ./scatter { Ellipse }
 import ./svg { Point }
 import ./trial { Stop }
@@ -20,6 +20,8 @@ pub table Mark | label: Str     | shape: Str {
 }
 
 fn Mark.of(pose: Pose, tolerance: Tolerance) -> Mark {
+  claim (result is :pass) == is_inside(tolerance, pose.forward, pose.left, pose.turn)
+
   if tolerance.allows(pose) { return :pass }
   if tolerance.allows_position(pose) { :turned } else { :displaced }
 }

@@ -7,10 +7,17 @@ pub data Stop { robot: Text, dock: Text, pose: Pose }
 pub type Side = robot | dock
 
 pub fn Side.other(self) -> Side {
+  claim result != self
+
   if self is :robot { :dock } else { :robot }
 }
 
 pub fn Stop.name(self, side: Side) -> Str {
+  claim match side {
+    :robot => result == @robot
+    :dock => result == @dock
+  }
+
   if side is :robot { @robot } else { @dock }
 }
 
