@@ -51,6 +51,9 @@ Some strays can't be recognized:
 - Two strays that land together, as a pairing's only stops, look like a pairing that's off. So do
   three or more. They stay in the fit, and can hide a fault. In turn, a pairing that really is far
   off, but was tried just once, looks like a stray.
+- In a sparse trial, strays in different pairings can vouch for each other, by looking like links
+  that agree. Where each robot kept to its own dock, three strays in pairings drawn at random
+  changed the blame in 26 of 300 trials. Two can be enough, but one never was.
 - A smaller miss is scatter, and in a small trial it can still blur a fault.
 
 ## What's proved, and what's tested

@@ -226,3 +226,18 @@ test "every robot and dock keeps a stop that isn't wild" (visits: List<Visit>) {
       == groups.names(stops, side)
   }
 }
+
+// README.md gives the limit: two strays or more can vouch for each other here.
+test "where each robot keeps to its own dock, one stray in any pairing changes no verdict" {
+  (robots, docks) = ([Pose {}, small_faults[0], Pose {}, Pose {}], List.filled(4, Pose {}))
+  at_home = [1, 2, 3, 4].flat_map(own => List.filled(6, visit(robots, docks, own, own)))
+  aimed = visit(robots, docks, each(1..5), each(1..5))
+  drawn = Drawn {
+    stops: scattered(at_home, noise, 1),
+    stray: Stop { ..aimed, pose: aimed.pose.plus(each(mishaps)) },
+    has_opposite_faults: false,
+  }
+
+  expect verdicts(Report.of(drawn.stops, tolerance)).map(((name, _)) => name) == ["R2 + D2"]
+  drawn.expect_no_harm()
+}
