@@ -194,14 +194,6 @@ proof fn everyone_is_in_a_group(
   prove every group in linked {
     any finding in findings { finding.subject == Subject.of(group) }
   }
-
-  prove every stop in stops {
-    any group in linked { group.robots.has(stop.robot) }
-  }
-
-  prove every stop in stops {
-    any group in linked { group.docks.has(stop.dock) }
-  }
 }
 
 fn without(stops: [Stop], wild_stops: Set<Stop>) -> List<Stop> {

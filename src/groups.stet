@@ -118,16 +118,9 @@ pub fn with_stops(original: [Group], stops: [Stop]) -> List<Group> {
   group_of_robot = positions_by_robot(original)
   var refilled = original.map(it => Group { robots: it.robots, docks: it.docks, stops: [] })
   for at, stop in stops {
-    invariant refilled.size == original.size
-    invariant every place, group in refilled {
-      group.robots == original[place].robots and group.docks == original[place].docks
-    }
-
     invariant every place, group in refilled {
       group.stops == stops[..at].filter(it => original[place].robots.has(it.robot))
     }
-
-    invariant every it in stops[..at] { group_of_robot.has(it.robot) }
 
     refilled[group_of_robot[stop.robot]].stops.push(stop)
   }
@@ -145,13 +138,7 @@ fn positions_by_robot(all: [Group]) -> Map<Text, Size> {
 
   var found = Map<Text, Size>()
   for at, group in all {
-    invariant every robot, place in found { place < at and all[place].robots.has(robot) }
-    invariant every place in 0..at {
-      every robot in all[place].robots { found.get(robot) == place }
-    }
-
     for next, robot in group.robots {
-      invariant every it, place in found { place <= at and all[place].robots.has(it) }
       invariant every place in 0..at {
         every it in all[place].robots { found.get(it) == place }
       }

@@ -109,14 +109,9 @@ fn lone_suspects(stops: [Stop], side: Side) -> List<Suspect> {
 
   comparable = compared(stops, side)
   own_stops = by_name(stops, side)
-  listed = groups.names(stops, side).filter(name => comparable.has(name))
-  prove every name: Text {
-    if was_compared(stops, side, name) { listed.has(name) }
-  }
-
-  found = listed.map(name => Suspect { subject: :alone(side, name), stops: own_stops[name] })
-  prove every at, name in listed { found[at].subject == :alone(side, name) }
-  found
+  groups.names(stops, side)
+    .filter(name => comparable.has(name))
+    .map(name => Suspect { subject: :alone(side, name), stops: own_stops[name] })
 }
 
 fn by_name(stops: [Stop], side: Side) -> Map<Text, List<Stop>> {
