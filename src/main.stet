@@ -36,14 +36,20 @@ Options is cli.Cli {
 type Failure = bad_data(Text) | bad_file(Text) | write_failed(Text)
 
 fn read_input(file: cli.File, out: cli.File?) -> Text {
-  {
+  bytes = {
     if out is some(output) and io.is_same_file(file.path(), output.path()) {
       fail Failure.bad_file("--out would overwrite {file.text()}")
     }
 
-    io.read_text(file.path())
+    io.read(file.path())
   } catch io.Error(e) {
     fail Failure.bad_file(e.unquoted())
+  }
+
+  bytes.utf8() else {
+    at = bytes.split('\n').list().find_where(line => line.utf8() is none)
+      else panic("a line break is never inside a character")
+    fail Failure.bad_file("{file.text()}: it isn't UTF-8 text, on line {at + 1}")
   }
 }
 

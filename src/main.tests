@@ -56,6 +56,16 @@ test "bad data is named, and the last picture is kept" with scenarios {
   })
 }
 
+test "a row that isn't UTF-8 is named" with scenarios {
+  with_tool(() => {
+    write_file("stops", concat([stops, "R", [0xe9], ",East,0,0,0\nR1,East,0,0,0\n"]))
+    expect run_command("docks stops {limits}") == CommandResult {
+      exit_code: 2,
+      stderr: "dockscatter: stops: it isn't UTF-8 text, on line 6\n",
+    }
+  })
+}
+
 test "an input is never overwritten" with scenarios {
   with_tool(() => {
     for input in ["docks", "stops"] {
