@@ -38,7 +38,11 @@ test "one bad member takes all the blame, in a fleet of any size" (
   if is_robot { robots[1] = offset } else { docks[1] = offset }
   culprit: Subject = if is_robot { :alone(:robot, "R2") } else { :alone(:dock, "D2") }
   found = offsets(full_trial(robots, docks, 1))
-  if offset == good { expect found.is_empty() } else { expect found == [(culprit, offset)] }
+  expect found == if offset == good { [] } else { [(culprit, offset)] }
+}
+
+test "good equipment has no offsets" {
+  expect offsets(full_trial(List.filled(each(1..7), good), List.filled(each(1..7), good), 1)) == []
 }
 
 test "a lone pair shares its offset, whatever else is in the trial" {
