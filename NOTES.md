@@ -8,7 +8,8 @@ None.
    faces.
 2. Every pass count is a count of the stops that were measured, and never an estimate from the fit.
 3. A plot's enclosing circle contains every one of its stops.
-4. When a robot and a dock were only tested together, neither is blamed alone.
+4. When a robot and a dock were only tested together, neither is blamed alone, even if one has a wild
+   stop elsewhere.
 5. A correction is credited with just the failed stops that it would have brought inside, and none
    is ranked above one that brings in more.
 6. One bad robot doesn't get good docks blamed, nor one bad dock good robots, and scatter isn't
@@ -30,6 +31,7 @@ None.
 - Names are matched exactly, apart from spaces around them. Column names ignore case.
 - A file with no rows, a dock that's listed twice and a stop at an unlisted dock are errors. A dock
   with no stops isn't drawn. The output may not be one of the inputs.
+- A file that isn't UTF-8 counts as one that can't be read, and its first such line is named.
 - Of all the ways to split the fit among robots, docks and the group, the one whose offsets add up
   to the least is taken, axis by axis. That assumes most of the equipment is good. A tie goes to
   less shared offset. If it's still a tie, the middle is shown and nobody is blamed for that part.

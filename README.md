@@ -29,10 +29,15 @@ side, and R5 and Cold-store were only tested with each other.
   ellipse for its scatter. Stops far from the ellipse usually show a partner's offset.
 - **Robots and docks that are linked by stops also have a target together,** for any offset that
   they share. A robot or a dock with nothing to be compared with appears only there. A wild stop
-  isn't a link, and is drawn with its robot's group.
+  isn't a link, and is drawn with its robot's group. One whose only comparison is a wild stop keeps
+  its own target, but is never blamed or corrected alone.
 
 Each stop is fitted by least squares as its robot's offset, plus its dock's, plus a shared one.
 NOTES.md says how those are told apart, and what counts as a fault.
+
+**A shaky robot or dock can mislead a sparse trial.** If it has few stops, or is the only link
+between others, its scatter can pass for an offset, its own or theirs. In drawn sparse trials with
+one shaky member, about one good robot or dock in 230 was blamed. More stops settle it.
 
 ## Wild stops
 A stop that went astray, such as an aborted approach, is left out of the fit and the verdicts. It's
@@ -57,19 +62,41 @@ Some strays can't be recognized:
 - A smaller miss is scatter, and in a small trial it can still blur a fault.
 
 ## What's proved, and what's tested
-These are proved for every trial, once its stops are in their docks' frames and rounded to 0.001 mm
-and 0.001°:
-- A stop passes exactly when both its position and its heading are in tolerance.
+These are proved for every trial that gets a picture, once its stops are in their docks' frames and
+rounded to 0.001 mm and 0.001°. They hold whichever stops are found to be wild.
+- A stop passes, and is given the mark of a pass, exactly when both its position and its heading are
+  in tolerance.
+- A robot's or a dock's plot has all of its stops and no others, and a group's has those of its
+  robots. No stop is in two groups' plots.
+- A robot has its own plot exactly when another robot stopped at one of its docks, and likewise for
+  a dock.
 - The overall pass count is the number of stops that pass. So is each plot's, of the stops in it.
 - Each enclosing circle contains every stop in its plot.
-- A robot is only judged or corrected alone if another robot stopped at one of its docks, and
-  likewise for a dock. So a pair that was only tested together is never blamed separately.
-- A correction's counts are exactly those of its plot's stops that it would bring inside and push
-  outside. Every fitted correction that brings one in is ranked, and none above one that brings more.
+- A robot or a dock is only blamed, corrected or ranked alone if it was compared by stops that
+  aren't wild. So neither is, of a pair that was only tested together, even with a wild stop
+  elsewhere.
+- The verdict for a group, or for either of such a pair, never says "at fault", and never mentions
+  a robot without a dock or a dock without a robot. A group's correction is noted as shared. A
+  robot's or a dock's verdict says "at fault" exactly when it was judged to be, with the right side.
+- The correction for a group, or for one that was compared, is its fitted offset, rounded. Its counts
+  are exactly those of its plot's stops that it would bring inside and push outside. Every correction
+  that brings one in is ranked, and none above one that brings more.
+- The count of wild stops is the number that the fit was made without.
+- The count that would fail with every offset taken away is exact for that fit, and takes in the
+  wild stops.
 
-The rest is only tested: reading the files, the rotation, which stops go in which plot, that the
-circle is the smallest (to 0.002 mm), which stops are wild, the fit, the ellipses, the verdicts, and
-the drawing and its words. Drawn trials of many shapes check that a stray changes no verdict. A
-script recomputes the sample's counts from its CSV files, and checks them against the SVG.
-Overflow and indexes are checked at run time. A million stops take about 3 seconds, and make an SVG
-of about 110 MB.
+**Checked on every run:** that each robot and dock keeps a stop that isn't wild. Given that, it's
+proved that each is in a group's plot, and so that every stop is. Overflow and indexes are checked at
+run time too. A failed check stops the run, with no picture.
+
+**The rest is only tested:** reading the files, the rotation, that a group is just the robots and
+docks that are linked, that the circle is the smallest (to 0.002 mm), which stops are wild, the fit
+and its rounding, the ellipses, who is judged to be at fault, and putting the plots, counts and
+verdicts on the page.
+- That good equipment isn't blamed is tested on every table of three robots and three docks, and on
+  thousands of drawn sparse trials with one member that's off or shaky.
+- Drawn trials of many shapes check that one stray changes no verdict.
+- A script that shares no code with the program works out the plots, marks, counts and ranking from
+  the CSV files, and checks them against the SVG, for the sample and for 300 drawn trials.
+
+A million stops take 3 to 5 seconds, and make an SVG of about 110 MB.
