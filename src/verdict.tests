@@ -100,3 +100,17 @@ test "a dock isn't blamed for the shaky robot that used it most" {
 test "a lone pair's scatter is held against both together" {
   expect blamed(with_shaky("R1", full_trial([good], [good], 40), 1)) == "R1 + D1"
 }
+
+// Half of the stops at D1 fail, so any nudge back that R2 is given by chance gains a pass.
+test "a robot that's harmlessly to one side isn't blamed for a dock that's too long" {
+  docks = [Pose { forward: 10_000 }, good, good, good]
+  stops = full_trial([good, Pose { left: 2000 }, good, good], docks, 10)
+  deviations = Pose { forward: 1500, left: 1000, turn: 100 }
+  expect blamed(scattered(stops, deviations, each(0..20))) == "Dock D1"
+}
+
+test "a harmless offset doesn't get a robot blamed for one that could as well be a dock's" {
+  robots = [Pose { left: each(500, 2000) }, Pose { forward: 12_000 }]
+  findings = Report.of(full_trial(robots, [good, Pose { forward: -12_000 }], 4), tolerance).findings
+  expect findings.all(finding => finding.offset is :unclear)
+}
