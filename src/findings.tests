@@ -164,3 +164,21 @@ test "a wild stop doesn't get either of a lone pair blamed, or corrected alone" 
     expect report.findings.any(it => it.subject == own_plot and it.correction.offset == good)
   }
 }
+
+// Every robot and dock is moved up to 2 mm sideways, which is too little to fail.
+test "offsets on an axis where nothing fails change no blame" {
+  seed = each(0..500)
+  trial = draw(seed, Pose { forward: 10_000 })
+  stops = scattered(trial.stops, Pose { forward: 2000, left: 300, turn: 100 }, seed)
+  var rng = random.new(seed + 1_000_000), sideways = Map<Text, Int>()
+  for side in Side.all {
+    for name in groups.names(stops, side) { sideways[name] = rng.between(-2000, 2000) }
+  }
+
+  imperfect = stops.map(stop => Stop {
+    ..stop,
+    pose: stop.pose.plus(Pose { left: sideways[stop.robot] + sideways[stop.dock] }),
+  })
+
+  expect Trial { ..trial, stops: imperfect }.blamed() == Trial { ..trial, stops }.blamed()
+}
