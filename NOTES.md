@@ -39,7 +39,8 @@ None.
   That will flag up to about one good robot or dock in a hundred. The error goes by the widest of
   its own scatter, its group's, and its partners' on average over its stops.
 - A clear offset is a fault if it's over a tenth of the tolerance, and either correcting it gains
-  passes or it's out of tolerance by itself.
+  passes or it's out of tolerance by itself. That has to hold of just the axes on which it's both
+  clear and that large. A correction whose whole gain comes from unclear axes "may be chance".
 - Scatter is a robot's or a dock's fault if it had a failure, and its standard deviation is over a
   quarter of the tolerance, and clearly and over 1.5 times that of its peers at the same partners.
   That needs repeated stops. Otherwise it's the group's, if two deviations exceed the tolerance.

@@ -300,7 +300,6 @@ fn examine(
   // A wild stop is counted, but it's no evidence against anyone.
   (subject, evidence) = (suspect.subject, without(suspect.stops, wild_stops))
   outcome = Tally.of(evidence, tolerance)
-  gain = Correction.of(Suspect { subject, stops: evidence }, correction.offset, tolerance)
   Finding {
     subject,
     stops: suspect.stops,
@@ -308,7 +307,7 @@ fn examine(
     enclosing: circle.enclosing(suspect.stops.map(stop => stop.pose)),
     estimate,
     correction,
-    offset: verdict.Offset.of(estimate, gain, tolerance),
+    offset: verdict.Offset.of(estimate, Suspect { subject, stops: evidence }, tolerance),
     spread: verdict.Spread.of(subject, estimate, outcome, wide, tolerance),
   }
 }

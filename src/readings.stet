@@ -13,6 +13,8 @@ pub fn of(poses: [Pose]) -> List<Reading> {
   })
 }
 
+pub fn from_pose(pose: Pose) -> Reading { vec3(F64(pose.forward), F64(pose.left), F64(pose.turn)) }
+
 pub fn to_pose(reading: Reading) -> Pose {
   Pose {
     forward: nearest_unit(reading.x),
@@ -26,9 +28,7 @@ pub fn exceeds(value: Reading, limit: Reading) -> Bool {
   value.x > limit.x or value.y > limit.y or value.z > limit.z
 }
 
-pub fn sizes(pose: Pose) -> Reading {
-  vec3(F64(pose.forward), F64(pose.left), F64(pose.turn)).abs()
-}
+pub fn each_axis(figure: fn(Axis) -> F64) -> Reading { vec3(figure(0), figure(1), figure(2)) }
 
 pub fn limits(tolerance: Tolerance) -> Reading {
   vec3(F64(tolerance.forward), F64(tolerance.left), F64(tolerance.turn))

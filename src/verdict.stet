@@ -1,30 +1,50 @@
 // Tells a steady offset or a wide scatter from chance, and decides whether it's a fault.
 import ./corrections { Correction }
 import ./fit { Estimate }
-import ./pose { Tolerance, nearest_unit }
-import ./readings { exceeds, limits, sizes }
-import ./suspects { Subject }
+import ./pose { Pose, Tolerance, nearest_unit }
+import ./readings { exceeds, limits }
+import ./suspects { Subject, Suspect }
 import ./tally { Tally }
 import ./two_way { Reading }
 
 pub type Offset =
   | unknown  // There are too few stops to measure the scatter.
-  | unclear  // Scatter could have caused it, or it could as well belong to the partners.
-  | slight   // It's real, but at most a tenth of the tolerance.
+  | unclear  // Scatter could have caused what matters of it, or it could as well be the partners'.
+  | slight   // It's real, but what matters of it is at most a tenth of the tolerance.
   | steady   // It's real, but correcting it wouldn't have gained a pass.
   | costly
 
 pub fn Offset.is_clear(self) -> Bool { self is :slight | :steady | :costly }
 
-pub fn Offset.of(estimate: Estimate, correction: Correction, tolerance: Tolerance) -> Offset {
+// Each axis has to be clear by itself, or a harmless offset would vouch for a chance one.
+pub fn Offset.of(estimate: Estimate, evidence: Suspect, tolerance: Tolerance) -> Offset {
   margin = margin_of_error(estimate) else return :unknown
-  size = sizes(estimate.offset)
-  if not exceeds(size, margin) { return :unclear }
-  if not exceeds(size, margin.max(limits(tolerance) / 10.0)) { return :slight }
+  clear = part_beyond(margin, estimate)
+  large = part_beyond(margin.max(limits(tolerance) / 10.0), estimate)
+  if clear == Pose {} { return :unclear }
 
   // When a robot and a dock are both out, neither correction gains anything alone.
-  is_out_by_itself = exceeds(size, margin.max(limits(tolerance)))
-  if is_out_by_itself or correction.brought_in > correction.pushed_out { :costly } else { :steady }
+  if not tolerance.allows(large) { return :costly }
+  if not gains_passes(estimate.offset, evidence, tolerance) {
+    return if large == Pose {} { :slight } else { :steady }
+  }
+
+  if gains_passes(large, evidence, tolerance) { return :costly }
+  if gains_passes(clear, evidence, tolerance) { :slight } else { :unclear }
+}
+
+// Keeps the axes on which the offset is over the limit, less what could as well be the partners'.
+fn part_beyond(limit: Reading, estimate: Estimate) -> Pose {
+  offset = readings.from_pose(estimate.offset)
+  readings.to_pose(readings.each_axis(axis => {
+    (part, leeway) = (offset.component(axis), estimate.leeway.component(axis))
+    if part.abs() > limit.component(axis) { part - part.clamp(-leeway, leeway) } else { 0.0 }
+  }))
+}
+
+fn gains_passes(offset: Pose, evidence: Suspect, tolerance: Tolerance) -> Bool {
+  correction = Correction.of(evidence, tolerance.rounded(offset), tolerance)
+  correction.brought_in > correction.pushed_out
 }
 
 // What's left once the offsets are taken away. It's only held against a subject that had a failure.

@@ -1,6 +1,5 @@
 import ./findings { Report }
 import ./made_up { full_trial, scattered }
-import ./pose { Pose }
 import ./trial { Stop }
 import ./wording
 
