@@ -1,5 +1,5 @@
 import ./findings { Report }
-import ./made_up { full_trial, scattered }
+import ./made_up { full_trial, scattered, visit }
 import ./trial { Stop }
 import ./wording
 
@@ -112,4 +112,10 @@ test "a harmless offset doesn't get a robot blamed for one that could as well be
   robots = [Pose { left: each(500, 2000) }, Pose { forward: 12_000 }]
   findings = Report.of(full_trial(robots, [good, Pose { forward: -12_000 }], 4), tolerance).findings
   expect findings.all(finding => finding.offset is :unclear)
+}
+
+test "a shaky robot is still blamed when most of its stops are at a dock of its own" {
+  (robots, docks) = (List.filled(3, good), List.filled(4, good))
+  at_home = [1, 2, 3].flat_map(own => List.filled(400, visit(robots, docks, own, own + 1)))
+  expect blamed(with_shaky("R1", full_trial(robots, [good], 20) + at_home, 1)) == "Robot R1"
 }
