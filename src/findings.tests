@@ -182,3 +182,18 @@ test "offsets on an axis where nothing fails change no blame" {
 
   expect Trial { ..trial, stops: imperfect }.blamed() == Trial { ..trial, stops }.blamed()
 }
+
+fn Trial.is_called_shaky(self) -> Bool {
+  Report.of(@stops, tolerance).findings.any(it => it.subject == @bad_one() and it.spread is :wide)
+}
+
+test "more of the same scatter, with a partner that nobody else used, never clears a shaky one" {
+  seed = each(0..300)
+  trial = draw(seed, good).with_shaky_one(seed)
+  (robot, dock) = if trial.side is :robot { ("R1", "Own") } else { ("Own", "D1") }
+  repeats = List.filled(each(3, 30, 300), Stop { robot, dock, pose: good })
+  more = Trial { ..trial, stops: repeats }.with_shaky_one(seed + 1000)
+  if trial.is_called_shaky() {
+    expect Trial { ..trial, stops: trial.stops + more.stops }.is_called_shaky()
+  }
+}
