@@ -43,7 +43,8 @@ None.
   clear and that large. A correction whose whole gain comes from unclear axes "may be chance".
 - Scatter is a robot's or a dock's fault if it had a failure, and its standard deviation is over a
   quarter of the tolerance, and clearly and over 1.5 times that of its peers at the same partners.
-  That needs repeated stops. Otherwise it's the group's, if two deviations exceed the tolerance.
+  That needs repeated stops, and goes only by the partners at which a peer repeated too. Otherwise
+  it's the group's, if two deviations exceed the tolerance.
 - When a robot is only off at some docks, the cards say that the offset changes with the partner.
   No correction is offered for the one pairing.
 - A stop is wild, and left out of the fit, if it's three tolerances from the median of that robot at

@@ -15,8 +15,9 @@ pub data Residue { random: Scatter = Scatter {}, misfit: Scatter = Scatter {} }
 pub Residue is vector
 
 // A robot's random scatter beside that of other robots at the same docks, or the same for a dock.
-// `own` and `peers` are sums of squares over equal numbers of stops.
+// `own` and `peers` are sums of squares, each over `count` degrees of freedom.
 pub data Comparison {
+  count: F64 = 0.0,
   own: Reading = Reading.zero(),
   peers: Reading = Reading.zero(),
   uncertainty: Reading = Reading.zero(),  // a quarter of the variance of their difference
@@ -67,6 +68,7 @@ pub fn Comparison.of(own: Scatter, others: Scatter) -> Comparison {
   (some(_), some(variance)) = (own.variance(), others.variance()) else return Comparison {}
   peers = (variance + 1.0) * own.freedom  // Nothing is measured more finely than one unit.
   Comparison {
+    count: own.freedom,
     own: own.squares,
     peers,
     uncertainty: peers * peers * (0.5 / own.freedom + 0.5 / others.freedom),

@@ -80,9 +80,8 @@ fn is_wider_than_peers(estimate: Estimate, tolerance: Tolerance) -> Bool {
 
   // By chance, the log of a ratio of standard deviations varies by about 1 / sqrt(freedom).
   ratio = freedom.map(it => max((critical_value(it) / it.sqrt()).exp(), 1.5))
-  count = estimate.residue.random.freedom
-  limit = root(comparison.peers / count) * ratio
-  exceeds(root(comparison.own / count), limit.max(limits(tolerance) / 4.0))
+  limit = root(comparison.peers / comparison.count) * ratio
+  exceeds(root(comparison.own / comparison.count), limit.max(limits(tolerance) / 4.0))
 }
 
 fn overflows(estimate: Estimate, tolerance: Tolerance) -> Bool {
