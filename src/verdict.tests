@@ -119,3 +119,10 @@ test "a shaky robot is still blamed when most of its stops are at a dock of its 
   at_home = [1, 2, 3].flat_map(own => List.filled(400, visit(robots, docks, own, own + 1)))
   expect blamed(with_shaky("R1", full_trial(robots, [good], 20) + at_home, 1)) == "Robot R1"
 }
+
+// R3's miss is two standard deviations from the others', which is nothing for one stop.
+test "one lucky stop by a third robot doesn't get two good ones blamed for their dock" {
+  stops = full_trial([good, good], [Pose { forward: 10_000 }], 100)
+  lucky = Stop { robot: "R3", dock: "D1", pose: Pose { forward: 6000 } }
+  expect blamed(scattered(stops, noise, 1) + [lucky]) == "3 robots + D1"
+}
