@@ -197,3 +197,28 @@ test "more of the same scatter, with a partner that nobody else used, never clea
     expect Trial { ..trial, stops: trial.stops + more.stops }.is_called_shaky()
   }
 }
+
+// NOTES.md allows one in 100. That has to hold for each shape of trial, and not just on average.
+test "an offset that they all share gets few good ones blamed, however uneven their stops" {
+  shapes: List<List<Int>> = [
+    [60, 1],
+    [60, 60, 1],
+    [30, 30, 2],
+    [60, 1, 1],
+    [9, 9, 9],
+    [60, 8, 2],
+    [30, 30, 30, 1, 1],
+  ]
+  (side, counts) = (each(Side.all), each(shapes))
+  var stops = List<Stop>(), wrong = 0
+  for at, count in counts {
+    (robot, dock) = if side is :robot { ("R{at}", "D") } else { ("R", "D{at}") }
+    stops.grow_by(count, Stop { robot, dock, pose: Pose { forward: 10_000 } })
+  }
+
+  for seed in 0..500 {
+    wrong += Trial { stops, side }.with_scatter(3, seed).blamed().count(it => it is :alone(_, _))
+  }
+
+  expect wrong * 100 < 500 * counts.size
+}
