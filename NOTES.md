@@ -37,7 +37,8 @@ None.
   less shared offset. If it's still a tie, the middle is shown and nobody is blamed for that part.
 - An offset is clear if, on some axis, it's beyond three standard errors, or more with few stops.
   That will flag up to about one good robot or dock in a hundred. The error goes by the widest of
-  its own scatter, its group's, and its partners' on average over its stops.
+  its own scatter, its group's, and its partners' on average over its stops. A robot's or a dock's
+  offset also has to be beyond some peer's by three of that peer's errors.
 - A clear offset is a fault if it's over a tenth of the tolerance, and either correcting it gains
   passes or it's out of tolerance by itself. That has to hold of just the axes on which it's both
   clear and that large. A correction whose whole gain comes from unclear axes "may be chance".

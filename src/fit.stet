@@ -17,10 +17,23 @@ pub data Estimate {
   group_residue: Residue,
   comparison: Comparison = Comparison {},
   partners_noise: Reading = Reading.zero(),  // the variance of its partner, at its average stop
+  peers_reach: Reading = Reading.zero(),     // beyond this, the offset is clear of some peer
 }
 
 // Where the subject would stop on average, if its partners had no offsets of their own.
 pub fn Estimate.center(self) -> Pose { @shared.plus(@offset) }
+
+// How far chance could have moved the offset. This takes the worst view of the noise: the whole
+// group's, the subject's own, its partners', or how much its offset changes with the partner.
+pub fn Estimate.error(self) -> Reading? {
+  pooled = @group_residue.total()
+  var noise = @partners_noise.max(try pooled.variance())
+  for own in [@residue.total(), @residue.misfit] {
+    if own.variance() is some(variance) { noise = noise.max(variance) }
+  }
+
+  scatter.root(noise * @variance) * scatter.critical_value(pooled.freedom)
+}
 
 pub type Fit { pub readonly estimates: Map<Subject, Estimate> = Map() }
 
@@ -67,18 +80,37 @@ fn Fit.add_group(edit self, group: Group) {
     residues = residues_by(side, group, pairs)
     comparisons = comparisons_by(side, group, pairs)
     partners_noise = partners_noise_by(side, group, pairs)
-    for at, name in group.members(side) {
-      @estimates[:alone(side, name)] = Estimate {
-        offset: readings.to_pose(effects[at].value - zero),
-        shared,
-        variance: effects[at].variance,
-        leeway,
-        residue: residues[at],
-        group_residue: residue,
-        comparison: comparisons[at],
-        partners_noise: partners_noise[at],
-      }
-    }
+    var members = List.filled_by(effects.size, at => Estimate {
+      offset: readings.to_pose(effects[at].value - zero),
+      shared,
+      variance: effects[at].variance,
+      leeway,
+      residue: residues[at],
+      group_residue: residue,
+      comparison: comparisons[at],
+      partners_noise: partners_noise[at],
+    })
+
+    set_peers_reach(edit members)
+    for at, name in group.members(side) { @estimates[:alone(side, name)] = members[at] }
+  }
+}
+
+// Offsets are measured from a baseline that one member may have set with a single stop. So one only
+// stands out if it's beyond some peer by more than that peer's own error.
+fn set_peers_reach(edit members: [Estimate]) {
+  var up = readings.each_axis(_ => F64.infinity()), down = up
+  for member in members {
+    error = member.error() else return
+    offset = readings.from_pose(member.offset)
+    (up, down) = (up.min(error + offset), down.min(error - offset))
+  }
+
+  for edit member in members {
+    offset = readings.from_pose(member.offset)
+    member.peers_reach = readings.each_axis(axis => {
+      if offset.component(axis) > 0.0 { up.component(axis) } else { down.component(axis) }
+    })
   }
 }
 

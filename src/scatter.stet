@@ -1,5 +1,6 @@
 // Measures what the steady offsets leave unexplained.
 import vectors { Vec2, vec2 }
+import ./pose { nearest_unit }
 import ./two_way { Reading }
 
 // Sums of squared deviations, which can be added and subtracted. `freedom` is their degrees of
@@ -91,4 +92,30 @@ pub fn Scatter.ellipse(self) -> Ellipse? {
     minor: ellipse_deviations * max(middle - skew.length(), 0.0).sqrt(),
     direction: vec2(angle.cos(), angle.sin()),
   }
+}
+
+pub fn root(variance: Reading) -> Reading { variance.map(it => it.sqrt()) }
+
+pub fn critical_value(freedom: F64) -> F64 {
+  require freedom > 0.5
+
+  student_t(nearest_unit(freedom))
+}
+
+// Student's t that's as rare as three standard deviations, for the low end of each range.
+table student_t(freedom: Int) -> F64 {
+  1       => 235.8
+  2       => 19.21
+  3       => 9.22
+  4       => 6.62
+  5       => 5.51
+  6       => 4.90
+  7       => 4.53
+  8..=9   => 4.28
+  10..=14 => 3.96
+  15..=19 => 3.59
+  20..=29 => 3.42
+  30..=49 => 3.27
+  50..=99 => 3.16
+  else    => 3.08
 }

@@ -1,8 +1,9 @@
 // Tells a steady offset or a wide scatter from chance, and decides whether it's a fault.
 import ./corrections { Correction }
 import ./fit { Estimate }
-import ./pose { Pose, Tolerance, nearest_unit }
+import ./pose { Pose, Tolerance }
 import ./readings { exceeds, limits }
+import ./scatter { critical_value, root }
 import ./suspects { Subject, Suspect }
 import ./tally { Tally }
 import ./two_way { Reading }
@@ -97,41 +98,7 @@ fn is_uneven(estimate: Estimate, tally: Tally, tolerance: Tolerance) -> Bool {
   exceeds(misfit.squares, by_chance.max(noticeable * noticeable * F64(tally.total())))
 }
 
-// Takes the worst view of the noise: the whole group's, the subject's own, its partners', or how
-// much its offset changes from one partner to the next.
 fn margin_of_error(estimate: Estimate) -> Reading? {
-  pooled = estimate.group_residue.total()
-  var noise = estimate.partners_noise.max(try pooled.variance())
-  for own in [estimate.residue.total(), estimate.residue.misfit] {
-    if own.variance() is some(variance) { noise = noise.max(variance) }
-  }
-
-  standard_error = root(noise * estimate.variance)
-  standard_error * critical_value(pooled.freedom) + estimate.leeway + 1.0  // The 1 is for rounding.
+  own = try estimate.error()
+  (own + estimate.leeway).max(estimate.peers_reach) + 1.0  // The 1 is for rounding.
 }
-
-fn critical_value(freedom: F64) -> F64 {
-  require freedom > 0.5
-
-  student_t(nearest_unit(freedom))
-}
-
-// Student's t that's as rare as three standard deviations, for the low end of each range.
-table student_t(freedom: Int) -> F64 {
-  1       => 235.8
-  2       => 19.21
-  3       => 9.22
-  4       => 6.62
-  5       => 5.51
-  6       => 4.90
-  7       => 4.53
-  8..=9   => 4.28
-  10..=14 => 3.96
-  15..=19 => 3.59
-  20..=29 => 3.42
-  30..=49 => 3.27
-  50..=99 => 3.16
-  else    => 3.08
-}
-
-fn root(variance: Reading) -> Reading { variance.map(it => it.sqrt()) }
