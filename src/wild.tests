@@ -241,3 +241,12 @@ test "where each robot keeps to its own dock, one stray in any pairing changes n
   expect verdicts(Report.of(drawn.stops, tolerance)).map(((name, _)) => name) == ["R2 + D2"]
   drawn.expect_no_harm()
 }
+
+test "the same two strays are found whichever is listed first" {
+  pairings = [("R1", "D1"), ("R1", "D1"), ("R2", "D2"), ("R3", "D1")]
+  stops = scattered(pairings.map(((robot, dock)) => Stop { robot, dock, pose: Pose {} }), noise, 1)
+  short = Stop { robot: "R3", dock: "D2", pose: Pose { forward: -700_000 } }
+  turned = Stop { robot: "R1", dock: "D2", pose: Pose { turn: 40_000 } }
+  expect find(stops + [short, turned], tolerance) == Set.of([short, turned])
+  expect find([turned, short] + stops, tolerance) == Set.of([short, turned])
+}
