@@ -250,3 +250,15 @@ test "the same two strays are found whichever is listed first" {
   expect find(stops + [short, turned], tolerance) == Set.of([short, turned])
   expect find([turned, short] + stops, tolerance) == Set.of([short, turned])
 }
+
+test "the order of the rows changes no verdict, and no stop's being wild" {
+  seed = each(0..2000)
+  var rng = random.new(seed)
+  (first, second) = (draw(seed, small_faults[..] + far_faults), draw(seed + 5000, small_faults))
+  var stops = first.stops + [first.stray, second.stray]
+  before = Report.of(stops, tolerance)
+  rng.shuffle(edit stops)
+  after = Report.of(stops, tolerance)
+  expect after.wild_stops == before.wild_stops
+  expect verdicts(after) == verdicts(before)
+}
