@@ -59,6 +59,8 @@ None.
   that isn't far. Two stops agree if they're closer than the limit for a wild stop.
 - A stop that's the only link between two parts of a group is wild if it's that far beyond anything
   that its robot's usual stop and its dock's could add up to.
+- The order of the rows doesn't matter. Of stops that are equally suspect, the one farthest from
+  its group's median is doubted first.
 - Each robot and each dock keeps at least one stop in the fit.
 - The verdicts ignore wild stops, so one doesn't count as the failure that makes scatter a fault.
 - A correction is rounded to a power of ten that's at most a fiftieth of the tolerance (but not

@@ -100,17 +100,23 @@ pub fn Poll.by_member(self, side: Side, figure: fn(Vote) -> Reading) -> List<Lis
 }
 
 // Drops the vote whose loss most improves a least-squares fit. If there's just one stray and the
-// other votes can tell which, that's the one.
+// other votes can tell which, that's the one. If they can't, several gain the same but for
+// rounding, and the one farthest from the usual reading goes.
 fn Poll.without_worst(self, solution: Solution, unit: Reading) -> Poll {
-  var worst: Size? = none, best_gain = 0.0
-  for at, vote in @votes {
-    if is_only_link(solution, at) { continue }
+  gains = List.filled_by(@votes.size, at => {
+    if is_only_link(solution, at) { return 0.0 }
+    vote = @votes[at]
     misfit = vote.reading - solution.rows[vote.robot].value - solution.columns[vote.dock].value
-    gain = misfit.over(unit).length_squared() / (1.0 - solution.cell_variances[at])
-    if gain > best_gain { (worst, best_gain) = (at, gain) }
-  }
+    misfit.over(unit).length_squared() / (1.0 - solution.cell_variances[at])
+  })
 
-  at = worst else return self
+  usual = readings.median(@votes.map(vote => vote.reading))
+  most = gains.max() else panic("a group has a stop")
+  at = List
+      .filled_by(gains.size, at => at)
+      .filter(at => gains[at] > most * (1.0 - 1e-6))
+      .max_by(at => (@votes[at].reading - usual).over(unit).length())
+    else return self
   Poll { ..self, votes: @votes[..at] + @votes[at + 1..] }
 }
 

@@ -67,13 +67,18 @@ fn votes_of(group: Group) -> List<Vote> {
   })
 }
 
+// They're sorted, so that no tie is settled by the order of the file's rows.
 fn positions_by_pairing(votes: [Vote]) -> List<List<Size>> {
   var positions = Map<(Size, Size), List<Size>>()
   for at, vote in votes {
     positions.get_or_insert((vote.robot, vote.dock), []).push(at)
   }
 
-  positions.values()
+  positions.keys().sorted().map(pairing => {
+    positions[pairing].sorted_by(
+      at => (votes[at].reading.x, votes[at].reading.y, votes[at].reading.z)
+    )
+  })
 }
 
 // One busy pairing that's off mustn't outvote its robot's stops at all the other docks.
