@@ -126,3 +126,10 @@ test "one lucky stop by a third robot doesn't get two good ones blamed for their
   lucky = Stop { robot: "R3", dock: "D1", pose: Pose { forward: 6000 } }
   expect blamed(scattered(stops, noise, 1) + [lucky]) == "3 robots + D1"
 }
+
+// That's what comes of leaving every heading at 0 in the list of docks.
+test "of four docks that are turned four ways, the one that's right isn't blamed" {
+  docks = [0, 90_000, 180_000, -90_000].map(turn => Pose { turn })
+  stops = scattered(full_trial([good, good, good], docks, 5), noise, each(0..20))
+  expect blamed(stops) == "Dock D2, Dock D3, Dock D4"
+}
