@@ -73,3 +73,21 @@ test "offsets don't count as scatter" {
   expect estimates[:alone(:robot, "R1")].residue.scatter().variance() == vec3(0.0, 0.0, 0.0)
   expect estimates[:alone(:robot, "R2")].residue.scatter().variance() == vec3(0.0, 20_000.0, 0.0)
 }
+
+type Twelfth = Int where 0 <= it < 12
+
+fn total_turn(turns: [Int], baseline: Int) -> Int {
+  turns.sum(turn => shortest_turn(turn - baseline).abs())
+}
+
+test "no other split makes the turns add up to less, going around the circle" (
+  first: Twelfth,
+  rest: List<Twelfth>,
+  are_robots: Bool,
+) {
+  turns = ([first] + rest).map(twelfths => twelfths * 30_000)
+  (turned, straight) = (turns.map(turn => Pose { turn }), [good, good])
+  stops = if are_robots { full_trial(turned, straight, 1) } else { full_trial(straight, turned, 1) }
+  chosen = offsets(stops).sum(((_, offset)) => offset.turn.abs())
+  for shared in 0..360_000 by 30_000 { expect chosen <= total_turn(turns + [0], shared) }
+}
