@@ -35,6 +35,7 @@ None.
 - Of all the ways to split the fit among robots, docks and the group, the one whose offsets add up
   to the least is taken, axis by axis. That assumes most of the equipment is good. A tie goes to
   less shared offset. If it's still a tie, the middle is shown and nobody is blamed for that part.
+  Headings go by the shorter way around, and in a tie across the circle either story may be shown.
 - An offset is clear if, on some axis, it's beyond three standard errors, or more with few stops.
   That will flag up to about one good robot or dock in a hundred. The error goes by the widest of
   its own scatter, its group's, and its partners' on average over its stops. A robot's or a dock's

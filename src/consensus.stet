@@ -3,7 +3,7 @@
 import graph
 import ./baseline
 import ./pose { Tolerance }
-import ./readings { exceeds, trimmed_mean }
+import ./readings { exceeds, sizes, trimmed_mean }
 import ./trial { Side }
 import ./two_way { Cell, Reading, Solution }
 
@@ -68,8 +68,8 @@ fn Consensus.outvotes_dissent(self, poll: Poll, limit: Reading) -> Bool {
 }
 
 fn Consensus.total_offset(self, unit: Reading) -> F64 {
-  var total = @shared.abs()
-  for offset in @robots + @docks { total += offset.abs() }
+  var total = sizes(@shared)
+  for offset in @robots + @docks { total += sizes(offset) }
   total.over(unit).length()
 }
 

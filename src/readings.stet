@@ -13,6 +13,18 @@ pub fn of(poses: [Pose]) -> List<Reading> {
   })
 }
 
+// Adds whole turns to a heading, to bring it within half a turn of `near`.
+pub fn nearest_heading(heading: F64, near: F64) -> F64 {
+  heading + ((near - heading) / F64(full_turn)).round() * F64(full_turn)
+}
+
+pub fn turn_size(turn: F64) -> F64 { nearest_heading(turn, 0.0).abs() }
+
+// The size of a difference on each axis, turning by the shorter way around.
+pub fn sizes(difference: Reading) -> Reading {
+  vec3(difference.x.abs(), difference.y.abs(), turn_size(difference.z))
+}
+
 pub fn from_pose(pose: Pose) -> Reading { vec3(F64(pose.forward), F64(pose.left), F64(pose.turn)) }
 
 pub fn to_pose(reading: Reading) -> Pose {
