@@ -133,3 +133,17 @@ test "of four docks that are turned four ways, the one that's right isn't blamed
   stops = scattered(full_trial([good, good, good], docks, 5), noise, each(0..20))
   expect blamed(stops) == "Dock D2, Dock D3, Dock D4"
 }
+
+// R2 at D3 is turned twice, which brings it all the way around to a perfect stop.
+test "a robot that docks backwards and a dock that's listed backwards are both found" {
+  backwards = Pose { turn: 180_000 }
+  robots = [good, backwards, good, Pose { turn: 1500 }]
+  stops = scattered(full_trial(robots, [good, good, backwards, good], each(1, 5)), noise, 1)
+  expect blamed(stops) == "Robot R2, Robot R4, Dock D3"
+  expect Report.of(stops, tolerance).wild_count == 0
+}
+
+test "nobody is blamed when the other two could as well be the ones that are backwards" {
+  members = [good, Pose { turn: 180_000 }]
+  expect blamed(scattered(full_trial(members, members, 5), noise, each(0..20))) == ""
+}
