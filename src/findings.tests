@@ -222,3 +222,19 @@ test "an offset that they all share gets few good ones blamed, however uneven th
 
   expect wrong * 100 < 500 * counts.size
 }
+
+test "a robot's turn and a dock's explain every stop, however far around they add up" {
+  seed = each(0..1000)
+  var rng = random.new(seed)
+  var robots = List.filled(rng.between(3, 6), good), docks = List.filled(rng.between(3, 6), good)
+  robots[0].turn = 30_000 * rng.below(12)
+  docks[0].turn = 30_000 * rng.below(12)
+  stops = if seed % 2 == 0 {
+    full_trial(robots, docks, rng.between(1, 3))
+  } else {
+    sparse_trial(edit rng, robots, docks)
+  }
+
+  report = Report.of(Trial { stops, side: :robot }.with_scatter(1, seed).stops, tolerance)
+  expect (report.wild_count, report.failed_without_offsets) == (0, 0)
+}
