@@ -44,7 +44,7 @@ pub fn Consensus.of(poll: Poll, tolerance: Tolerance) -> Consensus {
 // How far a vote is from what its robot's and its dock's offsets lead one to expect.
 pub fn Consensus.distance(self, vote: Vote) -> Reading {
   @only_links.get((vote.robot, vote.dock))
-    else (vote.reading - @shared - @robots[vote.robot] - @docks[vote.dock]).abs()
+    else sizes(vote.reading - @shared - @robots[vote.robot] - @docks[vote.dock])
 }
 
 fn Consensus.dissent(self, poll: Poll, limit: Reading) -> Int {
@@ -131,7 +131,7 @@ fn Poll.only_links(self, solution: Solution, limit: Reading) -> Map<Pairing, Rea
     if not is_only_link(solution, at) { continue }
     (robot, dock) = (robots[vote.robot], docks[vote.dock])
     (middle, reach) = ((robot + dock) / 2.0, (robot.abs() + dock.abs()) / 2.0)
-    distances[(vote.robot, vote.dock)] = ((vote.reading - middle).abs() - reach).max(Reading.zero())
+    distances[(vote.robot, vote.dock)] = (sizes(vote.reading - middle) - reach).max(Reading.zero())
   }
 
   distances

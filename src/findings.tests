@@ -1,7 +1,7 @@
 // Tries the whole report on trials with gaps, in which just one robot or dock is bad.
 import random
 import ./made_up { full_trial, pick, scattered, sparse_trial, visit }
-import ./pose { Pose }
+import ./pose { Pose, shortest_turn }
 import ./trial { Side }
 
 const tolerance = Tolerance { forward: 10_000, left: 10_000, turn: 1000 }
@@ -235,6 +235,14 @@ test "a robot's turn and a dock's explain every stop, however far around they ad
     sparse_trial(edit rng, robots, docks)
   }
 
-  report = Report.of(Trial { stops, side: :robot }.with_scatter(1, seed).stops, tolerance)
-  expect (report.wild_count, report.failed_without_offsets) == (0, 0)
+  measured = Trial { stops, side: :robot }.with_scatter(1, seed).stops
+  report = Report.of(measured, tolerance)
+  expect report.failed_without_offsets == report.wild_count
+
+  // As README.md warns, faults that cancel make their only link to the rest look like a stray.
+  sizes = [robots[0], docks[0], robots[0].plus(docks[0])].map(it => shortest_turn(it.turn).abs())
+  for stop in report.wild_stops {
+    expect sizes[2] < sizes[0] + sizes[1]
+    expect groups.linked(measured.filter(it => it != stop)).size > groups.linked(measured).size
+  }
 }

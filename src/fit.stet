@@ -7,6 +7,7 @@ import ./scatter { Comparison, Residue }
 import ./suspects { Subject }
 import ./trial { Side, Stop }
 import ./two_way { Cell, Reading, Solution }
+import ./winding
 
 pub data Estimate {
   offset: Pose,     // the subject's own
@@ -173,11 +174,9 @@ fn partners_noise_by(side: Side, group: Group, pairs: [Pair]) -> List<Reading> {
 
 // Sorts a group's readings by the positions of their robot and their dock.
 fn by_pair(group: Group) -> Map<(Size, Size), List<Reading>> {
-  (robots, docks) = (groups.positions(group.robots), groups.positions(group.docks))
   var pairs = Map<(Size, Size), List<Reading>>()
-  for at, reading in readings.of(group.stops.map(stop => stop.pose)) {
-    stop = group.stops[at]
-    pairs.get_or_insert((robots[stop.robot], docks[stop.dock]), []).push(reading)
+  for vote in winding.votes_of(group) {
+    pairs.get_or_insert((vote.robot, vote.dock), []).push(vote.reading)
   }
 
   pairs

@@ -6,12 +6,13 @@ import ./pose { Tolerance }
 import ./readings { exceeds, wild_limit }
 import ./trial { Side, Stop }
 import ./two_way { Reading }
+import ./winding
 
 // It takes this many stops to tell what's usual for a pairing, a robot or a dock.
 pub const enough_to_tell = 3
 
 pub fn find(group: Group, tolerance: Tolerance) -> List<Stop> {
-  votes = votes_of(group)
+  votes = winding.votes_of(group)
   pairings = positions_by_pairing(votes)
   poll = Poll {
     robot_count: group.robots.size,
@@ -53,17 +54,6 @@ fn member_limits(
     usual = readings.median(distances)
     position = max(usual.x, usual.y)
     wild_limit([Reading { ..usual, x: position, y: position }], tolerance)
-  })
-}
-
-// Returns a vote for each stop.
-fn votes_of(group: Group) -> List<Vote> {
-  (robots, docks) = (groups.positions(group.robots), groups.positions(group.docks))
-  values = readings.of(group.stops.map(stop => stop.pose))
-  List.filled_by(values.size, at => Vote {
-    robot: robots[group.stops[at].robot],
-    dock: docks[group.stops[at].dock],
-    reading: values[at],
   })
 }
 
