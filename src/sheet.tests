@@ -83,6 +83,15 @@ test "a long name keeps both of its ends" {
   expect picture.contains(">AMR-NOR…SE-0012 + CHARGIN…ON-0007<")
 }
 
+test "two long names that differ in the middle can be told apart" {
+  words = words_of(drawn([
+    stop("Forklift-01-North-Hall", "Charger-01-North-Hall", 12_000),
+    stop("Forklift-02-North-Hall", "Charger-02-North-Hall", -12_000),
+  ]))
+  expect words.contains("|1|Forklift-01-North-Hall + Charger-01-North-Hall|12 mm back|")
+  expect words.contains("|2|Forklift-02-North-Hall + Charger-02-North-Hall|12 mm forward|")
+}
+
 test "a name can't add markup" {
   picture = drawn([stop("<script>&\u{1}", "D1", 0)])
   expect picture.contains("&lt;script&gt;&amp;\u{fffd}") and not picture.contains("<script")
