@@ -92,6 +92,20 @@ test "two long names that differ in the middle can be told apart" {
   expect words.contains("|2|Forklift-02-North-Hall + Charger-02-North-Hall|12 mm forward|")
 }
 
+test "no two cards have the same label, wherever their names differ" {
+  (before, after) = ("x".repeat(each(0..40)), "y".repeat(each(0, 5, 10, 20, 40)))
+  (one, two) = ("{before}1{after}", "{before}2{after}")
+  stops = each(
+    [stop(one, "D", 0), stop(two, "D", 0)],
+    [stop("R", one, 0), stop("R", two, 0)],
+    [stop(one, one, 0), stop(two, two, 0)],
+  )
+
+  labels =
+    drawn(stops).lines().filter(line => line.contains("class='name")).map(line => words_of(line))
+  expect labels.size >= 2 and Set.of(labels).size == labels.size
+}
+
 test "a name can't add markup" {
   picture = drawn([stop("<script>&\u{1}", "D1", 0)])
   expect picture.contains("&lt;script&gt;&amp;\u{fffd}") and not picture.contains("<script")
