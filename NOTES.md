@@ -67,4 +67,5 @@ None.
 - A correction is rounded to a power of ten that's at most a fiftieth of the tolerance (but not
   below 0.001), and counted as printed. Ties in the ranking go to the one that loses fewer passes.
   One that brings nothing inside is listed only if its offset is a fault.
+- A long name is shown without its middle, unless two labels would then read the same.
 - Plots share one scale, but one that needs over three times the tightest is marked "zoomed out".

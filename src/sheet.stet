@@ -1,8 +1,8 @@
 // Lays out the whole picture.
 import markup
-import unicode
 import ./corrections { Correction }
 import ./findings { Finding, Report }
+import ./labels { Labels }
 import ./legend
 import ./plot { Scale }
 import ./pose { Pose, Tolerance }
@@ -54,15 +54,16 @@ pub fn draw(report: Report) -> Text {
     page.add_line("warning", wording.wild_stops(report.wild_count))
   }
 
-  add_ranking(edit page, report)
+  names = Labels.of(report.findings.map(it => it.subject))
+  add_ranking(edit page, report, names)
   page.add_heading("How to read the plots")
   page.add_line("quiet", wording.how_to_read(plot.tick_gain(report.tolerance)))
   page.add(legend.height, legend.draw())
-  add_cards(edit page, report)
+  add_cards(edit page, report, names)
   svg.document(width, page.height + margin, title, page.parts)
 }
 
-fn add_ranking(edit page: Page, report: Report) {
+fn add_ranking(edit page: Page, report: Report, names: Labels) {
   page.add_heading("Corrections, by the failed stops that each alone would have brought inside")
   best = report.ranking.first() else {
     reason = if report.tally.failed == 0 { "No stop failed." } else { "None would have helped." }
@@ -77,7 +78,8 @@ fn add_ranking(edit page: Page, report: Report) {
   ])
   offsets = Map.of(report.findings, finding => (finding.subject, finding.offset))
   for at, correction in report.ranking {
-    page.add(32, ranking_row(at + 1, correction, offsets[correction.subject], best.brought_in))
+    offset = offsets[correction.subject]
+    page.add(32, ranking_row(at + 1, correction, offset, best.brought_in, names))
   }
 }
 
@@ -94,13 +96,14 @@ fn ranking_row(
   correction: Correction,
   offset: Offset,
   most_brought_in: Int,
+  names: Labels,
 ) -> List<Html> {
   bar_length = 210 * correction.brought_in / max(most_brought_in, 1)
   tone = if offset.is_clear() { "" } else { " faint" }
   [
     svg.rectangle(0.0, 0.0, F64(width - 2 * margin), 28.0, "card"),
     svg.text(Column.rank.x, 19, "quiet end", "{rank}"),
-    name_label(Column.subject.x, 19, tone, correction.subject),
+    names.draw(Column.subject.x, 19, tone, correction.subject),
     svg.text(Column.movement.x, 19, "", wording.movement(Pose {}.minus(correction.offset))),
     svg.text(
       Column.brought_in.x - 12,
@@ -114,12 +117,12 @@ fn ranking_row(
   ]
 }
 
-fn add_cards(edit page: Page, report: Report) {
+fn add_cards(edit page: Page, report: Report, names: Labels) {
   usual = usual_scale(report.findings.map(it => Scale.to_fit(it, report.tolerance)))
   for section in Section.all {
     cards = report.findings
       .filter(finding => Section.of(finding.subject) == section)
-      .map(finding => card(finding, report.tolerance, usual))
+      .map(finding => card(finding, report.tolerance, usual, names))
     if cards.is_empty() { continue }
 
     page.add_heading(section.title)
@@ -137,7 +140,7 @@ fn usual_scale(needed: [Scale]) -> Scale {
     else panic("the tightest scale is among them")
 }
 
-fn card(finding: Finding, tolerance: Tolerance, usual: Scale) -> List<Html> {
+fn card(finding: Finding, tolerance: Tolerance, usual: Scale, names: Labels) -> List<Html> {
   needed = Scale.to_fit(finding, tolerance)
   is_zoomed_out = needed.reach > usual.reach
   scale = if is_zoomed_out { needed } else { usual }
@@ -146,7 +149,7 @@ fn card(finding: Finding, tolerance: Tolerance, usual: Scale) -> List<Html> {
   var parts: List<Html> = [
     "<title>{name}</title>\n",
     svg.rectangle(0.0, 0.0, F64(card_width), F64(card_height), "card"),
-    name_label(14, 24, "", finding.subject),
+    names.draw(14, 24, "", finding.subject),
     svg.text(14, 42, "", wording.pass_count(finding.tally)),
     svg.text(
       14,
@@ -166,26 +169,4 @@ fn card(finding: Finding, tolerance: Tolerance, usual: Scale) -> List<Html> {
   }
 
   parts
-}
-
-// A long label is set smaller. If it's still too long, each name in it is shortened by itself, so
-// that a robot and a dock never read as one.
-fn name_label(x: Int, y: Int, tone: Str, subject: Subject) -> Html {
-  var label = wording.subject(subject)
-  size = if unicode.display_width(label) > 26 { " small" } else { "" }
-  if unicode.display_width(label) > 33 {
-    label = wording.subject(match subject {
-      :alone(side, name) => :alone(side, shortened(name, 27))
-      :together(robots, docks) =>
-        :together(robots.map(it => shortened(it, 15)), docks.map(it => shortened(it, 15)))
-    })
-  }
-
-  svg.text(x, y, "name{size}{tone}", label)
-}
-
-// Drops the middle, since serial numbers tend to differ at the end.
-fn shortened(name: Str, length: Int) -> Text {
-  if unicode.display_width(name) <= length { return name }
-  unicode.truncate(name, length - length / 2) + unicode.truncate_start(name, length / 2, "")
 }

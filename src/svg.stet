@@ -11,6 +11,10 @@ pub fn text(x: Int, y: Int, class: Str, words: Str) -> Html {
   "<text x='{x}' y='{y}' class='{class}'>{words}</text>\n"
 }
 
+pub fn squeezed_text(x: Int, y: Int, width: Int, class: Str, words: Str) -> Html {
+  "<text x='{x}' y='{y}' textLength='{width}' lengthAdjust='spacingAndGlyphs' class='{class}'>{words}</text>\n"
+}
+
 pub fn document(width: Int, height: Int, title: Str, body: [Html]) -> Text {
   page: Html = """
     <svg xmlns='http://www.w3.org/2000/svg' width='{width}' height='{height}' viewBox='0 0 {width} {height}'>
