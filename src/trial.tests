@@ -23,6 +23,14 @@ test "a spreadsheet's export is read" {
   expect read(text) == [Stop { robot: "R, 1", dock: "East", pose: Pose { forward: 1500 } }]
 }
 
+test "a space of any kind around a name isn't part of it" {
+  space = each(" ", "\t", "\u{a0}", "\u{3000}")
+  docks = read_docks(dock_header + "East{space},0,0,0\n")
+  expect read_stops(stop_header + "{space}R1{space},{space}East,0,0,0\n", docks)
+    == [Stop { robot: "R1", dock: "East", pose: Pose {} }]
+  expect complaint(stop_header + "{space},East,0,0,0\n").contains("line 2")
+}
+
 test "a row that can't be used is refused, with its line" {
   row = each(
     "R1,West,0,0,0",
