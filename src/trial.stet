@@ -1,5 +1,6 @@
 // Reads a trial's two CSV files: where the docks are, and where the robots stopped.
 import csv
+import unicode
 import ./pose { Coordinate, FloorPose, Pose }
 
 pub data Stop { robot: Text, dock: Text, pose: Pose }
@@ -24,7 +25,7 @@ pub fn Stop.name(self, side: Side) -> Str {
 // Says what's wrong with a file, and on which line.
 pub data Invalid { message: Text }
 
-type Name = Text where not it.is_blank(), "can't be blank"
+type Name = Text where not unicode.trim(it).is_empty(), "can't be blank"
 
 data DockRow { dock: Name, x_mm: Coordinate, y_mm: Coordinate, heading_deg: Coordinate }
 
@@ -43,7 +44,7 @@ StopRow is csv.Csv
 fn each_row<Row: csv.Csv + Owned>(text: Str, handle: fn(Row, Int) fails Invalid) fails Invalid {
   {
     var reader = csv.named_reader(text, ',')
-    reader.rename_columns(name => name.trim().lower_ascii())
+    reader.rename_columns(name => unicode.trim(name).lower_ascii())
     while reader.next() {
       if reader.row.all(cell => cell.is_blank()) { continue }  // A spreadsheet's empty row.
       handle(reader.decode<Row>(csv.RecordOptions { trim_cells: true }), reader.line)
@@ -60,11 +61,12 @@ fn each_row<Row: csv.Csv + Owned>(text: Str, handle: fn(Row, Int) fails Invalid)
 pub fn read_docks(text: Str) -> Map<Text, FloorPose> {
   var docks = Map<Text, FloorPose>()
   each_row<DockRow>(text, (row, line) => {
-    if docks.has(row.dock) {
-      fail Invalid { message: "line {line}: dock {row.dock} is listed twice" }
+    name = unicode.trim(row.dock)
+    if docks.has(name) {
+      fail Invalid { message: "line {line}: dock {name} is listed twice" }
     }
 
-    docks[row.dock] = FloorPose { x_mm: row.x_mm, y_mm: row.y_mm, heading_deg: row.heading_deg }
+    docks[name] = FloorPose { x_mm: row.x_mm, y_mm: row.y_mm, heading_deg: row.heading_deg }
   })
 
   if docks.is_empty() { fail Invalid { message: "there are no docks" } }
@@ -75,10 +77,11 @@ pub fn read_docks(text: Str) -> Map<Text, FloorPose> {
 pub fn read_stops(text: Str, docks: Map<Text, FloorPose>) -> List<Stop> {
   var stops = List<Stop>()
   each_row<StopRow>(text, (row, line) => {
-    dock = docks.get(row.dock)
-      else fail Invalid { message: "line {line}: dock {row.dock} isn't in the list of docks" }
+    (robot, dock) = (unicode.trim(row.robot), unicode.trim(row.dock))
+    target = docks.get(dock)
+      else fail Invalid { message: "line {line}: dock {dock} isn't in the list of docks" }
     measured = FloorPose { x_mm: row.x_mm, y_mm: row.y_mm, heading_deg: row.heading_deg }
-    stops.push(Stop { robot: row.robot, dock: row.dock, pose: pose.in_dock_frame(measured, dock) })
+    stops.push(Stop { robot, dock, pose: pose.in_dock_frame(measured, target) })
   })
 
   if stops.is_empty() { fail Invalid { message: "there are no stops" } }
