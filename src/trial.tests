@@ -31,6 +31,10 @@ test "a space of any kind around a name isn't part of it" {
   expect complaint(stop_header + "{space},East,0,0,0\n").contains("line 2")
 }
 
+test "two columns that are ignored may have the same name" {
+  expect read("time,robot,dock,x_mm,y_mm,heading_deg,time\n9:00,R1,East,0,0,0,9:01\n").size == 1
+}
+
 test "a row that can't be used is refused, with its line" {
   row = each(
     "R1,West,0,0,0",
