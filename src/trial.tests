@@ -35,6 +35,28 @@ test "two columns that are ignored may have the same name" {
   expect read("time,robot,dock,x_mm,y_mm,heading_deg,time\n9:00,R1,East,0,0,0,9:01\n").size == 1
 }
 
+test "other columns change nothing, whatever they're called" (others: List<(Text, Bool)>) {
+  var names: List<Text> = ["robot", "dock", "x_mm", "y_mm", "heading_deg"]
+  var cells: List<Text> = ["R1", "East", "1", "0", "0"]
+  for (name, is_first) in others + others {
+    at = if is_first { 0 } else { names.size }
+    names.insert(at, "_{name}")
+    cells.insert(at, name)
+  }
+
+  var file = csv.Writer.for_programs(',')
+  file.write_row(names)
+  file.write_row(cells)
+  expect read(file.take_text())
+    == [Stop { robot: "R1", dock: "East", pose: Pose { forward: 1000 } }]
+}
+
+test "a column that's needed can't be given twice" {
+  twice = each("x_mm", " X_MM")
+  expect complaint("robot,dock,x_mm,y_mm,heading_deg,{twice}\nR1,East,0,0,0,9\n")
+    == "two columns have the same name, on line 1"
+}
+
 test "a row that can't be used is refused, with its line" {
   row = each(
     "R1,West,0,0,0",
