@@ -40,11 +40,34 @@ data StopRow {
 DockRow is csv.Csv
 StopRow is csv.Csv
 
+fn column_key(name: Str) -> Text { unicode.trim(name).lower_ascii() }
+
+// The reader refuses a repeated name, even of a column that isn't needed, so this numbers those.
+// Returns none if the text will do as it is.
+fn with_repeats_renamed(text: Str, needed: [Text]) -> Text? {
+  var header = csv.reader(text, ','), seen = Set<Text>(), changes = List<csv.Change>()
+  if not header.next() { return none }
+  for column, name in header.row {
+    key = column_key(name)
+    if seen.has(key) and not key.is_empty() and not needed.has(key) {
+      changes.push(:set(header.row_number, column, "{name} (column {column + 1})"))
+    }
+
+    seen.add(key)
+  }
+
+  if changes.is_empty() { return none }
+  csv.with_changes(text, csv.Writer.for_programs(','), changes) catch csv.MissingRow(_) {
+    panic("the header was just read")
+  }
+}
+
 // Passes each row to `handle`, with the number of its line.
 fn each_row<Row: csv.Csv + Owned>(text: Str, handle: fn(Row, Int) fails Invalid) fails Invalid {
   {
-    var reader = csv.named_reader(text, ',')
-    reader.rename_columns(name => unicode.trim(name).lower_ascii())
+    renamed = with_repeats_renamed(text, csv.column_names<Row>())
+    var reader = csv.named_reader(renamed else text, ',')
+    reader.rename_columns(column_key)
     while reader.next() {
       if reader.row.all(cell => cell.is_blank()) { continue }  // A spreadsheet's empty row.
       handle(reader.decode<Row>(csv.RecordOptions { trim_cells: true }), reader.line)
