@@ -41,3 +41,13 @@ test "no other baseline makes the offsets add up to less" (
     }
   }
 }
+
+test "headings that are all in one half of the circle are split just as distances are" (
+  first: (Effect, Effect),
+  more_robots: List<Effect>,
+  more_docks: List<Effect>,
+) {
+  robots = ([first.0] + more_robots).map(effect => F64(effect * 12_000))
+  docks = ([first.1] + more_docks).map(effect => F64(effect * 12_000))
+  expect choose_around_circle(robots, docks) == choose(robots, docks)
+}

@@ -147,3 +147,9 @@ test "nobody is blamed when the other two could as well be the ones that are bac
   members = [good, Pose { turn: 180_000 }]
   expect blamed(scattered(full_trial(members, members, 5), noise, each(0..20))) == ""
 }
+
+test "two robots of three that are turned far at one dock are both blamed" {
+  turned = Pose { turn: each(90_000, 120_000, 180_000) }
+  stops = scattered(full_trial([good, turned, turned], [good], 5), noise, each(0..20))
+  expect blamed(stops) == "Robot R2, Robot R3"
+}
