@@ -75,13 +75,20 @@ fn rough_stories(robot_effects: [F64], dock_effects: [F64]) -> List<Story> {
     places[nearest_unit(nearest_heading(place, 0.0) / F64(units_per_degree))] = place
   }
 
-  for_robots = places.map((_, place) => (place, robot_effects.sum(it => turn_size(it - place))))
-  for_docks = places.map((_, place) => (-place, dock_effects.sum(it => turn_size(it + place))))
+  for_robots = totals_at(places.values(), robot_effects)
+  for_docks = totals_at(places.map((_, place) => -place), dock_effects)
   for_robots.flat_map(((robots, of_robots)) => for_docks.map(((docks, of_docks)) => Story {
     robots,
     docks,
-    total: of_robots + of_docks + 1.05 * turn_size(robots + docks),
+    total: of_robots + of_docks + 1.1 * turn_size(robots + docks),
   }))
+}
+
+// Pairs each place with the sum of the turns from there. A member with no peers is its own
+// baseline.
+fn totals_at(places: [F64], effects: [F64]) -> List<(F64, F64)> {
+  if effects is [only] { return [(only, 0.0)] }
+  places.map(place => (place, effects.sum(effect => turn_size(effect - place))))
 }
 
 type Span { low: F64, high: F64 }
