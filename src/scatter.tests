@@ -33,3 +33,10 @@ test "the ellipse lies along the scatter, and holds 95% of it" {
   expect ellipse.direction.cross(along).abs() < 0.02
   expect 4700 <= inside <= 4800
 }
+
+// A misfit's freedom comes from the fit, and is only a whole number to within rounding.
+test "rounding doesn't decide whether the misfit stands in for the repeats" {
+  random = Scatter { freedom: 1.0 }
+  misfit = Scatter { freedom: 1.0 + each(-1e-12, 0.0, 1e-12), squares: vec3(900.0, 0.0, 0.0) }
+  expect Residue { random, misfit }.scatter() == random
+}
