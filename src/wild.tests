@@ -251,7 +251,7 @@ test "the same stops are wild whichever of two strays is listed first" {
   expect found.has(short) and find([turned, short] + stops, tolerance) == found
 }
 
-test "the order of the rows changes no verdict, and no stop's being wild" {
+test "the order of the rows changes no verdict, no figure, and no stop's being wild" {
   seed = each(0..2000)
   var rng = random.new(seed)
   (first, second) = (draw(seed, small_faults[..] + far_faults), draw(seed + 5000, small_faults))
@@ -261,4 +261,9 @@ test "the order of the rows changes no verdict, and no stop's being wild" {
   after = Report.of(stops, tolerance)
   expect after.wild_stops == before.wild_stops
   expect verdicts(after) == verdicts(before)
+  for at, was in before.findings {
+    now = after.findings[at]
+    expect (now.subject, now.offset, now.spread) == (was.subject, was.offset, was.spread)
+    expect wording.figures(now, tolerance) == wording.figures(was, tolerance)
+  }
 }
