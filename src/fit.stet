@@ -117,12 +117,11 @@ fn set_peers_reach(edit members: [Estimate]) {
 
 fn solve(group: Group) -> (Solution, List<Pair>) {
   values = by_pair(group)
-  cells = values.map(((row, column), own) => Cell {
-    row,
-    column,
-    count: own.size,
-    mean: scatter.mean(own),
-  })
+
+  // They're sorted, so that the order of the file's rows can't change how the fit rounds.
+  cells = values
+    .map(((row, column), own) => Cell { row, column, count: own.size, mean: scatter.mean(own) })
+    .sorted_by(cell => (cell.row, cell.column))
 
   solution = two_way.solve(group.robots.size, group.docks.size, cells)
   pairs = List.filled_by(cells.size, at => {

@@ -32,6 +32,9 @@ pub data Ellipse { major: F64, minor: F64, direction: Vec2<F64> }
 // This many standard deviations hold 95% of a normal scatter in two dimensions: sqrt(-2 ln 0.05).
 const ellipse_deviations = 2.4477
 
+// A fit's rounding can leave this much freedom where there's really none.
+const freedom_rounding = 1e-3
+
 fn squared(deviation: Reading) -> Scatter {
   Scatter { squares: deviation * deviation, cross: deviation.x * deviation.y }
 }
@@ -55,13 +58,12 @@ pub fn Residue.total(self) -> Scatter { @random + @misfit }
 
 // Repeats show the scatter best. Where there are few of them, the misfit has to stand in.
 pub fn Residue.scatter(self) -> Scatter {
-  if @random.freedom >= @misfit.freedom { @random } else { @total() }
+  if @random.freedom + freedom_rounding > @misfit.freedom { @random } else { @total() }
 }
 
-// Returns none if there's too little to go on. A fit's rounding can leave a trace of freedom where
-// there's really none.
+// Returns none if there's too little to go on.
 pub fn Scatter.variance(self) -> Reading? {
-  if @freedom < 1e-3 { none } else { (@squares / @freedom).max(Reading.zero()) }
+  if @freedom < freedom_rounding { none } else { (@squares / @freedom).max(Reading.zero()) }
 }
 
 // Compares one pair with all the other stops that its partner had.
