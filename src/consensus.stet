@@ -112,11 +112,8 @@ fn Poll.without_worst(self, solution: Solution, unit: Reading) -> Poll {
 
   usual = readings.median(@votes.map(vote => vote.reading))
   most = gains.max() else panic("a group has a stop")
-  at = List
-      .filled_by(gains.size, at => at)
-      .filter(at => gains[at] > most * (1.0 - 1e-6))
-      .max_by(at => (@votes[at].reading - usual).over(unit).length())
-    else return self
+  worst = List.filled_by(gains.size, at => at).filter(at => gains[at] > most * (1.0 - 1e-6))
+  at = worst.max_by(at => sizes(@votes[at].reading - usual).over(unit).length()) else return self
   Poll { ..self, votes: @votes[..at] + @votes[at + 1..] }
 }
 

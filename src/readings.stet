@@ -72,11 +72,7 @@ pub fn trimmed_mean(values: [Reading], limit: Reading) -> Reading {
 }
 
 fn by_axis(values: [Reading], summarize: fn(Axis, [F64]) -> F64) -> Reading {
-  vec3(
-    summarize(0, values.map(it => it.x)),
-    summarize(1, values.map(it => it.y)),
-    summarize(2, values.map(it => it.z)),
-  )
+  each_axis(axis => summarize(axis, values.map(it => it.component(axis))))
 }
 
 // They're the same value if the count is odd.

@@ -64,11 +64,10 @@ fn positions_by_pairing(votes: [Vote]) -> List<List<Size>> {
     positions.get_or_insert((vote.robot, vote.dock), []).push(at)
   }
 
-  positions.keys().sorted().map(pairing => {
-    positions[pairing].sorted_by(
-      at => (votes[at].reading.x, votes[at].reading.y, votes[at].reading.z)
-    )
-  })
+  positions.keys().sorted().map(pairing => positions[pairing].sorted_by(at => {
+    reading = votes[at].reading
+    (reading.x, reading.y, reading.z)
+  }))
 }
 
 // One busy pairing that's off mustn't outvote its robot's stops at all the other docks.
