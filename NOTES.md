@@ -1,7 +1,21 @@
 # Notes
 
 ## Open questions about the spec
-None.
+Each of these was tried, with tolerances of 10 mm and 1°. They say what the program does today.
+1. **Should a robot that often goes astray be at fault?** One that's 40 mm long in 4 stops of every
+   10 has them all called wild, and reads "No clear fault of its own". Its card could count them.
+2. **Should a shaky robot be at fault without repeats?** One that stops once at each of 20 docks, and
+   fails at 10, isn't blamed, and nor is its group. Its misfit could stand in for the repeats, but
+   would then be confused with an offset that changes from dock to dock.
+3. **Should a robot's only stop count as a comparison when it's far out?** It does, so one aborted
+   visit to a dock that's 12 mm off gets the one or two robots that used it blamed, against rule 8.
+   Treating it as no link would leave a robot that's really far off, and tried once, unblamed.
+4. **Should one bad pairing, or one miss too small to be wild, be able to hide other faults?** Two
+   aborted stops that are a pairing's only ones hid a robot's 12 mm, and so did one 20 mm miss among
+   nine stops. Its correction is still ranked, in gray. A fit that gives such stops less weight
+   would help here and with shaky members, but would no longer be plain least squares.
+5. **Should a robot that passed every stop ever be at fault?** If four robots are 12 mm long at a dock
+   and a fifth is perfect, the fifth is. It could be described only as differing from its peers.
 
 ## Rules that must always hold
 1. A stop passes only if both its position and its heading are in tolerance, whichever way its dock
@@ -28,7 +42,8 @@ None.
   two names.
 - The edge of the tolerance passes. One tolerance applies to all the docks.
 - Coordinates, headings and tolerances can be at most 1e10 in size.
-- Names are matched exactly, apart from spaces around them. Column names ignore case.
+- Names are matched exactly, apart from spaces of any kind around them. Column names ignore case,
+  and one that's needed may not be repeated.
 - A file with no rows, a dock that's listed twice and a stop at an unlisted dock are errors. A dock
   with no stops isn't drawn. The output may not be one of the inputs.
 - A file that isn't UTF-8 counts as one that can't be read, and its first such line is named.

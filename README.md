@@ -37,7 +37,8 @@ NOTES.md says how those are told apart, and what counts as a fault.
 
 **A shaky robot or dock can mislead a sparse trial.** If it has few stops, or is the only link
 between others, its scatter can pass for an offset, its own or theirs. In drawn sparse trials with
-one shaky member, about one good robot or dock in 230 was blamed. More stops settle it.
+one shaky member, one good robot or dock in 115 to 230 was blamed, depending on how they were drawn.
+More stops settle it.
 
 ## Wild stops
 A stop that went astray, such as an aborted approach, is left out of the fit and the verdicts. It's
@@ -51,15 +52,18 @@ far off, and its good stop was the accident. Likewise, a robot and its own dock 
 are taken to be good if just one stop elsewhere says otherwise. More stops settle it.
 
 Some strays can't be recognized:
-- A robot's or a dock's only stop is taken as its offset, even if it was aborted.
+- A robot's or a dock's only stop is taken as its offset, even if it was aborted. It also counts as
+  a comparison, so a robot that had the dock to itself can then be blamed for the dock's offset.
 - A pair that was only tested together, twice, has nothing else to go by, and keeps both stops.
 - Two strays that land together, as a pairing's only stops, look like a pairing that's off. So do
   three or more. They stay in the fit, and can hide a fault. In turn, a pairing that really is far
   off, but was tried just once, looks like a stray.
 - In a sparse trial, strays in different pairings can vouch for each other, by looking like links
   that agree. Where each robot kept to its own dock, three strays in pairings drawn at random
-  changed the blame in 26 of 300 trials. Two can be enough, but one never was.
-- A smaller miss is scatter, and in a small trial it can still blur a fault.
+  changed the blame in 9% to 18% of trials. Two can be enough, but one never was.
+- Where a robot and a dock are both turned a quarter turn or more, and pairings weren't repeated, one
+  stop that's turned astray can hide their faults or get another blamed.
+- A smaller miss is scatter, and in a small trial it can still hide a fault.
 
 ## What's proved, and what's tested
 These are proved for every trial that gets a picture, once its stops are in their docks' frames and
@@ -95,8 +99,10 @@ and its rounding, the ellipses, who is judged to be at fault, and putting the pl
 verdicts on the page.
 - That good equipment isn't blamed is tested on every table of three robots and three docks, and on
   thousands of drawn sparse trials with one member that's off or shaky.
-- Drawn trials of many shapes check that one stray changes no verdict.
+- Drawn trials of many shapes check that one stray changes no verdict, and that neither does the
+  order of the rows, or a small offset on an axis where nothing fails.
 - A script that shares no code with the program works out the plots, marks, counts and ranking from
   the CSV files, and checks them against the SVG, for the sample and for 300 drawn trials.
 
-A million stops take 3 to 5 seconds, and make an SVG of about 110 MB.
+A million stops take 3 to 5 seconds, and make an SVG of about 110 MB. The time also grows with the
+cube of a group's robots or docks, whichever are fewer: 1 second for 1,000 of each, and 50 for 3,000.
