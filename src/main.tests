@@ -1,6 +1,6 @@
 // These tests run the real main on a simulated machine.
 import server/scenarios { CommandResult, read_file, run_command, write_file }
-import ./svg_text { words_of }
+import ./svg_text { card_of, words_of }
 
 const docks = "dock,x_mm,y_mm,heading_deg\nEast,0,0,0\nNorth,500,500,90\n"
 const header = "robot,dock,x_mm,y_mm,heading_deg\n"
@@ -203,5 +203,24 @@ test "nothing says which of a lone pair's two stops is the stray" with scenarios
   with_picture("R1,D1,0,0,0 R1,D1,-700,0,0", picture => {
     expect picture.contains("Robot docking: 1 of 2 passed") and not picture.contains("wild stop")
     expect picture.count("class='target'") == 1 and blamed(picture) == "R1 + D1"
+  })
+}
+
+test "a perfect robot isn't at fault for differing from four that are long" with scenarios {
+  rows = """
+    R1,D1,12,-0.5,0 R1,D1,11,-1,0.1 R1,D1,11,0,0.1 R1,D1,11,1,-0.1 R1,D1,11,-1,0
+    R2,D1,12.5,-1,-0.1 R2,D1,11,1,0 R2,D1,11,1,-0.1 R2,D1,11.5,1,-0.1 R2,D1,13,1,0
+    R3,D1,11,-0.5,-0.1 R3,D1,13,-0.5,0 R3,D1,12.5,-0.5,0.1 R3,D1,11,1,0 R3,D1,13,-0.5,-0.1
+    R4,D1,13,1,0.1 R4,D1,11.5,0,-0.1 R4,D1,13,-1,0.1 R4,D1,11,1,-0.1 R4,D1,12.5,1,0
+    R5,D1,0,0.5,0.1 R5,D1,0.5,0,0 R5,D1,-0.5,-0.5,0.1 R5,D1,-0.5,-1,0.1 R5,D1,0,1,0
+    """
+
+  with_picture(rows, picture => {
+    expect picture.contains("Robot docking: 5 of 25 passed")
+    expect not picture.contains("at fault")
+    expect card_of(picture, "Robot R5").contains(">Differs from its peers, but passed<")
+    expect words_of(picture)
+      .contains("|1|5 robots + D1|11.2 mm back|shared: adjust one side only|20|5|")
+    expect not words_of(picture).contains("|Robot R5|11.3 mm forward")
   })
 }

@@ -1,6 +1,6 @@
 import ./made_up { full_trial }
 import ./pose { shortest_turn }
-import ./svg_text { words_of }
+import ./svg_text { card_of, words_of }
 import ./trial { Stop }
 
 const tolerance = Tolerance { forward: 10_000, left: 5000, turn: 1000 }
@@ -10,12 +10,6 @@ fn stop(robot: Str, dock: Str, forward: Int) -> Stop {
 }
 
 fn drawn(stops: [Stop]) -> Text { draw(Report.of(stops, tolerance)) }
-
-// Returns the source of the card with this title.
-fn card_of(picture: Str, title: Str) -> Text {
-  (_, some(rest)) = picture.cut_text("<title>{title}</title>") else panic("no card for {title}")
-  rest.cut_text("<title>").0
-}
 
 test "the corrections are listed with the most useful first" {
   good = Pose {}

@@ -7,3 +7,9 @@ pub fn words_of(source: Str) -> Text {
     .map(line => "{line.cut_last('>').1 else ""}|")
     .join("")
 }
+
+// Returns the source of the card with this title.
+pub fn card_of(picture: Str, title: Str) -> Text {
+  (_, some(rest)) = picture.cut_text("<title>{title}</title>") else panic("no card for {title}")
+  rest.cut_text("<title>").0
+}
