@@ -51,6 +51,14 @@ pub spec fn accuses(finding: Finding) -> Bool {
     or finding.correction.offset != Pose {}
 }
 
+spec fn has_failure_if_costly(finding: Finding, evidence: [Stop], tolerance: Tolerance) -> Bool {
+  if finding.subject is :alone(_, _) and finding.offset is :costly {
+    any stop in evidence { not passes(stop, tolerance) }
+  } else {
+    true
+  }
+}
+
 spec fn is_in_a_group(findings: [Finding], side: Side, name: Text) -> Bool {
   any finding in findings {
     finding.subject is :together(_, _) and is_named(finding.subject, side, name)
@@ -94,6 +102,11 @@ pub fn Report.of(stops: [Stop], tolerance: Tolerance) -> Report {
   }
 
   claim every listed in result.ranking { is_fair(listed.subject, result.evidence(stops)) }
+
+  // No robot or dock is at fault for an offset without a failed stop that isn't wild.
+  claim every finding in result.findings {
+    has_failure_if_costly(finding, result.evidence(finding.stops), tolerance)
+  }
 
   // A plot has all of its subject's stops, wild or not, and no others.
   claim every finding in result.findings { finding.stops == stops_of(finding.subject, stops) }

@@ -3,6 +3,7 @@ import random
 import ./made_up { full_trial, pick, scattered, sparse_trial, visit }
 import ./pose { Pose, shortest_turn }
 import ./trial { Side }
+import ./wording
 
 const tolerance = Tolerance { forward: 10_000, left: 10_000, turn: 1000 }
 const good = Pose {}
@@ -245,4 +246,25 @@ test "a robot's turn and a dock's explain every stop, however far around they ad
     expect sizes[2] < sizes[0] + sizes[1]
     expect groups.linked(measured.filter(it => it != stop)).size > groups.linked(measured).size
   }
+}
+
+test "the one good member among bad ones is only said to differ, even if it once went astray" {
+  (side, fault, seed) = (each(Side.all), each(faults[..3]), each(0..20))
+  var rng = random.new(seed)
+  (peers, partners) =
+    ([good] + List.filled(rng.between(4, 8), fault), List.filled(rng.between(1, 4), good))
+  repeats = rng.between(3, 6)
+  stops = if side is :robot {
+    full_trial(peers, partners, repeats)
+  } else {
+    full_trial(partners, peers, repeats)
+  }
+
+  trial = Trial { stops, side }.with_scatter(1, seed)
+  strays = List.filled(each(0, 1), Stop { robot: "R1", dock: "D1", pose: Pose { left: 700_000 } })
+  report = Report.of(trial.stops + strays, tolerance)
+  own = report.findings.first_where(it => it.subject == trial.bad_one()) else panic("it has peers")
+  expect wording.headline(own.subject, own.offset, own.spread)
+    == "Differs from its peers, but passed"
+  expect report.ranking.all(it => it.subject != own.subject)
 }
