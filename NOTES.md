@@ -14,8 +14,6 @@ Each of these was tried, with tolerances of 10 mm and 1°. They say what the pro
    aborted stops that are a pairing's only ones hid a robot's 12 mm, and so did one 20 mm miss among
    nine stops. Its correction is still ranked, in gray. A fit that gives such stops less weight
    would help here and with shaky members, but would no longer be plain least squares.
-5. **Should a robot that passed every stop ever be at fault?** If four robots are 12 mm long at a dock
-   and a fifth is perfect, the fifth is. It could be described only as differing from its peers.
 
 ## Rules that must always hold
 1. A stop passes only if both its position and its heading are in tolerance, whichever way its dock
@@ -31,6 +29,8 @@ Each of these was tried, with tolerances of 10 mm and 1°. They say what the pro
 7. No stop is dropped or guessed at: a row that can't be used stops the run, and its line is named.
 8. One stray stop doesn't hide a fault that the other stops show, or get good equipment blamed.
 9. A wild stop is still drawn, circled and counted, and every robot and dock keeps its plot.
+10. A robot or a dock is never at fault for an offset if all its stops that aren't wild passed. Where
+    it would have been, it reads "Differs from its peers, but passed".
 
 ## Other rules
 - A robot is judged alone only if another robot stopped at one of its docks, and a dock only if one

@@ -278,6 +278,14 @@ fn examine_all(
 
   claim every finding in result { shows(finding, fit) }
   claim every finding in result {
+    has_failure_if_costly(
+      finding,
+      finding.stops.filter(stop => not wild_stops.has(stop)),
+      tolerance,
+    )
+  }
+
+  claim every finding in result {
     if accuses(finding) or finding.correction.brought_in > 0 { compared.can_judge(finding.subject) }
   }
 
@@ -306,6 +314,11 @@ fn examine(
   claim result.subject == suspect.subject and result.stops == suspect.stops
   claim is_true_to_stops(result, tolerance)
   claim identical(result.estimate, estimate) and corrects_by_fit(result, tolerance)
+  claim has_failure_if_costly(
+    result,
+    suspect.stops.filter(stop => not wild_stops.has(stop)),
+    tolerance,
+  )
 
   // Rounding comes first, so that the counts are for the very correction that's printed.
   correction = Correction.of(suspect, tolerance.rounded(estimate.offset), tolerance)

@@ -99,7 +99,11 @@ test "a stop that's the only link still shows which of a robot and its own dock 
 
 test "two stops elsewhere show that a robot was tuned to a dock that's off" {
   stops = fleet() + visits("R5", [(9, 0), (9, 1), (9, -1), (1, 60), (each(1, 2), 60)])
-  expect blamed(stops) == "Robot R2, Robot R5, Dock D9"
+  expect blamed(stops) == "Robot R2, Robot R5"
+  expect Report.of(stops, tolerance).findings
+      .filter(it => it.offset is :differs)
+      .map(it => it.subject)
+    == [:alone(:dock, "D9")]
 }
 
 test "a dock's offset isn't taken for the usual miss, which would let a small stray through" {

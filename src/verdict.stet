@@ -5,7 +5,7 @@ import ./pose { Pose, Tolerance }
 import ./readings { exceeds, limits }
 import ./scatter { critical_value, root }
 import ./suspects { Subject, Suspect }
-import ./tally { Tally }
+import ./tally { Tally, passes }
 import ./two_way { Reading }
 
 pub type Offset =
@@ -13,19 +13,28 @@ pub type Offset =
   | unclear  // Scatter could have caused what matters of it, or it could as well be the partners'.
   | slight   // It's real, but what matters of it is at most a tenth of the tolerance.
   | steady   // It's real, but correcting it wouldn't have gained a pass.
+  | differs  // It's out of tolerance, but only from its peers: its own stops all passed.
   | costly
 
-pub fn Offset.is_clear(self) -> Bool { self is :slight | :steady | :costly }
+pub fn Offset.is_clear(self) -> Bool { self is :slight | :steady | :differs | :costly }
 
 // Each axis has to be clear by itself, or a harmless offset would vouch for a chance one.
 pub fn Offset.of(estimate: Estimate, evidence: Suspect, tolerance: Tolerance) -> Offset {
+  claim if evidence.subject is :alone(_, _) and result is :costly {
+    any stop in evidence.stops { not passes(stop, tolerance) }
+  }
+
   margin = margin_of_error(estimate) else return :unknown
   clear = part_beyond(margin, estimate)
   large = part_beyond(margin.max(limits(tolerance) / 10.0), estimate)
   if clear == Pose {} { return :unclear }
 
   // When a robot and a dock are both out, neither correction gains anything alone.
-  if not tolerance.allows(large) { return :costly }
+  if not tolerance.allows(large) {
+    has_failure = evidence.stops.any(stop => not tolerance.allows(stop.pose))
+    return if has_failure or evidence.subject is :together(_, _) { :costly } else { :differs }
+  }
+
   if not gains_passes(estimate.offset, evidence, tolerance) {
     return if large == Pose {} { :slight } else { :steady }
   }

@@ -105,6 +105,7 @@ pub table headline(who: Subject, offset: Offset, spread: Spread) -> Str {
   :alone(:dock, _)  | _        | :wide   => "Dock at fault: wide scatter"
   :alone(:dock, _)  | _        | :uneven => "Its offset changes from robot to robot"
   _                 | :unknown | _       => "Too few stops to judge"
+  :alone(_, _)      | :differs | _       => "Differs from its peers, but passed"
   :alone(_, _)      | :steady  | _       => "Steady offset, but no gain from correcting it"
   :alone(_, _)      | _        | _       => "No clear fault of its own"
   _                 | :costly  | :wide   => "Shared offset, and wide scatter overall"
