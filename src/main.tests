@@ -224,3 +224,38 @@ test "a perfect robot isn't at fault for differing from four that are long" with
     expect not words_of(picture).contains("|Robot R5|11.3 mm forward")
   })
 }
+
+test "a visitor's one aborted stop doesn't get two good robots blamed for their dock"
+    with scenarios {
+  rows = """
+    R1,D1,12,-0.5,0 R1,D1,11,-1,0.1 R1,D1,11,0,0.1 R1,D1,11,1,-0.1 R1,D1,11,-1,0
+    R2,D1,12.5,-1,-0.1 R2,D1,11,1,0 R2,D1,11,1,-0.1 R2,D1,11.5,1,-0.1 R2,D1,13,1,0 R9,D1,-700,0,0
+    """
+
+  with_picture(rows, picture => {
+    expect picture.contains("Robot docking: 0 of 11 passed") and picture.contains(": 1 wild stop.")
+    expect not picture.contains("at fault")
+    expect card_of(picture, "Robot R9").contains(">Too few stops to judge<")
+    expect words_of(card_of(picture, "Robot R9")).contains("|Offset|none|")
+    expect card_of(picture, "3 robots + D1").contains(">0 of 11 passed<")
+    expect words_of(picture)
+      .contains("|1|3 robots + D1|11.2 mm back|shared: adjust one side only|10|0|")
+  })
+}
+
+test "a dock's one aborted stop doesn't get another dock blamed for their robot" with scenarios {
+  rows = """
+    R1,D1,12,-0.5,0 R1,D1,11,-1,0.1 R1,D1,11,0,0.1 R1,D1,11,1,-0.1 R1,D1,11,-1,0
+    R1,D2,3000,-700,90
+    """
+
+  with_picture(rows, picture => {
+    expect picture.contains("Robot docking: 0 of 6 passed") and picture.contains(": 1 wild stop.")
+    expect not picture.contains("at fault")
+    expect card_of(picture, "Dock D1").contains(">Nothing to compare it with<")
+    expect card_of(picture, "Dock D2").contains(">Too few stops to judge<")
+    expect words_of(picture).contains(
+      "|1|R1 + 2 docks|11.2 mm back, 0.3 mm left, 0.02° clockwise|shared: adjust one side only|5|0|How"
+    )
+  })
+}
