@@ -268,3 +268,40 @@ test "the order of the rows changes no verdict, no figure, and no stop's being w
     expect (now.enclosing.radius - was.enclosing.radius).abs() <= 2  // README.md allows that.
   }
 }
+
+// Returns all that's said of the robots, the docks and the groups that these stops link.
+fn said_of(report: Report, stops: [Stop]) -> List<(Text, Pose)> {
+  plotted = Report.of(stops, tolerance).findings.map(it => it.subject)
+  report.findings
+    .filter(it => it.subject is :together(_, _) or plotted.has(it.subject))
+    .map(it => (Text(wording.headline(it.subject, it.offset, it.spread)), it.correction.offset))
+}
+
+// The visit is far from every other stop, whatever is off.
+test "a visitor's one aborted stop changes nothing that's said of anyone else" {
+  (seed, side) = (each(0..1000), each(Side.all))
+  var rng = random.new(seed)
+  drawn = draw(seed, small_faults[..] + far_faults)
+  stops = drawn.stops + [drawn.stray]
+  host = pick(edit rng, stops)
+  pose =
+    pick(edit rng, [Pose { forward: 900_000 }, Pose { left: -900_000 }, Pose { turn: -90_000 }])
+  aborted = if side is :robot {
+    Stop { ..host, robot: "Visitor", pose }
+  } else {
+    Stop { ..host, dock: "Visitor", pose }
+  }
+
+  (before, after) = (Report.of(stops, tolerance), Report.of(stops + [aborted], tolerance))
+  expect said_of(after, stops) == said_of(before, stops)
+  expect after.wild_stops == before.wild_stops.union(Set.of([aborted]))
+  expect after.findings.any(it => it.subject == :alone(side, "Visitor"))
+  for finding in after.findings {
+    if finding.subject is :alone(_, name)
+        and not before.findings.any(it => it.subject == finding.subject) {
+      expect finding.correction.offset == Pose {}
+      expect wording.headline(finding.subject, finding.offset, finding.spread)
+        == if name == "Visitor" { "Too few stops to judge" } else { "Nothing to compare it with" }
+    }
+  }
+}
