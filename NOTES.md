@@ -7,10 +7,7 @@ Each of these was tried, with tolerances of 10 mm and 1°. They say what the pro
 2. **Should a shaky robot be at fault without repeats?** One that stops once at each of 20 docks, and
    fails at 10, isn't blamed, and nor is its group. Its misfit could stand in for the repeats, but
    would then be confused with an offset that changes from dock to dock.
-3. **Should a robot's only stop count as a comparison when it's far out?** It does, so one aborted
-   visit to a dock that's 12 mm off gets the one or two robots that used it blamed, against rule 8.
-   Treating it as no link would leave a robot that's really far off, and tried once, unblamed.
-4. **Should one bad pairing, or one miss too small to be wild, be able to hide other faults?** Two
+3. **Should one bad pairing, or one miss too small to be wild, be able to hide other faults?** Two
    aborted stops that are a pairing's only ones hid a robot's 12 mm, and so did one 20 mm miss among
    nine stops. Its correction is still ranked, in gray. A fit that gives such stops less weight
    would help here and with shaky members, but would no longer be plain least squares.
@@ -31,6 +28,11 @@ Each of these was tried, with tolerances of 10 mm and 1°. They say what the pro
 9. A wild stop is still drawn, circled and counted, and every robot and dock keeps its plot.
 10. A robot or a dock is never at fault for an offset if all its stops that aren't wild passed. Where
     it would have been, it reads "Differs from its peers, but passed".
+11. A robot's only stop is wild if it's over three tolerances both from its dock's pose and from every
+    other stop at that dock, unless that would leave the dock no stop. Likewise a dock's only stop,
+    among its robot's. Everyone else gets the verdict that they'd have without that row. The visitor
+    reads "Too few stops to judge", and has no correction. Any other robot or dock whose only
+    comparison is a wild stop reads "Nothing to compare it with".
 
 ## Other rules
 - A robot is judged alone only if another robot stopped at one of its docks, and a dock only if one
@@ -77,7 +79,9 @@ Each of these was tried, with tolerances of 10 mm and 1°. They say what the pro
   that its robot's usual stop and its dock's could add up to.
 - The order of the rows doesn't matter. Of stops that are equally suspect, the one farthest from
   its group's median is doubted first.
-- Each robot and each dock keeps at least one stop in the fit.
+- Each robot and each dock keeps at least one stop in the fit, but for a visitor under rule 11. That
+  one is drawn with its partner's group. The farthest visit is found wild first, and the others are
+  judged as if that row weren't there.
 - The verdicts ignore wild stops, so one doesn't count as the failure that makes scatter a fault.
 - A correction is rounded to a power of ten that's at most a fiftieth of the tolerance (but not
   below 0.001), and counted as printed. Ties in the ranking go to the one that loses fewer passes.

@@ -30,7 +30,8 @@ side, and R5 and Cold-store were only tested with each other.
 - **Robots and docks that are linked by stops also have a target together,** for any offset that
   they share. A robot or a dock with nothing to be compared with appears only there. A wild stop
   isn't a link, and is drawn with its robot's group. One whose only comparison is a wild stop keeps
-  its own target, but is never blamed or corrected alone.
+  its own target, but is never blamed or corrected alone. One whose only stop is wild is drawn with
+  its partner's group.
 
 Each stop is fitted by least squares as its robot's offset, plus its dock's, plus a shared one.
 NOTES.md says how those are told apart, and what counts as a fault.
@@ -44,7 +45,9 @@ More stops settle it.
 A stop that went astray, such as an aborted approach, is left out of the fit and the verdicts. It's
 still drawn, circled and counted, and the picture says how many there were. It has to be over three
 tolerances, and ten times the usual distance, from its own repeats or from where the rest of the
-trial puts that robot at that dock. A robot or a dock that's far off at every stop has an offset.
+trial puts that robot at that dock. A robot or a dock that's far off at every stop has an offset,
+unless it has just one. That's wild if it's over three tolerances from the dock's pose and from all
+its partner's other stops. **So one that's really far off, and was tried once, goes unblamed.**
 
 **Where the stops can't settle which one strayed, the smaller offsets are believed.** A robot whose
 only two stops were perfect and 700 mm short is taken to be good. That's wrong if the robot really is
@@ -52,8 +55,8 @@ far off, and its good stop was the accident. Likewise, a robot and its own dock 
 are taken to be good if just one stop elsewhere says otherwise. More stops settle it.
 
 Some strays can't be recognized:
-- A robot's or a dock's only stop is taken as its offset, even if it was aborted. It also counts as
-  a comparison, so a robot that had the dock to itself can then be blamed for the dock's offset.
+- A robot's or a dock's only stop is taken as its offset if another of its partner's stops, even a
+  wild one, landed near it. It then counts as a comparison, and can get others blamed.
 - A pair that was only tested together, twice, has nothing else to go by, and keeps both stops.
 - Two strays that land together, as a pairing's only stops, look like a pairing that's off. So do
   three or more. They stay in the fit, and can hide a fault. In turn, a pairing that really is far
@@ -89,8 +92,8 @@ rounded to 0.001 mm and 0.001°. They hold whichever stops are found to be wild.
 - The count that would fail with every offset taken away is exact for that fit, and takes in the
   wild stops.
 
-**Checked on every run:** that each robot and dock keeps a stop that isn't wild. Given that, it's
-proved that each is in a group's plot, and so that every stop is. Overflow and indexes are checked at
+**Checked on every run:** that leaving stops out puts no robot or dock outside every group. Given
+that, it's proved that each is in a group's plot, and so that every stop is. Overflow and indexes are checked at
 run time too. A failed check stops the run, with no picture.
 
 **The rest is only tested:** reading the files, the rotation, that a group is just the robots and

@@ -11,6 +11,7 @@ import ./suspects {
 import ./tally { Tally, passes }
 import ./trial { Side, Stop }
 import ./verdict
+import ./visitors
 import ./wild
 
 pub data Finding {
@@ -31,6 +32,7 @@ pub data Report {
   ranking: List<Correction>,
   fit: Fit,
   wild_stops: Set<Stop>,
+  visits: Set<Stop>,            // the wild stops that are a robot's or a dock's only ones
   failed_without_offsets: Int,  // how many stops would fail if every offset were taken away
   wild_count: Int,              // how many stops were kept from the fit
 }
@@ -46,7 +48,7 @@ spec fn is_true_to_stops(finding: Finding, tolerance: Tolerance) -> Bool {
 
 // Whether a finding blames its subject, or proposes to correct it.
 pub spec fn accuses(finding: Finding) -> Bool {
-  finding.offset is not :unknown | :unclear
+  finding.offset is not :unknown | :uncompared | :unclear
     or finding.spread is not :ordinary
     or finding.correction.offset != Pose {}
 }
@@ -83,6 +85,11 @@ spec fn would_pass_without_offsets(stop: Stop, fit: Fit, tolerance: Tolerance) -
     stop.pose.left - robot.offset.left - dock.offset.left - robot.shared.left,
     stop.pose.turn - robot.offset.turn - dock.offset.turn - robot.shared.turn,
   )
+}
+
+// A visit only puts its robot or its dock in a group. The fit is given just the evidence.
+spec fn fit_to(evidence: List<Stop>, visits: Set<Stop>) -> Fit {
+  Fit.of(groups.with_stops(groups.linked(evidence + visits.keys()), evidence))
 }
 
 pub spec fn Report.evidence(self, stops: [Stop]) -> [Stop] {
@@ -145,7 +152,7 @@ pub fn Report.of(stops: [Stop], tolerance: Tolerance) -> Report {
 
   // The wild count is of the stops that the fit was made without.
   claim result.wild_count == stops.count(stop => result.wild_stops.has(stop))
-  claim identical(result.fit, Fit.of(groups.linked(without(stops, result.wild_stops))))
+  claim identical(result.fit, fit_to(without(stops, result.wild_stops), result.visits))
 
   // The plots show that fit, and every stop, wild or not, is replayed without its offsets.
   claim every finding in result.findings { shows(finding, result.fit) }
@@ -157,11 +164,12 @@ pub fn Report.of(stops: [Stop], tolerance: Tolerance) -> Report {
   claim result.failed_without_offsets
     == stops.count(stop => not would_pass_without_offsets(stop, result.fit, tolerance))
 
-  wild_stops = wild.find(stops, tolerance)
+  visits = visitors.find(stops, tolerance)
+  wild_stops = wild.find(without(stops, visits), tolerance).union(visits)
   typical = without(stops, wild_stops)
-  linked = groups.linked(typical)
+  linked = groups.linked(typical + visits.keys())
   check_nobody_is_lost(linked, wild_stops)
-  fit = Fit.of(linked)
+  fit = Fit.of(groups.with_stops(linked, typical))
   everyone = suspects.all(stops, linked)
   findings = examine_all(everyone, Compared.by(typical), fit, wild_stops, tolerance)
   proof everyone_is_in_a_group(stops, wild_stops, linked, everyone, findings)
@@ -174,6 +182,7 @@ pub fn Report.of(stops: [Stop], tolerance: Tolerance) -> Report {
     wild_count: stops.size - typical.size,
     fit,
     wild_stops,
+    visits,
   }
 }
 
@@ -226,7 +235,8 @@ fn count_failed_without_offsets(stops: [Stop], fit: Fit, tolerance: Tolerance) -
   failed
 }
 
-// wild.find leaves each robot and dock a stop, and so a group. That isn't proved, so it's checked.
+// wild.find leaves each robot and dock a stop, and so a group, and a visitor joins its partner's.
+// That isn't proved, so it's checked.
 fn check_nobody_is_lost(linked: [Group], wild_stops: Set<Stop>) {
   claim every stop in wild_stops {
     (any group in linked { group.robots.has(stop.robot) })
@@ -236,7 +246,7 @@ fn check_nobody_is_lost(linked: [Group], wild_stops: Set<Stop>) {
   robots = Set.of(linked.flat_map(group => group.robots))
   docks = Set.of(linked.flat_map(group => group.docks))
   if not wild_stops.all(stop => robots.has(stop.robot) and docks.has(stop.dock)) {
-    panic("a robot or a dock has only wild stops")
+    panic("a robot or a dock is in no group")
   }
 }
 
@@ -296,7 +306,10 @@ fn examine_all(
   var findings = List<Finding>(), wide = Set<Subject>()
   for suspect in everyone {
     var finding = examine(suspect, fit.estimates[suspect.subject], wild_stops, wide, tolerance)
-    if not compared.can_judge(suspect.subject) { finding.withhold_blame(tolerance) }
+    if not compared.can_judge(suspect.subject) {
+      finding.withhold_blame(suspect.stops.all(stop => wild_stops.has(stop)), tolerance)
+    }
+
     if finding.spread is :wide { wide.add(finding.subject) }
     findings.push(finding)
   }
@@ -340,13 +353,13 @@ fn examine(
 
 // A robot or a dock whose only comparison is a wild stop keeps its plot, but its group answers for
 // it. The fit should already give it no offset, but that rests on floats, and this is proved.
-fn Finding.withhold_blame(edit self, tolerance: Tolerance) {
+fn Finding.withhold_blame(edit self, is_visitor: Bool, tolerance: Tolerance) {
   claim not accuses(self) and @correction.brought_in == 0
   claim @subject == old @subject and @stops == old @stops and identical(@estimate, old @estimate)
   claim if is_true_to_stops(old self, tolerance) { is_true_to_stops(self, tolerance) }
 
   @correction = Correction.of(Suspect { subject: @subject, stops: @stops }, Pose {}, tolerance)
-  if @offset.is_clear() { @offset = :unclear }
+  @offset = if is_visitor { :unknown } else { :uncompared }
   @spread = :ordinary
 }
 

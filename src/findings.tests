@@ -34,6 +34,12 @@ fn Trial.answerable(self, group: groups.Group) -> Subject {
   if group.members(@side).size > 1 { @bad_one() } else { Subject.of(group) }
 }
 
+// README.md gives the limit: one that's far off, and was tried once, goes unblamed.
+fn Trial.is_visit(self, fault: Pose) -> Bool {
+  not Tolerance { forward: 30_000, left: 30_000, turn: 3000 }.allows(fault)
+    and @stops.count(stop => stop.name(@side) == @bad_name()) == 1
+}
+
 fn Trial.blamed(self) -> List<Subject> {
   Report.of(@stops, tolerance).findings.filter(it => it.is_at_fault()).map(it => it.subject)
 }
@@ -70,7 +76,7 @@ test "in every table of three robots and three docks, only the bad one is blamed
       }
     }
 
-    if trial.bad_group() is some(group) and spare_stops(group) > 0 {
+    if trial.bad_group() is some(group) and spare_stops(group) > 0 and not trial.is_visit(fault) {
       expect trial.blamed() == [trial.answerable(group)]
     } else {
       expect trial.blamed() == []
@@ -80,10 +86,15 @@ test "in every table of three robots and three docks, only the bad one is blamed
 
 test "in a sparse trial with a little scatter, the bad one is found and nobody else is blamed" {
   seed = each(0..1000)
-  trial = draw(seed, faults[seed % faults.size]).with_scatter(1, seed)
+  fault = faults[seed % faults.size]
+  trial = draw(seed, fault).with_scatter(1, seed)
   if trial.bad_group() is some(group) {
     expect trial.blamed().all(subject => subject == trial.answerable(group))
-    if spare_stops(group) >= 10 { expect trial.blamed() == [trial.answerable(group)] }
+    if trial.is_visit(fault) {
+      expect trial.blamed() == []
+    } else if spare_stops(group) >= 10 {
+      expect trial.blamed() == [trial.answerable(group)]
+    }
   } else {
     expect trial.blamed() == []
   }
@@ -238,11 +249,20 @@ test "a robot's turn and a dock's explain every stop, however far around they ad
 
   measured = Trial { stops, side: :robot }.with_scatter(1, seed).stops
   report = Report.of(measured, tolerance)
-  expect report.failed_without_offsets == report.wild_count
+
+  // A good visitor to one that's turned is wild too, though the fit explains its stop.
+  explained =
+    report.visits.count(stop => tolerance.allows(stop.pose.minus(report.fit.expected(stop))))
+  expect report.failed_without_offsets == report.wild_count - explained
 
   // As README.md warns, faults that cancel make their only link to the rest look like a stray.
   sizes = [robots[0], docks[0], robots[0].plus(docks[0])].map(it => shortest_turn(it.turn).abs())
   for stop in report.wild_stops {
+    if report.visits.has(stop) {
+      expect stop.robot == "R1" or stop.dock == "D1"
+      continue
+    }
+
     expect sizes[2] < sizes[0] + sizes[1]
     expect groups.linked(measured.filter(it => it != stop)).size > groups.linked(measured).size
   }

@@ -38,6 +38,7 @@ pub fn Estimate.error(self) -> Reading? {
 
 pub type Fit { pub readonly estimates: Map<Subject, Estimate> = Map() }
 
+// A group may name a visitor that has none of its stops. That one is given no offset.
 pub fn Fit.of(linked: [Group]) -> Fit {
   var fit = Fit {}
   for group in linked { fit.add_group(group) }
@@ -56,13 +57,14 @@ fn Pair.position(self, side: Side) -> Size {
   if side is :robot { @robot } else { @dock }
 }
 
-fn Fit.add_group(edit self, group: Group) {
+fn Fit.add_group(edit self, with_visitors: Group) {
+  group = Group.of(with_visitors.stops)
   (solution, pairs) = solve(group)
   (for_robots, for_docks, leeway) = baseline.of(solution)
   shared = readings.to_pose(for_robots + for_docks)
   var residue = Residue {}
   for pair in pairs { residue += pair.residue }
-  @estimates[Subject.of(group)] = Estimate {
+  @estimates[Subject.of(with_visitors)] = Estimate {
     offset: shared,
     shared: Pose {},
     variance: solution.overall_variance,
@@ -93,7 +95,19 @@ fn Fit.add_group(edit self, group: Group) {
     })
 
     set_peers_reach(edit members)
+    for name in with_visitors.members(side) { @estimates[:alone(side, name)] = unmeasured(shared) }
     for at, name in group.members(side) { @estimates[:alone(side, name)] = members[at] }
+  }
+}
+
+fn unmeasured(shared: Pose) -> Estimate {
+  Estimate {
+    offset: Pose {},
+    shared,
+    variance: 0.0,
+    leeway: Reading.zero(),
+    residue: Residue {},
+    group_residue: Residue {},
   }
 }
 

@@ -85,7 +85,7 @@ fn gathered(stops: [Stop], robots: Map<Text, Size>, roots: [Size]) -> List<Group
   found
 }
 
-fn Group.of(stops: [Stop]) -> Group {
+pub fn Group.of(stops: [Stop]) -> Group {
   claim result.stops == stops
   claim every robot in result.robots {
     any stop in stops { stop.robot == robot }

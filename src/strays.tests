@@ -72,8 +72,9 @@ test "a robot with two stops is judged on the one that needs the smaller offset"
   expect strays_among([(1, -700), (dock, 60)]) == [-700]
 }
 
-test "a robot with one stop is judged on it" {
-  expect blamed(fleet() + visits("R5", [(1, -700)])) == "Robot R2, Robot R5"
+test "a robot with one stop is judged on it, unless that's wild" {
+  expect blamed(fleet() + visits("R5", [(1, -25)])) == "Robot R2, Robot R5"
+  expect blamed(fleet() + visits("R5", [(1, -700)])) == "Robot R2"
 }
 
 test "a robot or a dock keeps a stop when each is out on a different axis" {

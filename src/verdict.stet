@@ -10,9 +10,10 @@ import ./two_way { Reading }
 
 pub type Offset =
   | unknown  // There are too few stops to measure the scatter.
+  | uncompared  // Nothing in the fit compares it with a peer.
   | unclear  // Scatter could have caused what matters of it, or it could as well be the partners'.
-  | slight   // It's real, but what matters of it is at most a tenth of the tolerance.
-  | steady   // It's real, but correcting it wouldn't have gained a pass.
+  | slight  // It's real, but what matters of it is at most a tenth of the tolerance.
+  | steady  // It's real, but correcting it wouldn't have gained a pass.
   | differs  // It's out of tolerance, but only from its peers: its own stops all passed.
   | costly
 

@@ -123,12 +123,21 @@ fn verdicts(report: Report) -> List<(Text, Pose)> {
     .map(finding => (wording.subject(finding.subject), finding.correction.offset))
 }
 
+// A visitor's stop isn't wild beside any other at its dock, even a stray. NOTES.md asks about that.
+fn Drawn.bears_out(self, only_stop: Stop) -> Bool {
+  (only_stop.robot == @stray.robot or only_stop.dock == @stray.dock)
+    and Tolerance { forward: 30_000, left: 30_000, turn: 3000 }.allows(
+      only_stop.pose.minus(@stray.pose)
+    )
+}
+
 // The stray changes no verdict, and is counted once for each kind of plot.
 fn Drawn.expect_no_harm(self) {
   before = Report.of(@stops, tolerance)
   after = Report.of(@stops + [@stray], tolerance)
-  expect verdicts(after) == verdicts(before)
-  expect (before.wild_count, after.wild_count) == (0, 1)
+  expect before.wild_stops == before.visits
+  expect after.wild_count == before.visits.count(stop => not @bears_out(stop)) + 1
+  if not before.visits.any(stop => @bears_out(stop)) { expect verdicts(after) == verdicts(before) }
   expect before.findings.all(was => after.findings.any(now => now.subject == was.subject))
   for finding in after.findings {
     if finding.subject is :alone(side, name) {
@@ -277,15 +286,14 @@ fn said_of(report: Report, stops: [Stop]) -> List<(Text, Pose)> {
     .map(it => (Text(wording.headline(it.subject, it.offset, it.spread)), it.correction.offset))
 }
 
-// The visit is far from every other stop, whatever is off.
+// The visit is farther out than any other stop, which settles it if they're a dock's only two.
 test "a visitor's one aborted stop changes nothing that's said of anyone else" {
   (seed, side) = (each(0..1000), each(Side.all))
   var rng = random.new(seed)
   drawn = draw(seed, small_faults[..] + far_faults)
   stops = drawn.stops + [drawn.stray]
   host = pick(edit rng, stops)
-  pose =
-    pick(edit rng, [Pose { forward: 900_000 }, Pose { left: -900_000 }, Pose { turn: -90_000 }])
+  pose = pick(edit rng, [Pose { forward: 9_000_000 }, Pose { left: -9_000_000, turn: -90_000 }])
   aborted = if side is :robot {
     Stop { ..host, robot: "Visitor", pose }
   } else {

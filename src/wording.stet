@@ -96,24 +96,25 @@ fn deviations(scatter: Scatter, tolerance: Tolerance) -> Text {
 }
 
 pub table headline(who: Subject, offset: Offset, spread: Spread) -> Str {
-  :alone(:robot, _) | :costly  | :wide   => "Robot at fault: offset and wide scatter"
-  :alone(:robot, _) | :costly  | _       => "Robot at fault: steady offset"
-  :alone(:robot, _) | _        | :wide   => "Robot at fault: wide scatter"
-  :alone(:robot, _) | _        | :uneven => "Its offset changes from dock to dock"
-  :alone(:dock, _)  | :costly  | :wide   => "Dock at fault: offset and wide scatter"
-  :alone(:dock, _)  | :costly  | _       => "Dock at fault: steady offset"
-  :alone(:dock, _)  | _        | :wide   => "Dock at fault: wide scatter"
-  :alone(:dock, _)  | _        | :uneven => "Its offset changes from robot to robot"
-  _                 | :unknown | _       => "Too few stops to judge"
-  :alone(_, _)      | :differs | _       => "Differs from its peers, but passed"
-  :alone(_, _)      | :steady  | _       => "Steady offset, but no gain from correcting it"
-  :alone(_, _)      | _        | _       => "No clear fault of its own"
-  _                 | :costly  | :wide   => "Shared offset, and wide scatter overall"
-  _                 | :costly  | _       => "Shared offset: can’t tell robot from dock"
-  _                 | _        | :wide   => "Wide scatter overall"
-  _                 | _        | :uneven => "Some robot and dock pairings are off"
-  _                 | :steady  | _       => "Shared offset, but no gain from correcting it"
-  _                 | _        | _       => "No clear shared fault"
+  :alone(:robot, _) | :costly     | :wide   => "Robot at fault: offset and wide scatter"
+  :alone(:robot, _) | :costly     | _       => "Robot at fault: steady offset"
+  :alone(:robot, _) | _           | :wide   => "Robot at fault: wide scatter"
+  :alone(:robot, _) | _           | :uneven => "Its offset changes from dock to dock"
+  :alone(:dock, _)  | :costly     | :wide   => "Dock at fault: offset and wide scatter"
+  :alone(:dock, _)  | :costly     | _       => "Dock at fault: steady offset"
+  :alone(:dock, _)  | _           | :wide   => "Dock at fault: wide scatter"
+  :alone(:dock, _)  | _           | :uneven => "Its offset changes from robot to robot"
+  _                 | :unknown    | _       => "Too few stops to judge"
+  :alone(_, _)      | :uncompared | _       => "Nothing to compare it with"
+  :alone(_, _)      | :differs    | _       => "Differs from its peers, but passed"
+  :alone(_, _)      | :steady     | _       => "Steady offset, but no gain from correcting it"
+  :alone(_, _)      | _           | _       => "No clear fault of its own"
+  _                 | :costly     | :wide   => "Shared offset, and wide scatter overall"
+  _                 | :costly     | _       => "Shared offset: can’t tell robot from dock"
+  _                 | _           | :wide   => "Wide scatter overall"
+  _                 | _           | :uneven => "Some robot and dock pairings are off"
+  _                 | :steady     | _       => "Shared offset, but no gain from correcting it"
+  _                 | _           | _       => "No clear shared fault"
 }
 
 // The note beside a correction.
