@@ -259,3 +259,29 @@ test "a dock's one aborted stop doesn't get another dock blamed for their robot"
     )
   })
 }
+
+test "one bad pairing doesn't hide a robot's fault, or make good docks uneven" with scenarios {
+  rows = """
+    R1,D1,0,-0.5,0 R1,D1,-1,-1,0.1 R1,D2,3000,-1,90.1 R1,D2,2999,-1,89.9 R1,D3,6001,1,180
+    R1,D3,5999.5,1,179.9 R1,D4,9001,1,270 R1,D4,9001,1,269.9 R2,D1,11.5,1,-0.1 R2,D1,13,1,0
+    R2,D2,3000.5,11,89.9 R2,D2,3000.5,13,90 R2,D3,5987.5,0.5,180.1 R2,D3,5989,-1,180
+    R2,D4,8999.5,-13,269.9 R2,D4,9001,-13,270.1 R3,D1,-0.5,0,-0.1 R3,D1,1,-1,0.1
+    R3,D2,2999,-1,89.9 R3,D2,2999,0.5,90 R3,D3,6000,-0.5,180.1 R3,D3,5999.5,0,180
+    R3,D4,8999.5,0.5,270.1 R3,D4,8999,0.5,270.1 R4,D1,0,1,0 R4,D1,0,0.5,0 R4,D2,3001,1,89.9
+    R4,D2,2999.5,1,89.9 R4,D3,6000,0.5,180 R4,D3,5999.5,1,180.1 R4,D4,9001,1,270.1
+    R4,D4,9000,0,270.1 R5,D1,0,1,0 R5,D1,1,0.5,-0.1 R5,D2,3000,-1,90 R5,D2,3001,-1,90.1
+    R5,D3,6000,-1,180.1 R5,D3,5999.5,0,180.1 R5,D4,9000,699.5,269.9 R5,D4,9000,699.5,269.9
+    """
+
+  with_picture(rows, picture => {
+    expect picture.contains("Robot docking: 30 of 40 passed") and not picture.contains("wild stop")
+    expect picture.contains("taken away, 2 would have failed.")
+    expect picture.contains(": 2 stops of 1 pairing that’s far off.")
+    expect blamed(picture) == "Robot R2"
+    expect words_of(picture).contains("|1|Robot R2|12.3 mm back||8|0|")
+    expect card_of(picture, "Robot R5").contains(">Its offset changes from dock to dock<")
+    expect card_of(picture, "Dock D4").contains(">Its offset changes from robot to robot<")
+    expect picture.count("offset changes") == 2
+    expect picture.contains(">Some robot and dock pairings are off<")
+  })
+}
