@@ -68,8 +68,8 @@ const mishaps = [
   Pose { turn: 180_000 },
 ]
 
-// A made-up trial, and one more stop that went astray.
-type Drawn { stops: List<Stop>, stray: Stop, has_opposite_faults: Bool }
+// A made-up trial, and one more stop that went astray from where it was aimed.
+type Drawn { stops: List<Stop>, stray: Stop, aimed: Pose, has_opposite_faults: Bool }
 
 // Draws up to six robots and six docks, with up to three faults. A pairing has up to four stops,
 // and most have few or none.
@@ -95,6 +95,7 @@ fn draw(seed: Int, faults: [Pose]) -> Drawn {
   Drawn {
     stops: scattered(stops, noise, seed),
     stray: Stop { ..aimed, pose: aimed.pose.plus(pick(edit rng, mishaps)) },
+    aimed: aimed.pose,
     has_opposite_faults: robots.any(robot => docks.any(dock => robot.forward * dock.forward < 0)),
   }
 }
@@ -244,6 +245,7 @@ test "where each robot keeps to its own dock, one stray in any pairing changes n
   drawn = Drawn {
     stops: scattered(at_home, noise, 1),
     stray: Stop { ..aimed, pose: aimed.pose.plus(each(mishaps)) },
+    aimed: aimed.pose,
     has_opposite_faults: false,
   }
 
@@ -312,4 +314,57 @@ test "a visitor's one aborted stop changes nothing that's said of anyone else" {
         == if name == "Visitor" { "Too few stops to judge" } else { "Nothing to compare it with" }
     }
   }
+}
+
+// Repeats a pairing that the trial didn't have, and sends all but a few of its stops astray.
+fn Drawn.bad_pairing(self, seed: Int) -> List<Stop> {
+  var rng = random.new(seed + 1_000_000)
+  stops = scattered(List.filled(pick(edit rng, [2, 2, 3, 5, 30]), @stray), noise, seed + 1)
+  (bad, lucky) = (stops[stops.size / 4..], stops[..stops.size / 4])
+  bad + lucky.map(stop => Stop { ..stop, pose: @aimed })
+}
+
+fn Drawn.has_room_for_pairing(self) -> Bool {
+  not @stops.any(stop => stop.robot == @stray.robot and stop.dock == @stray.dock)
+    and Side.all.all(side => groups.names(@stops, side).has(@stray.name(side)))
+}
+
+// Whether the other pairings link the stray's robot to its dock in two separate ways.
+fn Drawn.outvotes_pairing(self) -> Bool {
+  @stops.all(cut => {
+    others = @stops.filter(stop => stop.robot != cut.robot or stop.dock != cut.dock)
+    are_linked(others, @stray.robot, @stray.dock)
+  })
+}
+
+// Nobody's offset or blame changes, and only the pairing's own robot and dock are called uneven.
+fn Drawn.expect_pairing_has_no_say(self, seed: Int) {
+  before = Report.of(@stops, tolerance)
+  after = Report.of(@stops + @bad_pairing(seed), tolerance)
+  expect verdicts(after) == verdicts(before)
+  expect after.wild_stops == before.wild_stops
+  for now in after.findings {
+    was = before.findings.first_where(it => it.subject == now.subject)
+    expect now.correction.offset == (was?.correction.offset else Pose {})
+    if now.subject is :alone(side, name) and not now.is_at_fault() {
+      words = wording.headline(now.subject, now.offset, now.spread)
+      expect words.starts_with("Its offset changes") == (name == @stray.name(side))
+    }
+  }
+}
+
+test "a bad pairing that the others outvote has no say, whatever is far off" {
+  seed = each(0..3000)
+  drawn = draw(seed, small_faults[..] + far_faults)
+  if drawn.has_room_for_pairing()
+      and drawn.outvotes_pairing()
+      and Report.of(drawn.stops, tolerance).wild_count == 0 {
+    drawn.expect_pairing_has_no_say(seed)
+  }
+}
+
+test "where nothing is far off, any other stops of its robot and its dock show up a bad pairing" {
+  seed = each(0..3000)
+  drawn = draw(seed, small_faults)
+  if drawn.has_room_for_pairing() { drawn.expect_pairing_has_no_say(seed) }
 }
