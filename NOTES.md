@@ -7,10 +7,6 @@ Each of these was tried, with tolerances of 10 mm and 1°. They say what the pro
 2. **Should a shaky robot be at fault without repeats?** One that stops once at each of 20 docks, and
    fails at 10, isn't blamed, and nor is its group. Its misfit could stand in for the repeats, but
    would then be confused with an offset that changes from dock to dock.
-3. **Should one bad pairing, or one miss too small to be wild, be able to hide other faults?** Two
-   aborted stops that are a pairing's only ones hid a robot's 12 mm, and so did one 20 mm miss among
-   nine stops. Its correction is still ranked, in gray. A fit that gives such stops less weight
-   would help here and with shaky members, but would no longer be plain least squares.
 
 ## Rules that must always hold
 1. A stop passes only if both its position and its heading are in tolerance, whichever way its dock
@@ -24,8 +20,9 @@ Each of these was tried, with tolerances of 10 mm and 1°. They say what the pro
 6. One bad robot doesn't get good docks blamed, nor one bad dock good robots, and scatter isn't
    passed off as a steady offset.
 7. No stop is dropped or guessed at: a row that can't be used stops the run, and its line is named.
-8. One stray stop doesn't hide a fault that the other stops show, or get good equipment blamed.
-9. A wild stop is still drawn, circled and counted, and every robot and dock keeps its plot.
+8. One stray stop, or one bad pairing, doesn't hide a fault that the other stops show, or get good
+   equipment blamed.
+9. Every stop is still drawn, circled and counted, and every robot and dock keeps its plot.
 10. A robot or a dock is never at fault for an offset if all its stops that aren't wild passed. Where
     it would have been, it reads "Differs from its peers, but passed".
 11. A robot's only stop is wild if it's over three tolerances both from its dock's pose and from every
@@ -33,6 +30,12 @@ Each of these was tried, with tolerances of 10 mm and 1°. They say what the pro
     among its robot's. Everyone else gets the verdict that they'd have without that row. The visitor
     reads "Too few stops to judge", and has no correction. Any other robot or dock whose only
     comparison is a wild stop reads "Nothing to compare it with".
+12. If a pairing's median is as far from where the rest of its group puts it as a wild stop has to
+    be, the pairing has no say in anyone's offset or blame. Its stops aren't wild, and the picture
+    says how many were left out this way. Its robot and dock, unless at fault, still say that their
+    offsets change with the partner, and their group that some pairings are off. Where the stops
+    can't settle which pairing it is, the smaller offsets are believed. The fit is plain least
+    squares, and smaller misses stay in it.
 
 ## Other rules
 - A robot is judged alone only if another robot stopped at one of its docks, and a dock only if one
@@ -77,12 +80,18 @@ Each of these was tried, with tolerances of 10 mm and 1°. They say what the pro
   that isn't far. Two stops agree if they're closer than the limit for a wild stop.
 - A stop that's the only link between two parts of a group is wild if it's that far beyond anything
   that its robot's usual stop and its dock's could add up to.
+- Rule 12 is for repeated pairings. Far stops that nothing bears out are wild, as above. Each pairing
+  has one vote on which is off, and one figure in what's usual. A single stop holds its own against
+  a repeated pairing only if it's within three tolerances of its dock's pose.
+- A pairing that's the only link between two parts of a group is off if it's as far out as such a
+  stop has to be. Both parts then say that some pairings are off, and one that it alone compared
+  reads "Nothing to compare it with".
 - The order of the rows doesn't matter. Of stops that are equally suspect, the one farthest from
   its group's median is doubted first.
 - Each robot and each dock keeps at least one stop in the fit, but for a visitor under rule 11. That
   one is drawn with its partner's group. The farthest visit is found wild first, and the others are
   judged as if that row weren't there.
-- The verdicts ignore wild stops, so one doesn't count as the failure that makes scatter a fault.
+- A stop that's left out of the fit isn't the failure that makes an offset or scatter a fault.
 - A correction is rounded to a power of ten that's at most a fiftieth of the tolerance (but not
   below 0.001), and counted as printed. Ties in the ranking go to the one that loses fewer passes.
   One that brings nothing inside is listed only if its offset is a fault.

@@ -41,7 +41,7 @@ between others, its scatter can pass for an offset, its own or theirs. In drawn 
 one shaky member, one good robot or dock in 115 to 230 was blamed, depending on how they were drawn.
 More stops settle it.
 
-## Wild stops
+## Wild stops and bad pairings
 A stop that went astray, such as an aborted approach, is left out of the fit and the verdicts. It's
 still drawn, circled and counted, and the picture says how many there were. It has to be over three
 tolerances, and ten times the usual distance, from its own repeats or from where the rest of the
@@ -49,24 +49,28 @@ trial puts that robot at that dock. A robot or a dock that's far off at every st
 unless it has just one. That's wild if it's over three tolerances from the dock's pose and from all
 its partner's other stops. **So one that's really far off, and was tried once, goes unblamed.**
 
-**Where the stops can't settle which one strayed, the smaller offsets are believed.** A robot whose
-only two stops were perfect and 700 mm short is taken to be good. That's wrong if the robot really is
-far off, and its good stop was the accident. Likewise, a robot and its own dock whose faults cancel
-are taken to be good if just one stop elsewhere says otherwise. More stops settle it.
+A pairing of a robot and a dock whose repeats are that far out is left out too, and counted apart.
+Its stops aren't wild. Its robot and its dock say that their offsets change with the partner.
+
+**Where the stops can't settle which stop or pairing is off, the smaller offsets are believed.** A
+robot whose only two stops were perfect and 700 mm short is taken to be good. That's wrong if the
+robot really is far off, and its good stop was the accident. Likewise, a robot and its own dock whose
+faults cancel aren't blamed if just one pairing elsewhere says otherwise. More pairings settle it.
 
 Some strays can't be recognized:
 - A robot's or a dock's only stop is taken as its offset if another of its partner's stops, even a
   wild one, landed near it. It then counts as a comparison, and can get others blamed.
 - A pair that was only tested together, twice, has nothing else to go by, and keeps both stops.
 - Two strays that land together, as a pairing's only stops, look like a pairing that's off. So do
-  three or more. They stay in the fit, and can hide a fault. In turn, a pairing that really is far
-  off, but was tried just once, looks like a stray.
+  three or more, and if it's a robot's or a dock's only pairing, that's taken as its offset. In
+  turn, a pairing that really is far off, but was tried just once, looks like a stray.
 - In a sparse trial, strays in different pairings can vouch for each other, by looking like links
   that agree. Where each robot kept to its own dock, three strays in pairings drawn at random
   changed the blame in 9% to 18% of trials. Two can be enough, but one never was.
 - Where a robot and a dock are both turned a quarter turn or more, and pairings weren't repeated, one
   stop that's turned astray can hide their faults or get another blamed.
-- A smaller miss is scatter, and in a small trial it can still hide a fault.
+- A smaller miss, by a stop or by a whole pairing, stays in the fit, which is plain least squares.
+  In a small trial it can still hide a fault.
 
 ## What's proved, and what's tested
 These are proved for every trial that gets a picture, once its stops are in their docks' frames and

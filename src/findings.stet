@@ -3,6 +3,8 @@ import ./circle { Circle }
 import ./corrections { Correction }
 import ./fit { Estimate, Fit }
 import ./groups { Group }
+import ./left_out { LeftOut, without }
+import ./mishaps { Astray, Mishaps }
 import ./pose { Pose, Tolerance, is_inside }
 import ./suspects {
   Compared, Subject, Suspect, are_apart, is_fair, is_named, stops_of, was_compared,
@@ -11,8 +13,6 @@ import ./suspects {
 import ./tally { Tally, passes }
 import ./trial { Side, Stop }
 import ./verdict
-import ./visitors
-import ./wild
 
 pub data Finding {
   subject: Subject,
@@ -23,6 +23,7 @@ pub data Finding {
   correction: Correction,
   offset: verdict.Offset,
   spread: verdict.Spread,
+  astray: Astray = :seldom,
 }
 
 pub data Report {
@@ -31,10 +32,11 @@ pub data Report {
   findings: List<Finding>,
   ranking: List<Correction>,
   fit: Fit,
-  wild_stops: Set<Stop>,
-  visits: Set<Stop>,            // the wild stops that are a robot's or a dock's only ones
+  left_out: LeftOut,
   failed_without_offsets: Int,  // how many stops would fail if every offset were taken away
-  wild_count: Int,              // how many stops were kept from the fit
+  wild_count: Int,
+  off_count: Int,  // how many other stops were kept from the fit, with their pairings
+  off_pairing_count: Int,
 }
 
 // Whether a finding's counts and its circle are true to its stops.
@@ -93,7 +95,13 @@ spec fn fit_to(evidence: List<Stop>, visits: Set<Stop>) -> Fit {
 }
 
 pub spec fn Report.evidence(self, stops: [Stop]) -> [Stop] {
-  stops.filter(stop => not @wild_stops.has(stop))
+  stops.filter(stop => not @left_out.has(stop))
+}
+
+pub spec fn Report.not_wild(self, stops: [Stop]) -> [Stop] {
+  claim every stop in @evidence(stops) { result.has(stop) }
+
+  stops.filter(stop => not @left_out.wild.has(stop))
 }
 
 pub fn Report.of(stops: [Stop], tolerance: Tolerance) -> Report {
@@ -102,7 +110,8 @@ pub fn Report.of(stops: [Stop], tolerance: Tolerance) -> Report {
   claim result.tally.passed + result.tally.failed == stops.size
   claim every finding in result.findings { is_true_to_stops(finding, tolerance) }
 
-  // Only one that was compared has its own plot. For blame, a wild stop is no comparison.
+  // Only one that was compared has its own plot. For blame, a stop that's left out is no
+  // comparison.
   claim every finding in result.findings { is_fair(finding.subject, stops) }
   claim every finding in result.findings {
     if accuses(finding) { is_fair(finding.subject, result.evidence(stops)) }
@@ -110,7 +119,11 @@ pub fn Report.of(stops: [Stop], tolerance: Tolerance) -> Report {
 
   claim every listed in result.ranking { is_fair(listed.subject, result.evidence(stops)) }
 
-  // No robot or dock is at fault for an offset without a failed stop that isn't wild.
+  claim every finding in result.findings {
+    if finding.astray is not :seldom { is_fair(finding.subject, result.not_wild(stops)) }
+  }
+
+  // No robot or dock is at fault for an offset without a failed stop that has a say.
   claim every finding in result.findings {
     has_failure_if_costly(finding, result.evidence(finding.stops), tolerance)
   }
@@ -150,9 +163,10 @@ pub fn Report.of(stops: [Stop], tolerance: Tolerance) -> Report {
     result.ranking[at - 1].brought_in >= result.ranking[at].brought_in
   }
 
-  // The wild count is of the stops that the fit was made without.
-  claim result.wild_count == stops.count(stop => result.wild_stops.has(stop))
-  claim identical(result.fit, fit_to(without(stops, result.wild_stops), result.visits))
+  // The two counts are of the stops that the fit was made without.
+  claim result.wild_count == stops.count(stop => result.left_out.wild.has(stop))
+  claim result.wild_count + result.off_count == stops.count(stop => result.left_out.has(stop))
+  claim identical(result.fit, fit_to(result.left_out.evidence(stops), result.left_out.visits))
 
   // The plots show that fit, and every stop, wild or not, is replayed without its offsets.
   claim every finding in result.findings { shows(finding, result.fit) }
@@ -164,43 +178,49 @@ pub fn Report.of(stops: [Stop], tolerance: Tolerance) -> Report {
   claim result.failed_without_offsets
     == stops.count(stop => not would_pass_without_offsets(stop, result.fit, tolerance))
 
-  visits = visitors.find(stops, tolerance)
-  wild_stops = wild.find(without(stops, visits), tolerance).union(visits)
-  typical = without(stops, wild_stops)
-  linked = groups.linked(typical + visits.keys())
-  check_nobody_is_lost(linked, wild_stops)
+  left_out = LeftOut.of(stops, tolerance)
+  typical = left_out.evidence(stops)
+  linked = groups.linked(typical + left_out.visits.keys())
+  check_nobody_is_lost(linked, left_out.wild)
+  check_nobody_is_lost(linked, left_out.off)
   fit = Fit.of(groups.with_stops(linked, typical))
   everyone = suspects.all(stops, linked)
-  findings = examine_all(everyone, Compared.by(typical), fit, wild_stops, tolerance)
-  proof everyone_is_in_a_group(stops, wild_stops, linked, everyone, findings)
+  findings = examine_all(
+    everyone,
+    Compared.by(typical),
+    fit,
+    left_out,
+    Mishaps.of(stops, left_out),
+    tolerance,
+  )
+  proof everyone_is_in_a_group(stops, left_out, linked, everyone, findings)
+  wild_count = stops.count(stop => left_out.wild.has(stop))
   Report {
     tolerance,
     tally: Tally.of(stops, tolerance),
     findings,
     ranking: corrections.ranked(worth_listing(findings)),
     failed_without_offsets: count_failed_without_offsets(stops, fit, tolerance),
-    wild_count: stops.size - typical.size,
+    wild_count,
+    off_count: stops.size - typical.size - wild_count,
+    off_pairing_count: Set.of(left_out.off.map(stop => (stop.robot, stop.dock))).size,
     fit,
-    wild_stops,
-    visits,
+    left_out,
   }
 }
 
 proof fn everyone_is_in_a_group(
   stops: [Stop],
-  wild_stops: Set<Stop>,
+  left_out: LeftOut,
   linked: [Group],
   everyone: [Suspect],
   findings: [Finding],
 ) {
-  require every stop in stops.filter(stop => not wild_stops.has(stop)) {
+  require every stop in stops.filter(stop => not left_out.has(stop)) {
     any group in linked { group.robots.has(stop.robot) and group.docks.has(stop.dock) }
   }
 
-  require every stop in wild_stops {
-    (any group in linked { group.robots.has(stop.robot) })
-      and (any group in linked { group.docks.has(stop.dock) })
-  }
+  require has_everyone_of(linked, left_out.wild) and has_everyone_of(linked, left_out.off)
 
   require every group in linked {
     any suspect in everyone { suspect.subject == Subject.of(group) }
@@ -218,12 +238,6 @@ proof fn everyone_is_in_a_group(
   }
 }
 
-fn without(stops: [Stop], wild_stops: Set<Stop>) -> List<Stop> {
-  claim result == stops.filter(stop => not wild_stops.has(stop))
-
-  stops.filter(stop => not wild_stops.has(stop))
-}
-
 fn count_failed_without_offsets(stops: [Stop], fit: Fit, tolerance: Tolerance) -> Int {
   claim result == stops.count(stop => not would_pass_without_offsets(stop, fit, tolerance))
 
@@ -235,17 +249,21 @@ fn count_failed_without_offsets(stops: [Stop], fit: Fit, tolerance: Tolerance) -
   failed
 }
 
-// wild.find leaves each robot and dock a stop, and so a group, and a visitor joins its partner's.
-// That isn't proved, so it's checked.
-fn check_nobody_is_lost(linked: [Group], wild_stops: Set<Stop>) {
-  claim every stop in wild_stops {
+spec fn has_everyone_of(linked: [Group], stops: Set<Stop>) -> Bool {
+  every stop in stops {
     (any group in linked { group.robots.has(stop.robot) })
       and (any group in linked { group.docks.has(stop.dock) })
   }
+}
+
+// Each robot and dock is left a stop, and so a group, but for a visitor, which joins its partner's.
+// That isn't proved, so it's checked.
+fn check_nobody_is_lost(linked: [Group], dropped: Set<Stop>) {
+  claim has_everyone_of(linked, dropped)
 
   robots = Set.of(linked.flat_map(group => group.robots))
   docks = Set.of(linked.flat_map(group => group.docks))
-  if not wild_stops.all(stop => robots.has(stop.robot) and docks.has(stop.dock)) {
+  if not dropped.all(stop => robots.has(stop.robot) and docks.has(stop.dock)) {
     panic("a robot or a dock is in no group")
   }
 }
@@ -276,7 +294,8 @@ fn examine_all(
   everyone: [Suspect],
   compared: Compared,
   fit: Fit,
-  wild_stops: Set<Stop>,
+  left_out: LeftOut,
+  mishaps: Mishaps,
   tolerance: Tolerance,
 ) -> List<Finding> {
   claim result.size == everyone.size
@@ -287,12 +306,9 @@ fn examine_all(
   }
 
   claim every finding in result { shows(finding, fit) }
+  claim every finding in result { finding.astray == mishaps.astray(finding.subject) }
   claim every finding in result {
-    has_failure_if_costly(
-      finding,
-      finding.stops.filter(stop => not wild_stops.has(stop)),
-      tolerance,
-    )
+    has_failure_if_costly(finding, finding.stops.filter(stop => not left_out.has(stop)), tolerance)
   }
 
   claim every finding in result {
@@ -305,11 +321,12 @@ fn examine_all(
 
   var findings = List<Finding>(), wide = Set<Subject>()
   for suspect in everyone {
-    var finding = examine(suspect, fit.estimates[suspect.subject], wild_stops, wide, tolerance)
+    var finding = examine(suspect, fit.estimates[suspect.subject], left_out, wide, tolerance)
     if not compared.can_judge(suspect.subject) {
-      finding.withhold_blame(suspect.stops.all(stop => wild_stops.has(stop)), tolerance)
+      finding.withhold_blame(suspect.stops.all(stop => left_out.wild.has(stop)), tolerance)
     }
 
+    finding.astray = mishaps.astray(suspect.subject)
     if finding.spread is :wide { wide.add(finding.subject) }
     findings.push(finding)
   }
@@ -320,7 +337,7 @@ fn examine_all(
 fn examine(
   suspect: Suspect,
   estimate: Estimate,
-  wild_stops: Set<Stop>,
+  left_out: LeftOut,
   wide: Set<Subject>,
   tolerance: Tolerance,
 ) -> Finding {
@@ -329,15 +346,15 @@ fn examine(
   claim identical(result.estimate, estimate) and corrects_by_fit(result, tolerance)
   claim has_failure_if_costly(
     result,
-    suspect.stops.filter(stop => not wild_stops.has(stop)),
+    suspect.stops.filter(stop => not left_out.has(stop)),
     tolerance,
   )
 
   // Rounding comes first, so that the counts are for the very correction that's printed.
   correction = Correction.of(suspect, tolerance.rounded(estimate.offset), tolerance)
 
-  // A wild stop is counted, but it's no evidence against anyone.
-  (subject, evidence) = (suspect.subject, without(suspect.stops, wild_stops))
+  // A stop that's left out of the fit is counted, but it's no evidence against anyone.
+  (subject, evidence) = (suspect.subject, left_out.evidence(suspect.stops))
   outcome = Tally.of(evidence, tolerance)
   Finding {
     subject,
@@ -351,7 +368,7 @@ fn examine(
   }
 }
 
-// A robot or a dock whose only comparison is a wild stop keeps its plot, but its group answers for
+// A robot or a dock whose only comparison was left out keeps its plot, but its group answers for
 // it. The fit should already give it no offset, but that rests on floats, and this is proved.
 fn Finding.withhold_blame(edit self, is_visitor: Bool, tolerance: Tolerance) {
   claim not accuses(self) and @correction.brought_in == 0
@@ -363,7 +380,7 @@ fn Finding.withhold_blame(edit self, is_visitor: Bool, tolerance: Tolerance) {
   @spread = :ordinary
 }
 
-// A robot and a dock that were only tested together, but for any wild stops, are only accused
+// A robot and a dock that were only tested together, but for any stops left out, are only accused
 // or ranked as part of a group.
 pub proof fn lone_pair_is_never_accused_alone(
   stops: [Stop],
@@ -380,8 +397,10 @@ pub proof fn lone_pair_is_never_accused_alone(
   }
 }
 
-pub spec fn is_lone_pair(report: Report, stops: [Stop], robot: Text, dock: Text) -> Bool {
-  were_only_together(stops, robot, dock) or were_only_together(report.evidence(stops), robot, dock)
+spec fn is_lone_pair(report: Report, stops: [Stop], robot: Text, dock: Text) -> Bool {
+  were_only_together(stops, robot, dock)
+    or were_only_together(report.not_wild(stops), robot, dock)
+    or were_only_together(report.evidence(stops), robot, dock)
 }
 
 spec fn is_one_of_pair(subject: Subject, robot: Text, dock: Text) -> Bool {

@@ -251,20 +251,24 @@ test "a robot's turn and a dock's explain every stop, however far around they ad
   report = Report.of(measured, tolerance)
 
   // A good visitor to one that's turned is wild too, though the fit explains its stop.
-  explained =
-    report.visits.count(stop => tolerance.allows(stop.pose.minus(report.fit.expected(stop))))
-  expect report.failed_without_offsets == report.wild_count - explained
+  explained = report.left_out.visits.count(
+    stop => tolerance.allows(stop.pose.minus(report.fit.expected(stop)))
+  )
+  expect report.failed_without_offsets == report.wild_count + report.off_count - explained
 
-  // As README.md warns, faults that cancel make their only link to the rest look like a stray.
+  // As README.md warns, faults that cancel make their only link to the rest look like a stray,
+  // or like a bad pairing.
   sizes = [robots[0], docks[0], robots[0].plus(docks[0])].map(it => shortest_turn(it.turn).abs())
-  for stop in report.wild_stops {
-    if report.visits.has(stop) {
+  for stop in report.left_out.wild.union(report.left_out.off) {
+    if report.left_out.visits.has(stop) {
       expect stop.robot == "R1" or stop.dock == "D1"
       continue
     }
 
     expect sizes[2] < sizes[0] + sizes[1]
-    expect groups.linked(measured.filter(it => it != stop)).size > groups.linked(measured).size
+    others = measured.filter(it => it.robot != stop.robot or it.dock != stop.dock)
+    expect report.left_out.off.has(stop) or others.size == measured.size - 1
+    expect groups.linked(others).size > groups.linked(measured).size
   }
 }
 
@@ -284,7 +288,6 @@ test "the one good member among bad ones is only said to differ, even if it once
   strays = List.filled(each(0, 1), Stop { robot: "R1", dock: "D1", pose: Pose { left: 700_000 } })
   report = Report.of(trial.stops + strays, tolerance)
   own = report.findings.first_where(it => it.subject == trial.bad_one()) else panic("it has peers")
-  expect wording.headline(own.subject, own.offset, own.spread)
-    == "Differs from its peers, but passed"
+  expect wording.verdict(own).join(", ") == "Differs from its peers, but passed"
   expect report.ranking.all(it => it.subject != own.subject)
 }

@@ -278,7 +278,8 @@ test "one bad pairing doesn't hide a robot's fault, or make good docks uneven" w
     expect picture.contains("taken away, 2 would have failed.")
     expect picture.contains(": 2 stops of 1 pairing that’s far off.")
     expect blamed(picture) == "Robot R2"
-    expect words_of(picture).contains("|1|Robot R2|12.3 mm back||8|0|")
+    expect words_of(picture)
+      .contains("|1|Robot R2|12.3 mm back, 0.2 mm right, 0.03° counterclockwise||8|0|")
     expect card_of(picture, "Robot R5").contains(">Its offset changes from dock to dock<")
     expect card_of(picture, "Dock D4").contains(">Its offset changes from robot to robot<")
     expect picture.count("offset changes") == 2

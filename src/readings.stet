@@ -53,11 +53,21 @@ pub fn wild_limit(distances: [Reading], tolerance: Tolerance) -> Reading {
 
 pub fn least_wild_limit(tolerance: Tolerance) -> Reading { limits(tolerance) * 3.0 }
 
+// Whether it's far enough from its dock's pose to be wild.
+pub fn is_far_out(pose: Pose, tolerance: Tolerance) -> Bool {
+  exceeds(sizes(from_pose(pose)), least_wild_limit(tolerance))
+}
+
 pub fn median(values: [Reading]) -> Reading {
   by_axis(values, (_, parts) => {
     (low, high) = middle_two(parts)
     (low + high) / 2.0
   })
+}
+
+// Of two middle values, this takes the lower.
+pub fn low_median(values: [Reading]) -> Reading {
+  by_axis(values, (_, parts) => middle_two(parts).0)
 }
 
 // Averages the values that are within `limit` of the middle one. Of two middle values, it starts

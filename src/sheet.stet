@@ -15,9 +15,7 @@ const margin = 30
 const gap = 12
 const columns = 4
 const card_width = 276
-const target_top = 70
-const target_bottom = target_top + 2 * plot.radius
-const card_height = target_bottom + 68
+const line_height = 16
 const width = 2 * margin + columns * card_width + (columns - 1) * gap
 
 table Section | title: Str {
@@ -52,6 +50,10 @@ pub fn draw(report: Report) -> Text {
   page.add_line("quiet", wording.tolerance_limits(report.tolerance))
   if report.wild_count > 0 {
     page.add_line("warning", wording.wild_stops(report.wild_count))
+  }
+
+  if report.off_count > 0 {
+    page.add_line("warning", wording.off_pairings(report.off_count, report.off_pairing_count))
   }
 
   names = Labels.of(report.findings.map(it => it.subject))
@@ -117,18 +119,30 @@ fn ranking_row(
   ]
 }
 
+// Every card leaves room for the longest verdict, so that their targets line up.
+type Layout { verdict_lines: Int }
+
+fn Layout.target_top(self) -> Int { 54 + line_height * @verdict_lines }
+
+fn Layout.target_bottom(self) -> Int { @target_top() + 2 * plot.radius }
+
+fn Layout.card_height(self) -> Int { @target_bottom() + 68 }
+
 fn add_cards(edit page: Page, report: Report, names: Labels) {
+  verdict_lines = report.findings.map(it => wording.verdict(it).size).max()
+    else panic("a trial has at least one group")
+  layout = Layout { verdict_lines }
   usual = usual_scale(report.findings.map(it => Scale.to_fit(it, report.tolerance)))
   for section in Section.all {
     cards = report.findings
       .filter(finding => Section.of(finding.subject) == section)
-      .map(finding => card(finding, report.tolerance, usual, names))
+      .map(finding => card(finding, report.tolerance, usual, layout, names))
     if cards.is_empty() { continue }
 
     page.add_heading(section.title)
     for row in cards.chunks(columns) {
       placed = List.filled_by(row.size, at => svg.moved(at * (card_width + gap), 0, row[at]))
-      page.add(card_height + gap, placed)
+      page.add(layout.card_height() + gap, placed)
     }
   }
 }
@@ -140,7 +154,13 @@ fn usual_scale(needed: [Scale]) -> Scale {
     else panic("the tightest scale is among them")
 }
 
-fn card(finding: Finding, tolerance: Tolerance, usual: Scale, names: Labels) -> List<Html> {
+fn card(
+  finding: Finding,
+  tolerance: Tolerance,
+  usual: Scale,
+  layout: Layout,
+  names: Labels,
+) -> List<Html> {
   needed = Scale.to_fit(finding, tolerance)
   is_zoomed_out = needed.reach > usual.reach
   scale = if is_zoomed_out { needed } else { usual }
@@ -148,24 +168,29 @@ fn card(finding: Finding, tolerance: Tolerance, usual: Scale, names: Labels) -> 
   name = wording.subject(finding.subject)
   var parts: List<Html> = [
     "<title>{name}</title>\n",
-    svg.rectangle(0.0, 0.0, F64(card_width), F64(card_height), "card"),
+    svg.rectangle(0.0, 0.0, F64(card_width), F64(layout.card_height()), "card"),
     names.draw(14, 24, "", finding.subject),
     svg.text(14, 42, "", wording.pass_count(finding.tally)),
-    svg.text(
-      14,
-      59,
-      if finding.is_at_fault() { "warning" } else { "quiet" },
-      wording.headline(finding.subject, finding.offset, finding.spread),
-    ),
-    svg.moved(card_width / 2, target_top + plot.radius, target),
   ]
+  for at, line in wording.verdict(finding) {
+    parts.push(
+      svg.text(
+        14,
+        59 + line_height * at,
+        if finding.is_at_fault() { "warning" } else { "quiet" },
+        line,
+      )
+    )
+  }
+
+  parts.push(svg.moved(card_width / 2, layout.target_top() + plot.radius, target))
   for at, (label, figures) in wording.figures(finding, tolerance) {
-    y = target_bottom + 22 + 16 * at
+    y = layout.target_bottom() + 22 + line_height * at
     parts.append([svg.text(14, y, "small quiet", label), svg.text(58, y, "small", figures)])
   }
 
   if is_zoomed_out {
-    parts.push(svg.text(14, target_bottom, "tiny warning", "zoomed out"))
+    parts.push(svg.text(14, layout.target_bottom(), "tiny warning", "zoomed out"))
   }
 
   parts

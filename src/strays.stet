@@ -36,7 +36,7 @@ pub fn find(group: Group, tolerance: Tolerance) -> List<Stop> {
   })
 
   worst_first = found.sorted_by(at => -consensus.distance(votes[at]).over(of_group).length())
-  leaving_everyone_a_stop(worst_first, everyone).map(at => group.stops[at])
+  leaving_everyone_a_vote(worst_first, everyone).map(at => group.stops[at])
 }
 
 // Returns how far out a stop has to be to be wild for each robot, or for each dock.
@@ -48,17 +48,19 @@ fn member_limits(
 ) -> List<Reading> {
   everyone.by_member(side, vote => consensus.distance(vote)).map(distances => {
     if distances.size < enough_to_tell { return readings.least_wild_limit(tolerance) }
-
-    // A few scattered stops can line up by chance, along the dock or across it, and would pass for
-    // a steady offset if the odd one out were dropped. So both ways go by the wider scatter.
-    usual = readings.median(distances)
-    position = max(usual.x, usual.y)
-    wild_limit([Reading { ..usual, x: position, y: position }], tolerance)
+    member_limit(readings.median(distances), tolerance)
   })
 }
 
+// A few scattered stops can line up by chance, along the dock or across it, and would pass for a
+// steady offset if the odd one out were dropped. So both ways go by the wider scatter.
+pub fn member_limit(usual: Reading, tolerance: Tolerance) -> Reading {
+  position = max(usual.x, usual.y)
+  wild_limit([Reading { ..usual, x: position, y: position }], tolerance)
+}
+
 // They're sorted, so that no tie is settled by the order of the file's rows.
-fn positions_by_pairing(votes: [Vote]) -> List<List<Size>> {
+pub fn positions_by_pairing(votes: [Vote]) -> List<List<Size>> {
   var positions = Map<(Size, Size), List<Size>>()
   for at, vote in votes {
     positions.get_or_insert((vote.robot, vote.dock), []).push(at)
@@ -87,7 +89,7 @@ fn is_confirmed(far: [Size], pairing: [Size], votes: [Vote], limit: Reading) -> 
 }
 
 // A robot or a dock can't be fitted without a stop, and each of its own may be out on another axis.
-fn leaving_everyone_a_stop(found: [Size], everyone: Poll) -> List<Size> {
+pub fn leaving_everyone_a_vote(found: [Size], everyone: Poll) -> List<Size> {
   var of_robot = List.filled(everyone.robot_count, 0), of_dock = List.filled(everyone.dock_count, 0)
   for vote in everyone.votes {
     of_robot[vote.robot] += 1

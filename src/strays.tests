@@ -98,13 +98,18 @@ test "a stop that's the only link still shows which of a robot and its own dock 
   expect blamed(fleet() + at_home + visits("R5", [(1, -300)])) == "Robot R2, Robot R5, Dock D9"
 }
 
-test "two stops elsewhere show that a robot was tuned to a dock that's off" {
-  stops = fleet() + visits("R5", [(9, 0), (9, 1), (9, -1), (1, 60), (each(1, 2), 60)])
+test "stops at two other docks show that a robot was tuned to a dock that's off" {
+  stops = fleet() + visits("R5", [(9, 0), (9, 1), (9, -1), (1, 60), (2, 60)])
   expect blamed(stops) == "Robot R2, Robot R5"
   expect Report.of(stops, tolerance).findings
       .filter(it => it.offset is :differs)
       .map(it => it.subject)
     == [:alone(:dock, "D9")]
+}
+
+test "stops at one other dock don't, since they could be a bad pairing" {
+  stops = fleet() + visits("R5", [(9, 0), (9, 1), (9, -1), (1, 60), (1, 60)])
+  expect blamed(stops) == "Robot R2" and Report.of(stops, tolerance).off_count == 2
 }
 
 test "a dock's offset isn't taken for the usual miss, which would let a small stray through" {

@@ -9,6 +9,13 @@ pub data Suspect { subject: Subject, stops: List<Stop> }
 
 pub fn Subject.of(group: Group) -> Subject { :together(group.robots, group.docks) }
 
+// Whether the subject is one of these robots and docks, or is a group that has one.
+pub fn Subject.involves_any(self, members: Set<Subject>) -> Bool {
+  :together(robots, docks) = self else return members.has(self)
+  robots.any(name => members.has(:alone(:robot, name)))
+    or docks.any(name => members.has(:alone(:dock, name)))
+}
+
 pub spec fn is_named(subject: Subject, side: Side, name: Text) -> Bool {
   match subject {
     :alone(its_side, its_name) => its_side == side and its_name == name

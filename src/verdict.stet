@@ -76,9 +76,7 @@ pub fn Spread.of(
 
   is_wide = match subject {
     :alone(_, _) => is_wider_than_peers(estimate, tolerance)
-    :together(robots, docks) => overflows(estimate, tolerance)
-      and not robots.any(name => wide.has(:alone(:robot, name)))
-      and not docks.any(name => wide.has(:alone(:dock, name)))
+    :together(_, _) => overflows(estimate, tolerance) and not subject.involves_any(wide)
   }
 
   if is_wide { return :wide }

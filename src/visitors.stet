@@ -12,7 +12,7 @@ type Member { stops: List<read Stop> = [], kept: Int = 0 }
 // it would have been without that row.
 pub fn find(stops: [Stop], tolerance: Tolerance) -> Set<Stop> {
   limit = readings.least_wild_limit(tolerance)
-  far = stops.filter(stop => exceeds(apart(stop.pose, Pose {}), limit))
+  far = stops.filter(stop => readings.is_far_out(stop.pose, tolerance))
   if far.is_empty() { return Set() }
 
   var robots = by_name(stops, :robot), docks = by_name(stops, :dock)

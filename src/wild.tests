@@ -136,9 +136,12 @@ fn Drawn.bears_out(self, only_stop: Stop) -> Bool {
 fn Drawn.expect_no_harm(self) {
   before = Report.of(@stops, tolerance)
   after = Report.of(@stops + [@stray], tolerance)
-  expect before.wild_stops == before.visits
-  expect after.wild_count == before.visits.count(stop => not @bears_out(stop)) + 1
-  if not before.visits.any(stop => @bears_out(stop)) { expect verdicts(after) == verdicts(before) }
+  expect before.left_out.wild == before.left_out.visits
+  expect after.wild_count == before.left_out.visits.count(stop => not @bears_out(stop)) + 1
+  if not before.left_out.visits.any(stop => @bears_out(stop)) {
+    expect verdicts(after) == verdicts(before)
+  }
+
   expect before.findings.all(was => after.findings.any(now => now.subject == was.subject))
   for finding in after.findings {
     if finding.subject is :alone(side, name) {
@@ -270,7 +273,7 @@ test "the order of the rows changes no verdict, no figure, and no stop's being w
   before = Report.of(stops, tolerance)
   rng.shuffle(edit stops)
   after = Report.of(stops, tolerance)
-  expect after.wild_stops == before.wild_stops
+  expect after.left_out == before.left_out
   expect verdicts(after) == verdicts(before)
   for at, was in before.findings {
     now = after.findings[at]
@@ -285,7 +288,7 @@ fn said_of(report: Report, stops: [Stop]) -> List<(Text, Pose)> {
   plotted = Report.of(stops, tolerance).findings.map(it => it.subject)
   report.findings
     .filter(it => it.subject is :together(_, _) or plotted.has(it.subject))
-    .map(it => (Text(wording.headline(it.subject, it.offset, it.spread)), it.correction.offset))
+    .map(it => (wording.verdict(it).join(", "), it.correction.offset))
 }
 
 // The visit is farther out than any other stop, which settles it if they're a dock's only two.
@@ -304,13 +307,13 @@ test "a visitor's one aborted stop changes nothing that's said of anyone else" {
 
   (before, after) = (Report.of(stops, tolerance), Report.of(stops + [aborted], tolerance))
   expect said_of(after, stops) == said_of(before, stops)
-  expect after.wild_stops == before.wild_stops.union(Set.of([aborted]))
+  expect after.left_out.wild == before.left_out.wild.union(Set.of([aborted]))
   expect after.findings.any(it => it.subject == :alone(side, "Visitor"))
   for finding in after.findings {
     if finding.subject is :alone(_, name)
         and not before.findings.any(it => it.subject == finding.subject) {
       expect finding.correction.offset == Pose {}
-      expect wording.headline(finding.subject, finding.offset, finding.spread)
+      expect wording.verdict(finding).join(", ")
         == if name == "Visitor" { "Too few stops to judge" } else { "Nothing to compare it with" }
     }
   }
@@ -342,12 +345,12 @@ fn Drawn.expect_pairing_has_no_say(self, seed: Int) {
   before = Report.of(@stops, tolerance)
   after = Report.of(@stops + @bad_pairing(seed), tolerance)
   expect verdicts(after) == verdicts(before)
-  expect after.wild_stops == before.wild_stops
+  expect after.left_out.wild == before.left_out.wild
   for now in after.findings {
     was = before.findings.first_where(it => it.subject == now.subject)
     expect now.correction.offset == (was?.correction.offset else Pose {})
     if now.subject is :alone(side, name) and not now.is_at_fault() {
-      words = wording.headline(now.subject, now.offset, now.spread)
+      words = wording.verdict(now).join(", ")
       expect words.starts_with("Its offset changes") == (name == @stray.name(side))
     }
   }

@@ -1,8 +1,9 @@
 // Puts the results into words.
 import ./findings { Finding, Report }
+import ./mishaps { Astray }
 import ./pose { Pose, Tolerance, precision, round_for }
 import ./scatter { Scatter }
-import ./suspects { Subject, is_named }
+import ./suspects { Subject, is_named, were_only_together }
 import ./trial { Side, Stop }
 import ./tally { Tally }
 import ./verdict { Offset, Spread }
@@ -95,26 +96,43 @@ fn deviations(scatter: Scatter, tolerance: Tolerance) -> Text {
   "σ {along} mm along, {across} mm across, {turn}°"
 }
 
-pub table headline(who: Subject, offset: Offset, spread: Spread) -> Str {
-  :alone(:robot, _) | :costly     | :wide   => "Robot at fault: offset and wide scatter"
-  :alone(:robot, _) | :costly     | _       => "Robot at fault: steady offset"
-  :alone(:robot, _) | _           | :wide   => "Robot at fault: wide scatter"
-  :alone(:robot, _) | _           | :uneven => "Its offset changes from dock to dock"
-  :alone(:dock, _)  | :costly     | :wide   => "Dock at fault: offset and wide scatter"
-  :alone(:dock, _)  | :costly     | _       => "Dock at fault: steady offset"
-  :alone(:dock, _)  | _           | :wide   => "Dock at fault: wide scatter"
-  :alone(:dock, _)  | _           | :uneven => "Its offset changes from robot to robot"
-  _                 | :unknown    | _       => "Too few stops to judge"
-  :alone(_, _)      | :uncompared | _       => "Nothing to compare it with"
-  :alone(_, _)      | :differs    | _       => "Differs from its peers, but passed"
-  :alone(_, _)      | :steady     | _       => "Steady offset, but no gain from correcting it"
-  :alone(_, _)      | _           | _       => "No clear fault of its own"
-  _                 | :costly     | :wide   => "Shared offset, and wide scatter overall"
-  _                 | :costly     | _       => "Shared offset: can’t tell robot from dock"
-  _                 | _           | :wide   => "Wide scatter overall"
-  _                 | _           | :uneven => "Some robot and dock pairings are off"
-  _                 | :steady     | _       => "Shared offset, but no gain from correcting it"
-  _                 | _           | _       => "No clear shared fault"
+// The one or two lines that judge a card's subject.
+pub fn verdict(finding: Finding) -> List<Text> {
+  first = headline(finding.subject, finding.offset, finding.spread, finding.astray)
+  second = second_line(finding.subject, finding.offset, finding.spread, finding.astray)
+  if second.is_empty() { [first] } else { [first, second] }
+}
+
+table headline(who: Subject, offset: Offset, spread: Spread, astray: Astray) -> Str {
+  :alone(:robot, _) | :costly     | :wide   | _           => "Robot at fault: offset and wide scatter"
+  :alone(:robot, _) | :costly     | _       | _           => "Robot at fault: steady offset"
+  :alone(:robot, _) | _           | :wide   | _           => "Robot at fault: wide scatter"
+  :alone(:robot, _) | _           | :uneven | _           => "Its offset changes from dock to dock"
+  :alone(:robot, _) | _           | _       | :in_pairing => "Its offset changes from dock to dock"
+  :alone(:dock, _)  | :costly     | :wide   | _           => "Dock at fault: offset and wide scatter"
+  :alone(:dock, _)  | :costly     | _       | _           => "Dock at fault: steady offset"
+  :alone(:dock, _)  | _           | :wide   | _           => "Dock at fault: wide scatter"
+  :alone(:dock, _)  | _           | :uneven | _           => "Its offset changes from robot to robot"
+  :alone(:dock, _)  | _           | _       | :in_pairing => "Its offset changes from robot to robot"
+  _                 | :unknown    | _       | :seldom     => "Too few stops to judge"
+  :alone(_, _)      | :uncompared | _       | _           => "Nothing to compare it with"
+  :alone(_, _)      | :differs    | _       | _           => "Differs from its peers, but passed"
+  :alone(_, _)      | :steady     | _       | _           => "Steady offset, but no gain from correcting it"
+  :alone(_, _)      | _           | _       | _           => "No clear fault of its own"
+  _                 | :costly     | :wide   | _           => "Shared offset, and wide scatter overall"
+  _                 | :costly     | _       | _           => "Shared offset: can’t tell robot from dock"
+  _                 | _           | :wide   | _           => "Wide scatter overall"
+  _                 | _           | :uneven | _           => "Some robot and dock pairings are off"
+  _                 | _           | _       | :in_pairing => "Some robot and dock pairings are off"
+  _                 | :steady     | _       | _           => "Shared offset, but no gain from correcting it"
+  _                 | _           | _       | _           => "No clear shared fault"
+}
+
+// What's said beside a fault that has taken the headline.
+table second_line(who: Subject, offset: Offset, spread: Spread, astray: Astray) -> Str {
+  :together(_, _) | :costly | _     | :in_pairing => "Some robot and dock pairings are off"
+  :together(_, _) | _       | :wide | :in_pairing => "Some robot and dock pairings are off"
+  _               | _       | _     | _           => ""
 }
 
 // The note beside a correction.
@@ -129,42 +147,51 @@ pub fn wild_stops(count: Int) -> Text {
   "Left out of the fit, but still drawn and counted: {count.with_noun("wild stop")}."
 }
 
+pub fn off_pairings(stop_count: Int, count: Int) -> Text {
+  "Left out of the fit, but still drawn and counted: {stop_count.with_noun("stop")} of "
+    + "{count.with_noun("pairing that’s", "pairings that are")} far off."
+}
+
 // Whether the words say that someone is at fault, or mention just one of the two sides.
 fn singles_out(words: Str) -> Bool {
   lower = words.lower_ascii()
   lower.contains("at fault") or lower.contains("robot") != lower.contains("dock")
 }
 
-fn all_headlines() -> List<Text> {
+fn all_lines() -> List<Text> {
   var found = Set<Text>()
   for who in [Subject.alone(:robot, ""), :alone(:dock, ""), :together([], [])] {
     for offset in Offset.all {
-      for spread in Spread.all { found.add(headline(who, offset, spread)) }
+      for spread in Spread.all {
+        for astray in Astray.all {
+          found.add(headline(who, offset, spread, astray))
+          found.add(second_line(who, offset, spread, astray))
+        }
+      }
     }
   }
 
   found.keys()
 }
 
-// The build sorts the headlines by their words, for the claims below.
-const even_handed: List<Text> = all_headlines().filter(words => not singles_out(words))
-const blameless: List<Text> = all_headlines().filter(words => not words.contains("at fault"))
+// The build sorts the verdicts' lines by their words, for the claims below.
+const even_handed: List<Text> = all_lines().filter(words => not singles_out(words))
+const blameless: List<Text> = all_lines().filter(words => not words.contains("at fault"))
 
-pub proof fn group_is_never_worded_as_one_side(who: Subject, offset: Offset, spread: Spread) {
-  require who is :together(_, _)
+pub proof fn group_is_never_worded_as_one_side(finding: Finding) {
+  require finding.subject is :together(_, _)
 
-  claim even_handed.has(headline(who, offset, spread))
-  claim caveat(who, offset).starts_with("shared")
+  claim every line in verdict(finding) { even_handed.has(line) }
+  claim caveat(finding.subject, finding.offset).starts_with("shared")
 }
 
 pub proof fn member_is_called_at_fault_just_when_it_is(finding: Finding, side: Side, name: Text) {
   require finding.subject == :alone(side, name)
 
-  spec words = headline(finding.subject, finding.offset, finding.spread)
   claim if finding.is_at_fault() {
-    words.starts_with(if side is :robot { "Robot at fault" } else { "Dock at fault" })
+    verdict(finding)[0].starts_with(if side is :robot { "Robot at fault" } else { "Dock at fault" })
   } else {
-    blameless.has(words)
+    every line in verdict(finding) { blameless.has(line) }
   }
 }
 
@@ -176,10 +203,11 @@ pub proof fn lone_pair_is_never_singled_out(
   dock: Text,
 ) {
   claim if Report.of(stops, tolerance) returns report {
-    if findings.is_lone_pair(report, stops, robot, dock) {
+    if were_only_together(stops, robot, dock)
+        or were_only_together(report.not_wild(stops), robot, dock) {
       every finding in report.findings {
         if is_named(finding.subject, :robot, robot) or is_named(finding.subject, :dock, dock) {
-          even_handed.has(headline(finding.subject, finding.offset, finding.spread))
+          every line in verdict(finding) { even_handed.has(line) }
         }
       }
     }

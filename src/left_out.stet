@@ -1,0 +1,46 @@
+// Decides which stops the fit and the verdicts are made without.
+import ./groups
+import ./pairings
+import ./pose { Tolerance }
+import ./readings { is_far_out }
+import ./trial { Stop }
+import ./visitors
+import ./wild
+
+pub data LeftOut {
+  wild: Set<Stop>,
+  visits: Set<Stop>,  // the wild stops that are a robot's or a dock's only ones
+  off: Set<Stop>,     // the stops of the pairings that are far off, which aren't wild
+}
+
+// Visits and pairings are set aside first, so that they have no say in which other stops are wild.
+pub fn LeftOut.of(stops: [Stop], tolerance: Tolerance) -> LeftOut {
+  visits = visitors.find(stops, tolerance)
+  regular = without(stops, visits)
+  suspected = wild.find(regular, tolerance)
+
+  // A stop near its dock's pose may only look wild because a bad pairing's repeats outvoted it.
+  believed = regular.filter(stop => not (is_far_out(stop.pose, tolerance) and suspected.has(stop)))
+  far_off = Set.of(groups.linked(believed).flat_map(group => pairings.far_off(group, tolerance)))
+  if far_off.is_empty() {
+    return LeftOut { wild: suspected.union(visits), visits, off: Set() }
+  }
+
+  off = Set.of(regular.filter(stop => far_off.has((stop.robot, stop.dock))))
+  LeftOut { wild: wild.find(without(regular, off), tolerance).union(visits), visits, off }
+}
+
+pub fn LeftOut.has(self, stop: Stop) -> Bool { @wild.has(stop) or @off.has(stop) }
+
+// Returns those of these stops that have a say in offsets and blame.
+pub fn LeftOut.evidence(self, stops: [Stop]) -> List<Stop> {
+  claim result == stops.filter(stop => not @has(stop))
+
+  stops.filter(stop => not @has(stop))
+}
+
+pub fn without(stops: [Stop], dropped: Set<Stop>) -> List<Stop> {
+  claim result == stops.filter(stop => not dropped.has(stop))
+
+  stops.filter(stop => not dropped.has(stop))
+}

@@ -1,0 +1,69 @@
+// Finds the pairings of a robot and a dock that are far from where the rest of their group puts
+// them. Their stops bear each other out, so they aren't wild, but they'd wreck the fit as much.
+import ./consensus { Consensus, Poll, Vote }
+import ./groups { Group }
+import ./pose { Tolerance }
+import ./readings { exceeds, median, sizes }
+import ./strays
+import ./two_way { Reading }
+import ./winding
+
+// Returns each as a robot and a dock, and leaves every robot and dock another pairing. A pairing
+// has one vote, however many stops it has.
+pub fn far_off(group: Group, tolerance: Tolerance) -> List<(Text, Text)> {
+  votes = winding.votes_of(group)
+  repeats = strays.positions_by_pairing(votes).map(own => own.map(at => votes[at]))
+  poll = Poll {
+    robot_count: group.robots.size,
+    dock_count: group.docks.size,
+    votes: repeats.map(own => Vote { ..own[0], reading: median(own.map(it => it.reading)) }),
+  }
+
+  consensus = Consensus.of(poll, tolerance)
+
+  // A shaky robot's or dock's pairings are far out by chance, so these are its stops' distances.
+  distances = Poll {
+    ..poll,
+    votes: List.filled_by(repeats.size, at => Vote {
+      ..poll.votes[at],
+      reading: usual_distance(repeats[at], poll.votes[at].reading, consensus),
+    }),
+  }
+
+  of_group = readings.wild_limit(distances.votes.map(it => it.reading), tolerance)
+  of_robot = distances.by_member(:robot, it => it.reading).map(own => limit_for(own, tolerance))
+  of_dock = distances.by_member(:dock, it => it.reading).map(own => limit_for(own, tolerance))
+
+  var found = List<Size>()
+  for at, vote in poll.votes {
+    limit = of_group.max(of_robot[vote.robot]).max(of_dock[vote.dock])
+    if exceeds(consensus.distance(vote), limit)
+        and not is_one_stray(repeats[at], consensus, limit) {
+      found.push(at)
+    }
+  }
+
+  worst_first = found.sorted_by(at => -consensus.distance(poll.votes[at]).over(of_group).length())
+  strays.leaving_everyone_a_vote(worst_first, poll)
+    .map(at => (group.robots[poll.votes[at].robot], group.docks[poll.votes[at].dock]))
+}
+
+// The consensus has one distance for all the stops of an only link, which would hide their scatter.
+fn usual_distance(repeats: [Vote], center: Reading, consensus: Consensus) -> Reading {
+  median(repeats.map(vote => consensus.distance(vote).max(sizes(vote.reading - center))))
+}
+
+// Of a member's two pairings, the one that's off mustn't say what's usual.
+fn limit_for(distances: [Reading], tolerance: Tolerance) -> Reading {
+  strays.member_limit(readings.low_median(distances), tolerance)
+}
+
+// Whether just one stop makes the pairing's median far, and no repeat agrees with it.
+fn is_one_stray(repeats: [Vote], consensus: Consensus, limit: Reading) -> Bool {
+  match repeats {
+    [_] => true
+    [one, other] => exceeds(sizes(one.reading - other.reading), limit)
+      and not repeats.all(vote => exceeds(consensus.distance(vote), limit))
+    else => false
+  }
+}
