@@ -286,3 +286,95 @@ test "one bad pairing doesn't hide a robot's fault, or make good docks uneven" w
     expect picture.contains(">Some robot and dock pairings are off<")
   })
 }
+
+test "a robot that's 40 mm long in 4 stops of every 10 often goes astray" with scenarios {
+  rows = """
+    R1,D1,0,-0.5,0 R1,D1,-1,-1,0.1 R1,D1,-1,0,0.1 R1,D1,-1,1,-0.1 R1,D1,-1,-1,0 R1,D1,0.5,-1,-0.1
+    R1,D1,-1,1,0 R1,D1,-1,1,-0.1 R1,D1,-0.5,1,-0.1 R1,D1,1,1,0 R1,D2,3000.5,-1,89.9
+    R1,D2,3000.5,1,90 R1,D2,3000.5,0.5,90.1 R1,D2,2999,-1,90 R1,D2,3000.5,1,89.9 R1,D2,2999,1,90.1
+    R1,D2,3000,-0.5,89.9 R1,D2,3001,1,90.1 R1,D2,2999,-1,89.9 R1,D2,2999,0.5,90
+    R1,D3,6000,-0.5,180.1 R1,D3,5999.5,0,180 R1,D3,6000.5,0.5,180.1 R1,D3,6000.5,1,180.1
+    R1,D3,6000,-1,180 R1,D3,6000,-0.5,180 R1,D3,5999,1,179.9 R1,D3,5999,-0.5,179.9
+    R1,D3,6000,0.5,180 R1,D3,5999.5,1,180.1 R2,D1,-1,1,0.1 R2,D1,40,0,0.1 R2,D1,0,1,0
+    R2,D1,41,0.5,-0.1 R2,D1,-1,0,0 R2,D1,-1,-1,0.1 R2,D1,40,1,0.1 R2,D1,0.5,0,0.1
+    R2,D1,40.5,0,-0.1 R2,D1,0.5,0,-0.1 R2,D2,3001,1,90 R2,D2,3000.5,39,90 R2,D2,3000.5,-0.5,90
+    R2,D2,2999.5,40.5,89.9 R2,D2,2999.5,-0.5,90 R2,D2,3000,1,89.9 R2,D2,2999,40.5,90
+    R2,D2,3000,0.5,90.1 R2,D2,3000.5,40.5,89.9 R2,D2,3000.5,-1,89.9 R2,D3,6000.5,0.5,179.9
+    R2,D3,5959.5,-1,179.9 R2,D3,6000,0,179.9 R2,D3,5960.5,-0.5,180.1 R2,D3,6000,-1,180.1
+    R2,D3,6000,0.5,180.1 R2,D3,5959,-1,180.1 R2,D3,6001,-0.5,180.1 R2,D3,5959,-0.5,180
+    R2,D3,5999.5,-0.5,179.9 R3,D1,0.5,0.5,-0.1 R3,D1,-0.5,-1,-0.1 R3,D1,0.5,-0.5,-0.1
+    R3,D1,0,1,-0.1 R3,D1,-1,-1,0.1 R3,D1,-0.5,1,-0.1 R3,D1,0,1,-0.1 R3,D1,-1,-0.5,0.1
+    R3,D1,0.5,-0.5,0.1 R3,D1,0,0,0.1 R3,D2,2999.5,0,89.9 R3,D2,2999.5,-1,90 R3,D2,2999.5,0.5,90
+    R3,D2,3000.5,-1,89.9 R3,D2,3000,0,90 R3,D2,2999,-0.5,89.9 R3,D2,2999,-0.5,90
+    R3,D2,2999,-0.5,89.9 R3,D2,3000,1,90.1 R3,D2,3000,-1,90.1 R3,D3,6000,0.5,180
+    R3,D3,6000.5,-1,180.1 R3,D3,5999,0,180.1 R3,D3,6000.5,-1,179.9 R3,D3,6000.5,-0.5,180.1
+    R3,D3,6000.5,0.5,180.1 R3,D3,5999.5,0,180.1 R3,D3,6001,1,180 R3,D3,5999.5,0,179.9
+    R3,D3,5999,0,180 R4,D1,0,0,-0.1 R4,D1,-0.5,-1,-0.1 R4,D1,0.5,-0.5,0 R4,D1,-0.5,0.5,0.1
+    R4,D1,1,-1,0 R4,D1,0,-1,0.1 R4,D1,-1,0.5,0.1 R4,D1,-0.5,0.5,-0.1 R4,D1,0.5,0,-0.1
+    R4,D1,0.5,0.5,0 R4,D2,3000.5,-1,89.9 R4,D2,3001,-0.5,89.9 R4,D2,2999.5,1,90.1
+    R4,D2,2999,-0.5,90.1 R4,D2,3000,0.5,89.9 R4,D2,2999,1,89.9 R4,D2,3001,-1,90.1
+    R4,D2,2999,-1,90.1 R4,D2,2999.5,-0.5,89.9 R4,D2,3001,-0.5,90 R4,D3,6000.5,0,180.1
+    R4,D3,6000.5,-1,180 R4,D3,6000,-1,180 R4,D3,6000.5,1,180.1 R4,D3,6000,-0.5,180.1
+    R4,D3,5999,-1,180 R4,D3,5999,0.5,180.1 R4,D3,6000.5,-1,180.1 R4,D3,6001,-0.5,179.9
+    R4,D3,5999,1,179.9
+    """
+
+  with_picture(rows, picture => {
+    expect picture.contains("Robot docking: 108 of 120 passed") and blamed(picture) == "Robot R2"
+    expect card_of(picture, "Robot R2").contains(">Robot at fault: often goes astray<")
+    expect card_of(picture, "Robot R2").contains(">12 wild stops<")
+    for dock in 1..=3 {
+      expect card_of(picture, "Dock D{dock}").contains(">4 wild stops<")
+    }
+
+    expect not card_of(picture, "Robot R1").contains("wild")
+  })
+}
+
+test "a dock where 4 stops of every 10 are aborted often goes astray" with scenarios {
+  rows = """
+    R1,D1,0,-0.5,0 R1,D1,-1,-1,0.1 R1,D1,-1,0,0.1 R1,D1,-1,1,-0.1 R1,D1,-1,-1,0 R1,D1,0.5,-1,-0.1
+    R1,D1,-1,1,0 R1,D1,-1,1,-0.1 R1,D1,-0.5,1,-0.1 R1,D1,1,1,0 R1,D2,3000.5,-1,89.9
+    R1,D2,3000.5,-699,90 R1,D2,3000.5,0.5,90.1 R1,D2,2999,-701,90 R1,D2,3000.5,1,89.9
+    R1,D2,2999,1,90.1 R1,D2,3000,-700.5,89.9 R1,D2,3001,1,90.1 R1,D2,2999,-701,89.9
+    R1,D2,2999,0.5,90 R1,D3,6000,-0.5,180.1 R1,D3,5999.5,0,180 R1,D3,6000.5,0.5,180.1
+    R1,D3,6000.5,1,180.1 R1,D3,6000,-1,180 R1,D3,6000,-0.5,180 R1,D3,5999,1,179.9
+    R1,D3,5999,-0.5,179.9 R1,D3,6000,0.5,180 R1,D3,5999.5,1,180.1 R2,D1,-1,1,0.1 R2,D1,0,0,0.1
+    R2,D1,0,1,0 R2,D1,1,0.5,-0.1 R2,D1,-1,0,0 R2,D1,-1,-1,0.1 R2,D1,0,1,0.1 R2,D1,0.5,0,0.1
+    R2,D1,0.5,0,-0.1 R2,D1,0.5,0,-0.1 R2,D2,3001,1,90 R2,D2,3000.5,-701,90 R2,D2,3000.5,-0.5,90
+    R2,D2,2999.5,-699.5,89.9 R2,D2,2999.5,-0.5,90 R2,D2,3000,1,89.9 R2,D2,2999,-699.5,90
+    R2,D2,3000,0.5,90.1 R2,D2,3000.5,-699.5,89.9 R2,D2,3000.5,-1,89.9 R2,D3,6000.5,0.5,179.9
+    R2,D3,5999.5,-1,179.9 R2,D3,6000,0,179.9 R2,D3,6000.5,-0.5,180.1 R2,D3,6000,-1,180.1
+    R2,D3,6000,0.5,180.1 R2,D3,5999,-1,180.1 R2,D3,6001,-0.5,180.1 R2,D3,5999,-0.5,180
+    R2,D3,5999.5,-0.5,179.9 R3,D1,0.5,0.5,-0.1 R3,D1,-0.5,-1,-0.1 R3,D1,0.5,-0.5,-0.1
+    R3,D1,0,1,-0.1 R3,D1,-1,-1,0.1 R3,D1,-0.5,1,-0.1 R3,D1,0,1,-0.1 R3,D1,-1,-0.5,0.1
+    R3,D1,0.5,-0.5,0.1 R3,D1,0,0,0.1 R3,D2,2999.5,0,89.9 R3,D2,2999.5,-701,90 R3,D2,2999.5,0.5,90
+    R3,D2,3000.5,-701,89.9 R3,D2,3000,0,90 R3,D2,2999,-0.5,89.9 R3,D2,2999,-700.5,90
+    R3,D2,2999,-0.5,89.9 R3,D2,3000,-699,90.1 R3,D2,3000,-1,90.1 R3,D3,6000,0.5,180
+    R3,D3,6000.5,-1,180.1 R3,D3,5999,0,180.1 R3,D3,6000.5,-1,179.9 R3,D3,6000.5,-0.5,180.1
+    R3,D3,6000.5,0.5,180.1 R3,D3,5999.5,0,180.1 R3,D3,6001,1,180 R3,D3,5999.5,0,179.9
+    R3,D3,5999,0,180
+    """
+
+  with_picture(rows, picture => {
+    expect picture.contains("Robot docking: 78 of 90 passed") and blamed(picture) == "Dock D2"
+    expect card_of(picture, "Dock D2").contains(">Dock at fault: often goes astray<")
+    expect card_of(picture, "Dock D2").contains(">12 wild stops<")
+    for robot in 1..=3 {
+      expect card_of(picture, "Robot R{robot}").contains(">4 wild stops<")
+    }
+  })
+}
+
+test "a lone pair's wild stops are counted, and neither is blamed" with scenarios {
+  rows = """
+    R1,D1,0,-0.5,0 R1,D1,-701,-1,0.1 R1,D1,-1,0,0.1 R1,D1,-701,1,-0.1 R1,D1,-1,-1,0
+    R1,D1,0.5,-1,-0.1 R1,D1,-701,1,0 R1,D1,-1,1,-0.1 R1,D1,-700.5,1,-0.1 R1,D1,1,1,0
+    """
+
+  with_picture(rows, picture => {
+    expect picture.count("class='target'") == 1 and not picture.contains("at fault")
+    expect words_of(card_of(picture, "R1 + D1")).contains("|6 of 10 passed|")
+    expect card_of(picture, "R1 + D1").contains(">4 wild stops<")
+  })
+}
