@@ -86,3 +86,8 @@ test "a bad pairing that's the only link leaves two groups, which both say so" {
   expect verdict_of(stops, "Robot R5") == "Its offset changes from dock to dock"
   expect verdict_of(stops, "Dock D9") == "Nothing to compare it with"
 }
+
+test "a pairing's median is of all its stops, however far out the farthest are" {
+  aborted: List<(Int, Int)> = [(4, -100), (4, -110), (4, -120), (4, -2000), (4, -3000)]
+  expect left_out(elsewhere + List.filled(5, (4, 0)) + aborted) == (10, 0)
+}
