@@ -8,7 +8,16 @@ import ./trial { Stop }
 
 // Each robot and each dock keeps at least one other stop, but they may not all stay linked.
 pub fn find(stops: [Stop], tolerance: Tolerance) -> Set<Stop> {
-  var found = Set.of(groups.linked(stops).flat_map(group => strays.find(group, tolerance)))
+  with_repeats(stops, in_groups(stops, tolerance), tolerance)
+}
+
+// Returns those that the rest of their groups give away.
+pub fn in_groups(stops: [Stop], tolerance: Tolerance) -> Set<Stop> {
+  Set.of(groups.linked(stops).flat_map(group => strays.find(group, tolerance)))
+}
+
+// Adds those that their own repeats give away.
+pub fn with_repeats(stops: [Stop], take found: Set<Stop>, tolerance: Tolerance) -> Set<Stop> {
   var by_pair = Map<(Text, Text), List<Pose>>()
   for stop in stops {
     if not found.has(stop) {
