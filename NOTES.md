@@ -2,9 +2,7 @@
 
 ## Open questions about the spec
 Each of these was tried, with tolerances of 10 mm and 1°. They say what the program does today.
-1. **Should a robot that often goes astray be at fault?** One that's 40 mm long in 4 stops of every
-   10 has them all called wild, and reads "No clear fault of its own". Its card could count them.
-2. **Should a shaky robot be at fault without repeats?** One that stops once at each of 20 docks, and
+1. **Should a shaky robot be at fault without repeats?** One that stops once at each of 20 docks, and
    fails at 10, isn't blamed, and nor is its group. Its misfit could stand in for the repeats, but
    would then be confused with an offset that changes from dock to dock.
 
@@ -36,6 +34,11 @@ Each of these was tried, with tolerances of 10 mm and 1°. They say what the pro
     offsets change with the partner, and their group that some pairings are off. Where the stops
     can't settle which pairing it is, the smaller offsets are believed. The fit is plain least
     squares, and smaller misses stay in it.
+13. A robot is at fault, as "often goes astray", if at least four of its stops and at least a tenth
+    are wild, and that's over five times the other robots' share at its docks. Likewise a dock. Stops
+    between a robot and a dock that both meet this test count against neither. It's said beside any
+    other fault, and only of one that was compared by stops that aren't wild. Every card that has
+    wild stops says how many.
 
 ## Other rules
 - A robot is judged alone only if another robot stopped at one of its docks, and a dock only if one
@@ -91,6 +94,9 @@ Each of these was tried, with tolerances of 10 mm and 1°. They say what the pro
 - Each robot and each dock keeps at least one stop in the fit, but for a visitor under rule 11. That
   one is drawn with its partner's group. The farthest visit is found wild first, and the others are
   judged as if that row weren't there.
+- Rule 13's shares leave out visitors' stops and pairings that are off, which have no say in blame.
+  One with no peers doesn't meet its test. One that does has to meet it again without the stops that
+  count against neither.
 - A stop that's left out of the fit isn't the failure that makes an offset or scatter a fault.
 - A correction is rounded to a power of ten that's at most a fiftieth of the tolerance (but not
   below 0.001), and counted as printed. Ties in the ranking go to the one that loses fewer passes.

@@ -42,12 +42,15 @@ one shaky member, one good robot or dock in 115 to 230 was blamed, depending on 
 More stops settle it.
 
 ## Wild stops and bad pairings
-A stop that went astray, such as an aborted approach, is left out of the fit and the verdicts. It's
+A stop that went astray, such as an aborted approach, is left out of the offsets and scatter. It's
 still drawn, circled and counted, and the picture says how many there were. It has to be over three
 tolerances, and ten times the usual distance, from its own repeats or from where the rest of the
 trial puts that robot at that dock. A robot or a dock that's far off at every stop has an offset,
 unless it has just one. That's wild if it's over three tolerances from the dock's pose and from all
 its partner's other stops. **So one that's really far off, and was tried once, goes unblamed.**
+
+Each card counts its own wild stops. A robot or a dock is at fault, as "often goes astray", if it has
+at least four, they're at least a tenth of its stops, and that's over five times its peers' share.
 
 A pairing of a robot and a dock whose repeats are that far out is left out too, and counted apart.
 Its stops aren't wild. Its robot and its dock say that their offsets change with the partner.

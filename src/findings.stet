@@ -18,6 +18,7 @@ pub data Finding {
   subject: Subject,
   stops: List<Stop>,
   tally: Tally,
+  wild_count: Int,
   enclosing: Circle,
   estimate: Estimate,
   correction: Correction,
@@ -52,6 +53,7 @@ spec fn is_true_to_stops(finding: Finding, tolerance: Tolerance) -> Bool {
 pub spec fn accuses(finding: Finding) -> Bool {
   finding.offset is not :unknown | :uncompared | :unclear
     or finding.spread is not :ordinary
+    or finding.astray is :often
     or finding.correction.offset != Pose {}
 }
 
@@ -61,6 +63,10 @@ spec fn has_failure_if_costly(finding: Finding, evidence: [Stop], tolerance: Tol
   } else {
     true
   }
+}
+
+spec fn counts_wild_stops(finding: Finding, left_out: LeftOut) -> Bool {
+  finding.wild_count == finding.stops.count(stop => left_out.wild.has(stop))
 }
 
 spec fn is_in_a_group(findings: [Finding], side: Side, name: Text) -> Bool {
@@ -120,7 +126,7 @@ pub fn Report.of(stops: [Stop], tolerance: Tolerance) -> Report {
   claim every listed in result.ranking { is_fair(listed.subject, result.evidence(stops)) }
 
   claim every finding in result.findings {
-    if finding.astray is not :seldom { is_fair(finding.subject, result.not_wild(stops)) }
+    if finding.astray is :in_pairing { is_fair(finding.subject, result.not_wild(stops)) }
   }
 
   // No robot or dock is at fault for an offset without a failed stop that has a say.
@@ -166,6 +172,7 @@ pub fn Report.of(stops: [Stop], tolerance: Tolerance) -> Report {
   // The two counts are of the stops that the fit was made without.
   claim result.wild_count == stops.count(stop => result.left_out.wild.has(stop))
   claim result.wild_count + result.off_count == stops.count(stop => result.left_out.has(stop))
+  claim every finding in result.findings { counts_wild_stops(finding, result.left_out) }
   claim identical(result.fit, fit_to(result.left_out.evidence(stops), result.left_out.visits))
 
   // The plots show that fit, and every stop, wild or not, is replayed without its offsets.
@@ -185,14 +192,9 @@ pub fn Report.of(stops: [Stop], tolerance: Tolerance) -> Report {
   check_nobody_is_lost(linked, left_out.off)
   fit = Fit.of(groups.with_stops(linked, typical))
   everyone = suspects.all(stops, linked)
-  findings = examine_all(
-    everyone,
-    Compared.by(typical),
-    fit,
-    left_out,
-    Mishaps.of(stops, left_out),
-    tolerance,
-  )
+  compared = Compared.by(typical)
+  mishaps = Mishaps.of(stops, left_out, compared)
+  findings = examine_all(everyone, compared, fit, left_out, mishaps, tolerance)
   proof everyone_is_in_a_group(stops, left_out, linked, everyone, findings)
   wild_count = stops.count(stop => left_out.wild.has(stop))
   Report {
@@ -298,6 +300,10 @@ fn examine_all(
   mishaps: Mishaps,
   tolerance: Tolerance,
 ) -> List<Finding> {
+  proved require every suspect in everyone {
+    if mishaps.astray(suspect.subject) is :often { compared.can_judge(suspect.subject) }
+  }
+
   claim result.size == everyone.size
   claim every at, finding in result {
     finding.subject == everyone[at].subject
@@ -305,7 +311,7 @@ fn examine_all(
       and is_true_to_stops(finding, tolerance)
   }
 
-  claim every finding in result { shows(finding, fit) }
+  claim every finding in result { shows(finding, fit) and counts_wild_stops(finding, left_out) }
   claim every finding in result { finding.astray == mishaps.astray(finding.subject) }
   claim every finding in result {
     has_failure_if_costly(finding, finding.stops.filter(stop => not left_out.has(stop)), tolerance)
@@ -322,9 +328,7 @@ fn examine_all(
   var findings = List<Finding>(), wide = Set<Subject>()
   for suspect in everyone {
     var finding = examine(suspect, fit.estimates[suspect.subject], left_out, wide, tolerance)
-    if not compared.can_judge(suspect.subject) {
-      finding.withhold_blame(suspect.stops.all(stop => left_out.wild.has(stop)), tolerance)
-    }
+    if not compared.can_judge(suspect.subject) { finding.withhold_blame(tolerance) }
 
     finding.astray = mishaps.astray(suspect.subject)
     if finding.spread is :wide { wide.add(finding.subject) }
@@ -342,7 +346,7 @@ fn examine(
   tolerance: Tolerance,
 ) -> Finding {
   claim result.subject == suspect.subject and result.stops == suspect.stops
-  claim is_true_to_stops(result, tolerance)
+  claim is_true_to_stops(result, tolerance) and counts_wild_stops(result, left_out)
   claim identical(result.estimate, estimate) and corrects_by_fit(result, tolerance)
   claim has_failure_if_costly(
     result,
@@ -360,6 +364,7 @@ fn examine(
     subject,
     stops: suspect.stops,
     tally: Tally.of(suspect.stops, tolerance),
+    wild_count: suspect.stops.count(stop => left_out.wild.has(stop)),
     enclosing: circle.enclosing(suspect.stops.map(stop => stop.pose)),
     estimate,
     correction,
@@ -370,14 +375,16 @@ fn examine(
 
 // A robot or a dock whose only comparison was left out keeps its plot, but its group answers for
 // it. The fit should already give it no offset, but that rests on floats, and this is proved.
-fn Finding.withhold_blame(edit self, is_visitor: Bool, tolerance: Tolerance) {
+fn Finding.withhold_blame(edit self, tolerance: Tolerance) {
   claim not accuses(self) and @correction.brought_in == 0
   claim @subject == old @subject and @stops == old @stops and identical(@estimate, old @estimate)
+  claim @wild_count == old @wild_count
   claim if is_true_to_stops(old self, tolerance) { is_true_to_stops(self, tolerance) }
 
   @correction = Correction.of(Suspect { subject: @subject, stops: @stops }, Pose {}, tolerance)
-  @offset = if is_visitor { :unknown } else { :uncompared }
+  @offset = if @wild_count == @stops.size { :unknown } else { :uncompared }
   @spread = :ordinary
+  @astray = :seldom
 }
 
 // A robot and a dock that were only tested together, but for any stops left out, are only accused
@@ -407,4 +414,6 @@ spec fn is_one_of_pair(subject: Subject, robot: Text, dock: Text) -> Bool {
   subject == :alone(:robot, robot) or subject == :alone(:dock, dock)
 }
 
-pub fn Finding.is_at_fault(self) -> Bool { @offset is :costly or @spread is :wide }
+pub fn Finding.is_at_fault(self) -> Bool {
+  @offset is :costly or @spread is :wide or @astray is :often
+}

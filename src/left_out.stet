@@ -23,7 +23,11 @@ pub fn LeftOut.of(stops: [Stop], tolerance: Tolerance) -> LeftOut {
   believed = regular.filter(stop => not (is_far_out(stop.pose, tolerance) and suspected.has(stop)))
   far_off = Set.of(groups.linked(believed).flat_map(group => pairings.far_off(group, tolerance)))
   if far_off.is_empty() {
-    return LeftOut { wild: wild.with_repeats(regular, suspected, tolerance).union(visits), visits, off: Set() }
+    return LeftOut {
+      wild: wild.with_repeats(regular, suspected, tolerance).union(visits),
+      visits,
+      off: Set(),
+    }
   }
 
   off = Set.of(regular.filter(stop => far_off.has((stop.robot, stop.dock))))

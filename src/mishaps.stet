@@ -6,25 +6,90 @@ import ./trial { Side, Stop }
 pub type Astray =
   | seldom
   | in_pairing  // It has a pairing that's far off, which isn't a fault.
+  | often       // Its stops are wild far more often than its peers', which is.
 
-pub type Mishaps { in_pairing: Set<Subject> = Set() }
+pub type Mishaps { often: Set<Subject>, in_pairing: Set<Subject> }
 
-pub fn Mishaps.of(stops: [Stop], left_out: LeftOut) -> Mishaps {
+// `compared` is by the stops that are in the fit.
+pub fn Mishaps.of(stops: [Stop], left_out: LeftOut, compared: Compared) -> Mishaps {
   claim every subject: Subject {
-    if result.astray(subject) is not :seldom {
+    if result.astray(subject) is :often { compared.can_judge(subject) }
+  }
+
+  claim every subject: Subject {
+    if result.astray(subject) is :in_pairing {
       is_fair(subject, stops.filter(stop => not left_out.wild.has(stop)))
     }
   }
 
-  if left_out.off.is_empty() { return Mishaps {} }
-
-  // The two of a pairing that's off should always have been compared, but this way it's proved.
-  compared = Compared.by(without(stops, left_out.wild))
-  members =
-    Side.all.flat_map(side => left_out.off.map(stop => Subject.alone(side, stop.name(side))))
-  Mishaps { in_pairing: Set.of(members.filter(member => compared.can_judge(member))) }
+  Mishaps {
+    often: Set.of(often_astray(stops, left_out).filter(member => compared.can_judge(member))),
+    in_pairing: in_off_pairings(stops, left_out),
+  }
 }
 
 pub fn Mishaps.astray(self, subject: Subject) -> Astray {
+  if @often.has(subject) { return :often }
   if subject.involves_any(@in_pairing) { :in_pairing } else { :seldom }
+}
+
+// They should all have been compared by stops that aren't wild, but this way it's proved.
+fn in_off_pairings(stops: [Stop], left_out: LeftOut) -> Set<Subject> {
+  if left_out.off.is_empty() { return Set() }
+  compared = Compared.by(without(stops, left_out.wild))
+  members =
+    Side.all.flat_map(side => left_out.off.map(stop => Subject.alone(side, stop.name(side))))
+  Set.of(members.filter(member => compared.can_judge(member)))
+}
+
+// A visit and a pairing that's off have no say in anyone's blame, so neither is counted.
+fn often_astray(stops: [Stop], left_out: LeftOut) -> List<Subject> {
+  if left_out.wild.is_empty() { return [] }
+  counted = stops.filter(stop => not left_out.visits.has(stop) and not left_out.off.has(stop))
+  suspected = beyond_peers(counted, left_out.wild)
+  if suspected.is_empty() { return [] }
+
+  // Nothing says whose fault it is between a robot and a dock that are both suspected.
+  one_sided =
+    counted.filter(stop => not Side.all.all(side => suspected.has(:alone(side, stop.name(side)))))
+  beyond_peers(one_sided, left_out.wild).intersection(suspected).keys()
+}
+
+// How many of some stops are wild.
+type Share { wild: Int = 0, all: Int = 0 }
+
+fn Share.add(edit self, wild: Int, all: Int) {
+  @wild += wild
+  @all += all
+}
+
+fn Share.add_others(edit self, partner: Share, own: Share) {
+  @add(partner.wild - own.wild, partner.all - own.all)
+}
+
+fn Share.is_often(self) -> Bool { @wild >= 4 and 10 * @wild >= @all }
+
+// This is false if the peers have no stops.
+fn Share.is_far_beyond(self, peers: Share) -> Bool { @wild * peers.all > 5 * peers.wild * @all }
+
+// Returns those whose stops are often wild, and far more so than their peers' at the same partners.
+fn beyond_peers(stops: [Stop], wild: Set<Stop>) -> Set<Subject> {
+  var pairings = Map<(Str, Str), Share>()
+  for stop in stops {
+    pairings.get_or_insert((stop.robot, stop.dock), Share {})
+      .add(if wild.has(stop) { 1 } else { 0 }, 1)
+  }
+
+  var own = Map<Subject, Share>(), peers = Map<Subject, Share>()
+  for (robot, dock), share in pairings {
+    own.get_or_insert(:alone(:robot, robot), Share {}).add(share.wild, share.all)
+    own.get_or_insert(:alone(:dock, dock), Share {}).add(share.wild, share.all)
+  }
+
+  for (robot, dock), share in pairings {
+    peers.get_or_insert(:alone(:robot, robot), Share {}).add_others(own[:alone(:dock, dock)], share)
+    peers.get_or_insert(:alone(:dock, dock), Share {}).add_others(own[:alone(:robot, robot)], share)
+  }
+
+  Set.of(own.keys().filter(it => own[it].is_often() and own[it].is_far_beyond(peers[it])))
 }

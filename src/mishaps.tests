@@ -97,3 +97,50 @@ test "one that aborts a third of its stops is found, and gets none of its partne
   faults = Report.of(stops, tolerance).findings.filter(it => it.is_at_fault())
   expect faults.map(it => it.subject) == [:alone(side, bad)]
 }
+
+// R1 stops at D1 as it's told, and R2 stops there 100 times.
+fn beside_peer(wild: Int, all: Int, peers_wild: Int) -> List<Stop> {
+  stops_of([
+    Pairing { robot: "R1", dock: "D1", wild, all },
+    Pairing { robot: "R2", dock: "D1", wild: peers_wild, all: 100 },
+  ])
+}
+
+fn verdict_of_first(stops: [Stop]) -> Text {
+  wording.verdict(Report.of(stops, tolerance).findings[0]).join(" ")
+}
+
+test "it takes four wild stops, a tenth of them all, and over five times the peers' share" {
+  for (wild, all, peers_wild, is_blamed) in [
+    (4, 40, 0, true),
+    (3, 10, 0, false),
+    (4, 41, 0, false),
+    (4, 10, 7, true),
+    (4, 10, 8, false),
+  ] {
+    expect verdict_of_first(beside_peer(wild, all, peers_wild)).contains("astray") == is_blamed
+  }
+}
+
+test "it's said beside another fault" {
+  var stops = beside_peer(4, 10, 0)
+  for edit stop in stops[..10] { stop.pose.left = 12_000 }
+  expect verdict_of_first(stops) == "Robot at fault: steady offset and often goes astray"
+}
+
+test "it isn't said of one that only its wild stops compare" {
+  (four, far) = (List.filled(4, Pose {}), 700_000)
+  misses = [Pose { forward: far }, Pose { forward: -far }, Pose { left: far }, Pose { left: -far }]
+  stops = List.filled(10, Stop { robot: "R0", dock: "Own", pose: Pose {} })
+    + List.filled_by(4, at => Stop { robot: "R0", dock: "D{at + 1}", pose: misses[at] })
+    + full_trial(four, four, 3)
+  expect Report.of(stops, tolerance).wild_count == 4
+  expect verdict_of_first(stops) == "Nothing to compare it with"
+}
+
+test "visitors' stops don't count against their dock" {
+  visits =
+    [1, 2, 3, 4].map(at => Stop { robot: "V{at}", dock: "D1", pose: Pose { left: at * 100_000 } })
+  report = Report.of(full_trial([Pose {}, Pose {}], [Pose {}, Pose {}], 5) + visits, tolerance)
+  expect report.wild_count == 4 and not report.findings.any(it => it.is_at_fault())
+}

@@ -183,6 +183,12 @@ fn card(
     )
   }
 
+  if finding.wild_count > 0 {
+    parts.push(
+      svg.text(card_width - 14, 42, "small quiet end", wording.wild_count(finding.wild_count))
+    )
+  }
+
   parts.push(svg.moved(card_width / 2, layout.target_top() + plot.radius, target))
   for at, (label, figures) in wording.figures(finding, tolerance) {
     y = layout.target_bottom() + 22 + line_height * at

@@ -1,5 +1,5 @@
 // Finds the stops that would wreck a least-squares fit, such as an approach that was aborted a
-// meter short. They're only kept from the fit and the verdicts, and are still drawn and counted.
+// meter short. They're only kept from the fit, and are still drawn and counted.
 import ./groups
 import ./pose { Pose, Tolerance }
 import ./readings

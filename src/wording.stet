@@ -107,11 +107,13 @@ table headline(who: Subject, offset: Offset, spread: Spread, astray: Astray) -> 
   :alone(:robot, _) | :costly     | :wide   | _           => "Robot at fault: offset and wide scatter"
   :alone(:robot, _) | :costly     | _       | _           => "Robot at fault: steady offset"
   :alone(:robot, _) | _           | :wide   | _           => "Robot at fault: wide scatter"
+  :alone(:robot, _) | _           | _       | :often      => "Robot at fault: often goes astray"
   :alone(:robot, _) | _           | :uneven | _           => "Its offset changes from dock to dock"
   :alone(:robot, _) | _           | _       | :in_pairing => "Its offset changes from dock to dock"
   :alone(:dock, _)  | :costly     | :wide   | _           => "Dock at fault: offset and wide scatter"
   :alone(:dock, _)  | :costly     | _       | _           => "Dock at fault: steady offset"
   :alone(:dock, _)  | _           | :wide   | _           => "Dock at fault: wide scatter"
+  :alone(:dock, _)  | _           | _       | :often      => "Dock at fault: often goes astray"
   :alone(:dock, _)  | _           | :uneven | _           => "Its offset changes from robot to robot"
   :alone(:dock, _)  | _           | _       | :in_pairing => "Its offset changes from robot to robot"
   _                 | :unknown    | _       | :seldom     => "Too few stops to judge"
@@ -130,6 +132,8 @@ table headline(who: Subject, offset: Offset, spread: Spread, astray: Astray) -> 
 
 // What's said beside a fault that has taken the headline.
 table second_line(who: Subject, offset: Offset, spread: Spread, astray: Astray) -> Str {
+  :alone(_, _)    | :costly | _     | :often      => "and often goes astray"
+  :alone(_, _)    | _       | :wide | :often      => "and often goes astray"
   :together(_, _) | :costly | _     | :in_pairing => "Some robot and dock pairings are off"
   :together(_, _) | _       | :wide | :in_pairing => "Some robot and dock pairings are off"
   _               | _       | _     | _           => ""
@@ -143,12 +147,14 @@ pub table caveat(who: Subject, offset: Offset) -> Str {
   _               | _                    => ""
 }
 
-pub fn wild_stops(count: Int) -> Text {
-  "Left out of the fit, but still drawn and counted: {count.with_noun("wild stop")}."
-}
+const left_out = "Left out of the fit, but still drawn and counted"
+
+pub fn wild_count(count: Int) -> Text { count.with_noun("wild stop") }
+
+pub fn wild_stops(count: Int) -> Text { "{left_out}: {wild_count(count)}." }
 
 pub fn off_pairings(stop_count: Int, count: Int) -> Text {
-  "Left out of the fit, but still drawn and counted: {stop_count.with_noun("stop")} of "
+  "{left_out}: {stop_count.with_noun("stop")} of "
     + "{count.with_noun("pairing that’s", "pairings that are")} far off."
 }
 

@@ -26,10 +26,12 @@ test "$(grep -c 'at fault' plot.svg)" = 2
 grep -qF '>15 mm back<' plot.svg
 grep -qF '>15 mm left<' plot.svg
 
-# Every thousandth stop is aborted, which leaves its pairing with just one good one.
+# Every thousandth stop is aborted, which leaves its pairing with just one good one. They're all at
+# D99 and D199, and are a tenth of those docks' stops.
 awk -F, -v OFS=, 'NR % 1000 == 0 { $4 -= 700 } { print }' stops.csv > aborted.csv
 "$PROGRAM" docks.csv aborted.csv --along 10 --across 10 --heading 1 -o plot.svg
 grep -qF ': 200 wild stops.' plot.svg
-test "$(grep -c 'at fault' plot.svg)" = 2
+test "$(grep -c 'at fault' plot.svg)" = 4
+test "$(grep -c 'Dock at fault: often goes astray' plot.svg)" = 2
 grep -qF '>15 mm back<' plot.svg
 grep -qF '>15 mm left<' plot.svg

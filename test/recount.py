@@ -180,16 +180,23 @@ def check(folder, tolerance, wild_rows=()):
     stops = list(read_stops(folder))
     typical = [stop for row, stop in enumerate(stops) if row not in wild_rows]
     group_of = {stop.robot: group_title(stop.robot, typical) for stop in stops}
+
+    def titles_of(stop):
+        return {f"Robot {stop.robot}", f"Dock {stop.dock}", group_of[stop.robot]}
+
     plots = {title: [] for title in compared(stops) | set(group_of.values())}
-    for robot, dock, miss in stops:
-        for title in plots.keys() & {f"Robot {robot}", f"Dock {dock}", group_of[robot]}:
-            plots[title].append(miss)
+    for stop in stops:
+        for title in plots.keys() & titles_of(stop):
+            plots[title].append(stop.miss)
 
     titled = [group for group in picture.iter(SVG + "g") if group.find(SVG + "title") is not None]
     cards = {card.find(SVG + "title").text: card for card in titled}
     assert cards.keys() == plots.keys() and len(titled) == len(plots)
     for title, card in cards.items():
         check_card(card, plots[title], tolerance)
+        wild = sum(title in titles_of(stops[row]) for row in wild_rows)
+        stated = re.findall(r"^(\d+) wild stops?$", "\n".join(words(card)), re.MULTILINE)
+        assert stated == ([str(wild)] if wild else [])
 
     offsets = {title: parse_movement(figure(card, "Offset")) for title, card in cards.items()}
     ranking = check_ranking(picture, plots, offsets, tolerance)
