@@ -88,13 +88,16 @@ test "a wrong command line, or a file that can't be used, has its own exit code"
   })
 }
 
-const four_docks =
-  "dock,x_mm,y_mm,heading_deg\nD1,0,0,0\nD2,3000,0,90\nD3,6000,0,180\nD4,9000,0,270\n"
+// D1 to D20 are three meters apart, and each is a quarter turn on from the last.
+fn row_of_docks() -> Text {
+  rows = List.filled_by(20, at => "D{at + 1},{3000 * at},0,{90 * (at % 4)}\n")
+  "dock,x_mm,y_mm,heading_deg\n" + rows.join("")
+}
 
-// Runs the command on these stops at the four docks, and passes on the picture that it saved.
+// Runs the command on these stops at those docks, and passes on the picture that it saved.
 fn with_picture(rows: Str, check: fn(Str)) {
   with_tool(() => {
-    write_file("docks", four_docks)
+    write_file("docks", row_of_docks())
     write_file("stops", header + rows.words().list().join("\n"))
     expect run_command("docks stops --along 10 --across 10 --heading 1 -o plot.svg")
       == CommandResult {}
@@ -376,5 +379,43 @@ test "a lone pair's wild stops are counted, and neither is blamed" with scenario
     expect picture.count("class='target'") == 1 and not picture.contains("at fault")
     expect words_of(card_of(picture, "R1 + D1")).contains("|6 of 10 passed|")
     expect card_of(picture, "R1 + D1").contains(">4 wild stops<")
+  })
+}
+
+test "a robot that stops once at each of 20 docks, and fails widely at 10, is at fault"
+    with scenarios {
+  rows = """
+    R1,D1,0,-0.5,0 R1,D2,3001,-1,90.1 R1,D3,6001,0,180.1 R1,D4,9001,1,269.9 R1,D5,11999,-1,0
+    R1,D6,15001,0.5,89.9 R1,D7,18001,-1,180 R1,D8,21001,1,269.9 R1,D9,23999.5,1,-0.1
+    R1,D10,26999,1,90 R1,D11,30001,0.5,179.9 R1,D12,32999.5,-1,270 R1,D13,36000.5,-0.5,0.1
+    R1,D14,38999,-1,90 R1,D15,41999,0.5,179.9 R1,D16,45001,-1,270.1 R1,D17,47999.5,0,-0.1
+    R1,D18,51001,1,90.1 R1,D19,54001,-1,179.9 R1,D20,57001,-0.5,270 R2,D1,0,3.5,0.1
+    R2,D2,3000,-15.5,90 R2,D3,6000.5,3.5,180.1 R2,D4,8999,-15.5,270.1 R2,D5,12000,4,0
+    R2,D6,14999.5,-16,90 R2,D7,17999,4,179.9 R2,D8,21000.5,-17,269.9 R2,D9,24000,2.5,0
+    R2,D10,27001,-15.5,90.1 R2,D11,30001,2,180.1 R2,D12,33000,-16,270.1 R2,D13,36000,4,0
+    R2,D14,38999.5,-15,89.9 R2,D15,42001,3,180 R2,D16,44999,-15,270.1 R2,D17,48000,4,0.1
+    R2,D18,51000,-15.5,90.1 R2,D19,53999.5,3,179.9 R2,D20,57000,-16.5,269.9 R3,D1,1,-1,0
+    R3,D2,3000.5,-1,90 R3,D3,6000.5,0.5,180 R3,D4,9000.5,-0.5,269.9 R3,D5,11999.5,0.5,0
+    R3,D6,15000,1,89.9 R3,D7,17999.5,-1,180 R3,D8,21000,-0.5,270.1 R3,D9,24000.5,-0.5,-0.1
+    R3,D10,27000.5,-1,89.9 R3,D11,30000.5,0.5,179.9 R3,D12,33001,-0.5,269.9 R3,D13,36000,0,-0.1
+    R3,D14,38999.5,-0.5,90.1 R3,D15,42000,-1,180.1 R3,D16,44999.5,0,270.1 R3,D17,48001,1,0.1
+    R3,D18,50999.5,-1,90.1 R3,D19,53999,-0.5,180 R3,D20,57000.5,-0.5,269.9 R4,D1,0.5,0.5,-0.1
+    R4,D2,3001,-0.5,89.9 R4,D3,5999.5,0.5,179.9 R4,D4,9001,0,269.9 R4,D5,11999,-1,0.1
+    R4,D6,14999,-0.5,89.9 R4,D7,18000,-1,179.9 R4,D8,20999.5,1,270.1 R4,D9,24000.5,-0.5,0.1
+    R4,D10,27000,0,90.1 R4,D11,30000,-0.5,179.9 R4,D12,33000.5,1,270 R4,D13,36000.5,0.5,0
+    R4,D14,39000.5,-1,89.9 R4,D15,42000,0,180 R4,D16,45001,0.5,269.9 R4,D17,47999.5,1,0
+    R4,D18,50999,-0.5,89.9 R4,D19,53999,0,180.1 R4,D20,57000,1,270.1 R5,D1,0,-0.5,0
+    R5,D2,2999,-0.5,90.1 R5,D3,5999,0,180.1 R5,D4,9001,0.5,269.9 R5,D5,11999.5,0.5,0.1
+    R5,D6,15000.5,-0.5,90.1 R5,D7,17999.5,0,180.1 R5,D8,20999,1,270 R5,D9,24000.5,0,-0.1
+    R5,D10,27000,1,90 R5,D11,30000,0,179.9 R5,D12,32999,0.5,269.9 R5,D13,36000.5,-0.5,0
+    R5,D14,38999.5,-0.5,90.1 R5,D15,41999,1,180 R5,D16,44999,0,270.1 R5,D17,47999,0.5,0.1
+    R5,D18,50999.5,-0.5,89.9 R5,D19,53999.5,0,179.9 R5,D20,57000.5,-0.5,270
+    """
+
+  with_picture(rows, picture => {
+    expect picture.contains("Robot docking: 90 of 100 passed") and not picture.contains("wild stop")
+    expect blamed(picture) == "Robot R2"
+    expect card_of(picture, "Robot R2").contains(">Robot at fault: wide scatter<")
+    expect card_of(picture, "5 robots + 20 docks (with R1)").contains(">No clear shared fault<")
   })
 }
