@@ -291,3 +291,39 @@ test "the one good member among bad ones is only said to differ, even if it once
   expect wording.verdict(own).join(", ") == "Differs from its peers, but passed"
   expect report.ranking.all(it => it.subject != own.subject)
 }
+
+// Everyone stops once with each of 20 partners, and twice with the first few.
+fn seldom_repeated(side: Side, peers: Int, repeated: Int) -> Trial {
+  (own, partners) = (List.filled(peers + 1, good), List.filled(20, good))
+  [once, again] = [20, repeated].map(count => {
+    if side is :robot {
+      full_trial(own, partners[..count], 1)
+    } else {
+      full_trial(partners[..count], own, 1)
+    }
+  }) else panic("there are two")
+
+  Trial { stops: once + again, side }
+}
+
+test "a shaky one is found with few repeats or none, and nobody else is blamed for scatter" {
+  (side, peers, repeated) = (each(Side.all), each(2, 3, 4, 9), each(0, 1, 3, 6))
+  for seed in 0..25 {
+    trial = seldom_repeated(side, peers, repeated).with_shaky_one(seed)
+    wide = Report.of(trial.stops, tolerance).findings.filter(it => it.spread is :wide)
+    expect wide.map(it => it.subject) == [trial.bad_one()]
+  }
+}
+
+test "without repeats, scatter that they all have gets under one good one in 100 blamed for it" {
+  (side, peers) = (each(Side.all), each(1, 2, 4))
+  var wrong = 0, judged = 0
+  for seed in 0..100 {
+    stops = seldom_repeated(side, peers, 0).with_scatter(9, seed).stops
+    members = Report.of(stops, tolerance).findings.filter(it => it.subject is :alone(_, _))
+    wrong += members.count(it => it.spread is :wide)
+    judged += members.size
+  }
+
+  expect wrong * 100 < judged
+}
