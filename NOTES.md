@@ -2,9 +2,6 @@
 
 ## Open questions about the spec
 Each of these was tried, with tolerances of 10 mm and 1°. They say what the program does today.
-1. **Should a shaky robot be at fault without repeats?** One that stops once at each of 20 docks, and
-   fails at 10, isn't blamed, and nor is its group. Its misfit could stand in for the repeats, but
-   would then be confused with an offset that changes from dock to dock.
 
 ## Rules that must always hold
 1. A stop passes only if both its position and its heading are in tolerance, whichever way its dock
@@ -39,6 +36,10 @@ Each of these was tried, with tolerances of 10 mm and 1°. They say what the pro
     between a robot and a dock that both meet this test count against neither. It's said beside any
     other fault, and only of one that was compared by stops that aren't wild. Every card that has
     wild stops says how many.
+14. Where there are too few repeats to compare a robot's scatter, it goes by how far its stops lie
+    from the fit, against its peers' at the same partners, with the same thresholds. It also has to
+    have stops at three or more partners that aren't wild and would fail with every offset taken
+    away. It's then at fault for wide scatter. Likewise a dock.
 
 ## Other rules
 - A robot is judged alone only if another robot stopped at one of its docks, and a dock only if one
@@ -68,8 +69,11 @@ Each of these was tried, with tolerances of 10 mm and 1°. They say what the pro
   clear and that large. A correction whose whole gain comes from unclear axes "may be chance".
 - Scatter is a robot's or a dock's fault if it had a failure, and its standard deviation is over a
   quarter of the tolerance, and clearly and over 1.5 times that of its peers at the same partners.
-  That needs repeated stops, and goes only by the partners at which a peer repeated too. Otherwise
-  it's the group's, if two deviations exceed the tolerance.
+  That goes by its repeats at the partners where a peer repeated too, or by rule 14. Otherwise it's
+  the group's, if two deviations exceed the tolerance.
+- For rule 14, those repeats are too few if there are none, or if they give less to go on than the
+  fit does and don't show that its offset changes with the partner. Its own pull on a partner's
+  offset isn't counted in its peers' distances.
 - When a robot is only off at some docks, the cards say that the offset changes with the partner.
   No correction is offered for the one pairing.
 - A stop is wild, and left out of the fit, if it's three tolerances from the median of that robot at

@@ -41,6 +41,11 @@ between others, its scatter can pass for an offset, its own or theirs. In drawn 
 one shaky member, one good robot or dock in 115 to 230 was blamed, depending on how they were drawn.
 More stops settle it.
 
+**Without repeats, scatter goes by how far the stops lie from the fit.** That takes misses at three
+partners, and two peers or more. One that's plainly shaky at 20 partners was found in 7 trials of 10
+with two peers, and nearly always with more. With few partners it's often missed. An offset that
+changes with the partner looks the same, until there are repeats.
+
 ## Wild stops and bad pairings
 A stop that went astray, such as an aborted approach, is left out of the offsets and scatter. It's
 still drawn, circled and counted, and the picture says how many there were. It has to be over three

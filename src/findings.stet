@@ -327,7 +327,7 @@ fn examine_all(
 
   var findings = List<Finding>(), wide = Set<Subject>()
   for suspect in everyone {
-    var finding = examine(suspect, fit.estimates[suspect.subject], left_out, wide, tolerance)
+    var finding = examine(suspect, fit, left_out, wide, tolerance)
     if not compared.can_judge(suspect.subject) { finding.withhold_blame(tolerance) }
 
     finding.astray = mishaps.astray(suspect.subject)
@@ -340,36 +340,37 @@ fn examine_all(
 
 fn examine(
   suspect: Suspect,
-  estimate: Estimate,
+  fit: Fit,
   left_out: LeftOut,
   wide: Set<Subject>,
   tolerance: Tolerance,
 ) -> Finding {
   claim result.subject == suspect.subject and result.stops == suspect.stops
   claim is_true_to_stops(result, tolerance) and counts_wild_stops(result, left_out)
-  claim identical(result.estimate, estimate) and corrects_by_fit(result, tolerance)
+  claim shows(result, fit) and corrects_by_fit(result, tolerance)
   claim has_failure_if_costly(
     result,
     suspect.stops.filter(stop => not left_out.has(stop)),
     tolerance,
   )
 
+  estimate = fit.estimates[suspect.subject]
+
   // Rounding comes first, so that the counts are for the very correction that's printed.
   correction = Correction.of(suspect, tolerance.rounded(estimate.offset), tolerance)
 
   // A stop that's left out of the fit is counted, but it's no evidence against anyone.
-  (subject, evidence) = (suspect.subject, left_out.evidence(suspect.stops))
-  outcome = Tally.of(evidence, tolerance)
+  evidence = Suspect { subject: suspect.subject, stops: left_out.evidence(suspect.stops) }
   Finding {
-    subject,
+    subject: suspect.subject,
     stops: suspect.stops,
     tally: Tally.of(suspect.stops, tolerance),
     wild_count: suspect.stops.count(stop => left_out.wild.has(stop)),
     enclosing: circle.enclosing(suspect.stops.map(stop => stop.pose)),
     estimate,
     correction,
-    offset: verdict.Offset.of(estimate, Suspect { subject, stops: evidence }, tolerance),
-    spread: verdict.Spread.of(subject, estimate, outcome, wide, tolerance),
+    offset: verdict.Offset.of(estimate, evidence, tolerance),
+    spread: verdict.Spread.of(evidence, fit, wide, tolerance),
   }
 }
 

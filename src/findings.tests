@@ -306,13 +306,26 @@ fn seldom_repeated(side: Side, peers: Int, repeated: Int) -> Trial {
   Trial { stops: once + again, side }
 }
 
-test "a shaky one is found with few repeats or none, and nobody else is blamed for scatter" {
-  (side, peers, repeated) = (each(Side.all), each(2, 3, 4, 9), each(0, 1, 3, 6))
+// With few peers, its partners' offsets take up much of each miss. README.md gives that limit.
+test "a shaky one is found with few repeats or none, and its misses aren't held against others" {
+  (side, (peers, least), repeated) =
+    (each(Side.all), each((2, 10), (3, 22), (4, 25), (9, 25)), each(0, 1, 3, 6))
+  var found = 0
   for seed in 0..25 {
     trial = seldom_repeated(side, peers, repeated).with_shaky_one(seed)
     wide = Report.of(trial.stops, tolerance).findings.filter(it => it.spread is :wide)
-    expect wide.map(it => it.subject) == [trial.bad_one()]
+    is_found = wide.any(it => it.subject == trial.bad_one())
+    if is_found { found += 1 }
+    for other in wide.filter(it => it.subject != trial.bad_one()) {
+      match other.subject {
+        :together(_, _) => expect not is_found
+        // A partner where everyone repeated goes by those, and the shaky one's may be widest there.
+        :alone(its_side, _) => expect its_side != side and other.stops.size == 2 * (peers + 1)
+      }
+    }
   }
+
+  expect found >= least
 }
 
 test "without repeats, scatter that they all have gets under one good one in 100 blamed for it" {

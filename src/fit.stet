@@ -16,7 +16,8 @@ pub data Estimate {
   leeway: Reading,  // how much of the offset could as well be the partners'
   residue: Residue,
   group_residue: Residue,
-  comparison: Comparison = Comparison {},
+  by_repeats: Comparison = Comparison {},
+  by_fit: Comparison = Comparison {},        // of how far its stops and its peers' lie from the fit
   partners_noise: Reading = Reading.zero(),  // the variance of its partner, at its average stop
   peers_reach: Reading = Reading.zero(),     // beyond this, the offset is clear of some peer
 }
@@ -81,7 +82,8 @@ fn Fit.add_group(edit self, with_visitors: Group) {
     }
 
     residues = residues_by(side, group, pairs)
-    comparisons = comparisons_by(side, group, pairs)
+    by_repeats = compare_repeats(side, group, pairs)
+    by_fit = compare_distances(side, group, pairs)
     partners_noise = partners_noise_by(side, group, pairs)
     var members = List.filled_by(effects.size, at => Estimate {
       offset: readings.to_pose(effects[at].value - zero),
@@ -90,7 +92,8 @@ fn Fit.add_group(edit self, with_visitors: Group) {
       leeway,
       residue: residues[at],
       group_residue: residue,
-      comparison: comparisons[at],
+      by_repeats: by_repeats[at],
+      by_fit: by_fit[at],
       partners_noise: partners_noise[at],
     })
 
@@ -158,7 +161,7 @@ fn residues_by(side: Side, group: Group, pairs: [Pair]) -> List<Residue> {
   residues
 }
 
-fn comparisons_by(side: Side, group: Group, pairs: [Pair]) -> List<Comparison> {
+fn compare_repeats(side: Side, group: Group, pairs: [Pair]) -> List<Comparison> {
   partners = residues_by(side.other(), group, pairs)
   var comparisons = List.filled(group.members(side).size, Comparison {})
   for pair in pairs {
@@ -170,19 +173,42 @@ fn comparisons_by(side: Side, group: Group, pairs: [Pair]) -> List<Comparison> {
   comparisons
 }
 
+// A miss pulls its partner's offset along, and so leaves the peers there off the other way. That
+// part is taken out of their distances, or a shaky one would make them look shaky too.
+fn compare_distances(side: Side, group: Group, pairs: [Pair]) -> List<Comparison> {
+  partners = residues_by(side.other(), group, pairs)
+  stop_counts = stop_counts_by(side.other(), group, pairs)
+  var comparisons = List.filled(group.members(side).size, Comparison {})
+  for pair in pairs {
+    partner = pair.position(side.other())
+    peers_stops = stop_counts[partner] - pair.stop_count
+    if peers_stops == 0 { continue }
+    own = pair.residue.total()
+    pull = pair.residue.misfit * (F64(pair.stop_count) / F64(peers_stops))
+    comparisons[pair.position(side)] += Comparison.of(own, partners[partner].total() - own - pull)
+  }
+
+  comparisons
+}
+
+fn stop_counts_by(side: Side, group: Group, pairs: [Pair]) -> List<Int> {
+  var counts = List.filled(group.members(side).size, 0)
+  for pair in pairs { counts[pair.position(side)] += pair.stop_count }
+  counts
+}
+
 // A partner whose scatter can't be measured adds nothing.
 fn partners_noise_by(side: Side, group: Group, pairs: [Pair]) -> List<Reading> {
   variances = residues_by(side.other(), group, pairs).map(it => it.total().variance())
-  size = group.members(side).size
-  var totals = List.filled(size, Reading.zero()), counts = List.filled(size, 0)
+  counts = stop_counts_by(side, group, pairs)
+  var totals = List.filled(counts.size, Reading.zero())
   for pair in pairs {
-    counts[pair.position(side)] += pair.stop_count
     if variances[pair.position(side.other())] is some(variance) {
       totals[pair.position(side)] += variance * F64(pair.stop_count)
     }
   }
 
-  List.filled_by(size, at => totals[at] / F64(counts[at]))
+  List.filled_by(counts.size, at => totals[at] / F64(counts[at]))
 }
 
 // Sorts a group's readings by the positions of their robot and their dock.

@@ -15,7 +15,7 @@ pub data Residue { random: Scatter = Scatter {}, misfit: Scatter = Scatter {} }
 
 pub Residue is vector
 
-// A robot's random scatter beside that of other robots at the same docks, or the same for a dock.
+// A robot's scatter beside that of other robots at the same docks, or the same for a dock.
 // `own` and `peers` are sums of squares, each over `count` degrees of freedom.
 pub data Comparison {
   count: F64 = 0.0,
@@ -58,7 +58,12 @@ pub fn Residue.total(self) -> Scatter { @random + @misfit }
 
 // Repeats show the scatter best. Where there are few of them, the misfit has to stand in.
 pub fn Residue.scatter(self) -> Scatter {
-  if @random.freedom + freedom_rounding > @misfit.freedom { @random } else { @total() }
+  if are_few(@random.freedom, @misfit) { @total() } else { @random }
+}
+
+// Whether this many repeats give less to go on than the misfit does.
+pub fn are_few(repeats: F64, misfit: Scatter) -> Bool {
+  repeats + freedom_rounding <= misfit.freedom
 }
 
 // Returns none if there's too little to go on.
@@ -79,9 +84,12 @@ pub fn Comparison.of(own: Scatter, others: Scatter) -> Comparison {
 }
 
 // Returns each axis's effective degrees of freedom, by Satterthwaite's rule. They're fewer than the
-// stops suggest when one shaky partner makes up most of the sums.
+// stops suggest when one shaky partner makes up most of the sums. Returns none if there's too
+// little to go on.
 pub fn Comparison.freedom(self) -> Reading? {
-  if @peers.x == 0.0 { none } else { @peers * @peers / @uncertainty }
+  if @peers.x == 0.0 { return none }
+  freedom = @peers * @peers / @uncertainty
+  if min(freedom.x, min(freedom.y, freedom.z)) > 0.5 { freedom } else { none }
 }
 
 pub fn Scatter.ellipse(self) -> Ellipse? {

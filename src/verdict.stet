@@ -1,11 +1,12 @@
 // Tells a steady offset or a wide scatter from chance, and decides whether it's a fault.
 import ./corrections { Correction }
-import ./fit { Estimate }
+import ./fit { Estimate, Fit }
 import ./pose { Pose, Tolerance }
 import ./readings { exceeds, limits }
-import ./scatter { critical_value, root }
+import ./scatter { Comparison, critical_value, root }
 import ./suspects { Subject, Suspect }
 import ./tally { Tally, passes }
+import ./trial { Side, Stop }
 import ./two_way { Reading }
 
 pub type Offset =
@@ -65,26 +66,37 @@ pub type Spread =
   | uneven  // The offset depends on the partner, so no one correction fits.
 
 // `wide` has the robots and docks whose scatter is wide. Their groups aren't blamed for it too.
-pub fn Spread.of(
-  subject: Subject,
-  estimate: Estimate,
-  tally: Tally,
-  wide: Set<Subject>,
-  tolerance: Tolerance,
-) -> Spread {
+pub fn Spread.of(evidence: Suspect, fit: Fit, wide: Set<Subject>, tolerance: Tolerance) -> Spread {
+  tally = Tally.of(evidence.stops, tolerance)
   if tally.failed == 0 { return :ordinary }
 
-  is_wide = match subject {
-    :alone(_, _) => is_wider_than_peers(estimate, tolerance)
-    :together(_, _) => overflows(estimate, tolerance) and not subject.involves_any(wide)
+  estimate = fit.estimates[evidence.subject]
+  uneven = is_uneven(estimate, tally, tolerance)
+  is_wide = match evidence.subject {
+    :alone(side, _) => is_wider_than_peers(estimate.by_repeats, tolerance)
+      or (has_too_few_repeats(estimate, uneven)
+        and is_wider_than_peers(estimate.by_fit, tolerance)
+        and partners_missed(side, evidence.stops, fit, tolerance) >= 3)
+    :together(_, _) => overflows(estimate, tolerance) and not evidence.subject.involves_any(wide)
   }
 
   if is_wide { return :wide }
-  if is_uneven(estimate, tally, tolerance) { :uneven } else { :ordinary }
+  if uneven { :uneven } else { :ordinary }
 }
 
-fn is_wider_than_peers(estimate: Estimate, tolerance: Tolerance) -> Bool {
-  comparison = estimate.comparison
+// A repeat or two mustn't clear a shaky one, unless they show that it's steady at each partner.
+fn has_too_few_repeats(estimate: Estimate, uneven: Bool) -> Bool {
+  repeats = estimate.by_repeats.count
+  repeats == 0.0 or (scatter.are_few(repeats, estimate.residue.misfit) and not uneven)
+}
+
+// Counts the partners at which a stop would fail with every offset taken away.
+fn partners_missed(side: Side, stops: [Stop], fit: Fit, tolerance: Tolerance) -> Int {
+  missed = stops.filter(stop => not tolerance.allows(stop.pose.minus(fit.expected(stop))))
+  Set.of(missed.map(stop => stop.name(side.other()))).size
+}
+
+fn is_wider_than_peers(comparison: Comparison, tolerance: Tolerance) -> Bool {
   freedom = comparison.freedom() else return false
 
   // By chance, the log of a ratio of standard deviations varies by about 1 / sqrt(freedom).

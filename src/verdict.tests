@@ -153,3 +153,27 @@ test "two robots of three that are turned far at one dock are both blamed" {
   stops = scattered(full_trial([good, turned, turned], [good], 5), noise, each(0..20))
   expect blamed(stops) == "Robot R2, Robot R3"
 }
+
+// Five robots stop this often at each of 20 docks. R1 is 15 mm to one side or the other at a few.
+fn missing_at(docks: Int, repeats: Int) -> List<Stop> {
+  var stops = full_trial(List.filled(5, good), List.filled(20, good), repeats)
+  for at, edit stop in stops[..docks * repeats] {
+    stop.pose.left = if at / repeats % 2 == 0 { 15_000 } else { -15_000 }
+  }
+
+  scattered(stops, Pose { forward: 300, left: 300, turn: 30 }, 1)
+}
+
+test "without repeats, it takes misses at three partners to be at fault for scatter" {
+  expect blamed(missing_at(2, 1)) == ""
+  expect blamed(missing_at(3, 1)) == "Robot R1"
+  expect blamed(missing_at(2, 1) + [Stop { robot: "R1", dock: "D3", pose: Pose { left: 700_000 } }])
+    == ""
+}
+
+test "misses that its repeats agree on are an offset that changes, and not scatter" {
+  twice_at = each(8, 20)
+  stops = missing_at(10, 2).chunks(2).list()
+  kept = List.filled_by(stops.size, at => copy stops[at][..if at % 20 < twice_at { 2 } else { 1 }])
+  expect Report.of(kept.flat_map(it => it), tolerance).findings[0].spread == :uneven
+}
