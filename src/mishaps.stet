@@ -58,15 +58,6 @@ fn often_astray(stops: [Stop], left_out: LeftOut) -> List<Subject> {
 // How many of some stops are wild.
 type Share { wild: Int = 0, all: Int = 0 }
 
-fn Share.add(edit self, wild: Int, all: Int) {
-  @wild += wild
-  @all += all
-}
-
-fn Share.add_others(edit self, partner: Share, own: Share) {
-  @add(partner.wild - own.wild, partner.all - own.all)
-}
-
 fn Share.is_often(self) -> Bool { @wild >= 4 and 10 * @wild >= @all }
 
 // This is false if the peers have no stops.
@@ -74,22 +65,43 @@ fn Share.is_far_beyond(self, peers: Share) -> Bool { @wild * peers.all > 5 * pee
 
 // Returns those whose stops are often wild, and far more so than their peers' at the same partners.
 fn beyond_peers(stops: [Stop], wild: Set<Stop>) -> Set<Subject> {
-  var pairings = Map<(Str, Str), Share>()
+  (robots, docks) = (shares(stops, wild, :robot), shares(stops, wild, :dock))
+  Set.of(
+    side_beyond_peers(stops, :robot, robots, docks) + side_beyond_peers(stops, :dock, docks, robots)
+  )
+}
+
+fn side_beyond_peers(
+  stops: [Stop],
+  side: Side,
+  members: Map<Text, Share>,
+  partners: Map<Text, Share>,
+) -> List<Subject> {
+  var met = Map<Text, Set<Text>>()
   for stop in stops {
-    pairings.get_or_insert((stop.robot, stop.dock), Share {})
-      .add(if wild.has(stop) { 1 } else { 0 }, 1)
+    if members[stop.name(side)].is_often() {
+      met.get_or_insert(stop.name(side), Set()).add(stop.name(side.other()))
+    }
   }
 
-  var own = Map<Subject, Share>(), peers = Map<Subject, Share>()
-  for (robot, dock), share in pairings {
-    own.get_or_insert(:alone(:robot, robot), Share {}).add(share.wild, share.all)
-    own.get_or_insert(:alone(:dock, dock), Share {}).add(share.wild, share.all)
+  met.filter_map((name, its_partners) => {
+    (own, there) = (members[name], its_partners.map(partner => partners[partner]))
+    peers = Share {
+      wild: there.sum(it => it.wild) - own.wild,
+      all: there.sum(it => it.all) - own.all,
+    }
+
+    if own.is_far_beyond(peers) { Subject.alone(side, name) } else { none }
+  })
+}
+
+fn shares(stops: [Stop], wild: Set<Stop>, side: Side) -> Map<Text, Share> {
+  var found = Map<Text, Share>()
+  for stop in stops {
+    edit share = found.get_or_insert(stop.name(side), Share {})
+    share.all += 1
+    if wild.has(stop) { share.wild += 1 }
   }
 
-  for (robot, dock), share in pairings {
-    peers.get_or_insert(:alone(:robot, robot), Share {}).add_others(own[:alone(:dock, dock)], share)
-    peers.get_or_insert(:alone(:dock, dock), Share {}).add_others(own[:alone(:robot, robot)], share)
-  }
-
-  Set.of(own.keys().filter(it => own[it].is_often() and own[it].is_far_beyond(peers[it])))
+  found
 }

@@ -11,6 +11,8 @@ import ./winding
 // Returns each as a robot and a dock, and leaves every robot and dock another pairing. A pairing
 // has one vote, however many stops it has.
 pub fn far_off(group: Group, tolerance: Tolerance) -> List<(Text, Text)> {
+  if not has_choice(group) { return [] }
+
   votes = winding.votes_of(group)
   repeats = strays.positions_by_pairing(votes).map(own => own.map(at => votes[at]))
   poll = Poll {
@@ -46,6 +48,17 @@ pub fn far_off(group: Group, tolerance: Tolerance) -> List<(Text, Text)> {
   worst_first = found.sorted_by(at => -consensus.distance(poll.votes[at]).over(of_group).length())
   strays.leaving_everyone_a_vote(worst_first, poll)
     .map(at => (group.robots[poll.votes[at].robot], group.docks[poll.votes[at].dock]))
+}
+
+// Only a repeated pairing can be off, and only if its robot and its dock each have another.
+fn has_choice(group: Group) -> Bool {
+  if group.robots.size == 1 or group.docks.size == 1 { return false }
+  var seen = Set<(Str, Str)>()
+  for stop in group.stops {
+    if not seen.add((stop.robot, stop.dock)) { return true }
+  }
+
+  false
 }
 
 // The consensus has one distance for all the stops of an only link, which would hide their scatter.
