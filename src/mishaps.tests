@@ -144,3 +144,18 @@ test "visitors' stops don't count against their dock" {
   report = Report.of(full_trial([Pose {}, Pose {}], [Pose {}, Pose {}], 5) + visits, tolerance)
   expect report.wild_count == 4 and not report.findings.any(it => it.is_at_fault())
 }
+
+// At D1 the misses are half of R1's stops, so they aren't wild there.
+test "a robot that often goes astray doesn't get a dock blamed for the misses that aren't wild" {
+  var stops = scattered(
+    full_trial(List.filled(4, Pose {}), List.filled(3, Pose {}), 10),
+    Pose { forward: 1000 },
+    1,
+  )
+  for at, edit stop in stops[..30] {
+    if at < 5 or at % 10 < 4 { stop.pose.forward += 40_000 }
+  }
+
+  faults = Report.of(stops, tolerance).findings.filter(it => it.is_at_fault())
+  expect faults.map(it => wording.subject(it.subject)) == ["Robot R1"]
+}
