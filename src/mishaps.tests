@@ -159,3 +159,26 @@ test "a robot that often goes astray doesn't get a dock blamed for the misses th
   faults = Report.of(stops, tolerance).findings.filter(it => it.is_at_fault())
   expect faults.map(it => wording.subject(it.subject)) == ["Robot R1"]
 }
+
+test "one that misses by 40 mm at random gets a good one blamed in under one trial in 50" {
+  (side, (partners, repeats)) = (each(Side.all), each((3, 10), (6, 10), (4, 4), (3, 30)))
+  (own, others) = (List.filled(4, Pose {}), List.filled(partners, Pose {}))
+  (robots, docks, bad) = if side is :robot { (own, others, "R1") } else { (others, own, "D1") }
+  var wrong = 0, found = 0
+  for seed in 0..150 {
+    var rng = random.new(seed + 1000)
+    var stops =
+      scattered(full_trial(robots, docks, repeats), Pose { forward: 1000, left: 1000 }, seed)
+    for edit stop in stops {
+      if stop.name(side) == bad and rng.chance(0.4) { stop.pose.forward += 40_000 }
+    }
+
+    faults = Report.of(stops, tolerance).findings
+      .filter(it => it.is_at_fault() and it.subject is :alone(_, _))
+    if faults.any(it => it.subject == :alone(side, bad)) { found += 1 }
+    if faults.any(it => it.subject != :alone(side, bad)) { wrong += 1 }
+  }
+
+  expect wrong * 50 < 150
+  expect found >= if repeats < 10 { 75 } else { 135 }
+}
