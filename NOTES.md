@@ -71,6 +71,9 @@ Each of these was tried, with tolerances of 10 mm and 1°. They say what the pro
   quarter of the tolerance, and clearly and over 1.5 times that of its peers at the same partners.
   That goes by its repeats at the partners where a peer repeated too, or by rule 14. Otherwise it's
   the group's, if two deviations exceed the tolerance.
+- If a robot and a dock both seem to scatter, or one does and the other often goes astray, each is
+  only at fault for scatter if it often goes astray, or has a stop with an unsuspected partner that
+  would fail with every offset taken away.
 - For rule 14, those repeats are too few if there are none, or if they give less to go on than the
   fit does and don't show that its offset changes with the partner. Its own pull on a partner's
   offset isn't counted in its peers' distances.

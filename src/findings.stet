@@ -6,6 +6,7 @@ import ./groups { Group }
 import ./left_out { LeftOut, without }
 import ./mishaps { Astray, Mishaps }
 import ./pose { Pose, Tolerance, is_inside }
+import ./spread { Spread }
 import ./suspects {
   Compared, Subject, Suspect, are_apart, is_fair, is_named, stops_of, was_compared,
   were_only_together,
@@ -23,7 +24,7 @@ pub data Finding {
   estimate: Estimate,
   correction: Correction,
   offset: verdict.Offset,
-  spread: verdict.Spread,
+  spread: Spread,
   astray: Astray = :seldom,
 }
 
@@ -194,7 +195,8 @@ pub fn Report.of(stops: [Stop], tolerance: Tolerance) -> Report {
   everyone = suspects.all(stops, linked)
   compared = Compared.by(typical)
   mishaps = Mishaps.of(stops, left_out, compared)
-  findings = examine_all(everyone, compared, fit, left_out, mishaps, tolerance)
+  wide = spread.wide_members(typical, fit, mishaps.often, tolerance)
+  findings = examine_all(everyone, compared, fit, left_out, mishaps, wide, tolerance)
   proof everyone_is_in_a_group(stops, left_out, linked, everyone, findings)
   wild_count = stops.count(stop => left_out.wild.has(stop))
   Report {
@@ -291,13 +293,13 @@ fn worth_listing(findings: [Finding]) -> List<Correction> {
   listed
 }
 
-// Members come before their groups, so a group's scatter may already have been traced to one.
 fn examine_all(
   everyone: [Suspect],
   compared: Compared,
   fit: Fit,
   left_out: LeftOut,
   mishaps: Mishaps,
+  wide: Set<Subject>,
   tolerance: Tolerance,
 ) -> List<Finding> {
   proved require every suspect in everyone {
@@ -325,13 +327,12 @@ fn examine_all(
     if compared.can_judge(finding.subject) { corrects_by_fit(finding, tolerance) }
   }
 
-  var findings = List<Finding>(), wide = Set<Subject>()
+  var findings = List<Finding>()
   for suspect in everyone {
     var finding = examine(suspect, fit, left_out, wide, tolerance)
     if not compared.can_judge(suspect.subject) { finding.withhold_blame(tolerance) }
 
     finding.astray = mishaps.astray(suspect.subject)
-    if finding.spread is :wide { wide.add(finding.subject) }
     findings.push(finding)
   }
 
@@ -370,7 +371,13 @@ fn examine(
     estimate,
     correction,
     offset: verdict.Offset.of(estimate, evidence, tolerance),
-    spread: verdict.Spread.of(evidence, fit, wide, tolerance),
+    spread: Spread.of(
+      suspect.subject,
+      estimate,
+      Tally.of(evidence.stops, tolerance),
+      wide,
+      tolerance,
+    ),
   }
 }
 

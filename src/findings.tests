@@ -317,11 +317,7 @@ test "a shaky one is found with few repeats or none, and its misses aren't held 
     is_found = wide.any(it => it.subject == trial.bad_one())
     if is_found { found += 1 }
     for other in wide.filter(it => it.subject != trial.bad_one()) {
-      match other.subject {
-        :together(_, _) => expect not is_found
-        // A partner where everyone repeated goes by those, and the shaky one's may be widest there.
-        :alone(its_side, _) => expect its_side != side and other.stops.size == 2 * (peers + 1)
-      }
+      expect other.subject is :together(_, _) and not is_found
     }
   }
 

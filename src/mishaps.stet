@@ -8,7 +8,7 @@ pub type Astray =
   | in_pairing  // It has a pairing that's far off, which isn't a fault.
   | often       // Its stops are wild far more often than its peers', which is.
 
-pub type Mishaps { often: Set<Subject>, in_pairing: Set<Subject> }
+pub type Mishaps { pub readonly often: Set<Subject>, in_pairing: Set<Subject> }
 
 // `compared` is by the stops that are in the fit.
 pub fn Mishaps.of(stops: [Stop], left_out: LeftOut, compared: Compared) -> Mishaps {
@@ -48,11 +48,9 @@ fn often_astray(stops: [Stop], left_out: LeftOut) -> List<Subject> {
   counted = stops.filter(stop => not left_out.visits.has(stop) and not left_out.off.has(stop))
   suspected = beyond_peers(counted, left_out.wild)
   if suspected.is_empty() { return [] }
-
-  // Nothing says whose fault it is between a robot and a dock that are both suspected.
-  one_sided =
-    counted.filter(stop => not Side.all.all(side => suspected.has(:alone(side, stop.name(side)))))
-  beyond_peers(one_sided, left_out.wild).intersection(suspected).keys()
+  beyond_peers(suspects.not_between(counted, suspected), left_out.wild)
+    .intersection(suspected)
+    .keys()
 }
 
 // How many of some stops are wild.

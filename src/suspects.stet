@@ -16,6 +16,12 @@ pub fn Subject.involves_any(self, members: Set<Subject>) -> Bool {
     or docks.any(name => members.has(:alone(:dock, name)))
 }
 
+// Drops the stops between a robot and a dock that are both suspected, which could be either's
+// fault.
+pub fn not_between(stops: [Stop], suspected: Set<Subject>) -> List<Stop> {
+  stops.filter(stop => not Side.all.all(side => suspected.has(:alone(side, stop.name(side)))))
+}
+
 pub spec fn is_named(subject: Subject, side: Side, name: Text) -> Bool {
   match subject {
     :alone(its_side, its_name) => its_side == side and its_name == name
@@ -121,7 +127,7 @@ fn lone_suspects(stops: [Stop], side: Side) -> List<Suspect> {
     .map(name => Suspect { subject: :alone(side, name), stops: own_stops[name] })
 }
 
-fn by_name(stops: [Stop], side: Side) -> Map<Text, List<Stop>> {
+pub fn by_name(stops: [Stop], side: Side) -> Map<Text, List<Stop>> {
   claim every name, own in result { own == stops.filter(stop => stop.name(side) == name) }
 
   var found = Map<Text, List<Stop>>()

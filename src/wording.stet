@@ -3,10 +3,11 @@ import ./findings { Finding, Report }
 import ./mishaps { Astray }
 import ./pose { Pose, Tolerance, precision, round_for }
 import ./scatter { Scatter }
+import ./spread { Spread }
 import ./suspects { Subject, is_named, were_only_together }
 import ./trial { Side, Stop }
 import ./tally { Tally }
-import ./verdict { Offset, Spread }
+import ./verdict { Offset }
 
 // Writes micrometers as millimeters, or millidegrees as degrees, with no rounding.
 pub fn thousandths(units: Int) -> Text { Decimal3.units(units).text().without_trailing_zeros() }

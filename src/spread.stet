@@ -1,0 +1,102 @@
+// Decides whose fault it is that stops still scatter once the offsets are taken away.
+import ./fit { Estimate, Fit }
+import ./groups
+import ./pose { Tolerance }
+import ./readings { exceeds, limits }
+import ./scatter { Comparison, critical_value, root }
+import ./suspects { Subject }
+import ./tally { Tally }
+import ./trial { Side, Stop }
+
+// It's only held against a subject that had a failure.
+pub type Spread =
+  | ordinary
+  | wide    // For a group, it overflows the tolerance. For a member, it's well beyond its peers'.
+  | uneven  // The offset depends on the partner, so no one correction fits.
+
+// `wide` has the robots and docks whose scatter is wide. Their groups aren't blamed for it too.
+pub fn Spread.of(
+  subject: Subject,
+  estimate: Estimate,
+  tally: Tally,
+  wide: Set<Subject>,
+  tolerance: Tolerance,
+) -> Spread {
+  if tally.failed == 0 { return :ordinary }
+
+  is_wide = match subject {
+    :alone(_, _) => wide.has(subject)
+    :together(_, _) => overflows(estimate, tolerance) and not subject.involves_any(wide)
+  }
+
+  if is_wide { return :wide }
+  if is_uneven(estimate, tally, tolerance) { :uneven } else { :ordinary }
+}
+
+// Returns the robots and docks whose scatter is wide. One bad robot's misses may be widest at one
+// dock. So one with a suspect partner has to have missed elsewhere too, or to often go astray.
+pub fn wide_members(
+  evidence: [Stop],
+  fit: Fit,
+  astray: Set<Subject>,
+  tolerance: Tolerance,
+) -> Set<Subject> {
+  var wide = Map<Subject, List<Stop>>()
+  for side in Side.all {
+    for name, stops in suspects.by_name(evidence, side) {
+      if is_beyond_peers(side, name, stops, fit, tolerance) { wide[:alone(side, name)] = stops }
+    }
+  }
+
+  suspected = Set.of(wide.keys()).union(astray)
+  Set.of(wide.keys().filter(member => {
+    elsewhere = suspects.not_between(wide[member], suspected)
+    elsewhere.size == wide[member].size
+      or astray.has(member)
+      or elsewhere.any(stop => is_miss(stop, fit, tolerance))
+  }))
+}
+
+fn is_beyond_peers(side: Side, name: Text, stops: [Stop], fit: Fit, tolerance: Tolerance) -> Bool {
+  (estimate, tally) = (fit.estimates[:alone(side, name)], Tally.of(stops, tolerance))
+  if tally.failed == 0 { return false }
+  if is_wider_than_peers(estimate.by_repeats, tolerance) { return true }
+  has_too_few_repeats(estimate, tally, tolerance)
+    and is_wider_than_peers(estimate.by_fit, tolerance)
+    and groups.names(stops.filter(stop => is_miss(stop, fit, tolerance)), side.other()).size >= 3
+}
+
+// A repeat or two mustn't clear a shaky one, unless they show that it's steady at each partner.
+fn has_too_few_repeats(estimate: Estimate, tally: Tally, tolerance: Tolerance) -> Bool {
+  repeats = estimate.by_repeats.count
+  repeats == 0.0
+    or (scatter.are_few(repeats, estimate.residue.misfit)
+      and not is_uneven(estimate, tally, tolerance))
+}
+
+// Whether it would fail with every offset taken away.
+fn is_miss(stop: Stop, fit: Fit, tolerance: Tolerance) -> Bool {
+  not tolerance.allows(stop.pose.minus(fit.expected(stop)))
+}
+
+fn is_wider_than_peers(comparison: Comparison, tolerance: Tolerance) -> Bool {
+  freedom = comparison.freedom() else return false
+
+  // By chance, the log of a ratio of standard deviations varies by about 1 / sqrt(freedom).
+  ratio = freedom.map(it => max((critical_value(it) / it.sqrt()).exp(), 1.5))
+  limit = root(comparison.peers / comparison.count) * ratio
+  exceeds(root(comparison.own / comparison.count), limit.max(limits(tolerance) / 4.0))
+}
+
+fn overflows(estimate: Estimate, tolerance: Tolerance) -> Bool {
+  estimate.residue.scatter().variance() is some(variance)
+    and exceeds(root(variance) * 2.0, limits(tolerance))
+}
+
+fn is_uneven(estimate: Estimate, tally: Tally, tolerance: Tolerance) -> Bool {
+  (random, misfit) = (estimate.residue.random, estimate.residue.misfit)
+  (some(noise), some(_)) = (random.variance(), misfit.variance()) else return false
+  by_chance = noise * misfit.freedom * critical_value(random.freedom).powi(2)
+  noticeable = limits(tolerance) / 4.0
+  exceeds(misfit.squares, by_chance.max(noticeable * noticeable * F64(tally.total())))
+}
