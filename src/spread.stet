@@ -43,7 +43,16 @@ pub fn wide_members(
 ) -> Set<Subject> {
   var wide = Map<Subject, List<Stop>>()
   for side in Side.all {
-    for name, stops in suspects.by_name(evidence, side) {
+    candidates = Set.of(fit.estimates.filter_map((subject, estimate) => {
+      is_wider =
+        [estimate.by_repeats, estimate.by_fit].any(it => is_wider_than_peers(it, tolerance))
+      if is_wider and subject is :alone(its_side, name) and its_side == side { name } else { none }
+    }))
+
+    for name, stops in suspects.by_name(
+      evidence.filter(stop => candidates.has(stop.name(side))),
+      side,
+    ) {
       if is_beyond_peers(side, name, stops, fit, tolerance) { wide[:alone(side, name)] = stops }
     }
   }

@@ -238,6 +238,11 @@ test "every robot and dock keeps a stop that isn't wild" (visits: List<Visit>) {
     expect groups.names(stops.filter(stop => not found.has(stop)), side)
       == groups.names(stops, side)
   }
+
+  // Bad pairings take nobody's last stop either. Only a visit can.
+  left_out = Report.of(stops, tolerance).left_out
+  kept = stops.filter(stop => not left_out.has(stop) or left_out.visits.has(stop))
+  for side in Side.all { expect groups.names(kept, side) == groups.names(stops, side) }
 }
 
 // README.md gives the limit: two strays or more can vouch for each other here.
