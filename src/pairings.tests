@@ -54,7 +54,9 @@ test "a shaky robot's pairing is only off at ten times its usual miss" {
 }
 
 test "of a robot's two pairings, the one that needs the smaller offset is believed" {
+  shared = Pose { left: each(0, 100_000) }
   stops = with_fifth(List.filled(each(1, 2, 30), (1, 0)) + List.filled(each(2, 30), (2, -700)))
+    .map(stop => Stop { ..stop, pose: stop.pose.plus(shared) })
   expect verdict_of(stops, "Robot R5") == "Its offset changes from dock to dock"
   expect verdict_of(stops, "Dock D2") == "Its offset changes from robot to robot"
   expect verdict_of(stops, "Dock D1") == "No clear fault of its own"
