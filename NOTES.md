@@ -92,7 +92,8 @@ Each of these was tried, with tolerances of 10 mm and 1°. They say what the pro
   that its robot's usual stop and its dock's could add up to.
 - Rule 12 is for repeated pairings. Far stops that nothing bears out are wild, as above. Each pairing
   has one vote on which is off, and one figure in what's usual. A single stop holds its own against
-  a repeated pairing only if it's within three tolerances of its dock's pose.
+  a repeated pairing only if it's within three tolerances of its dock's pose, or of the trial's
+  median stop.
 - A pairing that's the only link between two parts of a group is off if it's as far out as such a
   stop has to be. Both parts then say that some pairings are off, and one that it alone compared
   reads "Nothing to compare it with".

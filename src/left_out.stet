@@ -18,9 +18,7 @@ pub fn LeftOut.of(stops: [Stop], tolerance: Tolerance) -> LeftOut {
   visits = visitors.find(stops, tolerance)
   regular = without(stops, visits)
   suspected = wild.in_groups(regular, tolerance)
-
-  // A stop near its dock's pose may only look wild because a bad pairing's repeats outvoted it.
-  believed = regular.filter(stop => not (is_far_out(stop.pose, tolerance) and suspected.has(stop)))
+  believed = without(regular, plainly_astray(suspected, regular, tolerance))
   far_off = Set.of(groups.linked(believed).flat_map(group => pairings.far_off(group, tolerance)))
   if far_off.is_empty() {
     return LeftOut {
@@ -32,6 +30,16 @@ pub fn LeftOut.of(stops: [Stop], tolerance: Tolerance) -> LeftOut {
 
   off = Set.of(regular.filter(stop => far_off.has((stop.robot, stop.dock))))
   LeftOut { wild: wild.find(without(regular, off), tolerance).union(visits), visits, off }
+}
+
+// A stop that's near its dock's pose, or the trial's usual stop, may only be suspected because a
+// bad pairing's repeats outvoted it.
+fn plainly_astray(suspected: Set<Stop>, stops: [Stop], tolerance: Tolerance) -> Set<Stop> {
+  if suspected.is_empty() { return Set() }
+  usual = readings.to_pose(readings.median(readings.of(stops.map(stop => stop.pose))))
+  suspected.filter(
+    stop => is_far_out(stop.pose, tolerance) and is_far_out(stop.pose.minus(usual), tolerance)
+  )
 }
 
 pub fn LeftOut.has(self, stop: Stop) -> Bool { @wild.has(stop) or @off.has(stop) }
