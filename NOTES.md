@@ -2,6 +2,18 @@
 
 ## Open questions about the spec
 Each of these was tried, with tolerances of 10 mm and 1°. They say what the program does today.
+1. **Should a visitor's stop be wild beside another stop that's wild itself?** Rule 11 says "every
+   other stop", so it isn't. If a visitor and one of two good robots each abort once at the same
+   spot, at a dock that's 12 mm off, all three are blamed. It could go by the stops that aren't wild.
+2. **Should one pairing's wild stops be enough for rule 13?** They are. With five robots at three
+   docks, 4 aborts in one pairing's 10 stops are over a tenth of the robot's but not of the dock's,
+   so the robot is blamed alone, against rule 8. It could take wild stops at two partners.
+3. **Should a robot and a dock that both go astray hide each other?** With four of each, and 4 stops
+   of 10 aborted, each raises the other's peers' share too far, and neither is blamed. Their cards
+   still count their wild stops. The peers' share could leave out the worst partner.
+4. **Is a pairing that's the only link a bad pairing, if it's far out?** It's taken as one, so that
+   two aborted stops don't get a good robot blamed. So a robot that was tuned to its own dock, and
+   is 60 mm off at the only other one it tried, now just says that its offset changes.
 
 ## Rules that must always hold
 1. A stop passes only if both its position and its heading are in tolerance, whichever way its dock
@@ -65,18 +77,19 @@ Each of these was tried, with tolerances of 10 mm and 1°. They say what the pro
   its own scatter, its group's, and its partners' on average over its stops. A robot's or a dock's
   offset also has to be beyond some peer's by three of that peer's errors.
 - A clear offset is a fault if it's over a tenth of the tolerance, and either correcting it gains
-  passes or it's out of tolerance by itself. That has to hold of just the axes on which it's both
-  clear and that large. A correction whose whole gain comes from unclear axes "may be chance".
+  passes or it's out of tolerance by itself, but for rule 10. That has to hold of just the axes on
+  which it's both clear and that large. A correction whose whole gain comes from unclear axes "may be
+  chance".
 - Scatter is a robot's or a dock's fault if it had a failure, and its standard deviation is over a
   quarter of the tolerance, and clearly and over 1.5 times that of its peers at the same partners.
   That goes by its repeats at the partners where a peer repeated too, or by rule 14. Otherwise it's
   the group's, if two deviations exceed the tolerance.
+- For rule 14, repeats are too few if there are none, or if they give less to go on than the
+  fit does and don't show that its offset changes with the partner. Its own pull on a partner's
+  offset isn't counted in its peers' distances.
 - If a robot and a dock both seem to scatter, or one does and the other often goes astray, each is
   only at fault for scatter if it often goes astray, or has a stop with an unsuspected partner that
   would fail with every offset taken away.
-- For rule 14, those repeats are too few if there are none, or if they give less to go on than the
-  fit does and don't show that its offset changes with the partner. Its own pull on a partner's
-  offset isn't counted in its peers' distances.
 - When a robot is only off at some docks, the cards say that the offset changes with the partner.
   No correction is offered for the one pairing.
 - A stop is wild, and left out of the fit, if it's three tolerances from the median of that robot at

@@ -28,10 +28,10 @@ side, and R5 and Cold-store were only tested with each other.
   ticks, the tolerance box, the smallest enclosing circle, an arrow for its own offset, and an
   ellipse for its scatter. Stops far from the ellipse usually show a partner's offset.
 - **Robots and docks that are linked by stops also have a target together,** for any offset that
-  they share. A robot or a dock with nothing to be compared with appears only there. A wild stop
-  isn't a link, and is drawn with its robot's group. One whose only comparison is a wild stop keeps
-  its own target, but is never blamed or corrected alone. One whose only stop is wild is drawn with
-  its partner's group.
+  they share. A robot or a dock with nothing to be compared with appears only there. A stop that's
+  left out of the fit isn't a link, and is drawn with its robot's group. One whose only comparison is
+  such a stop keeps its own target, but is never blamed or corrected alone. One whose only stop is
+  wild is drawn with its partner's group.
 
 Each stop is fitted by least squares as its robot's offset, plus its dock's, plus a shared one.
 NOTES.md says how those are told apart, and what counts as a fault.
@@ -57,8 +57,9 @@ its partner's other stops. **So one that's really far off, and was tried once, g
 Each card counts its own wild stops. A robot or a dock is at fault, as "often goes astray", if it has
 at least four, they're at least a tenth of its stops, and that's over five times its peers' share.
 
-A pairing of a robot and a dock whose repeats are that far out is left out too, and counted apart.
-Its stops aren't wild. Its robot and its dock say that their offsets change with the partner.
+A pairing of a robot and a dock is left out too, and counted apart, if its repeats' median is as far
+out as a wild stop has to be. Its stops aren't wild. Its robot and its dock, unless at fault, say that
+their offsets change with the partner.
 
 **Where the stops can't settle which stop or pairing is off, the smaller offsets are believed.** A
 robot whose only two stops were perfect and 700 mm short is taken to be good. That's wrong if the
@@ -75,6 +76,8 @@ Some strays can't be recognized:
 - In a sparse trial, strays in different pairings can vouch for each other, by looking like links
   that agree. Where each robot kept to its own dock, three strays in pairings drawn at random
   changed the blame in 9% to 18% of trials. Two can be enough, but one never was.
+- A stop or a pairing that's the only link is believed as far as its robot's usual stop and its
+  dock's could add up to. Where they share a large offset, that lets a bad one get others blamed.
 - Where a robot and a dock are both turned a quarter turn or more, and pairings weren't repeated, one
   stop that's turned astray can hide their faults or get another blamed.
 - A smaller miss, by a stop or by a whole pairing, stays in the fit, which is plain least squares.
@@ -82,7 +85,7 @@ Some strays can't be recognized:
 
 ## What's proved, and what's tested
 These are proved for every trial that gets a picture, once its stops are in their docks' frames and
-rounded to 0.001 mm and 0.001°. They hold whichever stops are found to be wild.
+rounded to 0.001 mm and 0.001°. They hold whichever stops are left out of the fit.
 - A stop passes, and is given the mark of a pass, exactly when both its position and its heading are
   in tolerance.
 - A robot's or a dock's plot has all of its stops and no others, and a group's has those of its
@@ -91,33 +94,35 @@ rounded to 0.001 mm and 0.001°. They hold whichever stops are found to be wild.
   a dock.
 - The overall pass count is the number of stops that pass. So is each plot's, of the stops in it.
 - Each enclosing circle contains every stop in its plot.
-- A robot or a dock is only blamed, corrected or ranked alone if it was compared by stops that
-  aren't wild. So neither is, of a pair that was only tested together, even with a wild stop
-  elsewhere.
+- A robot or a dock is only blamed, corrected or ranked alone if it was compared by stops that are in
+  the fit. So neither is, of a pair that was only tested together, even with a wild stop elsewhere.
 - The verdict for a group, or for either of such a pair, never says "at fault", and never mentions
   a robot without a dock or a dock without a robot. A group's correction is noted as shared. A
   robot's or a dock's verdict says "at fault" exactly when it was judged to be, with the right side.
+- A robot or a dock is only at fault for an offset if one of its stops in the fit failed.
 - The correction for a group, or for one that was compared, is its fitted offset, rounded. Its counts
   are exactly those of its plot's stops that it would bring inside and push outside. Every correction
   that brings one in is ranked, and none above one that brings more.
-- The count of wild stops is the number that the fit was made without.
+- The counts of wild stops, overall and on each card, are exact. With the count for bad pairings, the
+  overall one makes the number that the fit was made without.
 - The count that would fail with every offset taken away is exact for that fit, and takes in the
-  wild stops.
+  stops that were left out.
 
 **Checked on every run:** that leaving stops out puts no robot or dock outside every group. Given
-that, it's proved that each is in a group's plot, and so that every stop is. Overflow and indexes are checked at
-run time too. A failed check stops the run, with no picture.
+that, it's proved that each is in a group's plot, and so that every stop is. Overflow and indexes are
+checked at run time too. A failed check stops the run, with no picture.
 
 **The rest is only tested:** reading the files, the rotation, that a group is just the robots and
-docks that are linked, that the circle is the smallest (to 0.002 mm), which stops are wild, the fit
-and its rounding, the ellipses, who is judged to be at fault, and putting the plots, counts and
-verdicts on the page.
+docks that are linked, that the circle is the smallest (to 0.002 mm), which stops are wild, which
+pairings are bad, the fit and its rounding, the ellipses, who is judged to be at fault or to differ,
+and putting the plots, counts and verdicts on the page.
 - That good equipment isn't blamed is tested on every table of three robots and three docks, and on
   thousands of drawn sparse trials with one member that's off or shaky.
-- Drawn trials of many shapes check that one stray changes no verdict, and that neither does the
-  order of the rows, or a small offset on an axis where nothing fails.
+- Drawn trials of many shapes check that one stray, one bad pairing or one aborted visit changes no
+  blame, and that neither does the order of the rows, or a small offset on an axis where nothing fails.
+- Who often goes astray is checked against a plain model of the rule, on 1,000 drawn trials.
 - A script that shares no code with the program works out the plots, marks, counts and ranking from
   the CSV files, and checks them against the SVG, for the sample and for 300 drawn trials.
 
-A million stops take 3 to 5 seconds, and make an SVG of about 110 MB. The time also grows with the
+A million stops take 4 to 7 seconds, and make an SVG of about 110 MB. The time also grows with the
 cube of a group's robots or docks, whichever are fewer: 1 second for 1,000 of each, and 50 for 3,000.
