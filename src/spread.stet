@@ -43,16 +43,9 @@ pub fn wide_members(
 ) -> Set<Subject> {
   var wide = Map<Subject, List<Stop>>()
   for side in Side.all {
-    candidates = Set.of(fit.estimates.filter_map((subject, estimate) => {
-      is_wider =
-        [estimate.by_repeats, estimate.by_fit].any(it => is_wider_than_peers(it, tolerance))
-      if is_wider and subject is :alone(its_side, name) and its_side == side { name } else { none }
-    }))
-
-    for name, stops in suspects.by_name(
-      evidence.filter(stop => candidates.has(stop.name(side))),
-      side,
-    ) {
+    candidates = names_that_stand_out(side, fit, tolerance)
+    theirs = evidence.filter(stop => candidates.has(stop.name(side)))
+    for name, stops in suspects.by_name(theirs, side) {
       if is_beyond_peers(side, name, stops, fit, tolerance) { wide[:alone(side, name)] = stops }
     }
   }
@@ -64,6 +57,17 @@ pub fn wide_members(
       or astray.has(member)
       or elsewhere.any(stop => is_miss(stop, fit, tolerance))
   }))
+}
+
+// This saves gathering everyone's stops.
+fn names_that_stand_out(side: Side, fit: Fit, tolerance: Tolerance) -> Set<Text> {
+  var names = Set<Text>()
+  for subject, estimate in fit.estimates {
+    is_wider = [estimate.by_repeats, estimate.by_fit].any(it => is_wider_than_peers(it, tolerance))
+    if is_wider and subject is :alone(its_side, name) and its_side == side { names.add(name) }
+  }
+
+  names
 }
 
 fn is_beyond_peers(side: Side, name: Text, stops: [Stop], fit: Fit, tolerance: Tolerance) -> Bool {
