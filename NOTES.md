@@ -1,19 +1,12 @@
 # Notes
 
 ## Open questions about the spec
-Each of these was tried, with tolerances of 10 mm and 1°. They say what the program does today.
-1. **Should a visitor's stop be wild beside another stop that's wild itself?** Rule 11 says "every
-   other stop", so it isn't. If a visitor and one of two good robots each abort once at the same
-   spot, at a dock that's 12 mm off, all three are blamed. It could go by the stops that aren't wild.
-2. **Should one pairing's wild stops be enough for rule 13?** They are. With five robots at three
-   docks, 4 aborts in one pairing's 10 stops are over a tenth of the robot's but not of the dock's,
-   so the robot is blamed alone, against rule 8. It could take wild stops at two partners.
-3. **Should a robot and a dock that both go astray hide each other?** With four of each, and 4 stops
-   of 10 aborted, each raises the other's peers' share too far, and neither is blamed. Their cards
-   still count their wild stops. The peers' share could leave out the worst partner.
-4. **Is a pairing that's the only link a bad pairing, if it's far out?** It's taken as one, so that
-   two aborted stops don't get a good robot blamed. So a robot that was tuned to its own dock, and
-   is 60 mm off at the only other one it tried, now just says that its offset changes.
+Each says what the program does today.
+1. **Should a dock whose wild stops are all one robot's still excuse that robot?** It does, since the
+   two-partner rule was to change nothing else. So a robot that aborts at two quiet docks can go
+   unblamed, if each of them meets rule 13's test by those stops alone. The work order still lists the
+   stops. Such a dock could be taken not to meet the test, but then one pairing's aborts would more
+   often get a robot that has only that dock blamed.
 
 ## Rules that must always hold
 1. A stop passes only if both its position and its heading are in tolerance, whichever way its dock
@@ -29,7 +22,8 @@ Each of these was tried, with tolerances of 10 mm and 1°. They say what the pro
 7. No stop is dropped or guessed at: a row that can't be used stops the run, and its line is named.
 8. One stray stop, or one bad pairing, doesn't hide a fault that the other stops show, or get good
    equipment blamed.
-9. Every stop is still drawn, circled and counted, and every robot and dock keeps its plot.
+9. Every stop is still shown, circled and counted, and every robot and dock keeps its plot. `--plan`
+   never changes the picture.
 10. A robot or a dock is never at fault for an offset if all its stops that aren't wild passed. Where
     it would have been, it reads "Differs from its peers, but passed".
 11. A robot's only stop is wild if it's over three tolerances both from its dock's pose and from every
@@ -45,13 +39,17 @@ Each of these was tried, with tolerances of 10 mm and 1°. They say what the pro
     squares, and smaller misses stay in it.
 13. A robot is at fault, as "often goes astray", if at least four of its stops and at least a tenth
     are wild, and that's over five times the other robots' share at its docks. Likewise a dock. Stops
-    between a robot and a dock that both meet this test count against neither. It's said beside any
-    other fault, and only of one that was compared by stops that aren't wild. Every card that has
-    wild stops says how many.
+    between a robot and a dock that both meet this test count against neither. One with several
+    partners also has to have wild stops at two or more. It's said beside any other fault, and only of
+    one that was compared by stops that aren't wild. Every card that has wild stops says how many.
 14. Where there are too few repeats to compare a robot's scatter, it goes by how far its stops lie
     from the fit, against its peers' at the same partners, with the same thresholds. It also has to
     have stops at three or more partners that aren't wild and would fail with every offset taken
     away. It's then at fault for wide scatter. Likewise a dock.
+15. Anyone who applies a work order's steps to the measured stops gets exactly its counts and its
+    lines, and every step gains.
+16. Every fault in the picture is in the work order, as a step or an inspection. Neither of a pair
+    that was only tested together is adjusted or inspected alone.
 
 ## Other rules
 - A robot is judged alone only if another robot stopped at one of its docks, and a dock only if one
@@ -115,12 +113,30 @@ Each of these was tried, with tolerances of 10 mm and 1°. They say what the pro
 - Each robot and each dock keeps at least one stop in the fit, but for a visitor under rule 11. That
   one is drawn with its partner's group. The farthest visit is found wild first, and the others are
   judged as if that row weren't there.
-- Rule 13's shares leave out visitors' stops and pairings that are off, which have no say in blame.
-  One with no peers doesn't meet its test. One that does has to meet it again without the stops that
-  count against neither.
+- Rule 13's shares and partners leave out visitors' stops and pairings that are off, which have no
+  say in blame. One with no peers doesn't meet its test. One that does has to meet it again without
+  the stops that count against neither. The two partners are asked for last, among all its wild stops.
 - A stop that's left out of the fit isn't the failure that makes an offset or scatter a fault.
 - A correction is rounded to a power of ten that's at most a fiftieth of the tolerance (but not
   below 0.001), and counted as printed. Ties in the ranking go to the one that loses fewer passes.
   One that brings nothing inside is listed only if its offset is a fault.
 - A long name is shown without its middle, unless two labels would then read the same.
 - Plots share one scale, but one that needs over three times the tightest is marked "zoomed out".
+  Stops that are left out of the fit don't set a scale, and a plot that has no others has no say in
+  the shared one.
+- A left-out stop beyond the rim is a pointer on the rim, in its direction, with no heading tick. The
+  legend has the pointer if any stop was left out. The enclosing circle and its radius go by true
+  positions. It's cut off at the rim, so none of it shows if it goes all around the rim.
+- A step is a card's rounded correction, made to all of that card's stops, wild or not. A group's
+  are its robots'. Only an offset that's a fault, is steady or differs from its peers' qualifies, and
+  each is used once at most.
+- Each step is counted with the earlier ones made. The greatest gain is next, then fewer pushed out,
+  then the cards' order. If none gains alone, the best two that share a stop and gain together are one
+  step. Their tie goes by the first one's card, and then the second's.
+- A fault in an offset is mended by its own step, even if some of its stops still fail. Far pairings
+  are inspected last, by robot and then dock, with R2 before R10.
+- A stop's line is the one that its row starts on, counting the header and blank lines. Its heading is
+  given by the shorter way around.
+- In a work order, each control character in a name (U+0000 to U+001F, and U+007F to U+009F) is a
+  space. A step's number and a line's have no commas.
+- With `--plan` and `-o`, the picture is saved first, so no work order is printed if that fails.

@@ -56,10 +56,13 @@ its partner's other stops. **So one that's really far off, and was tried once, g
 
 Each card counts its own wild stops. A robot or a dock is at fault, as "often goes astray", if it has
 at least four, they're at least a tenth of its stops, and that's over five times its peers' share.
+**A robot and a dock that both go astray can hide each other,** since each raises the share of the
+other's peers. With four of each, and 4 stops of 10 aborted, neither is blamed.
 
 A pairing of a robot and a dock is left out too, and counted apart, if its repeats' median is as far
 out as a wild stop has to be. Its stops aren't wild. Its robot and its dock, unless at fault, say that
-their offsets change with the partner.
+their offsets change with the partner. **That goes for a pairing that's the only link, too.** So a
+robot that was tuned to its own dock, and is 60 mm off at the only other one it tried, isn't blamed.
 
 **Where the stops can't settle which stop or pairing is off, the smaller offsets are believed.** A
 robot whose only two stops were perfect and 700 mm short is taken to be good. That's wrong if the
@@ -68,7 +71,8 @@ faults cancel aren't blamed if just one pairing elsewhere says otherwise. More p
 
 Some strays can't be recognized:
 - A robot's or a dock's only stop is taken as its offset if another of its partner's stops, even a
-  wild one, landed near it. It then counts as a comparison, and can get others blamed.
+  wild one, landed near it. It then counts as a comparison, and can get others blamed. If a visitor
+  and one of two good robots each abort at the same spot, at a dock that's off, all three are blamed.
 - A pair that was only tested together, twice, has nothing else to go by, and keeps both stops.
 - Two strays that land together, as a pairing's only stops, look like a pairing that's off. So do
   three or more, and if it's a robot's or a dock's only pairing, that's taken as its offset. In
