@@ -56,6 +56,7 @@ its partner's other stops. **So one that's really far off, and was tried once, g
 
 Each card counts its own wild stops. A robot or a dock is at fault, as "often goes astray", if it has
 at least four, they're at least a tenth of its stops, and that's over five times its peers' share.
+If it has several partners, it also has to have wild stops at two or more.
 **A robot and a dock that both go astray can hide each other,** since each raises the share of the
 other's peers. With four of each, and 4 stops of 10 aborted, neither is blamed.
 

@@ -50,7 +50,29 @@ fn often_astray(stops: [Stop], left_out: LeftOut) -> List<Subject> {
   if suspected.is_empty() { return [] }
   beyond_peers(suspects.not_between(counted, suspected), left_out.wild)
     .intersection(suspected)
+    .intersection(astray_with_enough_partners(counted, left_out.wild))
     .keys()
+}
+
+// One pairing's wild stops may be that pairing's fault. So it takes two partners, for one that has
+// several.
+fn astray_with_enough_partners(stops: [Stop], wild: Set<Stop>) -> Set<Subject> {
+  astray = stops.filter(stop => wild.has(stop))
+  Set.of(Side.all.flat_map(side => {
+    met = partners_by_name(stops, side)
+    partners_by_name(astray, side).filter_map((name, partners) => {
+      if partners.size >= 2 or met[name].size == 1 { Subject.alone(side, name) } else { none }
+    })
+  }))
+}
+
+fn partners_by_name(stops: [Stop], side: Side) -> Map<Text, Set<Text>> {
+  var met = Map<Text, Set<Text>>()
+  for stop in stops {
+    met.get_or_insert(stop.name(side), Set()).add(stop.name(side.other()))
+  }
+
+  met
 }
 
 // How many of some stops are wild.
@@ -75,13 +97,7 @@ fn side_beyond_peers(
   members: Map<Text, Share>,
   partners: Map<Text, Share>,
 ) -> List<Subject> {
-  var met = Map<Text, Set<Text>>()
-  for stop in stops {
-    if members[stop.name(side)].is_often() {
-      met.get_or_insert(stop.name(side), Set()).add(stop.name(side.other()))
-    }
-  }
-
+  met = partners_by_name(stops.filter(stop => members[stop.name(side)].is_often()), side)
   met.filter_map((name, its_partners) => {
     (own, there) = (members[name], its_partners.map(partner => partners[partner]))
     peers = Share {

@@ -37,7 +37,10 @@ fn meets_test(pairings: [Pairing], side: Side, name: Str) -> Bool {
 
 fn is_at_fault(pairings: [Pairing], side: Side, name: Str) -> Bool {
   counted = pairings.filter(it => not Side.all.all(its => meets_test(pairings, its, it.name(its))))
-  meets_test(pairings, side, name) and meets_test(counted, side, name)
+  own = pairings.filter(it => it.name(side) == name)
+  meets_test(pairings, side, name)
+    and meets_test(counted, side, name)
+    and (own.size == 1 or own.count(it => it.wild > 0) >= 2)
 }
 
 // Up to one robot and one dock are prone to aborting, and any pairing may abort now and then.
@@ -120,6 +123,44 @@ test "it takes four wild stops, a tenth of them all, and over five times the pee
   ] {
     expect verdict_of_first(beside_peer(wild, all, peers_wild)).contains("astray") == is_blamed
   }
+}
+
+// Five robots and three docks, or the reverse, with ten stops in each pairing. The first of the
+// five aborts this often with each of its partners.
+fn first_aborting(side: Side, wild: [Int]) -> List<Stop> {
+  stops_of([1, 2, 3, 4, 5].flat_map(own => List.filled_by(wild.size, at => {
+    (robot, dock) = if side is :robot { (own, at + 1) } else { (at + 1, own) }
+    Pairing {
+      robot: "R{robot}",
+      dock: "D{dock}",
+      wild: if own == 1 { wild[at] } else { 0 },
+      all: 10,
+    }
+  })))
+}
+
+fn blamed(stops: [Stop]) -> List<Subject> {
+  Report.of(stops, tolerance).findings.filter(it => it.is_at_fault()).map(it => it.subject)
+}
+
+test "one that has several partners has to have wild stops at two" {
+  (side, name) = each((Side.robot, "R1"), (Side.dock, "D1"))
+  expect blamed(first_aborting(side, [4, 0, 0])) == []
+  expect blamed(first_aborting(side, [3, 1, 0])) == [:alone(side, name)]
+  expect blamed(first_aborting(side, [4])) == [:alone(side, name)]
+}
+
+test "a visit is neither a second partner nor a second place to go astray" {
+  visit = Stop { robot: "R1", dock: "Visited", pose: Pose { left: 700_000 } }
+  expect blamed(first_aborting(:robot, [4, 0, 0]) + [visit]) == []
+  expect blamed(first_aborting(:robot, [4]) + [visit]) == [:alone(:robot, "R1")]
+}
+
+test "aborts in one pairing get nobody blamed, where each has several partners" {
+  (robots, docks, all) = (each(2..=6), each(2..=6), each(9, 10, 20))
+  var stops = full_trial(List.filled(robots, Pose {}), List.filled(docks, Pose {}), all)
+  for edit stop in stops[..(all - 1) / 2] { stop.pose = aborted }
+  expect blamed(stops) == []
 }
 
 test "it's said beside another fault" {
