@@ -49,6 +49,8 @@ fn Scale.place(self, forward: Int, left: Int) -> Point {
   vec2(-@pixels(F64(left)), -@pixels(F64(forward)))
 }
 
+fn Scale.reaches(self, pose: Pose) -> Bool { distance(pose.forward, pose.left) <= @reach }
+
 // Returns the smallest round distance that gives at most three rings.
 fn Scale.ring_spacing(self) -> Int {
   var power = 1
@@ -80,9 +82,25 @@ pub fn target(finding: Finding, tolerance: Tolerance, scale: Scale) -> List<Html
     svg.rectangle(corner.x, corner.y, -2.0 * corner.x, -2.0 * corner.y, "tolerance"),
   ]
   parts.append(rings(scale))
-  parts.push(svg.circle(center, scale.pixels(F64(enclosing.radius)), "enclosing"))
+  parts.push(cut_at_rim(center, scale.pixels(F64(enclosing.radius)), "enclosing"))
   for mark in Mark.all { parts.append(marks(finding.stops, mark, tolerance, scale)) }
+  parts.push(pointers(finding.stops, scale))
   parts + fitted(finding.estimate, scale)
+}
+
+// Draws the part of a circle that's on the target. A clipped circle would look the same, but a
+// viewer would work out all of its dashes, and a stop that's 100 m out makes millions.
+fn cut_at_rim(center: Point, size: F64, class: Str) -> Html {
+  (rim, apart) = (F64(radius), center.length())
+  if apart + size <= rim { return svg.circle(center, size, class) }
+  if (apart - size).abs() >= rim { return "" }
+
+  // The two circles cross at the ends of a chord, which is this far toward the center.
+  to_chord = ((apart - size) * (apart + size) + rim * rim) / (2.0 * apart)
+  toward = center / apart
+  half_chord = toward.perpendicular() * max(rim * rim - to_chord * to_chord, 0.0).sqrt()
+  middle = toward * to_chord
+  svg.arc(middle + half_chord, middle - half_chord, size, to_chord > apart, class)
 }
 
 // The arrow is the subject's own offset, and the ellipse is where it would stop with good partners.
@@ -128,11 +146,30 @@ fn rings(scale: Scale) -> List<Html> {
 fn marks(stops: [Stop], mark: Mark, tolerance: Tolerance, scale: Scale) -> List<Html> {
   var ticks = "", shapes = ""
   for stop in stops {
-    if Mark.of(stop.pose, tolerance) != mark { continue }
+    if Mark.of(stop.pose, tolerance) != mark or not scale.reaches(stop.pose) { continue }
     start = "M{svg.pair(scale.place(stop.pose.forward, stop.pose.left))}"
     ticks.add("{start}l{svg.pair(tick(stop.pose.turn, tolerance))}")
     shapes.add("{start}{mark.shape}")
   }
 
   [svg.path(ticks, "tick {mark.name}"), svg.path(shapes, "stop {mark.name}")]
+}
+
+// Each stop that's beyond the rim is shown on it, in its own direction.
+fn pointers(stops: [Stop], scale: Scale) -> Html {
+  var shapes = ""
+  for stop in stops {
+    if scale.reaches(stop.pose) { continue }
+    place = scale.place(stop.pose.forward, stop.pose.left)
+    outward = place / place.length()
+    shapes.add(pointer(outward * F64(radius), outward))
+  }
+
+  svg.path(shapes, "pointer")
+}
+
+// Returns the path of an arrowhead around a point, from its tip. `outward` is a pixel long.
+pub fn pointer(at: Point, outward: Point) -> Text {
+  (tip, base, side) = (at + outward * 5.0, at - outward * 5.0, outward.perpendicular() * 4.0)
+  "M{svg.pair(tip)}L{svg.pair(base + side)}L{svg.pair(base - side)}z"
 }

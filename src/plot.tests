@@ -39,6 +39,34 @@ test "a tick leans the way the robot was turned, and never comes back around" {
   expect svg.pair(tick(180_000, tolerance)) == "0 10"
 }
 
+test "a stop beyond the rim is a pointer on it, in its direction" {
+  picture = drawn([Pose {}, Pose { forward: -700_000 }, Pose { forward: 400_000, left: 300_000 }])
+  expect picture.contains(
+    "class='pointer' d='M0 125L-4 115L4 115zM-75 -100L-65.8 -94.4L-72.2 -89.6z'"
+  )
+  expect picture.contains("class='stop pass' d='M0 0h0'") and not picture.contains("displaced")
+}
+
+test "a stop that's just on the rim is drawn as usual" {
+  picture = drawn([Pose { left: 60_000 }])
+  expect picture.contains("class='stop displaced' d='M-120 0m") and not picture.contains("pointer")
+}
+
+fn cut(x: F64, y: F64, size: F64) -> Text { Text(cut_at_rim(vec2(x, y), size, "c").text()) }
+
+test "the enclosing circle is cut off at the rim" {
+  expect cut(0.0, 20.0, 100.0) == "<circle cx='0' cy='20' r='100' class='c'/>\n"
+  expect cut(0.0, 150.0, 90.0) == "<path class='c' d='M-72 96A90 90 0 0 1 72 96'/>\n"
+  expect cut(0.0, 75.0, 75.0) == "<path class='c' d='M-72 96A75 75 0 1 1 72 96'/>\n"
+  expect drawn([Pose {}, Pose { forward: -700_000 }])
+    .contains("class='enclosing' d='M-119.56 10.29A700 700 0 0 1 119.56 10.29'")
+}
+
+test "nothing shows of a circle that goes around the target, or misses it" {
+  expect cut(0.0, 0.0, 121.0) == "" and cut(10.0, 0.0, 130.0) == ""
+  expect cut(700.0, 0.0, 0.0) == "" and cut(700.0, 0.0, 580.0) == ""
+}
+
 test "every stop lands on the target" (first: (i32, i32), rest: List<(i32, i32)>) {
   poses = ([first] + rest).map(((forward, left)) => Pose { forward, left })
   scale = Scale.to_fit(lone_pair(poses), tolerance)

@@ -28,4 +28,5 @@ path, circle, ellipse { fill: none; stroke-linecap: round; stroke-linejoin: roun
 .stop.pass { stroke-width: 3.6; opacity: .8 }
 .stop.turned { fill: #f5a623; stroke-width: .7 }
 .stop.displaced { stroke-width: 1.3 }
+.pointer { fill: #d12f2f }
 </style>

@@ -39,6 +39,12 @@ pub fn circle(center: Point, radius: F64, class: Str) -> Html {
   "<circle cx='{number(center.x)}' cy='{number(center.y)}' r='{number(radius)}' class='{class}'/>\n"
 }
 
+// It runs clockwise, and is long if it's over half of its circle.
+pub fn arc(from: Point, to: Point, radius: F64, is_long: Bool, class: Str) -> Html {
+  size = number(radius)
+  path("M{pair(from)}A{size} {size} 0 {if is_long { 1 } else { 0 }} 1 {pair(to)}", class)
+}
+
 pub fn ellipse(center: Point, long: F64, short: F64, degrees: F64, class: Str) -> Html {
   placement = "translate({pair(center)}) rotate({number(degrees)})"
   "<ellipse transform='{placement}' rx='{number(long)}' ry='{number(short)}' class='{class}'/>\n"
