@@ -27,6 +27,9 @@ side, and R5 and Cold-store were only tested with each other.
 - **Each robot and dock has a target,** in the dock's frame. It has the stops with their heading
   ticks, the tolerance box, the smallest enclosing circle, an arrow for its own offset, and an
   ellipse for its scatter. Stops far from the ellipse usually show a partner's offset.
+- **A stop that's left out of the fit doesn't set the scale.** If it's beyond the rim, a red pointer
+  on the rim shows its direction. The circle and its stated radius still take it in, and the circle is
+  cut off at the rim.
 - **Robots and docks that are linked by stops also have a target together,** for any offset that
   they share. A robot or a dock with nothing to be compared with appears only there. A stop that's
   left out of the fit isn't a link, and is drawn with its robot's group. One whose only comparison is

@@ -21,6 +21,7 @@ pub data Finding {
   tally: Tally,
   wild_count: Int,
   enclosing: Circle,
+  around_evidence: Circle?,  // encloses just those of its stops that are in the fit, if any are
   estimate: Estimate,
   correction: Correction,
   offset: verdict.Offset,
@@ -362,12 +363,22 @@ fn examine(
 
   // A stop that's left out of the fit is counted, but it's no evidence against anyone.
   evidence = Suspect { subject: suspect.subject, stops: left_out.evidence(suspect.stops) }
+  enclosing = circle_around(suspect.stops)
+  around_evidence = if evidence.stops.size == suspect.stops.size {
+    enclosing
+  } else if evidence.stops.is_empty() {
+    none
+  } else {
+    circle_around(evidence.stops)
+  }
+
   Finding {
     subject: suspect.subject,
     stops: suspect.stops,
     tally: Tally.of(suspect.stops, tolerance),
     wild_count: suspect.stops.count(stop => left_out.wild.has(stop)),
-    enclosing: circle.enclosing(suspect.stops.map(stop => stop.pose)),
+    enclosing,
+    around_evidence,
     estimate,
     correction,
     offset: verdict.Offset.of(estimate, evidence, tolerance),
@@ -380,6 +391,8 @@ fn examine(
     ),
   }
 }
+
+fn circle_around(stops: [Stop]) -> Circle { circle.enclosing(stops.map(stop => stop.pose)) }
 
 // A robot or a dock whose only comparison was left out keeps its plot, but its group answers for
 // it. The fit should already give it no offset, but that rests on floats, and this is proved.

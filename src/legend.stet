@@ -43,8 +43,23 @@ pub fn draw() -> List<Html> {
     },
   ]
 
+  row(marks + shapes)
+}
+
+// This is a second row, for a trial that has stops that were left out of the fit.
+pub fn draw_pointer() -> List<Html> {
+  row([
+    Entry {
+      symbol: [svg.path(plot.pointer(vec2(0.0, 0.0), vec2(0.0, 1.0)), "pointer")],
+      label: "A stop beyond the rim, in this direction. It was left out of the fit, and doesn’t set the scale",
+      width: 480,
+    },
+  ])
+}
+
+fn row(entries: [Entry]) -> List<Html> {
   var parts = List<Html>(), x = 10
-  for entry in marks + shapes {
+  for entry in entries {
     parts.push(svg.moved(x, height / 2, entry.symbol + [svg.text(15, 4, "", entry.label)]))
     x += entry.width + 32
   }

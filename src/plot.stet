@@ -29,12 +29,12 @@ fn Mark.of(pose: Pose, tolerance: Tolerance) -> Mark {
 // `reach` is the distance in micrometers from the middle of a target to its edge.
 pub data Scale { reach: F64 }
 
-// Leaves room for all that's drawn. The enclosing circle stands for the stops.
+// Leaves room for all that's drawn, but for the stops that were left out of the fit.
 pub fn Scale.to_fit(finding: Finding, tolerance: Tolerance) -> Scale {
-  (circle, estimate) = (finding.enclosing, finding.estimate)
+  estimate = finding.estimate
   center = estimate.center()
   box = distance(tolerance.forward, tolerance.left)
-  stops = distance(circle.forward, circle.left) + F64(circle.radius)
+  stops = finding.around_evidence.map(it => distance(it.forward, it.left) + F64(it.radius)) else 0.0
   ellipse =
     distance(center.forward, center.left) + (estimate.residue.scatter().ellipse()?.major else 0.0)
   arrow = distance(estimate.shared.forward, estimate.shared.left)

@@ -67,8 +67,19 @@ test "nothing shows of a circle that goes around the target, or misses it" {
   expect cut(700.0, 0.0, 0.0) == "" and cut(700.0, 0.0, 580.0) == ""
 }
 
-test "every stop lands on the target" (first: (i32, i32), rest: List<(i32, i32)>) {
+test "every stop in the fit lands on the target, and any other is shown too" (
+  first: (i32, i32),
+  rest: List<(i32, i32)>,
+) {
   poses = ([first] + rest).map(((forward, left)) => Pose { forward, left })
-  scale = Scale.to_fit(lone_pair(poses), tolerance)
-  expect poses.all(pose => scale.place(pose.forward, pose.left).length() < F64(radius))
+  stops = poses.map(pose => Stop { robot: "R", dock: "D", pose })
+  report = Report.of(stops, tolerance)
+  scale = Scale.to_fit(report.findings[0], tolerance)
+  expect report.left_out.evidence(stops)
+    .all(stop => scale.place(stop.pose.forward, stop.pose.left).length() < F64(radius))
+
+  shown = target(report.findings[0], tolerance, scale)
+    .flat_map(part => part.text().lines().map(line => Text(line)))
+    .filter(line => line.contains("class='stop ") or line.contains("class='pointer'"))
+  expect shown.sum(line => line.count("M")) == stops.size
 }

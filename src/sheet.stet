@@ -61,6 +61,7 @@ pub fn draw(report: Report) -> Text {
   page.add_heading("How to read the plots")
   page.add_line("quiet", wording.how_to_read(plot.tick_gain(report.tolerance)))
   page.add(legend.height, legend.draw())
+  if report.wild_count + report.off_count > 0 { page.add(legend.height, legend.draw_pointer()) }
   add_cards(edit page, report, names)
   svg.document(width, page.height + margin, title, page.parts)
 }
@@ -132,7 +133,7 @@ fn add_cards(edit page: Page, report: Report, names: Labels) {
   verdict_lines = report.findings.map(it => wording.verdict(it).size).max()
     else panic("a trial has at least one group")
   layout = Layout { verdict_lines }
-  usual = usual_scale(report.findings.map(it => Scale.to_fit(it, report.tolerance)))
+  usual = usual_scale(report)
   for section in Section.all {
     cards = report.findings
       .filter(finding => Section.of(finding.subject) == section)
@@ -147,8 +148,13 @@ fn add_cards(edit page: Page, report: Report, names: Labels) {
   }
 }
 
-// Plots share a scale so that they can be compared, but one wild stop mustn't shrink them all.
-fn usual_scale(needed: [Scale]) -> Scale {
+// Plots share a scale so that they can be compared, but one that's far off mustn't shrink them all.
+// A visitor's plot has no say, since it needs no room for its stop and would seem the tightest.
+fn usual_scale(report: Report) -> Scale {
+  needed = report.findings.filter_map(finding => {
+    if finding.around_evidence is none { none } else { Scale.to_fit(finding, report.tolerance) }
+  })
+
   tightest = needed.min_by(scale => scale.reach) else panic("a trial has at least one group")
   needed.filter(scale => scale.reach <= 3.0 * tightest.reach).max_by(scale => scale.reach)
     else panic("the tightest scale is among them")

@@ -62,7 +62,7 @@ test "a lone pair has one card" {
   expect picture.count("class='target'") == 1 and picture.contains("<title>R1 + D1</title>")
 }
 
-test "a wild stop only zooms out the plots that it's in" {
+test "a far stop that's in the fit only zooms out the plots that it's in" {
   picture = drawn([stop("R1", "D1", 0), stop("R2", "D2", 14_000), stop("R3", "D3", 2_000_000)])
   for title in ["R1 + D1", "R2 + D2"] {
     expect card_of(picture, title).contains("rings 5 mm")
@@ -70,6 +70,38 @@ test "a wild stop only zooms out the plots that it's in" {
   }
 
   expect card_of(picture, "R3 + D3").contains("zoomed out")
+}
+
+// Returns what each card says of its scale.
+fn scales(picture: Str) -> List<Text> {
+  words_of(picture)
+    .split('|')
+    .filter(words => words.starts_with("rings ") or words == "zoomed out")
+    .map(words => Text(words))
+}
+
+test "a wild stop or a far pairing changes no plot's scale, and the legend explains its pointer" {
+  good = List.filled(4, Pose {})
+  stops = full_trial(good, good, 3).filter(it => it.robot != "R2" or it.dock != "D3")
+  count = each(1, 3)
+  picture = drawn(stops + List.filled(count, stop("R2", "D3", -700_000)))
+  expect picture.contains(if count == 1 { ": 1 wild stop." } else { ": 3 stops of 1 pairing" })
+  expect scales(picture) == scales(drawn(stops))
+  for title in ["Robot R2", "Dock D3", "4 robots + 4 docks (with R1)"] {
+    expect card_of(picture, title).count("M0 125L") == count
+    expect card_of(picture, title).contains(">350 mm radius<")
+  }
+
+  expect not card_of(picture, "Robot R1").contains("pointer")
+  expect picture.contains("beyond the rim") and not drawn(stops).contains("beyond the rim")
+}
+
+test "a visitor's plot doesn't get a scattered trial's plots zoomed out" {
+  stops = [-60_000, 0, 60_000].flat_map(at => [stop("R1", "D1", at), stop("R2", "D1", at)])
+  picture = drawn(stops + [stop("R9", "D1", -2_000_000)])
+  expect picture.contains(": 1 wild stop.")
+  expect Set.of(scales(picture)) == Set.of(scales(drawn(stops)))
+  expect card_of(picture, "Robot R9").contains("class='pointer'")
 }
 
 test "a long name keeps both of its ends" {

@@ -8,6 +8,7 @@ import xml.etree.ElementTree as ET
 from collections import namedtuple
 
 SVG = "{http://www.w3.org/2000/svg}"
+RIM = 120  # A target's radius, in pixels.
 DIRECTIONS = {
     "forward": (0, 1), "fwd": (0, 1), "back": (0, -1),
     "left": (1, 1), "right": (1, -1),
@@ -96,9 +97,17 @@ def points(card, command, *classes):
     ]
 
 
-def check_card(card, misses, tolerance):
+def check_card(card, misses, wild, tolerance):
     passed = sum(passes(miss, tolerance) for miss in misses)
     assert words(card)[1] == f"{passed} of {len(misses)} passed"
+
+    # The wild stops that are drawn for these checks are all far beyond the rim.
+    misses = [miss for miss in misses if miss not in wild]
+    tips = points(card, "M", "pointer")
+    assert len(tips) == len(wild)
+    for (forward, left, _), tip in zip(wild, tips):
+        outward = (RIM + 5) / math.hypot(forward, left)
+        assert math.dist(tip, (-left * outward, -forward * outward)) < 0.02
 
     # Each place is a pair of a miss and where it's drawn. The box's corner is the tolerance.
     [box] = with_class(card, "tolerance")
@@ -115,6 +124,10 @@ def check_card(card, misses, tolerance):
     scale = math.hypot(*far_point) / math.hypot(*far[:2])
     for miss, point in places:
         assert math.dist(point, (-miss[1] * scale, -miss[0] * scale)) < 0.02
+        assert math.hypot(*point) < RIM
+
+    if wild:
+        return check_cut_circle(card, misses + wild, scale, tolerance)
 
     [circle] = with_class(card, "enclosing")
     cx, cy, radius = (float(circle.get(key)) for key in ("cx", "cy", "r"))
@@ -122,6 +135,40 @@ def check_card(card, misses, tolerance):
     assert -0.03 < radius - farthest < 0.03 + 0.001 * scale  # It's rounded up to a micrometer.
     stated = float(figure(card, "Circle").split()[0])
     assert radius - 0.02 < stated * scale < radius + 0.02 + min(tolerance[:2]) / 50 * scale
+
+
+def smallest_circle(places, on_edge=()):
+    """Returns a center and a radius. Places are complex numbers."""
+    if len(on_edge) == 3:
+        a, b, c = on_edge
+        ratio = (c - a) / (b - a)
+        center = a + (b - a) * (ratio - abs(ratio) ** 2) / (2j * ratio.imag)
+        return center, abs(a - center)
+
+    center = sum(on_edge) / max(len(on_edge), 1)
+    radius = abs(on_edge[0] - center) if on_edge else -1
+    for at, place in enumerate(places):
+        if abs(place - center) > radius + 1e-9:
+            center, radius = smallest_circle(places[:at], (*on_edge, place))
+    return center, radius
+
+
+def check_cut_circle(card, misses, scale, tolerance):
+    center, radius = smallest_circle([complex(-left, -forward) for forward, left, _ in misses])
+    stated = float(figure(card, "Circle").split()[0])
+    assert radius - 1e-6 <= stated <= radius + 0.002 + min(tolerance[:2]) / 50
+
+    # The scale was measured within the rim, so it's only good to about one part in a thousand.
+    [arc] = with_class(card, "enclosing")
+    x, y, size, _, _, is_long, is_clockwise, end_x, end_y = map(float, re.findall(r"-?[\d.]+", arc.get("d")))
+    start, end = complex(x, y), complex(end_x, end_y)
+    assert math.isclose(size, radius * scale, rel_tol=0.001)
+    for point in (start, end):
+        assert abs(abs(point) - RIM) < 0.02
+        assert math.isclose(abs(point - center * scale), size, rel_tol=0.001)
+
+    # A short arc that runs clockwise has its center to its right.
+    assert (is_long, is_clockwise) == (0, 1) and ((center * scale - start) / (end - start)).imag > 0
 
 
 def check_ranking(picture, plots, offsets, tolerance):
@@ -193,10 +240,10 @@ def check(folder, tolerance, wild_rows=()):
     cards = {card.find(SVG + "title").text: card for card in titled}
     assert cards.keys() == plots.keys() and len(titled) == len(plots)
     for title, card in cards.items():
-        check_card(card, plots[title], tolerance)
-        wild = sum(title in titles_of(stops[row]) for row in wild_rows)
+        wild = [stops[row].miss for row in wild_rows if title in titles_of(stops[row])]
+        check_card(card, plots[title], wild, tolerance)
         stated = re.findall(r"^(\d+) wild stops?$", "\n".join(words(card)), re.MULTILINE)
-        assert stated == ([str(wild)] if wild else [])
+        assert stated == ([str(len(wild))] if wild else [])
 
     offsets = {title: parse_movement(figure(card, "Offset")) for title, card in cards.items()}
     ranking = check_ranking(picture, plots, offsets, tolerance)
