@@ -1,11 +1,13 @@
-// The command: reads a trial's files, and prints or saves its picture.
+// The command: reads a trial's files, and prints or saves its picture, or prints a work order.
 import cli
 import io
 import system
 import ./findings { Report }
+import ./plan { Plan }
 import ./pose { Tolerance }
 import ./sheet
 import ./trial
+import ./work_order
 
 type Thousandths = Decimal(3)
 
@@ -21,6 +23,7 @@ data Options {
   along: Millimeters,   // how far short or long a stop may be
   across: Millimeters,  // how far left or right a stop may be
   heading: Degrees,     // how far a stop may be turned, either way
+  plan: Bool,           // print a work order, and only make the SVG if it's to be saved
   out: cli.File?,       // save the SVG here, in place of printing it
 }
 
@@ -58,7 +61,7 @@ fn run(options: Options) {
     fail Failure.bad_data("{options.docks.text()}: {e.message}")
   }
 
-  stops = trial.read_stops(read_input(options.stops, options.out), docks) catch trial.Invalid(e) {
+  log = trial.read_stops(read_input(options.stops, options.out), docks) catch trial.Invalid(e) {
     fail Failure.bad_data("{options.stops.text()}: {e.message}")
   }
 
@@ -68,9 +71,20 @@ fn run(options: Options) {
     turn: options.heading.units,
   }
 
-  picture = sheet.draw(Report.of(stops, tolerance))
-  io.save_or_print(options.out?.path(), add => add(picture)) catch e {
-    fail Failure.write_failed("the picture wasn't written: {e.unquoted()}")
+  report = Report.of(log.stops, tolerance)
+
+  // The picture comes first, so that no work order is printed if it can't be saved.
+  if options.out is not none or not options.plan {
+    picture = sheet.draw(report)
+    io.save_or_print(options.out?.path(), add => add(picture)) catch e {
+      fail Failure.write_failed("the picture wasn't written: {e.unquoted()}")
+    }
+  }
+
+  if options.plan {
+    io.write_stdout(work_order.write(log, report, Plan.of(log.stops, report))) catch e {
+      fail Failure.write_failed("the work order wasn't written: {e.unquoted()}")
+    }
   }
 }
 

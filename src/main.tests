@@ -23,6 +23,35 @@ test "the picture is printed, or saved" with scenarios {
   })
 }
 
+test "a work order is printed in place of the picture, which is the same if it's saved"
+    with scenarios {
+  with_tool(() => {
+    order = CommandResult {
+      stdout: "2 of 4 passed\nLine 4: R2 at North, 8 mm right\nLine 5: R2 at East, 2° clockwise\n",
+    }
+
+    expect run_command("docks stops {limits} --plan") == order
+    expect run_command("docks stops {limits} --plan -o plot.svg") == order
+    expect read_file("plot.svg") == run_command("docks stops {limits}").stdout
+  })
+}
+
+test "an error is the same with a work order, and none is printed" with scenarios {
+  with_tool(() => {
+    write_file("bad", stops + "R1,West,0,0,0\n")
+    for (files, exit_code) in [
+      ("docks bad", 1),
+      ("docks missing", 2),
+      ("docks stops -o stops", 2),
+      ("docks stops -o missing/plot.svg", 3),
+    ] {
+      failed = run_command("{files} {limits} --plan")
+      expect failed.stdout == "" and Int(failed.exit_code) == exit_code
+      expect failed == run_command("{files} {limits}")
+    }
+  })
+}
+
 test "each limit applies to its own axis" with scenarios {
   with_tool(() => {
     for (options, count) in [
@@ -417,5 +446,67 @@ test "a robot that stops once at each of 20 docks, and fails widely at 10, is at
     expect blamed(picture) == "Robot R2"
     expect card_of(picture, "Robot R2").contains(">Robot at fault: wide scatter<")
     expect card_of(picture, "5 robots + 20 docks (with R1)").contains(">No clear shared fault<")
+  })
+}
+
+// Runs the command with --plan on these stops at those docks, and saves the picture too.
+fn expect_order(rows: Str, order: Str) {
+  write_file("docks", row_of_docks())
+  write_file("stops", header + rows.replace(" ", "\n"))
+  expect run_command("docks stops --along 10 --across 10 --heading 1 --plan -o plot.svg")
+    == CommandResult { stdout: "{order}\n" }
+}
+
+test "one pairing's aborted stops are listed, get nobody blamed and zoom out no plot"
+    with scenarios {
+  rows = """
+    R1,D1,1,0,0.1 R1,D1,-1,0,-0.1 R1,D1,0,1,-0.1 R1,D1,0,-1,0.1 R1,D1,1,0,0.1 R1,D1,-1,0,-0.1
+    R1,D1,0,1,-0.1 R1,D1,0,-1,0.1 R1,D1,1,0,0.1 R1,D1,-1,0,-0.1 R1,D2,3000,1,90.1 R1,D2,3000,-1,89.9
+    R1,D2,2999,0,89.9 R1,D2,3001,0,90.1 R1,D2,3000,1,90.1 R1,D2,3000,-1,89.9 R1,D2,2999,0,89.9
+    R1,D2,3001,0,90.1 R1,D2,3000,1,90.1 R1,D2,3000,-1,89.9 R1,D3,5999,0,180.1 R1,D3,6001,0,179.9
+    R1,D3,6000,-1,179.9 R1,D3,6000,1,180.1 R1,D3,5999,0,180.1 R1,D3,6001,0,179.9 R1,D3,6000,-1,179.9
+    R1,D3,6000,1,180.1 R1,D3,5999,0,180.1 R1,D3,6001,0,179.9 R2,D1,1,0,0.1 R2,D1,-1,0,-0.1
+    R2,D1,0,1,-0.1 R2,D1,0,-1,0.1 R2,D1,1,0,0.1 R2,D1,-1,0,-0.1 R2,D1,0,1,-0.1 R2,D1,0,-1,0.1
+    R2,D1,1,0,0.1 R2,D1,-1,0,-0.1 R2,D2,3000,1,90.1 R2,D2,3000,-1,89.9 R2,D2,2999,0,89.9
+    R2,D2,3001,0,90.1 R2,D2,3000,1,90.1 R2,D2,3000,-1,89.9 R2,D2,3000,-700,90 R2,D2,3000,-700,90
+    R2,D2,3000,-700,90 R2,D2,3000,-700,90 R2,D3,5999,0,180.1 R2,D3,6001,0,179.9 R2,D3,6000,-1,179.9
+    R2,D3,6000,1,180.1 R2,D3,5999,0,180.1 R2,D3,6001,0,179.9 R2,D3,6000,-1,179.9 R2,D3,6000,1,180.1
+    R2,D3,5999,0,180.1 R2,D3,6001,0,179.9 R3,D1,1,0,0.1 R3,D1,-1,0,-0.1 R3,D1,0,1,-0.1
+    R3,D1,0,-1,0.1 R3,D1,1,0,0.1 R3,D1,-1,0,-0.1 R3,D1,0,1,-0.1 R3,D1,0,-1,0.1 R3,D1,1,0,0.1
+    R3,D1,-1,0,-0.1 R3,D2,3000,1,90.1 R3,D2,3000,-1,89.9 R3,D2,2999,0,89.9 R3,D2,3001,0,90.1
+    R3,D2,3000,1,90.1 R3,D2,3000,-1,89.9 R3,D2,2999,0,89.9 R3,D2,3001,0,90.1 R3,D2,3000,1,90.1
+    R3,D2,3000,-1,89.9 R3,D3,5999,0,180.1 R3,D3,6001,0,179.9 R3,D3,6000,-1,179.9 R3,D3,6000,1,180.1
+    R3,D3,5999,0,180.1 R3,D3,6001,0,179.9 R3,D3,6000,-1,179.9 R3,D3,6000,1,180.1 R3,D3,5999,0,180.1
+    R3,D3,6001,0,179.9 R4,D1,1,0,0.1 R4,D1,-1,0,-0.1 R4,D1,0,1,-0.1 R4,D1,0,-1,0.1 R4,D1,1,0,0.1
+    R4,D1,-1,0,-0.1 R4,D1,0,1,-0.1 R4,D1,0,-1,0.1 R4,D1,1,0,0.1 R4,D1,-1,0,-0.1 R4,D2,3000,1,90.1
+    R4,D2,3000,-1,89.9 R4,D2,2999,0,89.9 R4,D2,3001,0,90.1 R4,D2,3000,1,90.1 R4,D2,3000,-1,89.9
+    R4,D2,2999,0,89.9 R4,D2,3001,0,90.1 R4,D2,3000,1,90.1 R4,D2,3000,-1,89.9 R4,D3,5999,0,180.1
+    R4,D3,6001,0,179.9 R4,D3,6000,-1,179.9 R4,D3,6000,1,180.1 R4,D3,5999,0,180.1 R4,D3,6001,0,179.9
+    R4,D3,6000,-1,179.9 R4,D3,6000,1,180.1 R4,D3,5999,0,180.1 R4,D3,6001,0,179.9 R5,D1,1,0,0.1
+    R5,D1,-1,0,-0.1 R5,D1,0,1,-0.1 R5,D1,0,-1,0.1 R5,D1,1,0,0.1 R5,D1,-1,0,-0.1 R5,D1,0,1,-0.1
+    R5,D1,0,-1,0.1 R5,D1,1,0,0.1 R5,D1,-1,0,-0.1 R5,D2,3000,1,90.1 R5,D2,3000,-1,89.9
+    R5,D2,2999,0,89.9 R5,D2,3001,0,90.1 R5,D2,3000,1,90.1 R5,D2,3000,-1,89.9 R5,D2,2999,0,89.9
+    R5,D2,3001,0,90.1 R5,D2,3000,1,90.1 R5,D2,3000,-1,89.9 R5,D3,5999,0,180.1 R5,D3,6001,0,179.9
+    R5,D3,6000,-1,179.9 R5,D3,6000,1,180.1 R5,D3,5999,0,180.1 R5,D3,6001,0,179.9 R5,D3,6000,-1,179.9
+    R5,D3,6000,1,180.1 R5,D3,5999,0,180.1 R5,D3,6001,0,179.9
+    """
+
+  order = """
+    146 of 150 passed
+    Line 48: R2 at D2, 700 mm back (wild)
+    Line 49: R2 at D2, 700 mm back (wild)
+    Line 50: R2 at D2, 700 mm back (wild)
+    Line 51: R2 at D2, 700 mm back (wild)
+    """
+
+  with_tool(() => {
+    expect_order(rows, order)
+    picture = read_file("plot.svg") else panic("the picture was saved")
+    expect blamed(picture) == "" and not picture.contains("zoomed out")
+    for title in ["Robot R2", "Dock D2", "5 robots + 3 docks (with R1)"] {
+      card = card_of(picture, title)
+      expect card.contains(">4 wild stops<") and card.contains(">350.5 mm radius<")
+      expect card.contains("class='pointer' d='{"M0 125L-4 115L4 115z".repeat(4)}'")
+    }
   })
 }

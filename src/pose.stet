@@ -56,6 +56,16 @@ pub fn Tolerance.allows(self, pose: Pose) -> Bool {
   @allows_position(pose) and shortest_turn(pose.turn).abs() <= @turn
 }
 
+// Keeps just the axes on which the pose is out of tolerance.
+pub fn Tolerance.axes_outside(self, pose: Pose) -> Pose {
+  turn = shortest_turn(pose.turn)
+  Pose {
+    forward: if pose.forward.abs() > @forward { pose.forward } else { 0 },
+    left: if pose.left.abs() > @left { pose.left } else { 0 },
+    turn: if turn.abs() > @turn { turn } else { 0 },
+  }
+}
+
 // The rule for a pass, which the claims about counts refer to. The heading may be reached by
 // turning either way.
 pub spec fn is_inside(tolerance: Tolerance, forward: Int, left: Int, turn: Int) -> Bool {

@@ -96,17 +96,22 @@ pub fn read_docks(text: Str) -> Map<Text, FloorPose> {
   docks
 }
 
+// A file's stops, and the line of each. The line isn't part of a Stop, since equal stops have to be
+// judged alike.
+pub data StopLog { stops: List<Stop>, lines: List<Int> }
+
 // Returns each stop in its own dock's frame.
-pub fn read_stops(text: Str, docks: Map<Text, FloorPose>) -> List<Stop> {
-  var stops = List<Stop>()
+pub fn read_stops(text: Str, docks: Map<Text, FloorPose>) -> StopLog {
+  var stops = List<Stop>(), lines = List<Int>()
   each_row<StopRow>(text, (row, line) => {
     (robot, dock) = (unicode.trim(row.robot), unicode.trim(row.dock))
     target = docks.get(dock)
       else fail Invalid { message: "line {line}: dock {dock} isn't in the list of docks" }
     measured = FloorPose { x_mm: row.x_mm, y_mm: row.y_mm, heading_deg: row.heading_deg }
     stops.push(Stop { robot, dock, pose: pose.in_dock_frame(measured, target) })
+    lines.push(line)
   })
 
   if stops.is_empty() { fail Invalid { message: "there are no stops" } }
-  stops
+  StopLog { stops, lines }
 }

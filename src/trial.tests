@@ -2,7 +2,7 @@ const dock_header = "dock,x_mm,y_mm,heading_deg\n"
 const stop_header = "robot,dock,x_mm,y_mm,heading_deg\n"
 
 fn read(stops: Str) -> List<Stop> {
-  read_stops(stops, read_docks(dock_header + "East,0,0,0\nNorth,500,500,90\n"))
+  read_stops(stops, read_docks(dock_header + "East,0,0,0\nNorth,500,500,90\n")).stops
 }
 
 fn complaint(stops: Str) -> Text {
@@ -26,7 +26,7 @@ test "a spreadsheet's export is read" {
 test "a space of any kind around a name isn't part of it" {
   space = each(" ", "\t", "\u{a0}", "\u{3000}")
   docks = read_docks(dock_header + "East{space},0,0,0\n")
-  expect read_stops(stop_header + "{space}R1{space},{space}East,0,0,0\n", docks)
+  expect read_stops(stop_header + "{space}R1{space},{space}East,0,0,0\n", docks).stops
     == [Stop { robot: "R1", dock: "East", pose: Pose {} }]
   expect complaint(stop_header + "{space},East,0,0,0\n").contains("line 2")
 }
@@ -71,6 +71,21 @@ test "a row that can't be used is refused, with its line" {
     "\"R1,East,0,0,0",
   )
   expect complaint(stop_header + "R1,East,0,0,0\n{row}\n").contains("line 3")
+}
+
+test "a stop's line is the one that an error would name" {
+  (notes, end) = (each("note,other", "note,note"), each("\n", "\r\n"))
+  above = [
+    "",
+    "robot,dock,x_mm,y_mm,heading_deg,{notes}",
+    "",
+    "R1,East,0,0,0,\"two{end}lines\",",
+    ",,,,,,",
+    "",
+  ].join(end)
+  docks = read_docks(dock_header + "East,0,0,0\n")
+  expect read_stops(above + "R1,East,0,0,0,,", docks).lines == [4, 7]
+  expect complaint(above + "R1,West,0,0,0,,").starts_with("line 7:")
 }
 
 test "a file with no stops, or without a column, is refused" {

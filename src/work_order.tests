@@ -1,0 +1,50 @@
+import ./made_up { full_trial }
+import ./pose { Pose, Tolerance }
+import ./trial { Stop }
+
+const tolerance = Tolerance { forward: 10_000, left: 10_000, turn: 1000 }
+const good = Pose {}
+
+// The first stop is on line 2.
+fn order_for(stops: [Stop]) -> List<Text> {
+  report = Report.of(stops, tolerance)
+  log = StopLog { stops, lines: List.filled_by(stops.size, row => row + 2) }
+  write(log, report, Plan.of(stops, report)).lines().map(line => Text(line))
+}
+
+fn stop(robot: Str, dock: Str, forward: Int) -> Stop {
+  Stop { robot, dock, pose: Pose { forward } }
+}
+
+test "the first line is always there" {
+  expect order_for([stop("R1", "D1", 0)]) == ["1 of 1 passed"]
+}
+
+test "a failed stop is placed on just the axes that are out, to a thousandth" {
+  for (pose, place) in [
+    (Pose { forward: 10_001, left: 10_000, turn: -1000 }, "10.001 mm forward"),
+    (Pose { forward: -9000, left: -12_500, turn: 1001 }, "12.5 mm right, 1.001° counterclockwise"),
+    (Pose { forward: -2_000_000, left: 11_000 }, "2000 mm back, 11 mm left"),
+  ] {
+    expect order_for([Stop { robot: "R1", dock: "D1", pose }])
+      == ["0 of 1 passed", "Line 2: R1 at D1, {place}"]
+  }
+}
+
+test "a count has commas, and a line's number has none" {
+  expect order_for(List.filled(1200, stop("R1", "D1", 0)) + [stop("R1", "D1", -700_000)])
+    == ["1,200 of 1,201 passed", "Line 1202: R1 at D1, 700 mm back (wild)"]
+}
+
+test "a far pairing's stops are marked" {
+  var stops = full_trial(List.filled(4, good), List.filled(4, good), 2)
+  for edit it in stops[..2] { it.pose.left = 80_000 }
+  expect order_for(stops).last_items(2)
+    == ["Line 2: R1 at D1, 80 mm left (far pairing)", "Line 3: R1 at D1, 80 mm left (far pairing)"]
+}
+
+test "a name is given in full, with each control character as a space" {
+  long = "Förderband-".repeat(9)
+  expect order_for([stop("a\r\nb\t\u{1b}[0m", "{long}\u{7f}\u{85}<&>", 11_000)])[1..]
+    == ["Line 2: a  b  [0m at {long}  <&>, 11 mm forward"]
+}
