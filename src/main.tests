@@ -510,3 +510,96 @@ test "one pairing's aborted stops are listed, get nobody blamed and zoom out no 
     }
   })
 }
+
+test "each step is counted with the earlier ones made" with scenarios {
+  rows = """
+    R1,D1,1,0,0.1 R1,D1,-1,0,-0.1 R1,D1,0,1,-0.1 R1,D1,0,-1,0.1 R1,D2,3000,1,90.1 R1,D2,3000,-1,89.9
+    R1,D2,2999,0,89.9 R1,D2,3001,0,90.1 R1,D3,5999,15,181.6 R1,D3,6001,15,181.4 R1,D3,6000,14,181.4
+    R1,D3,6000,16,181.6 R2,D1,13,0,0.1 R2,D1,11,0,-0.1 R2,D1,12,1,-0.1 R2,D1,12,-1,0.1
+    R2,D2,3000,13,90.1 R2,D2,3000,11,89.9 R2,D2,2999,12,89.9 R2,D2,3001,12,90.1 R2,D3,5987,15,181.6
+    R2,D3,5989,15,181.4 R2,D3,5988,14,181.4 R2,D3,5988,16,181.6 R3,D1,1,0,0.1 R3,D1,-1,0,-0.1
+    R3,D1,0,1,-0.1 R3,D1,0,-1,0.1 R3,D2,3000,1,90.1 R3,D2,3000,-1,89.9 R3,D2,2999,0,89.9
+    R3,D2,3001,0,90.1 R3,D3,5999,15,181.6 R3,D3,6001,15,181.4 R3,D3,6000,14,181.4
+    R3,D3,6000,16,181.6
+    """
+
+  order = """
+    16 of 36 passed
+    Step 1: 8 in, 0 out, 24 would pass
+      Robot R2: 12 mm back
+    Step 2: 12 in, 0 out, 36 would pass
+      Dock D3: 15 mm left, 1.5° clockwise
+    """
+
+  with_tool(() => expect_order(rows, order))
+}
+
+test "a robot that only differs is adjusted once its group's step has pushed it out"
+    with scenarios {
+  rows = """
+    R1,D1,13,0,0.1 R1,D1,11,0,-0.1 R1,D1,12,1,-0.1 R1,D1,12,-1,0.1 R2,D1,13,0,0.1 R2,D1,11,0,-0.1
+    R2,D1,12,1,-0.1 R2,D1,12,-1,0.1 R3,D1,13,0,0.1 R3,D1,11,0,-0.1 R3,D1,12,1,-0.1 R3,D1,12,-1,0.1
+    R4,D1,13,0,0.1 R4,D1,11,0,-0.1 R4,D1,12,1,-0.1 R4,D1,12,-1,0.1 R5,D1,1,0,0.1 R5,D1,-1,0,-0.1
+    R5,D1,0,1,-0.1 R5,D1,0,-1,0.1 R9,D2,2980,1,90.1 R9,D2,2980,-1,89.9 R9,D2,2979,0,89.9
+    R9,D2,2981,0,90.1
+    """
+
+  order = """
+    4 of 24 passed
+    Step 1: 16 in, 4 out, 16 would pass
+      5 robots + D1: 12 mm back (shared: adjust one side only)
+    Step 2: 4 in, 0 out, 20 would pass
+      Robot R5: 12 mm forward
+    Step 3: 4 in, 0 out, 24 would pass
+      R9 + D2: 20 mm right (shared: adjust one side only)
+    """
+
+  with_tool(() => expect_order(rows, order))
+}
+
+test "a steady offset is adjusted once its group's has been" with scenarios {
+  rows = """
+    R1,D1,1,15,0.1 R1,D1,-1,15,-0.1 R1,D1,0,16,-0.1 R1,D1,0,14,0.1 R1,D2,2985,1,90.1
+    R1,D2,2985,-1,89.9 R1,D2,2984,0,89.9 R1,D2,2986,0,90.1 R2,D1,1,15,0.1 R2,D1,-1,15,-0.1
+    R2,D1,0,16,-0.1 R2,D1,0,14,0.1 R2,D2,2985,1,90.1 R2,D2,2985,-1,89.9 R2,D2,2984,0,89.9
+    R2,D2,2986,0,90.1 R3,D1,10.5,15,0.1 R3,D1,8.5,15,-0.1 R3,D1,9.5,16,-0.1 R3,D1,9.5,14,0.1
+    R3,D2,2985,10.5,90.1 R3,D2,2985,8.5,89.9 R3,D2,2984,9.5,89.9 R3,D2,2986,9.5,90.1 R4,D1,1,15,0.1
+    R4,D1,-1,15,-0.1 R4,D1,0,16,-0.1 R4,D1,0,14,0.1 R4,D2,2985,1,90.1 R4,D2,2985,-1,89.9
+    R4,D2,2984,0,89.9 R4,D2,2986,0,90.1
+    """
+
+  order = """
+    0 of 32 passed
+    Step 1: 30 in, 0 out, 30 would pass
+      4 robots + 2 docks (with R1): 15 mm right (shared: adjust one side only)
+    Step 2: 2 in, 0 out, 32 would pass
+      Robot R3: 9.5 mm back
+    """
+
+  with_tool(() => expect_order(rows, order))
+}
+
+test "a stop that a step pushes out is listed, by a line that counts a blank one" with scenarios {
+  rows = """
+
+    R1,D1,1,0,0.1 R1,D1,-1,0,-0.1 R1,D1,0,1,-0.1 R1,D1,0,-1,0.1 R1,D1,1,0,0.1 R1,D1,-1,0,-0.1
+    R1,D1,0,1,-0.1 R1,D1,0,-1,0.1 R1,D2,3000,1,90.1 R1,D2,3000,-1,89.9 R1,D2,2999,0,89.9
+    R1,D2,3001,0,90.1 R1,D2,3000,1,90.1 R1,D2,3000,-1,89.9 R1,D2,2999,0,89.9 R1,D2,3001,0,90.1
+    R2,D1,13,0,0.1 R2,D1,11,0,-0.1 R2,D1,12,1,-0.1 R2,D1,12,-1,0.1 R2,D1,1,2,0 R2,D1,23,-2,0
+    R2,D1,12,1,-0.1 R2,D1,12,-1,0.1 R2,D2,3000,13,90.1 R2,D2,3000,11,89.9 R2,D2,2999,12,89.9
+    R2,D2,3001,12,90.1 R2,D2,3000,13,90.1 R2,D2,3000,11,89.9 R2,D2,2999,12,89.9 R2,D2,3001,12,90.1
+    R3,D1,1,0,0.1 R3,D1,-1,0,-0.1 R3,D1,0,1,-0.1 R3,D1,0,-1,0.1 R3,D1,1,0,0.1 R3,D1,-1,0,-0.1
+    R3,D1,0,1,-0.1 R3,D1,0,-1,0.1 R3,D2,3000,1,90.1 R3,D2,3000,-1,89.9 R3,D2,2999,0,89.9
+    R3,D2,3001,0,90.1 R3,D2,3000,1,90.1 R3,D2,3000,-1,89.9 R3,D2,2999,0,89.9 R3,D2,3001,0,90.1
+    """
+
+  order = """
+    33 of 48 passed
+    Step 1: 14 in, 1 out, 46 would pass
+      Robot R2: 12 mm back
+    Line 23: R2 at D1, 11 mm back (passed before)
+    Line 24: R2 at D1, 11 mm forward
+    """
+
+  with_tool(() => expect_order(rows, order))
+}

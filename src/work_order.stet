@@ -1,12 +1,19 @@
 // Writes a plan out as a work order, in plain text.
+import ./adjustments { Adjustment }
 import ./findings { Report }
-import ./plan { Miss, Plan }
+import ./plan { Miss, Plan, Step }
+import ./pose { Pose }
 import ./trial { StopLog }
 import ./wording
 
 pub fn write(log: StopLog, report: Report, plan: Plan) -> Text {
   var text = ""
   add_line(edit text, wording.pass_count(report.tally))
+  for at, step in plan.steps {
+    add_line(edit text, step_line(at + 1, step))
+    for adjustment in step.adjustments { add_line(edit text, adjustment_line(adjustment)) }
+  }
+
   for miss in plan.misses { add_line(edit text, miss_line(miss, log, report)) }
   text
 }
@@ -20,6 +27,17 @@ fn add_line(edit text: Text, line: Str) {
   text.push('\n')
 }
 
+fn step_line(number: Int, step: Step) -> Text {
+  "Step {number}: {step.effect.brought_in.with_commas()} in, "
+    + "{step.effect.pushed_out.with_commas()} out, {step.passing.with_commas()} would pass"
+}
+
+fn adjustment_line(adjustment: Adjustment) -> Text {
+  movement = wording.movement(Pose {}.minus(adjustment.offset))
+  note = if adjustment.subject is :together(_, _) { " (shared: adjust one side only)" } else { "" }
+  "  {wording.subject(adjustment.subject)}: {movement}{note}"
+}
+
 fn pairing(robot: Str, dock: Str) -> Text { "{robot} at {dock}" }
 
 fn miss_line(miss: Miss, log: StopLog, report: Report) -> Text {
@@ -28,5 +46,6 @@ fn miss_line(miss: Miss, log: StopLog, report: Report) -> Text {
   var line = "Line {log.lines[miss.row]}: {pairing(stop.robot, stop.dock)}, {place}"
   if report.left_out.wild.has(stop) { line.add(" (wild)") }
   if report.left_out.off.has(stop) { line.add(" (far pairing)") }
+  if report.tolerance.allows(stop.pose) { line.add(" (passed before)") }
   line
 }

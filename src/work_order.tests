@@ -48,3 +48,24 @@ test "a name is given in full, with each control character as a space" {
   expect order_for([stop("a\r\nb\t\u{1b}[0m", "{long}\u{7f}\u{85}<&>", 11_000)])[1..]
     == ["Line 2: a  b  [0m at {long}  <&>, 11 mm forward"]
 }
+
+test "a step's counts have commas" {
+  expect order_for(List.filled(1200, stop("R1", "D1", 12_000)))[1]
+    == "Step 1: 1,200 in, 0 out, 1,200 would pass"
+}
+
+test "a step moves a wild stop too, whose heading is given by the shorter way around" {
+  stops = List.filled(5, Pose { turn: 90_000 }) + [Pose { turn: -120_000 }, good]
+  expect order_for(stops.map(pose => Stop { robot: "R1", dock: "D1", pose })) == [
+    "1 of 7 passed",
+    "Step 1: 5 in, 1 out, 5 would pass",
+    "  R1 + D1: 90° clockwise (shared: adjust one side only)",
+    "Line 7: R1 at D1, 150° counterclockwise (wild)",
+    "Line 8: R1 at D1, 90° clockwise (wild) (passed before)",
+  ]
+}
+
+test "an offset that may be chance is no step, though it would gain" {
+  expect order_for([stop("R1", "D1", 11_000), stop("R1", "D1", 14_000)])
+    == ["0 of 2 passed", "Line 2: R1 at D1, 11 mm forward", "Line 3: R1 at D1, 14 mm forward"]
+}
