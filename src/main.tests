@@ -603,3 +603,26 @@ test "a stop that a step pushes out is listed, by a line that counts a blank one
 
   with_tool(() => expect_order(rows, order))
 }
+
+test "a robot and a dock that only gain together make one step" with scenarios {
+  rows = """
+    R1,D1,1,0,0.1 R1,D1,-1,0,-0.1 R1,D2,3000,-11,90.1 R1,D2,3000,-13,89.9 R1,D3,5999,0,180.1
+    R1,D3,6001,0,179.9 R1,D4,9000,-1,270.1 R1,D4,9000,1,269.9 R2,D1,13,0,0.1 R2,D1,11,0,-0.1
+    R2,D2,3000,1,90.1 R2,D2,3000,-1,89.9 R2,D2,2999,0,89.9 R2,D2,3001,0,90.1 R2,D2,3000,1,90.1
+    R2,D2,3000,-1,89.9 R2,D2,2999,0,89.9 R2,D2,3001,0,90.1 R2,D2,3000,1,90.1 R2,D2,3000,-1,89.9
+    R2,D2,2999,0,89.9 R2,D2,3001,0,90.1 R2,D3,5987,0,180.1 R2,D3,5989,0,179.9 R2,D4,9000,-13,270.1
+    R2,D4,9000,-11,269.9 R3,D1,1,0,0.1 R3,D1,-1,0,-0.1 R3,D2,3000,-11,90.1 R3,D2,3000,-13,89.9
+    R3,D3,5999,0,180.1 R3,D3,6001,0,179.9 R3,D4,9000,-1,270.1 R3,D4,9000,1,269.9 R4,D1,1,0,0.1
+    R4,D1,-1,0,-0.1 R4,D2,3000,-11,90.1 R4,D2,3000,-13,89.9 R4,D3,5999,0,180.1 R4,D3,6001,0,179.9
+    R4,D4,9000,-1,270.1 R4,D4,9000,1,269.9
+    """
+
+  order = """
+    30 of 42 passed
+    Step 1: 12 in, 0 out, 42 would pass
+      Robot R2: 12 mm back
+      Dock D2: 12 mm forward
+    """
+
+  with_tool(() => expect_order(rows, order))
+}

@@ -2,7 +2,7 @@
 import ./adjustments { Adjustment, Effect, Shifts }
 import ./findings { Finding, Report }
 import ./pose { Pose, Tolerance }
-import ./sequence
+import ./sequence { Choice }
 import ./trial { Stop }
 
 // `passing` is how many of the trial's stops would pass after it.
@@ -20,17 +20,31 @@ pub fn Plan.of(stops: [Stop], report: Report) -> Plan {
   var steps = List<Step>(), made = Shifts.of([]), passing = report.tally.passed
 
   // The search only chooses the steps. Each is counted afresh, on the measured stops.
-  for at in sequence.best(stops, candidates.map(adjustment_of), report.tolerance) {
-    adjustment = adjustment_of(candidates[at])
-    effect = made.effect_of(Shifts.of([adjustment]), candidates[at].stops, report.tolerance)
+  for choice in sequence.best(stops, candidates.map(adjustment_of), report.tolerance) {
+    (adjustments, moved) = chosen(candidates, choice)
+    effect = made.effect_of(Shifts.of(adjustments), moved, report.tolerance)
     if effect.gain() <= 0 { panic("a step was chosen that doesn't gain") }
 
-    made.add(adjustment)
+    for adjustment in adjustments { made.add(adjustment) }
     passing += effect.gain()
-    steps.push(Step { adjustments: [adjustment], effect, passing })
+    steps.push(Step { adjustments, effect, passing })
   }
 
   Plan { steps, misses: misses(stops, made, report.tolerance) }
+}
+
+// Returns a step's adjustments, and each stop that they move, once.
+fn chosen(candidates: [Finding], choice: Choice) -> (List<Adjustment>, List<Stop>) {
+  match choice {
+    :one(only) => ([adjustment_of(candidates[only])], candidates[only].stops)
+    :two(first, second) => {
+      (one, other) = (candidates[first], candidates[second])
+      (
+        [adjustment_of(one), adjustment_of(other)],
+        one.stops + other.stops.filter(stop => not one.subject.has(stop)),
+      )
+    }
+  }
 }
 
 fn adjustment_of(finding: Finding) -> Adjustment {

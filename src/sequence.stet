@@ -4,12 +4,22 @@ import ./adjustments { Adjustment, Effect }
 import ./pose { Pose, Tolerance }
 import ./trial { Stop }
 
-// Returns the positions of the candidates to adjust, in order. A tie goes to the earlier candidate.
-pub fn best(stops: [Stop], candidates: [Adjustment], tolerance: Tolerance) -> List<Size> {
-  var search = Search.new(stops, candidates, tolerance), chosen = List<Size>()
-  while search.best_alone() is some(candidate) {
-    search.make(candidate)
-    chosen.push(candidate)
+// The positions of the candidates that make up a step, in their order.
+pub type Choice = one(Size) | two(Size, Size)
+
+// A tie goes to the earlier candidate.
+pub fn best(stops: [Stop], candidates: [Adjustment], tolerance: Tolerance) -> List<Choice> {
+  var search = Search.new(stops, candidates, tolerance), chosen = List<Choice>()
+  while (search.best_one() else search.best_two()) is some(choice) {
+    match choice {
+      :one(only) => search.make(only)
+      :two(first, second) => {
+        search.make(first)
+        search.make(second)
+      }
+    }
+
+    chosen.push(choice)
   }
 
   chosen
@@ -18,13 +28,14 @@ pub fn best(stops: [Stop], candidates: [Adjustment], tolerance: Tolerance) -> Li
 // Where a stop is by now, and the unused candidates that would move it, in their order.
 type Place { pose: Pose, movers: List<Size> }
 
-// A candidate that has been used moves no stop, so it can't gain again.
+// A candidate that has been used moves no stop, so it adds nothing to a later choice.
 type Search {
   tolerance: Tolerance,
   offsets: List<Pose>,
   rows: List<List<Size>>,  // each candidate's stops
   places: List<Place>,
-  alone: List<Effect>,  // what each candidate would do next
+  alone: List<Effect>,                          // what each candidate would do next
+  overlaps: Map<(Size, Size), Effect> = Map(),  // what two would do together, less what each would
 }
 
 fn Search.new(stops: [Stop], candidates: [Adjustment], tolerance: Tolerance) -> Search {
@@ -63,8 +74,15 @@ fn places_of(stops: [Stop], candidates: [Adjustment]) -> List<Place> {
 // Adds a stop to the running counts, or with a weight of -1, takes it out of them.
 fn Search.count(edit self, row: Size, weight: Int) {
   place = @places[row]
-  for mover in place.movers {
-    @alone[mover] = @alone[mover].plus(effect_on(place.pose, @offsets[mover], @tolerance), weight)
+  for at, second in place.movers {
+    by_second = effect_on(place.pose, @offsets[second], @tolerance)
+    @alone[second] = @alone[second].plus(by_second, weight)
+    for first in place.movers[..at] {
+      by_first = effect_on(place.pose, @offsets[first], @tolerance)
+      by_both = effect_on(place.pose, @offsets[first].plus(@offsets[second]), @tolerance)
+      edit overlap = @overlaps.get_or_insert((first, second), Effect {})
+      overlap = overlap.plus(by_both, weight).plus(by_first.plus(by_second), -weight)
+    }
   }
 }
 
@@ -88,7 +106,18 @@ fn Search.make(edit self, candidate: Size) {
 // The least is the best.
 fn rank(effect: Effect) -> (Int, Int) { (-effect.gain(), effect.pushed_out) }
 
-fn Search.best_alone(self) -> Size? {
+fn Search.best_one(self) -> Choice? {
   candidate = try @alone.find_min_by(rank)
-  if @alone[candidate].gain() > 0 { candidate } else { none }
+  if @alone[candidate].gain() > 0 { :one(candidate) } else { none }
+}
+
+// Only two that share a stop have an overlap.
+fn Search.best_two(self) -> Choice? {
+  gaining = @overlaps.filter_map(((first, second), overlap) => {
+    effect = @alone[first].plus(@alone[second]).plus(overlap)
+    if effect.gain() > 0 { (rank(effect), first, second) } else { none }
+  })
+
+  (_, first, second) = try gaining.min()
+  :two(first, second)
 }

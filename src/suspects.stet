@@ -9,6 +9,14 @@ pub data Suspect { subject: Subject, stops: List<Stop> }
 
 pub fn Subject.of(group: Group) -> Subject { :together(group.robots, group.docks) }
 
+// Whether a correction to the subject would move this stop.
+pub fn Subject.has(self, stop: Stop) -> Bool {
+  match self {
+    :alone(side, name) => stop.name(side) == name
+    :together(robots, _) => robots.has(stop.robot)
+  }
+}
+
 // Whether the subject is one of these robots and docks, or is a group that has one.
 pub fn Subject.involves_any(self, members: Set<Subject>) -> Bool {
   :together(robots, docks) = self else return members.has(self)
