@@ -7,8 +7,9 @@ stop, separates steady offsets from random scatter, and says whether a robot or 
     tmp/main sample/docks.csv sample/stops.csv --along 10 --across 8 --heading 1 -o plot.svg
 
 `--along` and `--across` are the tolerance in millimeters, and `--heading` in degrees, each to either
-side. Without `-o`, the SVG is printed. The exit code is 1 for bad data, 2 for a wrong command line
-or a file that can't be read, and 3 if the picture can't be written.
+side. Without `-o`, the SVG is printed. With `--plan`, a work order is printed, and the picture is
+only made with `-o`. The exit code is 1 for bad data, 2 for a wrong command line or a file that can't
+be read, and 3 if the picture or the work order can't be written.
 
 ## The files
 Both are CSV, and other columns are ignored. A dock's row is the pose of a perfectly parked robot,
@@ -48,6 +49,28 @@ More stops settle it.
 partners, and two peers or more. One that's plainly shaky at 20 partners was found in 7 trials of 10
 with two peers, and nearly always with more. With few partners it's often missed. An offset that
 changes with the partner looks the same, until there are repeats.
+
+## The work order
+`--plan` prints what a technician should do, in order:
+
+    40 of 64 passed
+    Step 1: 12 in, 0 out, 52 would pass
+      Robot R1: 12 mm back
+    Inspect Robot R2: wide scatter
+    Inspect R5 at D3: far off
+    Line 42: R4 at D1, 700 mm back (wild)
+
+- **A step** moves all of one card's stops by its correction. It's counted on the measured stops, with
+  the earlier steps made, and always brings in more than it pushes out. The greatest gain comes first.
+  If none gains alone, two that share a stop may make one step. An offset that's slight, or may be
+  chance, is never a step. For a group, adjust its robots or its docks, and not both.
+- **Inspect** lists each fault that no step mends, and then each pairing that's far off.
+- **A line** is a row of the stops' file that would still fail, with where it would then be on the
+  axes that are out. It says if the stop is wild, is in a far pairing, or passed before the steps.
+
+**The steps are chosen one at a time,** so another set of them may pass more stops, and three
+corrections that only gain together aren't found. A group's step is counted on its robots' stops. If
+its docks are adjusted instead, a left-out stop between two groups won't end up where its line says.
 
 ## Wild stops and bad pairings
 A stop that went astray, such as an aborted approach, is left out of the offsets and scatter. It's

@@ -27,12 +27,14 @@ test "a work order is printed in place of the picture, which is the same if it's
     with scenarios {
   with_tool(() => {
     order = CommandResult {
-      stdout: "2 of 4 passed\nLine 4: R2 at North, 8 mm right\nLine 5: R2 at East, 2° clockwise\n",
+      stdout: "2 of 4 passed\nInspect 2 robots + 2 docks (with R1): wide scatter\n"
+        + "Line 4: R2 at North, 8 mm right\nLine 5: R2 at East, 2° clockwise\n",
     }
 
     expect run_command("docks stops {limits} --plan") == order
     expect run_command("docks stops {limits} --plan -o plot.svg") == order
-    expect read_file("plot.svg") == run_command("docks stops {limits}").stdout
+    picture = run_command("docks stops {limits}").stdout
+    expect read_file("plot.svg") == picture and picture.contains(">Wide scatter overall<")
   })
 }
 
@@ -622,6 +624,68 @@ test "a robot and a dock that only gain together make one step" with scenarios {
     Step 1: 12 in, 0 out, 42 would pass
       Robot R2: 12 mm back
       Dock D2: 12 mm forward
+    """
+
+  with_tool(() => expect_order(rows, order))
+}
+
+test "a fault that no step mends is inspected" with scenarios {
+  rows = """
+    R1,D1,1,0,0.1 R1,D1,-1,0,-0.1 R1,D1,0,1,-0.1 R1,D1,0,-1,0.1 R1,D2,3000,7,90.1 R1,D2,3000,5,89.9
+    R1,D2,2999,6,89.9 R1,D2,3001,6,90.1 R1,D3,5999,0,180.1 R1,D3,6001,0,179.9 R1,D3,6000,-1,179.9
+    R1,D3,6000,1,180.1 R2,D1,7,0,0.1 R2,D1,5,0,-0.1 R2,D1,6,1,-0.1 R2,D1,6,-1,0.1 R2,D2,3000,13,90.1
+    R2,D2,3000,11,89.9 R2,D2,2999,12,89.9 R2,D2,3001,12,90.1 R2,D3,5993,0,180.1 R2,D3,5995,0,179.9
+    R2,D3,5994,-1,179.9 R2,D3,5994,1,180.1 R3,D1,1,0,0.1 R3,D1,-1,0,-0.1 R3,D1,0,1,-0.1
+    R3,D1,0,-1,0.1 R3,D2,3000,7,90.1 R3,D2,3000,5,89.9 R3,D2,2999,6,89.9 R3,D2,3001,6,90.1
+    R3,D3,5999,0,180.1 R3,D3,6001,0,179.9 R3,D3,6000,-1,179.9 R3,D3,6000,1,180.1
+    """
+
+  order = """
+    32 of 36 passed
+    Step 1: 4 in, 0 out, 36 would pass
+      Robot R2: 6 mm back
+    Inspect Dock D2: offset left as it is
+    """
+
+  with_tool(() => expect_order(rows, order))
+}
+
+test "a work order has its steps, then what to inspect, and then the stops that would still fail"
+    with scenarios {
+  rows = """
+    R1,D1,13,0,0.1 R1,D1,11,0,-0.1 R1,D1,12,1,-0.1 R1,D1,12,-1,0.1 R1,D2,3000,13,90.1
+    R1,D2,3000,11,89.9 R1,D2,2999,12,89.9 R1,D2,3001,12,90.1 R1,D3,5987,0,180.1 R1,D3,5989,0,179.9
+    R1,D3,5988,-1,179.9 R1,D3,5988,1,180.1 R2,D1,14,0,0 R2,D1,-14,0,0 R2,D1,0,3,0 R2,D1,0,-3,0
+    R2,D2,3000,14,90 R2,D2,3000,-14,90 R2,D2,2997,0,90 R2,D2,3003,0,90 R2,D3,5986,0,180
+    R2,D3,6014,0,180 R2,D3,6000,-3,180 R2,D3,6000,3,180 R3,D1,1,0,0.1 R3,D1,-1,0,-0.1 R3,D1,0,1,-0.1
+    R3,D1,0,-1,0.1 R3,D2,3000,1,90.1 R3,D2,3000,-1,89.9 R3,D2,2999,0,89.9 R3,D2,3001,0,90.1
+    R3,D3,5999,0,180.1 R3,D3,6001,0,179.9 R3,D3,6000,-1,179.9 R3,D3,6000,1,180.1 R4,D1,1,0,0.1
+    R4,D1,-1,0,-0.1 R4,D1,0,1,-0.1 R4,D1,0,-1,0.1 R4,D1,-700,0,0 R4,D1,-700,0,0 R4,D2,3000,1,90.1
+    R4,D2,3000,-1,89.9 R4,D2,2999,0,89.9 R4,D2,3001,0,90.1 R4,D2,3000,-700,90 R4,D2,3000,-700,90
+    R4,D3,5999,0,180.1 R4,D3,6001,0,179.9 R4,D3,6000,-1,179.9 R4,D3,6000,1,180.1 R4,D3,5999,0,180.1
+    R4,D3,6001,0,179.9 R5,D1,1,0,0.1 R5,D1,-1,0,-0.1 R5,D1,0,1,-0.1 R5,D1,0,-1,0.1 R5,D2,3000,1,90.1
+    R5,D2,3000,-1,89.9 R5,D2,2999,0,89.9 R5,D2,3001,0,90.1 R5,D3,6000,-80,182 R5,D3,6000,-81,182
+    """
+
+  order = """
+    40 of 64 passed
+    Step 1: 12 in, 0 out, 52 would pass
+      Robot R1: 12 mm back
+    Inspect Robot R2: wide scatter
+    Inspect Robot R4: often goes astray
+    Inspect R5 at D3: far off
+    Line 14: R2 at D1, 14 mm forward
+    Line 15: R2 at D1, 14 mm back
+    Line 18: R2 at D2, 14 mm forward
+    Line 19: R2 at D2, 14 mm back
+    Line 22: R2 at D3, 14 mm forward
+    Line 23: R2 at D3, 14 mm back
+    Line 42: R4 at D1, 700 mm back (wild)
+    Line 43: R4 at D1, 700 mm back (wild)
+    Line 48: R4 at D2, 700 mm back (wild)
+    Line 49: R4 at D2, 700 mm back (wild)
+    Line 64: R5 at D3, 80 mm left, 2° counterclockwise (far pairing)
+    Line 65: R5 at D3, 81 mm left, 2° counterclockwise (far pairing)
     """
 
   with_tool(() => expect_order(rows, order))

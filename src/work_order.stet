@@ -14,6 +14,15 @@ pub fn write(log: StopLog, report: Report, plan: Plan) -> Text {
     for adjustment in step.adjustments { add_line(edit text, adjustment_line(adjustment)) }
   }
 
+  for inspection in plan.inspections {
+    faults = inspection.faults.map(fault => fault.words).join(", ")
+    add_line(edit text, "Inspect {wording.subject(inspection.subject)}: {faults}")
+  }
+
+  for far in plan.far_pairings {
+    add_line(edit text, "Inspect {pairing(far.robot, far.dock)}: far off")
+  }
+
   for miss in plan.misses { add_line(edit text, miss_line(miss, log, report)) }
   text
 }

@@ -69,3 +69,39 @@ test "an offset that may be chance is no step, though it would gain" {
   expect order_for([stop("R1", "D1", 11_000), stop("R1", "D1", 14_000)])
     == ["0 of 2 passed", "Line 2: R1 at D1, 11 mm forward", "Line 3: R1 at D1, 14 mm forward"]
 }
+
+fn inspected(stops: [Stop]) -> List<Text> {
+  order_for(stops).filter(line => line.starts_with("Inspect"))
+}
+
+test "far pairings are inspected by robot and then dock, with R2 before R10" {
+  far = [("R10", "D1"), ("R2", "D10"), ("R2", "D9")]
+  var stops = full_trial(List.filled(10, good), List.filled(10, good), 2).reversed()
+  for edit it in stops {
+    if far.has((it.robot, it.dock)) { it.pose.left = 80_000 }
+  }
+
+  expect inspected(stops)
+    == ["Inspect R2 at D9: far off", "Inspect R2 at D10: far off", "Inspect R10 at D1: far off"]
+}
+
+// R1 is 30 mm to the left, and aborts 8 times. It's this far long or short at its other stops.
+fn with_three_faults(scatter: Int) -> List<Stop> {
+  var stops = full_trial([Pose { left: 30_000 }, good, good], [good], 40)
+  for at, edit it in stops[..40] {
+    it.pose.forward = if at < 8 { -700_000 } else if at % 2 == 0 { scatter } else { -scatter }
+  }
+
+  stops
+}
+
+test "one line has all the faults that no step mends" {
+  expect inspected(with_three_faults(14_000))
+    == ["Inspect Robot R1: offset left as it is, wide scatter, often goes astray"]
+  expect inspected(with_three_faults(9000)) == ["Inspect Robot R1: wide scatter, often goes astray"]
+}
+
+test "a lone pair is inspected together" {
+  stops = [-14_000, 14_000, -14_000, 14_000].map(forward => stop("R1", "D1", forward))
+  expect inspected(stops) == ["Inspect R1 + D1: wide scatter"]
+}
