@@ -1,6 +1,6 @@
 // Makes adjustments one step after another, and counts what each step does to the measured stops.
-import ./pose { Pose, Tolerance }
-import ./suspects { Subject }
+import ./pose { Pose, Tolerance, is_inside }
+import ./suspects { Subject, is_stop_of }
 import ./trial { Stop }
 
 // `offset` is taken from each of the subject's stops.
@@ -17,37 +17,124 @@ pub fn Effect.plus(self, other: Effect, times: Int = 1) -> Effect {
   }
 }
 
-// What some adjustments take from each robot's stops, and from each dock's.
-pub type Shifts { robots: Map<Text, Pose> = Map(), docks: Map<Text, Pose> = Map() }
+// A Pose whose numbers have no limit.
+pub spec data Place { forward: Int, left: Int, turn: Int }
 
-pub fn Shifts.of(adjustments: [Adjustment]) -> Shifts {
-  var shifts = Shifts {}
-  for adjustment in adjustments { shifts.add(adjustment) }
-  shifts
-}
-
-pub fn Shifts.add(edit self, adjustment: Adjustment) {
-  match adjustment.subject {
-    :alone(:robot, name) => add_to(edit @robots, name, adjustment.offset)
-    :alone(:dock, name) => add_to(edit @docks, name, adjustment.offset)
-    :together(robots, _) => for name in Set.of(robots) {
-      add_to(edit @robots, name, adjustment.offset)
-    }
+// Where a stop would be after these adjustments. The claims about a plan all go by this.
+pub spec fn place_after(stop: Stop, made: [Adjustment]) -> Place {
+  Place {
+    forward: stop.pose.forward - made.sum(it => taken_from(stop, it).forward),
+    left: stop.pose.left - made.sum(it => taken_from(stop, it).left),
+    turn: stop.pose.turn - made.sum(it => taken_from(stop, it).turn),
   }
 }
 
-fn add_to(edit shifts: Map<Text, Pose>, name: Text, offset: Pose) {
-  shifts[name] = (shifts.get(name) else Pose {}).plus(offset)
+spec fn taken_from(stop: Stop, adjustment: Adjustment) -> Pose {
+  if is_stop_of(adjustment.subject, stop) { adjustment.offset } else { Pose {} }
+}
+
+pub spec fn is_at(pose: Pose, place: Place) -> Bool {
+  pose.forward == place.forward and pose.left == place.left and pose.turn == place.turn
+}
+
+pub spec fn passes_after(stop: Stop, made: [Adjustment], tolerance: Tolerance) -> Bool {
+  place = place_after(stop, made)
+  is_inside(tolerance, place.forward, place.left, place.turn)
+}
+
+// Whether these are the counts for going from the adjustments `before` to those `after`.
+pub spec fn Effect.is_true_to(
+  self,
+  stops: [Stop],
+  before: [Adjustment],
+  after: [Adjustment],
+  tolerance: Tolerance,
+) -> Bool {
+  @brought_in == stops.count(
+    it => not passes_after(it, before, tolerance) and passes_after(it, after, tolerance)
+  )
+    and @pushed_out == stops.count(
+      it => passes_after(it, before, tolerance) and not passes_after(it, after, tolerance)
+    )
+}
+
+// What the adjustments in `made` take from each robot's stops, and from each dock's.
+pub type Shifts {
+  robots: Map<Text, Pose> = Map(),
+  docks: Map<Text, Pose> = Map(),
+  pub readonly made: ProofOnly<List<Adjustment>> = proof_only([]),
+}
+  claim every stop: Stop { shifted(stop, @robots, @docks) == place_after(stop, @made) }
+
+spec fn shifted(stop: Stop, robots: Map<Text, Pose>, docks: Map<Text, Pose>) -> Place {
+  (robot, dock) = (shift_of(robots, stop.robot), shift_of(docks, stop.dock))
+  Place {
+    forward: stop.pose.forward - robot.forward - dock.forward,
+    left: stop.pose.left - robot.left - dock.left,
+    turn: stop.pose.turn - robot.turn - dock.turn,
+  }
+}
+
+fn shift_of(shifts: Map<Text, Pose>, name: Text) -> Pose { shifts.get(name) else Pose {} }
+
+pub fn Shifts.of(adjustments: [Adjustment]) -> Shifts {
+  claim result.made == adjustments
+
+  var shifts = Shifts {}
+  shifts.add_all(adjustments)
+  shifts
+}
+
+pub fn Shifts.add_all(edit self, adjustments: [Adjustment]) {
+  claim @made == old @made + adjustments
+
+  for adjustment in adjustments { @add(adjustment) }
+}
+
+fn Shifts.add(edit self, adjustment: Adjustment) {
+  claim @made == old @made + [adjustment]
+
+  match adjustment.subject {
+    :alone(:robot, name) => add_to(edit @robots, Set.of([name]), adjustment.offset)
+    :alone(:dock, name) => add_to(edit @docks, Set.of([name]), adjustment.offset)
+    :together(robots, _) => add_to(edit @robots, Set.of(robots), adjustment.offset)
+  }
+
+  @made = proof_only(@made + [adjustment])
+}
+
+fn add_to(edit shifts: Map<Text, Pose>, names: Set<Text>, offset: Pose) {
+  claim every name: Text {
+    is_sum(
+      shift_of(shifts, name),
+      shift_of(old shifts, name),
+      if names.has(name) { offset } else { Pose {} },
+    )
+  }
+
+  for name in names { shifts[name] = shift_of(shifts, name).plus(offset) }
+}
+
+spec fn is_sum(sum: Pose, one: Pose, other: Pose) -> Bool {
+  sum.forward == one.forward + other.forward
+    and sum.left == one.left + other.left
+    and sum.turn == one.turn + other.turn
 }
 
 fn Shifts.of_stop(self, stop: Stop) -> Pose {
-  (@robots.get(stop.robot) else Pose {}).plus(@docks.get(stop.dock) else Pose {})
+  shift_of(@robots, stop.robot).plus(shift_of(@docks, stop.dock))
 }
 
-pub fn Shifts.place(self, stop: Stop) -> Pose { stop.pose.minus(@of_stop(stop)) }
+pub fn Shifts.place(self, stop: Stop) -> Pose {
+  claim is_at(result, place_after(stop, @made))
+
+  stop.pose.minus(@of_stop(stop))
+}
 
 // Returns what `next` would do to these stops, on top of the shifts that have been made.
 pub fn Shifts.effect_of(self, next: Shifts, stops: [Stop], tolerance: Tolerance) -> Effect {
+  claim result.is_true_to(stops, @made, @made + next.made, tolerance)
+
   var effect = Effect {}
   for stop in stops {
     place = @place(stop)

@@ -1,10 +1,11 @@
 // Works out what a technician should do about a trial, and which stops would still fail.
-import ./adjustments { Adjustment, Effect, Shifts }
+import ./adjustments { Adjustment, Effect, Shifts, is_at, passes_after, place_after }
 import ./findings { Finding, Report }
 import ./groups
 import ./pose { Pose, Tolerance }
 import ./sequence { Choice }
-import ./suspects { Subject }
+import ./suspects { Subject, is_stop_of, stops_of }
+import ./tally { passes }
 import ./trial { Stop }
 
 // `passing` is how many of the trial's stops would pass after it.
@@ -32,22 +33,82 @@ pub data Plan {
   misses: List<Miss>,
 }
 
-// `report` is of these stops.
+spec fn made_by(steps: [Step]) -> [Adjustment] { steps.flat_map(step => step.adjustments) }
+
+// Whether a step gains, and its counts are of all the trial's stops with the earlier ones made.
+spec fn Step.is_true_to(self, stops: [Stop], earlier: [Adjustment], tolerance: Tolerance) -> Bool {
+  @effect.is_true_to(stops, earlier, earlier + @adjustments, tolerance)
+    and @passing == stops.count(stop => passes_after(stop, earlier + @adjustments, tolerance))
+    and @effect.brought_in > @effect.pushed_out
+}
+
+// Whether these are just the stops that would fail, in order, and where they would be.
+spec fn are_misses(
+  listed: [Miss],
+  stops: [Stop],
+  made: [Adjustment],
+  tolerance: Tolerance,
+) -> Bool {
+  (every miss in listed {
+    miss.row < stops.size
+      and not passes_after(stops[miss.row], made, tolerance)
+      and is_at(miss.pose, place_after(stops[miss.row], made))
+  })
+    and (every row, stop in stops {
+      passes_after(stop, made, tolerance) or any miss in listed { miss.row == row }
+    })
+    and every at in 1..listed.size { listed[at - 1].row < listed[at].row }
+}
+
+spec fn is_correction_of(adjustment: Adjustment, finding: Finding) -> Bool {
+  adjustment.subject == finding.subject and adjustment.offset == finding.correction.offset
+}
+
+spec fn is_left_with(finding: Finding, fault: Fault, made: [Adjustment]) -> Bool {
+  match fault {
+    :offset => finding.offset is :costly and every it in made { it.subject != finding.subject }
+    :scatter => finding.spread is :wide
+    :astray => finding.astray is :often
+  }
+}
+
+// Whether these are just the faults that the findings are left with.
+spec fn are_inspections(listed: [Inspection], findings: [Finding], made: [Adjustment]) -> Bool {
+  (every finding in findings {
+    (every fault: Fault { not is_left_with(finding, fault, made) })
+      or any inspection in listed { inspection.is_of(finding, made) }
+  })
+    and every inspection in listed {
+      any finding in findings { inspection.is_of(finding, made) }
+    }
+}
+
+spec fn Inspection.is_of(self, finding: Finding, made: [Adjustment]) -> Bool {
+  @subject == finding.subject
+    and @faults.size > 0
+    and every fault: Fault { @faults.has(fault) == is_left_with(finding, fault, made) }
+}
+
 pub fn Plan.of(stops: [Stop], report: Report) -> Plan {
-  candidates = report.findings.filter(it => it.offset is :costly | :steady | :differs)
-  var steps = List<Step>(), made = Shifts.of([]), passing = report.tally.passed
-
-  // The search only chooses the steps. Each is counted afresh, on the measured stops.
-  for choice in sequence.best(stops, candidates.map(adjustment_of), report.tolerance) {
-    (adjustments, moved) = chosen(candidates, choice)
-    effect = made.effect_of(Shifts.of(adjustments), moved, report.tolerance)
-    if effect.gain() <= 0 { panic("a step was chosen that doesn't gain") }
-
-    for adjustment in adjustments { made.add(adjustment) }
-    passing += effect.gain()
-    steps.push(Step { adjustments, effect, passing })
+  proved require report.tally.passed == stops.count(stop => passes(stop, report.tolerance))
+  proved require every finding in report.findings {
+    finding.stops == stops_of(finding.subject, stops)
   }
 
+  claim every at, step in result.steps {
+    step.is_true_to(stops, made_by(result.steps[..at]), report.tolerance)
+  }
+
+  claim are_misses(result.misses, stops, made_by(result.steps), report.tolerance)
+  claim are_inspections(result.inspections, report.findings, made_by(result.steps))
+  claim every adjustment in made_by(result.steps) {
+    any finding in report.findings {
+      is_correction_of(adjustment, finding) and finding.offset is :costly | :steady | :differs
+    }
+  }
+
+  candidates = report.findings.filter(it => it.offset is :costly | :steady | :differs)
+  (steps, made) = steps_for(stops, candidates, report.tally.passed, report.tolerance)
   Plan {
     steps,
     inspections: inspections(report.findings, steps),
@@ -56,8 +117,131 @@ pub fn Plan.of(stops: [Stop], report: Report) -> Plan {
   }
 }
 
-// Returns a step's adjustments, and each stop that they move, once.
-fn chosen(candidates: [Finding], choice: Choice) -> (List<Adjustment>, List<Stop>) {
+// The search only chooses the steps. Each is counted afresh, on the measured stops.
+fn steps_for(
+  stops: [Stop],
+  candidates: [Finding],
+  passed: Int,
+  tolerance: Tolerance,
+) -> (List<Step>, Shifts) {
+  proved require passed == stops.count(stop => passes(stop, tolerance))
+  proved require every finding in candidates { finding.stops == stops_of(finding.subject, stops) }
+
+  claim every at, step in result.0 { step.is_true_to(stops, made_by(result.0[..at]), tolerance) }
+  claim result.1.made == made_by(result.0)
+  claim every adjustment in made_by(result.0) {
+    any finding in candidates { is_correction_of(adjustment, finding) }
+  }
+
+  var steps = List<Step>(), made = Shifts.of([]), passing = passed
+  for choice in sequence.best(stops, candidates.map(adjustment_of), tolerance) {
+    invariant made.made == made_by(steps)
+    invariant passing == stops.count(stop => passes_after(stop, made.made, tolerance))
+    invariant every at, step in steps { step.is_true_to(stops, made_by(steps[..at]), tolerance) }
+    invariant every adjustment in made.made {
+      any finding in candidates { is_correction_of(adjustment, finding) }
+    }
+
+    (adjustments, moved) = chosen(candidates, choice, proof_only(stops))
+    effect = made.effect_of(Shifts.of(adjustments), moved, tolerance)
+    proof only_moved_stops_count(effect, stops, made, adjustments, tolerance)
+    if effect.gain() <= 0 { panic("a step was chosen that doesn't gain") }
+
+    made.add_all(adjustments)
+    passing += effect.gain()
+    steps.push(Step { adjustments, effect, passing })
+  }
+
+  (steps, made)
+}
+
+// The stops that a step has to be counted on, each of them once.
+spec fn moved_by(step: [Adjustment], stops: [Stop]) -> [Stop] {
+  match step {
+    [only] => stops.filter(stop => is_stop_of(only.subject, stop))
+    [one, other] => stops.filter(stop => is_stop_of(one.subject, stop))
+      + stops
+        .filter(stop => is_stop_of(other.subject, stop))
+        .filter(stop => not is_stop_of(one.subject, stop))
+    else => stops
+  }
+}
+
+proof fn only_moved_stops_count(
+  effect: Effect,
+  stops: [Stop],
+  shifts: Shifts,
+  step: [Adjustment],
+  tolerance: Tolerance,
+) {
+  require effect.is_true_to(moved_by(step, stops), shifts.made, shifts.made + step, tolerance)
+
+  claim effect.is_true_to(stops, shifts.made, shifts.made + step, tolerance)
+  claim stops.count(stop => passes_after(stop, shifts.made + step, tolerance))
+    == stops.count(stop => passes_after(stop, shifts.made, tolerance))
+      + effect.brought_in
+      - effect.pushed_out
+
+  match step {
+    [only] => {
+      prove every stop in stops {
+        is_stop_of(only.subject, stop)
+          or passes_after(stop, shifts.made + step, tolerance)
+            == passes_after(stop, shifts.made, tolerance)
+      }
+    }
+    [one, other] => {
+      prove every stop in stops {
+        is_stop_of(one.subject, stop)
+          or is_stop_of(other.subject, stop)
+          or passes_after(stop, shifts.made + step, tolerance)
+            == passes_after(stop, shifts.made, tolerance)
+      }
+
+      count_in_two_parts(
+        stops,
+        it => is_stop_of(one.subject, it),
+        it => is_stop_of(other.subject, it),
+        it => not passes_after(it, shifts.made, tolerance)
+          and passes_after(it, shifts.made + step, tolerance),
+      )
+      count_in_two_parts(
+        stops,
+        it => is_stop_of(one.subject, it),
+        it => is_stop_of(other.subject, it),
+        it => passes_after(it, shifts.made, tolerance)
+          and not passes_after(it, shifts.made + step, tolerance),
+      )
+    }
+    else => {}
+  }
+}
+
+proof fn count_in_two_parts(
+  stops: [Stop],
+  one: fn(Stop) -> Bool,
+  other: fn(Stop) -> Bool,
+  counts: fn(Stop) -> Bool,
+) {
+  require every stop in stops { one(stop) or other(stop) or not counts(stop) }
+
+  claim (stops.filter(one) + stops.filter(other).filter(stop => not one(stop))).count(counts)
+    == stops.count(counts)
+}
+
+// Returns a step's adjustments, and the stops that they move.
+fn chosen(
+  candidates: [Finding],
+  choice: Choice,
+  stops: ProofOnly<[Stop]>,
+) -> (List<Adjustment>, List<Stop>) {
+  proved require every finding in candidates { finding.stops == stops_of(finding.subject, stops) }
+
+  claim result.1 == moved_by(result.0, stops)
+  claim every adjustment in result.0 {
+    any finding in candidates { is_correction_of(adjustment, finding) }
+  }
+
   match choice {
     :one(only) => ([adjustment_of(candidates[only])], candidates[only].stops)
     :two(first, second) => {
@@ -75,6 +259,8 @@ fn adjustment_of(finding: Finding) -> Adjustment {
 }
 
 fn inspections(findings: [Finding], steps: [Step]) -> List<Inspection> {
+  claim are_inspections(result, findings, made_by(steps))
+
   adjusted = Set.of(steps.flat_map(step => step.adjustments).map(it => it.subject))
   var found = List<Inspection>()
   for finding in findings {
@@ -96,6 +282,8 @@ fn pairings_of(stops: [Stop]) -> List<Pairing> {
 }
 
 fn misses(stops: [Stop], made: Shifts, tolerance: Tolerance) -> List<Miss> {
+  claim are_misses(result, stops, made.made, tolerance)
+
   var found = List<Miss>()
   for row, stop in stops {
     pose = made.place(stop)

@@ -11,6 +11,8 @@ pub fn Subject.of(group: Group) -> Subject { :together(group.robots, group.docks
 
 // Whether a correction to the subject would move this stop.
 pub fn Subject.has(self, stop: Stop) -> Bool {
+  claim result == is_stop_of(self, stop)
+
   match self {
     :alone(side, name) => stop.name(side) == name
     :together(robots, _) => robots.has(stop.robot)
@@ -35,6 +37,10 @@ pub spec fn is_named(subject: Subject, side: Side, name: Text) -> Bool {
     :alone(its_side, its_name) => its_side == side and its_name == name
     :together(robots, docks) => if side is :robot { robots.has(name) } else { docks.has(name) }
   }
+}
+
+pub spec fn is_stop_of(subject: Subject, stop: Stop) -> Bool {
+  is_named(subject, :robot, stop.robot) or subject == :alone(:dock, stop.dock)
 }
 
 // A group has its robots' stops. Only a wild one can be at another group's dock.
