@@ -425,7 +425,7 @@ pub proof fn lone_pair_is_never_accused_alone(
   }
 }
 
-spec fn is_lone_pair(report: Report, stops: [Stop], robot: Text, dock: Text) -> Bool {
+pub spec fn is_lone_pair(report: Report, stops: [Stop], robot: Text, dock: Text) -> Bool {
   were_only_together(stops, robot, dock)
     or were_only_together(report.not_wild(stops), robot, dock)
     or were_only_together(report.evidence(stops), robot, dock)

@@ -1,6 +1,6 @@
 // Works out what a technician should do about a trial, and which stops would still fail.
 import ./adjustments { Adjustment, Effect, Shifts, is_at, passes_after, place_after }
-import ./findings { Finding, Report }
+import ./findings { Finding, Report, is_lone_pair }
 import ./groups
 import ./pose { Pose, Tolerance }
 import ./sequence { Choice }
@@ -89,6 +89,12 @@ spec fn Inspection.is_of(self, finding: Finding, made: [Adjustment]) -> Bool {
     and every fault: Fault { @faults.has(fault) == is_left_with(finding, fault, made) }
 }
 
+// Whether a technician would be sent to the subject.
+spec fn Plan.names(self, subject: Subject) -> Bool {
+  (any adjustment in made_by(@steps) { adjustment.subject == subject })
+    or any inspection in @inspections { inspection.subject == subject }
+}
+
 pub fn Plan.of(stops: [Stop], report: Report) -> Plan {
   proved require report.tally.passed == stops.count(stop => passes(stop, report.tolerance))
   proved require every finding in report.findings {
@@ -107,6 +113,17 @@ pub fn Plan.of(stops: [Stop], report: Report) -> Plan {
     }
   }
 
+  // No fault in the picture is passed over, and nothing else is inspected.
+  claim every finding in report.findings {
+    if finding.is_at_fault() { result.names(finding.subject) }
+  }
+
+  claim every inspection in result.inspections {
+    any finding in report.findings {
+      finding.subject == inspection.subject and finding.is_at_fault()
+    }
+  }
+
   candidates = report.findings.filter(it => it.offset is :costly | :steady | :differs)
   (steps, made) = steps_for(stops, candidates, report.tally.passed, report.tolerance)
   Plan {
@@ -115,6 +132,21 @@ pub fn Plan.of(stops: [Stop], report: Report) -> Plan {
     far_pairings: pairings_of(report.left_out.off.keys()),
     misses: misses(stops, made, report.tolerance),
   }
+}
+
+pub proof fn lone_pair_is_never_named_alone(
+  stops: [Stop],
+  tolerance: Tolerance,
+  robot: Text,
+  dock: Text,
+) {
+  claim if Report.of(stops, tolerance) returns report and Plan.of(stops, report) returns plan {
+    if is_lone_pair(report, stops, robot, dock) {
+      not plan.names(:alone(:robot, robot)) and not plan.names(:alone(:dock, dock))
+    }
+  }
+
+  findings.lone_pair_is_never_accused_alone(stops, tolerance, robot, dock)
 }
 
 // The search only chooses the steps. Each is counted afresh, on the measured stops.
