@@ -1,10 +1,11 @@
 #!/usr/bin/env python3
-"""Checks the pictures of 300 drawn trials from outside. Their docks face every way."""
+"""Checks the pictures and work orders of 300 drawn trials from outside. Their docks face every way."""
 import math
 import random
 from pathlib import Path
 
 import recount
+import replay
 from recount import Stop
 
 TOLERANCES = [(10, 8, 1), (5, 20, 2.5), (0.5, 0.5, 0.1), (100, 60, 10)]
@@ -62,7 +63,7 @@ def write_files(rng, stops, folder):
             print(robot, dock, *(f"{part:.6f}" for part in place), sep=",", file=file)
 
 
-seen = set()
+seen, adjusted = set(), []
 for seed in range(300):
     rng = random.Random(seed)
     tolerance = rng.choice(TOLERANCES)
@@ -70,10 +71,11 @@ for seed in range(300):
     strays = draw_stray(rng, stops, tolerance) if seed % 2 else []
     write_files(rng, strays + stops, Path("."))
     try:
-        _, verdicts = recount.check(Path("."), tolerance, wild_rows=range(len(strays)))
+        picture = recount.check(Path("."), tolerance, wild_rows=range(len(strays)))
+        adjusted += replay.check(Path("."), tolerance, picture, wild_rows=range(len(strays)))
     except AssertionError as error:
         raise AssertionError(f"the trial with seed {seed}") from error
-    seen.update(verdicts.values())
+    seen.update(picture.verdicts.values())
 
 # The trials have to reach each kind of blame, or the checks on it would show nothing.
 assert seen >= {
@@ -81,3 +83,4 @@ assert seen >= {
     "Dock at fault: steady offset",
     "Shared offset: can’t tell robot from dock",
 }, seen
+assert all(sum(kind in title for title in adjusted) >= 20 for kind in ("Robot ", "Dock ", " + "))

@@ -35,3 +35,18 @@ test "$(grep -c 'at fault' plot.svg)" = 4
 test "$(grep -c 'Dock at fault: often goes astray' plot.svg)" = 2
 grep -qF '>15 mm back<' plot.svg
 grep -qF '>15 mm left<' plot.svg
+
+# Each of the two steps leaves their pairing to the other. D99's and D199's aborted stops remain.
+"$PROGRAM" docks.csv aborted.csv --along 10 --across 10 --heading 1 --plan > plan.txt
+head -n 7 plan.txt > top.txt
+cmp top.txt - <<END
+198,403 of 200,000 passed
+Step 1: 998 in, 0 out, 199,401 would pass
+  Dock D9: 15 mm left
+Step 2: 399 in, 0 out, 199,800 would pass
+  Robot R7: 15 mm back
+Inspect Dock D99: often goes astray
+Inspect Dock D199: often goes astray
+END
+test "$(grep -c '^Line [0-9]*000: .* back (wild)$' plan.txt)" = 200
+test "$(wc -l < plan.txt)" = 207

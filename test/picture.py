@@ -1,11 +1,15 @@
 #!/usr/bin/env python3
-"""Checks the sample's picture from outside."""
+"""Checks the sample's picture and its work order from outside."""
 from pathlib import Path
 
 import recount
+import replay
 
-ranking, verdicts = recount.check(Path(__file__).resolve().parent.parent / "sample", (10, 8, 1))
+folder, tolerance = Path(__file__).resolve().parent.parent / "sample", (10, 8, 1)
+picture = recount.check(folder, tolerance)
+ranking, verdicts = picture.ranking, picture.verdicts
 assert ranking == ["Robot R2", "Dock Conveyor", "R5 + Cold-store", "Robot R4"], ranking
+assert replay.check(folder, tolerance, picture) == ranking
 
 # These are the faults that the sample was made with.
 assert verdicts == {

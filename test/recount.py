@@ -17,6 +17,7 @@ DIRECTIONS = {
 
 # A miss is forward and left in millimeters, and a turn in degrees. A tolerance has the same parts.
 Stop = namedtuple("Stop", "robot dock miss")
+Picture = namedtuple("Picture", "source stops titles_of offsets ranking verdicts")
 
 
 def read_stops(folder):
@@ -217,12 +218,17 @@ def check_summary(lines, stops, group_of, offsets, tolerance):
     ]
 
 
-def check(folder, tolerance, wild_rows=()):
-    """Runs the program on a folder's two files, and returns its ranking and its verdicts."""
-    picture = ET.fromstring(subprocess.check_output([
+def command(folder, tolerance):
+    return [
         os.environ["PROGRAM"], folder / "docks.csv", folder / "stops.csv",
         *(f"--{name}={limit}" for name, limit in zip(("along", "across", "heading"), tolerance)),
-    ]))
+    ]
+
+
+def check(folder, tolerance, wild_rows=()):
+    """Runs the program on a folder's two files, and returns what its picture says."""
+    source = subprocess.check_output(command(folder, tolerance))
+    picture = ET.fromstring(source)
 
     stops = list(read_stops(folder))
     typical = [stop for row, stop in enumerate(stops) if row not in wild_rows]
@@ -262,4 +268,4 @@ def check(folder, tolerance, wild_rows=()):
         elif title in verdicts or title in ranking or any(offsets[title]):
             assert title in compared(typical)
 
-    return ranking, verdicts
+    return Picture(source, stops, titles_of, offsets, ranking, verdicts)
