@@ -3,10 +3,13 @@
 ## Open questions about the spec
 Each says what the program does today.
 1. **Should a dock whose wild stops are all one robot's still excuse that robot?** It does, since the
-   two-partner rule was to change nothing else. So a robot that aborts at two quiet docks can go
-   unblamed, if each of them meets rule 13's test by those stops alone. The work order still lists the
-   stops. Such a dock could be taken not to meet the test, but then one pairing's aborts would more
-   often get a robot that has only that dock blamed.
+   two-partner rule was to change nothing else. With two robots at eight docks, one that aborts 4
+   stops of 10 at two of them goes unblamed, as those docks meet rule 13's test by its stops alone.
+   The work order still lists the stops. Such a dock could be taken not to meet the test, but then one
+   pairing's aborts would more often get a robot that has only that dock blamed.
+2. **Should the two-partner rule reach a verdict of wide scatter?** It does in one case. A robot that
+   aborts at just one dock, and scatters at just one other, was blamed for that scatter only because
+   it often went astray. Now it's blamed for neither, and the same goes for a dock.
 
 ## Rules that must always hold
 1. A stop passes only if both its position and its heading are in tolerance, whichever way its dock

@@ -115,7 +115,7 @@ Some strays can't be recognized:
   In a small trial it can still hide a fault.
 
 ## What's proved, and what's tested
-These are proved for every trial that gets a picture, once its stops are in their docks' frames and
+These are proved for every trial that gets a picture or a work order, once its stops are in their docks' frames and
 rounded to 0.001 mm and 0.001°. They hold whichever stops are left out of the fit.
 - A stop passes, and is given the mark of a pass, exactly when both its position and its heading are
   in tolerance.
@@ -138,22 +138,36 @@ rounded to 0.001 mm and 0.001°. They hold whichever stops are left out of the f
   overall one makes the number that the fit was made without.
 - The count that would fail with every offset taken away is exact for that fit, and takes in the
   stops that were left out.
+- A work order's step is made of cards' own corrections, for offsets that were judged a fault, steady
+  or different from their peers'. Its three counts are exactly those of all the measured stops, with
+  the earlier steps made.
+- The stops that it lists are exactly those that would fail after all the steps, in order, and each
+  is placed where it would then be.
+- Each robot, dock or group that's at fault is adjusted or inspected. An inspection has just those of
+  its faults that no step mends. Neither of a pair that was only tested together is adjusted or
+  inspected alone.
 
-**Checked on every run:** that leaving stops out puts no robot or dock outside every group. Given
+**Checked on every run:** that every step gains, and that leaving stops out puts no robot or dock outside every group. Given
 that, it's proved that each is in a group's plot, and so that every stop is. Overflow and indexes are
-checked at run time too. A failed check stops the run, with no picture.
+checked at run time too. A failed check stops the run, with no work order, and with no picture unless
+it was already saved.
 
 **The rest is only tested:** reading the files, the rotation, that a group is just the robots and
 docks that are linked, that the circle is the smallest (to 0.002 mm), which stops are wild, which
 pairings are bad, the fit and its rounding, the ellipses, who is judged to be at fault or to differ,
-and putting the plots, counts and verdicts on the page.
+and putting the plots, pointers, counts and verdicts on the page. So is the rest of the work order:
+that the best step is taken and none that gains is left, that no correction is used twice, the far
+pairings, the order of the inspections, and its text, with each line's number, axes and notes.
 - That good equipment isn't blamed is tested on every table of three robots and three docks, and on
   thousands of drawn sparse trials with one member that's off or shaky.
 - Drawn trials of many shapes check that one stray, one bad pairing or one aborted visit changes no
   blame, and that neither does the order of the rows, or a small offset on an axis where nothing fails.
 - Who often goes astray is checked against a plain model of the rule, on 1,000 drawn trials.
+- The choice of steps is checked against a plain model too, on 2,000 drawn trials.
 - A script that shares no code with the program works out the plots, marks, counts and ranking from
-  the CSV files, and checks them against the SVG, for the sample and for 300 drawn trials.
+  the CSV files, and checks them against the SVG, for the sample and for 300 drawn trials. It also
+  carries out each one's work order, and checks that `--plan` leaves the picture as it was.
 
-A million stops take 4 to 7 seconds, and make an SVG of about 110 MB. The time also grows with the
+A million stops take 4 to 7 seconds, and make an SVG of about 110 MB. A work order takes about as
+long, even with hundreds of steps. The time also grows with the
 cube of a group's robots or docks, whichever are fewer: 1 second for 1,000 of each, and 50 for 3,000.
