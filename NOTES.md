@@ -2,14 +2,13 @@
 
 ## Open questions about the spec
 Each says what the program does today.
-1. **Should a dock whose wild stops are all one robot's still excuse that robot?** It does, since the
-   two-partner rule was to change nothing else. With two robots at eight docks, one that aborts 4
-   stops of 10 at two of them goes unblamed, as those docks meet rule 13's test by its stops alone.
-   The work order still lists the stops. Such a dock could be taken not to meet the test, but then one
-   pairing's aborts would more often get a robot that has only that dock blamed.
-2. **Should the two-partner rule reach a verdict of wide scatter?** It does in one case. A robot that
-   aborts at just one dock, and scatters at just one other, was blamed for that scatter only because
-   it often went astray. Now it's blamed for neither, and the same goes for a dock.
+1. **Should `--shared` name one of a pair that was only tested together?** The ticket asks for that of
+   every group, but rule 16 says that neither is adjusted alone, and the ticket doesn't lift it. So
+   such a pair's line stays as `R9 + D2: 20 mm right (shared: adjust one side only)`, even if a visitor
+   has joined its group. To get `Dock D2: 20 mm right (shared)`, rule 16 has to allow it.
+2. **Should a visitor take its group's shared correction?** It does, since the group's title counts it,
+   and the group's step has always moved its stop. Rule 11's "no correction" is read as none of its
+   own. Its one stop was wild, so nothing shows that it shares the offset.
 
 ## Rules that must always hold
 1. A stop passes only if both its position and its heading are in tolerance, whichever way its dock
@@ -25,8 +24,8 @@ Each says what the program does today.
 7. No stop is dropped or guessed at: a row that can't be used stops the run, and its line is named.
 8. One stray stop, or one bad pairing, doesn't hide a fault that the other stops show, or get good
    equipment blamed.
-9. Every stop is still shown, circled and counted, and every robot and dock keeps its plot. `--plan`
-   never changes the picture.
+9. Every stop is still shown, circled and counted, and every robot and dock keeps its plot. Neither
+   `--plan` nor `--shared` ever changes the picture.
 10. A robot or a dock is never at fault for an offset if all its stops that aren't wild passed. Where
     it would have been, it reads "Differs from its peers, but passed".
 11. A robot's only stop is wild if it's over three tolerances both from its dock's pose and from every
@@ -50,9 +49,11 @@ Each says what the program does today.
     have stops at three or more partners that aren't wild and would fail with every offset taken
     away. It's then at fault for wide scatter. Likewise a dock.
 15. Anyone who applies a work order's steps to the measured stops gets exactly its counts and its
-    lines, and every step gains.
+    lines, and every step gains. That goes for either side that `--shared` chooses.
 16. Every fault in the picture is in the work order, as a step or an inspection. Neither of a pair
     that was only tested together is adjusted or inspected alone.
+17. A shared correction goes to one side only, and to nobody twice. Without `--shared`, it's one line
+    for its group.
 
 ## Other rules
 - A robot is judged alone only if another robot stopped at one of its docks, and a dock only if one
@@ -131,8 +132,10 @@ Each says what the program does today.
   legend has the pointer if any stop was left out. The enclosing circle and its radius go by true
   positions. It's cut off at the rim, so none of it shows if it goes all around the rim.
 - A step is a card's rounded correction, made to all of that card's stops, wild or not. A group's
-  are its robots'. Only an offset that's a fault, is steady or differs from its peers' qualifies, and
-  each is used once at most.
+  are its robots', or its docks' if `--shared` gives it to them. Only an offset that's a fault, is
+  steady or differs from its peers' qualifies, and each is used once at most.
+- A line for a shared correction doesn't mend a robot's or a dock's own fault, which is still adjusted
+  or inspected. The lines go by name as the cards do, with D2 before D10.
 - Each step is counted with the earlier ones made. The greatest gain is next, then fewer pushed out,
   then the cards' order. If none gains alone, the best two that share a stop and gain together are one
   step. Their tie goes by the first one's card, and then the second's.

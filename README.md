@@ -85,6 +85,11 @@ at least four, they're at least a tenth of its stops, and that's over five times
 If it has several partners, it also has to have wild stops at two or more.
 **A robot and a dock that both go astray can hide each other,** since each raises the share of the
 other's peers. With four of each, and 4 stops of 10 aborted, neither is blamed.
+**A dock whose wild stops are all one robot's still excuses that robot.** With two robots at eight
+docks, one that aborts 4 stops of 10 at two of them goes unblamed, as those docks seem to go astray by
+its stops alone. The work order still lists the stops.
+**A robot that aborts at just one dock, and scatters at just one other, is blamed for neither,** and
+the same goes for a dock.
 
 A pairing of a robot and a dock is left out too, and counted apart, if its repeats' median is as far
 out as a wild stop has to be. Its stops aren't wild. Its robot and its dock, unless at fault, say that
