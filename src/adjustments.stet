@@ -1,10 +1,34 @@
 // Makes adjustments one step after another, and counts what each step does to the measured stops.
 import ./pose { Pose, Tolerance, is_inside }
 import ./suspects { Subject, is_stop_of }
-import ./trial { Stop }
+import ./trial { Side, Stop }
 
-// `offset` is taken from each of the subject's stops.
-pub data Adjustment { subject: Subject, offset: Pose }
+// `offset` is taken from each of the subject's stops. A group's are its robots', unless it's given
+// to its docks. The two differ by the left-out stops between it and other groups.
+pub data Adjustment { subject: Subject, offset: Pose, given_to: Side? = none }
+
+pub spec fn moves(adjustment: Adjustment, stop: Stop) -> Bool {
+  if adjustment.subject is :together(_, docks) and adjustment.given_to is some(:dock) {
+    docks.has(stop.dock)
+  } else {
+    is_stop_of(adjustment.subject, stop)
+  }
+}
+
+// The side whose stops it moves.
+pub fn Adjustment.side(self) -> Side {
+  if @subject is :alone(side, _) { side } else { @given_to else :robot }
+}
+
+// The robots or the docks whose stops it moves.
+pub fn Adjustment.names(self) -> List<Text> {
+  claim every stop: Stop { moves(self, stop) == result.has(stop.name(@side())) }
+
+  match @subject {
+    :alone(_, name) => [name]
+    :together(robots, docks) => if @side() is :robot { robots } else { docks }
+  }
+}
 
 pub data Effect { brought_in: Int = 0, pushed_out: Int = 0 }
 
@@ -30,7 +54,7 @@ pub spec fn place_after(stop: Stop, made: [Adjustment]) -> Place {
 }
 
 spec fn taken_from(stop: Stop, adjustment: Adjustment) -> Pose {
-  if is_stop_of(adjustment.subject, stop) { adjustment.offset } else { Pose {} }
+  if moves(adjustment, stop) { adjustment.offset } else { Pose {} }
 }
 
 pub spec fn is_at(pose: Pose, place: Place) -> Bool {
@@ -94,10 +118,9 @@ pub fn Shifts.add_all(edit self, adjustments: [Adjustment]) {
 fn Shifts.add(edit self, adjustment: Adjustment) {
   claim @made == old @made + [adjustment]
 
-  match adjustment.subject {
-    :alone(:robot, name) => add_to(edit @robots, Set.of([name]), adjustment.offset)
-    :alone(:dock, name) => add_to(edit @docks, Set.of([name]), adjustment.offset)
-    :together(robots, _) => add_to(edit @robots, Set.of(robots), adjustment.offset)
+  match adjustment.side() {
+    :robot => add_to(edit @robots, Set.of(adjustment.names()), adjustment.offset)
+    :dock => add_to(edit @docks, Set.of(adjustment.names()), adjustment.offset)
   }
 
   @made = proof_only(@made + [adjustment])

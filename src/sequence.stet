@@ -58,11 +58,8 @@ fn Search.new(stops: [Stop], candidates: [Adjustment], tolerance: Tolerance) -> 
 fn places_of(stops: [Stop], candidates: [Adjustment]) -> List<Place> {
   var of_robot = Map<Text, List<Size>>(), of_dock = Map<Text, List<Size>>()
   for at, candidate in candidates {
-    match candidate.subject {
-      :alone(:robot, name) => of_robot.get_or_insert(name, []).push(at)
-      :alone(:dock, name) => of_dock.get_or_insert(name, []).push(at)
-      :together(robots, _) => for name in robots { of_robot.get_or_insert(name, []).push(at) }
-    }
+    edit movers = if candidate.side() is :robot { of_robot } else { of_dock }
+    for name in candidate.names() { movers.get_or_insert(name, []).push(at) }
   }
 
   stops.map(stop => Place {

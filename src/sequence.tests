@@ -1,13 +1,15 @@
 import random
 import ./made_up { pick }
 import ./suspects { Subject }
+import ./trial { Side }
 
 const tolerance = Tolerance { forward: 1, left: 1, turn: 1 }
 
-fn is_moved(stop: Stop, subject: Subject) -> Bool {
-  match subject {
+fn is_moved(stop: Stop, adjustment: Adjustment) -> Bool {
+  match adjustment.subject {
     :alone(:robot, name) => stop.robot == name
     :alone(:dock, name) => stop.dock == name
+    :together(_, docks) if adjustment.given_to is some(:dock) => docks.has(stop.dock)
     :together(robots, _) => robots.has(stop.robot)
   }
 }
@@ -16,7 +18,7 @@ fn after(stops: [Stop], adjustments: [Adjustment]) -> List<Stop> {
   var moved = copy stops
   for adjustment in adjustments {
     for edit stop in moved {
-      if is_moved(stop, adjustment.subject) { stop.pose = stop.pose.minus(adjustment.offset) }
+      if is_moved(stop, adjustment) { stop.pose = stop.pose.minus(adjustment.offset) }
     }
   }
 
@@ -56,7 +58,7 @@ fn plain_order(measured: [Stop], candidates: [Adjustment]) -> List<Choice> {
   loop {
     ones = unused.map(at => Choice.one(at))
     twos = unused.flat_map(first => unused.filter_map(second => {
-      share = stops.any(stop => [first, second].all(at => is_moved(stop, candidates[at].subject)))
+      share = stops.any(stop => [first, second].all(at => is_moved(stop, candidates[at])))
       if first < second and share { Choice.two(first, second) } else { none }
     }))
 
@@ -69,7 +71,7 @@ fn plain_order(measured: [Stop], candidates: [Adjustment]) -> List<Choice> {
 }
 
 // The offsets are few and small, so that they often tie and cancel. Most stops bear them out.
-fn draw(seed: Int) -> (List<Stop>, List<Adjustment>) {
+fn draw(seed: Int, given_to: Side?) -> (List<Stop>, List<Adjustment>) {
   var rng = random.new(seed)
   (robots, docks) = (["R1", "R2", "R3", "R4"], ["D1", "D2", "D3"])
   subjects = robots.map(name => Subject.alone(:robot, name))
@@ -78,7 +80,7 @@ fn draw(seed: Int) -> (List<Stop>, List<Adjustment>) {
   offsets = [Pose { forward: 2 }, Pose { forward: -2 }, Pose { left: 3 }, Pose { turn: 180_000 }]
   candidates = subjects
     .filter(_ => rng.chance(0.8))
-    .map(subject => Adjustment { subject, offset: pick(edit rng, offsets) })
+    .map(subject => Adjustment { subject, offset: pick(edit rng, offsets), given_to })
   scatter = List.filled_by(rng.between(1, 25), _ => Stop {
     robot: pick(edit rng, robots),
     dock: pick(edit rng, docks),
@@ -92,10 +94,11 @@ fn draw(seed: Int) -> (List<Stop>, List<Adjustment>) {
   )
 }
 
-test "the steps are those of a plain model" {
+test "the steps are those of a plain model, whichever side takes a group's" {
+  given_to: Side? = each(none, some(Side.robot), some(Side.dock))
   var ones = 0, twos = 0, ones_after_two = 0
   for seed in 0..2000 {
-    (stops, candidates) = draw(seed)
+    (stops, candidates) = draw(seed, given_to)
     order = best(stops, candidates, tolerance)
     expect order == plain_order(stops, candidates)
     for at, choice in order {
