@@ -82,7 +82,7 @@ fn run(options: Options) {
   }
 
   if options.plan {
-    io.write_stdout(work_order.write(log, report, Plan.of(log.stops, report))) catch e {
+    io.write_stdout(work_order.write(log, report, Plan.of(log.stops, report, none))) catch e {
       fail Failure.write_failed("the work order wasn't written: {e.unquoted()}")
     }
   }

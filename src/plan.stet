@@ -1,12 +1,13 @@
 // Works out what a technician should do about a trial, and which stops would still fail.
-import ./adjustments { Adjustment, Effect, Shifts, is_at, passes_after, place_after }
+import ./adjustments { Adjustment, Effect, Shifts, is_at, moves, passes_after, place_after }
+import ./candidates { Candidate, is_correction_of }
 import ./findings { Finding, Report, is_lone_pair }
 import ./groups
 import ./pose { Pose, Tolerance }
 import ./sequence { Choice }
-import ./suspects { Subject, is_stop_of, stops_of }
+import ./suspects { Subject, stops_of }
 import ./tally { passes }
-import ./trial { Stop }
+import ./trial { Side, Stop }
 
 // `passing` is how many of the trial's stops would pass after it.
 pub data Step { adjustments: List<Adjustment>, effect: Effect, passing: Int }
@@ -60,10 +61,6 @@ spec fn are_misses(
     and every at in 1..listed.size { listed[at - 1].row < listed[at].row }
 }
 
-spec fn is_correction_of(adjustment: Adjustment, finding: Finding) -> Bool {
-  adjustment.subject == finding.subject and adjustment.offset == finding.correction.offset
-}
-
 spec fn is_left_with(finding: Finding, fault: Fault, made: [Adjustment]) -> Bool {
   match fault {
     :offset => finding.offset is :costly and every it in made { it.subject != finding.subject }
@@ -95,7 +92,8 @@ spec fn Plan.names(self, subject: Subject) -> Bool {
     or any inspection in @inspections { inspection.subject == subject }
 }
 
-pub fn Plan.of(stops: [Stop], report: Report) -> Plan {
+// `shared` is the side that's to take a group's correction, if one was chosen.
+pub fn Plan.of(stops: [Stop], report: Report, shared: Side?) -> Plan {
   proved require report.tally.passed == stops.count(stop => passes(stop, report.tolerance))
   proved require every finding in report.findings {
     finding.stops == stops_of(finding.subject, stops)
@@ -124,8 +122,8 @@ pub fn Plan.of(stops: [Stop], report: Report) -> Plan {
     }
   }
 
-  candidates = report.findings.filter(it => it.offset is :costly | :steady | :differs)
-  (steps, made) = steps_for(stops, candidates, report.tally.passed, report.tolerance)
+  offered = candidates.all(stops, report, shared)
+  (steps, made) = steps_for(stops, offered, report.tally.passed, report.tolerance)
   Plan {
     steps,
     inspections: inspections(report.findings, steps),
@@ -137,10 +135,12 @@ pub fn Plan.of(stops: [Stop], report: Report) -> Plan {
 pub proof fn lone_pair_is_never_named_alone(
   stops: [Stop],
   tolerance: Tolerance,
+  shared: Side?,
   robot: Text,
   dock: Text,
 ) {
-  claim if Report.of(stops, tolerance) returns report and Plan.of(stops, report) returns plan {
+  claim if Report.of(stops, tolerance) returns report
+      and Plan.of(stops, report, shared) returns plan {
     if is_lone_pair(report, stops, robot, dock) {
       not plan.names(:alone(:robot, robot)) and not plan.names(:alone(:dock, dock))
     }
@@ -152,25 +152,25 @@ pub proof fn lone_pair_is_never_named_alone(
 // The search only chooses the steps. Each is counted afresh, on the measured stops.
 fn steps_for(
   stops: [Stop],
-  candidates: [Finding],
+  offered: [Candidate],
   passed: Int,
   tolerance: Tolerance,
 ) -> (List<Step>, Shifts) {
   proved require passed == stops.count(stop => passes(stop, tolerance))
-  proved require every finding in candidates { finding.stops == stops_of(finding.subject, stops) }
+  proved require every candidate in offered { candidate.has_its_stops(stops) }
 
   claim every at, step in result.0 { step.is_true_to(stops, made_by(result.0[..at]), tolerance) }
   claim result.1.made == made_by(result.0)
   claim every adjustment in made_by(result.0) {
-    any finding in candidates { is_correction_of(adjustment, finding) }
+    any candidate in offered { candidate.adjustment == adjustment }
   }
 
   var steps = List<Step>(), made = Shifts.of([]), passing = passed
-  for choice in sequence.best(stops, candidates.map(adjustment_of), tolerance) {
+  for choice in sequence.best(stops, offered.map(it => it.adjustment), tolerance) {
     invariant made.made == made_by(steps)
     invariant passing == stops.count(stop => passes_after(stop, made.made, tolerance))
 
-    (adjustments, moved) = chosen(candidates, choice, proof_only(stops))
+    (adjustments, moved) = chosen(offered, choice, proof_only(stops))
     effect = made.effect_of(Shifts.of(adjustments), moved, tolerance)
     proof only_moved_stops_count(effect, stops, made, adjustments, tolerance)
     if effect.gain() <= 0 { panic("a step was chosen that doesn't gain") }
@@ -186,11 +186,9 @@ fn steps_for(
 // The stops that a step has to be counted on, each of them once.
 spec fn moved_by(step: [Adjustment], stops: [Stop]) -> [Stop] {
   match step {
-    [only] => stops.filter(stop => is_stop_of(only.subject, stop))
-    [one, other] => stops.filter(stop => is_stop_of(one.subject, stop))
-      + stops
-        .filter(stop => is_stop_of(other.subject, stop))
-        .filter(stop => not is_stop_of(one.subject, stop))
+    [only] => stops.filter(stop => moves(only, stop))
+    [one, other] => stops.filter(stop => moves(one, stop))
+      + stops.filter(stop => moves(other, stop)).filter(stop => not moves(one, stop))
     else => stops
   }
 }
@@ -214,30 +212,30 @@ proof fn only_moved_stops_count(
   match step {
     [only] => {
       prove every stop in stops {
-        is_stop_of(only.subject, stop)
+        moves(only, stop)
           or passes_after(stop, shifts.made + step, tolerance)
             == passes_after(stop, shifts.made, tolerance)
       }
     }
     [one, other] => {
       prove every stop in stops {
-        is_stop_of(one.subject, stop)
-          or is_stop_of(other.subject, stop)
+        moves(one, stop)
+          or moves(other, stop)
           or passes_after(stop, shifts.made + step, tolerance)
             == passes_after(stop, shifts.made, tolerance)
       }
 
       count_in_two_parts(
         stops,
-        it => is_stop_of(one.subject, it),
-        it => is_stop_of(other.subject, it),
+        it => moves(one, it),
+        it => moves(other, it),
         it => not passes_after(it, shifts.made, tolerance)
           and passes_after(it, shifts.made + step, tolerance),
       )
       count_in_two_parts(
         stops,
-        it => is_stop_of(one.subject, it),
-        it => is_stop_of(other.subject, it),
+        it => moves(one, it),
+        it => moves(other, it),
         it => passes_after(it, shifts.made, tolerance)
           and not passes_after(it, shifts.made + step, tolerance),
       )
@@ -260,31 +258,28 @@ proof fn count_in_two_parts(
 
 // Returns a step's adjustments, and the stops that they move.
 fn chosen(
-  candidates: [Finding],
+  offered: [Candidate],
   choice: Choice,
   stops: ProofOnly<[Stop]>,
 ) -> (List<Adjustment>, List<Stop>) {
-  proved require every finding in candidates { finding.stops == stops_of(finding.subject, stops) }
+  proved require every candidate in offered { candidate.has_its_stops(stops) }
 
   claim result.1 == moved_by(result.0, stops)
   claim every adjustment in result.0 {
-    any finding in candidates { is_correction_of(adjustment, finding) }
+    any candidate in offered { candidate.adjustment == adjustment }
   }
 
   match choice {
-    :one(only) => ([adjustment_of(candidates[only])], candidates[only].stops)
+    :one(only) => ([offered[only].adjustment], offered[only].stops)
     :two(first, second) => {
-      (one, other) = (candidates[first], candidates[second])
+      (one, other) = (offered[first], offered[second])
+      (side, names) = (one.adjustment.side(), Set.of(one.adjustment.names()))
       (
-        [adjustment_of(one), adjustment_of(other)],
-        one.stops + other.stops.filter(stop => not one.subject.has(stop)),
+        [one.adjustment, other.adjustment],
+        one.stops + other.stops.filter(stop => not names.has(stop.name(side))),
       )
     }
   }
-}
-
-fn adjustment_of(finding: Finding) -> Adjustment {
-  Adjustment { subject: finding.subject, offset: finding.correction.offset }
 }
 
 fn inspections(findings: [Finding], steps: [Step]) -> List<Inspection> {

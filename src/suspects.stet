@@ -9,16 +9,6 @@ pub data Suspect { subject: Subject, stops: List<Stop> }
 
 pub fn Subject.of(group: Group) -> Subject { :together(group.robots, group.docks) }
 
-// Whether a correction to the subject would move this stop.
-pub fn Subject.has(self, stop: Stop) -> Bool {
-  claim result == is_stop_of(self, stop)
-
-  match self {
-    :alone(side, name) => stop.name(side) == name
-    :together(robots, _) => robots.has(stop.robot)
-  }
-}
-
 // Whether the subject is one of these robots and docks, or is a group that has one.
 pub fn Subject.involves_any(self, members: Set<Subject>) -> Bool {
   :together(robots, docks) = self else return members.has(self)
@@ -200,6 +190,13 @@ fn compared(stops: [Stop], side: Side) -> Set<Text> {
   }
 
   found
+}
+
+// Returns the robots, or the docks, of the pairs that were only tested together.
+pub fn in_lone_pairs(stops: [Stop], side: Side) -> Set<Text> {
+  peers = Compared.by(stops)
+  lone = stops.filter(stop => not peers.robots.has(stop.robot) and not peers.docks.has(stop.dock))
+  Set.of(lone.map(stop => Text(stop.name(side))))
 }
 
 // A robot and a dock that only met each other have nothing to be compared with.

@@ -11,7 +11,7 @@ pub fn write(log: StopLog, report: Report, plan: Plan) -> Text {
   add_line(edit text, wording.pass_count(report.tally))
   for at, step in plan.steps {
     add_line(edit text, step_line(at + 1, step))
-    for adjustment in step.adjustments { add_line(edit text, adjustment_line(adjustment)) }
+    for line in step.adjustments.flat_map(adjustment_lines) { add_line(edit text, line) }
   }
 
   for inspection in plan.inspections {
@@ -41,10 +41,15 @@ fn step_line(number: Int, step: Step) -> Text {
     + "{step.effect.pushed_out.with_commas()} out, {step.passing.with_commas()} would pass"
 }
 
-fn adjustment_line(adjustment: Adjustment) -> Text {
+fn adjustment_lines(adjustment: Adjustment) -> List<Text> {
   movement = wording.movement(Pose {}.minus(adjustment.offset))
+  if adjustment.given_to is some(side) {
+    return adjustment.names()
+      .map(name => "  {wording.subject(:alone(side, name))}: {movement} (shared)")
+  }
+
   note = if adjustment.subject is :together(_, _) { " (shared: adjust one side only)" } else { "" }
-  "  {wording.subject(adjustment.subject)}: {movement}{note}"
+  ["  {wording.subject(adjustment.subject)}: {movement}{note}"]
 }
 
 fn pairing(robot: Str, dock: Str) -> Text { "{robot} at {dock}" }

@@ -1,15 +1,15 @@
 import ./made_up { full_trial }
 import ./pose { Pose, Tolerance }
-import ./trial { Stop }
+import ./trial { Side, Stop }
 
 const tolerance = Tolerance { forward: 10_000, left: 10_000, turn: 1000 }
 const good = Pose {}
 
 // The first stop is on line 2.
-fn order_for(stops: [Stop]) -> List<Text> {
+fn order_for(stops: [Stop], shared: Side? = none) -> List<Text> {
   report = Report.of(stops, tolerance)
   log = StopLog { stops, lines: List.filled_by(stops.size, row => row + 2) }
-  write(log, report, Plan.of(stops, report)).lines().map(line => Text(line))
+  write(log, report, Plan.of(stops, report, shared)).lines().map(line => Text(line))
 }
 
 fn stop(robot: Str, dock: Str, forward: Int) -> Stop {
@@ -104,4 +104,102 @@ test "one line has all the faults that no step mends" {
 test "a lone pair is inspected together" {
   stops = [-14_000, 14_000, -14_000, 14_000].map(forward => stop("R1", "D1", forward))
   expect inspected(stops) == ["Inspect R1 + D1: wide scatter"]
+}
+
+// Each of these robots stops four times at each of these docks.
+fn fleet(robots: [Str], docks: [Str], forward: Int) -> List<Stop> {
+  robots.flat_map(robot => docks.flat_map(dock => List.filled(4, stop(robot, dock, forward))))
+}
+
+test "a shared correction has a line for each of the chosen side, by its full name" {
+  long = "Förderband-".repeat(9)
+  stops = fleet(["R10", "R2\nStep 2"], [long, "D10", "D2"], 12_000)
+  expect order_for(stops, :robot)[2..]
+    == ["  Robot R2 Step 2: 12 mm back (shared)", "  Robot R10: 12 mm back (shared)"]
+  expect order_for(stops, :dock)[2..]
+    == ["D2", "D10", long].map(name => "  Dock {name}: 12 mm back (shared)")
+}
+
+test "a left-out stop between two groups goes with the side that's adjusted" {
+  stops = fleet(["R1", "R2"], ["D1", "D2"], 12_000) + fleet(["R3", "R4"], ["D3", "D4"], 0)
+  for (robot, dock, side, back) in [
+    ("R1", "D3", Side.robot, 712),
+    ("R1", "D3", Side.dock, 700),
+    ("R3", "D1", Side.robot, 700),
+    ("R3", "D1", Side.dock, 712),
+  ] {
+    expect order_for(stops + [stop(robot, dock, -700_000)], side)[4..]
+      == ["Line 34: {robot} at {dock}, {back} mm back (wild)"]
+  }
+}
+
+test "a step's counts take in another group's wild stop at the docks that are adjusted" {
+  stops = fleet(["R1", "R2"], ["D1", "D2", "D3"], 100_000)
+    + fleet(["R1", "R2"], ["D4"], 0)
+    + fleet(["R3", "R4"], ["D5", "D6"], 0)
+    + [stop("R3", "D4", 100_000)]
+  expect order_for(stops, :dock) == [
+    "24 of 49 passed",
+    "Step 1: 25 in, 8 out, 41 would pass",
+    "  Dock D1: 100 mm back (shared)",
+    "  Dock D2: 100 mm back (shared)",
+    "  Dock D3: 100 mm back (shared)",
+    "  Dock D4: 100 mm back (shared)",
+    "Step 2: 8 in, 1 out, 48 would pass",
+    "  Dock D4: 100 mm forward",
+    "Line 50: R3 at D4, 100 mm forward (wild)",
+  ]
+
+  expect order_for(stops, :robot)[1] == "Step 1: 24 in, 8 out, 40 would pass"
+}
+
+test "a shared line doesn't mend a dock's own fault" {
+  docks = [5000, 11_000, 5000].map(forward => Pose { forward })
+  expect order_for(full_trial([good, Pose { forward: 6000 }, good], docks, 4), :dock)[1..] == [
+    "Step 1: 16 in, 0 out, 32 would pass",
+    "  Dock D1: 5 mm back (shared)",
+    "  Dock D2: 5 mm back (shared)",
+    "  Dock D3: 5 mm back (shared)",
+    "Step 2: 4 in, 0 out, 36 would pass",
+    "  Robot R2: 6 mm back",
+    "Inspect Dock D2: offset left as it is",
+  ]
+}
+
+test "a dock's shared correction and its own aren't added up" {
+  docks = [Pose { left: 15_000 }, Pose { left: 15_000, forward: 14_000 }, Pose { left: 15_000 }]
+  expect order_for(full_trial([good, good, good], docks, 4), :dock)[1..] == [
+    "Step 1: 24 in, 0 out, 24 would pass",
+    "  Dock D1: 15 mm right (shared)",
+    "  Dock D2: 15 mm right (shared)",
+    "  Dock D3: 15 mm right (shared)",
+    "Step 2: 12 in, 0 out, 36 would pass",
+    "  Dock D2: 14 mm back",
+  ]
+}
+
+test "neither of a lone pair is adjusted alone, even with a stop that's left out" {
+  others = fleet(["R1", "R2"], ["D1", "D2"], 0)
+  for left_out in [
+    [],
+    [stop("R9", "D1", -700_000)],
+    [stop("R1", "D9", -700_000)],
+    [stop("Visitor", "D9", -700_000)],
+    [stop("R9", "Visited", -700_000)],
+    List.filled(2, stop("R9", "D1", -700_000)),
+  ] {
+    stops = others + fleet(["R9"], ["D9"], 12_000) + left_out
+    expect order_for(stops)[2].ends_with(": 12 mm back (shared: adjust one side only)")
+    for side in Side.all { expect order_for(stops, side) == order_for(stops) }
+  }
+}
+
+test "a visitor takes its group's shared correction" {
+  stops = fleet(["R1", "R2"], ["D1"], 12_000) + [stop("R3", "D1", -700_000)]
+  expect order_for(stops, :robot)[2..] == [
+    "  Robot R1: 12 mm back (shared)",
+    "  Robot R2: 12 mm back (shared)",
+    "  Robot R3: 12 mm back (shared)",
+    "Line 10: R3 at D1, 712 mm back (wild)",
+  ]
 }
