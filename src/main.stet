@@ -6,7 +6,7 @@ import ./findings { Report }
 import ./plan { Plan }
 import ./pose { Tolerance }
 import ./sheet
-import ./trial
+import ./trial { Side }
 import ./work_order
 
 type Thousandths = Decimal(3)
@@ -16,6 +16,11 @@ type Millimeters = Thousandths
 
 type Degrees = Thousandths where 0 < it <= 180, "must be more than 0 and at most 180"
 
+table Takers | side: Side {
+  docks      | :dock
+  robots     | :robot
+}
+
 // Plots where robots stopped at their docks as an SVG, and ranks the corrections.
 data Options {
   docks: cli.File,      // a CSV file with the columns dock, x_mm, y_mm and heading_deg
@@ -24,8 +29,9 @@ data Options {
   across: Millimeters,  // how far left or right a stop may be
   heading: Degrees,     // how far a stop may be turned, either way
   plan: Bool,           // print a work order, and only make the SVG if it's to be saved
+  shared: Takers?,      // with --plan, give a group's correction to each on this side
   out: cli.File?,       // save the SVG here, in place of printing it
-}
+} where plan or shared is none, "--shared needs --plan"
 
 Options is cli.Cli {
   docks as "DOCKS",
@@ -33,6 +39,7 @@ Options is cli.Cli {
   along as "--along MM",
   across as "--across MM",
   heading as "--heading DEGREES",
+  shared as "--shared SIDE",
   out as "-o --out"
 }
 
@@ -82,7 +89,8 @@ fn run(options: Options) {
   }
 
   if options.plan {
-    io.write_stdout(work_order.write(log, report, Plan.of(log.stops, report, none))) catch e {
+    planned = Plan.of(log.stops, report, options.shared?.side)
+    io.write_stdout(work_order.write(log, report, planned)) catch e {
       fail Failure.write_failed("the work order wasn't written: {e.unquoted()}")
     }
   }

@@ -54,6 +54,27 @@ test "an error is the same with a work order, and none is printed" with scenario
   })
 }
 
+test "--shared takes docks or robots, and only with --plan" with scenarios {
+  with_tool(() => {
+    for options in [
+      "--plan --shared both",
+      "--plan --shared dock",
+      "--plan --shared=",
+      "--plan --shared",
+      "--shared docks",
+      "--shared robots",
+    ] {
+      failed = run_command("docks stops {limits} -o plot.svg {options}")
+      expect failed.exit_code == 2 and failed.stdout == "" and read_file("plot.svg") is none
+      expect failed.stderr.lines()[0].contains("--shared")
+    }
+
+    expect run_command("--help").stdout
+      .lines()
+      .any(line => line.starts_with("  --shared SIDE ") and line.contains("docks, robots"))
+  })
+}
+
 test "each limit applies to its own axis" with scenarios {
   with_tool(() => {
     for (options, count) in [
@@ -689,4 +710,165 @@ test "a work order has its steps, then what to inspect, and then the stops that 
     """
 
   with_tool(() => expect_order(rows, order))
+}
+
+// The same with --shared, which leaves the picture as it is.
+fn expect_shared_order(takers: Str, dock_rows: Str, rows: Str, order: Str) {
+  write_file("docks", "dock,x_mm,y_mm,heading_deg\n" + dock_rows.replace(" ", "\n"))
+  write_file("stops", header + rows.replace(" ", "\n"))
+  command = "docks stops --along 10 --across 10 --heading 1"
+  for saving in ["", " -o plot.svg"] {
+    expect run_command("{command} --plan --shared {takers}{saving}")
+      == CommandResult { stdout: "{order}\n" }
+  }
+
+  expect read_file("plot.svg") == run_command(command).stdout
+}
+
+test "a shared correction goes to a group's only dock" with scenarios {
+  dock_rows = "D1,0,0,0"
+  rows = """
+    R1,D1,13,0,0.1 R1,D1,11,0,-0.1 R1,D1,12,1,-0.1 R1,D1,12,-1,0.1 R2,D1,13,0,0.1 R2,D1,11,0,-0.1
+    R2,D1,12,1,-0.1 R2,D1,12,-1,0.1 R3,D1,13,0,0.1 R3,D1,11,0,-0.1 R3,D1,12,1,-0.1 R3,D1,12,-1,0.1
+    """
+
+  order = """
+    0 of 12 passed
+    Step 1: 12 in, 0 out, 12 would pass
+      Dock D1: 12 mm back (shared)
+    """
+
+  with_tool(() => expect_shared_order("docks", dock_rows, rows, order))
+}
+
+test "docks that take a shared correction are listed with D2 before D10" with scenarios {
+  dock_rows = "D10,0,0,0 D2,3000,0,90 D1,6000,0,180"
+  rows = """
+    R1,D10,1,-15,1.6 R1,D10,-1,-15,1.4 R1,D10,0,-14,1.4 R1,D10,0,-16,1.6 R1,D2,3015,1,91.6
+    R1,D2,3015,-1,91.4 R1,D2,3014,0,91.4 R1,D2,3016,0,91.6 R1,D1,5999,15,181.6 R1,D1,6001,15,181.4
+    R1,D1,6000,14,181.4 R1,D1,6000,16,181.6 R2,D10,1,-15,1.6 R2,D10,-1,-15,1.4 R2,D10,0,-14,1.4
+    R2,D10,0,-16,1.6 R2,D2,3015,1,91.6 R2,D2,3015,-1,91.4 R2,D2,3014,0,91.4 R2,D2,3016,0,91.6
+    R2,D1,5999,15,181.6 R2,D1,6001,15,181.4 R2,D1,6000,14,181.4 R2,D1,6000,16,181.6
+    """
+
+  order = """
+    0 of 24 passed
+    Step 1: 24 in, 0 out, 24 would pass
+      Dock D1: 15 mm left, 1.5° clockwise (shared)
+      Dock D2: 15 mm left, 1.5° clockwise (shared)
+      Dock D10: 15 mm left, 1.5° clockwise (shared)
+    """
+
+  with_tool(() => expect_shared_order("docks", dock_rows, rows, order))
+}
+
+test "a robot that takes a shared correction keeps its own too" with scenarios {
+  dock_rows = "D1,0,0,0 D2,3000,0,90"
+  rows = """
+    R1,D1,1,15,0.1 R1,D1,-1,15,-0.1 R1,D1,0,16,-0.1 R1,D1,0,14,0.1 R1,D2,2985,1,90.1
+    R1,D2,2985,-1,89.9 R1,D2,2984,0,89.9 R1,D2,2986,0,90.1 R2,D1,1,15,0.1 R2,D1,-1,15,-0.1
+    R2,D1,0,16,-0.1 R2,D1,0,14,0.1 R2,D2,2985,1,90.1 R2,D2,2985,-1,89.9 R2,D2,2984,0,89.9
+    R2,D2,2986,0,90.1 R3,D1,15,15,0.1 R3,D1,13,15,-0.1 R3,D1,14,16,-0.1 R3,D1,14,14,0.1
+    R3,D2,2985,15,90.1 R3,D2,2985,13,89.9 R3,D2,2984,14,89.9 R3,D2,2986,14,90.1 R4,D1,1,15,0.1
+    R4,D1,-1,15,-0.1 R4,D1,0,16,-0.1 R4,D1,0,14,0.1 R4,D2,2985,1,90.1 R4,D2,2985,-1,89.9
+    R4,D2,2984,0,89.9 R4,D2,2986,0,90.1
+    """
+
+  order = """
+    0 of 32 passed
+    Step 1: 24 in, 0 out, 24 would pass
+      Robot R1: 15 mm right (shared)
+      Robot R2: 15 mm right (shared)
+      Robot R3: 15 mm right (shared)
+      Robot R4: 15 mm right (shared)
+    Step 2: 8 in, 0 out, 32 would pass
+      Robot R3: 14 mm back
+    """
+
+  with_tool(() => expect_shared_order("robots", dock_rows, rows, order))
+}
+
+test "a work order with no group's step is the same with --shared" with scenarios {
+  dock_rows = "D1,0,0,0 D2,3000,0,90 D3,6000,0,180"
+  rows = """
+    R1,D1,1,0,0.1 R1,D1,-1,0,-0.1 R1,D1,0,1,-0.1 R1,D1,0,-1,0.1 R1,D2,3000,1,90.1 R1,D2,3000,-1,89.9
+    R1,D2,2999,0,89.9 R1,D2,3001,0,90.1 R1,D3,5999,0,180.1 R1,D3,6001,0,179.9 R1,D3,6000,-1,179.9
+    R1,D3,6000,1,180.1 R2,D1,13,0,0.1 R2,D1,11,0,-0.1 R2,D1,12,1,-0.1 R2,D1,12,-1,0.1
+    R2,D2,3000,13,90.1 R2,D2,3000,11,89.9 R2,D2,2999,12,89.9 R2,D2,3001,12,90.1 R2,D3,5987,0,180.1
+    R2,D3,5989,0,179.9 R2,D3,5988,-1,179.9 R2,D3,5988,1,180.1 R3,D1,1,0,0.1 R3,D1,-1,0,-0.1
+    R3,D1,0,1,-0.1 R3,D1,0,-1,0.1 R3,D2,3000,1,90.1 R3,D2,3000,-1,89.9 R3,D2,2999,0,89.9
+    R3,D2,3001,0,90.1 R3,D3,5999,0,180.1 R3,D3,6001,0,179.9 R3,D3,6000,-1,179.9 R3,D3,6000,1,180.1
+    """
+
+  order = """
+    24 of 36 passed
+    Step 1: 12 in, 0 out, 36 would pass
+      Robot R2: 12 mm back
+    """
+
+  with_tool(() => expect_shared_order("docks", dock_rows, rows, order))
+}
+
+test "each group's correction goes to its own robots" with scenarios {
+  dock_rows = "D1,0,0,0 D2,3000,0,90 D3,6000,0,180 D4,9000,0,270 D5,12000,0,0"
+  rows = """
+    R1,D1,13,0,0.1 R1,D1,11,0,-0.1 R1,D1,12,1,-0.1 R1,D1,12,-1,0.1 R1,D2,3000,13,90.1
+    R1,D2,3000,11,89.9 R1,D2,2999,12,89.9 R1,D2,3001,12,90.1 R2,D1,13,0,0.1 R2,D1,11,0,-0.1
+    R2,D1,12,1,-0.1 R2,D1,12,-1,0.1 R2,D2,3000,13,90.1 R2,D2,3000,11,89.9 R2,D2,2999,12,89.9
+    R2,D2,3001,12,90.1 R7,D3,5999,-15,180.1 R7,D3,6001,-15,179.9 R7,D3,6000,-16,179.9
+    R7,D3,6000,-14,180.1 R7,D4,9015,-1,270.1 R7,D4,9015,1,269.9 R7,D4,9016,0,269.9
+    R7,D4,9014,0,270.1 R7,D5,12001,15,0.1 R7,D5,11999,15,-0.1 R7,D5,12000,16,-0.1 R7,D5,12000,14,0.1
+    """
+
+  order = """
+    0 of 28 passed
+    Step 1: 16 in, 0 out, 16 would pass
+      Robot R1: 12 mm back (shared)
+      Robot R2: 12 mm back (shared)
+    Step 2: 12 in, 0 out, 28 would pass
+      Robot R7: 15 mm right (shared)
+    """
+
+  with_tool(() => expect_shared_order("robots", dock_rows, rows, order))
+}
+
+test "a group is inspected as a whole, even if its docks took its correction" with scenarios {
+  dock_rows = "D1,0,0,0 D2,3000,0,90"
+  rows = """
+    R1,D1,25,0,0 R1,D1,-1,0,0 R1,D1,17,0,0 R1,D1,7,0,0 R1,D1,13,0,0 R1,D1,11,0,0 R1,D1,25,0,0
+    R1,D1,-1,0,0 R1,D1,17,0,0 R1,D1,7,0,0 R1,D1,13,0,0 R1,D1,11,0,0 R1,D2,3000,25,90
+    R1,D2,3000,-1,90 R1,D2,3000,17,90 R1,D2,3000,7,90 R1,D2,3000,13,90 R1,D2,3000,11,90
+    R1,D2,3000,25,90 R1,D2,3000,-1,90 R1,D2,3000,17,90 R1,D2,3000,7,90 R1,D2,3000,13,90
+    R1,D2,3000,11,90 R2,D1,25,0,0 R2,D1,-1,0,0 R2,D1,17,0,0 R2,D1,7,0,0 R2,D1,13,0,0 R2,D1,11,0,0
+    R2,D1,25,0,0 R2,D1,-1,0,0 R2,D1,17,0,0 R2,D1,7,0,0 R2,D1,13,0,0 R2,D1,11,0,0 R2,D2,3000,25,90
+    R2,D2,3000,-1,90 R2,D2,3000,17,90 R2,D2,3000,7,90 R2,D2,3000,13,90 R2,D2,3000,11,90
+    R2,D2,3000,25,90 R2,D2,3000,-1,90 R2,D2,3000,17,90 R2,D2,3000,7,90 R2,D2,3000,13,90
+    R2,D2,3000,11,90
+    """
+
+  order = """
+    16 of 48 passed
+    Step 1: 24 in, 8 out, 32 would pass
+      Dock D1: 12 mm back (shared)
+      Dock D2: 12 mm back (shared)
+    Inspect 2 robots + 2 docks (with R1): wide scatter
+    Line 2: R1 at D1, 13 mm forward
+    Line 3: R1 at D1, 13 mm back (passed before)
+    Line 8: R1 at D1, 13 mm forward
+    Line 9: R1 at D1, 13 mm back (passed before)
+    Line 14: R1 at D2, 13 mm forward
+    Line 15: R1 at D2, 13 mm back (passed before)
+    Line 20: R1 at D2, 13 mm forward
+    Line 21: R1 at D2, 13 mm back (passed before)
+    Line 26: R2 at D1, 13 mm forward
+    Line 27: R2 at D1, 13 mm back (passed before)
+    Line 32: R2 at D1, 13 mm forward
+    Line 33: R2 at D1, 13 mm back (passed before)
+    Line 38: R2 at D2, 13 mm forward
+    Line 39: R2 at D2, 13 mm back (passed before)
+    Line 44: R2 at D2, 13 mm forward
+    Line 45: R2 at D2, 13 mm back (passed before)
+    """
+
+  with_tool(() => expect_shared_order("docks", dock_rows, rows, order))
 }
