@@ -63,7 +63,7 @@ def write_files(rng, stops, folder):
             print(robot, dock, *(f"{part:.6f}" for part in place), sep=",", file=file)
 
 
-seen, adjusted = set(), []
+seen, adjusted, given = set(), [], []
 for seed in range(300):
     rng = random.Random(seed)
     tolerance = rng.choice(TOLERANCES)
@@ -73,6 +73,9 @@ for seed in range(300):
     try:
         picture = recount.check(Path("."), tolerance, wild_rows=range(len(strays)))
         adjusted += replay.check(Path("."), tolerance, picture, wild_rows=range(len(strays)))
+        for side in ("docks", "robots"):
+            titles = replay.check(Path("."), tolerance, picture, range(len(strays)), shared=side)
+            given += [title for title in titles if f" {side}" in title]
     except AssertionError as error:
         raise AssertionError(f"the trial with seed {seed}") from error
     seen.update(picture.verdicts.values())
@@ -84,3 +87,4 @@ assert seen >= {
     "Shared offset: can’t tell robot from dock",
 }, seen
 assert all(sum(kind in title for title in adjusted) >= 20 for kind in ("Robot ", "Dock ", " + "))
+assert len(given) >= 20, given

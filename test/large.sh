@@ -50,3 +50,16 @@ Inspect Dock D199: often goes astray
 END
 test "$(grep -c '^Line [0-9]*000: .* back (wild)$' plan.txt)" = 200
 test "$(wc -l < plan.txt)" = 207
+
+# Every stop is now 20 mm farther along too, and the 200 docks take that between them.
+awk -F, -v OFS=, 'NR > 1 { $4 += 20 } { print }' stops.csv > long.csv
+"$PROGRAM" docks.csv long.csv --along 10 --across 10 --heading 1 --plan --shared docks > plan.txt
+{
+  echo '0 of 200,000 passed'
+  echo 'Step 1: 198,602 in, 0 out, 198,602 would pass'
+  seq 0 199 | sed 's/.*/  Dock D&: 20 mm back (shared)/'
+  echo 'Step 2: 998 in, 0 out, 199,600 would pass'
+  echo '  Dock D9: 15 mm left'
+  echo 'Step 3: 400 in, 0 out, 200,000 would pass'
+  echo '  Robot R7: 15 mm back'
+} | cmp plan.txt -

@@ -9,7 +9,8 @@ folder, tolerance = Path(__file__).resolve().parent.parent / "sample", (10, 8, 1
 picture = recount.check(folder, tolerance)
 ranking, verdicts = picture.ranking, picture.verdicts
 assert ranking == ["Robot R2", "Dock Conveyor", "R5 + Cold-store", "Robot R4"], ranking
-assert replay.check(folder, tolerance, picture) == ranking
+for shared in (None, "docks", "robots"):
+    assert replay.check(folder, tolerance, picture, shared=shared) == ranking
 
 # These are the faults that the sample was made with.
 assert verdicts == {

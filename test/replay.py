@@ -3,7 +3,7 @@ import re
 import subprocess
 from pathlib import Path
 
-from recount import command, moved, parse_movement, passes
+from recount import command, group_title, moved, parse_movement, passes
 
 SHARED = " (shared: adjust one side only)"
 WORDS = [(" mm forward", " mm back"), (" mm left", " mm right"), ("° counterclockwise", "° clockwise")]
@@ -23,23 +23,55 @@ def axes_outside(miss, tolerance):
     )
 
 
-def check(folder, tolerance, picture, wild_rows=()):
+def takers_by_group(stops, side):
+    """Returns the titles that are to take each group's correction. A lone pair's goes to neither."""
+    pairings = {}
+    for robot, dock in {stop[:2] for stop in stops}:
+        pairings.setdefault(group_title(robot, stops), []).append({"robots": f"Robot {robot}", "docks": f"Dock {dock}"})
+    return {
+        group: sorted({pairing[side] for pairing in own}, key=lambda title: (len(title), title))
+        for group, own in pairings.items()
+        if len(own) > 1
+    }
+
+
+def corrections_in(step, takers):
+    """Yields each card that a step corrects, its movement, and the titles that are told to make it."""
+    lines = step.splitlines()
+    while lines:
+        title, movement = re.fullmatch(r"  (.*?): (.*)", lines[0]).groups()
+        told = [title]
+        if movement.endswith(" (shared)"):
+            [(title, told)] = [(group, own) for group, own in takers.items() if title in own]
+        else:
+            assert title not in takers and movement.endswith(SHARED) == (" + " in title)
+
+        assert lines[: len(told)] == [f"  {each}: {movement}" for each in told]
+        lines = lines[len(told) :]
+        yield title, parse_movement(movement), told
+
+
+def check(folder, tolerance, picture, wild_rows=(), shared=None):
     """`picture` is what recount.check found. Returns the titles that are adjusted, in order."""
-    printed = subprocess.check_output([*command(folder, tolerance), "--plan", "-o", "plan.svg"]).decode()
+    options = ["--plan", "-o", "plan.svg"] + (["--shared", shared] if shared else [])
+    printed = subprocess.check_output(command(folder, tolerance) + options).decode()
     assert Path("plan.svg").read_bytes() == picture.source
+
+    typical = [stop for row, stop in enumerate(picture.stops) if row not in wild_rows]
+    takers = takers_by_group(typical, shared) if shared else {}
 
     # The order is written out again here, from just the titles in its steps.
     misses = [stop.miss for stop in picture.stops]
     passed = [passes(miss, tolerance) for miss in misses]
     lines, adjusted, before = [f"{sum(passed):,} of {len(misses):,} passed"], [], passed
     for number, step in enumerate(re.findall(r"^Step .*\n((?:  .*\n)+)", printed, re.MULTILINE), 1):
-        for title, movement in re.findall(r"  (.*?): (.*)", step):
-            assert title not in adjusted and movement.endswith(SHARED) == (" + " in title)
-            assert moved(parse_movement(movement), picture.offsets[title]) == [0, 0, 0]
+        for title, movement, told in corrections_in(step, takers):
+            assert title not in adjusted
+            assert moved(movement, picture.offsets[title]) == [0, 0, 0]
             adjusted.append(title)
             for row, stop in enumerate(picture.stops):
-                if title in picture.titles_of(stop):
-                    misses[row] = moved(misses[row], parse_movement(movement))
+                for _ in picture.titles_of(stop) & set(told):
+                    misses[row] = moved(misses[row], movement)
 
         after = [passes(miss, tolerance) for miss in misses]
         brought_in, pushed_out = (list(zip(before, after)).count(it) for it in ((False, True), (True, False)))
