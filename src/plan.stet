@@ -1,6 +1,6 @@
 // Works out what a technician should do about a trial, and which stops would still fail.
 import ./adjustments { Adjustment, Effect, Shifts, is_at, moves, passes_after, place_after }
-import ./candidates { Candidate, is_correction_of }
+import ./candidates { Candidate, is_correction_of, is_given_as_chosen, spares_lone_pairs }
 import ./findings { Finding, Report, is_lone_pair }
 import ./groups
 import ./pose { Pose, Tolerance }
@@ -109,6 +109,15 @@ pub fn Plan.of(stops: [Stop], report: Report, shared: Side?) -> Plan {
     any finding in report.findings {
       is_correction_of(adjustment, finding) and finding.offset is :costly | :steady | :differs
     }
+  }
+
+  claim every adjustment in made_by(result.steps) {
+    is_given_as_chosen(adjustment, shared, report.evidence(stops))
+  }
+
+  // Nobody is told to take a shared correction for a pair that was only tested together.
+  claim every adjustment in made_by(result.steps) {
+    spares_lone_pairs(adjustment, report.evidence(stops))
   }
 
   // No fault in the picture is passed over, and nothing else is inspected.

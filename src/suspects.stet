@@ -59,6 +59,12 @@ pub spec fn were_only_together(stops: [Stop], robot: Str, dock: Str) -> Bool {
   every stop in stops { (stop.robot == robot) == (stop.dock == dock) }
 }
 
+pub spec fn is_in_lone_pair(stops: [Stop], side: Side, name: Str) -> Bool {
+  any stop in stops {
+    stop.name(side) == name and were_only_together(stops, stop.robot, stop.dock)
+  }
+}
+
 // Returns the robots that have a peer, then those docks, and then each whole group.
 pub fn all(stops: [Stop], linked: [Group]) -> List<Suspect> {
   proved require groups.share_no_robot(linked)
@@ -194,6 +200,8 @@ fn compared(stops: [Stop], side: Side) -> Set<Text> {
 
 // Returns the robots, or the docks, of the pairs that were only tested together.
 pub fn in_lone_pairs(stops: [Stop], side: Side) -> Set<Text> {
+  claim every name: Text { result.has(name) == is_in_lone_pair(stops, side, name) }
+
   peers = Compared.by(stops)
   lone = stops.filter(stop => not peers.robots.has(stop.robot) and not peers.docks.has(stop.dock))
   Set.of(lone.map(stop => Text(stop.name(side))))
