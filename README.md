@@ -8,7 +8,8 @@ stop, separates steady offsets from random scatter, and says whether a robot or 
 
 `--along` and `--across` are the tolerance in millimeters, and `--heading` in degrees, each to either
 side. Without `-o`, the SVG is printed. With `--plan`, a work order is printed, and the picture is
-only made with `-o`. The exit code is 1 for bad data, 2 for a wrong command line or a file that can't
+only made with `-o`. `--shared docks` or `--shared robots` says which side takes the work order's
+shared corrections. The exit code is 1 for bad data, 2 for a wrong command line or a file that can't
 be read, and 3 if the picture or the work order can't be written.
 
 ## The files
@@ -69,8 +70,25 @@ changes with the partner looks the same, until there are repeats.
   axes that are out. It says if the stop is wild, is in a far pairing, or passed before the steps.
 
 **The steps are chosen one at a time,** so another set of them may pass more stops, and three
-corrections that only gain together aren't found. A group's step is counted on its robots' stops. If
-its docks are adjusted instead, a left-out stop between two groups won't end up where its line says.
+corrections that only gain together aren't found.
+
+### Choosing a side
+With `--plan --shared docks`, a group's line is replaced by one for each of its docks, and with
+`--shared robots`, for each of its robots. Any other value, or `--shared` without `--plan`, is a wrong
+command line.
+
+    Step 1: 24 in, 0 out, 24 would pass
+      Dock D1: 12 mm back (shared)
+      Dock D2: 12 mm back (shared)
+
+- Each line has the group's whole movement. A robot or a dock that also has a correction of its own
+  keeps that line, and needs both. Inspections are worded the same, and the picture doesn't change.
+- **A pair that was only tested together keeps its one line,** since neither is adjusted alone.
+- The steps are chosen and counted on the stops of the side that's adjusted. The two sides only differ
+  where a stop between two groups was left out of the fit.
+
+A line that says "adjust one side only" is counted on its group's robots' stops. If its docks are
+adjusted instead, such a stop won't end up where its line says.
 
 ## Wild stops and bad pairings
 A stop that went astray, such as an aborted approach, is left out of the offsets and scatter. It's
@@ -146,13 +164,17 @@ rounded to 0.001 mm and 0.001°. They hold whichever stops are left out of the f
 - A work order's step is made of cards' own corrections, for offsets that were judged a fault, steady
   or different from their peers'. Its three counts are exactly those of all the measured stops, with
   the earlier steps made.
+- With `--shared`, each group's step is given to the chosen side, and moves just that side's stops.
+  The one exception is a group that has a pair that was only tested together, whose step is given to
+  neither. Without `--shared`, none is given to a side.
 - The stops that it lists are exactly those that would fail after all the steps, in order, and each
   is placed where it would then be.
 - Each robot, dock or group that's at fault is adjusted or inspected. An inspection has just those of
   its faults that no step mends. Neither of a pair that was only tested together is adjusted or
   inspected alone.
 
-**Checked on every run:** that every step gains, and that leaving stops out puts no robot or dock outside every group. Given
+**Checked on every run:** that every step gains, that no robot or dock is offered two groups'
+corrections, and that leaving stops out puts no robot or dock outside every group. Given
 that, it's proved that each is in a group's plot, and so that every stop is. Overflow and indexes are
 checked at run time too. A failed check stops the run, with no work order, and with no picture unless
 it was already saved.
@@ -162,16 +184,18 @@ docks that are linked, that the circle is the smallest (to 0.002 mm), which stop
 pairings are bad, the fit and its rounding, the ellipses, who is judged to be at fault or to differ,
 and putting the plots, pointers, counts and verdicts on the page. So is the rest of the work order:
 that the best step is taken and none that gains is left, that no correction is used twice, the far
-pairings, the order of the inspections, and its text, with each line's number, axes and notes.
+pairings, the order of the inspections, and its text, with each line's number, axes and notes, and the
+lines for a shared correction.
 - That good equipment isn't blamed is tested on every table of three robots and three docks, and on
   thousands of drawn sparse trials with one member that's off or shaky.
 - Drawn trials of many shapes check that one stray, one bad pairing or one aborted visit changes no
   blame, and that neither does the order of the rows, or a small offset on an axis where nothing fails.
 - Who often goes astray is checked against a plain model of the rule, on 1,000 drawn trials.
-- The choice of steps is checked against a plain model too, on 2,000 drawn trials.
+- The choice of steps is checked against a plain model too, on 2,000 drawn trials, for either side.
 - A script that shares no code with the program works out the plots, marks, counts and ranking from
   the CSV files, and checks them against the SVG, for the sample and for 300 drawn trials. It also
-  carries out each one's work order, and checks that `--plan` leaves the picture as it was.
+  carries out each one's work order, with and without `--shared`, and checks that nobody takes a shared
+  correction twice, and that neither option changes the picture.
 
 A million stops take 4 to 7 seconds, and make an SVG of about 110 MB. A work order takes about as
 long, even with hundreds of steps. The time also grows with the
