@@ -138,54 +138,69 @@ Some strays can't be recognized:
   In a small trial it can still hide a fault.
 
 ## What's proved, and what's tested
-These are proved for every trial that gets a picture or a work order, once its stops are in their docks' frames and
-rounded to 0.001 mm and 0.001°. They hold whichever stops are left out of the fit.
-- A stop passes, and is given the mark of a pass, exactly when both its position and its heading are
-  in tolerance.
-- A robot's or a dock's plot has all of its stops and no others, and a group's has those of its
-  robots. No stop is in two groups' plots.
+The counts are proved, and so are some limits on who can be blamed. **That the right robot or dock is
+blamed is only tested,** and REVIEWS.md has cases where it isn't.
+
+The proofs start from stops that are already in their docks' frames, and rounded to 0.001 mm and
+0.001°. They hold whichever stops are left out of the fit. A *lone pair* is a robot and a dock that
+were only tested together, not counting stops that were left out.
+
+**Proved of the picture:**
+- A stop passes, and gets the mark of a pass, exactly when both its position and its heading are in
+  tolerance.
+- The pass counts and the counts of wild stops are exact, overall and for each plot. The wild stops
+  and the stops of bad pairings add up to the number that were left out of the fit.
+- The count that would fail with every fitted offset taken away is exact, and includes left-out stops.
 - A robot has its own plot exactly when another robot stopped at one of its docks, and likewise for
   a dock.
-- The overall pass count is the number of stops that pass. So is each plot's, of the stops in it.
+- A robot's or a dock's plot has all of its stops and no others. A group's has its robots' stops, and
+  no stop is in two groups' plots.
 - Each enclosing circle contains every stop in its plot.
-- A robot or a dock is only blamed, corrected or ranked alone if it was compared by stops that are in
-  the fit. So neither is, of a pair that was only tested together, even with a wild stop elsewhere.
-- The verdict for a group, or for either of such a pair, never says "at fault", and never mentions
-  a robot without a dock or a dock without a robot. A group's correction is noted as shared. A
-  robot's or a dock's verdict says "at fault" exactly when it was judged to be, with the right side.
+- A robot or a dock is only blamed, ranked or given a correction of its own if stops in the fit
+  compare it with a peer. So neither of a lone pair is.
 - A robot or a dock is only at fault for an offset if one of its stops in the fit failed.
-- The correction for a group, or for one that was compared, is its fitted offset, rounded. Its counts
-  are exactly those of its plot's stops that it would bring inside and push outside. Every correction
-  that brings one in is ranked, and none above one that brings more.
-- The counts of wild stops, overall and on each card, are exact. With the count for bad pairings, the
-  overall one makes the number that the fit was made without.
-- The count that would fail with every offset taken away is exact for that fit, and takes in the
-  stops that were left out.
-- A work order's step is made of cards' own corrections, for offsets that were judged a fault, steady
-  or different from their peers'. Its three counts are exactly those of all the measured stops, with
-  the earlier steps made.
-- With `--shared`, each group's step is given to the chosen side, and moves just that side's stops.
-  The one exception is a group that has a pair that was only tested together, whose step is given to
-  neither. Without `--shared`, none is given to a side.
-- The stops that it lists are exactly those that would fail after all the steps, in order, and each
-  is placed where it would then be.
-- Each robot, dock or group that's at fault is adjusted or inspected. An inspection has just those of
-  its faults that no step mends. Neither of a pair that was only tested together is adjusted or
-  inspected alone.
+- A robot's or a dock's verdict says "at fault" exactly when it was judged to be, and names the right
+  side.
+- A group's verdict never says "at fault" or mentions just one side, and its correction is noted as
+  shared. The verdicts for a lone pair never mention just one side either, unless it has a bad pairing
+  elsewhere.
+- The correction for a group, or for a robot or a dock that was compared, is its fitted offset,
+  rounded. The counts of its plot's stops that it would bring inside and push outside are exact.
+- Every correction that brings a stop inside is ranked, and none above one that brings in more.
 
-**Checked on every run:** that every step gains, that no robot or dock is offered two groups'
-corrections, and that leaving stops out puts no robot or dock outside every group. Given
-that, it's proved that each is in a group's plot, and so that every stop is. Overflow and indexes are
-checked at run time too. A failed check stops the run, with no work order, and with no picture unless
-it was already saved.
+**Proved of the work order:**
+- Each step is made of corrections from the picture, for offsets that were judged to be a fault,
+  steady, or different from their peers'.
+- A step's three counts are exact for the measured stops, with the earlier steps made. The stops
+  that are listed are exactly those that would fail after all the steps, in order and where they would
+  then be. Both assume that a group's robots are adjusted, unless `--shared` gave its step to its docks.
+- With `--shared`, each group's step goes to the chosen side alone, but a lone pair's group's goes to
+  neither. Without `--shared`, no step goes to a side.
+- Each robot, dock or group that's judged to be at fault is adjusted or inspected, and nothing else
+  is inspected but bad pairings. An inspection lists all of its faults, except an offset that has its
+  own step. That counts as mended, even if stops still fail.
+- Neither of a lone pair is adjusted or inspected alone.
 
-**The rest is only tested:** reading the files, the rotation, that a group is just the robots and
-docks that are linked, that the circle is the smallest (to 0.002 mm), which stops are wild, which
-pairings are bad, the fit and its rounding, the ellipses, who is judged to be at fault or to differ,
-and putting the plots, pointers, counts and verdicts on the page. So is the rest of the work order:
-that the best step is taken and none that gains is left, that no correction is used twice, the far
-pairings, the order of the inspections, and its text, with each line's number, axes and notes, and the
-lines for a shared correction.
+**Checked on every run:**
+- Every step brings in more stops than it pushes out.
+- With `--shared`, no robot or dock is offered two groups' corrections.
+- Leaving stops out puts no robot or dock outside every group. Given that, it's proved that every
+  robot, dock and stop is in a group's plot.
+- No number overflows, and no index is out of range.
+
+A failed check stops the run, with no work order, and with no picture unless it was already saved.
+
+**The rest is only tested:**
+- Reading the files and the options, and rotating stops into their docks' frames.
+- Which robots and docks make a group, which stops are wild, and which pairings are bad and how many.
+- The fit and its rounding, the ellipses, and who is judged to be at fault or to differ.
+- That a circle is the smallest, to 0.002 mm.
+- That the best step is taken, none that gains is left, and no correction is used twice. Also the
+  inspections of bad pairings, and the order of all inspections.
+- Drawing the picture and writing the work order's text. That includes each movement's amount and
+  direction as printed, each line's number and notes, and the lines for a shared correction.
+
+These are the main tests:
 - That good equipment isn't blamed is tested on every table of three robots and three docks, and on
   thousands of drawn sparse trials with one member that's off or shaky.
 - Drawn trials of many shapes check that one stray, one bad pairing or one aborted visit changes no
