@@ -872,3 +872,69 @@ test "a group is inspected as a whole, even if its docks took its correction" wi
 
   with_tool(() => expect_shared_order("docks", dock_rows, rows, order))
 }
+
+// Returns a row for each of these misses along the dock, in millimeters, as many times as asked.
+fn repeated(robot: Int, dock: Int, times: Int, misses: [Int]) -> Text {
+  misses.map(miss => "R{robot},D{dock},{miss},0,0\n").join("").repeat(times)
+}
+
+// The same at each of four docks.
+fn at_four_docks(robot: Int, times: Int, misses: [Int]) -> Text {
+  [1, 2, 3, 4].map(dock => repeated(robot, dock, times, misses)).join("")
+}
+
+// Returns the work order's lines for these rows of the file, which take turns at the misses.
+fn listed(first: Int, count: Int, pairing: Str, misses: [Str]) -> Text {
+  List.filled_by(count, at => "Line {first + at}: {pairing}, {misses[at % misses.size]}\n").join("")
+}
+
+// Runs the command at four docks that are all in one place, and passes on the picture.
+fn with_order(rows: [Text], order: [Text], check: fn(Str)) {
+  with_tool(() => {
+    write_file("docks", "dock,x_mm,y_mm,heading_deg\nD1,0,0,0\nD2,0,0,0\nD3,0,0,0\nD4,0,0,0\n")
+    write_file("stops", header + rows.join(""))
+    expect run_command("docks stops --along 10 --across 8 --heading 1 --plan -o plot.svg")
+      == CommandResult { stdout: order.join("") }
+    picture = read_file("plot.svg") else panic("the picture was saved")
+    expect not picture.contains("far off")
+    check(picture)
+  })
+}
+
+const aborted = ["700 mm back (wild)"]
+
+test "a robot that aborts two stops of three, at a dock where they all abort, gets no step"
+    with scenarios {
+  rows = [
+    repeated(1, 1, 3, [-700]) + repeated(1, 1, 7, [0]),
+    repeated(2, 1, 3, [-700]) + repeated(2, 1, 7, [0]),
+    repeated(3, 1, 1, [-700, -700, 0]),
+    repeated(1, 2, 10, [0]) + repeated(2, 2, 10, [0]),
+  ]
+
+  order: List<Text> = [
+    "35 of 43 passed\nInspect Dock D1: often goes astray\n",
+    listed(2, 3, "R1 at D1", aborted),
+    listed(12, 3, "R2 at D1", aborted),
+    listed(22, 2, "R3 at D1", aborted),
+  ]
+
+  with_order(rows, order, picture => {
+    expect blamed(picture) == "Dock D1" and picture.contains(": 8 wild stops.")
+    expect card_of(picture, "Dock D1").contains(">Dock at fault: often goes astray<")
+  })
+}
+
+test "a robot that aborts 5 to 7 stops of 10 at each dock is only inspected" with scenarios {
+  var rows = List<Text>()
+  var order: List<Text> = ["96 of 120 passed\nInspect Robot R1: often goes astray\n"]
+  for at, count in [6, 7, 6, 5] {
+    rows.push(repeated(1, at + 1, count, [-700]) + repeated(1, at + 1, 10 - count, [0]))
+    order.push(listed(2 + 10 * at, count, "R1 at D{at + 1}", aborted))
+  }
+
+  with_order(rows + [2, 3].map(robot => at_four_docks(robot, 5, [-1, 1])), order, picture => {
+    expect blamed(picture) == "Robot R1" and picture.contains(": 24 wild stops.")
+    expect card_of(picture, "Robot R1").contains(">Robot at fault: often goes astray<")
+  })
+}
