@@ -1,0 +1,99 @@
+// Draws trials in which the truth is known, and checks that the right equipment is blamed. Each is
+// written with a robot as the odd one, and is tried again with the sides swapped.
+import random
+import ./findings { Report }
+import ./made_up { pick, scattered }
+import ./plan { Plan }
+import ./pose { Pose, Tolerance }
+import ./suspects { Subject }
+import ./trial { Side, Stop }
+
+const tolerance = Tolerance { forward: 10_000, left: 8000, turn: 1000 }
+const noise = Pose { forward: 1000, left: 800, turn: 100 }
+
+// How often each pairing is repeated.
+type Layout =
+  | even
+  | busy_dock     // often at D1, and once or twice elsewhere
+  | own_docks     // often at the dock with the robot's number
+  | busy_pairing  // often just for R1 at D1
+  | mixed
+
+// Three to six good robots stop at each of three to six good docks.
+fn draw(layout: Layout, seed: Int) -> List<Stop> {
+  var rng = random.new(seed), stops = List<Stop>()
+  (robots, docks) = (rng.between(3, 6), rng.between(3, 6))
+  (many, few) = (pick(edit rng, [10, 30, 100]), pick(edit rng, [1, 1, 2]))
+  usual = pick(edit rng, [3, 4, 10])
+  for robot in 1..=robots {
+    for dock in 1..=docks {
+      repeats = match layout {
+        :even => usual
+        :busy_dock => if dock == 1 { many } else { few }
+        :own_docks => if dock == robot { many } else { few }
+        :busy_pairing => if dock == 1 and robot == 1 { many } else { few }
+        :mixed => pick(edit rng, [1, 1, 2, 3, 10, 30])
+      }
+
+      stops.grow_by(repeats, Stop { robot: "R{robot}", dock: "D{dock}", pose: Pose {} })
+    }
+  }
+
+  scattered(stops, noise, seed)
+}
+
+// The names stay as they are, so with `side` as :dock, R1 is a dock.
+fn seen_from(side: Side, stops: [Stop]) -> List<Stop> {
+  if side is :robot { return copy stops }
+  stops.map(stop => Stop { ..stop, robot: stop.dock, dock: stop.robot })
+}
+
+// Moves the stops of the robot or the dock with this name.
+fn with_offset(stops: [Stop], name: Str, offset: Pose) -> List<Stop> {
+  stops.map(stop => {
+    if stop.robot == name or stop.dock == name {
+      Stop { ..stop, pose: stop.pose.plus(offset) }
+    } else {
+      stop
+    }
+  })
+}
+
+fn name_of(subject: Subject) -> Text {
+  if subject is :alone(_, name) { name } else { "the group" }
+}
+
+fn blamed(report: Report) -> List<Text> {
+  report.findings.filter(it => it.is_at_fault()).map(it => name_of(it.subject)).sorted()
+}
+
+// Returns who the work order adjusts, and by how much.
+fn adjusted(stops: [Stop], report: Report) -> List<(Text, Pose)> {
+  Plan.of(stops, report, none).steps
+    .flat_map(step => step.adjustments.map(it => (name_of(it.subject), it.offset)))
+}
+
+// Each of R1's pairings is given up to three aborts for each stop that it has, so that at least a
+// quarter of its stops pass. They all land together, or each in its own place.
+fn aborts_beside(stops: [Stop], seed: Int) -> List<Stop> {
+  var rng = random.new(seed + 1_000_000), aborts = List<Stop>()
+  spread = pick(edit rng, [0, 600_000])
+  for own in stops.filter(stop => stop.robot == "R1").chunks_by(stop => stop.dock[..]) {
+    for _ in 0..rng.between(if own.size == 1 { 2 } else { 1 }, 3 * own.size) {
+      miss = Pose { forward: -700_000 + rng.between(-spread, spread) }
+      aborts.push(Stop { ..own[0], pose: own[0].pose.plus(miss) })
+    }
+  }
+
+  aborts
+}
+
+test "aborts are wild, however many, and change no step and nobody else's blame" {
+  (side, layout, seed) = (each(Side.all), each(Layout.all), each(0..40))
+  sound = with_offset(draw(layout, seed), "R2", Pose { left: seed % 2 * 12_000 })
+  (stops, aborts) = (seen_from(side, sound), seen_from(side, aborts_beside(sound, seed)))
+  (before, after) = (Report.of(stops, tolerance), Report.of(stops + aborts, tolerance))
+  expect after.left_out.wild == Set.of(aborts) and after.off_count == 0
+  expect adjusted(stops + aborts, after) == adjusted(stops, before)
+  expect blamed(after) == ["R1"] + blamed(before)
+}
