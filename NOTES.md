@@ -1,14 +1,7 @@
 # Notes
 
 ## Open questions about the spec
-Each says what the program does today.
-1. **Should `--shared` name one of a pair that was only tested together?** The ticket asks for that of
-   every group, but rule 16 says that neither is adjusted alone, and the ticket doesn't lift it. So
-   such a pair's line stays as `R9 + D2: 20 mm right (shared: adjust one side only)`, even if a visitor
-   has joined its group. To get `Dock D2: 20 mm right (shared)`, rule 16 has to allow it.
-2. **Should a visitor take its group's shared correction?** It does, since the group's title counts it,
-   and the group's step has always moved its stop. Rule 11's "no correction" is read as none of its
-   own. Its one stop was wild, so nothing shows that it shares the offset.
+There are none.
 
 ## Rules that must always hold
 1. A stop passes only if both its position and its heading are in tolerance, whichever way its dock
@@ -53,7 +46,12 @@ Each says what the program does today.
 16. Every fault in the picture is in the work order, as a step or an inspection. Neither of a pair
     that was only tested together is adjusted or inspected alone.
 17. A shared correction goes to one side only, and to nobody twice. Without `--shared`, it's one line
-    for its group.
+    for its group. A pair that was only tested together keeps that one line with `--shared` too, even
+    if a visitor has joined its group. A visitor takes its group's shared correction, though it has
+    none of its own.
+18. If a pairing has three or more stops, and at least a quarter passed, it's split: those that are far
+    from the passes are wild, however many. That's unless pairings with no such split put that robot
+    at that dock where the far stops are. One that's far off at every stop keeps its step.
 
 ## Other rules
 - A robot is judged alone only if another robot stopped at one of its docks, and a dock only if one
@@ -96,6 +94,13 @@ Each says what the program does today.
   No correction is offered for the one pairing.
 - A stop is wild, and left out of the fit, if it's three tolerances from the median of that robot at
   that dock and ten times as far as is usual there. It takes three stops to tell.
+- For rule 18, far is three tolerances from the median of the passes, and ten times as far as is usual
+  for the pairing, its robot and its dock. What's usual goes by the stops that are within three
+  tolerances of that median, or of their pairing's own if too few passed. It never takes more than it
+  would to be wild among the pairing's repeats, as above.
+- The pairings with no split only put a robot at a dock if they link the two. Most of the far stops
+  have to be within that same limit of the place, and nearer to it than the passes are. The rules
+  below then apply, as they do to what's left of a split pairing.
 - A stop is also wild if it's three tolerances from where the rest of its group puts that robot at
   that dock, and ten times as far as is usual for the robot, the dock and the group. That goes by
   the majority, in which no pairing counts as more than two stops. A robot's or a dock's usual

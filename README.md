@@ -98,6 +98,14 @@ trial puts that robot at that dock. A robot or a dock that's far off at every st
 unless it has just one. That's wild if it's over three tolerances from the dock's pose and from all
 its partner's other stops. **So one that's really far off, and was tried once, goes unblamed.**
 
+If a pairing has three or more stops, and at least a quarter passed, those that are far from the passes
+are wild, however many. That's unless the pairings with no such split put that robot at that dock where
+the far stops are. **So aborts can still become a large step,** if under a quarter of a pairing's stops
+passed, or it has only one or two. One such pairing can be enough: a robot that aborts 8 stops of 10
+at one dock, and 6 at each of the others, all at the same spot, is taken to be far off. Check a step
+of many tolerances before you make it. In turn, one that really is far off gets no step if a quarter
+of its stops passed at each of its partners.
+
 Each card counts its own wild stops. A robot or a dock is at fault, as "often goes astray", if it has
 at least four, they're at least a tenth of its stops, and that's over five times its peers' share.
 If it has several partners, it also has to have wild stops at two or more.

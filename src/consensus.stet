@@ -2,6 +2,7 @@
 // stray reading over all the others, but here it's left standing out by its whole distance.
 import graph
 import ./baseline
+import ./groups { Group }
 import ./pose { Tolerance }
 import ./readings { exceeds, sizes, trimmed_mean }
 import ./trial { Side }
@@ -12,6 +13,18 @@ pub data Vote { robot: Size, dock: Size, reading: Reading }
 
 // The votes have to link all the robots and docks.
 pub data Poll { robot_count: Size, dock_count: Size, votes: List<Vote> }
+
+// Gives each pairing one vote, for the median of its repeats.
+pub fn Poll.of_medians(group: Group, repeats: [List<Vote>]) -> Poll {
+  Poll {
+    robot_count: group.robots.size,
+    dock_count: group.docks.size,
+    votes: repeats.map(own => Vote {
+      ..own[0],
+      reading: readings.median(own.map(it => it.reading)),
+    }),
+  }
+}
 
 // A robot and a dock, by their positions.
 type Pairing = (Size, Size)
@@ -41,10 +54,14 @@ pub fn Consensus.of(poll: Poll, tolerance: Tolerance) -> Consensus {
   Consensus { ..best, only_links: poll.only_links(whole, limit) }
 }
 
+pub fn Consensus.expected(self, robot: Size, dock: Size) -> Reading {
+  @shared + @robots[robot] + @docks[dock]
+}
+
 // How far a vote is from what its robot's and its dock's offsets lead one to expect.
 pub fn Consensus.distance(self, vote: Vote) -> Reading {
   @only_links.get((vote.robot, vote.dock))
-    else sizes(vote.reading - @shared - @robots[vote.robot] - @docks[vote.dock])
+    else sizes(vote.reading - @expected(vote.robot, vote.dock))
 }
 
 fn Consensus.dissent(self, poll: Poll, limit: Reading) -> Int {

@@ -15,12 +15,7 @@ pub fn far_off(group: Group, tolerance: Tolerance) -> List<(Text, Text)> {
 
   votes = winding.votes_of(group)
   repeats = strays.positions_by_pairing(votes).map(own => own.map(at => votes[at]))
-  poll = Poll {
-    robot_count: group.robots.size,
-    dock_count: group.docks.size,
-    votes: repeats.map(own => Vote { ..own[0], reading: median(own.map(it => it.reading)) }),
-  }
-
+  poll = Poll.of_medians(group, repeats)
   consensus = Consensus.of(poll, tolerance)
 
   // A shaky robot's or dock's pairings are far out by chance, so these are its stops' distances.

@@ -38,7 +38,12 @@ test "a pairing is off if its median is over three tolerances out, and a smaller
 }
 
 test "none of its stops is wild, whatever the others among them did" {
-  expect left_out(elsewhere + List.filled(3, (4, 80)) + [(4, each(0, -700))]) == (4, 0)
+  expect left_out(elsewhere + List.filled(3, (4, 80)) + [(4, -700)]) == (4, 0)
+  expect left_out(elsewhere + List.filled(4, (4, 80)) + [(4, 0)]) == (5, 0)
+}
+
+test "if a quarter of its stops passed, the far ones are wild, and it isn't off" {
+  expect left_out(elsewhere + List.filled(3, (4, 80)) + [(4, 0)]) == (0, 3)
 }
 
 test "far stops that nothing bears out are still wild" {
@@ -91,5 +96,6 @@ test "a bad pairing that's the only link leaves two groups, which both say so" {
 
 test "a pairing's median is of all its stops, however far out the farthest are" {
   aborted: List<(Int, Int)> = [(4, -100), (4, -110), (4, -120), (4, -2000), (4, -3000)]
-  expect left_out(elsewhere + List.filled(5, (4, 0)) + aborted) == (10, 0)
+  expect left_out(elsewhere + List.filled(5, (4, 11)) + aborted) == (10, 0)
+  expect left_out(elsewhere + List.filled(5, (4, 0)) + aborted) == (0, 5)
 }

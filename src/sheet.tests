@@ -97,7 +97,7 @@ test "a wild stop or a far pairing changes no plot's scale, and the legend expla
 }
 
 test "a visitor's plot doesn't get a scattered trial's plots zoomed out" {
-  stops = [-60_000, 0, 60_000].flat_map(at => [stop("R1", "D1", at), stop("R2", "D1", at)])
+  stops = [-60_000, 20_000, 60_000].flat_map(at => [stop("R1", "D1", at), stop("R2", "D1", at)])
   picture = drawn(stops + [stop("R9", "D1", -2_000_000)])
   expect picture.contains(": 1 wild stop.")
   expect Set.of(scales(picture)) == Set.of(scales(drawn(stops)))

@@ -5,6 +5,7 @@ import ./pose { Pose, Tolerance }
 import ./readings
 import ./strays { enough_to_tell }
 import ./trial { Stop }
+import ./two_way { Reading }
 
 // Each robot and each dock keeps at least one other stop, but they may not all stay linked.
 pub fn find(stops: [Stop], tolerance: Tolerance) -> Set<Stop> {
@@ -37,9 +38,7 @@ pub fn with_repeats(stops: [Stop], take found: Set<Stop>, tolerance: Tolerance) 
 fn among_repeats(repeats: [Pose], tolerance: Tolerance) -> List<Pose> {
   if repeats.size < enough_to_tell { return [] }
 
-  values = readings.of(repeats)
-  center = readings.median(values)
-  distances = values.map(value => (value - center).abs())
+  distances = distances_among(repeats)
   limit = readings.wild_limit(distances, tolerance)
 
   var found = List<Pose>()
@@ -48,4 +47,11 @@ fn among_repeats(repeats: [Pose], tolerance: Tolerance) -> List<Pose> {
   }
 
   if found.size == repeats.size { [] } else { found }
+}
+
+// Returns how far each is from their median.
+pub fn distances_among(repeats: [Pose]) -> List<Reading> {
+  values = readings.of(repeats)
+  center = readings.median(values)
+  values.map(value => (value - center).abs())
 }
