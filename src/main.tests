@@ -938,3 +938,17 @@ test "a robot that aborts 5 to 7 stops of 10 at each dock is only inspected" wit
     expect card_of(picture, "Robot R1").contains(">Robot at fault: often goes astray<")
   })
 }
+
+test "one bad pairing at a busy dock gets nobody blamed or adjusted" with scenarios {
+  var rows =
+    [1, 2, 3, 4].map(robot => repeated(robot, 1, 15, if robot == 1 { [14, 16] } else { [-1, 1] }))
+  for robot in 1..=4 { rows += [2, 3, 4].map(dock => repeated(robot, dock, 1, [0])) }
+  order: List<Text> = [
+    "102 of 132 passed\n",
+    listed(2, 30, "R1 at D1", ["14 mm forward", "16 mm forward"]),
+  ]
+  with_order(rows, order, picture => {
+    expect blamed(picture) == "" and not picture.contains("wild stop")
+    expect card_of(picture, "Robot R1").contains(">Its offset changes from dock to dock<")
+  })
+}
