@@ -97,3 +97,33 @@ test "aborts are wild, however many, and change no step and nobody else's blame"
   expect adjusted(stops + aborts, after) == adjusted(stops, before)
   expect blamed(after) == ["R1"] + blamed(before)
 }
+
+// Returns a miss that fails, but is too small to be wild.
+fn small_miss(seed: Int) -> Pose {
+  var rng = random.new(seed + 2_000_000)
+  percent = rng.between(120, 270) * pick(edit rng, [-1, 1])
+  pick(edit rng, [
+    Pose { forward: 100 * percent },
+    Pose { left: 80 * percent },
+    Pose { turn: 10 * percent },
+  ])
+}
+
+// Moves the first stops of R1 at D1, up to this many.
+fn with_misses(stops: [Stop], count: Int, miss: Pose) -> List<Stop> {
+  own = stops.count(stop => stop.robot == "R1" and stop.dock == "D1")
+  List.filled_by(stops.size, at => {
+    if at < min(count, own) {
+      Stop { ..stops[at], pose: stops[at].pose.plus(miss) }
+    } else {
+      stops[at]
+    }
+  })
+}
+
+test "one bad pairing gets no robot or dock blamed or adjusted, however they were repeated" {
+  (side, layout, seed) = (each(Side.all), each(Layout.all), each(0..100))
+  stops = seen_from(side, with_misses(draw(layout, seed), 100, small_miss(seed)))
+  report = Report.of(stops, tolerance)
+  expect report.findings.all(it => it.offset is not :costly) and adjusted(stops, report) == []
+}
