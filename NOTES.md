@@ -76,6 +76,9 @@ There are none.
   That will flag up to about one good robot or dock in a hundred. The error goes by the widest of
   its own scatter, its group's, and its partners' on average over its stops. A robot's or a dock's
   offset also has to be beyond some peer's by three of that peer's errors.
+- An offset also has to be clear without the robot's or the dock's worst-fitting pairing, if that has
+  more than an equal share in it, and is two errors from where the others put it. Nor is it clear if
+  just one of its several pairings is nearer to it than to no offset, and that's an only link.
 - A clear offset is a fault if it's over a tenth of the tolerance, and either correcting it gains
   passes or it's out of tolerance by itself, but for rule 10. That has to hold of just the axes on
   which it's both clear and that large. A correction whose whole gain comes from unclear axes "may be

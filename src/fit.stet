@@ -5,8 +5,9 @@ import ./pose { Pose }
 import ./readings
 import ./scatter { Comparison, Residue }
 import ./suspects { Subject }
+import ./sway { Say }
 import ./trial { Side, Stop }
-import ./two_way { Cell, Reading, Solution }
+import ./two_way { Cell, Pull, Reading, Solution }
 import ./winding
 
 pub data Estimate {
@@ -20,6 +21,7 @@ pub data Estimate {
   by_fit: Comparison = Comparison {},        // of how far its stops and its peers' lie from the fit
   partners_noise: Reading = Reading.zero(),  // the variance of its partner, at its average stop
   peers_reach: Reading = Reading.zero(),     // beyond this, the offset is clear of some peer
+  pairing_reach: Reading = Reading.zero(),   // up to this, one odd pairing could account for it
 }
 
 // Where the subject would stop on average, if its partners had no offsets of their own.
@@ -52,7 +54,15 @@ pub fn Fit.expected(self, stop: Stop) -> Pose {
 }
 
 // One robot at one dock, by their positions in the group.
-type Pair { robot: Size, dock: Size, stop_count: Int, residue: Residue }
+type Pair {
+  robot: Size,
+  dock: Size,
+  stop_count: Int,
+  residue: Residue,
+  mean: Reading,
+  fitted: Reading,
+  pull: Pull,
+}
 
 fn Pair.position(self, side: Side) -> Size {
   if side is :robot { @robot } else { @dock }
@@ -98,6 +108,12 @@ fn Fit.add_group(edit self, with_visitors: Group) {
     })
 
     set_peers_reach(edit members)
+    for at, says in says_by(side, group, pairs, for_robots + for_docks) {
+      edit member = members[at]
+      offset = readings.from_pose(member.offset)
+      member.pairing_reach = sway.reach(says, offset, member.variance, residue.total())
+    }
+
     for name in with_visitors.members(side) { @estimates[:alone(side, name)] = unmeasured(shared) }
     for at, name in group.members(side) { @estimates[:alone(side, name)] = members[at] }
   }
@@ -149,6 +165,9 @@ fn solve(group: Group) -> (Solution, List<Pair>) {
       dock,
       stop_count: cells[at].count,
       residue: Residue.of_pair(values[(robot, dock)], fitted, solution.cell_variances[at]),
+      mean: cells[at].mean,
+      fitted,
+      pull: solution.pulls[at],
     }
   })
 
@@ -159,6 +178,33 @@ fn residues_by(side: Side, group: Group, pairs: [Pair]) -> List<Residue> {
   var residues = List.filled(group.members(side).size, Residue {})
   for pair in pairs { residues[pair.position(side)] += pair.residue }
   residues
+}
+
+fn says_by(side: Side, group: Group, pairs: [Pair], shared: Reading) -> List<List<Say>> {
+  (of_robot, of_dock) = (worst_by(:robot, group, pairs), worst_by(:dock, group, pairs))
+  var says = List.filled(group.members(side).size, List<Say>())
+  for pair in pairs {
+    says[pair.position(side)].push(Say {
+      stop_count: pair.stop_count,
+      mean: pair.mean - shared,
+      miss: pair.mean - pair.fitted,
+      misfit: pair.residue.misfit,
+      pull: if side is :robot { pair.pull.row } else { pair.pull.column },
+      worst: of_robot[pair.robot].max(of_dock[pair.dock]),
+    })
+  }
+
+  says
+}
+
+fn worst_by(side: Side, group: Group, pairs: [Pair]) -> List<Reading> {
+  var worst = List.filled(group.members(side).size, Reading.zero())
+  for pair in pairs {
+    edit own = worst[pair.position(side)]
+    own = own.max(sway.discord(pair.residue.misfit))
+  }
+
+  worst
 }
 
 fn compare_repeats(side: Side, group: Group, pairs: [Pair]) -> List<Comparison> {

@@ -15,11 +15,15 @@ pub data Cell { row: Size, column: Size, count: Int, mean: Reading }
 // mean of the other rows or columns, and is zero if there are none.
 pub data Effect { value: Reading, variance: F64 }
 
+// The share of a cell's mean that goes into that difference, for its row and for its column.
+pub data Pull { row: F64 = 0.0, column: F64 = 0.0 }
+
 pub data Solution {
   rows: List<Effect>,
   columns: List<Effect>,
   overall_variance: F64,      // of the rows' mean plus the columns' mean
   cell_variances: List<F64>,  // of each cell's fitted value
+  pulls: List<Pull>,          // of each cell
 }
 
 // The part of a row's readings that's in one column.
@@ -32,7 +36,8 @@ pub fn solve(row_count: Size, column_count: Size, cells: [Cell]) -> Solution {
 
   transposed = cells.map(cell => Cell { ..cell, row: cell.column, column: cell.row })
   solution = solve_tall(column_count, row_count, transposed)
-  Solution { ..solution, rows: solution.columns, columns: solution.rows }
+  pulls = solution.pulls.map(pull => Pull { row: pull.column, column: pull.row })
+  Solution { ..solution, rows: solution.columns, columns: solution.rows, pulls }
 }
 
 // A row's effect follows from the columns', so only the columns need a system of equations.
@@ -60,6 +65,7 @@ fn solve_tall(row_count: Size, column_count: Size, cells: [Cell]) -> Solution {
     }),
     overall_variance: spread.overall(),
     cell_variances: spread.of_cells(rows, cells.size),
+    pulls: spread.pulls(rows, cells.size),
   }
 }
 
@@ -157,6 +163,25 @@ fn Spread.of_cells(self, rows: [Row], cell_count: Size) -> List<F64> {
   variances
 }
 
+// A cell's pull is its count times the covariance of its fitted value and the effect.
+fn Spread.pulls(self, rows: [Row], cell_count: Size) -> List<Pull> {
+  var pulls = List.filled(cell_count, Pull {})
+  for row in rows {
+    common = (1.0 - 1.0 / @row_count) / row.count
+      + row.weighted(column => @response(row, column) - @mean_response[column])
+    for share in row.shares {
+      (count, response) = (row.count * share.fraction, @response(row, share.column))
+      pulls[share.cell] = Pull {
+        row: count * (common - response + @mean_response[share.column]) * stretch(@row_count),
+        column: count * (@inverse[share.column][share.column] - response)
+          * stretch(F64(@inverse.size)),
+      }
+    }
+  }
+
+  pulls
+}
+
 fn Row.weighted(self, of_column: fn(Size) -> F64) -> F64 {
   var total = 0.0
   for share in @shares { total += share.fraction * of_column(share.column) }
@@ -164,6 +189,9 @@ fn Row.weighted(self, of_column: fn(Size) -> F64) -> F64 {
 }
 
 // Converts the variance of a difference from the mean of all to one from the mean of the others.
-fn against_others(variance: F64, count: F64) -> F64 {
-  if count == 1.0 { 0.0 } else { variance * (count / (count - 1.0)).powi(2) }
+fn against_others(variance: F64, count: F64) -> F64 { variance * stretch(count).powi(2) }
+
+// How many times as far one of these is from the mean of the others as from the mean of all.
+fn stretch(count: F64) -> F64 {
+  if count == 1.0 { 0.0 } else { count / (count - 1.0) }
 }

@@ -86,3 +86,18 @@ test "each variance is what the noise in the cells would cause" (
 
   for figure, variance in stated { expect (variance - caused[figure]).abs() < 1e-9 }
 }
+
+test "each pull is how far a cell's mean moves its row and its column from the others" (
+  row_count: Count,
+  column_count: Count,
+  drawn: List<Drawn>,
+) {
+  cells = linked_table(row_count, column_count, drawn)
+  for at, pull in solve(row_count, column_count, cells).pulls {
+    var nudged = cells.map(it => Cell { ..it, mean: Reading.zero() })
+    nudged[at].mean.x = 1.0
+    moved = solve(row_count, column_count, nudged)
+    expect (from_others(moved.rows, cells[at].row) - pull.row).abs() < 1e-9
+    expect (from_others(moved.columns, cells[at].column) - pull.column).abs() < 1e-9
+  }
+}

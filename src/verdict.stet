@@ -58,6 +58,6 @@ fn gains_passes(offset: Pose, evidence: Suspect, tolerance: Tolerance) -> Bool {
 }
 
 fn margin_of_error(estimate: Estimate) -> Reading? {
-  own = try estimate.error()
+  own = (try estimate.error()).max(estimate.pairing_reach)
   (own + estimate.leeway).max(estimate.peers_reach) + 1.0  // The 1 is for rounding.
 }

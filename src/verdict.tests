@@ -177,3 +177,31 @@ test "misses that its repeats agree on are an offset that changes, and not scatt
   kept = List.filled_by(stops.size, at => copy stops[at][..if at % 20 < twice_at { 2 } else { 1 }])
   expect Report.of(kept.flat_map(it => it), tolerance).findings[0].spread == :uneven
 }
+
+// Each is a robot, a dock, how many stops they had together, and how many millimeters long.
+fn pairings(all: [(Int, Int, Int, Int)]) -> List<Stop> {
+  stops = all.flat_map(((robot, dock, count, mm)) => {
+    List.filled(count, Stop {
+      robot: "R{robot}",
+      dock: "D{dock}",
+      pose: Pose { forward: mm * 1000 },
+    })
+  })
+
+  scattered(stops, Pose { forward: 500, left: 500, turn: 50 }, 1)
+}
+
+test "an offset that the other pairings bear out is still a fault, if a busy one adds to it" {
+  peers =
+    [2, 3, 4].flat_map(robot => pairings([(robot, 1, 30, 0), (robot, 2, 1, 0), (robot, 3, 1, 0)]))
+  (busy, second, third) = each((12, 12, 12), (27, 12, 12), (12, -10, 12))
+  expect blamed(peers + pairings([(1, 1, 30, busy), (1, 2, 1, second), (1, 3, 1, third)]))
+    == "Robot R1"
+}
+
+test "a small miss that's the only link isn't taken for two faults that cancel" {
+  rest = pairings([(1, 2, 4, 0), (3, 2, 4, 0), (1, 3, 4, 0), (3, 3, 4, 0), (2, 1, 4, 0)])
+  link = pairings([(1, 1, each(1, 30), 15)])
+  expect blamed(rest + link) == ""
+  expect blamed(rest + link + pairings([(3, 1, 2, 15)])) == "Dock D1"
+}
