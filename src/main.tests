@@ -952,3 +952,12 @@ test "one bad pairing at a busy dock gets nobody blamed or adjusted" with scenar
     expect card_of(picture, "Robot R1").contains(">Its offset changes from dock to dock<")
   })
 }
+
+test "one 25 mm miss in 40 stops is listed, and gets nobody inspected" with scenarios {
+  rows = [repeated(1, 1, 1, [25, 0])]
+    + [2, 3, 4].map(dock => repeated(1, dock, 1, [-1, 1]))
+    + [2, 3, 4, 5].map(robot => at_four_docks(robot, 1, [-1, 1]))
+  with_order(rows, ["39 of 40 passed\nLine 2: R1 at D1, 25 mm forward\n"], picture => {
+    expect blamed(picture) == "" and not picture.contains("wild stop")
+  })
+}
