@@ -2,7 +2,7 @@
 // written with a robot as the odd one, and is tried again with the sides swapped.
 import random
 import ./findings { Report }
-import ./made_up { pick, scattered }
+import ./made_up { full_trial, pick, scattered }
 import ./plan { Plan }
 import ./pose { Pose, Tolerance }
 import ./suspects { Subject }
@@ -121,9 +121,17 @@ fn with_misses(stops: [Stop], count: Int, miss: Pose) -> List<Stop> {
   })
 }
 
-test "one bad pairing gets no robot or dock blamed or adjusted, however they were repeated" {
+test "one small stray or bad pairing gets nobody blamed or adjusted, however they were repeated" {
   (side, layout, seed) = (each(Side.all), each(Layout.all), each(0..100))
-  stops = seen_from(side, with_misses(draw(layout, seed), 100, small_miss(seed)))
+  stops = seen_from(side, with_misses(draw(layout, seed), each(1, 100), small_miss(seed)))
   report = Report.of(stops, tolerance)
-  expect report.findings.all(it => it.offset is not :costly) and adjusted(stops, report) == []
+  expect blamed(report) == [] and adjusted(stops, report) == []
+}
+
+test "nor does one small stray, with just one stop or two for each pairing" {
+  (robots, docks) = (List.filled(each(3..=5), Pose {}), List.filled(each(3..=5), Pose {}))
+  (repeats, seed) = (each(1, 2), each(0..20))
+  stops =
+    with_misses(scattered(full_trial(robots, docks, repeats), noise, seed), 1, small_miss(seed))
+  expect blamed(Report.of(stops, tolerance)) == []
 }
