@@ -87,6 +87,10 @@ There are none.
   quarter of the tolerance, and clearly and over 1.5 times that of its peers at the same partners.
   That goes by its repeats at the partners where a peer repeated too, or by rule 14. Otherwise it's
   the group's, if two deviations exceed the tolerance.
+- Without its worst stop, or its worst pairing, a robot's or a dock's other stops have to be likelier to
+  have its scatter than its peers', which counts as at least a tenth of the tolerance. Without a
+  group's worst stop, or worst pairing's mean, three deviations have to exceed the tolerance, unless
+  that leaves nothing to go on. So one pairing that scatters is only held against its group.
 - For rule 14, repeats are too few if there are none, or if they give less to go on than the
   fit does and don't show that its offset changes with the partner. Its own pull on a partner's
   offset isn't counted in its peers' distances.

@@ -3,7 +3,7 @@ import ./baseline
 import ./groups { Group }
 import ./pose { Pose }
 import ./readings
-import ./scatter { Comparison, Residue }
+import ./scatter { Comparison, Residue, Scatter, Stray }
 import ./suspects { Subject }
 import ./sway { Say }
 import ./trial { Side, Stop }
@@ -17,6 +17,7 @@ pub data Estimate {
   leeway: Reading,  // how much of the offset could as well be the partners'
   residue: Residue,
   group_residue: Residue,
+  calmest: Reading? = none,  // its variance without the one stop or pairing that adds most to it
   by_repeats: Comparison = Comparison {},
   by_fit: Comparison = Comparison {},        // of how far its stops and its peers' lie from the fit
   partners_noise: Reading = Reading.zero(),  // the variance of its partner, at its average stop
@@ -59,6 +60,7 @@ type Pair {
   dock: Size,
   stop_count: Int,
   residue: Residue,
+  stray: Stray,
   mean: Reading,
   fitted: Reading,
   pull: Pull,
@@ -73,8 +75,11 @@ fn Fit.add_group(edit self, with_visitors: Group) {
   (solution, pairs) = solve(group)
   (for_robots, for_docks, leeway) = baseline.of(solution)
   shared = readings.to_pose(for_robots + for_docks)
-  var residue = Residue {}
-  for pair in pairs { residue += pair.residue }
+  var residue = Residue {}, stray = Stray {}
+  for pair in pairs {
+    (residue, stray) = (residue + pair.residue, stray.max(pair.stray))
+  }
+
   @estimates[Subject.of(with_visitors)] = Estimate {
     offset: shared,
     shared: Pose {},
@@ -82,6 +87,7 @@ fn Fit.add_group(edit self, with_visitors: Group) {
     leeway: Reading.zero(),
     residue,
     group_residue: residue,
+    calmest: residue.variance_without(stray),
   }
 
   for side in Side.all {
@@ -92,6 +98,7 @@ fn Fit.add_group(edit self, with_visitors: Group) {
     }
 
     residues = residues_by(side, group, pairs)
+    calmest = calmest_by(side, group, pairs)
     by_repeats = compare_repeats(side, group, pairs)
     by_fit = compare_distances(side, group, pairs)
     partners_noise = partners_noise_by(side, group, pairs)
@@ -102,6 +109,7 @@ fn Fit.add_group(edit self, with_visitors: Group) {
       leeway,
       residue: residues[at],
       group_residue: residue,
+      calmest: calmest[at],
       by_repeats: by_repeats[at],
       by_fit: by_fit[at],
       partners_noise: partners_noise[at],
@@ -165,6 +173,7 @@ fn solve(group: Group) -> (Solution, List<Pair>) {
       dock,
       stop_count: cells[at].count,
       residue: Residue.of_pair(values[(robot, dock)], fitted, solution.cell_variances[at]),
+      stray: Stray.of_pair(values[(robot, dock)], fitted, solution.cell_variances[at]),
       mean: cells[at].mean,
       fitted,
       pull: solution.pulls[at],
@@ -219,22 +228,40 @@ fn compare_repeats(side: Side, group: Group, pairs: [Pair]) -> List<Comparison> 
   comparisons
 }
 
-// A miss pulls its partner's offset along, and so leaves the peers there off the other way. That
-// part is taken out of their distances, or a shaky one would make them look shaky too.
 fn compare_distances(side: Side, group: Group, pairs: [Pair]) -> List<Comparison> {
   partners = residues_by(side.other(), group, pairs)
   stop_counts = stop_counts_by(side.other(), group, pairs)
   var comparisons = List.filled(group.members(side).size, Comparison {})
   for pair in pairs {
     partner = pair.position(side.other())
-    peers_stops = stop_counts[partner] - pair.stop_count
-    if peers_stops == 0 { continue }
-    own = pair.residue.total()
-    pull = pair.residue.misfit * (F64(pair.stop_count) / F64(peers_stops))
-    comparisons[pair.position(side)] += Comparison.of(own, partners[partner].total() - own - pull)
+    peers = pair.rest_of(partners[partner], stop_counts[partner])
+    comparisons[pair.position(side)] += Comparison.of(pair.residue.total(), peers)
   }
 
   comparisons
+}
+
+fn calmest_by(side: Side, group: Group, pairs: [Pair]) -> List<Reading?> {
+  (residues, stop_counts) = (residues_by(side, group, pairs), stop_counts_by(side, group, pairs))
+  var calmest = List<Reading?>.filled(residues.size, none)
+  for pair in pairs {
+    at = pair.position(side)
+    without_pair = pair.rest_of(residues[at], stop_counts[at]).sound_variance()
+    for rest in [without_pair, residues[at].variance_without(pair.stray)] {
+      if rest is some(variance) { calmest[at] = variance.min(calmest[at] else variance) }
+    }
+  }
+
+  calmest
+}
+
+// Takes the residue and the count of all its robot's stops, or its dock's, and returns the scatter
+// of the others. A miss pulls the offset along, and so leaves them off the other way. That part is
+// taken out, or a shaky one would make them look shaky too.
+fn Pair.rest_of(self, all: Residue, stop_count: Int) -> Scatter {
+  others = stop_count - @stop_count
+  if others == 0 { return Scatter {} }
+  all.total() - @residue.total() - @residue.misfit * (F64(@stop_count) / F64(others))
 }
 
 fn stop_counts_by(side: Side, group: Group, pairs: [Pair]) -> List<Int> {

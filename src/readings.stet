@@ -40,6 +40,8 @@ pub fn exceeds(value: Reading, limit: Reading) -> Bool {
   value.x > limit.x or value.y > limit.y or value.z > limit.z
 }
 
+pub fn any_axis(holds: fn(Axis) -> Bool) -> Bool { holds(0) or holds(1) or holds(2) }
+
 pub fn each_axis(figure: fn(Axis) -> F64) -> Reading { vec3(figure(0), figure(1), figure(2)) }
 
 pub fn limits(tolerance: Tolerance) -> Reading {

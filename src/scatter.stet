@@ -15,6 +15,10 @@ pub data Residue { random: Scatter = Scatter {}, misfit: Scatter = Scatter {} }
 
 pub Residue is vector
 
+// The most that one stray adds to the squares of a residue's random part, and of its total. For the
+// total, the stray may be a stop or a whole pairing's mean.
+pub data Stray { random: Reading = Reading.zero(), total: Reading = Reading.zero() }
+
 // A robot's scatter beside that of other robots at the same docks, or the same for a dock.
 // `own` and `peers` are sums of squares, each over `count` degrees of freedom.
 pub data Comparison {
@@ -54,11 +58,39 @@ pub fn Residue.of_pair(values: [Reading], fitted: Reading, fitted_variance: F64)
   Residue { random, misfit }
 }
 
+pub fn Stray.of_pair(values: [Reading], fitted: Reading, fitted_variance: F64) -> Stray {
+  (count, center) = (F64(values.size), mean(values))
+  var worst = Stray { total: added_by((center - fitted) * count.sqrt(), count * fitted_variance) }
+  for value in values {
+    worst = worst.max(Stray {
+      random: added_by(value - center, 1.0 / count),
+      total: added_by(value - fitted, fitted_variance),
+    })
+  }
+
+  worst
+}
+
+// A reading has pulled the fit `pull` of the way toward itself, and so adds more than it seems to.
+fn added_by(deviation: Reading, pull: F64) -> Reading {
+  Scatter { ..squared(deviation), freedom: 1.0 - pull }.variance() else Reading.zero()
+}
+
+pub fn Stray.max(self, other: Stray) -> Stray {
+  Stray { random: @random.max(other.random), total: @total.max(other.total) }
+}
+
 pub fn Residue.total(self) -> Scatter { @random + @misfit }
 
 // Repeats show the scatter best. Where there are few of them, the misfit has to stand in.
 pub fn Residue.scatter(self) -> Scatter {
   if are_few(@random.freedom, @misfit) { @total() } else { @random }
+}
+
+// Returns that scatter's variance without its worst stray, or none if that's all there is to go on.
+pub fn Residue.variance_without(self, stray: Stray) -> Reading? {
+  squares = if are_few(@random.freedom, @misfit) { stray.total } else { stray.random }
+  (@scatter() - Scatter { freedom: 1.0, squares }).sound_variance()
 }
 
 // Whether this many repeats give less to go on than the misfit does.
@@ -69,6 +101,11 @@ pub fn are_few(repeats: F64, misfit: Scatter) -> Bool {
 // Returns none if there's too little to go on.
 pub fn Scatter.variance(self) -> Reading? {
   if @freedom < freedom_rounding { none } else { (@squares / @freedom).max(Reading.zero()) }
+}
+
+// The same, for what's left of a subtraction, in which a fraction of a reading is nothing to go on.
+pub fn Scatter.sound_variance(self) -> Reading? {
+  if @freedom > 0.5 { @variance() } else { none }
 }
 
 // Compares one pair with all the other stops that its partner had.

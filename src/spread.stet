@@ -63,7 +63,8 @@ pub fn wide_members(
 fn names_that_stand_out(side: Side, fit: Fit, tolerance: Tolerance) -> Set<Text> {
   var names = Set<Text>()
   for subject, estimate in fit.estimates {
-    is_wider = [estimate.by_repeats, estimate.by_fit].any(it => is_wider_than_peers(it, tolerance))
+    is_wider =
+      [estimate.by_repeats, estimate.by_fit].any(it => is_wider_than_peers(it, estimate, tolerance))
     if is_wider and subject is :alone(its_side, name) and its_side == side { names.add(name) }
   }
 
@@ -73,9 +74,9 @@ fn names_that_stand_out(side: Side, fit: Fit, tolerance: Tolerance) -> Set<Text>
 fn is_beyond_peers(side: Side, name: Text, stops: [Stop], fit: Fit, tolerance: Tolerance) -> Bool {
   (estimate, tally) = (fit.estimates[:alone(side, name)], Tally.of(stops, tolerance))
   if tally.failed == 0 { return false }
-  if is_wider_than_peers(estimate.by_repeats, tolerance) { return true }
+  if is_wider_than_peers(estimate.by_repeats, estimate, tolerance) { return true }
   has_too_few_repeats(estimate, tally, tolerance)
-    and is_wider_than_peers(estimate.by_fit, tolerance)
+    and is_wider_than_peers(estimate.by_fit, estimate, tolerance)
     and groups.names(stops.filter(stop => is_miss(stop, fit, tolerance)), side.other()).size >= 3
 }
 
@@ -92,18 +93,36 @@ fn is_miss(stop: Stop, fit: Fit, tolerance: Tolerance) -> Bool {
   not tolerance.allows(stop.pose.minus(fit.expected(stop)))
 }
 
-fn is_wider_than_peers(comparison: Comparison, tolerance: Tolerance) -> Bool {
+fn is_wider_than_peers(comparison: Comparison, estimate: Estimate, tolerance: Tolerance) -> Bool {
   freedom = comparison.freedom() else return false
+  calmest = estimate.calmest else return false
+  (own, peers) = (comparison.own / comparison.count, comparison.peers / comparison.count)
 
   // By chance, the log of a ratio of standard deviations varies by about 1 / sqrt(freedom).
   ratio = freedom.map(it => max((critical_value(it) / it.sqrt()).exp(), 1.5))
-  limit = root(comparison.peers / comparison.count) * ratio
-  exceeds(root(comparison.own / comparison.count), limit.max(limits(tolerance) / 4.0))
+  limit = (root(peers) * ratio).max(limits(tolerance) / 4.0)
+
+  // Its other stops have to bear out the worst one, or the worst pairing.
+  slight = limits(tolerance) / 10.0
+  readings.any_axis(axis => {
+    root(own).component(axis) > limit.component(axis)
+      and is_likelier(
+        calmest.component(axis),
+        own.component(axis),
+        peers.max(slight * slight).component(axis),
+      )
+  })
+}
+
+// Whether stops with this variance are likelier to come of the wide scatter than of the narrow.
+fn is_likelier(variance: F64, wide: F64, narrow: F64) -> Bool {
+  variance / narrow - variance / wide > (wide / narrow).ln()
 }
 
 fn overflows(estimate: Estimate, tolerance: Tolerance) -> Bool {
-  estimate.residue.scatter().variance() is some(variance)
-    and exceeds(root(variance) * 2.0, limits(tolerance))
+  variance = estimate.residue.scatter().variance() else return false
+  (all, rest) = (root(variance) * 2.0, root(estimate.calmest else variance) * 3.0)
+  exceeds(all.min(rest), limits(tolerance))
 }
 
 fn is_uneven(estimate: Estimate, tally: Tally, tolerance: Tolerance) -> Bool {
