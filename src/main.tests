@@ -961,3 +961,20 @@ test "one 25 mm miss in 40 stops is listed, and gets nobody inspected" with scen
     expect blamed(picture) == "" and not picture.contains("wild stop")
   })
 }
+
+test "a pairing that fails all its 30 stops is said to be off, among pairings tried once"
+    with scenarios {
+  rows = [repeated(1, 1, 15, [19, 21]), repeated(2, 2, 15, [-1, 1]), repeated(3, 3, 15, [-1, 1])]
+    + [(1, 2), (1, 3), (2, 1), (2, 3), (3, 1), (3, 2)].map(it => repeated(it.0, it.1, 1, [0]))
+  order: List<Text> = [
+    "66 of 96 passed\n",
+    listed(2, 30, "R1 at D1", ["19 mm forward", "21 mm forward"]),
+  ]
+  with_order(rows, order, picture => {
+    expect blamed(picture) == "" and not picture.contains("wild stop")
+    expect card_of(picture, "Robot R1").contains(">Its offset changes from dock to dock<")
+    expect card_of(picture, "Dock D1").contains(">Its offset changes from robot to robot<")
+    expect picture.count("offset changes") == 2
+    expect picture.contains(">Some robot and dock pairings are off<")
+  })
+}
