@@ -135,3 +135,19 @@ test "nor does one small stray, with just one stop or two for each pairing" {
     with_misses(scattered(full_trial(robots, docks, repeats), noise, seed), 1, small_miss(seed))
   expect blamed(Report.of(stops, tolerance)) == []
 }
+
+// Returns those whose cards say that an offset changes with the partner, or that pairings are off.
+fn called_uneven(report: Report) -> List<Text> {
+  report.findings
+    .filter(it => it.spread is :uneven or it.astray is :in_pairing)
+    .map(it => name_of(it.subject))
+    .sorted()
+}
+
+test "a busy pairing that's 20 mm off is said to be, however the others were repeated" {
+  (side, layout, seed) = (each(Side.all), each(Layout.all), each(0..100))
+  stops = with_misses(draw(layout, seed), 100, Pose { forward: 20_000 })
+  if stops.count(stop => stop.robot == "R1" and stop.dock == "D1") >= 10 {
+    expect called_uneven(Report.of(seen_from(side, stops), tolerance)) == ["D1", "R1", "the group"]
+  }
+}
