@@ -98,7 +98,9 @@ There are none.
   only at fault for scatter if it often goes astray, or has a stop with an unsuspected partner that
   would fail with every offset taken away.
 - When a robot is only off at some docks, the cards say that the offset changes with the partner.
-  No correction is offered for the one pairing.
+  No correction is offered for the one pairing. However many other stops there are, one repeated
+  pairing is enough, if it's clearly and three quarters of the tolerance from where the others put it,
+  and fits about the worst of its robot's and its dock's. It's only said of one that had a failure.
 - A stop is wild, and left out of the fit, if it's three tolerances from the median of that robot at
   that dock and ten times as far as is usual there. It takes three stops to tell.
 - For rule 18, far is three tolerances from the median of the passes, and ten times as far as is usual

@@ -23,6 +23,7 @@ pub data Estimate {
   partners_noise: Reading = Reading.zero(),  // the variance of its partner, at its average stop
   peers_reach: Reading = Reading.zero(),     // beyond this, the offset is clear of some peer
   pairing_reach: Reading = Reading.zero(),   // up to this, one odd pairing could account for it
+  widest_gap: Reading = Reading.zero(),      // from an odd pairing to where the others put it
 }
 
 // Where the subject would stop on average, if its partners had no offsets of their own.
@@ -75,6 +76,7 @@ fn Fit.add_group(edit self, with_visitors: Group) {
   (solution, pairs) = solve(group)
   (for_robots, for_docks, leeway) = baseline.of(solution)
   shared = readings.to_pose(for_robots + for_docks)
+  gaps = gaps_of(group, pairs)
   var residue = Residue {}, stray = Stray {}
   for pair in pairs {
     (residue, stray) = (residue + pair.residue, stray.max(pair.stray))
@@ -88,6 +90,7 @@ fn Fit.add_group(edit self, with_visitors: Group) {
     residue,
     group_residue: residue,
     calmest: residue.variance_without(stray),
+    widest_gap: readings.greatest(gaps),
   }
 
   for side in Side.all {
@@ -98,6 +101,7 @@ fn Fit.add_group(edit self, with_visitors: Group) {
     }
 
     residues = residues_by(side, group, pairs)
+    widest_gaps = greatest_by(side, group, pairs, gaps)
     calmest = calmest_by(side, group, pairs)
     by_repeats = compare_repeats(side, group, pairs)
     by_fit = compare_distances(side, group, pairs)
@@ -113,6 +117,7 @@ fn Fit.add_group(edit self, with_visitors: Group) {
       by_repeats: by_repeats[at],
       by_fit: by_fit[at],
       partners_noise: partners_noise[at],
+      widest_gap: widest_gaps[at],
     })
 
     set_peers_reach(edit members)
@@ -190,30 +195,61 @@ fn residues_by(side: Side, group: Group, pairs: [Pair]) -> List<Residue> {
 }
 
 fn says_by(side: Side, group: Group, pairs: [Pair], shared: Reading) -> List<List<Say>> {
-  (of_robot, of_dock) = (worst_by(:robot, group, pairs), worst_by(:dock, group, pairs))
+  worst = worst_discords(group, pairs)
   var says = List.filled(group.members(side).size, List<Say>())
-  for pair in pairs {
+  for at, pair in pairs {
     says[pair.position(side)].push(Say {
       stop_count: pair.stop_count,
       mean: pair.mean - shared,
       miss: pair.mean - pair.fitted,
       misfit: pair.residue.misfit,
       pull: if side is :robot { pair.pull.row } else { pair.pull.column },
-      worst: of_robot[pair.robot].max(of_dock[pair.dock]),
+      worst: worst[at],
     })
   }
 
   says
 }
 
-fn worst_by(side: Side, group: Group, pairs: [Pair]) -> List<Reading> {
-  var worst = List.filled(group.members(side).size, Reading.zero())
-  for pair in pairs {
-    edit own = worst[pair.position(side)]
-    own = own.max(sway.discord(pair.residue.misfit))
+// Returns the greatest discord among each pair's robot's and dock's pairs.
+fn worst_discords(group: Group, pairs: [Pair]) -> List<Reading> {
+  discords = pairs.map(pair => sway.discord(pair.residue.misfit))
+  of_robot = greatest_by(:robot, group, pairs, discords)
+  of_dock = greatest_by(:dock, group, pairs, discords)
+  pairs.map(pair => of_robot[pair.robot].max(of_dock[pair.dock]))
+}
+
+// Takes a figure for each pair.
+fn greatest_by(side: Side, group: Group, pairs: [Pair], figures: [Reading]) -> List<Reading> {
+  var greatest = List.filled(group.members(side).size, Reading.zero())
+  for at, pair in pairs {
+    edit own = greatest[pair.position(side)]
+    own = own.max(figures[at])
   }
 
-  worst
+  greatest
+}
+
+// Returns how far each pair is from where the others put it, on the axes where it's odd. It has to
+// be repeated, fit about the worst, and be well beyond the scatter of its robot's and dock's
+// repeats.
+fn gaps_of(group: Group, pairs: [Pair]) -> List<Reading> {
+  (robots, docks) = (residues_by(:robot, group, pairs), residues_by(:dock, group, pairs))
+  worst = worst_discords(group, pairs)
+  List.filled_by(pairs.size, at => {
+    pair = pairs[at]
+    if pair.stop_count == 1 { return Reading.zero() }
+    by_chance = robots[pair.robot].random.rare_square().max(docks[pair.dock].random.rare_square())
+    limit = (by_chance * 2.0).max(worst[at] * sway.about_as_bad)
+    readings.each_axis(axis => {
+      is_odd = sway.discord(pair.residue.misfit).component(axis) > limit.component(axis)
+      if is_odd {
+        (pair.mean - pair.fitted).component(axis).abs() / pair.residue.misfit.freedom
+      } else {
+        0.0
+      }
+    })
+  })
 }
 
 fn compare_repeats(side: Side, group: Group, pairs: [Pair]) -> List<Comparison> {

@@ -60,6 +60,12 @@ pub fn is_far_out(pose: Pose, tolerance: Tolerance) -> Bool {
   exceeds(sizes(from_pose(pose)), least_wild_limit(tolerance))
 }
 
+pub fn greatest(values: [Reading]) -> Reading {
+  var most = Reading.zero()
+  for value in values { most = most.max(value) }
+  most
+}
+
 pub fn median(values: [Reading]) -> Reading {
   by_axis(values, (_, parts) => {
     (low, high) = middle_two(parts)

@@ -108,6 +108,13 @@ pub fn Scatter.sound_variance(self) -> Reading? {
   if @freedom > 0.5 { @variance() } else { none }
 }
 
+// The square of a deviation that's as rare as three standard deviations.
+pub fn Scatter.rare_square(self) -> Reading {
+  require @freedom > 0.5
+
+  @squares / @freedom * critical_value(@freedom).powi(2)
+}
+
 // Compares one pair with all the other stops that its partner had.
 pub fn Comparison.of(own: Scatter, others: Scatter) -> Comparison {
   (some(_), some(variance)) = (own.variance(), others.variance()) else return Comparison {}

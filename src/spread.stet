@@ -125,10 +125,14 @@ fn overflows(estimate: Estimate, tolerance: Tolerance) -> Bool {
   exceeds(all.min(rest), limits(tolerance))
 }
 
+// The fit bends to a busy pairing, and its many stops then thin out what misfit is left. So one odd
+// pairing is enough.
 fn is_uneven(estimate: Estimate, tally: Tally, tolerance: Tolerance) -> Bool {
+  if exceeds(estimate.widest_gap, limits(tolerance) * 0.75) { return true }
+
   (random, misfit) = (estimate.residue.random, estimate.residue.misfit)
-  (some(noise), some(_)) = (random.variance(), misfit.variance()) else return false
-  by_chance = noise * misfit.freedom * critical_value(random.freedom).powi(2)
+  (some(_), some(_)) = (random.variance(), misfit.variance()) else return false
+  by_chance = random.rare_square() * misfit.freedom
   noticeable = limits(tolerance) / 4.0
   exceeds(misfit.squares, by_chance.max(noticeable * noticeable * F64(tally.total())))
 }

@@ -18,6 +18,10 @@ pub data Say {
 // How much less the group's squares would add up to, if a pairing had an offset of its own.
 pub fn discord(misfit: Scatter) -> Reading { misfit.variance() else Reading.zero() }
 
+// Several pairings may fit about as badly, as two always do if they're a robot's or a dock's only
+// ones. This is the least share of the worst discord that counts.
+pub const about_as_bad = 0.75
+
 // Returns how large the offset has to be on each axis, to be clear without any one odd pairing.
 // `variance` is the offset's, and `pooled` is the whole group's scatter about the fit.
 pub fn reach(says: [Say], offset: Reading, variance: F64, pooled: Scatter) -> Reading {
@@ -26,10 +30,11 @@ pub fn reach(says: [Say], offset: Reading, variance: F64, pooled: Scatter) -> Re
     direction = if offset.component(axis) < 0.0 { -1.0 } else { 1.0 }
     worst = says.map(say => say.discord(axis)).max() else panic("it has a pairing")
 
-    // Several may fit about as badly, as two always do if they're its only ones. One with no more
-    // than an equal share is already allowed for in the offset's error.
+    // One with no more than an equal share is already allowed for in the offset's error.
     says
-        .filter(say => say.pull * F64(says.size) > 1.01 and say.discord(axis) > 0.75 * worst)
+        .filter(
+          say => say.pull * F64(says.size) > 1.01 and say.discord(axis) > about_as_bad * worst
+        )
         .filter_map(say => say.reach(axis, direction, variance, pooled))
         .max()
       else 0.0
