@@ -978,3 +978,63 @@ test "a pairing that fails all its 30 stops is said to be off, among pairings tr
     expect picture.contains(">Some robot and dock pairings are off<")
   })
 }
+
+// Returns the lines for a robot that misses to either side by turns, this often at each of four
+// docks.
+fn scattered_lines(first: Int, robot: Int, count: Int, miss: Int) -> Text {
+  (back, forward) = ("{miss} mm back", "{miss} mm forward")
+  List
+    .filled_by(4, at => listed(first + count * at, count, "R{robot} at D{at + 1}", [back, forward]))
+    .join("")
+}
+
+test "a shaky robot doesn't hide another's steady offset" with scenarios {
+  rows = [(1, [11, 13]), (2, [-1, 1]), (3, [-1, 1]), (4, [-30, 30])].map(
+    ((robot, misses)) => at_four_docks(robot, 2, misses)
+  )
+  order: List<Text> = [
+    "32 of 64 passed\nStep 1: 16 in, 0 out, 48 would pass\n  Robot R1: 12 mm back\n",
+    "Inspect Robot R4: wide scatter\n",
+    scattered_lines(50, 4, 4, 30),
+  ]
+
+  with_order(rows, order, picture => {
+    expect blamed(picture) == "Robot R1, Robot R4" and not picture.contains("wild stop")
+    expect card_of(picture, "Robot R1").contains(">Robot at fault: steady offset<")
+    expect card_of(picture, "Robot R4").contains(">Robot at fault: wide scatter<")
+  })
+}
+
+test "a shaky robot doesn't hide a dock's steady offset" with scenarios {
+  rows = [1, 2, 3].map(robot => repeated(robot, 1, 2, [11, 13]))
+    + [1, 2, 3].flat_map(robot => [2, 3, 4].map(dock => repeated(robot, dock, 2, [-1, 1])))
+    + [1, 2, 3, 4].map(dock => repeated(4, dock, 2, if dock == 1 { [-16, 40] } else { [-28, 28] }))
+  order: List<Text> = [
+    "36 of 64 passed\nStep 1: 12 in, 0 out, 48 would pass\n  Dock D1: 12 mm back\n",
+    "Inspect Robot R4: wide scatter\n",
+    scattered_lines(50, 4, 4, 28),
+  ]
+
+  with_order(rows, order, picture => {
+    expect blamed(picture) == "Robot R4, Dock D1" and not picture.contains("wild stop")
+    expect card_of(picture, "Dock D1").contains(">Dock at fault: steady offset<")
+    expect card_of(picture, "Robot R4").contains(">Robot at fault: wide scatter<")
+  })
+}
+
+test "a shaky robot doesn't hide another that scatters less" with scenarios {
+  rows = [(1, 40), (2, 15), (3, 1), (4, 1), (5, 1)].map(((robot, miss)) => at_four_docks(robot, 5, [
+    -miss,
+    miss,
+  ]))
+  order: List<Text> = [
+    "120 of 200 passed\nInspect Robot R1: wide scatter\nInspect Robot R2: wide scatter\n",
+    scattered_lines(2, 1, 10, 40),
+    scattered_lines(42, 2, 10, 15),
+  ]
+
+  with_order(rows, order, picture => {
+    expect blamed(picture) == "Robot R1, Robot R2" and not picture.contains("wild stop")
+    expect picture.count(">Robot at fault: wide scatter<") == 2
+  })
+}
