@@ -2,6 +2,7 @@
 // written with a robot as the odd one, and is tried again with the sides swapped.
 import random
 import ./findings { Report }
+import ./groups
 import ./made_up { full_trial, pick, scattered }
 import ./plan { Plan }
 import ./pose { Pose, Tolerance }
@@ -150,4 +151,48 @@ test "a busy pairing that's 20 mm off is said to be, however the others were rep
   if stops.count(stop => stop.robot == "R1" and stop.dock == "D1") >= 10 {
     expect called_uneven(Report.of(seen_from(side, stops), tolerance)) == ["D1", "R1", "the group"]
   }
+}
+
+type Fault = none_at_all | long_robot | long_dock | shaky_robot
+
+fn with_fault(stops: [Stop], fault: Fault, seed: Int) -> List<Stop> {
+  match fault {
+    :none_at_all => copy stops
+    :long_robot => with_offset(stops, "R2", Pose { forward: 12_000 })
+    :long_dock => with_offset(stops, "D2", Pose { forward: 12_000 })
+    :shaky_robot => stops.filter(it => it.robot != "R2")
+      + scattered(stops.filter(it => it.robot == "R2"), Pose { forward: 12_000 }, seed + 3_000_000)
+  }
+}
+
+// One more robot, with 20 times the scatter, stops this often at each dock.
+fn shaky_beside(stops: [Stop], repeats: Int, seed: Int) -> List<Stop> {
+  own = groups.names(stops, :dock)
+    .flat_map(dock => List.filled(repeats, Stop { robot: "Shaky", dock, pose: Pose {} }))
+  scattered(own, Pose { ..noise, forward: 20 * noise.forward }, seed + 4_000_000)
+}
+
+// Returns all that's held against the robots and docks but that one, and their steps.
+fn said_of_others(stops: [Stop]) -> (List<Text>, List<Text>, List<(Text, Pose)>) {
+  report = Report.of(stops, tolerance)
+  (
+    blamed(report).filter(name => name != "Shaky" and name != "the group"),
+    called_uneven(report).filter(name => name != "Shaky"),
+    adjusted(stops, report).filter(step => step.0 != "Shaky"),
+  )
+}
+
+// A few of its stops can line up by chance, and then nothing shows that it's shaky.
+test "one more that's shaky changes no other verdict or step, in 19 trials of 20" {
+  (side, layout, fault) = (each(Side.all), each(Layout.all), each(Fault.all))
+  var same = 0
+  for seed in 0..40 {
+    stops = with_fault(draw(layout, seed), fault, seed)
+    shaky = shaky_beside(stops, 3, seed)
+    if said_of_others(seen_from(side, stops + shaky)) == said_of_others(seen_from(side, stops)) {
+      same += 1
+    }
+  }
+
+  expect same >= 38
 }
