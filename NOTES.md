@@ -1,7 +1,12 @@
 # Notes
 
 ## Open questions about the spec
-There are none.
+Each says what the program does today.
+1. **May the others be fitted without a shaky robot's or dock's stops?** Rule 12 says that the fit is
+   plain least squares, and that smaller misses stay in it. The ticket on good machines that get
+   adjusted asks that a fault get the step that it gets without the shaky one's rows. So the others
+   get a second plain fit, without those rows, and no stop is left out of either for its own miss. With
+   one fit of all the stops, a dock's step could be several millimeters off.
 
 ## Rules that must always hold
 1. A stop passes only if both its position and its heading are in tolerance, whichever way its dock
@@ -16,7 +21,7 @@ There are none.
    passed off as a steady offset.
 7. No stop is dropped or guessed at: a row that can't be used stops the run, and its line is named.
 8. One stray stop, or one bad pairing, doesn't hide a fault that the other stops show, or get good
-   equipment blamed.
+   equipment blamed, however unevenly the pairings were repeated.
 9. Every stop is still shown, circled and counted, and every robot and dock keeps its plot. Neither
    `--plan` nor `--shared` ever changes the picture.
 10. A robot or a dock is never at fault for an offset if all its stops that aren't wild passed. Where
@@ -52,6 +57,8 @@ There are none.
 18. If a pairing has three or more stops, and at least a quarter passed, it's split: those that are far
     from the passes are wild, however many. That's unless pairings with no such split put that robot
     at that dock where the far stops are. One that's far off at every stop keeps its step.
+19. One robot or dock that's shaky, or aborts, doesn't get good equipment blamed, or hide a fault that
+    the other stops plainly show.
 
 ## Other rules
 - A robot is judged alone only if another robot stopped at one of its docks, and a dock only if one
@@ -97,6 +104,19 @@ There are none.
 - If a robot and a dock both seem to scatter, or one does and the other often goes astray, each is
   only at fault for scatter if it often goes astray, or has a stop with an unsuspected partner that
   would fail with every offset taken away.
+- If both robots and docks seem to scatter, those on the other side from the widest have to stand out
+  without the stops of those on its side too.
+- Those whose scatter is wide are set aside, and the rest are judged again, when it takes twice their
+  peers' scatter. If nobody stands out, that's tried without the shakiest one that has a quarter of its
+  group's squared distances from the fit. If nobody does then either, that one is still set aside, but
+  not blamed, if its deviation is over a quarter of the tolerance and three of the others'. With few
+  stops it takes more.
+- The others' offsets, their group's, and whether any changes with the partner, then go by a fit without
+  the stops of those that were set aside. So does whether an offset is a fault, and one that only gains
+  by those stops "may be chance". Counts, circles and the scatter that's shown have all the stops. One
+  that's set aside, or is only linked by one, keeps its distance from the others in the first fit.
+- The first fit stands if no linked part has most of those that are left, if the second would make their
+  offsets less sure on the whole, or if it would take the last peer of one whose offset is clear.
 - When a robot is only off at some docks, the cards say that the offset changes with the partner.
   No correction is offered for the one pairing. However many other stops there are, one repeated
   pairing is enough, if it's clearly and three quarters of the tolerance from where the others put it,

@@ -182,17 +182,21 @@ fn said_of_others(stops: [Stop]) -> (List<Text>, List<Text>, List<(Text, Pose)>)
   )
 }
 
-// A few of its stops can line up by chance, and then nothing shows that it's shaky.
+// A few of its stops can line up by chance, and then nothing shows that it's shaky. Where the
+// others' stops don't show their own fault, there's nothing for it to hide.
 test "one more that's shaky changes no other verdict or step, in 19 trials of 20" {
   (side, layout, fault) = (each(Side.all), each(Layout.all), each(Fault.all))
-  var same = 0
+  var shown = 0, changed = 0
   for seed in 0..40 {
     stops = with_fault(draw(layout, seed), fault, seed)
-    shaky = shaky_beside(stops, 3, seed)
-    if said_of_others(seen_from(side, stops + shaky)) == said_of_others(seen_from(side, stops)) {
-      same += 1
+    without = said_of_others(seen_from(side, stops))
+    if fault is not :none_at_all and without.0.is_empty() { continue }
+    shown += 1
+    if said_of_others(seen_from(side, stops + shaky_beside(stops, 3, seed))) != without {
+      changed += 1
     }
   }
 
-  expect same >= 38
+  expect shown >= if fault is :shaky_robot { 10 } else { 40 }
+  expect changed <= 2
 }

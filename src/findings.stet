@@ -6,6 +6,7 @@ import ./groups { Group }
 import ./left_out { LeftOut, without }
 import ./mishaps { Astray, Mishaps }
 import ./pose { Pose, Tolerance, is_inside }
+import ./shaky { Steadied }
 import ./spread { Spread }
 import ./suspects {
   Compared, Subject, Suspect, are_apart, is_fair, is_named, stops_of, was_compared,
@@ -98,8 +99,10 @@ spec fn would_pass_without_offsets(stop: Stop, fit: Fit, tolerance: Tolerance) -
 }
 
 // A visit only puts its robot or its dock in a group. The fit is given just the evidence.
-spec fn fit_to(evidence: List<Stop>, visits: Set<Stop>) -> Fit {
-  Fit.of(groups.with_stops(groups.linked(evidence + visits.keys()), evidence))
+spec fn fit_to(stops: [Stop], left_out: LeftOut, tolerance: Tolerance) -> Fit {
+  evidence = left_out.evidence(stops)
+  linked = groups.with_stops(groups.linked(evidence + left_out.visits.keys()), evidence)
+  Steadied.of(linked, Mishaps.of(stops, left_out, Compared.by(evidence)).often, tolerance).fit
 }
 
 pub spec fn Report.evidence(self, stops: [Stop]) -> [Stop] {
@@ -175,7 +178,7 @@ pub fn Report.of(stops: [Stop], tolerance: Tolerance) -> Report {
   claim result.wild_count == stops.count(stop => result.left_out.wild.has(stop))
   claim result.wild_count + result.off_count == stops.count(stop => result.left_out.has(stop))
   claim every finding in result.findings { counts_wild_stops(finding, result.left_out) }
-  claim identical(result.fit, fit_to(result.left_out.evidence(stops), result.left_out.visits))
+  claim identical(result.fit, fit_to(stops, result.left_out, tolerance))
 
   // The plots show that fit, and every stop, wild or not, is replayed without its offsets.
   claim every finding in result.findings { shows(finding, result.fit) }
@@ -192,11 +195,10 @@ pub fn Report.of(stops: [Stop], tolerance: Tolerance) -> Report {
   linked = groups.linked(typical + left_out.visits.keys())
   check_nobody_is_lost(linked, left_out.wild)
   check_nobody_is_lost(linked, left_out.off)
-  fit = Fit.of(groups.with_stops(linked, typical))
   everyone = suspects.all(stops, linked)
   compared = Compared.by(typical)
   mishaps = Mishaps.of(stops, left_out, compared)
-  wide = spread.wide_members(typical, fit, mishaps.often, tolerance)
+  Steadied { fit, wide } = Steadied.of(groups.with_stops(linked, typical), mishaps.often, tolerance)
   findings = examine_all(everyone, compared, fit, left_out, mishaps, wide, tolerance)
   proof everyone_is_in_a_group(stops, left_out, linked, everyone, findings)
   wild_count = stops.count(stop => left_out.wild.has(stop))
@@ -381,7 +383,7 @@ fn examine(
     around_evidence,
     estimate,
     correction,
-    offset: verdict.Offset.of(estimate, evidence, tolerance),
+    offset: verdict.Offset.in_fit(fit, evidence, tolerance),
     spread: Spread.of(
       suspect.subject,
       estimate,

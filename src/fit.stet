@@ -11,10 +11,11 @@ import ./two_way { Cell, Pull, Reading, Solution }
 import ./winding
 
 pub data Estimate {
-  offset: Pose,     // the subject's own
-  shared: Pose,     // what that comes on top of, which is zero for a whole group
-  variance: F64,    // of the offset, as a multiple of one stop's
-  leeway: Reading,  // how much of the offset could as well be the partners'
+  offset: Pose,      // the subject's own
+  shared: Pose,      // what that comes on top of, which is zero for a whole group
+  variance: F64,     // of the offset, as a multiple of one stop's
+  leeway: Reading,   // how much of the offset could as well be the partners'
+  scatter: Scatter,  // of all its stops, where the residue may be without a shaky partner's
   residue: Residue,
   group_residue: Residue,
   calmest: Reading? = none,  // its variance without the one stop or pairing that adds most to it
@@ -41,13 +42,66 @@ pub fn Estimate.error(self) -> Reading? {
   scatter.root(noise * @variance) * scatter.critical_value(pooled.freedom)
 }
 
-pub type Fit { pub readonly estimates: Map<Subject, Estimate> = Map() }
+// How large the offset has to be to be clear.
+pub fn Estimate.margin(self) -> Reading? {
+  own = (try @error()).max(@pairing_reach)
+  (own + @leeway).max(@peers_reach) + 1.0  // The 1 is for rounding.
+}
+
+pub fn Estimate.is_clear(self) -> Bool {
+  @margin() is some(margin) and readings.exceeds(readings.from_pose(@offset).abs(), margin)
+}
+
+pub type Fit {
+  pub readonly estimates: Map<Subject, Estimate> = Map(),
+  pub readonly set_aside: Set<Subject> = Set(),  // those whose stops the others were fitted without
+}
 
 // A group may name a visitor that has none of its stops. That one is given no offset.
 pub fn Fit.of(linked: [Group]) -> Fit {
   var fit = Fit {}
   for group in linked { fit.add_group(group) }
   fit
+}
+
+// Adds the fit of other groups.
+pub fn Fit.add_all(edit self, take other: Fit) {
+  @set_aside.add_all(other.set_aside)
+  for subject, estimate in other.estimates { @estimates[subject] = estimate }
+}
+
+// Takes the estimates for the core of a group, and for the group itself, from a fit of just the
+// core's stops. The group's other members stay as far from the core's as they were.
+pub fn Fit.prefer(edit self, group: Group, core: Group, of_core: Fit) {
+  together = of_core.estimates[Subject.of(core)]
+  for side in Side.all {
+    shift = readings.to_pose(scatter.mean(readings.of(core.members(side).map(name => {
+      of_core.estimates[:alone(side, name)].offset.minus(@estimates[:alone(side, name)].offset)
+    }))))
+
+    (inside, measured) = (Set.of(core.members(side)), Set.of(groups.names(group.stops, side)))
+    for name in group.members(side) {
+      edit own = @estimates[:alone(side, name)]
+      own.shared = together.offset
+      if inside.has(name) {
+        own = Estimate { ..of_core.estimates[:alone(side, name)], scatter: own.scatter }
+      } else if measured.has(name) {
+        own.offset = readings.to_pose(readings.from_pose(own.offset.plus(shift)))
+        @set_aside.add(:alone(side, name))
+      }
+    }
+  }
+
+  edit whole = @estimates[Subject.of(group)]
+  whole = Estimate { ..together, scatter: whole.scatter, calmest: whole.calmest }
+}
+
+// Returns those of the subject's stops that its offset was fitted to.
+pub fn Fit.basis(self, subject: Subject, stops: [Stop]) -> List<Stop> {
+  claim every stop in result { stops.has(stop) }
+
+  if @set_aside.is_empty() or @set_aside.has(subject) { return copy stops }
+  suspects.not_of(stops, @set_aside)
 }
 
 // Returns the sum of the offsets that apply to this stop.
@@ -87,6 +141,7 @@ fn Fit.add_group(edit self, with_visitors: Group) {
     shared: Pose {},
     variance: solution.overall_variance,
     leeway: Reading.zero(),
+    scatter: residue.scatter(),
     residue,
     group_residue: residue,
     calmest: residue.variance_without(stray),
@@ -111,6 +166,7 @@ fn Fit.add_group(edit self, with_visitors: Group) {
       shared,
       variance: effects[at].variance,
       leeway,
+      scatter: residues[at].scatter(),
       residue: residues[at],
       group_residue: residue,
       calmest: calmest[at],
@@ -138,6 +194,7 @@ fn unmeasured(shared: Pose) -> Estimate {
     shared,
     variance: 0.0,
     leeway: Reading.zero(),
+    scatter: Scatter {},
     residue: Residue {},
     group_residue: Residue {},
   }

@@ -35,8 +35,7 @@ pub fn Scale.to_fit(finding: Finding, tolerance: Tolerance) -> Scale {
   center = estimate.center()
   box = distance(tolerance.forward, tolerance.left)
   stops = finding.around_evidence.map(it => distance(it.forward, it.left) + F64(it.radius)) else 0.0
-  ellipse =
-    distance(center.forward, center.left) + (estimate.residue.scatter().ellipse()?.major else 0.0)
+  ellipse = distance(center.forward, center.left) + (estimate.scatter.ellipse()?.major else 0.0)
   arrow = distance(estimate.shared.forward, estimate.shared.left)
   Scale { reach: 1.06 * max(max(box, stops), max(ellipse, arrow)) }
 }
@@ -108,7 +107,7 @@ fn fitted(estimate: Estimate, scale: Scale) -> List<Html> {
   center = estimate.center()
   tip = scale.place(center.forward, center.left)
   var parts = List<Html>()
-  if estimate.residue.scatter().ellipse() is some(shape) { parts.push(ellipse(tip, shape, scale)) }
+  if estimate.scatter.ellipse() is some(shape) { parts.push(ellipse(tip, shape, scale)) }
   parts + arrow(scale.place(estimate.shared.forward, estimate.shared.left), tip)
 }
 

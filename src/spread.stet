@@ -7,6 +7,7 @@ import ./scatter { Comparison, critical_value, root }
 import ./suspects { Subject }
 import ./tally { Tally }
 import ./trial { Side, Stop }
+import ./two_way { Reading }
 
 // It's only held against a subject that had a failure.
 pub type Spread =
@@ -35,22 +36,28 @@ pub fn Spread.of(
 
 // Returns the robots and docks whose scatter is wide. One bad robot's misses may be widest at one
 // dock. So one with a suspect partner has to have missed elsewhere too, or to often go astray.
+// Its standard deviation has to be over `least_ratio` times its peers'.
 pub fn wide_members(
   evidence: [Stop],
   fit: Fit,
   astray: Set<Subject>,
+  least_ratio: F64,
   tolerance: Tolerance,
 ) -> Set<Subject> {
   var wide = Map<Subject, List<Stop>>()
   for side in Side.all {
-    candidates = names_that_stand_out(side, fit, tolerance)
+    candidates = names_that_stand_out(side, fit, least_ratio, tolerance)
+    if candidates.is_empty() { continue }
     theirs = evidence.filter(stop => candidates.has(stop.name(side)))
     for name, stops in suspects.by_name(theirs, side) {
-      if is_beyond_peers(side, name, stops, fit, tolerance) { wide[:alone(side, name)] = stops }
+      if is_beyond_peers(side, name, stops, fit, least_ratio, tolerance) {
+        wide[:alone(side, name)] = stops
+      }
     }
   }
 
-  suspected = Set.of(wide.keys()).union(astray)
+  if wide.is_empty() { return Set() }
+  suspected = Set.of(fit.estimates.keys().filter(it => wide.has(it) or astray.has(it)))
   Set.of(wide.keys().filter(member => {
     elsewhere = suspects.not_between(wide[member], suspected)
     elsewhere.size == wide[member].size
@@ -60,23 +67,31 @@ pub fn wide_members(
 }
 
 // This saves gathering everyone's stops.
-fn names_that_stand_out(side: Side, fit: Fit, tolerance: Tolerance) -> Set<Text> {
+fn names_that_stand_out(side: Side, fit: Fit, least_ratio: F64, tolerance: Tolerance) -> Set<Text> {
   var names = Set<Text>()
   for subject, estimate in fit.estimates {
-    is_wider =
-      [estimate.by_repeats, estimate.by_fit].any(it => is_wider_than_peers(it, estimate, tolerance))
+    is_wider = [estimate.by_repeats, estimate.by_fit].any(
+      it => is_wider_than_peers(it, estimate, least_ratio, tolerance)
+    )
     if is_wider and subject is :alone(its_side, name) and its_side == side { names.add(name) }
   }
 
   names
 }
 
-fn is_beyond_peers(side: Side, name: Text, stops: [Stop], fit: Fit, tolerance: Tolerance) -> Bool {
+fn is_beyond_peers(
+  side: Side,
+  name: Text,
+  stops: [Stop],
+  fit: Fit,
+  least_ratio: F64,
+  tolerance: Tolerance,
+) -> Bool {
   (estimate, tally) = (fit.estimates[:alone(side, name)], Tally.of(stops, tolerance))
   if tally.failed == 0 { return false }
-  if is_wider_than_peers(estimate.by_repeats, estimate, tolerance) { return true }
+  if is_wider_than_peers(estimate.by_repeats, estimate, least_ratio, tolerance) { return true }
   has_too_few_repeats(estimate, tally, tolerance)
-    and is_wider_than_peers(estimate.by_fit, estimate, tolerance)
+    and is_wider_than_peers(estimate.by_fit, estimate, least_ratio, tolerance)
     and groups.names(stops.filter(stop => is_miss(stop, fit, tolerance)), side.other()).size >= 3
 }
 
@@ -93,24 +108,35 @@ fn is_miss(stop: Stop, fit: Fit, tolerance: Tolerance) -> Bool {
   not tolerance.allows(stop.pose.minus(fit.expected(stop)))
 }
 
-fn is_wider_than_peers(comparison: Comparison, estimate: Estimate, tolerance: Tolerance) -> Bool {
+fn is_wider_than_peers(
+  comparison: Comparison,
+  estimate: Estimate,
+  least_ratio: F64,
+  tolerance: Tolerance,
+) -> Bool {
   freedom = comparison.freedom() else return false
-  calmest = estimate.calmest else return false
   (own, peers) = (comparison.own / comparison.count, comparison.peers / comparison.count)
 
   // By chance, the log of a ratio of standard deviations varies by about 1 / sqrt(freedom).
-  ratio = freedom.map(it => max((critical_value(it) / it.sqrt()).exp(), 1.5))
-  limit = (root(peers) * ratio).max(limits(tolerance) / 4.0)
+  ratio = freedom.map(it => max((critical_value(it) / it.sqrt()).exp(), least_ratio))
+  is_beyond(estimate, own, peers, peers * ratio * ratio, tolerance)
+}
 
-  // Its other stops have to bear out the worst one, or the worst pairing.
-  slight = limits(tolerance) / 10.0
+// Whether its own variance is over the limit and large enough to matter, on an axis where its other
+// stops bear out its worst stop or pairing.
+pub fn is_beyond(
+  estimate: Estimate,
+  own: Reading,
+  peers: Reading,
+  limit: Reading,
+  tolerance: Tolerance,
+) -> Bool {
+  calmest = estimate.calmest else return false
+  (noticeable, slight) = (limits(tolerance) / 4.0, limits(tolerance) / 10.0)
+  (least, narrow) = (limit.max(noticeable * noticeable), peers.max(slight * slight))
   readings.any_axis(axis => {
-    root(own).component(axis) > limit.component(axis)
-      and is_likelier(
-        calmest.component(axis),
-        own.component(axis),
-        peers.max(slight * slight).component(axis),
-      )
+    own.component(axis) > least.component(axis)
+      and is_likelier(calmest.component(axis), own.component(axis), narrow.component(axis))
   })
 }
 
@@ -120,7 +146,7 @@ fn is_likelier(variance: F64, wide: F64, narrow: F64) -> Bool {
 }
 
 fn overflows(estimate: Estimate, tolerance: Tolerance) -> Bool {
-  variance = estimate.residue.scatter().variance() else return false
+  variance = estimate.scatter.variance() else return false
   (all, rest) = (root(variance) * 2.0, root(estimate.calmest else variance) * 3.0)
   exceeds(all.min(rest), limits(tolerance))
 }

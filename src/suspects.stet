@@ -22,6 +22,13 @@ pub fn not_between(stops: [Stop], suspected: Set<Subject>) -> List<Stop> {
   stops.filter(stop => not Side.all.all(side => suspected.has(:alone(side, stop.name(side)))))
 }
 
+// Drops all the stops of these robots and docks.
+pub fn not_of(stops: [Stop], members: Set<Subject>) -> List<Stop> {
+  claim every stop in result { stops.has(stop) }
+
+  stops.filter(stop => not Side.all.any(side => members.has(:alone(side, stop.name(side)))))
+}
+
 pub spec fn is_named(subject: Subject, side: Side, name: Text) -> Bool {
   match subject {
     :alone(its_side, its_name) => its_side == side and its_name == name

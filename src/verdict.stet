@@ -1,6 +1,6 @@
 // Tells a steady offset from chance, and decides whether it's a fault.
 import ./corrections { Correction }
-import ./fit { Estimate }
+import ./fit { Estimate, Fit }
 import ./pose { Pose, Tolerance }
 import ./readings { limits }
 import ./suspects { Suspect }
@@ -18,13 +18,30 @@ pub type Offset =
 
 pub fn Offset.is_clear(self) -> Bool { self is :slight | :steady | :differs | :costly }
 
-// Each axis has to be clear by itself, or a harmless offset would vouch for a chance one.
-pub fn Offset.of(estimate: Estimate, evidence: Suspect, tolerance: Tolerance) -> Offset {
+// A shaky partner's stops had no say in the offset, and have none in the verdict. If they're all
+// that a steady offset would gain by, that's luck, and mustn't make it a step.
+pub fn Offset.in_fit(fit: Fit, evidence: Suspect, tolerance: Tolerance) -> Offset {
   claim if evidence.subject is :alone(_, _) and result is :costly {
     any stop in evidence.stops { not passes(stop, tolerance) }
   }
 
-  margin = margin_of_error(estimate) else return :unknown
+  estimate = fit.estimates[evidence.subject]
+  basis = Suspect { subject: evidence.subject, stops: fit.basis(evidence.subject, evidence.stops) }
+  offset = Offset.of(estimate, basis, tolerance)
+  if offset is :steady and gains_passes(estimate.offset, evidence, tolerance) {
+    :unclear
+  } else {
+    offset
+  }
+}
+
+// Each axis has to be clear by itself, or a harmless offset would vouch for a chance one.
+fn Offset.of(estimate: Estimate, evidence: Suspect, tolerance: Tolerance) -> Offset {
+  claim if evidence.subject is :alone(_, _) and result is :costly {
+    any stop in evidence.stops { not passes(stop, tolerance) }
+  }
+
+  margin = estimate.margin() else return :unknown
   clear = part_beyond(margin, estimate)
   large = part_beyond(margin.max(limits(tolerance) / 10.0), estimate)
   if clear == Pose {} { return :unclear }
@@ -55,9 +72,4 @@ fn part_beyond(limit: Reading, estimate: Estimate) -> Pose {
 fn gains_passes(offset: Pose, evidence: Suspect, tolerance: Tolerance) -> Bool {
   correction = Correction.of(evidence, tolerance.rounded(offset), tolerance)
   correction.brought_in > correction.pushed_out
-}
-
-fn margin_of_error(estimate: Estimate) -> Reading? {
-  own = (try estimate.error()).max(estimate.pairing_reach)
-  (own + estimate.leeway).max(estimate.peers_reach) + 1.0  // The 1 is for rounding.
 }

@@ -84,7 +84,7 @@ pub fn figures(finding: Finding, tolerance: Tolerance) -> List<(Text, Text)> {
         .replace("clockwise", "cw")
         .replace("forward", "fwd"),
     ),
-    ("Scatter", deviations(finding.estimate.residue.scatter(), tolerance)),
+    ("Scatter", deviations(finding.estimate.scatter, tolerance)),
     ("Circle", "{thousandths(radius)} mm radius"),
   ]
 }

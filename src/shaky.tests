@@ -1,0 +1,109 @@
+import ./findings { Report }
+import ./made_up { full_trial, scattered }
+import ./pose { Pose }
+import ./wording
+
+const tolerance = Tolerance { forward: 10_000, left: 10_000, turn: 1000 }
+const noise = Pose { forward: 1000, left: 1000, turn: 100 }
+
+// Each miss is how many millimeters long the robot stopped.
+fn stops_at(robot: Int, dock: Int, misses: [Int]) -> List<Stop> {
+  misses.map(mm => Stop { robot: "R{robot}", dock: "D{dock}", pose: Pose { forward: mm * 1000 } })
+}
+
+fn at_four_docks(robot: Int, times: Int, misses: [Int]) -> List<Stop> {
+  List.filled_by(4 * times, at => stops_at(robot, at / times + 1, misses)).flat_map(it => it)
+}
+
+// Adds scatter along the dock, of this many millimeters, to the stops of this robot or dock.
+fn shaking(stops: [Stop], name: Str, mm: Int, seed: Int) -> List<Stop> {
+  own = stops.filter(stop => stop.robot == name or stop.dock == name)
+  stops.filter(stop => stop.robot != name and stop.dock != name)
+    + scattered(own, Pose { forward: mm * 1000 }, seed)
+}
+
+fn good_trial(robots: Int, docks: Int, repeats: Int) -> List<Stop> {
+  scattered(
+    full_trial(List.filled(robots, Pose {}), List.filled(docks, Pose {}), repeats),
+    noise,
+    1,
+  )
+}
+
+fn blamed(stops: [Stop]) -> Text {
+  faults = Report.of(stops, tolerance).findings.filter(finding => finding.is_at_fault())
+  faults.map(finding => wording.subject(finding.subject)).join(", ")
+}
+
+fn card(stops: [Stop], title: Str) -> findings.Finding {
+  Report.of(stops, tolerance).findings.first_where(it => wording.subject(it.subject) == title)
+    else panic("no card for {title}")
+}
+
+test "two that are as shaky as each other are both found" {
+  (second, seed) = (each("R2", "D1"), each(0..10))
+  stops =
+    shaking(shaking(good_trial(each(3, 5), 4, 10), "R1", 15, seed + 10), second, 15, seed + 20)
+  expect blamed(stops) == "Robot R1, {if second == "R2" { "Robot" } else { "Dock" }} {second}"
+}
+
+test "a fleet whose scatter only varies isn't blamed a few at a time" {
+  stops = List.filled_by(12, at => at_four_docks(at + 1, 25, [-4 - at, 4 + at])).flat_map(it => it)
+  expect blamed(stops) == "Robot R12"
+}
+
+test "a shaky dock isn't cleared for a good robot that missed most there" {
+  calm = [2, 3].flat_map(robot => [2, 3].flat_map(dock => stops_at(robot, dock, [0, 0, 0])))
+  stops = stops_at(1, 1, [0, 0, 32])
+    + stops_at(1, 2, [0, 0, -1])
+    + stops_at(1, 3, [0, 0, 1])
+    + stops_at(2, 1, [0, -100, -40])
+    + stops_at(3, 1, [-100, 10, 10])
+    + calm
+  expect blamed(stops) == "Dock D1"
+}
+
+// R1's one stop at D1 bears out its aborts, so they aren't wild, and they bend the whole fit.
+test "a robot whose aborts stay in the fit doesn't get a dock blamed for scatter" {
+  stops = stops_at(1, 1, [-700])
+    + stops_at(1, 2, [-700, 0, 0])
+    + stops_at(1, 3, List.filled(5, -700) + List.filled(5, 0))
+    + good_trial(4, 3, 5).filter(it => it.robot != "R1")
+  expect blamed(stops) == "Robot R1"
+}
+
+test "a shaky robot keeps its own offset, and its stops still count in its docks' scatter" {
+  stops =
+    [1, 2, 3].flat_map(robot => at_four_docks(robot, 5, [-1, 1])) + at_four_docks(4, 5, [15, 55])
+  expect card(stops, "Robot R4").correction.offset == Pose { forward: 35_000 }
+  expect wording.verdict(card(stops, "Robot R4")) == ["Robot at fault: offset and wide scatter"]
+  expect wording.figures(card(stops, "Dock D1"), tolerance)[1].1.starts_with("σ 10.6 mm along")
+}
+
+// D1 is 3 mm long, which fails nothing, and R4 happens to miss by 12 mm there.
+test "a shaky robot's luck doesn't make a harmless offset a fault, or a step" {
+  stops =
+    [1, 2, 3].flat_map(robot => at_four_docks(robot, 2, [-1, 1])) + at_four_docks(4, 2, [-30, 9])
+  moved = stops.map(stop => {
+    Stop {
+      ..stop,
+      pose: stop.pose.plus(Pose { forward: if stop.dock == "D1" { 3000 } else { 0 } }),
+    }
+  })
+
+  expect blamed(moved) == "Robot R4" and card(moved, "Dock D1").correction.brought_in == 2
+  expect card(moved, "Dock D1").offset == :unclear
+}
+
+test "a shaky robot's only peer keeps its offset if that's clear, and otherwise shares it" {
+  (times, others) = each((50, "Robot R1, Robot R2"), (2, "Robot R2, 2 robots + 4 docks (with R1)"))
+  expect blamed(at_four_docks(1, 5, [11, 13]) + at_four_docks(2, times, [-20, 20])) == others
+}
+
+test "a visitor shares its group's offset when a shaky robot is set aside" {
+  visit = stops_at(9, 1, [-700])
+  stops =
+    [1, 2, 3].flat_map(robot => at_four_docks(robot, 2, [11, 13])) + at_four_docks(4, 2, [-15, 45])
+  estimate = card(stops + visit, "Robot R9").estimate
+  expect (estimate.shared, estimate.offset) == (Pose { forward: 12_000 }, Pose {})
+}
