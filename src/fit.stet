@@ -96,14 +96,6 @@ pub fn Fit.prefer(edit self, group: Group, core: Group, of_core: Fit) {
   whole = Estimate { ..together, scatter: whole.scatter, calmest: whole.calmest }
 }
 
-// Returns those of the subject's stops that its offset was fitted to.
-pub fn Fit.basis(self, subject: Subject, stops: [Stop]) -> List<Stop> {
-  claim every stop in result { stops.has(stop) }
-
-  if @set_aside.is_empty() or @set_aside.has(subject) { return copy stops }
-  suspects.not_of(stops, @set_aside)
-}
-
 // Returns the sum of the offsets that apply to this stop.
 pub fn Fit.expected(self, stop: Stop) -> Pose {
   @estimates[:alone(:robot, stop.robot)].center().plus(@estimates[:alone(:dock, stop.dock)].offset)

@@ -18,7 +18,7 @@ pub data LeftOut {
 // other stops are wild.
 pub fn LeftOut.of(stops: [Stop], tolerance: Tolerance) -> LeftOut {
   visits = visitors.find(stops, tolerance)
-  set_aside = splits.find(without(stops, visits), tolerance).union(visits)
+  set_aside = splits.find(stops, visits, tolerance).union(visits)
   regular = without(stops, set_aside)
   suspected = wild.in_groups(regular, tolerance)
   believed = without(regular, plainly_astray(suspected, regular, tolerance))

@@ -21,12 +21,13 @@ type Repeats {
 // A pairing's far stops, which are over `limit` from `passes`, the median of those that passed.
 type Split { far: List<Stop>, passes: Reading, limit: Reading }
 
-pub fn find(stops: [Stop], tolerance: Tolerance) -> Set<Stop> {
+// The visits are already wild, and have no say.
+pub fn find(stops: [Stop], visits: Set<Stop>, tolerance: Tolerance) -> Set<Stop> {
   // Only a stop that's over two tolerances out can be three from a pass.
   least = readings.limits(tolerance) * 2.0
   if not stops.any(stop => exceeds(sizes(from_pose(stop.pose)), least)) { return Set() }
 
-  pairings = by_pairing(stops).map((_, own) => Repeats.of(own, tolerance))
+  pairings = by_pairing(stops, visits).map((_, own) => Repeats.of(own, tolerance))
   (of_robot, of_dock) =
     (limits_by(:robot, pairings, tolerance), limits_by(:dock, pairings, tolerance))
   var splits = List<Split>(), whole = List<Stop>()
@@ -44,9 +45,12 @@ pub fn find(stops: [Stop], tolerance: Tolerance) -> Set<Stop> {
   Set.of(splits.flat_map(split => split.far)).difference(Set.of(borne_out))
 }
 
-fn by_pairing(stops: [Stop]) -> Map<(Text, Text), List<Stop>> {
+fn by_pairing(stops: [Stop], visits: Set<Stop>) -> Map<(Text, Text), List<Stop>> {
   var found = Map<(Text, Text), List<Stop>>()
-  for stop in stops { found.get_or_insert((stop.robot, stop.dock), []).push(stop) }
+  for stop in stops {
+    if not visits.has(stop) { found.get_or_insert((stop.robot, stop.dock), []).push(stop) }
+  }
+
   found
 }
 

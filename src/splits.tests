@@ -40,7 +40,7 @@ test "far stops that land together never make the passes wild" {
 
 test "a stop passes or is far by its heading too" {
   turned = Stop { robot: "R1", dock: "D1", pose: Pose { turn: each(3001, 180_000, -179_000) } }
-  expect find(stops_at(1, 1, [0]) + [turned, turned], tolerance) == Set.of([turned])
+  expect find(stops_at(1, 1, [0]) + [turned, turned], Set(), tolerance) == Set.of([turned])
 }
 
 test "a shaky robot's stops are only far at ten times its usual miss" {

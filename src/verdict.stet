@@ -26,7 +26,15 @@ pub fn Offset.in_fit(fit: Fit, evidence: Suspect, tolerance: Tolerance) -> Offse
   }
 
   estimate = fit.estimates[evidence.subject]
-  basis = Suspect { subject: evidence.subject, stops: fit.basis(evidence.subject, evidence.stops) }
+  if fit.set_aside.is_empty() or fit.set_aside.has(evidence.subject) {
+    return Offset.of(estimate, evidence, tolerance)
+  }
+
+  basis = Suspect {
+    subject: evidence.subject,
+    stops: suspects.not_of(evidence.stops, fit.set_aside),
+  }
+
   offset = Offset.of(estimate, basis, tolerance)
   if offset is :steady and gains_passes(estimate.offset, evidence, tolerance) {
     :unclear
