@@ -1,14 +1,14 @@
 // Fits a steady offset to each robot and each dock, and one that each linked group shares.
 import ./baseline
 import ./groups { Group }
+import ./leftovers
 import ./pose { Pose }
 import ./readings
 import ./scatter { Comparison, Residue, Scatter, Stray }
 import ./suspects { Subject }
-import ./sway { Say }
+import ./sway
 import ./trial { Side, Stop }
-import ./two_way { Cell, Pull, Reading, Solution }
-import ./winding
+import ./two_way { Reading }
 
 pub data Estimate {
   offset: Pose,      // the subject's own
@@ -101,28 +101,12 @@ pub fn Fit.expected(self, stop: Stop) -> Pose {
   @estimates[:alone(:robot, stop.robot)].center().plus(@estimates[:alone(:dock, stop.dock)].offset)
 }
 
-// One robot at one dock, by their positions in the group.
-type Pair {
-  robot: Size,
-  dock: Size,
-  stop_count: Int,
-  residue: Residue,
-  stray: Stray,
-  mean: Reading,
-  fitted: Reading,
-  pull: Pull,
-}
-
-fn Pair.position(self, side: Side) -> Size {
-  if side is :robot { @robot } else { @dock }
-}
-
 fn Fit.add_group(edit self, with_visitors: Group) {
   group = Group.of(with_visitors.stops)
-  (solution, pairs) = solve(group)
+  (solution, pairs) = leftovers.solve(group)
   (for_robots, for_docks, leeway) = baseline.of(solution)
   shared = readings.to_pose(for_robots + for_docks)
-  gaps = gaps_of(group, pairs)
+  gaps = leftovers.gaps_of(group, pairs)
   var residue = Residue {}, stray = Stray {}
   for pair in pairs {
     (residue, stray) = (residue + pair.residue, stray.max(pair.stray))
@@ -147,12 +131,12 @@ fn Fit.add_group(edit self, with_visitors: Group) {
       (solution.columns, for_docks)
     }
 
-    residues = residues_by(side, group, pairs)
-    widest_gaps = greatest_by(side, group, pairs, gaps)
-    calmest = calmest_by(side, group, pairs)
-    by_repeats = compare_repeats(side, group, pairs)
-    by_fit = compare_distances(side, group, pairs)
-    partners_noise = partners_noise_by(side, group, pairs)
+    residues = leftovers.residues_by(side, group, pairs)
+    widest_gaps = leftovers.greatest_by(side, group, pairs, gaps)
+    calmest = leftovers.calmest_by(side, group, pairs)
+    by_repeats = leftovers.compare_repeats(side, group, pairs)
+    by_fit = leftovers.compare_distances(side, group, pairs)
+    partners_noise = leftovers.partners_noise_by(side, group, pairs)
     var members = List.filled_by(effects.size, at => Estimate {
       offset: readings.to_pose(effects[at].value - zero),
       shared,
@@ -169,7 +153,7 @@ fn Fit.add_group(edit self, with_visitors: Group) {
     })
 
     set_peers_reach(edit members)
-    for at, says in says_by(side, group, pairs, for_robots + for_docks) {
+    for at, says in leftovers.says_by(side, group, pairs, for_robots + for_docks) {
       edit member = members[at]
       offset = readings.from_pose(member.offset)
       member.pairing_reach = sway.reach(says, offset, member.variance, residue.total())
@@ -208,173 +192,4 @@ fn set_peers_reach(edit members: [Estimate]) {
       if offset.component(axis) > 0.0 { up.component(axis) } else { down.component(axis) }
     })
   }
-}
-
-fn solve(group: Group) -> (Solution, List<Pair>) {
-  values = by_pair(group)
-
-  // They're sorted, so that the order of the file's rows can't change how the fit rounds.
-  cells = values
-    .map(((row, column), own) => Cell { row, column, count: own.size, mean: scatter.mean(own) })
-    .sorted_by(cell => (cell.row, cell.column))
-
-  solution = two_way.solve(group.robots.size, group.docks.size, cells)
-  pairs = List.filled_by(cells.size, at => {
-    (robot, dock) = (cells[at].row, cells[at].column)
-    fitted = solution.rows[robot].value + solution.columns[dock].value
-    Pair {
-      robot,
-      dock,
-      stop_count: cells[at].count,
-      residue: Residue.of_pair(values[(robot, dock)], fitted, solution.cell_variances[at]),
-      stray: Stray.of_pair(values[(robot, dock)], fitted, solution.cell_variances[at]),
-      mean: cells[at].mean,
-      fitted,
-      pull: solution.pulls[at],
-    }
-  })
-
-  (solution, pairs)
-}
-
-fn residues_by(side: Side, group: Group, pairs: [Pair]) -> List<Residue> {
-  var residues = List.filled(group.members(side).size, Residue {})
-  for pair in pairs { residues[pair.position(side)] += pair.residue }
-  residues
-}
-
-fn says_by(side: Side, group: Group, pairs: [Pair], shared: Reading) -> List<List<Say>> {
-  worst = worst_discords(group, pairs)
-  var says = List.filled(group.members(side).size, List<Say>())
-  for at, pair in pairs {
-    says[pair.position(side)].push(Say {
-      stop_count: pair.stop_count,
-      mean: pair.mean - shared,
-      miss: pair.mean - pair.fitted,
-      misfit: pair.residue.misfit,
-      pull: if side is :robot { pair.pull.row } else { pair.pull.column },
-      worst: worst[at],
-    })
-  }
-
-  says
-}
-
-// Returns the greatest discord among each pair's robot's and dock's pairs.
-fn worst_discords(group: Group, pairs: [Pair]) -> List<Reading> {
-  discords = pairs.map(pair => sway.discord(pair.residue.misfit))
-  of_robot = greatest_by(:robot, group, pairs, discords)
-  of_dock = greatest_by(:dock, group, pairs, discords)
-  pairs.map(pair => of_robot[pair.robot].max(of_dock[pair.dock]))
-}
-
-// Takes a figure for each pair.
-fn greatest_by(side: Side, group: Group, pairs: [Pair], figures: [Reading]) -> List<Reading> {
-  var greatest = List.filled(group.members(side).size, Reading.zero())
-  for at, pair in pairs {
-    edit own = greatest[pair.position(side)]
-    own = own.max(figures[at])
-  }
-
-  greatest
-}
-
-// Returns how far each pair is from where the others put it, on the axes where it's odd. It has to
-// be repeated, fit about the worst, and be well beyond the scatter of its robot's and dock's
-// repeats.
-fn gaps_of(group: Group, pairs: [Pair]) -> List<Reading> {
-  (robots, docks) = (residues_by(:robot, group, pairs), residues_by(:dock, group, pairs))
-  worst = worst_discords(group, pairs)
-  List.filled_by(pairs.size, at => {
-    pair = pairs[at]
-    if pair.stop_count == 1 { return Reading.zero() }
-    by_chance = robots[pair.robot].random.rare_square().max(docks[pair.dock].random.rare_square())
-    limit = (by_chance * 2.0).max(worst[at] * sway.about_as_bad)
-    readings.each_axis(axis => {
-      is_odd = sway.discord(pair.residue.misfit).component(axis) > limit.component(axis)
-      if is_odd {
-        (pair.mean - pair.fitted).component(axis).abs() / pair.residue.misfit.freedom
-      } else {
-        0.0
-      }
-    })
-  })
-}
-
-fn compare_repeats(side: Side, group: Group, pairs: [Pair]) -> List<Comparison> {
-  partners = residues_by(side.other(), group, pairs)
-  var comparisons = List.filled(group.members(side).size, Comparison {})
-  for pair in pairs {
-    own = pair.residue.random
-    others = partners[pair.position(side.other())].random - own
-    comparisons[pair.position(side)] += Comparison.of(own, others)
-  }
-
-  comparisons
-}
-
-fn compare_distances(side: Side, group: Group, pairs: [Pair]) -> List<Comparison> {
-  partners = residues_by(side.other(), group, pairs)
-  stop_counts = stop_counts_by(side.other(), group, pairs)
-  var comparisons = List.filled(group.members(side).size, Comparison {})
-  for pair in pairs {
-    partner = pair.position(side.other())
-    peers = pair.rest_of(partners[partner], stop_counts[partner])
-    comparisons[pair.position(side)] += Comparison.of(pair.residue.total(), peers)
-  }
-
-  comparisons
-}
-
-fn calmest_by(side: Side, group: Group, pairs: [Pair]) -> List<Reading?> {
-  (residues, stop_counts) = (residues_by(side, group, pairs), stop_counts_by(side, group, pairs))
-  var calmest = List<Reading?>.filled(residues.size, none)
-  for pair in pairs {
-    at = pair.position(side)
-    without_pair = pair.rest_of(residues[at], stop_counts[at]).sound_variance()
-    for rest in [without_pair, residues[at].variance_without(pair.stray)] {
-      if rest is some(variance) { calmest[at] = variance.min(calmest[at] else variance) }
-    }
-  }
-
-  calmest
-}
-
-// Takes the residue and the count of all its robot's stops, or its dock's, and returns the scatter
-// of the others. A miss pulls the offset along, and so leaves them off the other way. That part is
-// taken out, or a shaky one would make them look shaky too.
-fn Pair.rest_of(self, all: Residue, stop_count: Int) -> Scatter {
-  others = stop_count - @stop_count
-  if others == 0 { return Scatter {} }
-  all.total() - @residue.total() - @residue.misfit * (F64(@stop_count) / F64(others))
-}
-
-fn stop_counts_by(side: Side, group: Group, pairs: [Pair]) -> List<Int> {
-  var counts = List.filled(group.members(side).size, 0)
-  for pair in pairs { counts[pair.position(side)] += pair.stop_count }
-  counts
-}
-
-// A partner whose scatter can't be measured adds nothing.
-fn partners_noise_by(side: Side, group: Group, pairs: [Pair]) -> List<Reading> {
-  variances = residues_by(side.other(), group, pairs).map(it => it.total().variance())
-  counts = stop_counts_by(side, group, pairs)
-  var totals = List.filled(counts.size, Reading.zero())
-  for pair in pairs {
-    if variances[pair.position(side.other())] is some(variance) {
-      totals[pair.position(side)] += variance * F64(pair.stop_count)
-    }
-  }
-
-  List.filled_by(counts.size, at => totals[at] / F64(counts[at]))
-}
-
-// Sorts a group's readings by the positions of their robot and their dock.
-fn by_pair(group: Group) -> Map<(Size, Size), List<Reading>> {
-  var pairs = Map<(Size, Size), List<Reading>>()
-  for vote in winding.votes_of(group) {
-    pairs.get_or_insert((vote.robot, vote.dock), []).push(vote.reading)
-  }
-
-  pairs
 }
