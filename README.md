@@ -20,6 +20,10 @@ y is 90° counterclockwise from x.
     dock,x_mm,y_mm,heading_deg          robot,dock,x_mm,y_mm,heading_deg
     Pack-1,9000,14200,90                R1,Pack-1,9001.2,14197.5,90.31
 
+**Every row is taken as a stop of its own.** Rows that are pasted in twice count as repeats, with no
+warning, so one abort can become a pairing that's far off. Ditto marks lose stops: if two rows each have
+just `"` in a column of notes, CSV makes all that's between them one cell.
+
 The sample is made up. R2 stops long, R4 stops turned, R3 scatters, the Conveyor dock is off to one
 side, and R5 and Cold-store were only tested with each other.
 
@@ -41,15 +45,35 @@ side, and R5 and Cold-store were only tested with each other.
 Each stop is fitted by least squares as its robot's offset, plus its dock's, plus a shared one.
 NOTES.md says how those are told apart, and what counts as a fault.
 
+**A shaky robot or dock is set aside,** and the others are fitted and judged without its stops, so their
+faults get the steps that they would without its rows. Its stops are still in their plots, counts and
+ellipses. With too few repeats it can be set aside without being blamed, and then only its group may be
+inspected. If it's the only peer of one that's off, that offset is shared with the group, unless the
+shaky one has enough stops to show whose it is.
+
 **A shaky robot or dock can mislead a sparse trial.** If it has few stops, or is the only link
-between others, its scatter can pass for an offset, its own or theirs. In drawn sparse trials with
-one shaky member, one good robot or dock in 115 to 230 was blamed, depending on how they were drawn.
-More stops settle it.
+between others, its scatter can hide their faults, or pass for an offset, its own or theirs. In drawn
+sparse trials with one shaky member, about one good robot or dock in 400 was blamed. Two that are shaky
+can still hide each other, where they have few repeats. More stops settle it.
+
+**One stop or one pairing isn't enough for blame,** if there are others to go by. An offset has to be
+clear without a busy pairing that the rest disagree with, and the other stops have to bear out wide
+scatter. The cards say if a repeated pairing is off. One that only scatters is held against its group.
+So a robot that really is shaky, but has nearly all its stops at one dock, may only get its group
+inspected.
 
 **Without repeats, scatter goes by how far the stops lie from the fit.** That takes misses at three
 partners, and two peers or more. One that's plainly shaky at 20 partners was found in 7 trials of 10
 with two peers, and nearly always with more. With few partners it's often missed. An offset that
 changes with the partner looks the same, until there are repeats.
+
+Some trials get less of a verdict than they seem to deserve:
+- **One stop each gets no step, however plain.** A robot that stops once at each of 50 docks, always
+  20 mm long, leaves every card at "Too few stops to judge". So do 50 robots at one dock.
+- **A tie is silent.** With two robots at two docks, one robot 12 mm long and one dock 12 mm short, half
+  the stops fail, and no card has a fault.
+- **The only good robot can be the one at fault.** If three are 15 mm long, a perfect fourth differs
+  from its peers. One failed stop, on any axis, makes that a fault.
 
 ## The work order
 `--plan` prints what a technician should do, in order:
@@ -70,7 +94,7 @@ changes with the partner looks the same, until there are repeats.
   axes that are out. It says if the stop is wild, is in a far pairing, or passed before the steps.
 
 **The steps are chosen one at a time,** so another set of them may pass more stops, and three
-corrections that only gain together aren't found.
+corrections that only gain together aren't found. Their faults are inspected, with no amounts.
 
 ### Choosing a side
 With `--plan --shared docks`, a group's line is replaced by one for each of its docks, and with
@@ -84,6 +108,8 @@ command line.
 - Each line has the group's whole movement. A robot or a dock that also has a correction of its own
   keeps that line, and needs both. Inspections are worded the same, and the picture doesn't change.
 - **A pair that was only tested together keeps its one line,** since neither is adjusted alone.
+  That's so even if a visitor, whose only stop was wild, has joined its group.
+- In any other group a visitor takes the shared correction too, though nothing shows that it's off.
 - The steps are chosen and counted on the stops of the side that's adjusted. The two sides only differ
   where a stop between two groups was left out of the fit.
 
@@ -143,11 +169,15 @@ Some strays can't be recognized:
 - Where a robot and a dock are both turned a quarter turn or more, and pairings weren't repeated, one
   stop that's turned astray can hide their faults or get another blamed.
 - A smaller miss, by a stop or by a whole pairing, stays in the fit, which is plain least squares.
-  In a small trial it can still hide a fault.
+  It can still hide a fault, or change a step's amount, most of all in a small trial or a busy pairing.
+  With one stop for each of three robots at three docks, one 20 mm miss hides another robot's steady
+  12 mm, and nothing is inspected. If it's a robot's or a dock's only pairing, it's taken as its offset.
+- Where stops are equally suspect, the names can settle which is wild, and so, very rarely, who is
+  blamed.
 
 ## What's proved, and what's tested
 The counts are proved, and so are some limits on who can be blamed. **That the right robot or dock is
-blamed is only tested,** and REVIEWS.md has cases where it isn't.
+blamed is only tested,** and the limits above are cases where it isn't.
 
 The proofs start from stops that are already in their docks' frames, and rounded to 0.001 mm and
 0.001°. They hold whichever stops are left out of the fit. A *lone pair* is a robot and a dock that
@@ -201,7 +231,7 @@ A failed check stops the run, with no work order, and with no picture unless it 
 **The rest is only tested:**
 - Reading the files and the options, and rotating stops into their docks' frames.
 - Which robots and docks make a group, which stops are wild, and which pairings are bad and how many.
-- The fit and its rounding, the ellipses, and who is judged to be at fault or to differ.
+- The fit and its rounding, who is set aside as shaky, the ellipses, and who is judged to be at fault or to differ.
 - That a circle is the smallest, to 0.002 mm.
 - That the best step is taken, none that gains is left, and no correction is used twice. Also the
   inspections of bad pairings, and the order of all inspections.
@@ -213,6 +243,10 @@ These are the main tests:
   thousands of drawn sparse trials with one member that's off or shaky.
 - Drawn trials of many shapes check that one stray, one bad pairing or one aborted visit changes no
   blame, and that neither does the order of the rows, or a small offset on an axis where nothing fails.
+- Drawn trials in five layouts of repeats, for robots and for docks, check that up to three aborts in
+  four are all wild, that one smaller miss or bad pairing gets nobody blamed, and that a busy one is
+  reported. One more shaky member has to leave the others' verdicts and steps the same in 19 trials
+  of 20.
 - Who often goes astray is checked against a plain model of the rule, on 1,000 drawn trials.
 - The choice of steps is checked against a plain model too, on 2,000 drawn trials, for either side.
 - A script that shares no code with the program works out the plots, marks, counts and ranking from
@@ -220,6 +254,8 @@ These are the main tests:
   carries out each one's work order, with and without `--shared`, and checks that nobody takes a shared
   correction twice, and that neither option changes the picture.
 
-A million stops take 4 to 7 seconds, and make an SVG of about 110 MB. A work order takes about as
-long, even with hundreds of steps. The time also grows with the
-cube of a group's robots or docks, whichever are fewer: 1 second for 1,000 of each, and 50 for 3,000.
+A million stops take 4 to 11 seconds, and make an SVG of about 110 MB. A work order takes about as
+long, even with hundreds of steps. The time also grows with the cube of a group's robots or docks,
+whichever are fewer: 1 second for 1,000 of each, and 50 for 3,000. A group with shaky members is
+fitted again without them, which can take two or three times as long. With aborts or shaky members,
+3,000 of each took four to six minutes.

@@ -1,4 +1,6 @@
 # Reviews
+Each is of the program as it was then. Their bugs have since been fixed, but for the names that can
+settle a tie. What still holds of the points for the owner is in README.md, as limits.
 
 ## 2027-01-09, of 99f2b3e
 Four bugs, all in who gets blamed. None is in proved code.
