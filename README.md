@@ -231,7 +231,8 @@ A failed check stops the run, with no work order, and with no picture unless it 
 **The rest is only tested:**
 - Reading the files and the options, and rotating stops into their docks' frames.
 - Which robots and docks make a group, which stops are wild, and which pairings are bad and how many.
-- The fit and its rounding, who is set aside as shaky, the ellipses, and who is judged to be at fault or to differ.
+- The fit and its rounding, who is set aside as shaky, the ellipses, and who is judged to be at
+  fault or to differ.
 - That a circle is the smallest, to 0.002 mm.
 - That the best step is taken, none that gains is left, and no correction is used twice. Also the
   inspections of bad pairings, and the order of all inspections.

@@ -185,6 +185,7 @@ fn said_of_others(stops: [Stop]) -> (List<Text>, List<Text>, List<(Text, Pose)>)
 // A few of its stops can line up by chance, and then nothing shows that it's shaky. Where the
 // others' stops don't show their own fault, there's nothing for it to hide.
 test "one more that's shaky changes no other verdict or step, in 19 trials of 20" {
+  set_time_limit(120s)
   (side, layout, fault) = (each(Side.all), each(Layout.all), each(Fault.all))
   var shown = 0, changed = 0
   for seed in 0..40 {
