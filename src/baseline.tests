@@ -1,4 +1,4 @@
-type Effect = Int where -6 <= it <= 6
+type SmallEffect = Int where -6 <= it <= 6
 
 test "one bad robot or dock keeps its whole offset" {
   expect choose([0.0, 10.0], [0.0, 0.0]) == Baseline { robots: 0.0, docks: 0.0 }
@@ -27,9 +27,9 @@ fn total_offsets(robots: [F64], docks: [F64], baseline: Baseline) -> F64 {
 }
 
 test "no other baseline makes the offsets add up to less" (
-  first: (Effect, Effect),
-  more_robots: List<Effect>,
-  more_docks: List<Effect>,
+  first: (SmallEffect, SmallEffect),
+  more_robots: List<SmallEffect>,
+  more_docks: List<SmallEffect>,
 ) {
   robots = [F64(first.0)] + more_robots.map(effect => F64(effect))
   docks = [F64(first.1)] + more_docks.map(effect => F64(effect))
@@ -43,9 +43,9 @@ test "no other baseline makes the offsets add up to less" (
 }
 
 test "headings that are all in one half of the circle are split just as distances are" (
-  first: (Effect, Effect),
-  more_robots: List<Effect>,
-  more_docks: List<Effect>,
+  first: (SmallEffect, SmallEffect),
+  more_robots: List<SmallEffect>,
+  more_docks: List<SmallEffect>,
 ) {
   robots = ([first.0] + more_robots).map(effect => F64(effect * 12_000))
   docks = ([first.1] + more_docks).map(effect => F64(effect * 12_000))

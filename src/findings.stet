@@ -191,14 +191,15 @@ pub fn Report.of(stops: [Stop], tolerance: Tolerance) -> Report {
     == stops.count(stop => not would_pass_without_offsets(stop, result.fit, tolerance))
 
   left_out = LeftOut.of(stops, tolerance)
-  typical = left_out.evidence(stops)
-  linked = groups.linked(typical + left_out.visits.keys())
+  evidence = left_out.evidence(stops)
+  linked = groups.linked(evidence + left_out.visits.keys())
   check_nobody_is_lost(linked, left_out.wild)
   check_nobody_is_lost(linked, left_out.off)
   everyone = suspects.all(stops, linked)
-  compared = Compared.by(typical)
+  compared = Compared.by(evidence)
   mishaps = Mishaps.of(stops, left_out, compared)
-  Steadied { fit, wide } = Steadied.of(groups.with_stops(linked, typical), mishaps.often, tolerance)
+  Steadied { fit, wide } =
+    Steadied.of(groups.with_stops(linked, evidence), mishaps.often, tolerance)
   findings = examine_all(everyone, compared, fit, left_out, mishaps, wide, tolerance)
   proof everyone_is_in_a_group(stops, left_out, linked, everyone, findings)
   wild_count = stops.count(stop => left_out.wild.has(stop))
@@ -209,7 +210,7 @@ pub fn Report.of(stops: [Stop], tolerance: Tolerance) -> Report {
     ranking: corrections.ranked(worth_listing(findings)),
     failed_without_offsets: count_failed_without_offsets(stops, fit, tolerance),
     wild_count,
-    off_count: stops.size - typical.size - wild_count,
+    off_count: stops.size - evidence.size - wild_count,
     off_pairing_count: Set.of(left_out.off.map(stop => (stop.robot, stop.dock))).size,
     fit,
     left_out,

@@ -1,6 +1,6 @@
 // Tries the whole report on trials with gaps, in which just one robot or dock is bad.
 import random
-import ./made_up { full_trial, pick, scattered, sparse_trial, visit }
+import ./made_up { full_trial, pick, scattered, sparse_trial, stop_of }
 import ./pose { Pose, shortest_turn }
 import ./trial { Side }
 import ./wording
@@ -72,7 +72,7 @@ test "in every table of three robots and three docks, only the bad one is blamed
     var trial = Trial { stops: [], side }
     for pairing in 0..9 {
       if (tried >> pairing) % 2 == 1 {
-        trial.stops.grow_by(repeats, visit(robots, docks, pairing / 3 + 1, pairing % 3 + 1))
+        trial.stops.grow_by(repeats, stop_of(robots, docks, pairing / 3 + 1, pairing % 3 + 1))
       }
     }
 
@@ -121,7 +121,7 @@ fn Trial.with_shaky_one(self, seed: Int) -> Trial {
 test "a shaky robot doesn't get a dock blamed that it alone used, nor a shaky dock a robot" {
   (side, repeats) = (each(Side.all), each(1, 2))
   four = List.filled(4, good)
-  only_use = if side is :robot { visit(four, four, 1, 4) } else { visit(four, four, 4, 1) }
+  only_use = if side is :robot { stop_of(four, four, 1, 4) } else { stop_of(four, four, 4, 1) }
   stops = full_trial(four[..3], four[..3], 12) + List.filled(repeats, only_use)
   var wrong = 0
   for seed in 0..300 {

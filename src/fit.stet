@@ -4,7 +4,7 @@ import ./groups { Group }
 import ./leftovers
 import ./pose { Pose }
 import ./readings
-import ./scatter { Comparison, Residue, Scatter, Stray }
+import ./scatter { Comparison, Residue, Scatter, WorstMiss }
 import ./suspects { Subject }
 import ./sway
 import ./trial { Side, Stop }
@@ -48,7 +48,7 @@ pub fn Estimate.margin(self) -> Reading? {
   (own + @leeway).max(@peers_reach) + 1.0  // The 1 is for rounding.
 }
 
-pub fn Estimate.is_clear(self) -> Bool {
+pub fn Estimate.is_beyond_margin(self) -> Bool {
   @margin() is some(margin) and readings.exceeds(readings.from_pose(@offset).abs(), margin)
 }
 
@@ -107,9 +107,9 @@ fn Fit.add_group(edit self, with_visitors: Group) {
   (for_robots, for_docks, leeway) = baseline.of(solution)
   shared = readings.to_pose(for_robots + for_docks)
   gaps = leftovers.gaps_of(group, pairs)
-  var residue = Residue {}, stray = Stray {}
+  var residue = Residue {}, worst_miss = WorstMiss {}
   for pair in pairs {
-    (residue, stray) = (residue + pair.residue, stray.max(pair.stray))
+    (residue, worst_miss) = (residue + pair.residue, worst_miss.max(pair.worst_miss))
   }
 
   @estimates[Subject.of(with_visitors)] = Estimate {
@@ -120,7 +120,7 @@ fn Fit.add_group(edit self, with_visitors: Group) {
     scatter: residue.scatter(),
     residue,
     group_residue: residue,
-    calmest: residue.variance_without(stray),
+    calmest: residue.variance_without(worst_miss),
     widest_gap: readings.greatest(gaps),
   }
 

@@ -1,5 +1,5 @@
 import vectors { vec3 }
-import ./made_up { full_trial, visit }
+import ./made_up { full_trial, stop_of }
 import ./pose { shortest_turn }
 import ./trial { Stop }
 
@@ -22,8 +22,9 @@ test "a bad robot and a bad dock each get their own offset" {
 }
 
 test "a good robot that mostly used the bad dock isn't blamed" {
-  visits = [(1, 1), (1, 2), (2, 2), (2, 3)] + List.filled(30, (3, 3))
-  stops = visits.map(((robot, dock)) => visit([good, good, good], [good, good, wide], robot, dock))
+  pairings = [(1, 1), (1, 2), (2, 2), (2, 3)] + List.filled(30, (3, 3))
+  stops =
+    pairings.map(((robot, dock)) => stop_of([good, good, good], [good, good, wide], robot, dock))
   expect offsets(stops) == [(:alone(:dock, "D3"), wide)]
 }
 

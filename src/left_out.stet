@@ -14,25 +14,25 @@ pub data LeftOut {
   off: Set<Stop>,     // the stops of the pairings that are far off, which aren't wild
 }
 
-// Visits, splits and pairings are set aside first, in that order, so that they have no say in which
+// Visits, splits and pairings are left out first, in that order, so that they have no say in which
 // other stops are wild.
 pub fn LeftOut.of(stops: [Stop], tolerance: Tolerance) -> LeftOut {
   visits = visitors.find(stops, tolerance)
-  set_aside = splits.find(stops, visits, tolerance).union(visits)
-  regular = without(stops, set_aside)
+  settled = splits.find(stops, visits, tolerance).union(visits)
+  regular = without(stops, settled)
   suspected = wild.in_groups(regular, tolerance)
   believed = without(regular, plainly_astray(suspected, regular, tolerance))
   far_off = Set.of(groups.linked(believed).flat_map(group => pairings.far_off(group, tolerance)))
   if far_off.is_empty() {
     return LeftOut {
-      wild: wild.with_repeats(regular, suspected, tolerance).union(set_aside),
+      wild: wild.with_repeats(regular, suspected, tolerance).union(settled),
       visits,
       off: Set(),
     }
   }
 
   off = Set.of(regular.filter(stop => far_off.has((stop.robot, stop.dock))))
-  LeftOut { wild: wild.find(without(regular, off), tolerance).union(set_aside), visits, off }
+  LeftOut { wild: wild.find(without(regular, off), tolerance).union(settled), visits, off }
 }
 
 // A stop that's near its dock's pose, or the trial's usual stop, may only be suspected because a

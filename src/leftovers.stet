@@ -1,7 +1,7 @@
 // Solves a group, and sums up what the fit leaves over in each pairing, by robot and by dock.
 import ./groups { Group }
 import ./readings
-import ./scatter { Comparison, Residue, Scatter, Stray }
+import ./scatter { Comparison, Residue, Scatter, WorstMiss }
 import ./sway { Say }
 import ./trial { Side }
 import ./two_way { Cell, Pull, Reading, Solution }
@@ -13,7 +13,7 @@ pub data Pair {
   dock: Size,
   stop_count: Int,
   residue: Residue,
-  stray: Stray,
+  worst_miss: WorstMiss,
   mean: Reading,
   fitted: Reading,
   pull: Pull,
@@ -40,7 +40,7 @@ pub fn solve(group: Group) -> (Solution, List<Pair>) {
       dock,
       stop_count: cells[at].count,
       residue: Residue.of_pair(values[(robot, dock)], fitted, solution.cell_variances[at]),
-      stray: Stray.of_pair(values[(robot, dock)], fitted, solution.cell_variances[at]),
+      worst_miss: WorstMiss.of_pair(values[(robot, dock)], fitted, solution.cell_variances[at]),
       mean: cells[at].mean,
       fitted,
       pull: solution.pulls[at],
@@ -145,7 +145,7 @@ pub fn calmest_by(side: Side, group: Group, pairs: [Pair]) -> List<Reading?> {
   for pair in pairs {
     at = pair.position(side)
     without_pair = pair.rest_of(residues[at], stop_counts[at]).sound_variance()
-    for rest in [without_pair, residues[at].variance_without(pair.stray)] {
+    for rest in [without_pair, residues[at].variance_without(pair.worst_miss)] {
       if rest is some(variance) { calmest[at] = variance.min(calmest[at] else variance) }
     }
   }

@@ -5,7 +5,7 @@ import ./trial { Stop }
 
 // Robots are named R1, R2 and so on, and docks D1, D2. Each has the offset at its place in the
 // list.
-pub fn visit(robots: [Pose], docks: [Pose], robot: Int, dock: Int) -> Stop {
+pub fn stop_of(robots: [Pose], docks: [Pose], robot: Int, dock: Int) -> Stop {
   (a, b) = (robots[robot - 1], docks[dock - 1])
   turn = shortest_turn(a.turn + b.turn)
   pose = Pose { forward: a.forward + b.forward, left: a.left + b.left, turn }
@@ -17,7 +17,7 @@ pub fn full_trial(robots: [Pose], docks: [Pose], repeats: Int) -> List<Stop> {
   var stops = List<Stop>()
   for robot in 1..=robots.size {
     for dock in 1..=docks.size {
-      for _ in 0..repeats { stops.push(visit(robots, docks, robot, dock)) }
+      for _ in 0..repeats { stops.push(stop_of(robots, docks, robot, dock)) }
     }
   }
 
@@ -34,7 +34,7 @@ pub fn sparse_trial(edit rng: random.Rng, robots: [Pose], docks: [Pose]) -> List
   for robot in 1..=robots.size {
     for dock in 1..=docks.size {
       repeats = if rng.chance(coverage) { pick(edit rng, [1, 1, 2, 4, 12]) } else { 0 }
-      stops.grow_by(repeats, visit(robots, docks, robot, dock))
+      stops.grow_by(repeats, stop_of(robots, docks, robot, dock))
     }
   }
 

@@ -76,16 +76,18 @@ fn partners_by_name(stops: [Stop], side: Side) -> Map<Text, Set<Text>> {
 }
 
 // How many of some stops are wild.
-type Share { wild: Int = 0, all: Int = 0 }
+type WildRate { wild: Int = 0, all: Int = 0 }
 
-fn Share.is_often(self) -> Bool { @wild >= 4 and 10 * @wild >= @all }
+fn WildRate.is_often(self) -> Bool { @wild >= 4 and 10 * @wild >= @all }
 
 // This is false if the peers have no stops.
-fn Share.is_far_beyond(self, peers: Share) -> Bool { @wild * peers.all > 5 * peers.wild * @all }
+fn WildRate.is_far_beyond(self, peers: WildRate) -> Bool {
+  @wild * peers.all > 5 * peers.wild * @all
+}
 
 // Returns those whose stops are often wild, and far more so than their peers' at the same partners.
 fn beyond_peers(stops: [Stop], wild: Set<Stop>) -> Set<Subject> {
-  (robots, docks) = (shares(stops, wild, :robot), shares(stops, wild, :dock))
+  (robots, docks) = (wild_rates(stops, wild, :robot), wild_rates(stops, wild, :dock))
   Set.of(
     side_beyond_peers(stops, :robot, robots, docks) + side_beyond_peers(stops, :dock, docks, robots)
   )
@@ -94,13 +96,13 @@ fn beyond_peers(stops: [Stop], wild: Set<Stop>) -> Set<Subject> {
 fn side_beyond_peers(
   stops: [Stop],
   side: Side,
-  members: Map<Text, Share>,
-  partners: Map<Text, Share>,
+  members: Map<Text, WildRate>,
+  partners: Map<Text, WildRate>,
 ) -> List<Subject> {
   met = partners_by_name(stops.filter(stop => members[stop.name(side)].is_often()), side)
   met.filter_map((name, its_partners) => {
     (own, there) = (members[name], its_partners.map(partner => partners[partner]))
-    peers = Share {
+    peers = WildRate {
       wild: there.sum(it => it.wild) - own.wild,
       all: there.sum(it => it.all) - own.all,
     }
@@ -109,12 +111,12 @@ fn side_beyond_peers(
   })
 }
 
-fn shares(stops: [Stop], wild: Set<Stop>, side: Side) -> Map<Text, Share> {
-  var found = Map<Text, Share>()
+fn wild_rates(stops: [Stop], wild: Set<Stop>, side: Side) -> Map<Text, WildRate> {
+  var found = Map<Text, WildRate>()
   for stop in stops {
-    edit share = found.get_or_insert(stop.name(side), Share {})
-    share.all += 1
-    if wild.has(stop) { share.wild += 1 }
+    edit rate = found.get_or_insert(stop.name(side), WildRate {})
+    rate.all += 1
+    if wild.has(stop) { rate.wild += 1 }
   }
 
   found

@@ -6,7 +6,7 @@ import ./wording
 
 const tolerance = Tolerance { forward: 10_000, left: 10_000, turn: 1000 }
 
-// Four good robots stop twice at each of four docks, and a fifth as it's told. Each of its visits
+// Four good robots stop twice at each of four docks, and a fifth as it's told. Each of its stops
 // is a dock, and how many millimeters long it stopped there.
 fn with_fifth(misses: [(Int, Int)]) -> List<Stop> {
   four = List.filled(4, Pose {})

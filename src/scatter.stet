@@ -15,9 +15,9 @@ pub data Residue { random: Scatter = Scatter {}, misfit: Scatter = Scatter {} }
 
 pub Residue is vector
 
-// The most that one stray adds to the squares of a residue's random part, and of its total. For the
-// total, the stray may be a stop or a whole pairing's mean.
-pub data Stray { random: Reading = Reading.zero(), total: Reading = Reading.zero() }
+// The most that one miss adds to the squares of a residue's random part, and of its total. For the
+// total, the miss may be a stop or a whole pairing's mean.
+pub data WorstMiss { random: Reading = Reading.zero(), total: Reading = Reading.zero() }
 
 // A robot's scatter beside that of other robots at the same docks, or the same for a dock.
 // `own` and `peers` are sums of squares, each over `count` degrees of freedom.
@@ -58,11 +58,14 @@ pub fn Residue.of_pair(values: [Reading], fitted: Reading, fitted_variance: F64)
   Residue { random, misfit }
 }
 
-pub fn Stray.of_pair(values: [Reading], fitted: Reading, fitted_variance: F64) -> Stray {
+pub fn WorstMiss.of_pair(values: [Reading], fitted: Reading, fitted_variance: F64) -> WorstMiss {
   (count, center) = (F64(values.size), mean(values))
-  var worst = Stray { total: added_by((center - fitted) * count.sqrt(), count * fitted_variance) }
+  var worst = WorstMiss {
+    total: added_by((center - fitted) * count.sqrt(), count * fitted_variance),
+  }
+
   for value in values {
-    worst = worst.max(Stray {
+    worst = worst.max(WorstMiss {
       random: added_by(value - center, 1.0 / count),
       total: added_by(value - fitted, fitted_variance),
     })
@@ -76,8 +79,8 @@ fn added_by(deviation: Reading, pull: F64) -> Reading {
   Scatter { ..squared(deviation), freedom: 1.0 - pull }.variance() else Reading.zero()
 }
 
-pub fn Stray.max(self, other: Stray) -> Stray {
-  Stray { random: @random.max(other.random), total: @total.max(other.total) }
+pub fn WorstMiss.max(self, other: WorstMiss) -> WorstMiss {
+  WorstMiss { random: @random.max(other.random), total: @total.max(other.total) }
 }
 
 pub fn Residue.total(self) -> Scatter { @random + @misfit }
@@ -87,9 +90,9 @@ pub fn Residue.scatter(self) -> Scatter {
   if are_few(@random.freedom, @misfit) { @total() } else { @random }
 }
 
-// Returns that scatter's variance without its worst stray, or none if that's all there is to go on.
-pub fn Residue.variance_without(self, stray: Stray) -> Reading? {
-  squares = if are_few(@random.freedom, @misfit) { stray.total } else { stray.random }
+// Returns that scatter's variance without its worst miss, or none if that's all there is to go on.
+pub fn Residue.variance_without(self, worst: WorstMiss) -> Reading? {
+  squares = if are_few(@random.freedom, @misfit) { worst.total } else { worst.random }
   (@scatter() - Scatter { freedom: 1.0, squares }).sound_variance()
 }
 

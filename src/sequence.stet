@@ -26,14 +26,14 @@ pub fn best(stops: [Stop], candidates: [Adjustment], tolerance: Tolerance) -> Li
 }
 
 // Where a stop is by now, and the unused candidates that would move it, in their order.
-type Place { pose: Pose, movers: List<Size> }
+type Tracked { pose: Pose, movers: List<Size> }
 
 // A candidate that has been used moves no stop, so it adds nothing to a later choice.
 type Search {
   tolerance: Tolerance,
   offsets: List<Pose>,
   rows: List<List<Size>>,  // each candidate's stops
-  places: List<Place>,
+  tracked: List<Tracked>,
   alone: List<Effect>,                          // what each candidate would do next
   overlaps: Map<(Size, Size), Effect> = Map(),  // what two would do together, less what each would
 }
@@ -43,26 +43,26 @@ fn Search.new(stops: [Stop], candidates: [Adjustment], tolerance: Tolerance) -> 
     tolerance,
     offsets: candidates.map(it => it.offset),
     rows: List.filled(candidates.size, []),
-    places: places_of(stops, candidates),
+    tracked: track(stops, candidates),
     alone: List.filled(candidates.size, Effect {}),
   }
 
   for row in 0..stops.size {
-    for mover in search.places[row].movers { search.rows[mover].push(row) }
+    for mover in search.tracked[row].movers { search.rows[mover].push(row) }
     search.count(row, 1)
   }
 
   search
 }
 
-fn places_of(stops: [Stop], candidates: [Adjustment]) -> List<Place> {
+fn track(stops: [Stop], candidates: [Adjustment]) -> List<Tracked> {
   var of_robot = Map<Text, List<Size>>(), of_dock = Map<Text, List<Size>>()
   for at, candidate in candidates {
     edit movers = if candidate.side() is :robot { of_robot } else { of_dock }
     for name in candidate.names() { movers.get_or_insert(name, []).push(at) }
   }
 
-  stops.map(stop => Place {
+  stops.map(stop => Tracked {
     pose: stop.pose,
     movers: ((of_robot.get(stop.robot) else []) + (of_dock.get(stop.dock) else [])).sorted(),
   })
@@ -70,13 +70,13 @@ fn places_of(stops: [Stop], candidates: [Adjustment]) -> List<Place> {
 
 // Adds a stop to the running counts, or with a weight of -1, takes it out of them.
 fn Search.count(edit self, row: Size, weight: Int) {
-  place = @places[row]
-  for at, second in place.movers {
-    by_second = effect_on(place.pose, @offsets[second], @tolerance)
+  stop = @tracked[row]
+  for at, second in stop.movers {
+    by_second = effect_on(stop.pose, @offsets[second], @tolerance)
     @alone[second] = @alone[second].plus(by_second, weight)
-    for first in place.movers[..at] {
-      by_first = effect_on(place.pose, @offsets[first], @tolerance)
-      by_both = effect_on(place.pose, @offsets[first].plus(@offsets[second]), @tolerance)
+    for first in stop.movers[..at] {
+      by_first = effect_on(stop.pose, @offsets[first], @tolerance)
+      by_both = effect_on(stop.pose, @offsets[first].plus(@offsets[second]), @tolerance)
       edit overlap = @overlaps.get_or_insert((first, second), Effect {})
       overlap = overlap.plus(by_both, weight).plus(by_first.plus(by_second), -weight)
     }
@@ -94,8 +94,8 @@ fn effect_on(pose: Pose, offset: Pose, tolerance: Tolerance) -> Effect {
 fn Search.make(edit self, candidate: Size) {
   for row in replace(edit @rows[candidate], []) {
     @count(row, -1)
-    @places[row].pose = @places[row].pose.minus(@offsets[candidate])
-    @places[row].movers.retain(mover => mover != candidate)
+    @tracked[row].pose = @tracked[row].pose.minus(@offsets[candidate])
+    @tracked[row].movers.retain(mover => mover != candidate)
     @count(row, 1)
   }
 }

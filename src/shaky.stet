@@ -156,7 +156,7 @@ fn is_surer(core: Group, steady: Fit, whole: Fit, tolerance: Tolerance) -> Bool 
     for name in core.members(side) {
       (now, before) = (steady.estimates[:alone(side, name)], whole.estimates[:alone(side, name)])
       (some(error), some(old_error)) = (now.error(), before.error()) else return false
-      if core.members(side).size == 1 and before.is_clear() { return false }
+      if core.members(side).size == 1 and before.is_beyond_margin() { return false }
       gained += (old_error - error).over(limits(tolerance)).dot(vec3(1.0, 1.0, 1.0))
     }
   }

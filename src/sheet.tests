@@ -142,13 +142,13 @@ type Limit = Int where 1 <= it <= 180_000
 
 // The farthest that two coordinates in a file can be apart, in micrometers.
 type Miss = Int where -28_300_000_000_000 <= it <= 28_300_000_000_000
-type Visit { robot: Member, dock: Member, forward: Miss, left: Miss, turn: i32 }
+type AnyStop { robot: Member, dock: Member, forward: Miss, left: Miss, turn: i32 }
 
-test "any trial can be drawn" (first: Visit, rest: List<Visit>, limits: (Limit, Limit, Limit)) {
-  stops = ([first] + rest).map(visit => Stop {
-    robot: "R{visit.robot}",
-    dock: "D{visit.dock}",
-    pose: Pose { forward: visit.forward, left: visit.left, turn: shortest_turn(visit.turn) },
+test "any trial can be drawn" (first: AnyStop, rest: List<AnyStop>, limits: (Limit, Limit, Limit)) {
+  stops = ([first] + rest).map(it => Stop {
+    robot: "R{it.robot}",
+    dock: "D{it.dock}",
+    pose: Pose { forward: it.forward, left: it.left, turn: shortest_turn(it.turn) },
   })
 
   picture = draw(Report.of(stops, Tolerance { forward: limits.0, left: limits.1, turn: limits.2 }))

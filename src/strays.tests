@@ -12,14 +12,14 @@ fn fleet() -> List<Stop> {
   scattered(stops, Pose { forward: 500, left: 500, turn: 50 }, 1)
 }
 
-// Each visit is a dock, and how many millimeters long the robot stopped there.
-fn visits(robot: Str, misses: [(Int, Int)]) -> List<Stop> {
+// Each stop is a dock, and how many millimeters long the robot stopped there.
+fn stops_by(robot: Str, misses: [(Int, Int)]) -> List<Stop> {
   misses.map(((dock, mm)) => Stop { robot, dock: "D{dock}", pose: Pose { forward: mm * 1000 } })
 }
 
 // Adds a fifth robot to the fleet, and returns how long each stray was.
 fn strays_among(misses: [(Int, Int)]) -> List<Int> {
-  found = find(groups.linked(fleet() + visits("R5", misses))[0], tolerance)
+  found = find(groups.linked(fleet() + stops_by("R5", misses))[0], tolerance)
   found.map(stop => stop.pose.forward / 1000).sorted()
 }
 
@@ -59,7 +59,7 @@ test "a shaky robot's stops are only strays at ten times its usual miss" {
 }
 
 test "a shaky robot's scatter isn't passed off as an offset when a few of its stops line up" {
-  var shaky = visits("R5", [(1, 20), (2, 21), (3, 22), (4, -35)])
+  var shaky = stops_by("R5", [(1, 20), (2, 21), (3, 22), (4, -35)])
   for at, left in [30_000, -25_000, 5000, -10_000] { shaky[at].pose.left = left }
   expect Report.of(fleet() + shaky, tolerance).wild_count == 0
   expect not blamed(fleet() + shaky).contains("R5")
@@ -67,14 +67,14 @@ test "a shaky robot's scatter isn't passed off as an offset when a few of its st
 
 test "a robot with two stops is judged on the one that needs the smaller offset" {
   dock = each(1, 2)
-  expect blamed(fleet() + visits("R5", [(1, -700), (dock, 0)])) == "Robot R2"
-  expect blamed(fleet() + visits("R5", [(1, -700), (dock, 60)])) == "Robot R2, Robot R5"
+  expect blamed(fleet() + stops_by("R5", [(1, -700), (dock, 0)])) == "Robot R2"
+  expect blamed(fleet() + stops_by("R5", [(1, -700), (dock, 60)])) == "Robot R2, Robot R5"
   expect strays_among([(1, -700), (dock, 60)]) == [-700]
 }
 
 test "a robot with one stop is judged on it, unless that's wild" {
-  expect blamed(fleet() + visits("R5", [(1, -25)])) == "Robot R2, Robot R5"
-  expect blamed(fleet() + visits("R5", [(1, -700)])) == "Robot R2"
+  expect blamed(fleet() + stops_by("R5", [(1, -25)])) == "Robot R2, Robot R5"
+  expect blamed(fleet() + stops_by("R5", [(1, -700)])) == "Robot R2"
 }
 
 test "a robot or a dock keeps a stop when each is out on a different axis" {
@@ -87,19 +87,19 @@ test "a robot or a dock keeps a stop when each is out on a different axis" {
 }
 
 test "an aborted stop that's the only link to another robot and dock gets neither blamed" {
-  stops = fleet() + visits("R5", [(9, 0), (9, 1), (9, -1), (1, -700)])
+  stops = fleet() + stops_by("R5", [(9, 0), (9, 1), (9, -1), (1, -700)])
   expect blamed(stops) == "Robot R2"
 }
 
 test "a stop that's the only link still shows which of a robot and its own dock is far off" {
-  at_home = visits("R5", [(9, -700), (9, -701), (9, -699)])
-  expect blamed(fleet() + at_home + visits("R5", [(1, -700)])) == "Robot R2, Robot R5"
-  expect blamed(fleet() + at_home + visits("R5", [(1, 0)])) == "Robot R2, Dock D9"
-  expect blamed(fleet() + at_home + visits("R5", [(1, -300)])) == "Robot R2, Robot R5, Dock D9"
+  at_home = stops_by("R5", [(9, -700), (9, -701), (9, -699)])
+  expect blamed(fleet() + at_home + stops_by("R5", [(1, -700)])) == "Robot R2, Robot R5"
+  expect blamed(fleet() + at_home + stops_by("R5", [(1, 0)])) == "Robot R2, Dock D9"
+  expect blamed(fleet() + at_home + stops_by("R5", [(1, -300)])) == "Robot R2, Robot R5, Dock D9"
 }
 
 test "stops at two other docks show that a robot was tuned to a dock that's off" {
-  stops = fleet() + visits("R5", [(9, 0), (9, 1), (9, -1), (1, 60), (2, 60)])
+  stops = fleet() + stops_by("R5", [(9, 0), (9, 1), (9, -1), (1, 60), (2, 60)])
   expect blamed(stops) == "Robot R2, Robot R5"
   expect Report.of(stops, tolerance).findings
       .filter(it => it.offset is :differs)
@@ -108,17 +108,19 @@ test "stops at two other docks show that a robot was tuned to a dock that's off"
 }
 
 test "stops at one other dock don't, since they could be a bad pairing" {
-  stops = fleet() + visits("R5", [(9, 0), (9, 1), (9, -1), (1, 60), (1, 60)])
+  stops = fleet() + stops_by("R5", [(9, 0), (9, 1), (9, -1), (1, 60), (1, 60)])
   expect blamed(stops) == "Robot R2" and Report.of(stops, tolerance).off_count == 2
 }
 
 test "a dock's offset isn't taken for the usual miss, which would let a small stray through" {
   stops = each(
-    visits("R1", [(1, 12)]) + visits("R2", [(1, 12), (2, 0), (2, 0)]) + visits("R3", [(2, 0)]),
-    visits("R1", [(1, 12), (1, 12), (2, -38), (2, -38)])
-      + visits("R3", [(1, 12), (2, -38), (2, -38)]),
+    stops_by("R1", [(1, 12)])
+      + stops_by("R2", [(1, 12), (2, 0), (2, 0)])
+      + stops_by("R3", [(2, 0)]),
+    stops_by("R1", [(1, 12), (1, 12), (2, -38), (2, -38)])
+      + stops_by("R3", [(1, 12), (2, -38), (2, -38)]),
   )
 
-  stray = visits("R3", [(1, -88)])
+  stray = stops_by("R3", [(1, -88)])
   expect find(groups.linked(stops + stray)[0], tolerance) == stray
 }

@@ -97,8 +97,8 @@ pub fn all(stops: [Stop], linked: [Group]) -> List<Suspect> {
     every earlier in 0..at { are_apart(suspect.subject, result[earlier].subject) }
   }
 
-  robots = lone_suspects(stops, :robot)
-  docks = lone_suspects(stops, :dock)
+  robots = compared_members(stops, :robot)
+  docks = compared_members(stops, :dock)
   whole = whole_groups(stops, linked)
   robots + docks + whole
 }
@@ -123,7 +123,7 @@ fn whole_groups(stops: [Stop], linked: [Group]) -> List<Suspect> {
     .map(group => Suspect { subject: Subject.of(group), stops: group.stops })
 }
 
-fn lone_suspects(stops: [Stop], side: Side) -> List<Suspect> {
+fn compared_members(stops: [Stop], side: Side) -> List<Suspect> {
   claim every suspect in result {
     suspect.subject is :alone(its_side, name)
       and its_side == side

@@ -2,12 +2,12 @@ import ./pose { Pose }
 
 type Number = Int where 1 <= it <= 4
 
-fn visits(pairs: [(Int, Int)]) -> List<Stop> {
+fn stops_in(pairs: [(Int, Int)]) -> List<Stop> {
   pairs.map(((robot, dock)) => Stop { robot: "R{robot}", dock: "D{dock}", pose: Pose {} })
 }
 
 fn listed(pairs: [(Int, Int)]) -> Text {
-  stops = visits(pairs)
+  stops = stops_in(pairs)
   lines = all(stops, groups.linked(stops)).map(suspect => match suspect.subject {
     :alone(_, name) => "{name}"
     :together(robots, docks) => (robots + docks).join("+")
@@ -36,7 +36,7 @@ test "a robot and a dock may have the same name" {
 }
 
 test "each suspect has all of its own stops, and no others" (pairs: List<(Number, Number)>) {
-  stops = visits(pairs.map(((robot, dock)) => (Int(robot), Int(dock))))
+  stops = stops_in(pairs.map(((robot, dock)) => (Int(robot), Int(dock))))
   var in_groups = 0
   for suspect in all(stops, groups.linked(stops)) {
     match suspect.subject {
@@ -53,7 +53,7 @@ test "each suspect has all of its own stops, and no others" (pairs: List<(Number
 }
 
 test "whatever has a peer in its group is judged alone" (pairs: List<(Number, Number)>) {
-  stops = visits(pairs.map(((robot, dock)) => (Int(robot), Int(dock))))
+  stops = stops_in(pairs.map(((robot, dock)) => (Int(robot), Int(dock))))
   linked = groups.linked(stops)
   subjects = all(stops, linked).map(suspect => suspect.subject)
   for group in linked {
@@ -79,7 +79,7 @@ fn reached_from(robot: Text, stops: [Stop]) -> Set<Text> {
 }
 
 test "a group has just the robots that are linked by stops" (pairs: List<(Number, Number)>) {
-  stops = visits(pairs.map(((robot, dock)) => (Int(robot), Int(dock))))
+  stops = stops_in(pairs.map(((robot, dock)) => (Int(robot), Int(dock))))
   for group in groups.linked(stops) {
     expect Set.of(group.robots) == reached_from(group.robots[0], stops)
   }

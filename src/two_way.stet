@@ -13,14 +13,14 @@ pub data Cell { row: Size, column: Size, count: Int, mean: Reading }
 
 // Each variance here is a multiple of one reading's. An effect's is for its difference from the
 // mean of the other rows or columns, and is zero if there are none.
-pub data Effect { value: Reading, variance: F64 }
+pub data MainEffect { value: Reading, variance: F64 }
 
 // The share of a cell's mean that goes into that difference, for its row and for its column.
 pub data Pull { row: F64 = 0.0, column: F64 = 0.0 }
 
 pub data Solution {
-  rows: List<Effect>,
-  columns: List<Effect>,
+  rows: List<MainEffect>,
+  columns: List<MainEffect>,
   overall_variance: F64,      // of the rows' mean plus the columns' mean
   cell_variances: List<F64>,  // of each cell's fitted value
   pulls: List<Pull>,          // of each cell
@@ -56,16 +56,16 @@ fn solve_tall(row_count: Size, column_count: Size, cells: [Cell]) -> Solution {
     effect
   })
 
-  spread = Spread.of(rows, inverse)
+  noise = Noise.of(rows, inverse)
   Solution {
-    rows: rows.map(row => Effect { value: row.effect(columns), variance: spread.of_row(row) }),
-    columns: List.filled_by(column_count, at => Effect {
+    rows: rows.map(row => MainEffect { value: row.effect(columns), variance: noise.of_row(row) }),
+    columns: List.filled_by(column_count, at => MainEffect {
       value: columns[at],
-      variance: spread.of_column(at),
+      variance: noise.of_column(at),
     }),
-    overall_variance: spread.overall(),
-    cell_variances: spread.of_cells(rows, cells.size),
-    pulls: spread.pulls(rows, cells.size),
+    overall_variance: noise.overall(),
+    cell_variances: noise.of_cells(rows, cells.size),
+    pulls: noise.pulls(rows, cells.size),
   }
 }
 
@@ -107,7 +107,7 @@ fn Row.effect(self, columns: [Reading]) -> Reading {
 // Works out how noise in the readings carries into the effects. The rows' means are independent of
 // each other and of the columns' effects. Any weighted sum of those effects whose weights w add up
 // to zero has the variance w·(inverse w).
-type Spread {
+type Noise {
   inverse: Matrix,
   row_count: F64,
   mean_reciprocal: F64,      // the mean of 1 / count over the rows
@@ -115,7 +115,7 @@ type Spread {
   mean_response: List<F64>,  // the inverse times mean_shares
 }
 
-fn Spread.of(rows: [Row], take inverse: Matrix) -> Spread {
+fn Noise.of(rows: [Row], take inverse: Matrix) -> Noise {
   row_count = F64(rows.size)
   var mean_reciprocal = 0.0, mean_shares = List.filled(inverse.size, 0.0)
   for row in rows {
@@ -124,15 +124,15 @@ fn Spread.of(rows: [Row], take inverse: Matrix) -> Spread {
   }
 
   mean_response = matrix.times(inverse, mean_shares)
-  Spread { inverse, row_count, mean_reciprocal, mean_shares, mean_response }
+  Noise { inverse, row_count, mean_reciprocal, mean_shares, mean_response }
 }
 
 // Returns one entry of the inverse times the row's shares.
-fn Spread.response(self, row: Row, column: Size) -> F64 {
+fn Noise.response(self, row: Row, column: Size) -> F64 {
   row.weighted(other => @inverse[column][other])
 }
 
-fn Spread.of_row(self, row: Row) -> F64 {
+fn Noise.of_row(self, row: Row) -> F64 {
   from_means = (1.0 - 2.0 / @row_count) / row.count + @mean_reciprocal / @row_count
   from_columns = row.weighted(column => @response(row, column) - 2.0 * @mean_response[column])
     + matrix.dot(@mean_shares, @mean_response)
@@ -140,17 +140,17 @@ fn Spread.of_row(self, row: Row) -> F64 {
 }
 
 // Every row of the inverse adds up to 1 / count, because of the ones in the equations.
-fn Spread.of_column(self, column: Size) -> F64 {
+fn Noise.of_column(self, column: Size) -> F64 {
   count = F64(@inverse.size)
   against_others(@inverse[column][column] - 1.0 / (count * count), count)
 }
 
-fn Spread.overall(self) -> F64 {
+fn Noise.overall(self) -> F64 {
   weights = @mean_shares.map(share => 1.0 / F64(@mean_shares.size) - share)
   @mean_reciprocal / @row_count + matrix.dot(weights, matrix.times(@inverse, weights))
 }
 
-fn Spread.of_cells(self, rows: [Row], cell_count: Size) -> List<F64> {
+fn Noise.of_cells(self, rows: [Row], cell_count: Size) -> List<F64> {
   var variances = List.filled(cell_count, 0.0)
   for row in rows {
     common = 1.0 / row.count + row.weighted(column => @response(row, column))
@@ -164,7 +164,7 @@ fn Spread.of_cells(self, rows: [Row], cell_count: Size) -> List<F64> {
 }
 
 // A cell's pull is its count times the covariance of its fitted value and the effect.
-fn Spread.pulls(self, rows: [Row], cell_count: Size) -> List<Pull> {
+fn Noise.pulls(self, rows: [Row], cell_count: Size) -> List<Pull> {
   var pulls = List.filled(cell_count, Pull {})
   for row in rows {
     common = (1.0 - 1.0 / @row_count) / row.count

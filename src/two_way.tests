@@ -49,13 +49,13 @@ test "what's left over adds up to zero in each row and each column" (
   expect totals.all(total => total.length() < 1e-6)
 }
 
-fn mean_of(effects: [Effect]) -> F64 {
+fn mean_of(effects: [MainEffect]) -> F64 {
   var total = 0.0
   for effect in effects { total += effect.value.x }
   total / F64(effects.size)
 }
 
-fn from_others(effects: [Effect], at: Int) -> F64 {
+fn from_others(effects: [MainEffect], at: Int) -> F64 {
   if effects.size == 1 { return 0.0 }
   effects[at].value.x - mean_of(effects[..at] + effects[at + 1..])
 }

@@ -1,5 +1,5 @@
 import ./findings { Report }
-import ./made_up { full_trial, scattered, visit }
+import ./made_up { full_trial, scattered, stop_of }
 import ./trial { Stop }
 import ./wording
 
@@ -116,7 +116,7 @@ test "a harmless offset doesn't get a robot blamed for one that could as well be
 
 test "a shaky robot is still blamed when most of its stops are at a dock of its own" {
   (robots, docks) = (List.filled(3, good), List.filled(4, good))
-  at_home = [1, 2, 3].flat_map(own => List.filled(400, visit(robots, docks, own, own + 1)))
+  at_home = [1, 2, 3].flat_map(own => List.filled(400, stop_of(robots, docks, own, own + 1)))
   expect blamed(with_shaky("R1", full_trial(robots, [good], 20) + at_home, 1)) == "Robot R1"
 }
 

@@ -1,7 +1,7 @@
 import random
 import ./findings { Report }
 import ./groups
-import ./made_up { full_trial, pick, scattered, visit }
+import ./made_up { full_trial, pick, scattered, stop_of }
 import ./pose { Pose }
 import ./trial { Side }
 import ./wording
@@ -87,11 +87,11 @@ fn draw(seed: Int, faults: [Pose]) -> Drawn {
   for robot in 1..=robots.size {
     for dock in 1..=docks.size {
       repeats = if rng.chance(coverage) { pick(edit rng, [1, 1, 1, 2, 2, 4]) } else { 0 }
-      stops.grow_by(repeats, visit(robots, docks, robot, dock))
+      stops.grow_by(repeats, stop_of(robots, docks, robot, dock))
     }
   }
 
-  aimed = visit(robots, docks, rng.between(1, robots.size), rng.between(1, docks.size))
+  aimed = stop_of(robots, docks, rng.between(1, robots.size), rng.between(1, docks.size))
   Drawn {
     stops: scattered(stops, noise, seed),
     stray: Stop { ..aimed, pose: aimed.pose.plus(pick(edit rng, mishaps)) },
@@ -188,7 +188,7 @@ test "aborted stops don't hide a fault in a log of 600 stops by 20 robots at 15 
   docks = List.filled(15, Pose {})
   var log = List<Stop>()
   for _ in 0..600 {
-    log.push(visit(robots, docks, rng.between(1, 20), rng.between(1, 15)))
+    log.push(stop_of(robots, docks, rng.between(1, 20), rng.between(1, 15)))
   }
 
   var stops = scattered(log, Pose { forward: 1500, left: 1500, turn: 150 }, seed)
@@ -219,11 +219,11 @@ test "a wild stop changes nothing that's said of anyone's offset or scatter" {
 
 type Member = Int where 1 <= it <= 3
 type Step = Int where -1 <= it <= 1
-type Visit { robot: Member, dock: Member, forward: Step, left: Step, turn: Step }
+type CoarseStop { robot: Member, dock: Member, forward: Step, left: Step, turn: Step }
 
 // With so few places to stop, many stops are identical, and most of the rest are far apart.
-test "every robot and dock keeps a stop that isn't wild" (visits: List<Visit>) {
-  stops = visits.map(it => Stop {
+test "every robot and dock keeps a stop that isn't wild" (coarse: List<CoarseStop>) {
+  stops = coarse.map(it => Stop {
     robot: "R{it.robot}",
     dock: "D{it.dock}",
     pose: Pose {
@@ -248,8 +248,8 @@ test "every robot and dock keeps a stop that isn't wild" (visits: List<Visit>) {
 // README.md gives the limit: two strays or more can vouch for each other here.
 test "where each robot keeps to its own dock, one stray in any pairing changes no verdict" {
   (robots, docks) = ([Pose {}, small_faults[0], Pose {}, Pose {}], List.filled(4, Pose {}))
-  at_home = [1, 2, 3, 4].flat_map(own => List.filled(6, visit(robots, docks, own, own)))
-  aimed = visit(robots, docks, each(1..5), each(1..5))
+  at_home = [1, 2, 3, 4].flat_map(own => List.filled(6, stop_of(robots, docks, own, own)))
+  aimed = stop_of(robots, docks, each(1..5), each(1..5))
   drawn = Drawn {
     stops: scattered(at_home, noise, 1),
     stray: Stop { ..aimed, pose: aimed.pose.plus(each(mishaps)) },
