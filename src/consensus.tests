@@ -7,7 +7,10 @@ fn distances(votes: [(Size, Size, Int)]) -> List<F64> {
   poll = Poll {
     robot_count: Set.of(votes.map(it => it.0)).size,
     dock_count: Set.of(votes.map(it => it.1)).size,
-    votes: votes.map(it => Vote { robot: it.0, dock: it.1, reading: vec3(F64(it.2), 0.0, 0.0) }),
+    votes: votes.map(it => Vote {
+      pairing: Pairing { robot: it.0, dock: it.1 },
+      reading: vec3(F64(it.2), 0.0, 0.0),
+    }),
   }
 
   consensus = Consensus.of(poll, tolerance)

@@ -5,6 +5,7 @@ import ./fit { Estimate, Fit }
 import ./groups { Group }
 import ./left_out { LeftOut, without }
 import ./mishaps { Astray, Mishaps }
+import ./pairing { pairing_of }
 import ./pose { Pose, Tolerance, is_inside }
 import ./shaky { Steadied }
 import ./spread { Spread }
@@ -211,7 +212,7 @@ pub fn Report.of(stops: [Stop], tolerance: Tolerance) -> Report {
     failed_without_offsets: count_failed_without_offsets(stops, fit, tolerance),
     wild_count,
     off_count: stops.size - evidence.size - wild_count,
-    off_pairing_count: Set.of(left_out.off.map(stop => (stop.robot, stop.dock))).size,
+    off_pairing_count: Set.of(left_out.off.map(pairing_of)).size,
     fit,
     left_out,
   }

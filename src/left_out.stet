@@ -1,5 +1,6 @@
 // Decides which stops the fit and the verdicts are made without.
 import ./groups
+import ./pairing { pairing_of }
 import ./pairings
 import ./pose { Tolerance }
 import ./readings { is_far_out }
@@ -31,7 +32,7 @@ pub fn LeftOut.of(stops: [Stop], tolerance: Tolerance) -> LeftOut {
     }
   }
 
-  off = Set.of(regular.filter(stop => far_off.has((stop.robot, stop.dock))))
+  off = Set.of(regular.filter(stop => far_off.has(pairing_of(stop))))
   LeftOut { wild: wild.find(without(regular, off), tolerance).union(settled), visits, off }
 }
 

@@ -7,14 +7,14 @@ import ./wording
 const tolerance = Tolerance { forward: 10_000, left: 10_000, turn: 1000 }
 const aborted = Pose { forward: -700_000 }
 
-// The stops of one robot at one dock, of which under half are aborted.
-type Pairing { robot: Text, dock: Text, wild: Int, all: Int }
+// How many of a pairing's stops are aborted, which is under half.
+type Aborts { robot: Text, dock: Text, wild: Int, all: Int }
 
-fn Pairing.name(self, side: Side) -> Str {
+fn Aborts.name(self, side: Side) -> Str {
   if side is :robot { @robot } else { @dock }
 }
 
-fn stops_of(pairings: [Pairing]) -> List<Stop> {
+fn stops_of(pairings: [Aborts]) -> List<Stop> {
   pairings.flat_map(it => List.filled_by(it.all, at => Stop {
     robot: it.robot,
     dock: it.dock,
@@ -23,7 +23,7 @@ fn stops_of(pairings: [Pairing]) -> List<Stop> {
 }
 
 // The test in NOTES.md, word for word.
-fn meets_test(pairings: [Pairing], side: Side, name: Str) -> Bool {
+fn meets_test(pairings: [Aborts], side: Side, name: Str) -> Bool {
   own = pairings.filter(it => it.name(side) == name)
   peers = pairings.filter(it => {
     it.name(side) != name and own.any(mine => mine.name(side.other()) == it.name(side.other()))
@@ -35,7 +35,7 @@ fn meets_test(pairings: [Pairing], side: Side, name: Str) -> Bool {
     and wild * peers.sum(it => it.all) > 5 * peers.sum(it => it.wild) * all
 }
 
-fn is_at_fault(pairings: [Pairing], side: Side, name: Str) -> Bool {
+fn is_at_fault(pairings: [Aborts], side: Side, name: Str) -> Bool {
   counted = pairings.filter(it => not Side.all.all(its => meets_test(pairings, its, it.name(its))))
   own = pairings.filter(it => it.name(side) == name)
   meets_test(pairings, side, name)
@@ -44,8 +44,8 @@ fn is_at_fault(pairings: [Pairing], side: Side, name: Str) -> Bool {
 }
 
 // Up to one robot and one dock are prone to aborting, and any pairing may abort now and then.
-fn draw(seed: Int) -> List<Pairing> {
-  var rng = random.new(seed), pairings = List<Pairing>()
+fn draw(seed: Int) -> List<Aborts> {
+  var rng = random.new(seed), pairings = List<Aborts>()
   (robots, docks) = (rng.between(1, 6), rng.between(1, 6))
   (bad_robot, bad_dock) = (rng.between(1, 2 * robots), rng.between(1, 2 * docks))
   for robot in 1..=robots {
@@ -54,7 +54,7 @@ fn draw(seed: Int) -> List<Pairing> {
       all = pick(edit rng, [5, 10, 10, 20])
       is_prone = robot == bad_robot or dock == bad_dock or rng.chance(0.1)
       wild = if is_prone { rng.below((all + 1) / 2) } else { 0 }
-      pairings.push(Pairing { robot: "R{robot}", dock: "D{dock}", wild, all })
+      pairings.push(Aborts { robot: "R{robot}", dock: "D{dock}", wild, all })
     }
   }
 
@@ -104,8 +104,8 @@ test "one that aborts a third of its stops is found, and gets none of its partne
 // R1 stops at D1 as it's told, and R2 stops there 100 times.
 fn beside_peer(wild: Int, all: Int, peers_wild: Int) -> List<Stop> {
   stops_of([
-    Pairing { robot: "R1", dock: "D1", wild, all },
-    Pairing { robot: "R2", dock: "D1", wild: peers_wild, all: 100 },
+    Aborts { robot: "R1", dock: "D1", wild, all },
+    Aborts { robot: "R2", dock: "D1", wild: peers_wild, all: 100 },
   ])
 }
 
@@ -130,7 +130,7 @@ test "it takes four wild stops, a tenth of them all, and over five times the pee
 fn first_aborting(side: Side, wild: [Int]) -> List<Stop> {
   stops_of([1, 2, 3, 4, 5].flat_map(own => List.filled_by(wild.size, at => {
     (robot, dock) = if side is :robot { (own, at + 1) } else { (at + 1, own) }
-    Pairing {
+    Aborts {
       robot: "R{robot}",
       dock: "D{dock}",
       wild: if own == 1 { wild[at] } else { 0 },

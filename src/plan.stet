@@ -3,6 +3,7 @@ import ./adjustments { Adjustment, Effect, Shifts, is_at, moves, passes_after, p
 import ./candidates { Candidate, is_correction_of, is_given_as_chosen, spares_lone_pairs }
 import ./findings { Finding, Report, is_lone_pair }
 import ./groups
+import ./pairing { Pairing }
 import ./pose { Pose, Tolerance }
 import ./sequence { Choice }
 import ./suspects { Subject, stops_of }
@@ -21,8 +22,6 @@ pub table Fault | words: Str {
 // The faults that no step mends.
 pub data Inspection { subject: Subject, faults: List<Fault> }
 
-pub data Pairing { robot: Text, dock: Text }
-
 // A stop that would fail after all the steps, by its position among the trial's, and where it would
 // be.
 pub data Miss { row: Size, pose: Pose }
@@ -30,7 +29,7 @@ pub data Miss { row: Size, pose: Pose }
 pub data Plan {
   steps: List<Step>,
   inspections: List<Inspection>,
-  far_pairings: List<Pairing>,
+  far_pairings: List<Pairing<Text>>,
   misses: List<Miss>,
 }
 
@@ -308,7 +307,7 @@ fn inspections(findings: [Finding], steps: [Step]) -> List<Inspection> {
 }
 
 // They're in order by robot, and then by dock.
-fn pairings_of(stops: [Stop]) -> List<Pairing> {
+fn pairings_of(stops: [Stop]) -> List<Pairing<Text>> {
   by_robot = suspects.by_name(stops, :robot)
   groups.names(stops, :robot)
     .flat_map(robot => groups.names(by_robot[robot], :dock).map(dock => Pairing { robot, dock }))

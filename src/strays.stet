@@ -1,35 +1,38 @@
 // Finds the wild stops that their own repeats can't give away, by comparing them with the rest of
 // their group.
-import ./consensus { Consensus, Poll, Vote }
+import ./consensus { Consensus }
 import ./groups { Group }
+import ./pairing { Pairing }
+import ./poll { Poll, Vote }
 import ./pose { Tolerance }
 import ./readings { exceeds, wild_limit }
 import ./trial { Side, Stop }
 import ./two_way { Reading }
-import ./winding
 
 // It takes this many stops to tell what's usual for a pairing, a robot or a dock.
 pub const enough_to_tell = 3
 
 pub fn find(group: Group, tolerance: Tolerance) -> List<Stop> {
-  votes = winding.votes_of(group)
-  pairings = positions_by_pairing(votes)
-  poll = Poll {
-    robot_count: group.robots.size,
-    dock_count: group.docks.size,
-    votes: pairings.flat_map(own => at_most_two(own.map(at => votes[at]))),
+  everyone = Poll.of(group)
+  votes = everyone.votes
+
+  // They're sorted, so that no tie is settled by the order of the file's rows.
+  var pairings = everyone.by_pairing()
+  for edit own in pairings {
+    own.sort_by(at => (votes[at].reading.x, votes[at].reading.y, votes[at].reading.z))
   }
+
+  poll = Poll { ..everyone, votes: pairings.flat_map(own => at_most_two(own.map(at => votes[at]))) }
 
   consensus = Consensus.of(poll, tolerance)
   of_group = wild_limit(poll.votes.map(vote => consensus.distance(vote)), tolerance)
-  everyone = Poll { ..poll, votes }
 
   // A shaky robot's or dock's stops are all far out, which is its fault and no accident.
   of_robot = member_limits(everyone, :robot, consensus, tolerance)
   of_dock = member_limits(everyone, :dock, consensus, tolerance)
 
   found = pairings.flat_map(own => {
-    Vote { robot, dock, .. } = votes[own[0]]
+    Pairing { robot, dock } = votes[own[0]].pairing
     limit = of_group.max(of_robot[robot]).max(of_dock[dock])
     far = own.filter(at => exceeds(consensus.distance(votes[at]), limit))
     if far.is_empty() or is_confirmed(far, own, votes, limit) { [] } else { far }
@@ -59,19 +62,6 @@ pub fn member_limit(usual: Reading, tolerance: Tolerance) -> Reading {
   wild_limit([Reading { ..usual, x: position, y: position }], tolerance)
 }
 
-// They're sorted, so that no tie is settled by the order of the file's rows.
-pub fn positions_by_pairing(votes: [Vote]) -> List<List<Size>> {
-  var positions = Map<(Size, Size), List<Size>>()
-  for at, vote in votes {
-    positions.get_or_insert((vote.robot, vote.dock), []).push(at)
-  }
-
-  positions.keys().sorted().map(pairing => positions[pairing].sorted_by(at => {
-    reading = votes[at].reading
-    (reading.x, reading.y, reading.z)
-  }))
-}
-
 // One busy pairing that's off mustn't outvote its robot's stops at all the other docks.
 fn at_most_two(repeats: [Vote]) -> List<Vote> {
   if repeats.size < enough_to_tell { return copy repeats }
@@ -92,13 +82,13 @@ fn is_confirmed(far: [Size], pairing: [Size], votes: [Vote], limit: Reading) -> 
 pub fn leaving_everyone_a_vote(found: [Size], everyone: Poll) -> List<Size> {
   var of_robot = List.filled(everyone.robot_count, 0), of_dock = List.filled(everyone.dock_count, 0)
   for vote in everyone.votes {
-    of_robot[vote.robot] += 1
-    of_dock[vote.dock] += 1
+    of_robot[vote.pairing.robot] += 1
+    of_dock[vote.pairing.dock] += 1
   }
 
   var dropped = List<Size>()
   for at in found {
-    Vote { robot, dock, .. } = everyone.votes[at]
+    Pairing { robot, dock } = everyone.votes[at].pairing
     if of_robot[robot] > 1 and of_dock[dock] > 1 {
       of_robot[robot] -= 1
       of_dock[dock] -= 1

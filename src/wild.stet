@@ -1,6 +1,7 @@
 // Finds the stops that would wreck a least-squares fit, such as an approach that was aborted a
 // meter short. They're only kept from the fit, and are still drawn and counted.
 import ./groups
+import ./pairing { poses_by_pairing, stop_in }
 import ./pose { Pose, Tolerance }
 import ./readings
 import ./strays { enough_to_tell }
@@ -19,15 +20,8 @@ pub fn in_groups(stops: [Stop], tolerance: Tolerance) -> Set<Stop> {
 
 // Adds those that their own repeats give away.
 pub fn with_repeats(stops: [Stop], take found: Set<Stop>, tolerance: Tolerance) -> Set<Stop> {
-  var by_pair = Map<(Text, Text), List<Pose>>()
-  for stop in stops {
-    if not found.has(stop) {
-      by_pair.get_or_insert((stop.robot, stop.dock), []).push(stop.pose)
-    }
-  }
-
-  for (robot, dock), repeats in by_pair {
-    for pose in among_repeats(repeats, tolerance) { found.add(Stop { robot, dock, pose }) }
+  for pairing, repeats in poses_by_pairing(stops, found) {
+    for pose in among_repeats(repeats, tolerance) { found.add(stop_in(pairing, pose)) }
   }
 
   found

@@ -1,6 +1,7 @@
 // Writes a plan out as a work order, in plain text.
 import ./adjustments { Adjustment }
 import ./findings { Report }
+import ./pairing { Pairing, pairing_of }
 import ./plan { Miss, Plan, Step }
 import ./pose { Pose }
 import ./trial { StopLog }
@@ -19,9 +20,7 @@ pub fn write(log: StopLog, report: Report, plan: Plan) -> Text {
     add_line(edit text, "Inspect {wording.subject(inspection.subject)}: {faults}")
   }
 
-  for far in plan.far_pairings {
-    add_line(edit text, "Inspect {pairing(far.robot, far.dock)}: far off")
-  }
+  for far in plan.far_pairings { add_line(edit text, "Inspect {worded(far)}: far off") }
 
   for miss in plan.misses { add_line(edit text, miss_line(miss, log, report)) }
   text
@@ -52,12 +51,12 @@ fn adjustment_lines(adjustment: Adjustment) -> List<Text> {
   ["  {wording.subject(adjustment.subject)}: {movement}{note}"]
 }
 
-fn pairing(robot: Str, dock: Str) -> Text { "{robot} at {dock}" }
+fn worded(pairing: Pairing<Text>) -> Text { "{pairing.robot} at {pairing.dock}" }
 
 fn miss_line(miss: Miss, log: StopLog, report: Report) -> Text {
   stop = log.stops[miss.row]
   place = wording.movement(report.tolerance.axes_outside(miss.pose))
-  var line = "Line {log.lines[miss.row]}: {pairing(stop.robot, stop.dock)}, {place}"
+  var line = "Line {log.lines[miss.row]}: {worded(pairing_of(stop))}, {place}"
   if report.left_out.wild.has(stop) { line.add(" (wild)") }
   if report.left_out.off.has(stop) { line.add(" (far pairing)") }
   if report.tolerance.allows(stop.pose) { line.add(" (passed before)") }
