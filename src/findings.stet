@@ -3,7 +3,7 @@ import ./circle { Circle }
 import ./corrections { Correction }
 import ./fit { Estimate, Fit }
 import ./groups { Group }
-import ./left_out { LeftOut, without }
+import ./left_out { LeftOut }
 import ./mishaps { Astray, Mishaps }
 import ./pairing { pairing_of }
 import ./pose { Pose, Tolerance, is_inside }

@@ -1,13 +1,12 @@
-// Decides which stops the fit and the verdicts are made without.
-import ./groups
-import ./pairing { pairing_of }
-import ./pairings
+// Decides which stops would wreck a least-squares fit, such as an approach that was aborted a meter
+// short. The fit and the verdicts are made without them, but they're still drawn and counted.
 import ./pose { Tolerance }
-import ./readings { is_far_out }
-import ./splits
+import ./searches/far_pairings
+import ./searches/repeats
+import ./searches/splits
+import ./searches/strays
+import ./searches/visitors
 import ./trial { Stop }
-import ./visitors
-import ./wild
 
 pub data LeftOut {
   wild: Set<Stop>,
@@ -15,35 +14,30 @@ pub data LeftOut {
   off: Set<Stop>,     // the stops of the pairings that are far off, which aren't wild
 }
 
-// Visits, splits and pairings are left out first, in that order, so that they have no say in which
-// other stops are wild.
+// These are the five searches, in order. What one finds has no say in the later ones.
 pub fn LeftOut.of(stops: [Stop], tolerance: Tolerance) -> LeftOut {
+  // 1. A robot's or a dock's only stop, if it's far from all the others.
   visits = visitors.find(stops, tolerance)
+
+  // 2. The stops that are far from their pairing's passes.
   settled = splits.find(stops, visits, tolerance).union(visits)
-  regular = without(stops, settled)
-  suspected = wild.in_groups(regular, tolerance)
-  believed = without(regular, plainly_astray(suspected, regular, tolerance))
-  far_off = Set.of(groups.linked(believed).flat_map(group => pairings.far_off(group, tolerance)))
-  if far_off.is_empty() {
-    return LeftOut {
-      wild: wild.with_repeats(regular, suspected, tolerance).union(settled),
-      visits,
-      off: Set(),
-    }
+  var rest = without(stops, settled)
+
+  // 3. The stops that are far from where the rest of their group puts them.
+  var strayed = strays.find(rest, tolerance)
+
+  // 4. Whole pairings that are that far off. A stray can make its pairing look off, so the strays
+  // had to be found first. But a pairing that's off can outvote good stops, and make strays of
+  // them. So if there is one, the strays are found again without it.
+  off = far_pairings.find(rest, strayed, tolerance)
+  if not off.is_empty() {
+    rest = without(rest, off)
+    strayed = strays.find(rest, tolerance)
   }
 
-  off = Set.of(regular.filter(stop => far_off.has(pairing_of(stop))))
-  LeftOut { wild: wild.find(without(regular, off), tolerance).union(settled), visits, off }
-}
-
-// A stop that's near its dock's pose, or the trial's usual stop, may only be suspected because a
-// bad pairing's repeats outvoted it.
-fn plainly_astray(suspected: Set<Stop>, stops: [Stop], tolerance: Tolerance) -> Set<Stop> {
-  if suspected.is_empty() { return Set() }
-  usual = readings.to_pose(readings.median(readings.of(stops.map(stop => stop.pose))))
-  suspected.filter(
-    stop => is_far_out(stop.pose, tolerance) and is_far_out(stop.pose.minus(usual), tolerance)
-  )
+  // 5. The stops that are far from their own repeats.
+  odd = repeats.find(rest, strayed, tolerance)
+  LeftOut { wild: strayed.union(odd).union(settled), visits, off }
 }
 
 pub fn LeftOut.has(self, stop: Stop) -> Bool { @wild.has(stop) or @off.has(stop) }

@@ -37,3 +37,25 @@ pub fn Poll.by_member(self, side: Side, figure: fn(Vote) -> Reading) -> List<Lis
   for vote in @votes { lists[vote.pairing.member(side)].push(figure(vote)) }
   lists
 }
+
+// Returns those of the votes at these positions that can be dropped in turn. A robot or a dock
+// can't be fitted without a stop, and each of its own may be out on another axis.
+pub fn Poll.leaving_everyone_a_vote(self, found: [Size]) -> List<Size> {
+  var of_robot = List.filled(@robot_count, 0), of_dock = List.filled(@dock_count, 0)
+  for vote in @votes {
+    of_robot[vote.pairing.robot] += 1
+    of_dock[vote.pairing.dock] += 1
+  }
+
+  var dropped = List<Size>()
+  for at in found {
+    Pairing { robot, dock } = @votes[at].pairing
+    if of_robot[robot] > 1 and of_dock[dock] > 1 {
+      of_robot[robot] -= 1
+      of_dock[dock] -= 1
+      dropped.push(at)
+    }
+  }
+
+  dropped
+}

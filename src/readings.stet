@@ -48,18 +48,6 @@ pub fn limits(tolerance: Tolerance) -> Reading {
   vec3(F64(tolerance.forward), F64(tolerance.left), F64(tolerance.turn))
 }
 
-// How far out a stop has to be to be wild, given how far out the comparable ones are.
-pub fn wild_limit(distances: [Reading], tolerance: Tolerance) -> Reading {
-  (median(distances) * 10.0).max(least_wild_limit(tolerance))
-}
-
-pub fn least_wild_limit(tolerance: Tolerance) -> Reading { limits(tolerance) * 3.0 }
-
-// Whether it's far enough from its dock's pose to be wild.
-pub fn is_far_out(pose: Pose, tolerance: Tolerance) -> Bool {
-  exceeds(sizes(from_pose(pose)), least_wild_limit(tolerance))
-}
-
 pub fn greatest(values: [Reading]) -> Reading {
   var most = Reading.zero()
   for value in values { most = most.max(value) }

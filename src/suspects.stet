@@ -40,7 +40,8 @@ pub spec fn is_stop_of(subject: Subject, stop: Stop) -> Bool {
   is_named(subject, :robot, stop.robot) or subject == :alone(:dock, stop.dock)
 }
 
-// A group has its robots' stops. Only a wild one can be at another group's dock.
+// A group has its robots' stops. Only one that's left out of the fit, as wild or with a far
+// pairing, can be at another group's dock.
 pub spec fn stops_of(subject: Subject, stops: [Stop]) -> [Stop] {
   match subject {
     :alone(side, name) => stops.filter(stop => stop.name(side) == name)

@@ -1,16 +1,36 @@
 // Finds the pairings of a robot and a dock that are far from where the rest of their group puts
 // them. Their stops bear each other out, so they aren't wild, but they'd wreck the fit as much.
+import ../groups { Group }
+import ../pairing { Pairing, pairing_of }
+import ../poll { Poll, Vote }
+import ../pose { Tolerance }
+import ../readings { exceeds, median, sizes }
+import ../trial { Stop }
+import ../two_way { Reading }
 import ./consensus { Consensus, Medians }
-import ./groups { Group }
-import ./pairing { Pairing }
-import ./poll { Poll, Vote }
-import ./pose { Tolerance }
-import ./readings { exceeds, median, sizes }
-import ./strays
-import ./two_way { Reading }
+import ./wildness { is_far_out, member_limit, wild_limit }
+
+// Returns all their stops. The strays have no say, if they're plainly astray.
+pub fn find(stops: [Stop], strays: Set<Stop>, tolerance: Tolerance) -> Set<Stop> {
+  astray = plainly_astray(strays, stops, tolerance)
+  believed = stops.filter(stop => not astray.has(stop))
+  far = Set.of(groups.linked(believed).flat_map(group => in_group(group, tolerance)))
+  if far.is_empty() { return Set() }
+  Set.of(stops.filter(stop => far.has(pairing_of(stop))))
+}
+
+// A stop that's near its dock's pose, or the trial's usual stop, may only seem a stray because a
+// bad pairing's repeats outvoted it.
+fn plainly_astray(strays: Set<Stop>, stops: [Stop], tolerance: Tolerance) -> Set<Stop> {
+  if strays.is_empty() { return Set() }
+  usual = readings.to_pose(median(readings.of(stops.map(stop => stop.pose))))
+  strays.filter(
+    stop => is_far_out(stop.pose, tolerance) and is_far_out(stop.pose.minus(usual), tolerance)
+  )
+}
 
 // Leaves every robot and dock another pairing. A pairing has one vote, however many stops it has.
-pub fn far_off(group: Group, tolerance: Tolerance) -> List<Pairing<Text>> {
+fn in_group(group: Group, tolerance: Tolerance) -> List<Pairing<Text>> {
   if not has_choice(group) { return [] }
 
   Medians { repeats, poll, consensus } = Medians.of(group, tolerance)
@@ -24,7 +44,7 @@ pub fn far_off(group: Group, tolerance: Tolerance) -> List<Pairing<Text>> {
     }),
   }
 
-  of_group = readings.wild_limit(distances.votes.map(it => it.reading), tolerance)
+  of_group = wild_limit(distances.votes.map(it => it.reading), tolerance)
   of_robot = distances.by_member(:robot, it => it.reading).map(own => limit_for(own, tolerance))
   of_dock = distances.by_member(:dock, it => it.reading).map(own => limit_for(own, tolerance))
 
@@ -38,7 +58,7 @@ pub fn far_off(group: Group, tolerance: Tolerance) -> List<Pairing<Text>> {
   }
 
   worst_first = found.sorted_by(at => -consensus.distance(poll.votes[at]).over(of_group).length())
-  strays.leaving_everyone_a_vote(worst_first, poll)
+  poll.leaving_everyone_a_vote(worst_first)
     .map(at => poll.votes[at].pairing)
     .map(it => Pairing { robot: group.robots[it.robot], dock: group.docks[it.dock] })
 }
@@ -65,7 +85,7 @@ fn usual_distance(repeats: [Reading], middle: Vote, consensus: Consensus) -> Rea
 
 // Of a member's two pairings, the one that's off mustn't say what's usual.
 fn limit_for(distances: [Reading], tolerance: Tolerance) -> Reading {
-  strays.member_limit(readings.low_median(distances), tolerance)
+  member_limit(readings.low_median(distances), tolerance)
 }
 
 // Whether just one stop makes the pairing's median far, and no repeat agrees with it.

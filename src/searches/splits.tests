@@ -1,4 +1,4 @@
-import ./left_out { LeftOut }
+import ../left_out { LeftOut }
 
 const tolerance = Tolerance { forward: 10_000, left: 10_000, turn: 1000 }
 

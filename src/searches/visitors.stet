@@ -1,9 +1,10 @@
 // Finds the wild stops that are a robot's or a dock's only ones. The fit would take such a stop for
 // an offset, and for a comparison that the others are judged by.
-import ./pose { Pose, Tolerance }
-import ./readings { exceeds }
-import ./trial { Side, Stop }
-import ./two_way { Reading }
+import ../pose { Pose, Tolerance }
+import ../readings { exceeds }
+import ../trial { Side, Stop }
+import ../two_way { Reading }
+import ./wildness { is_far_out, least_wild_limit }
 
 // A robot's or a dock's stops from back to front, and how many of them haven't been found wild.
 type Member { stops: List<read Stop> = [], kept: Int = 0 }
@@ -11,8 +12,8 @@ type Member { stops: List<read Stop> = [], kept: Int = 0 }
 // The farthest goes first. That can leave its partner with a single stop, which is then judged as
 // it would have been without that row.
 pub fn find(stops: [Stop], tolerance: Tolerance) -> Set<Stop> {
-  limit = readings.least_wild_limit(tolerance)
-  far = stops.filter(stop => readings.is_far_out(stop.pose, tolerance))
+  limit = least_wild_limit(tolerance)
+  far = stops.filter(stop => is_far_out(stop.pose, tolerance))
   if far.is_empty() { return Set() }
 
   var robots = by_name(stops, :robot), docks = by_name(stops, :dock)

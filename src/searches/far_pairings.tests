@@ -1,8 +1,7 @@
-import ./findings { Report }
-import ./made_up { full_trial, scattered }
-import ./pose { Pose }
-import ./trial { Stop }
-import ./wording
+import ../findings { Report }
+import ../made_up { full_trial, scattered }
+import ../pose { Pose }
+import ../wording
 
 const tolerance = Tolerance { forward: 10_000, left: 10_000, turn: 1000 }
 

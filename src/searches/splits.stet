@@ -1,14 +1,13 @@
 // Finds the wild stops of a pairing that's split between passes and stops that are far from them.
 // The passes are believed, since aborts can be the majority, and can all land in one place.
+import ../groups { Group }
+import ../pairing { Pairing, poses_by_pairing, stop_in }
+import ../pose { Pose, Tolerance }
+import ../readings { exceeds, from_pose, median, sizes }
+import ../trial { Side, Stop }
+import ../two_way { Reading }
 import ./consensus { Medians }
-import ./groups { Group }
-import ./pairing { Pairing, poses_by_pairing, stop_in }
-import ./pose { Pose, Tolerance }
-import ./readings { exceeds, from_pose, median, sizes }
-import ./strays { enough_to_tell }
-import ./trial { Side, Stop }
-import ./two_way { Reading }
-import ./wild
+import ./wildness { distances_among, enough_to_tell, least_wild_limit, member_limit, wild_limit }
 
 // Where a pairing's stops gather, and how closely.
 type Cluster {
@@ -51,7 +50,7 @@ fn Cluster.of(pairing: Pairing<Text>, poses: [Pose], tolerance: Tolerance) -> Cl
   passes = poses.filter(pose => tolerance.allows(pose))
   can_split = poses.size >= enough_to_tell and 4 * passes.size >= poses.size
   center = median(readings.of(if can_split { passes } else { poses }))
-  least = readings.least_wild_limit(tolerance)
+  least = least_wild_limit(tolerance)
   near = poses
     .map(pose => distance(pose, center))
     .filter(it => not exceeds(it, least))
@@ -71,18 +70,15 @@ fn limits_by(side: Side, clusters: [Cluster], tolerance: Tolerance) -> Map<Text,
   }
 
   Map.of_pairs(distances.map((name, own) => {
-    (
-      name,
-      strays.member_limit(if own.is_empty() { Reading.zero() } else { median(own) }, tolerance),
-    )
+    (name, member_limit(if own.is_empty() { Reading.zero() } else { median(own) }, tolerance))
   }))
 }
 
 // If the far stops are so close together that the passes would be the wild ones, they're far too.
 fn Cluster.split(self, members_limit: Reading, tolerance: Tolerance) -> Split? {
   if not @can_split { return none }
-  among_all = readings.wild_limit(wild.distances_among(@poses), tolerance)
-  limit = members_limit.max(readings.wild_limit(@near, tolerance)).min(among_all)
+  among_all = wild_limit(distances_among(@poses), tolerance)
+  limit = members_limit.max(wild_limit(@near, tolerance)).min(among_all)
   far = @poses.filter(pose => exceeds(distance(pose, @center), limit))
   if far.is_empty() { none } else { Split { pairing: @pairing, far, passes: @center, limit } }
 }

@@ -1,14 +1,15 @@
 // Finds the offsets that most of a group's readings agree on. Least squares would spread one
 // stray reading over all the others, but here it's left standing out by its whole distance.
 import graph
-import ./baseline
-import ./groups { Group }
-import ./pairing { Pairing }
-import ./poll { Poll, Vote }
-import ./pose { Tolerance }
-import ./readings { exceeds, sizes, trimmed_mean }
-import ./trial { Side }
-import ./two_way { Cell, Reading, Solution }
+import ../baseline
+import ../groups { Group }
+import ../pairing { Pairing }
+import ../poll { Poll, Vote }
+import ../pose { Tolerance }
+import ../readings { exceeds, sizes, trimmed_mean }
+import ../trial { Side }
+import ../two_way { Cell, Reading, Solution }
+import ./wildness { least_wild_limit }
 
 pub type Consensus {
   shared: Reading,
@@ -22,7 +23,7 @@ pub type Consensus {
 // that disagree are plainly outvoted, this tries again from a least-squares fit. It takes the
 // answer that fewer votes disagree with, and in a tie the one whose offsets add up to less.
 pub fn Consensus.of(poll: Poll, tolerance: Tolerance) -> Consensus {
-  limit = readings.least_wild_limit(tolerance)
+  limit = least_wild_limit(tolerance)
   first = polish(poll, Reading.zero(), List.filled(poll.dock_count, Reading.zero()), limit)
   if first.outvotes_dissent(poll, limit) { return first }
 

@@ -1,7 +1,7 @@
-import ./findings { Report }
-import ./made_up { full_trial, scattered }
-import ./pose { Pose }
-import ./wording
+import ../findings { Report }
+import ../made_up { full_trial, scattered }
+import ../pose { Pose }
+import ../wording
 
 const tolerance = Tolerance { forward: 10_000, left: 10_000, turn: 1000 }
 const good = Pose {}
@@ -19,7 +19,7 @@ fn stops_by(robot: Str, misses: [(Int, Int)]) -> List<Stop> {
 
 // Adds a fifth robot to the fleet, and returns how long each stray was.
 fn strays_among(misses: [(Int, Int)]) -> List<Int> {
-  found = find(groups.linked(fleet() + stops_by("R5", misses))[0], tolerance)
+  found = in_group(groups.linked(fleet() + stops_by("R5", misses))[0], tolerance)
   found.map(stop => stop.pose.forward / 1000).sorted()
 }
 
@@ -82,7 +82,7 @@ test "a robot or a dock keeps a stop when each is out on a different axis" {
   short = Stop { robot: robots.0, dock: docks.0, pose: Pose { forward: -700_000 } }
   wide = Stop { robot: robots.1, dock: docks.1, pose: Pose { left: 100_000 } }
   stops = fleet() + [wide, short]
-  expect find(groups.linked(stops)[0], tolerance) == [short]
+  expect in_group(groups.linked(stops)[0], tolerance) == [short]
   expect Report.of(stops, tolerance).findings.size == 10
 }
 
@@ -122,5 +122,5 @@ test "a dock's offset isn't taken for the usual miss, which would let a small st
   )
 
   stray = stops_by("R3", [(1, -88)])
-  expect find(groups.linked(stops + stray)[0], tolerance) == stray
+  expect in_group(groups.linked(stops + stray)[0], tolerance) == stray
 }

@@ -1,18 +1,21 @@
 // Finds the wild stops that their own repeats can't give away, by comparing them with the rest of
 // their group.
+import ../groups { Group }
+import ../pairing { Pairing }
+import ../poll { Poll, Vote }
+import ../pose { Tolerance }
+import ../readings { exceeds }
+import ../trial { Side, Stop }
+import ../two_way { Reading }
 import ./consensus { Consensus }
-import ./groups { Group }
-import ./pairing { Pairing }
-import ./poll { Poll, Vote }
-import ./pose { Tolerance }
-import ./readings { exceeds, wild_limit }
-import ./trial { Side, Stop }
-import ./two_way { Reading }
+import ./wildness { enough_to_tell, least_wild_limit, member_limit, wild_limit }
 
-// It takes this many stops to tell what's usual for a pairing, a robot or a dock.
-pub const enough_to_tell = 3
+// Each robot and each dock keeps at least one other stop, but they may not all stay linked.
+pub fn find(stops: [Stop], tolerance: Tolerance) -> Set<Stop> {
+  Set.of(groups.linked(stops).flat_map(group => in_group(group, tolerance)))
+}
 
-pub fn find(group: Group, tolerance: Tolerance) -> List<Stop> {
+fn in_group(group: Group, tolerance: Tolerance) -> List<Stop> {
   everyone = Poll.of(group)
   votes = everyone.votes
 
@@ -39,7 +42,7 @@ pub fn find(group: Group, tolerance: Tolerance) -> List<Stop> {
   })
 
   worst_first = found.sorted_by(at => -consensus.distance(votes[at]).over(of_group).length())
-  leaving_everyone_a_vote(worst_first, everyone).map(at => group.stops[at])
+  everyone.leaving_everyone_a_vote(worst_first).map(at => group.stops[at])
 }
 
 // Returns how far out a stop has to be to be wild for each robot, or for each dock.
@@ -50,16 +53,9 @@ fn member_limits(
   tolerance: Tolerance,
 ) -> List<Reading> {
   everyone.by_member(side, vote => consensus.distance(vote)).map(distances => {
-    if distances.size < enough_to_tell { return readings.least_wild_limit(tolerance) }
+    if distances.size < enough_to_tell { return least_wild_limit(tolerance) }
     member_limit(readings.median(distances), tolerance)
   })
-}
-
-// A few scattered stops can line up by chance, along the dock or across it, and would pass for a
-// steady offset if the odd one out were dropped. So both ways go by the wider scatter.
-pub fn member_limit(usual: Reading, tolerance: Tolerance) -> Reading {
-  position = max(usual.x, usual.y)
-  wild_limit([Reading { ..usual, x: position, y: position }], tolerance)
 }
 
 // One busy pairing that's off mustn't outvote its robot's stops at all the other docks.
@@ -76,25 +72,4 @@ fn is_confirmed(far: [Size], pairing: [Size], votes: [Vote], limit: Reading) -> 
   far.any(at => witnesses.any(other => {
     other != at and not exceeds((votes[other].reading - votes[at].reading).abs(), limit)
   }))
-}
-
-// A robot or a dock can't be fitted without a stop, and each of its own may be out on another axis.
-pub fn leaving_everyone_a_vote(found: [Size], everyone: Poll) -> List<Size> {
-  var of_robot = List.filled(everyone.robot_count, 0), of_dock = List.filled(everyone.dock_count, 0)
-  for vote in everyone.votes {
-    of_robot[vote.pairing.robot] += 1
-    of_dock[vote.pairing.dock] += 1
-  }
-
-  var dropped = List<Size>()
-  for at in found {
-    Pairing { robot, dock } = everyone.votes[at].pairing
-    if of_robot[robot] > 1 and of_dock[dock] > 1 {
-      of_robot[robot] -= 1
-      of_dock[dock] -= 1
-      dropped.push(at)
-    }
-  }
-
-  dropped
 }

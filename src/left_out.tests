@@ -8,9 +8,15 @@ import ./wording
 
 const tolerance = Tolerance { forward: 10_000, left: 10_000, turn: 1000 }
 
+// What two of the searches find, with no help from the other three.
+fn strays_and_odd_repeats(stops: [Stop]) -> Set<Stop> {
+  strayed = strays.find(stops, tolerance)
+  strayed.union(repeats.find(stops, strayed, tolerance))
+}
+
 fn kept(poses: [Pose]) -> Int {
   stops = poses.map(pose => Stop { robot: "R", dock: "D", pose })
-  found = find(stops, tolerance)
+  found = strays_and_odd_repeats(stops)
   stops.count(stop => not found.has(stop))
 }
 
@@ -124,7 +130,8 @@ fn verdicts(report: Report) -> List<(Text, Pose)> {
     .map(finding => (wording.subject(finding.subject), finding.correction.offset))
 }
 
-// A visitor's stop isn't wild beside any other at its dock, even a stray. NOTES.md asks about that.
+// README.md gives the limit: a visitor's stop isn't wild beside any other at its dock, even a
+// stray.
 fn Drawn.bears_out(self, only_stop: Stop) -> Bool {
   (only_stop.robot == @stray.robot or only_stop.dock == @stray.dock)
     and Tolerance { forward: 30_000, left: 30_000, turn: 3000 }.allows(
@@ -175,7 +182,7 @@ test "where nothing is far off, any other stops of its robot and its dock show u
 // like a stray.
 test "no stop is wild for its robot's or its dock's offset" {
   drawn = draw(each(0..1000), far_faults)
-  for stop in find(drawn.stops, tolerance) {
+  for stop in strays_and_odd_repeats(drawn.stops) {
     expect drawn.has_opposite_faults
     expect not are_linked(drawn.stops.filter(it => it != stop), stop.robot, stop.dock)
   }
@@ -233,7 +240,7 @@ test "every robot and dock keeps a stop that isn't wild" (coarse: List<CoarseSto
     },
   })
 
-  found = find(stops, tolerance)
+  found = strays_and_odd_repeats(stops)
   for side in Side.all {
     expect groups.names(stops.filter(stop => not found.has(stop)), side)
       == groups.names(stops, side)
@@ -266,8 +273,8 @@ test "the same stops are wild whichever of two strays is listed first" {
   stops = scattered(pairings.map(((robot, dock)) => Stop { robot, dock, pose: Pose {} }), noise, 1)
   short = Stop { robot: "R3", dock: "D2", pose: Pose { forward: -700_000 } }
   turned = Stop { robot: "R1", dock: "D2", pose: Pose { turn: 40_000 } }
-  found = find(stops + [short, turned], tolerance)
-  expect found.has(short) and find([turned, short] + stops, tolerance) == found
+  found = strays_and_odd_repeats(stops + [short, turned])
+  expect found.has(short) and strays_and_odd_repeats([turned, short] + stops) == found
 }
 
 test "the order of the rows changes no verdict, no figure, and no stop's being wild" {
