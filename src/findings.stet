@@ -80,7 +80,7 @@ spec fn is_in_a_group(findings: [Finding], side: Side, name: Text) -> Bool {
 }
 
 spec fn shows(finding: Finding, fit: Fit) -> Bool {
-  fit.estimates.get(finding.subject) is some(estimate) and identical(finding.estimate, estimate)
+  fit.subjects.get(finding.subject) is some(it) and identical(finding.estimate, it.estimate)
 }
 
 spec fn corrects_by_fit(finding: Finding, tolerance: Tolerance) -> Bool {
@@ -89,8 +89,8 @@ spec fn corrects_by_fit(finding: Finding, tolerance: Tolerance) -> Bool {
 
 // A stop has three offsets: its robot's, its dock's, and the one that its robot's group shares.
 spec fn would_pass_without_offsets(stop: Stop, fit: Fit, tolerance: Tolerance) -> Bool {
-  robot = fit.estimates.get(:alone(:robot, stop.robot)) else return false
-  dock = fit.estimates.get(:alone(:dock, stop.dock)) else return false
+  robot = fit.subjects.get(:alone(:robot, stop.robot))?.estimate else return false
+  dock = fit.subjects.get(:alone(:dock, stop.dock))?.estimate else return false
   is_inside(
     tolerance,
     stop.pose.forward - robot.offset.forward - dock.offset.forward - robot.shared.forward,
@@ -360,7 +360,7 @@ fn examine(
     tolerance,
   )
 
-  estimate = fit.estimates[suspect.subject]
+  estimate = fit.subjects[suspect.subject].estimate
 
   // Rounding comes first, so that the counts are for the very correction that's printed.
   correction = Correction.of(suspect, tolerance.rounded(estimate.offset), tolerance)
@@ -388,7 +388,7 @@ fn examine(
     offset: verdict.Offset.in_fit(fit, evidence, tolerance),
     spread: Spread.of(
       suspect.subject,
-      estimate,
+      fit.subjects[suspect.subject],
       Tally.of(evidence.stops, tolerance),
       wide,
       tolerance,

@@ -11,8 +11,8 @@ const wide = Pose { forward: 1000, left: -7000 }
 
 // Returns the offsets that aren't zero.
 fn offsets(stops: [Stop]) -> List<(Subject, Pose)> {
-  Fit.of(groups.linked(stops)).estimates
-    .map((subject, estimate) => (subject, estimate.offset))
+  Fit.of(groups.linked(stops)).subjects
+    .map((subject, fitted) => (subject, fitted.estimate.offset))
     .filter(((_, offset)) => offset != good)
 }
 
@@ -70,9 +70,9 @@ test "offsets don't count as scatter" {
     }
   }
 
-  estimates = Fit.of(groups.linked(stops)).estimates
-  expect estimates[:alone(:robot, "R1")].residue.scatter().variance() == vec3(0.0, 0.0, 0.0)
-  expect estimates[:alone(:robot, "R2")].residue.scatter().variance() == vec3(0.0, 20_000.0, 0.0)
+  subjects = Fit.of(groups.linked(stops)).subjects
+  expect subjects[:alone(:robot, "R1")].estimate.scatter.variance() == vec3(0.0, 0.0, 0.0)
+  expect subjects[:alone(:robot, "R2")].estimate.scatter.variance() == vec3(0.0, 20_000.0, 0.0)
 }
 
 type Twelfth = Int where 0 <= it < 12

@@ -48,12 +48,6 @@ pub fn limits(tolerance: Tolerance) -> Reading {
   vec3(F64(tolerance.forward), F64(tolerance.left), F64(tolerance.turn))
 }
 
-pub fn greatest(values: [Reading]) -> Reading {
-  var most = Reading.zero()
-  for value in values { most = most.max(value) }
-  most
-}
-
 pub fn median(values: [Reading]) -> Reading {
   by_axis(values, (_, parts) => {
     (low, high) = middle_two(parts)

@@ -10,7 +10,7 @@ pub data Scatter { freedom: F64 = 0.0, squares: Reading = Reading.zero(), cross:
 pub Scatter is vector
 
 // `random` is how stops differ when one robot repeats one dock. `misfit` is how the means of those
-// pairs differ from a robot's offset plus a dock's.
+// pairings differ from a robot's offset plus a dock's.
 pub data Residue { random: Scatter = Scatter {}, misfit: Scatter = Scatter {} }
 
 pub Residue is vector
@@ -50,7 +50,7 @@ pub fn mean(values: [Reading]) -> Reading {
 }
 
 // Takes the readings of one robot at one dock, what the fit expects there, and its variance.
-pub fn Residue.of_pair(values: [Reading], fitted: Reading, fitted_variance: F64) -> Residue {
+pub fn Residue.of_pairing(values: [Reading], fitted: Reading, fitted_variance: F64) -> Residue {
   (count, center) = (F64(values.size), mean(values))
   var random = Scatter { freedom: count - 1.0 }
   for value in values { random += squared(value - center) }
@@ -58,7 +58,7 @@ pub fn Residue.of_pair(values: [Reading], fitted: Reading, fitted_variance: F64)
   Residue { random, misfit }
 }
 
-pub fn WorstMiss.of_pair(values: [Reading], fitted: Reading, fitted_variance: F64) -> WorstMiss {
+pub fn WorstMiss.of_pairing(values: [Reading], fitted: Reading, fitted_variance: F64) -> WorstMiss {
   (count, center) = (F64(values.size), mean(values))
   var worst = WorstMiss {
     total: added_by((center - fitted) * count.sqrt(), count * fitted_variance),
@@ -118,7 +118,7 @@ pub fn Scatter.rare_square(self) -> Reading {
   @squares / @freedom * critical_value(@freedom).powi(2)
 }
 
-// Compares one pair with all the other stops that its partner had.
+// Compares one pairing with all the other stops that its partner had.
 pub fn Comparison.of(own: Scatter, others: Scatter) -> Comparison {
   (some(_), some(variance)) = (own.variance(), others.variance()) else return Comparison {}
   peers = (variance + 1.0) * own.freedom  // Nothing is measured more finely than one unit.

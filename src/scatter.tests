@@ -2,7 +2,7 @@ import random
 import vectors { vec3 }
 
 fn about_their_mean(values: [Reading]) -> Scatter {
-  Residue.of_pair(values, mean(values), 1.0 / F64(values.size)).scatter()
+  Residue.of_pairing(values, mean(values), 1.0 / F64(values.size)).scatter()
 }
 
 test "one stop says nothing about scatter" {

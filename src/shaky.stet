@@ -1,7 +1,7 @@
 // Finds the robots and docks that are shaky, and fits the others without their stops. One that's
 // shaky would otherwise blur everyone's offset, and pass for what's usual among its peers.
 import vectors { vec3 }
-import ./fit { Estimate, Fit }
+import ./fit { Fit }
 import ./groups { Group }
 import ./pose { Tolerance }
 import ./readings { limits }
@@ -10,6 +10,7 @@ import ./spread
 import ./suspects { Subject }
 import ./trial { Side, Stop }
 import ./two_way { Reading }
+import ./variation { Variation }
 
 // It takes this many times its peers' scatter to be at fault. Each that's set aside makes the peers
 // look steadier, so it then takes more, or a fleet that only varies would be blamed a few at a
@@ -63,7 +64,10 @@ fn search(
     return search_on(Rest.without(stops, hidden), hidden, astray, tolerance)
   }
 
-  if not rest.is_far_steadier_than(fit.estimates[suspect], tolerance) { return (Set(), none) }
+  if not rest.is_far_steadier_than(fit.subjects[suspect].variation, tolerance) {
+    return (Set(), none)
+  }
+
   search_on(rest, Set(), astray, tolerance)
 }
 
@@ -89,7 +93,7 @@ fn confirmed_wide(
 ) -> Set<Subject> {
   wide = spread.wide_members(stops, fit, astray, least_ratio, tolerance)
   some(:alone(side, _)) = wide.keys()
-      .max_by(it => shakiness(fit.estimates[it], tolerance).max_abs_component())
+      .max_by(it => shakiness(fit.subjects[it].variation, tolerance).max_abs_component())
     else return wide
   first = wide.filter(it => it is :alone(its_side, _) and its_side == side)
   if first.size == wide.size { return wide }
@@ -100,8 +104,8 @@ fn confirmed_wide(
 }
 
 // Its standard deviation without its worst stop or pairing, in tolerances.
-fn shakiness(estimate: Estimate, tolerance: Tolerance) -> Reading {
-  scatter.root(estimate.calmest else Reading.zero()).over(limits(tolerance))
+fn shakiness(variation: Variation, tolerance: Tolerance) -> Reading {
+  scatter.root(variation.calmest else Reading.zero()).over(limits(tolerance))
 }
 
 fn Rest.without(stops: [Stop], members: Set<Subject>) -> Rest {
@@ -113,11 +117,11 @@ fn Rest.without(stops: [Stop], members: Set<Subject>) -> Rest {
 // Returns the robot or the dock that scatters most, but for its worst stop or pairing, of those
 // that have a quarter of all their group's squares.
 fn shakiest(fit: Fit, tolerance: Tolerance) -> Subject? {
-  fit.estimates
-    .filter_map((subject, estimate) => {
-      (own, all) = (estimate.residue.total(), estimate.group_residue.total())
+  fit.subjects
+    .filter_map((subject, fitted) => {
+      (own, all) = (fitted.variation.residue.total(), fitted.variation.pooled)
       (some(variance), some(pooled)) = (own.variance(), all.variance()) else return none
-      calmest = shakiness(estimate, tolerance)
+      calmest = shakiness(fitted.variation, tolerance)
       widest = readings
         .each_axis(axis => {
           has_much = 4.0 * own.squares.component(axis) >= all.squares.component(axis)
@@ -133,9 +137,9 @@ fn shakiest(fit: Fit, tolerance: Tolerance) -> Subject? {
 }
 
 // Too few repeats can leave it short of a fault, though it would still hide the others'.
-fn Rest.is_far_steadier_than(self, suspect: Estimate, tolerance: Tolerance) -> Bool {
+fn Rest.is_far_steadier_than(self, suspect: Variation, tolerance: Tolerance) -> Bool {
   core = @core() else return false
-  steady = @fit.estimates[Subject.of(core)].residue.total()
+  steady = @fit.subjects[Subject.of(core)].variation.residue.total()
   (some(own), some(peers)) =
     (suspect.residue.total().variance(), steady.sound_variance()) else return false
   spread.is_beyond(suspect, own, peers, steady.rare_square(), tolerance)
@@ -154,8 +158,9 @@ fn is_surer(core: Group, steady: Fit, whole: Fit, tolerance: Tolerance) -> Bool 
   var gained = 0.0
   for side in Side.all {
     for name in core.members(side) {
-      (now, before) = (steady.estimates[:alone(side, name)], whole.estimates[:alone(side, name)])
-      (some(error), some(old_error)) = (now.error(), before.error()) else return false
+      (now, before) = (steady.subjects[:alone(side, name)], whole.subjects[:alone(side, name)])
+      (some(error), some(old_error)) =
+        (now.certainty?.error, before.certainty?.error) else return false
       if core.members(side).size == 1 and before.is_beyond_margin() { return false }
       gained += (old_error - error).over(limits(tolerance)).dot(vec3(1.0, 1.0, 1.0))
     }

@@ -1,5 +1,5 @@
 // Decides whose fault it is that stops still scatter once the offsets are taken away.
-import ./fit { Estimate, Fit }
+import ./fit { Fit, Fitted }
 import ./groups
 import ./pose { Tolerance }
 import ./readings { exceeds, limits }
@@ -8,6 +8,7 @@ import ./suspects { Subject }
 import ./tally { Tally }
 import ./trial { Side, Stop }
 import ./two_way { Reading }
+import ./variation { Variation }
 
 // It's only held against a subject that had a failure.
 pub type Spread =
@@ -18,7 +19,7 @@ pub type Spread =
 // `wide` has the robots and docks whose scatter is wide. Their groups aren't blamed for it too.
 pub fn Spread.of(
   subject: Subject,
-  estimate: Estimate,
+  fitted: Fitted,
   tally: Tally,
   wide: Set<Subject>,
   tolerance: Tolerance,
@@ -27,11 +28,11 @@ pub fn Spread.of(
 
   is_wide = match subject {
     :alone(_, _) => wide.has(subject)
-    :together(_, _) => overflows(estimate, tolerance) and not subject.involves_any(wide)
+    :together(_, _) => overflows(fitted, tolerance) and not subject.involves_any(wide)
   }
 
   if is_wide { return :wide }
-  if is_uneven(estimate, tally, tolerance) { :uneven } else { :ordinary }
+  if is_uneven(fitted.variation, tally, tolerance) { :uneven } else { :ordinary }
 }
 
 // Returns the robots and docks whose scatter is wide. One bad robot's misses may be widest at one
@@ -57,7 +58,7 @@ pub fn wide_members(
   }
 
   if wide.is_empty() { return Set() }
-  suspected = Set.of(fit.estimates.keys().filter(it => wide.has(it) or astray.has(it)))
+  suspected = Set.of(fit.subjects.keys().filter(it => wide.has(it) or astray.has(it)))
   Set.of(wide.keys().filter(member => {
     elsewhere = suspects.not_between(wide[member], suspected)
     elsewhere.size == wide[member].size
@@ -69,9 +70,10 @@ pub fn wide_members(
 // This saves gathering everyone's stops.
 fn names_that_stand_out(side: Side, fit: Fit, least_ratio: F64, tolerance: Tolerance) -> Set<Text> {
   var names = Set<Text>()
-  for subject, estimate in fit.estimates {
-    is_wider = [estimate.by_repeats, estimate.by_fit].any(
-      it => is_wider_than_peers(it, estimate, least_ratio, tolerance)
+  for subject, fitted in fit.subjects {
+    variation = fitted.variation
+    is_wider = [variation.by_repeats, variation.by_fit].any(
+      it => is_wider_than_peers(it, variation, least_ratio, tolerance)
     )
     if is_wider and subject is :alone(its_side, name) and its_side == side { names.add(name) }
   }
@@ -87,20 +89,20 @@ fn is_beyond_peers(
   least_ratio: F64,
   tolerance: Tolerance,
 ) -> Bool {
-  (estimate, tally) = (fit.estimates[:alone(side, name)], Tally.of(stops, tolerance))
+  (variation, tally) = (fit.subjects[:alone(side, name)].variation, Tally.of(stops, tolerance))
   if tally.failed == 0 { return false }
-  if is_wider_than_peers(estimate.by_repeats, estimate, least_ratio, tolerance) { return true }
-  has_too_few_repeats(estimate, tally, tolerance)
-    and is_wider_than_peers(estimate.by_fit, estimate, least_ratio, tolerance)
+  if is_wider_than_peers(variation.by_repeats, variation, least_ratio, tolerance) { return true }
+  has_too_few_repeats(variation, tally, tolerance)
+    and is_wider_than_peers(variation.by_fit, variation, least_ratio, tolerance)
     and groups.names(stops.filter(stop => is_miss(stop, fit, tolerance)), side.other()).size >= 3
 }
 
 // A repeat or two mustn't clear a shaky one, unless they show that it's steady at each partner.
-fn has_too_few_repeats(estimate: Estimate, tally: Tally, tolerance: Tolerance) -> Bool {
-  repeats = estimate.by_repeats.count
+fn has_too_few_repeats(variation: Variation, tally: Tally, tolerance: Tolerance) -> Bool {
+  repeats = variation.by_repeats.count
   repeats == 0.0
-    or (scatter.are_few(repeats, estimate.residue.misfit)
-      and not is_uneven(estimate, tally, tolerance))
+    or (scatter.are_few(repeats, variation.residue.misfit)
+      and not is_uneven(variation, tally, tolerance))
 }
 
 // Whether it would fail with every offset taken away.
@@ -110,7 +112,7 @@ fn is_miss(stop: Stop, fit: Fit, tolerance: Tolerance) -> Bool {
 
 fn is_wider_than_peers(
   comparison: Comparison,
-  estimate: Estimate,
+  variation: Variation,
   least_ratio: F64,
   tolerance: Tolerance,
 ) -> Bool {
@@ -119,19 +121,19 @@ fn is_wider_than_peers(
 
   // By chance, the log of a ratio of standard deviations varies by about 1 / sqrt(freedom).
   ratio = freedom.map(it => max((critical_value(it) / it.sqrt()).exp(), least_ratio))
-  is_beyond(estimate, own, peers, peers * ratio * ratio, tolerance)
+  is_beyond(variation, own, peers, peers * ratio * ratio, tolerance)
 }
 
 // Whether its own variance is over the limit and large enough to matter, on an axis where its other
 // stops bear out its worst stop or pairing.
 pub fn is_beyond(
-  estimate: Estimate,
+  variation: Variation,
   own: Reading,
   peers: Reading,
   limit: Reading,
   tolerance: Tolerance,
 ) -> Bool {
-  calmest = estimate.calmest else return false
+  calmest = variation.calmest else return false
   (noticeable, slight) = (limits(tolerance) / 4.0, limits(tolerance) / 10.0)
   (least, narrow) = (limit.max(noticeable * noticeable), peers.max(slight * slight))
   readings.any_axis(axis => {
@@ -145,18 +147,18 @@ fn is_likelier(variance: F64, wide: F64, narrow: F64) -> Bool {
   variance / narrow - variance / wide > (wide / narrow).ln()
 }
 
-fn overflows(estimate: Estimate, tolerance: Tolerance) -> Bool {
-  variance = estimate.scatter.variance() else return false
-  (all, rest) = (root(variance) * 2.0, root(estimate.calmest else variance) * 3.0)
+fn overflows(fitted: Fitted, tolerance: Tolerance) -> Bool {
+  variance = fitted.estimate.scatter.variance() else return false
+  (all, rest) = (root(variance) * 2.0, root(fitted.variation.calmest else variance) * 3.0)
   exceeds(all.min(rest), limits(tolerance))
 }
 
 // The fit bends to a busy pairing, and its many stops then thin out what misfit is left. So one odd
 // pairing is enough.
-fn is_uneven(estimate: Estimate, tally: Tally, tolerance: Tolerance) -> Bool {
-  if exceeds(estimate.widest_gap, limits(tolerance) * 0.75) { return true }
+fn is_uneven(variation: Variation, tally: Tally, tolerance: Tolerance) -> Bool {
+  if exceeds(variation.widest_gap, limits(tolerance) * 0.75) { return true }
 
-  (random, misfit) = (estimate.residue.random, estimate.residue.misfit)
+  (random, misfit) = (variation.residue.random, variation.residue.misfit)
   (some(_), some(_)) = (random.variance(), misfit.variance()) else return false
   by_chance = random.rare_square() * misfit.freedom
   noticeable = limits(tolerance) / 4.0

@@ -1,6 +1,7 @@
 // Tells a steady offset from chance, and decides whether it's a fault.
+import ./certainty { Certainty }
 import ./corrections { Correction }
-import ./fit { Estimate, Fit }
+import ./fit { Fit, Fitted }
 import ./pose { Pose, Tolerance }
 import ./readings { limits }
 import ./suspects { Suspect }
@@ -25,9 +26,9 @@ pub fn Offset.in_fit(fit: Fit, evidence: Suspect, tolerance: Tolerance) -> Offse
     any stop in evidence.stops { not passes(stop, tolerance) }
   }
 
-  estimate = fit.estimates[evidence.subject]
+  fitted = fit.subjects[evidence.subject]
   if fit.set_aside.is_empty() or fit.set_aside.has(evidence.subject) {
-    return Offset.of(estimate, evidence, tolerance)
+    return Offset.of(fitted, evidence, tolerance)
   }
 
   basis = Suspect {
@@ -35,8 +36,8 @@ pub fn Offset.in_fit(fit: Fit, evidence: Suspect, tolerance: Tolerance) -> Offse
     stops: suspects.not_of(evidence.stops, fit.set_aside),
   }
 
-  offset = Offset.of(estimate, basis, tolerance)
-  if offset is :steady and gains_passes(estimate.offset, evidence, tolerance) {
+  offset = Offset.of(fitted, basis, tolerance)
+  if offset is :steady and gains_passes(fitted.estimate.offset, evidence, tolerance) {
     :unclear
   } else {
     offset
@@ -44,14 +45,14 @@ pub fn Offset.in_fit(fit: Fit, evidence: Suspect, tolerance: Tolerance) -> Offse
 }
 
 // Each axis has to be clear by itself, or a harmless offset would vouch for a chance one.
-fn Offset.of(estimate: Estimate, evidence: Suspect, tolerance: Tolerance) -> Offset {
+fn Offset.of(fitted: Fitted, evidence: Suspect, tolerance: Tolerance) -> Offset {
   claim if evidence.subject is :alone(_, _) and result is :costly {
     any stop in evidence.stops { not passes(stop, tolerance) }
   }
 
-  margin = estimate.margin() else return :unknown
-  clear = part_beyond(margin, estimate)
-  large = part_beyond(margin.max(limits(tolerance) / 10.0), estimate)
+  Certainty { margin, leeway, .. } = fitted.certainty else return :unknown
+  clear = part_beyond(margin, fitted.estimate.offset, leeway)
+  large = part_beyond(margin.max(limits(tolerance) / 10.0), fitted.estimate.offset, leeway)
   if clear == Pose {} { return :unclear }
 
   // When a robot and a dock are both out, neither correction gains anything alone.
@@ -60,7 +61,7 @@ fn Offset.of(estimate: Estimate, evidence: Suspect, tolerance: Tolerance) -> Off
     return if has_failure or evidence.subject is :together(_, _) { :costly } else { :differs }
   }
 
-  if not gains_passes(estimate.offset, evidence, tolerance) {
+  if not gains_passes(fitted.estimate.offset, evidence, tolerance) {
     return if large == Pose {} { :slight } else { :steady }
   }
 
@@ -69,11 +70,11 @@ fn Offset.of(estimate: Estimate, evidence: Suspect, tolerance: Tolerance) -> Off
 }
 
 // Keeps the axes on which the offset is over the limit, less what could as well be the partners'.
-fn part_beyond(limit: Reading, estimate: Estimate) -> Pose {
-  offset = readings.from_pose(estimate.offset)
+fn part_beyond(limit: Reading, offset: Pose, leeway: Reading) -> Pose {
+  parts = readings.from_pose(offset)
   readings.to_pose(readings.each_axis(axis => {
-    (part, leeway) = (offset.component(axis), estimate.leeway.component(axis))
-    if part.abs() > limit.component(axis) { part - part.clamp(-leeway, leeway) } else { 0.0 }
+    (part, either) = (parts.component(axis), leeway.component(axis))
+    if part.abs() > limit.component(axis) { part - part.clamp(-either, either) } else { 0.0 }
   }))
 }
 
