@@ -1,14 +1,14 @@
 // What a trial shows about each robot, each dock and each linked group.
 import ./circle { Circle }
 import ./corrections { Correction }
-import ./fit { Estimate, Fit }
+import ./fit { Estimate }
 import ./groups { Group }
 import ./left_out { LeftOut }
 import ./mishaps { Astray, Mishaps }
 import ./pairing { pairing_of }
 import ./pose { Pose, Tolerance, is_inside }
-import ./shaky { Steadied }
 import ./spread { Spread }
+import ./steadied { Steadied }
 import ./suspects {
   Compared, Subject, Suspect, are_apart, is_fair, is_named, stops_of, was_compared,
   were_only_together,
@@ -36,7 +36,7 @@ pub data Report {
   tally: Tally,
   findings: List<Finding>,
   ranking: List<Correction>,
-  fit: Fit,
+  fit: Steadied,
   left_out: LeftOut,
   failed_without_offsets: Int,  // how many stops would fail if every offset were taken away
   wild_count: Int,
@@ -79,8 +79,8 @@ spec fn is_in_a_group(findings: [Finding], side: Side, name: Text) -> Bool {
   }
 }
 
-spec fn shows(finding: Finding, fit: Fit) -> Bool {
-  fit.subjects.get(finding.subject) is some(it) and identical(finding.estimate, it.estimate)
+spec fn shows(finding: Finding, fit: Steadied) -> Bool {
+  fit.estimates.get(finding.subject) is some(estimate) and identical(finding.estimate, estimate)
 }
 
 spec fn corrects_by_fit(finding: Finding, tolerance: Tolerance) -> Bool {
@@ -88,9 +88,9 @@ spec fn corrects_by_fit(finding: Finding, tolerance: Tolerance) -> Bool {
 }
 
 // A stop has three offsets: its robot's, its dock's, and the one that its robot's group shares.
-spec fn would_pass_without_offsets(stop: Stop, fit: Fit, tolerance: Tolerance) -> Bool {
-  robot = fit.subjects.get(:alone(:robot, stop.robot))?.estimate else return false
-  dock = fit.subjects.get(:alone(:dock, stop.dock))?.estimate else return false
+spec fn would_pass_without_offsets(stop: Stop, fit: Steadied, tolerance: Tolerance) -> Bool {
+  robot = fit.estimates.get(:alone(:robot, stop.robot)) else return false
+  dock = fit.estimates.get(:alone(:dock, stop.dock)) else return false
   is_inside(
     tolerance,
     stop.pose.forward - robot.offset.forward - dock.offset.forward - robot.shared.forward,
@@ -100,10 +100,10 @@ spec fn would_pass_without_offsets(stop: Stop, fit: Fit, tolerance: Tolerance) -
 }
 
 // A visit only puts its robot or its dock in a group. The fit is given just the evidence.
-spec fn fit_to(stops: [Stop], left_out: LeftOut, tolerance: Tolerance) -> Fit {
+spec fn fit_to(stops: [Stop], left_out: LeftOut, tolerance: Tolerance) -> Steadied {
   evidence = left_out.evidence(stops)
   linked = groups.with_stops(groups.linked(evidence + left_out.visits.keys()), evidence)
-  Steadied.of(linked, Mishaps.of(stops, left_out, Compared.by(evidence)).often, tolerance).fit
+  Steadied.of(linked, Mishaps.of(stops, left_out, Compared.by(evidence)).often, tolerance)
 }
 
 pub spec fn Report.evidence(self, stops: [Stop]) -> [Stop] {
@@ -199,9 +199,8 @@ pub fn Report.of(stops: [Stop], tolerance: Tolerance) -> Report {
   everyone = suspects.all(stops, linked)
   compared = Compared.by(evidence)
   mishaps = Mishaps.of(stops, left_out, compared)
-  Steadied { fit, wide } =
-    Steadied.of(groups.with_stops(linked, evidence), mishaps.often, tolerance)
-  findings = examine_all(everyone, compared, fit, left_out, mishaps, wide, tolerance)
+  fit = Steadied.of(groups.with_stops(linked, evidence), mishaps.often, tolerance)
+  findings = examine_all(everyone, compared, fit, left_out, mishaps, tolerance)
   proof everyone_is_in_a_group(stops, left_out, linked, everyone, findings)
   wild_count = stops.count(stop => left_out.wild.has(stop))
   Report {
@@ -247,7 +246,7 @@ proof fn everyone_is_in_a_group(
   }
 }
 
-fn count_failed_without_offsets(stops: [Stop], fit: Fit, tolerance: Tolerance) -> Int {
+fn count_failed_without_offsets(stops: [Stop], fit: Steadied, tolerance: Tolerance) -> Int {
   claim result == stops.count(stop => not would_pass_without_offsets(stop, fit, tolerance))
 
   var failed = 0
@@ -301,10 +300,9 @@ fn worth_listing(findings: [Finding]) -> List<Correction> {
 fn examine_all(
   everyone: [Suspect],
   compared: Compared,
-  fit: Fit,
+  fit: Steadied,
   left_out: LeftOut,
   mishaps: Mishaps,
-  wide: Set<Subject>,
   tolerance: Tolerance,
 ) -> List<Finding> {
   proved require every suspect in everyone {
@@ -334,7 +332,7 @@ fn examine_all(
 
   var findings = List<Finding>()
   for suspect in everyone {
-    var finding = examine(suspect, fit, left_out, wide, tolerance)
+    var finding = examine(suspect, fit, left_out, tolerance)
     if not compared.can_judge(suspect.subject) { finding.withhold_blame(tolerance) }
 
     finding.astray = mishaps.astray(suspect.subject)
@@ -344,13 +342,7 @@ fn examine_all(
   findings
 }
 
-fn examine(
-  suspect: Suspect,
-  fit: Fit,
-  left_out: LeftOut,
-  wide: Set<Subject>,
-  tolerance: Tolerance,
-) -> Finding {
+fn examine(suspect: Suspect, fit: Steadied, left_out: LeftOut, tolerance: Tolerance) -> Finding {
   claim result.subject == suspect.subject and result.stops == suspect.stops
   claim is_true_to_stops(result, tolerance) and counts_wild_stops(result, left_out)
   claim shows(result, fit) and corrects_by_fit(result, tolerance)
@@ -360,7 +352,7 @@ fn examine(
     tolerance,
   )
 
-  estimate = fit.subjects[suspect.subject].estimate
+  estimate = fit.estimates[suspect.subject]
 
   // Rounding comes first, so that the counts are for the very correction that's printed.
   correction = Correction.of(suspect, tolerance.rounded(estimate.offset), tolerance)
@@ -386,13 +378,7 @@ fn examine(
     estimate,
     correction,
     offset: verdict.Offset.in_fit(fit, evidence, tolerance),
-    spread: Spread.of(
-      suspect.subject,
-      fit.subjects[suspect.subject],
-      Tally.of(evidence.stops, tolerance),
-      wide,
-      tolerance,
-    ),
+    spread: Spread.of(suspect.subject, fit, Tally.of(evidence.stops, tolerance), tolerance),
   }
 }
 

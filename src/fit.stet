@@ -33,58 +33,14 @@ pub fn Fitted.is_beyond_margin(self) -> Bool {
   @certainty is some(it) and readings.exceeds(readings.from_pose(@estimate.offset).abs(), it.margin)
 }
 
-pub type Fit {
-  pub readonly subjects: Map<Subject, Fitted> = Map(),
-  pub readonly set_aside: Set<Subject> = Set(),  // those whose stops the others were fitted without
-}
+// One plain least-squares fit. Nothing changes it once it's made.
+pub type Fit { pub readonly subjects: Map<Subject, Fitted> = Map() }
 
 // A group may name a visitor that has none of its stops. That one is given no offset.
 pub fn Fit.of(linked: [Group]) -> Fit {
   var fit = Fit {}
   for group in linked { fit.add_group(group) }
   fit
-}
-
-// Adds the fit of other groups.
-pub fn Fit.add_all(edit self, take other: Fit) {
-  @set_aside.add_all(other.set_aside)
-  for subject, fitted in other.subjects { @subjects[subject] = fitted }
-}
-
-// Takes the figures for the core of a group, and for the group itself, from a fit of just the
-// core's stops. The group's other members stay as far from the core's as they were.
-pub fn Fit.prefer(edit self, group: Group, core: Group, of_core: Fit) {
-  together = of_core.subjects[Subject.of(core)]
-  for side in Side.all {
-    shift = readings.to_pose(scatter.mean(readings.of(core.members(side).map(name => {
-      of_core.subjects[:alone(side, name)].estimate.offset.minus(
-        @subjects[:alone(side, name)].estimate.offset
-      )
-    }))))
-
-    (inside, measured) = (Set.of(core.members(side)), Set.of(groups.names(group.stops, side)))
-    for name in group.members(side) {
-      edit own = @subjects[:alone(side, name)]
-      own.estimate.shared = together.estimate.offset
-      if inside.has(name) {
-        steady = of_core.subjects[:alone(side, name)]
-        own = Fitted {
-          ..steady,
-          estimate: Estimate { ..steady.estimate, scatter: own.estimate.scatter },
-        }
-      } else if measured.has(name) {
-        own.estimate.offset = readings.to_pose(readings.from_pose(own.estimate.offset.plus(shift)))
-        @set_aside.add(:alone(side, name))
-      }
-    }
-  }
-
-  edit whole = @subjects[Subject.of(group)]
-  whole = Fitted {
-    ..together,
-    estimate: Estimate { ..together.estimate, scatter: whole.estimate.scatter },
-    variation: Variation { ..together.variation, calmest: whole.variation.calmest },
-  }
 }
 
 pub fn Fit.expected(self, stop: Stop) -> Pose {

@@ -1,7 +1,10 @@
-// Measures how a subject's stops vary about one fit. spread.stet decides whose fault that is.
+// Measures how a subject's stops vary about one fit. standard.stet and spread.stet decide whose
+// fault that is.
 import ./leftovers { Leftover, Member, Solved, Totals, about_as_bad }
-import ./readings
+import ./pose { Tolerance }
+import ./readings { exceeds, limits }
 import ./scatter { Comparison, Residue, Scatter, WorstMiss }
+import ./tally { Tally }
 import ./two_way { Reading }
 
 pub data Variation {
@@ -78,4 +81,39 @@ fn gap(one: Leftover, solved: Solved) -> Reading {
       0.0
     }
   })
+}
+
+// Whether its own variance is over the limit and large enough to matter, on an axis where its other
+// stops bear out its worst stop or pairing.
+pub fn Variation.is_beyond(
+  self,
+  own: Reading,
+  peers: Reading,
+  limit: Reading,
+  tolerance: Tolerance,
+) -> Bool {
+  calmest = @calmest else return false
+  (noticeable, slight) = (limits(tolerance) / 4.0, limits(tolerance) / 10.0)
+  (least, narrow) = (limit.max(noticeable * noticeable), peers.max(slight * slight))
+  readings.any_axis(axis => {
+    own.component(axis) > least.component(axis)
+      and is_likelier(calmest.component(axis), own.component(axis), narrow.component(axis))
+  })
+}
+
+// Whether stops with this variance are likelier to come of the wide scatter than of the narrow.
+fn is_likelier(variance: F64, wide: F64, narrow: F64) -> Bool {
+  variance / narrow - variance / wide > (wide / narrow).ln()
+}
+
+// Whether the offset changes with the partner. The fit bends to a busy pairing, and its many stops
+// then thin out what misfit is left. So one odd pairing is enough.
+pub fn Variation.is_uneven(self, tally: Tally, tolerance: Tolerance) -> Bool {
+  if exceeds(@widest_gap, limits(tolerance) * 0.75) { return true }
+
+  (random, misfit) = (@residue.random, @residue.misfit)
+  (some(_), some(_)) = (random.variance(), misfit.variance()) else return false
+  by_chance = random.rare_square() * misfit.freedom
+  noticeable = limits(tolerance) / 4.0
+  exceeds(misfit.squares, by_chance.max(noticeable * noticeable * F64(tally.total())))
 }

@@ -1,9 +1,9 @@
 // Tells a steady offset from chance, and decides whether it's a fault.
 import ./certainty { Certainty }
 import ./corrections { Correction }
-import ./fit { Fit, Fitted }
 import ./pose { Pose, Tolerance }
 import ./readings { limits }
+import ./steadied { Steadied }
 import ./suspects { Suspect }
 import ./tally { passes }
 import ./two_way { Reading }
@@ -21,14 +21,15 @@ pub fn Offset.is_clear(self) -> Bool { self is :slight | :steady | :differs | :c
 
 // A shaky partner's stops had no say in the offset, and have none in the verdict. If they're all
 // that a steady offset would gain by, that's luck, and mustn't make it a step.
-pub fn Offset.in_fit(fit: Fit, evidence: Suspect, tolerance: Tolerance) -> Offset {
+pub fn Offset.in_fit(fit: Steadied, evidence: Suspect, tolerance: Tolerance) -> Offset {
   claim if evidence.subject is :alone(_, _) and result is :costly {
     any stop in evidence.stops { not passes(stop, tolerance) }
   }
 
-  fitted = fit.subjects[evidence.subject]
+  (offset, certainty) =
+    (fit.estimates[evidence.subject].offset, fit.standing_fit(evidence.subject).certainty)
   if fit.set_aside.is_empty() or fit.set_aside.has(evidence.subject) {
-    return Offset.of(fitted, evidence, tolerance)
+    return Offset.of(offset, certainty, evidence, tolerance)
   }
 
   basis = Suspect {
@@ -36,23 +37,24 @@ pub fn Offset.in_fit(fit: Fit, evidence: Suspect, tolerance: Tolerance) -> Offse
     stops: suspects.not_of(evidence.stops, fit.set_aside),
   }
 
-  offset = Offset.of(fitted, basis, tolerance)
-  if offset is :steady and gains_passes(fitted.estimate.offset, evidence, tolerance) {
-    :unclear
-  } else {
-    offset
-  }
+  judged = Offset.of(offset, certainty, basis, tolerance)
+  if judged is :steady and gains_passes(offset, evidence, tolerance) { :unclear } else { judged }
 }
 
 // Each axis has to be clear by itself, or a harmless offset would vouch for a chance one.
-fn Offset.of(fitted: Fitted, evidence: Suspect, tolerance: Tolerance) -> Offset {
+fn Offset.of(
+  offset: Pose,
+  certainty: Certainty?,
+  evidence: Suspect,
+  tolerance: Tolerance,
+) -> Offset {
   claim if evidence.subject is :alone(_, _) and result is :costly {
     any stop in evidence.stops { not passes(stop, tolerance) }
   }
 
-  Certainty { margin, leeway, .. } = fitted.certainty else return :unknown
-  clear = part_beyond(margin, fitted.estimate.offset, leeway)
-  large = part_beyond(margin.max(limits(tolerance) / 10.0), fitted.estimate.offset, leeway)
+  Certainty { margin, leeway, .. } = certainty else return :unknown
+  clear = part_beyond(margin, offset, leeway)
+  large = part_beyond(margin.max(limits(tolerance) / 10.0), offset, leeway)
   if clear == Pose {} { return :unclear }
 
   // When a robot and a dock are both out, neither correction gains anything alone.
@@ -61,7 +63,7 @@ fn Offset.of(fitted: Fitted, evidence: Suspect, tolerance: Tolerance) -> Offset 
     return if has_failure or evidence.subject is :together(_, _) { :costly } else { :differs }
   }
 
-  if not gains_passes(fitted.estimate.offset, evidence, tolerance) {
+  if not gains_passes(offset, evidence, tolerance) {
     return if large == Pose {} { :slight } else { :steady }
   }
 
