@@ -39,6 +39,14 @@ const ellipse_deviations = 2.4477
 // A fit's rounding can leave this much freedom where there's really none.
 const freedom_rounding = 1e-3
 
+// Freedom is often a fraction. It's rounded to look up Student's t, which needs at least one
+// degree.
+pub fn is_enough(freedom: F64) -> Bool { freedom > 0.5 }
+
+// Two figures that should be equal can differ by a fit's rounding. One has to be this many times
+// the other to count as more.
+pub const beyond_rounding = 1.01
+
 fn squared(deviation: Reading) -> Scatter {
   Scatter { squares: deviation * deviation, cross: deviation.x * deviation.y }
 }
@@ -108,12 +116,12 @@ pub fn Scatter.variance(self) -> Reading? {
 
 // The same, for what's left of a subtraction, in which a fraction of a reading is nothing to go on.
 pub fn Scatter.sound_variance(self) -> Reading? {
-  if @freedom > 0.5 { @variance() } else { none }
+  if is_enough(@freedom) { @variance() } else { none }
 }
 
 // The square of a deviation that's as rare as three standard deviations.
 pub fn Scatter.rare_square(self) -> Reading {
-  require @freedom > 0.5
+  require is_enough(@freedom)
 
   @squares / @freedom * critical_value(@freedom).powi(2)
 }
@@ -136,7 +144,7 @@ pub fn Comparison.of(own: Scatter, others: Scatter) -> Comparison {
 pub fn Comparison.freedom(self) -> Reading? {
   if @peers.x == 0.0 { return none }
   freedom = @peers * @peers / @uncertainty
-  if min(freedom.x, min(freedom.y, freedom.z)) > 0.5 { freedom } else { none }
+  if is_enough(min(freedom.x, min(freedom.y, freedom.z))) { freedom } else { none }
 }
 
 pub fn Scatter.ellipse(self) -> Ellipse? {
@@ -154,7 +162,7 @@ pub fn Scatter.ellipse(self) -> Ellipse? {
 pub fn root(variance: Reading) -> Reading { variance.map(it => it.sqrt()) }
 
 pub fn critical_value(freedom: F64) -> F64 {
-  require freedom > 0.5
+  require is_enough(freedom)
 
   student_t(nearest_unit(freedom))
 }

@@ -3,7 +3,7 @@ import ./fit { Fit }
 import ./groups { Group }
 import ./pose { Tolerance }
 import ./readings { limits }
-import ./scatter
+import ./scatter { beyond_rounding }
 import ./standard { Standard }
 import ./suspects { Subject }
 import ./trial { Stop }
@@ -73,7 +73,8 @@ fn Rest.without(stops: [Stop], members: Set<Subject>) -> Rest {
 }
 
 // Returns the robot or the dock that scatters most, but for its worst stop or pairing, of those
-// that have a quarter of all their group's squares.
+// that have a quarter of all their group's squares. It has to scatter more than its group, which
+// rules out the group itself, and a member that has all its stops.
 fn shakiest(fit: Fit, tolerance: Tolerance) -> Subject? {
   fit.subjects
     .filter_map((subject, fitted) => {
@@ -83,7 +84,7 @@ fn shakiest(fit: Fit, tolerance: Tolerance) -> Subject? {
       widest = readings
         .each_axis(axis => {
           has_much = 4.0 * own.squares.component(axis) >= all.squares.component(axis)
-          is_wider = variance.component(axis) > pooled.component(axis) * 1.01
+          is_wider = variance.component(axis) > pooled.component(axis) * beyond_rounding
           is_noticeable = 4.0 * variance.component(axis).sqrt() > limits(tolerance).component(axis)
           if has_much and is_wider and is_noticeable { calmest.component(axis) } else { 0.0 }
         })

@@ -3,7 +3,7 @@
 import vectors { Axis }
 import ./leftovers { Leftover, Member, Solved, about_as_bad }
 import ./readings { sizes }
-import ./scatter { Scatter, critical_value }
+import ./scatter { Scatter, beyond_rounding, critical_value, is_enough }
 import ./two_way { Reading }
 
 // One pairing's say in the offset.
@@ -41,7 +41,7 @@ pub fn reach(member: Member, solved: Solved) -> Reading {
     // One with no more than an equal share is already allowed for in the offset's error.
     says
         .filter(
-          say => say.pull * F64(says.size) > 1.01
+          say => say.pull * F64(says.size) > beyond_rounding
             and say.discord.component(axis) > about_as_bad * worst
         )
         .filter_map(say => say.reach(axis, direction, member.variance, solved.pooled()))
@@ -49,6 +49,10 @@ pub fn reach(member: Member, solved: Solved) -> Reading {
       else 0.0
   })
 }
+
+// A link to a partner that nobody else used has no pull, but for rounding. An offset doesn't rest
+// on a pairing that has under a hundredth of the say in it.
+const least_pull = 0.01
 
 // An only link is fitted exactly, by offsets that cancel in the pairings beyond it. So if it's the
 // one pairing of several that's nearer to the offset than to none, the smaller offsets are
@@ -58,7 +62,7 @@ fn rests_on_only_link(says: [Say], offset: Reading, axis: Axis) -> Bool {
     sizes(say.mean - offset).component(axis) <= sizes(say.mean).component(axis)
   })
 
-  says.size > 1 and showing is [only] and only.misfit.variance() is none and only.pull > 0.01
+  says.size > 1 and showing is [only] and only.misfit.variance() is none and only.pull > least_pull
 }
 
 // Returns none unless the pairing is two errors from where the others put it. That may be the doing
@@ -66,7 +70,7 @@ fn rests_on_only_link(says: [Say], offset: Reading, axis: Axis) -> Bool {
 // `pooled` is the whole group's scatter about the fit.
 fn Say.reach(self, axis: Axis, direction: F64, variance: F64, pooled: Scatter) -> F64? {
   freedom = pooled.freedom - 1.0
-  if freedom <= 0.5 { return none }
+  if not is_enough(freedom) { return none }
   noise = max((pooled.squares - @worst).component(axis), 0.0) / freedom
   if @discord.component(axis) <= 4.0 * noise { return none }
 
