@@ -3,7 +3,8 @@
 import random
 import ./findings { Report }
 import ./groups
-import ./made_up { full_trial, pick, scattered }
+import ./judged { at_fault }
+import ./made_up { Shake, full_trial, moved, pick, scattered, swapped, with_offset, with_shaky }
 import ./plan { Plan }
 import ./pose { Pose, Tolerance }
 import ./suspects { Subject }
@@ -13,7 +14,7 @@ const tolerance = Tolerance { forward: 10_000, left: 8000, turn: 1000 }
 const noise = Pose { forward: 1000, left: 800, turn: 100 }
 
 // How often each pairing is repeated.
-type Layout =
+type Repetition =
   | even
   | busy_dock     // often at D1, and once or twice elsewhere
   | own_docks     // often at the dock with the robot's number
@@ -21,7 +22,7 @@ type Layout =
   | mixed
 
 // Three to six good robots stop at each of three to six good docks.
-fn draw(layout: Layout, seed: Int) -> List<Stop> {
+fn draw(layout: Repetition, seed: Int) -> List<Stop> {
   var rng = random.new(seed), stops = List<Stop>()
   (robots, docks) = (rng.between(3, 6), rng.between(3, 6))
   (many, few) = (pick(edit rng, [10, 30, 100]), pick(edit rng, [1, 1, 2]))
@@ -45,28 +46,14 @@ fn draw(layout: Layout, seed: Int) -> List<Stop> {
 
 // The names stay as they are, so with `side` as :dock, R1 is a dock.
 fn seen_from(side: Side, stops: [Stop]) -> List<Stop> {
-  if side is :robot { return copy stops }
-  stops.map(stop => Stop { ..stop, robot: stop.dock, dock: stop.robot })
-}
-
-// Moves the stops of the robot or the dock with this name.
-fn with_offset(stops: [Stop], name: Str, offset: Pose) -> List<Stop> {
-  stops.map(stop => {
-    if stop.robot == name or stop.dock == name {
-      Stop { ..stop, pose: stop.pose.plus(offset) }
-    } else {
-      stop
-    }
-  })
+  if side is :robot { copy stops } else { swapped(stops) }
 }
 
 fn name_of(subject: Subject) -> Text {
   if subject is :alone(_, name) { name } else { "the group" }
 }
 
-fn blamed(report: Report) -> List<Text> {
-  report.findings.filter(it => it.is_at_fault()).map(it => name_of(it.subject)).sorted()
-}
+fn names_of(subjects: [Subject]) -> List<Text> { subjects.map(name_of).sorted() }
 
 // Returns who the work order adjusts, and by how much.
 fn adjusted(stops: [Stop], report: Report) -> List<(Text, Pose)> {
@@ -82,7 +69,7 @@ fn aborts_beside(stops: [Stop], seed: Int) -> List<Stop> {
   for own in stops.filter(stop => stop.robot == "R1").chunks_by(stop => stop.dock[..]) {
     for _ in 0..rng.between(if own.size == 1 { 2 } else { 1 }, 3 * own.size) {
       miss = Pose { forward: -700_000 + rng.between(-spread, spread) }
-      aborts.push(Stop { ..own[0], pose: own[0].pose.plus(miss) })
+      aborts.push(moved(own[0], miss))
     }
   }
 
@@ -90,13 +77,13 @@ fn aborts_beside(stops: [Stop], seed: Int) -> List<Stop> {
 }
 
 test "aborts are wild, however many, and change no step and nobody else's blame" {
-  (side, layout, seed) = (each(Side.all), each(Layout.all), each(0..40))
+  (side, layout, seed) = (each(Side.all), each(Repetition.all), each(0..40))
   sound = with_offset(draw(layout, seed), "R2", Pose { left: seed % 2 * 12_000 })
   (stops, aborts) = (seen_from(side, sound), seen_from(side, aborts_beside(sound, seed)))
   (before, after) = (Report.of(stops, tolerance), Report.of(stops + aborts, tolerance))
   expect after.left_out.wild == Set.of(aborts) and after.off_count == 0
   expect adjusted(stops + aborts, after) == adjusted(stops, before)
-  expect blamed(after) == ["R1"] + blamed(before)
+  expect names_of(at_fault(after)) == ["R1"] + names_of(at_fault(before))
 }
 
 // Returns a miss that fails, but is too small to be wild.
@@ -113,20 +100,18 @@ fn small_miss(seed: Int) -> Pose {
 // Moves the first stops of R1 at D1, up to this many.
 fn with_misses(stops: [Stop], count: Int, miss: Pose) -> List<Stop> {
   own = stops.count(stop => stop.robot == "R1" and stop.dock == "D1")
-  List.filled_by(stops.size, at => {
-    if at < min(count, own) {
-      Stop { ..stops[at], pose: stops[at].pose.plus(miss) }
-    } else {
-      stops[at]
-    }
+  List.filled_by(stops.size, at => if at < min(count, own) {
+    moved(stops[at], miss)
+  } else {
+    stops[at]
   })
 }
 
 test "one small stray or bad pairing gets nobody blamed or adjusted, however they were repeated" {
-  (side, layout, seed) = (each(Side.all), each(Layout.all), each(0..100))
+  (side, layout, seed) = (each(Side.all), each(Repetition.all), each(0..100))
   stops = seen_from(side, with_misses(draw(layout, seed), each(1, 100), small_miss(seed)))
   report = Report.of(stops, tolerance)
-  expect blamed(report) == [] and adjusted(stops, report) == []
+  expect at_fault(report) == [] and adjusted(stops, report) == []
 }
 
 test "nor does one small stray, with just one stop or two for each pairing" {
@@ -134,7 +119,7 @@ test "nor does one small stray, with just one stop or two for each pairing" {
   (repeats, seed) = (each(1, 2), each(0..20))
   stops =
     with_misses(scattered(full_trial(robots, docks, repeats), noise, seed), 1, small_miss(seed))
-  expect blamed(Report.of(stops, tolerance)) == []
+  expect at_fault(Report.of(stops, tolerance)) == []
 }
 
 // Returns those whose cards say that an offset changes with the partner, or that pairings are off.
@@ -146,24 +131,16 @@ fn called_uneven(report: Report) -> List<Text> {
 }
 
 test "a busy pairing that's 20 mm off is said to be, however the others were repeated" {
-  (side, layout, seed) = (each(Side.all), each(Layout.all), each(0..100))
+  (side, layout, seed) = (each(Side.all), each(Repetition.all), each(0..100))
   stops = with_misses(draw(layout, seed), 100, Pose { forward: 20_000 })
   if stops.count(stop => stop.robot == "R1" and stop.dock == "D1") >= 10 {
     expect called_uneven(Report.of(seen_from(side, stops), tolerance)) == ["D1", "R1", "the group"]
   }
 }
 
-type Fault = none_at_all | long_robot | long_dock | shaky_robot
+type Defect = none_at_all | long_robot | long_dock | shaky_robot
 
-fn with_fault(stops: [Stop], fault: Fault, seed: Int) -> List<Stop> {
-  match fault {
-    :none_at_all => copy stops
-    :long_robot => with_offset(stops, "R2", Pose { forward: 12_000 })
-    :long_dock => with_offset(stops, "D2", Pose { forward: 12_000 })
-    :shaky_robot => stops.filter(it => it.robot != "R2")
-      + scattered(stops.filter(it => it.robot == "R2"), Pose { forward: 12_000 }, seed + 3_000_000)
-  }
-}
+const long = Pose { forward: 12_000 }
 
 // One more robot, with 20 times the scatter, stops this often at each dock.
 fn shaky_beside(stops: [Stop], repeats: Int, seed: Int) -> List<Stop> {
@@ -176,7 +153,7 @@ fn shaky_beside(stops: [Stop], repeats: Int, seed: Int) -> List<Stop> {
 fn said_of_others(stops: [Stop]) -> (List<Text>, List<Text>, List<(Text, Pose)>) {
   report = Report.of(stops, tolerance)
   (
-    blamed(report).filter(name => name != "Shaky" and name != "the group"),
+    names_of(at_fault(report)).filter(name => name != "Shaky" and name != "the group"),
     called_uneven(report).filter(name => name != "Shaky"),
     adjusted(stops, report).filter(step => step.0 != "Shaky"),
   )
@@ -186,10 +163,17 @@ fn said_of_others(stops: [Stop]) -> (List<Text>, List<Text>, List<(Text, Pose)>)
 // others' stops don't show their own fault, there's nothing for it to hide.
 test "one more that's shaky changes no other verdict or step, in 19 trials of 20" {
   set_time_limit(120s)
-  (side, layout, fault) = (each(Side.all), each(Layout.all), each(Fault.all))
+  (side, layout, fault) = (each(Side.all), each(Repetition.all), each(Defect.all))
   var shown = 0, changed = 0
   for seed in 0..40 {
-    stops = with_fault(draw(layout, seed), fault, seed)
+    sound = draw(layout, seed)
+    stops = match fault {
+      :none_at_all => sound
+      :long_robot => with_offset(sound, "R2", long)
+      :long_dock => with_offset(sound, "D2", long)
+      :shaky_robot => with_shaky(sound, "R2", Shake { deviations: long, seed: seed + 3_000_000 })
+    }
+
     without = said_of_others(seen_from(side, stops))
     if fault is not :none_at_all and without.0.is_empty() { continue }
     shown += 1

@@ -1,11 +1,11 @@
 // Tries the whole report on trials with gaps, in which just one robot or dock is bad.
 import random
-import ./made_up { full_trial, pick, scattered, sparse_trial, stop_of }
+import ./judged { at_fault, report_of, tolerance }
+import ./made_up { Shake, full_trial, pick, scattered, sparse_trial, stop_of, with_shaky }
 import ./pose { Pose, shortest_turn }
 import ./trial { Side }
 import ./wording
 
-const tolerance = Tolerance { forward: 10_000, left: 10_000, turn: 1000 }
 const good = Pose {}
 
 const faults = [
@@ -40,10 +40,6 @@ fn Trial.is_visit(self, fault: Pose) -> Bool {
     and @stops.count(stop => stop.name(@side) == @bad_name()) == 1
 }
 
-fn Trial.blamed(self) -> List<Subject> {
-  Report.of(@stops, tolerance).findings.filter(it => it.is_at_fault()).map(it => it.subject)
-}
-
 // How many stops a group has beyond those that it takes to fit its offsets.
 fn spare_stops(group: groups.Group) -> Int {
   group.stops.size - (group.robots.size + group.docks.size - 1)
@@ -58,10 +54,22 @@ fn draw(seed: Int, fault: Pose) -> Trial {
   Trial { stops: sparse_trial(edit rng, robots, docks), side }
 }
 
-// Adds normal scatter, whose standard deviation is this many tenths of the tolerance.
-fn Trial.with_scatter(self, tenths: Int, seed: Int) -> Trial {
+// Normal scatter, whose standard deviation is this many tenths of the tolerance.
+fn shake(tenths: Int, seed: Int) -> Shake {
   deviations = Pose { forward: 1000 * tenths, left: 1000 * tenths, turn: 100 * tenths }
-  Trial { ..self, stops: scattered(@stops, deviations, seed + 1_000_000) }
+  Shake { deviations, seed: seed + 1_000_000 }
+}
+
+// Everyone scatters by `tenths`, or the bad one by its own, if that's given.
+fn Trial.with_scatter(self, tenths: Int, seed: Int, bad_one: Int? = none) -> Trial {
+  stops = if bad_one is some(own) {
+    with_shaky(@stops, @bad_name(), shake(own, seed), shake(tenths, -seed - 1))
+  } else {
+    Shake { deviations, seed: drawn_from } = shake(tenths, seed)
+    scattered(@stops, deviations, drawn_from)
+  }
+
+  Trial { ..self, stops }
 }
 
 test "in every table of three robots and three docks, only the bad one is blamed" {
@@ -77,9 +85,9 @@ test "in every table of three robots and three docks, only the bad one is blamed
     }
 
     if trial.bad_group() is some(group) and spare_stops(group) > 0 and not trial.is_visit(fault) {
-      expect trial.blamed() == [trial.answerable(group)]
+      expect at_fault(report_of(trial.stops)) == [trial.answerable(group)]
     } else {
-      expect trial.blamed() == []
+      expect at_fault(report_of(trial.stops)) == []
     }
   }
 }
@@ -89,14 +97,14 @@ test "in a sparse trial with a little scatter, the bad one is found and nobody e
   fault = faults[seed % faults.size]
   trial = draw(seed, fault).with_scatter(1, seed)
   if trial.bad_group() is some(group) {
-    expect trial.blamed().all(subject => subject == trial.answerable(group))
+    expect at_fault(report_of(trial.stops)).all(subject => subject == trial.answerable(group))
     if trial.is_visit(fault) {
-      expect trial.blamed() == []
+      expect at_fault(report_of(trial.stops)) == []
     } else if spare_stops(group) >= 10 {
-      expect trial.blamed() == [trial.answerable(group)]
+      expect at_fault(report_of(trial.stops)) == [trial.answerable(group)]
     }
   } else {
-    expect trial.blamed() == []
+    expect at_fault(report_of(trial.stops)) == []
   }
 }
 
@@ -104,17 +112,11 @@ test "in a sparse trial with a little scatter, the bad one is found and nobody e
 test "an offset at the edge of the tolerance gets a good one blamed in under one trial in 100" {
   wrong = List.filled_by(1000, seed => seed).count(seed => {
     trial = draw(seed, Pose { forward: 10_000 }).with_scatter(3, seed)
-    trial.blamed().any(subject => subject is :alone(_, _) and subject != trial.bad_one())
+    at_fault(report_of(trial.stops))
+      .any(subject => subject is :alone(_, _) and subject != trial.bad_one())
   })
 
   expect wrong < 10
-}
-
-// Gives the bad one's stops a standard deviation of nine tenths of the tolerance, and the rest one.
-fn Trial.with_shaky_one(self, seed: Int) -> Trial {
-  own = Trial { ..self, stops: @stops.filter(stop => stop.name(@side) == @bad_name()) }
-  others = Trial { ..self, stops: @stops.filter(stop => stop.name(@side) != @bad_name()) }
-  Trial { ..self, stops: own.with_scatter(9, seed).stops + others.with_scatter(1, -seed - 1).stops }
 }
 
 // D4 is good, but all that's known of it comes from R1, which is plainly shaky at the other docks.
@@ -125,10 +127,10 @@ test "a shaky robot doesn't get a dock blamed that it alone used, nor a shaky do
   stops = full_trial(four[..3], four[..3], 12) + List.filled(repeats, only_use)
   var wrong = 0
   for seed in 0..300 {
-    trial = Trial { stops, side }.with_shaky_one(seed)
-    blamed = trial.blamed()
-    expect blamed.has(trial.bad_one())
-    if blamed.size > 1 { wrong += 1 }
+    trial = Trial { stops, side }.with_scatter(1, seed, bad_one: 9)
+    faulted = at_fault(report_of(trial.stops))
+    expect faulted.has(trial.bad_one())
+    if faulted.size > 1 { wrong += 1 }
   }
 
   expect wrong <= 6
@@ -137,7 +139,7 @@ test "a shaky robot doesn't get a dock blamed that it alone used, nor a shaky do
 test "in sparse trials, a shaky one gets under one good one in 200 blamed" {
   var judged = 0, wrong = 0
   for seed in 0..1000 {
-    trial = draw(seed, good).with_shaky_one(seed)
+    trial = draw(seed, good).with_scatter(1, seed, bad_one: 9)
     good_ones = Report.of(trial.stops, tolerance).findings
       .filter(it => it.subject is :alone(_, _) and it.subject != trial.bad_one())
     judged += good_ones.size
@@ -150,7 +152,7 @@ test "in sparse trials, a shaky one gets under one good one in 200 blamed" {
 test "eight shaky stops or more are passed off as an offset in under one sparse trial in 100" {
   var judged = 0, wrong = 0
   for seed in 0..1000 {
-    trial = draw(seed, good).with_shaky_one(seed)
+    trial = draw(seed, good).with_scatter(1, seed, bad_one: 9)
     findings = Report.of(trial.stops, tolerance).findings
     if findings.first_where(it => it.subject == trial.bad_one()) is some(own)
         and own.stops.size >= 8 {
@@ -170,7 +172,7 @@ test "a wild stop doesn't get either of a lone pair blamed, or corrected alone" 
   report = Report.of(stops + [Stop { robot, dock, pose: Pose { forward: -700_000 } }], tolerance)
   both: Subject = :together(["R9"], ["D9"])
   expect report.wild_count == 1
-  expect report.findings.filter(it => it.is_at_fault()).map(it => it.subject) == [both]
+  expect at_fault(report) == [both]
   expect report.ranking.map(it => it.subject) == [both]
   for own_plot in [Subject.alone(:robot, "R9"), :alone(:dock, "D9")] {
     expect report.findings.any(it => it.subject == own_plot and it.correction.offset == good)
@@ -192,7 +194,7 @@ test "offsets on an axis where nothing fails change no blame" {
     pose: stop.pose.plus(Pose { left: sideways[stop.robot] + sideways[stop.dock] }),
   })
 
-  expect Trial { ..trial, stops: imperfect }.blamed() == Trial { ..trial, stops }.blamed()
+  expect at_fault(report_of(imperfect)) == at_fault(report_of(stops))
 }
 
 fn Trial.is_called_shaky(self) -> Bool {
@@ -201,10 +203,10 @@ fn Trial.is_called_shaky(self) -> Bool {
 
 test "more of the same scatter, with a partner that nobody else used, never clears a shaky one" {
   seed = each(0..300)
-  trial = draw(seed, good).with_shaky_one(seed)
+  trial = draw(seed, good).with_scatter(1, seed, bad_one: 9)
   (robot, dock) = if trial.side is :robot { ("R1", "Own") } else { ("Own", "D1") }
   repeats = List.filled(each(3, 30, 300), Stop { robot, dock, pose: good })
-  more = Trial { ..trial, stops: repeats }.with_shaky_one(seed + 1000)
+  more = Trial { ..trial, stops: repeats }.with_scatter(1, seed + 1000, bad_one: 9)
   if trial.is_called_shaky() {
     expect Trial { ..trial, stops: trial.stops + more.stops }.is_called_shaky()
   }
@@ -229,7 +231,8 @@ test "an offset that they all share gets few good ones blamed, however uneven th
   }
 
   for seed in 0..500 {
-    wrong += Trial { stops, side }.with_scatter(3, seed).blamed().count(it => it is :alone(_, _))
+    trial = Trial { stops, side }.with_scatter(3, seed)
+    wrong += at_fault(report_of(trial.stops)).count(it => it is :alone(_, _))
   }
 
   expect wrong * 100 < 500 * counts.size
@@ -312,7 +315,7 @@ test "a shaky one is found with few repeats or none, and its misses aren't held 
     (each(Side.all), each((2, 10), (3, 22), (4, 25), (9, 25)), each(0, 1, 3, 6))
   var found = 0
   for seed in 0..25 {
-    trial = seldom_repeated(side, peers, repeated).with_shaky_one(seed)
+    trial = seldom_repeated(side, peers, repeated).with_scatter(1, seed, bad_one: 9)
     wide = Report.of(trial.stops, tolerance).findings.filter(it => it.spread is :wide)
     is_found = wide.any(it => it.subject == trial.bad_one())
     if is_found { found += 1 }

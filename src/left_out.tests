@@ -1,12 +1,11 @@
 import random
 import ./findings { Report }
 import ./groups
+import ./judged { blamed, tolerance }
 import ./made_up { full_trial, pick, scattered, stop_of }
 import ./pose { Pose }
 import ./trial { Side }
 import ./wording
-
-const tolerance = Tolerance { forward: 10_000, left: 10_000, turn: 1000 }
 
 // What two of the searches find, with no help from the other three.
 fn strays_and_odd_repeats(stops: [Stop]) -> Set<Stop> {
@@ -37,9 +36,9 @@ test "an aborted approach is counted and circled, and doesn't hide a fault" {
   good = Pose {}
   stops = full_trial([good, Pose { forward: 14_000 }, good], [good, good], 8)
   aborted = Stop { robot: "R1", dock: "D1", pose: Pose { forward: -2_000_000 } }
-  report = Report.of(scattered(stops, Pose { forward: 500 }, 1) + [aborted], tolerance)
-  faults = report.findings.filter(finding => finding.is_at_fault())
-  expect faults.map(finding => wording.subject(finding.subject)) == ["Robot R2"]
+  measured = scattered(stops, Pose { forward: 500 }, 1) + [aborted]
+  report = Report.of(measured, tolerance)
+  expect blamed(measured) == "Robot R2"
   expect (report.tally.passed, report.tally.failed, report.wild_count) == (32, 17, 1)
   expect report.findings[0].tally.failed == 1 and report.findings[0].enclosing.radius > 990_000
 }

@@ -3,6 +3,21 @@ import random
 import ./pose { Pose, nearest_unit, shortest_turn }
 import ./trial { Stop }
 
+// The robot stopped this many micrometers long.
+pub fn stop(robot: Str, dock: Str, forward: Int) -> Stop {
+  Stop { robot, dock, pose: Pose { forward } }
+}
+
+// Each miss is how many millimeters long the robot stopped.
+pub fn stops_at(robot: Int, dock: Int, misses: [Int]) -> List<Stop> {
+  misses.map(mm => Stop { robot: "R{robot}", dock: "D{dock}", pose: Pose { forward: mm * 1000 } })
+}
+
+// The robot has those misses this many times at each of D1 to D4.
+pub fn at_four_docks(robot: Int, times: Int, misses: [Int]) -> List<Stop> {
+  List.filled_by(4 * times, at => stops_at(robot, at / times + 1, misses)).flat_map(it => it)
+}
+
 // Robots are named R1, R2 and so on, and docks D1, D2. Each has the offset at its place in the
 // list.
 pub fn stop_of(robots: [Pose], docks: [Pose], robot: Int, dock: Int) -> Stop {
@@ -43,7 +58,7 @@ pub fn sparse_trial(edit rng: random.Rng, robots: [Pose], docks: [Pose]) -> List
 
 // Adds normal scatter with these standard deviations.
 pub fn scattered(stops: [Stop], deviations: Pose, seed: Int) -> List<Stop> {
-  var rng = random.new(seed), moved = List<Stop>()
+  var rng = random.new(seed), noisy = List<Stop>()
   for stop in stops {
     noise = Pose {
       forward: nearest_unit(rng.normal() * F64(deviations.forward)),
@@ -51,8 +66,32 @@ pub fn scattered(stops: [Stop], deviations: Pose, seed: Int) -> List<Stop> {
       turn: nearest_unit(rng.normal() * F64(deviations.turn)),
     }
 
-    moved.push(Stop { ..stop, pose: stop.pose.plus(noise) })
+    noisy.push(moved(stop, noise))
   }
 
-  moved
+  noisy
+}
+
+// The names stay as they are, so R1 becomes a dock.
+pub fn swapped(stops: [Stop]) -> List<Stop> {
+  stops.map(stop => Stop { ..stop, robot: stop.dock, dock: stop.robot })
+}
+
+// Moves the stops of the robot or the dock with this name.
+pub fn with_offset(stops: [Stop], name: Str, offset: Pose) -> List<Stop> {
+  stops.map(stop => if is_of(stop, name) { moved(stop, offset) } else { stop })
+}
+
+pub fn moved(stop: Stop, by: Pose) -> Stop { Stop { ..stop, pose: stop.pose.plus(by) } }
+
+fn is_of(stop: Stop, name: Str) -> Bool { stop.robot == name or stop.dock == name }
+
+// Standard deviations, and the seed to draw from.
+pub data Shake { deviations: Pose = Pose {}, seed: Int = 0 }
+
+// Adds scatter to the stops of the robot or the dock with this name, and perhaps less to the
+// others.
+pub fn with_shaky(stops: [Stop], name: Str, own: Shake, others: Shake = Shake {}) -> List<Stop> {
+  scattered(stops.filter(stop => not is_of(stop, name)), others.deviations, others.seed)
+    + scattered(stops.filter(stop => is_of(stop, name)), own.deviations, own.seed)
 }

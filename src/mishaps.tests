@@ -1,10 +1,10 @@
 import random
 import ./findings { Report }
+import ./judged { at_fault, blamed, tolerance }
 import ./made_up { full_trial, pick, scattered }
-import ./pose { Pose, Tolerance }
+import ./pose { Pose }
 import ./wording
 
-const tolerance = Tolerance { forward: 10_000, left: 10_000, turn: 1000 }
 const aborted = Pose { forward: -700_000 }
 
 // How many of a pairing's stops are aborted, which is under half.
@@ -97,8 +97,7 @@ test "one that aborts a third of its stops is found, and gets none of its partne
     }
   }
 
-  faults = Report.of(stops, tolerance).findings.filter(it => it.is_at_fault())
-  expect faults.map(it => it.subject) == [:alone(side, bad)]
+  expect at_fault(Report.of(stops, tolerance)) == [:alone(side, bad)]
 }
 
 // R1 stops at D1 as it's told, and R2 stops there 100 times.
@@ -139,28 +138,24 @@ fn first_aborting(side: Side, wild: [Int]) -> List<Stop> {
   })))
 }
 
-fn blamed(stops: [Stop]) -> List<Subject> {
-  Report.of(stops, tolerance).findings.filter(it => it.is_at_fault()).map(it => it.subject)
-}
-
 test "one that has several partners has to have wild stops at two" {
-  (side, name) = each((Side.robot, "R1"), (Side.dock, "D1"))
-  expect blamed(first_aborting(side, [4, 0, 0])) == []
-  expect blamed(first_aborting(side, [3, 1, 0])) == [:alone(side, name)]
-  expect blamed(first_aborting(side, [4])) == [:alone(side, name)]
+  (side, title) = each((Side.robot, "Robot R1"), (Side.dock, "Dock D1"))
+  expect blamed(first_aborting(side, [4, 0, 0])) == ""
+  expect blamed(first_aborting(side, [3, 1, 0])) == title
+  expect blamed(first_aborting(side, [4])) == title
 }
 
 test "a visit is neither a second partner nor a second place to go astray" {
   visit = Stop { robot: "R1", dock: "Visited", pose: Pose { left: 700_000 } }
-  expect blamed(first_aborting(:robot, [4, 0, 0]) + [visit]) == []
-  expect blamed(first_aborting(:robot, [4]) + [visit]) == [:alone(:robot, "R1")]
+  expect blamed(first_aborting(:robot, [4, 0, 0]) + [visit]) == ""
+  expect blamed(first_aborting(:robot, [4]) + [visit]) == "Robot R1"
 }
 
 test "aborts in one pairing get nobody blamed, where each has several partners" {
   (robots, docks, all) = (each(2..=6), each(2..=6), each(9, 10, 20))
   var stops = full_trial(List.filled(robots, Pose {}), List.filled(docks, Pose {}), all)
   for edit stop in stops[..(all - 1) / 2] { stop.pose = aborted }
-  expect blamed(stops) == []
+  expect blamed(stops) == ""
 }
 
 test "it's said beside another fault" {
@@ -197,8 +192,7 @@ test "a robot that often goes astray doesn't get a dock blamed for the misses th
     if at < 5 or at % 10 < 4 { stop.pose.forward += 40_000 }
   }
 
-  faults = Report.of(stops, tolerance).findings.filter(it => it.is_at_fault())
-  expect faults.map(it => wording.subject(it.subject)) == ["Robot R1"]
+  expect blamed(stops) == "Robot R1"
 }
 
 test "one that misses by 40 mm at random gets a good one blamed in under one trial in 50" {

@@ -1,26 +1,9 @@
-import ./findings { Report }
-import ./made_up { full_trial, scattered }
+import ./judged { blamed, card, tolerance }
+import ./made_up { Shake, at_four_docks, full_trial, scattered, stops_at, with_offset, with_shaky }
 import ./pose { Pose }
 import ./wording
 
-const tolerance = Tolerance { forward: 10_000, left: 10_000, turn: 1000 }
 const noise = Pose { forward: 1000, left: 1000, turn: 100 }
-
-// Each miss is how many millimeters long the robot stopped.
-fn stops_at(robot: Int, dock: Int, misses: [Int]) -> List<Stop> {
-  misses.map(mm => Stop { robot: "R{robot}", dock: "D{dock}", pose: Pose { forward: mm * 1000 } })
-}
-
-fn at_four_docks(robot: Int, times: Int, misses: [Int]) -> List<Stop> {
-  List.filled_by(4 * times, at => stops_at(robot, at / times + 1, misses)).flat_map(it => it)
-}
-
-// Adds scatter along the dock, of this many millimeters, to the stops of this robot or dock.
-fn shaking(stops: [Stop], name: Str, mm: Int, seed: Int) -> List<Stop> {
-  own = stops.filter(stop => stop.robot == name or stop.dock == name)
-  stops.filter(stop => stop.robot != name and stop.dock != name)
-    + scattered(own, Pose { forward: mm * 1000 }, seed)
-}
 
 fn good_trial(robots: Int, docks: Int, repeats: Int) -> List<Stop> {
   scattered(
@@ -30,20 +13,11 @@ fn good_trial(robots: Int, docks: Int, repeats: Int) -> List<Stop> {
   )
 }
 
-fn blamed(stops: [Stop]) -> Text {
-  faults = Report.of(stops, tolerance).findings.filter(finding => finding.is_at_fault())
-  faults.map(finding => wording.subject(finding.subject)).join(", ")
-}
-
-fn card(stops: [Stop], title: Str) -> findings.Finding {
-  Report.of(stops, tolerance).findings.first_where(it => wording.subject(it.subject) == title)
-    else panic("no card for {title}")
-}
-
 test "two that are as shaky as each other are both found" {
   (second, seed) = (each("R2", "D1"), each(0..10))
-  stops =
-    shaking(shaking(good_trial(each(3, 5), 4, 10), "R1", 15, seed + 10), second, 15, seed + 20)
+  deviations = Pose { forward: 15_000 }
+  one = with_shaky(good_trial(each(3, 5), 4, 10), "R1", Shake { deviations, seed: seed + 10 })
+  stops = with_shaky(one, second, Shake { deviations, seed: seed + 20 })
   expect blamed(stops) == "Robot R1, {if second == "R2" { "Robot" } else { "Dock" }} {second}"
 }
 
@@ -84,13 +58,7 @@ test "a shaky robot keeps its own offset, and its stops still count in its docks
 test "a shaky robot's luck doesn't make a harmless offset a fault, or a step" {
   stops =
     [1, 2, 3].flat_map(robot => at_four_docks(robot, 2, [-1, 1])) + at_four_docks(4, 2, [-30, 9])
-  moved = stops.map(stop => {
-    Stop {
-      ..stop,
-      pose: stop.pose.plus(Pose { forward: if stop.dock == "D1" { 3000 } else { 0 } }),
-    }
-  })
-
+  moved = with_offset(stops, "D1", Pose { forward: 3000 })
   expect blamed(moved) == "Robot R4" and card(moved, "Dock D1").correction.brought_in == 2
   expect card(moved, "Dock D1").offset == :unclear
 }

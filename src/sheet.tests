@@ -1,13 +1,9 @@
-import ./made_up { full_trial }
+import ./made_up { full_trial, stop }
 import ./pose { shortest_turn }
 import ./svg_text { card_of, words_of }
 import ./trial { Stop }
 
 const tolerance = Tolerance { forward: 10_000, left: 5000, turn: 1000 }
-
-fn stop(robot: Str, dock: Str, forward: Int) -> Stop {
-  Stop { robot, dock, pose: Pose { forward } }
-}
 
 fn drawn(stops: [Stop]) -> Text { draw(Report.of(stops, tolerance)) }
 

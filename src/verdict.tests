@@ -1,16 +1,11 @@
 import ./findings { Report }
-import ./made_up { full_trial, scattered, stop_of }
+import ./judged { blamed, tolerance }
+import ./made_up { Shake, full_trial, scattered, stop_of, with_shaky }
 import ./trial { Stop }
 import ./wording
 
-const tolerance = Tolerance { forward: 10_000, left: 10_000, turn: 1000 }
 const noise = Pose { forward: 2000, left: 2000, turn: 200 }
 const good = Pose {}
-
-fn blamed(stops: [Stop]) -> Text {
-  faults = Report.of(stops, tolerance).findings.filter(finding => finding.is_at_fault())
-  faults.map(finding => wording.subject(finding.subject)).join(", ")
-}
 
 fn lone_pair(misses: [Int]) -> Offset {
   stops = misses.map(forward => Stop { robot: "R", dock: "D", pose: Pose { forward } })
@@ -76,28 +71,27 @@ test "a robot that's only off at one dock is called uneven, and so is the dock" 
     == [("Robot R2", :uneven), ("Dock D3", :uneven), ("4 robots + 4 docks (with R1)", :uneven)]
 }
 
-// Adds much more scatter to the stops that this robot or dock had.
-fn with_shaky(name: Str, stops: [Stop], seed: Int) -> List<Stop> {
-  own = stops.filter(stop => stop.robot == name or stop.dock == name)
-  others = stops.filter(stop => stop.robot != name and stop.dock != name)
-  scattered(others, noise, seed) + scattered(own, Pose { forward: 9000 }, seed + 1000)
+// Everyone is given the usual noise, but for this robot or dock, which is given much more.
+fn blamed_with_scatter(stops: [Stop], shaky: Str, seed: Int) -> Text {
+  own = Shake { deviations: Pose { forward: 9000 }, seed: seed + 1000 }
+  blamed(with_shaky(stops, shaky, own, Shake { deviations: noise, seed }))
 }
 
 test "wide scatter is traced to the robot or the dock that has it" {
   stops = full_trial(List.filled(5, good), List.filled(5, good), 10)
   seed = each(0..10)
-  expect blamed(with_shaky("R2", stops, seed)) == "Robot R2"
-  expect blamed(with_shaky("D3", stops, seed)) == "Dock D3"
+  expect blamed_with_scatter(stops, "R2", seed) == "Robot R2"
+  expect blamed_with_scatter(stops, "D3", seed) == "Dock D3"
 }
 
 test "a dock isn't blamed for the shaky robot that used it most" {
   stops = full_trial(List.filled(3, good), List.filled(3, good), 40)
     .filter(stop => stop.dock != "D3" or stop.robot == "R2")
-  expect blamed(with_shaky("R2", stops, 1)) == "Robot R2"
+  expect blamed_with_scatter(stops, "R2", 1) == "Robot R2"
 }
 
 test "a lone pair's scatter is held against both together" {
-  expect blamed(with_shaky("R1", full_trial([good], [good], 40), 1)) == "R1 + D1"
+  expect blamed_with_scatter(full_trial([good], [good], 40), "R1", 1) == "R1 + D1"
 }
 
 // Half of the stops at D1 fail, so any nudge back that R2 is given by chance gains a pass.
@@ -117,7 +111,7 @@ test "a harmless offset doesn't get a robot blamed for one that could as well be
 test "a shaky robot is still blamed when most of its stops are at a dock of its own" {
   (robots, docks) = (List.filled(3, good), List.filled(4, good))
   at_home = [1, 2, 3].flat_map(own => List.filled(400, stop_of(robots, docks, own, own + 1)))
-  expect blamed(with_shaky("R1", full_trial(robots, [good], 20) + at_home, 1)) == "Robot R1"
+  expect blamed_with_scatter(full_trial(robots, [good], 20) + at_home, "R1", 1) == "Robot R1"
 }
 
 // R3's miss is two standard deviations from the others', which is nothing for one stop.

@@ -1,8 +1,8 @@
-import ./made_up { full_trial }
-import ./pose { Pose, Tolerance }
+import ./judged { tolerance }
+import ./made_up { full_trial, stop }
+import ./pose { Pose }
 import ./trial { Side, Stop }
 
-const tolerance = Tolerance { forward: 10_000, left: 10_000, turn: 1000 }
 const good = Pose {}
 
 // The first stop is on line 2.
@@ -10,10 +10,6 @@ fn order_for(stops: [Stop], shared: Side? = none) -> List<Text> {
   report = Report.of(stops, tolerance)
   log = StopLog { stops, lines: List.filled_by(stops.size, row => row + 2) }
   write(log, report, Plan.of(stops, report, shared)).lines().map(line => Text(line))
-}
-
-fn stop(robot: Str, dock: Str, forward: Int) -> Stop {
-  Stop { robot, dock, pose: Pose { forward } }
 }
 
 test "the first line is always there" {

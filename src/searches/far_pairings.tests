@@ -1,9 +1,8 @@
 import ../findings { Report }
+import ../judged { card, tolerance }
 import ../made_up { full_trial, scattered }
 import ../pose { Pose }
 import ../wording
-
-const tolerance = Tolerance { forward: 10_000, left: 10_000, turn: 1000 }
 
 // Four good robots stop twice at each of four docks, and a fifth as it's told. Each of its stops
 // is a dock, and how many millimeters long it stopped there.
@@ -22,11 +21,7 @@ fn left_out(misses: [(Int, Int)]) -> (Int, Int) {
   (report.off_count, report.wild_count)
 }
 
-fn verdict_of(stops: [Stop], title: Str) -> Text {
-  found =
-    Report.of(stops, tolerance).findings.first_where(it => wording.subject(it.subject) == title)
-  wording.verdict(found else panic("no card for {title}")).join(", ")
-}
+fn verdict_of(stops: [Stop], title: Str) -> Text { wording.verdict(card(stops, title)).join(", ") }
 
 const elsewhere: List<(Int, Int)> = [(1, 0), (1, 0), (2, 0), (2, 0), (3, 0), (3, 0)]
 

@@ -1,9 +1,8 @@
 import ../findings { Report }
+import ../judged { blamed, tolerance }
 import ../made_up { full_trial, scattered }
 import ../pose { Pose }
-import ../wording
 
-const tolerance = Tolerance { forward: 10_000, left: 10_000, turn: 1000 }
 const good = Pose {}
 
 // Four robots stop once at each of four docks, and R2 is 12 mm long.
@@ -21,11 +20,6 @@ fn stops_by(robot: Str, misses: [(Int, Int)]) -> List<Stop> {
 fn strays_among(misses: [(Int, Int)]) -> List<Int> {
   found = in_group(groups.linked(fleet() + stops_by("R5", misses))[0], tolerance)
   found.map(stop => stop.pose.forward / 1000).sorted()
-}
-
-fn blamed(stops: [Stop]) -> Text {
-  faults = Report.of(stops, tolerance).findings.filter(finding => finding.is_at_fault())
-  faults.map(finding => wording.subject(finding.subject)).join(", ")
 }
 
 test "a stray is over three tolerances out" {

@@ -1,26 +1,19 @@
-const tolerance = Tolerance { forward: 10_000, left: 10_000, turn: 1000 }
+import ../judged { tolerance, wild_among }
+import ../made_up { stop }
 
-// Each stop is a robot, a dock and how many micrometers long it was. Returns the wild ones' misses,
-// which have to be the same with the robots and the docks swapped.
-fn wild_among(misses: [(Int, Int, Int)]) -> List<Int> {
-  stops = misses.map(it => Stop { robot: "{it.0}", dock: "{it.1}", pose: Pose { forward: it.2 } })
-  swapped = stops.map(it => Stop { ..it, robot: it.dock, dock: it.robot })
-  [found, mirrored] = [stops, swapped].map(trial => {
-    find(trial, tolerance).map(stop => stop.pose.forward).sorted()
-  }) else panic("there are two")
-
-  expect found == mirrored
-  found
+// Each stop is a robot, a dock and how many micrometers long it was. Returns the wild ones' misses.
+fn visits_among(misses: [(Int, Int, Int)]) -> List<Int> {
+  wild_among(misses.map(it => stop("{it.0}", "{it.1}", it.2)), trial => find(trial, tolerance))
 }
 
 test "an only stop is wild over three tolerances from its dock's pose and every other stop there" {
-  expect wild_among([(1, 1, 12_000), (2, 1, -30_001)]) == [-30_001]
-  expect wild_among([(1, 1, 12_000), (2, 1, -30_000)]) == []
-  expect wild_among([(1, 1, 12_000), (2, 1, 42_001)]) == [42_001]
-  expect wild_among([(1, 1, 12_000), (2, 1, 42_000)]) == []
-  expect wild_among([(1, 1, 700_000), (1, 1, 700_000), (2, 1, 0)]) == []
-  expect wild_among([(1, 1, 0), (2, 1, 700_000), (3, 1, 700_000)]) == []
-  expect wild_among([(1, 1, 0), (2, 1, 700_000), (2, 1, 300_000)]) == []
+  expect visits_among([(1, 1, 12_000), (2, 1, -30_001)]) == [-30_001]
+  expect visits_among([(1, 1, 12_000), (2, 1, -30_000)]) == []
+  expect visits_among([(1, 1, 12_000), (2, 1, 42_001)]) == [42_001]
+  expect visits_among([(1, 1, 12_000), (2, 1, 42_000)]) == []
+  expect visits_among([(1, 1, 700_000), (1, 1, 700_000), (2, 1, 0)]) == []
+  expect visits_among([(1, 1, 0), (2, 1, 700_000), (3, 1, 700_000)]) == []
+  expect visits_among([(1, 1, 0), (2, 1, 700_000), (2, 1, 300_000)]) == []
 }
 
 test "headings are compared by the shorter way around" {
@@ -31,10 +24,10 @@ test "headings are compared by the shorter way around" {
 }
 
 test "a dock is left a stop, and it's the one that needs the smaller offset" {
-  expect wild_among([(1, 1, -700_000)]) == []
-  expect wild_among([(1, 1, -300_000), (2, 1, -700_000)]) == [-700_000]
+  expect visits_among([(1, 1, -700_000)]) == []
+  expect visits_among([(1, 1, -300_000), (2, 1, -700_000)]) == [-700_000]
 }
 
 test "a dock whose other stop was a visitor's is judged as if it had just the one" {
-  expect wild_among([(1, 1, 0), (1, 2, -700_000), (2, 2, -300_000)]) == [-700_000, -300_000]
+  expect visits_among([(1, 1, 0), (1, 2, -700_000), (2, 2, -300_000)]) == [-700_000, -300_000]
 }
