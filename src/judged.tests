@@ -2,6 +2,8 @@
 import ./findings { Finding, Report }
 import ./made_up { swapped }
 import ./pose { Tolerance }
+import ./searches/repeats
+import ./searches/strays
 import ./suspects { Subject }
 import ./trial { Stop }
 import ./wording
@@ -32,4 +34,10 @@ pub fn wild_among(stops: [Stop], search: fn([Stop]) -> Set<Stop>) -> List<Int> {
 
   expect found == mirrored
   found
+}
+
+// What two of the searches find, with no help from the other three.
+pub fn strays_and_odd_repeats(stops: [Stop]) -> Set<Stop> {
+  strayed = strays.find(stops, tolerance)
+  strayed.union(repeats.find(stops, strayed, tolerance))
 }

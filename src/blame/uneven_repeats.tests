@@ -1,14 +1,14 @@
-// Draws trials in which the truth is known, and checks that the right equipment is blamed. Each is
+// Draws full trials whose pairings were repeated unevenly, and adds one thing that's wrong. Each is
 // written with a robot as the odd one, and is tried again with the sides swapped.
 import random
-import ./findings { Report }
-import ./groups
-import ./judged { at_fault }
-import ./made_up { Shake, full_trial, moved, pick, scattered, swapped, with_offset, with_shaky }
-import ./plan { Plan }
-import ./pose { Pose, Tolerance }
-import ./suspects { Subject }
-import ./trial { Side, Stop }
+import ../findings { Report }
+import ../groups
+import ../judged { at_fault }
+import ../made_up { Shake, full_trial, moved, pick, scattered, swapped, with_offset, with_shaky }
+import ../plan { Plan }
+import ../pose { Pose, Tolerance }
+import ../suspects { Subject }
+import ../trial { Side, Stop }
 
 const tolerance = Tolerance { forward: 10_000, left: 8000, turn: 1000 }
 const noise = Pose { forward: 1000, left: 800, turn: 100 }
