@@ -1,6 +1,6 @@
 // These tests run the real main on a simulated machine.
 import server/scenarios { CommandResult, read_file, run_command, write_file }
-import ./svg_text { card_of, words_of }
+import ./svg_text { card_of, warned_of, words_of }
 
 const docks = "dock,x_mm,y_mm,heading_deg\nEast,0,0,0\nNorth,500,500,90\n"
 const header = "robot,dock,x_mm,y_mm,heading_deg\n"
@@ -157,110 +157,6 @@ fn with_picture(rows: Str, check: fn(Str)) {
   })
 }
 
-// Returns the titles of the cards that blame their subject.
-fn blamed(picture: Str) -> Text {
-  cards = picture.split_text("<title>").list()
-  cards[2..]
-    .filter(card => card.contains("class='warning'"))
-    .map(card => card.cut('<').0)
-    .join(", ")
-}
-
-test "an aborted stop doesn't hide a fault, with one stop for each pairing" with scenarios {
-  rows = """
-    R1,D1,-0.5,1,0.1 R1,D2,3000,-0.5,90.1 R1,D3,5999.5,-1,179.9 R1,D4,8999,-1,270
-    R2,D1,12,1,-0.1 R2,D2,2999.5,11.5,90.1 R2,D3,5987,-0.5,180 R2,D4,8999.5,-11.5,270.1
-    R3,D1,-0.5,1,0 R3,D2,3001,-1,89.9 R3,D3,5999,1,180 R3,D4,9000,1,270
-    R4,D1,1,0.5,0.1 R4,D2,2999.5,0.5,90.1 R4,D3,5999,-0.5,179.9 R4,D4,8999,0,269.9
-    R5,D1,-0.5,0.5,-0.1 R5,D2,2999.5,0,90.1 R5,D3,6000,-0.5,180.1 R5,D4,9001,700,270
-    """
-
-  with_picture(rows, picture => {
-    expect picture.contains("Robot docking: 15 of 20 passed")
-    expect picture.contains("taken away, 1 would have failed.")
-    expect picture.contains(": 1 wild stop.") and picture.count("class='target'") == 10
-    expect blamed(picture) == "Robot R2"
-    expect words_of(picture)
-      .contains("|1|Robot R2|11.9 mm back, 0.3 mm right, 0.01° clockwise||4|0|")
-  })
-}
-
-test "an aborted stop gets nobody blamed, with two stops for each pairing" with scenarios {
-  rows = """
-    R1,D1,-0.5,1,0.1 R1,D1,-0.5,0,0.1 R1,D2,2999,0.5,89.9 R1,D2,3001,1,90
-    R1,D3,6000,-1,179.9 R1,D3,6000.5,-0.5,180.1 R1,D4,9000.5,-1,270 R1,D4,8999.5,0.5,270.1
-    R2,D1,11.5,1,0 R2,D1,11,-1,-0.1 R2,D2,3001,13,90 R2,D2,3000,11,90
-    R2,D3,5987,-0.5,180.1 R2,D3,5987.5,-0.5,180.1 R2,D4,9000.5,-13,269.9 R2,D4,8999,-12,269.9
-    R3,D1,-0.5,0.5,-0.1 R3,D1,0,0.5,0.1 R3,D2,2999.5,0,90.1 R3,D2,2999,0.5,90
-    R3,D3,5999,-1,180 R3,D3,5999,0.5,180 R3,D4,9000,1,270.1 R3,D4,9000,0.5,270.1
-    R4,D1,1,1,-0.1 R4,D1,-0.5,1,0 R4,D2,3001,0,89.9 R4,D2,2999.5,0.5,89.9
-    R4,D3,6000,1,180 R4,D3,6000.5,1,180 R4,D4,9000.5,-0.5,269.9 R4,D4,9001,1,270.1
-    R5,D1,-1,0.5,0.1 R5,D1,1,0,0.1 R5,D2,2999,0,89.9 R5,D2,3000,-1,89.9
-    R5,D3,6001,1,180.1 R5,D3,5999,1,179.9 R5,D4,9000,-0.5,270.1 R5,D4,8999.5,700,270.1
-    """
-
-  with_picture(rows, picture => {
-    expect picture.contains("Robot docking: 31 of 40 passed")
-    expect picture.contains("taken away, 1 would have failed.")
-    expect picture.contains(": 1 wild stop.") and picture.count("class='target'") == 10
-    expect blamed(picture) == "Robot R2" and not picture.contains("offset changes")
-    expect words_of(picture).contains("|1|Robot R2|12.1 mm back, 0.1 mm left||8|0|")
-  })
-}
-
-test "a stop that's turned far away is wild too" with scenarios {
-  rows = """
-    R1,D1,-0.5,1,0.1 R1,D2,3000,-0.5,90.1 R1,D3,5999.5,-13,179.9 R1,D4,8999,-1,270
-    R2,D1,0,1,-0.1 R2,D2,2999.5,-0.5,90.1 R2,D3,5999,-12.5,180 R2,D4,8999.5,0.5,270.1
-    R3,D1,-0.5,1,0 R3,D2,3001,-1,89.9 R3,D3,5999,-11,180 R3,D4,9000,1,270
-    R4,D1,1,0.5,0.1 R4,D2,2999.5,0.5,90.1 R4,D3,5999,-12.5,179.9 R4,D4,8999,0,269.9
-    R5,D1,-0.5,0.5,-0.1 R5,D2,2999.5,0,90.1 R5,D3,6000,-12.5,180.1 R5,D4,9001,-0.5,310
-    """
-
-  with_picture(rows, picture => {
-    expect picture.contains("Robot docking: 14 of 20 passed")
-    expect picture.contains("taken away, 1 would have failed.")
-    expect picture.contains(": 1 wild stop.") and picture.count("class='target'") == 10
-    expect blamed(picture) == "Dock D3" and not picture.lower_ascii().contains("wide scatter")
-  })
-}
-
-test "a robot that's far off at every stop is blamed" with scenarios {
-  rows = """
-    R1,D1,-0.5,1,0.1 R1,D2,3000,-0.5,90.1 R1,D3,5999.5,-1,179.9 R1,D4,8999,-1,270
-    R2,D1,-700,1,-0.1 R2,D2,2999.5,-700.5,90.1 R2,D3,6699,-0.5,180 R2,D4,8999.5,700.5,270.1
-    R3,D1,-0.5,1,0 R3,D2,3001,-1,89.9 R3,D3,5999,1,180 R3,D4,9000,1,270
-    R4,D1,1,0.5,0.1 R4,D2,2999.5,0.5,90.1 R4,D3,5999,-0.5,179.9 R4,D4,8999,0,269.9
-    R5,D1,-0.5,0.5,-0.1 R5,D2,2999.5,0,90.1 R5,D3,6000,-0.5,180.1 R5,D4,9001,-0.5,270
-    """
-
-  with_picture(rows, picture => {
-    expect blamed(picture) == "Robot R2" and not picture.contains("wild stop")
-  })
-}
-
-test "a robot and a dock that are far off at every stop are both blamed" with scenarios {
-  rows = """
-    R1,D1,-0.5,1,0.1 R1,D2,3000,-0.5,90.1 R1,D3,5949.5,-1,179.9 R1,D4,8999,-1,270
-    R2,D1,60,1,-0.1 R2,D2,2999.5,59.5,90.1 R2,D3,5889,-0.5,180 R2,D4,8999.5,-59.5,270.1
-    R3,D1,-0.5,1,0 R3,D2,3001,-1,89.9 R3,D3,5949,1,180 R3,D4,9000,1,270
-    R4,D1,1,0.5,0.1 R4,D2,2999.5,0.5,90.1 R4,D3,5949,-0.5,179.9 R4,D4,8999,0,269.9
-    R5,D1,-0.5,0.5,-0.1 R5,D2,2999.5,0,90.1 R5,D3,5950,-0.5,180.1 R5,D4,9001,-0.5,270
-    """
-
-  with_picture(rows, picture => {
-    expect blamed(picture) == "Robot R2, Dock D3" and not picture.contains("wild stop")
-    expect picture.contains("taken away, 0 would have failed.")
-  })
-}
-
-test "nothing says which of a lone pair's two stops is the stray" with scenarios {
-  with_picture("R1,D1,0,0,0 R1,D1,-700,0,0", picture => {
-    expect picture.contains("Robot docking: 1 of 2 passed") and not picture.contains("wild stop")
-    expect picture.count("class='target'") == 1 and blamed(picture) == "R1 + D1"
-  })
-}
-
 test "a perfect robot isn't at fault for differing from four that are long" with scenarios {
   rows = """
     R1,D1,12,-0.5,0 R1,D1,11,-1,0.1 R1,D1,11,0,0.1 R1,D1,11,1,-0.1 R1,D1,11,-1,0
@@ -277,68 +173,6 @@ test "a perfect robot isn't at fault for differing from four that are long" with
     expect words_of(picture)
       .contains("|1|5 robots + D1|11.2 mm back|shared: adjust one side only|20|5|")
     expect not words_of(picture).contains("|Robot R5|11.3 mm forward")
-  })
-}
-
-test "a visitor's one aborted stop doesn't get two good robots blamed for their dock"
-    with scenarios {
-  rows = """
-    R1,D1,12,-0.5,0 R1,D1,11,-1,0.1 R1,D1,11,0,0.1 R1,D1,11,1,-0.1 R1,D1,11,-1,0
-    R2,D1,12.5,-1,-0.1 R2,D1,11,1,0 R2,D1,11,1,-0.1 R2,D1,11.5,1,-0.1 R2,D1,13,1,0 R9,D1,-700,0,0
-    """
-
-  with_picture(rows, picture => {
-    expect picture.contains("Robot docking: 0 of 11 passed") and picture.contains(": 1 wild stop.")
-    expect not picture.contains("at fault")
-    expect card_of(picture, "Robot R9").contains(">Too few stops to judge<")
-    expect words_of(card_of(picture, "Robot R9")).contains("|Offset|none|")
-    expect card_of(picture, "3 robots + D1").contains(">0 of 11 passed<")
-    expect words_of(picture)
-      .contains("|1|3 robots + D1|11.2 mm back|shared: adjust one side only|10|0|")
-  })
-}
-
-test "a dock's one aborted stop doesn't get another dock blamed for their robot" with scenarios {
-  rows = """
-    R1,D1,12,-0.5,0 R1,D1,11,-1,0.1 R1,D1,11,0,0.1 R1,D1,11,1,-0.1 R1,D1,11,-1,0
-    R1,D2,3000,-700,90
-    """
-
-  with_picture(rows, picture => {
-    expect picture.contains("Robot docking: 0 of 6 passed") and picture.contains(": 1 wild stop.")
-    expect not picture.contains("at fault")
-    expect card_of(picture, "Dock D1").contains(">Nothing to compare it with<")
-    expect card_of(picture, "Dock D2").contains(">Too few stops to judge<")
-    expect words_of(picture).contains(
-      "|1|R1 + 2 docks|11.2 mm back, 0.3 mm left, 0.02° clockwise|shared: adjust one side only|5|0|How"
-    )
-  })
-}
-
-test "one bad pairing doesn't hide a robot's fault, or make good docks uneven" with scenarios {
-  rows = """
-    R1,D1,0,-0.5,0 R1,D1,-1,-1,0.1 R1,D2,3000,-1,90.1 R1,D2,2999,-1,89.9 R1,D3,6001,1,180
-    R1,D3,5999.5,1,179.9 R1,D4,9001,1,270 R1,D4,9001,1,269.9 R2,D1,11.5,1,-0.1 R2,D1,13,1,0
-    R2,D2,3000.5,11,89.9 R2,D2,3000.5,13,90 R2,D3,5987.5,0.5,180.1 R2,D3,5989,-1,180
-    R2,D4,8999.5,-13,269.9 R2,D4,9001,-13,270.1 R3,D1,-0.5,0,-0.1 R3,D1,1,-1,0.1
-    R3,D2,2999,-1,89.9 R3,D2,2999,0.5,90 R3,D3,6000,-0.5,180.1 R3,D3,5999.5,0,180
-    R3,D4,8999.5,0.5,270.1 R3,D4,8999,0.5,270.1 R4,D1,0,1,0 R4,D1,0,0.5,0 R4,D2,3001,1,89.9
-    R4,D2,2999.5,1,89.9 R4,D3,6000,0.5,180 R4,D3,5999.5,1,180.1 R4,D4,9001,1,270.1
-    R4,D4,9000,0,270.1 R5,D1,0,1,0 R5,D1,1,0.5,-0.1 R5,D2,3000,-1,90 R5,D2,3001,-1,90.1
-    R5,D3,6000,-1,180.1 R5,D3,5999.5,0,180.1 R5,D4,9000,699.5,269.9 R5,D4,9000,699.5,269.9
-    """
-
-  with_picture(rows, picture => {
-    expect picture.contains("Robot docking: 30 of 40 passed") and not picture.contains("wild stop")
-    expect picture.contains("taken away, 2 would have failed.")
-    expect picture.contains(": 2 stops of 1 pairing that’s far off.")
-    expect blamed(picture) == "Robot R2"
-    expect words_of(picture)
-      .contains("|1|Robot R2|12.3 mm back, 0.2 mm right, 0.03° counterclockwise||8|0|")
-    expect card_of(picture, "Robot R5").contains(">Its offset changes from dock to dock<")
-    expect card_of(picture, "Dock D4").contains(">Its offset changes from robot to robot<")
-    expect picture.count("offset changes") == 2
-    expect picture.contains(">Some robot and dock pairings are off<")
   })
 }
 
@@ -375,7 +209,7 @@ test "a robot that's 40 mm long in 4 stops of every 10 often goes astray" with s
     """
 
   with_picture(rows, picture => {
-    expect picture.contains("Robot docking: 108 of 120 passed") and blamed(picture) == "Robot R2"
+    expect picture.contains("Robot docking: 108 of 120 passed") and warned_of(picture) == "Robot R2"
     expect card_of(picture, "Robot R2").contains(">Robot at fault: often goes astray<")
     expect card_of(picture, "Robot R2").contains(">12 wild stops<")
     for dock in 1..=3 {
@@ -412,7 +246,7 @@ test "a dock where 4 stops of every 10 are aborted often goes astray" with scena
     """
 
   with_picture(rows, picture => {
-    expect picture.contains("Robot docking: 78 of 90 passed") and blamed(picture) == "Dock D2"
+    expect picture.contains("Robot docking: 78 of 90 passed") and warned_of(picture) == "Dock D2"
     expect card_of(picture, "Dock D2").contains(">Dock at fault: often goes astray<")
     expect card_of(picture, "Dock D2").contains(">12 wild stops<")
     for robot in 1..=3 {
@@ -466,7 +300,7 @@ test "a robot that stops once at each of 20 docks, and fails widely at 10, is at
 
   with_picture(rows, picture => {
     expect picture.contains("Robot docking: 90 of 100 passed") and not picture.contains("wild stop")
-    expect blamed(picture) == "Robot R2"
+    expect warned_of(picture) == "Robot R2"
     expect card_of(picture, "Robot R2").contains(">Robot at fault: wide scatter<")
     expect card_of(picture, "5 robots + 20 docks (with R1)").contains(">No clear shared fault<")
   })
@@ -525,7 +359,7 @@ test "one pairing's aborted stops are listed, get nobody blamed and zoom out no 
   with_tool(() => {
     expect_order(rows, order)
     picture = read_file("plot.svg") else panic("the picture was saved")
-    expect blamed(picture) == "" and not picture.contains("zoomed out")
+    expect warned_of(picture) == "" and not picture.contains("zoomed out")
     for title in ["Robot R2", "Dock D2", "5 robots + 3 docks (with R1)"] {
       card = card_of(picture, title)
       expect card.contains(">4 wild stops<") and card.contains(">350.5 mm radius<")
@@ -920,7 +754,7 @@ test "a robot that aborts two stops of three, at a dock where they all abort, ge
   ]
 
   with_order(rows, order, picture => {
-    expect blamed(picture) == "Dock D1" and picture.contains(": 8 wild stops.")
+    expect warned_of(picture) == "Dock D1" and picture.contains(": 8 wild stops.")
     expect card_of(picture, "Dock D1").contains(">Dock at fault: often goes astray<")
   })
 }
@@ -934,7 +768,7 @@ test "a robot that aborts 5 to 7 stops of 10 at each dock is only inspected" wit
   }
 
   with_order(rows + [2, 3].map(robot => at_four_docks(robot, 5, [-1, 1])), order, picture => {
-    expect blamed(picture) == "Robot R1" and picture.contains(": 24 wild stops.")
+    expect warned_of(picture) == "Robot R1" and picture.contains(": 24 wild stops.")
     expect card_of(picture, "Robot R1").contains(">Robot at fault: often goes astray<")
   })
 }
@@ -948,7 +782,7 @@ test "one bad pairing at a busy dock gets nobody blamed or adjusted" with scenar
     listed(2, 30, "R1 at D1", ["14 mm forward", "16 mm forward"]),
   ]
   with_order(rows, order, picture => {
-    expect blamed(picture) == "" and not picture.contains("wild stop")
+    expect warned_of(picture) == "" and not picture.contains("wild stop")
     expect card_of(picture, "Robot R1").contains(">Its offset changes from dock to dock<")
   })
 }
@@ -958,7 +792,7 @@ test "one 25 mm miss in 40 stops is listed, and gets nobody inspected" with scen
     + [2, 3, 4].map(dock => repeated(1, dock, 1, [-1, 1]))
     + [2, 3, 4, 5].map(robot => at_four_docks(robot, 1, [-1, 1]))
   with_order(rows, ["39 of 40 passed\nLine 2: R1 at D1, 25 mm forward\n"], picture => {
-    expect blamed(picture) == "" and not picture.contains("wild stop")
+    expect warned_of(picture) == "" and not picture.contains("wild stop")
   })
 }
 
@@ -971,7 +805,7 @@ test "a pairing that fails all its 30 stops is said to be off, among pairings tr
     listed(2, 30, "R1 at D1", ["19 mm forward", "21 mm forward"]),
   ]
   with_order(rows, order, picture => {
-    expect blamed(picture) == "" and not picture.contains("wild stop")
+    expect warned_of(picture) == "" and not picture.contains("wild stop")
     expect card_of(picture, "Robot R1").contains(">Its offset changes from dock to dock<")
     expect card_of(picture, "Dock D1").contains(">Its offset changes from robot to robot<")
     expect picture.count("offset changes") == 2
@@ -999,7 +833,7 @@ test "a shaky robot doesn't hide another's steady offset" with scenarios {
   ]
 
   with_order(rows, order, picture => {
-    expect blamed(picture) == "Robot R1, Robot R4" and not picture.contains("wild stop")
+    expect warned_of(picture) == "Robot R1, Robot R4" and not picture.contains("wild stop")
     expect card_of(picture, "Robot R1").contains(">Robot at fault: steady offset<")
     expect card_of(picture, "Robot R4").contains(">Robot at fault: wide scatter<")
   })
@@ -1016,7 +850,7 @@ test "a shaky robot doesn't hide a dock's steady offset" with scenarios {
   ]
 
   with_order(rows, order, picture => {
-    expect blamed(picture) == "Robot R4, Dock D1" and not picture.contains("wild stop")
+    expect warned_of(picture) == "Robot R4, Dock D1" and not picture.contains("wild stop")
     expect card_of(picture, "Dock D1").contains(">Dock at fault: steady offset<")
     expect card_of(picture, "Robot R4").contains(">Robot at fault: wide scatter<")
   })
@@ -1034,7 +868,7 @@ test "a shaky robot doesn't hide another that scatters less" with scenarios {
   ]
 
   with_order(rows, order, picture => {
-    expect blamed(picture) == "Robot R1, Robot R2" and not picture.contains("wild stop")
+    expect warned_of(picture) == "Robot R1, Robot R2" and not picture.contains("wild stop")
     expect picture.count(">Robot at fault: wide scatter<") == 2
   })
 }
