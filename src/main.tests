@@ -368,345 +368,6 @@ test "one pairing's aborted stops are listed, get nobody blamed and zoom out no 
   })
 }
 
-test "each step is counted with the earlier ones made" with scenarios {
-  rows = """
-    R1,D1,1,0,0.1 R1,D1,-1,0,-0.1 R1,D1,0,1,-0.1 R1,D1,0,-1,0.1 R1,D2,3000,1,90.1 R1,D2,3000,-1,89.9
-    R1,D2,2999,0,89.9 R1,D2,3001,0,90.1 R1,D3,5999,15,181.6 R1,D3,6001,15,181.4 R1,D3,6000,14,181.4
-    R1,D3,6000,16,181.6 R2,D1,13,0,0.1 R2,D1,11,0,-0.1 R2,D1,12,1,-0.1 R2,D1,12,-1,0.1
-    R2,D2,3000,13,90.1 R2,D2,3000,11,89.9 R2,D2,2999,12,89.9 R2,D2,3001,12,90.1 R2,D3,5987,15,181.6
-    R2,D3,5989,15,181.4 R2,D3,5988,14,181.4 R2,D3,5988,16,181.6 R3,D1,1,0,0.1 R3,D1,-1,0,-0.1
-    R3,D1,0,1,-0.1 R3,D1,0,-1,0.1 R3,D2,3000,1,90.1 R3,D2,3000,-1,89.9 R3,D2,2999,0,89.9
-    R3,D2,3001,0,90.1 R3,D3,5999,15,181.6 R3,D3,6001,15,181.4 R3,D3,6000,14,181.4
-    R3,D3,6000,16,181.6
-    """
-
-  order = """
-    16 of 36 passed
-    Step 1: 8 in, 0 out, 24 would pass
-      Robot R2: 12 mm back
-    Step 2: 12 in, 0 out, 36 would pass
-      Dock D3: 15 mm left, 1.5° clockwise
-    """
-
-  with_tool(() => expect_order(rows, order))
-}
-
-test "a robot that only differs is adjusted once its group's step has pushed it out"
-    with scenarios {
-  rows = """
-    R1,D1,13,0,0.1 R1,D1,11,0,-0.1 R1,D1,12,1,-0.1 R1,D1,12,-1,0.1 R2,D1,13,0,0.1 R2,D1,11,0,-0.1
-    R2,D1,12,1,-0.1 R2,D1,12,-1,0.1 R3,D1,13,0,0.1 R3,D1,11,0,-0.1 R3,D1,12,1,-0.1 R3,D1,12,-1,0.1
-    R4,D1,13,0,0.1 R4,D1,11,0,-0.1 R4,D1,12,1,-0.1 R4,D1,12,-1,0.1 R5,D1,1,0,0.1 R5,D1,-1,0,-0.1
-    R5,D1,0,1,-0.1 R5,D1,0,-1,0.1 R9,D2,2980,1,90.1 R9,D2,2980,-1,89.9 R9,D2,2979,0,89.9
-    R9,D2,2981,0,90.1
-    """
-
-  order = """
-    4 of 24 passed
-    Step 1: 16 in, 4 out, 16 would pass
-      5 robots + D1: 12 mm back (shared: adjust one side only)
-    Step 2: 4 in, 0 out, 20 would pass
-      Robot R5: 12 mm forward
-    Step 3: 4 in, 0 out, 24 would pass
-      R9 + D2: 20 mm right (shared: adjust one side only)
-    """
-
-  with_tool(() => expect_order(rows, order))
-}
-
-test "a steady offset is adjusted once its group's has been" with scenarios {
-  rows = """
-    R1,D1,1,15,0.1 R1,D1,-1,15,-0.1 R1,D1,0,16,-0.1 R1,D1,0,14,0.1 R1,D2,2985,1,90.1
-    R1,D2,2985,-1,89.9 R1,D2,2984,0,89.9 R1,D2,2986,0,90.1 R2,D1,1,15,0.1 R2,D1,-1,15,-0.1
-    R2,D1,0,16,-0.1 R2,D1,0,14,0.1 R2,D2,2985,1,90.1 R2,D2,2985,-1,89.9 R2,D2,2984,0,89.9
-    R2,D2,2986,0,90.1 R3,D1,10.5,15,0.1 R3,D1,8.5,15,-0.1 R3,D1,9.5,16,-0.1 R3,D1,9.5,14,0.1
-    R3,D2,2985,10.5,90.1 R3,D2,2985,8.5,89.9 R3,D2,2984,9.5,89.9 R3,D2,2986,9.5,90.1 R4,D1,1,15,0.1
-    R4,D1,-1,15,-0.1 R4,D1,0,16,-0.1 R4,D1,0,14,0.1 R4,D2,2985,1,90.1 R4,D2,2985,-1,89.9
-    R4,D2,2984,0,89.9 R4,D2,2986,0,90.1
-    """
-
-  order = """
-    0 of 32 passed
-    Step 1: 30 in, 0 out, 30 would pass
-      4 robots + 2 docks (with R1): 15 mm right (shared: adjust one side only)
-    Step 2: 2 in, 0 out, 32 would pass
-      Robot R3: 9.5 mm back
-    """
-
-  with_tool(() => expect_order(rows, order))
-}
-
-test "a stop that a step pushes out is listed, by a line that counts a blank one" with scenarios {
-  rows = """
-
-    R1,D1,1,0,0.1 R1,D1,-1,0,-0.1 R1,D1,0,1,-0.1 R1,D1,0,-1,0.1 R1,D1,1,0,0.1 R1,D1,-1,0,-0.1
-    R1,D1,0,1,-0.1 R1,D1,0,-1,0.1 R1,D2,3000,1,90.1 R1,D2,3000,-1,89.9 R1,D2,2999,0,89.9
-    R1,D2,3001,0,90.1 R1,D2,3000,1,90.1 R1,D2,3000,-1,89.9 R1,D2,2999,0,89.9 R1,D2,3001,0,90.1
-    R2,D1,13,0,0.1 R2,D1,11,0,-0.1 R2,D1,12,1,-0.1 R2,D1,12,-1,0.1 R2,D1,1,2,0 R2,D1,23,-2,0
-    R2,D1,12,1,-0.1 R2,D1,12,-1,0.1 R2,D2,3000,13,90.1 R2,D2,3000,11,89.9 R2,D2,2999,12,89.9
-    R2,D2,3001,12,90.1 R2,D2,3000,13,90.1 R2,D2,3000,11,89.9 R2,D2,2999,12,89.9 R2,D2,3001,12,90.1
-    R3,D1,1,0,0.1 R3,D1,-1,0,-0.1 R3,D1,0,1,-0.1 R3,D1,0,-1,0.1 R3,D1,1,0,0.1 R3,D1,-1,0,-0.1
-    R3,D1,0,1,-0.1 R3,D1,0,-1,0.1 R3,D2,3000,1,90.1 R3,D2,3000,-1,89.9 R3,D2,2999,0,89.9
-    R3,D2,3001,0,90.1 R3,D2,3000,1,90.1 R3,D2,3000,-1,89.9 R3,D2,2999,0,89.9 R3,D2,3001,0,90.1
-    """
-
-  order = """
-    33 of 48 passed
-    Step 1: 14 in, 1 out, 46 would pass
-      Robot R2: 12 mm back
-    Line 23: R2 at D1, 11 mm back (passed before)
-    Line 24: R2 at D1, 11 mm forward
-    """
-
-  with_tool(() => expect_order(rows, order))
-}
-
-test "a robot and a dock that only gain together make one step" with scenarios {
-  rows = """
-    R1,D1,1,0,0.1 R1,D1,-1,0,-0.1 R1,D2,3000,-11,90.1 R1,D2,3000,-13,89.9 R1,D3,5999,0,180.1
-    R1,D3,6001,0,179.9 R1,D4,9000,-1,270.1 R1,D4,9000,1,269.9 R2,D1,13,0,0.1 R2,D1,11,0,-0.1
-    R2,D2,3000,1,90.1 R2,D2,3000,-1,89.9 R2,D2,2999,0,89.9 R2,D2,3001,0,90.1 R2,D2,3000,1,90.1
-    R2,D2,3000,-1,89.9 R2,D2,2999,0,89.9 R2,D2,3001,0,90.1 R2,D2,3000,1,90.1 R2,D2,3000,-1,89.9
-    R2,D2,2999,0,89.9 R2,D2,3001,0,90.1 R2,D3,5987,0,180.1 R2,D3,5989,0,179.9 R2,D4,9000,-13,270.1
-    R2,D4,9000,-11,269.9 R3,D1,1,0,0.1 R3,D1,-1,0,-0.1 R3,D2,3000,-11,90.1 R3,D2,3000,-13,89.9
-    R3,D3,5999,0,180.1 R3,D3,6001,0,179.9 R3,D4,9000,-1,270.1 R3,D4,9000,1,269.9 R4,D1,1,0,0.1
-    R4,D1,-1,0,-0.1 R4,D2,3000,-11,90.1 R4,D2,3000,-13,89.9 R4,D3,5999,0,180.1 R4,D3,6001,0,179.9
-    R4,D4,9000,-1,270.1 R4,D4,9000,1,269.9
-    """
-
-  order = """
-    30 of 42 passed
-    Step 1: 12 in, 0 out, 42 would pass
-      Robot R2: 12 mm back
-      Dock D2: 12 mm forward
-    """
-
-  with_tool(() => expect_order(rows, order))
-}
-
-test "a fault that no step mends is inspected" with scenarios {
-  rows = """
-    R1,D1,1,0,0.1 R1,D1,-1,0,-0.1 R1,D1,0,1,-0.1 R1,D1,0,-1,0.1 R1,D2,3000,7,90.1 R1,D2,3000,5,89.9
-    R1,D2,2999,6,89.9 R1,D2,3001,6,90.1 R1,D3,5999,0,180.1 R1,D3,6001,0,179.9 R1,D3,6000,-1,179.9
-    R1,D3,6000,1,180.1 R2,D1,7,0,0.1 R2,D1,5,0,-0.1 R2,D1,6,1,-0.1 R2,D1,6,-1,0.1 R2,D2,3000,13,90.1
-    R2,D2,3000,11,89.9 R2,D2,2999,12,89.9 R2,D2,3001,12,90.1 R2,D3,5993,0,180.1 R2,D3,5995,0,179.9
-    R2,D3,5994,-1,179.9 R2,D3,5994,1,180.1 R3,D1,1,0,0.1 R3,D1,-1,0,-0.1 R3,D1,0,1,-0.1
-    R3,D1,0,-1,0.1 R3,D2,3000,7,90.1 R3,D2,3000,5,89.9 R3,D2,2999,6,89.9 R3,D2,3001,6,90.1
-    R3,D3,5999,0,180.1 R3,D3,6001,0,179.9 R3,D3,6000,-1,179.9 R3,D3,6000,1,180.1
-    """
-
-  order = """
-    32 of 36 passed
-    Step 1: 4 in, 0 out, 36 would pass
-      Robot R2: 6 mm back
-    Inspect Dock D2: offset left as it is
-    """
-
-  with_tool(() => expect_order(rows, order))
-}
-
-test "a work order has its steps, then what to inspect, and then the stops that would still fail"
-    with scenarios {
-  rows = """
-    R1,D1,13,0,0.1 R1,D1,11,0,-0.1 R1,D1,12,1,-0.1 R1,D1,12,-1,0.1 R1,D2,3000,13,90.1
-    R1,D2,3000,11,89.9 R1,D2,2999,12,89.9 R1,D2,3001,12,90.1 R1,D3,5987,0,180.1 R1,D3,5989,0,179.9
-    R1,D3,5988,-1,179.9 R1,D3,5988,1,180.1 R2,D1,14,0,0 R2,D1,-14,0,0 R2,D1,0,3,0 R2,D1,0,-3,0
-    R2,D2,3000,14,90 R2,D2,3000,-14,90 R2,D2,2997,0,90 R2,D2,3003,0,90 R2,D3,5986,0,180
-    R2,D3,6014,0,180 R2,D3,6000,-3,180 R2,D3,6000,3,180 R3,D1,1,0,0.1 R3,D1,-1,0,-0.1 R3,D1,0,1,-0.1
-    R3,D1,0,-1,0.1 R3,D2,3000,1,90.1 R3,D2,3000,-1,89.9 R3,D2,2999,0,89.9 R3,D2,3001,0,90.1
-    R3,D3,5999,0,180.1 R3,D3,6001,0,179.9 R3,D3,6000,-1,179.9 R3,D3,6000,1,180.1 R4,D1,1,0,0.1
-    R4,D1,-1,0,-0.1 R4,D1,0,1,-0.1 R4,D1,0,-1,0.1 R4,D1,-700,0,0 R4,D1,-700,0,0 R4,D2,3000,1,90.1
-    R4,D2,3000,-1,89.9 R4,D2,2999,0,89.9 R4,D2,3001,0,90.1 R4,D2,3000,-700,90 R4,D2,3000,-700,90
-    R4,D3,5999,0,180.1 R4,D3,6001,0,179.9 R4,D3,6000,-1,179.9 R4,D3,6000,1,180.1 R4,D3,5999,0,180.1
-    R4,D3,6001,0,179.9 R5,D1,1,0,0.1 R5,D1,-1,0,-0.1 R5,D1,0,1,-0.1 R5,D1,0,-1,0.1 R5,D2,3000,1,90.1
-    R5,D2,3000,-1,89.9 R5,D2,2999,0,89.9 R5,D2,3001,0,90.1 R5,D3,6000,-80,182 R5,D3,6000,-81,182
-    """
-
-  order = """
-    40 of 64 passed
-    Step 1: 12 in, 0 out, 52 would pass
-      Robot R1: 12 mm back
-    Inspect Robot R2: wide scatter
-    Inspect Robot R4: often goes astray
-    Inspect R5 at D3: far off
-    Line 14: R2 at D1, 14 mm forward
-    Line 15: R2 at D1, 14 mm back
-    Line 18: R2 at D2, 14 mm forward
-    Line 19: R2 at D2, 14 mm back
-    Line 22: R2 at D3, 14 mm forward
-    Line 23: R2 at D3, 14 mm back
-    Line 42: R4 at D1, 700 mm back (wild)
-    Line 43: R4 at D1, 700 mm back (wild)
-    Line 48: R4 at D2, 700 mm back (wild)
-    Line 49: R4 at D2, 700 mm back (wild)
-    Line 64: R5 at D3, 80 mm left, 2° counterclockwise (far pairing)
-    Line 65: R5 at D3, 81 mm left, 2° counterclockwise (far pairing)
-    """
-
-  with_tool(() => expect_order(rows, order))
-}
-
-// The same with --shared, which leaves the picture as it is.
-fn expect_shared_order(takers: Str, dock_rows: Str, rows: Str, order: Str) {
-  write_file("docks", "dock,x_mm,y_mm,heading_deg\n" + dock_rows.replace(" ", "\n"))
-  write_file("stops", header + rows.replace(" ", "\n"))
-  command = "docks stops --along 10 --across 10 --heading 1"
-  for saving in ["", " -o plot.svg"] {
-    expect run_command("{command} --plan --shared {takers}{saving}")
-      == CommandResult { stdout: "{order}\n" }
-  }
-
-  expect read_file("plot.svg") == run_command(command).stdout
-}
-
-test "a shared correction goes to a group's only dock" with scenarios {
-  dock_rows = "D1,0,0,0"
-  rows = """
-    R1,D1,13,0,0.1 R1,D1,11,0,-0.1 R1,D1,12,1,-0.1 R1,D1,12,-1,0.1 R2,D1,13,0,0.1 R2,D1,11,0,-0.1
-    R2,D1,12,1,-0.1 R2,D1,12,-1,0.1 R3,D1,13,0,0.1 R3,D1,11,0,-0.1 R3,D1,12,1,-0.1 R3,D1,12,-1,0.1
-    """
-
-  order = """
-    0 of 12 passed
-    Step 1: 12 in, 0 out, 12 would pass
-      Dock D1: 12 mm back (shared)
-    """
-
-  with_tool(() => expect_shared_order("docks", dock_rows, rows, order))
-}
-
-test "docks that take a shared correction are listed with D2 before D10" with scenarios {
-  dock_rows = "D10,0,0,0 D2,3000,0,90 D1,6000,0,180"
-  rows = """
-    R1,D10,1,-15,1.6 R1,D10,-1,-15,1.4 R1,D10,0,-14,1.4 R1,D10,0,-16,1.6 R1,D2,3015,1,91.6
-    R1,D2,3015,-1,91.4 R1,D2,3014,0,91.4 R1,D2,3016,0,91.6 R1,D1,5999,15,181.6 R1,D1,6001,15,181.4
-    R1,D1,6000,14,181.4 R1,D1,6000,16,181.6 R2,D10,1,-15,1.6 R2,D10,-1,-15,1.4 R2,D10,0,-14,1.4
-    R2,D10,0,-16,1.6 R2,D2,3015,1,91.6 R2,D2,3015,-1,91.4 R2,D2,3014,0,91.4 R2,D2,3016,0,91.6
-    R2,D1,5999,15,181.6 R2,D1,6001,15,181.4 R2,D1,6000,14,181.4 R2,D1,6000,16,181.6
-    """
-
-  order = """
-    0 of 24 passed
-    Step 1: 24 in, 0 out, 24 would pass
-      Dock D1: 15 mm left, 1.5° clockwise (shared)
-      Dock D2: 15 mm left, 1.5° clockwise (shared)
-      Dock D10: 15 mm left, 1.5° clockwise (shared)
-    """
-
-  with_tool(() => expect_shared_order("docks", dock_rows, rows, order))
-}
-
-test "a robot that takes a shared correction keeps its own too" with scenarios {
-  dock_rows = "D1,0,0,0 D2,3000,0,90"
-  rows = """
-    R1,D1,1,15,0.1 R1,D1,-1,15,-0.1 R1,D1,0,16,-0.1 R1,D1,0,14,0.1 R1,D2,2985,1,90.1
-    R1,D2,2985,-1,89.9 R1,D2,2984,0,89.9 R1,D2,2986,0,90.1 R2,D1,1,15,0.1 R2,D1,-1,15,-0.1
-    R2,D1,0,16,-0.1 R2,D1,0,14,0.1 R2,D2,2985,1,90.1 R2,D2,2985,-1,89.9 R2,D2,2984,0,89.9
-    R2,D2,2986,0,90.1 R3,D1,15,15,0.1 R3,D1,13,15,-0.1 R3,D1,14,16,-0.1 R3,D1,14,14,0.1
-    R3,D2,2985,15,90.1 R3,D2,2985,13,89.9 R3,D2,2984,14,89.9 R3,D2,2986,14,90.1 R4,D1,1,15,0.1
-    R4,D1,-1,15,-0.1 R4,D1,0,16,-0.1 R4,D1,0,14,0.1 R4,D2,2985,1,90.1 R4,D2,2985,-1,89.9
-    R4,D2,2984,0,89.9 R4,D2,2986,0,90.1
-    """
-
-  order = """
-    0 of 32 passed
-    Step 1: 24 in, 0 out, 24 would pass
-      Robot R1: 15 mm right (shared)
-      Robot R2: 15 mm right (shared)
-      Robot R3: 15 mm right (shared)
-      Robot R4: 15 mm right (shared)
-    Step 2: 8 in, 0 out, 32 would pass
-      Robot R3: 14 mm back
-    """
-
-  with_tool(() => expect_shared_order("robots", dock_rows, rows, order))
-}
-
-test "a work order with no group's step is the same with --shared" with scenarios {
-  dock_rows = "D1,0,0,0 D2,3000,0,90 D3,6000,0,180"
-  rows = """
-    R1,D1,1,0,0.1 R1,D1,-1,0,-0.1 R1,D1,0,1,-0.1 R1,D1,0,-1,0.1 R1,D2,3000,1,90.1 R1,D2,3000,-1,89.9
-    R1,D2,2999,0,89.9 R1,D2,3001,0,90.1 R1,D3,5999,0,180.1 R1,D3,6001,0,179.9 R1,D3,6000,-1,179.9
-    R1,D3,6000,1,180.1 R2,D1,13,0,0.1 R2,D1,11,0,-0.1 R2,D1,12,1,-0.1 R2,D1,12,-1,0.1
-    R2,D2,3000,13,90.1 R2,D2,3000,11,89.9 R2,D2,2999,12,89.9 R2,D2,3001,12,90.1 R2,D3,5987,0,180.1
-    R2,D3,5989,0,179.9 R2,D3,5988,-1,179.9 R2,D3,5988,1,180.1 R3,D1,1,0,0.1 R3,D1,-1,0,-0.1
-    R3,D1,0,1,-0.1 R3,D1,0,-1,0.1 R3,D2,3000,1,90.1 R3,D2,3000,-1,89.9 R3,D2,2999,0,89.9
-    R3,D2,3001,0,90.1 R3,D3,5999,0,180.1 R3,D3,6001,0,179.9 R3,D3,6000,-1,179.9 R3,D3,6000,1,180.1
-    """
-
-  order = """
-    24 of 36 passed
-    Step 1: 12 in, 0 out, 36 would pass
-      Robot R2: 12 mm back
-    """
-
-  with_tool(() => expect_shared_order("docks", dock_rows, rows, order))
-}
-
-test "each group's correction goes to its own robots" with scenarios {
-  dock_rows = "D1,0,0,0 D2,3000,0,90 D3,6000,0,180 D4,9000,0,270 D5,12000,0,0"
-  rows = """
-    R1,D1,13,0,0.1 R1,D1,11,0,-0.1 R1,D1,12,1,-0.1 R1,D1,12,-1,0.1 R1,D2,3000,13,90.1
-    R1,D2,3000,11,89.9 R1,D2,2999,12,89.9 R1,D2,3001,12,90.1 R2,D1,13,0,0.1 R2,D1,11,0,-0.1
-    R2,D1,12,1,-0.1 R2,D1,12,-1,0.1 R2,D2,3000,13,90.1 R2,D2,3000,11,89.9 R2,D2,2999,12,89.9
-    R2,D2,3001,12,90.1 R7,D3,5999,-15,180.1 R7,D3,6001,-15,179.9 R7,D3,6000,-16,179.9
-    R7,D3,6000,-14,180.1 R7,D4,9015,-1,270.1 R7,D4,9015,1,269.9 R7,D4,9016,0,269.9
-    R7,D4,9014,0,270.1 R7,D5,12001,15,0.1 R7,D5,11999,15,-0.1 R7,D5,12000,16,-0.1 R7,D5,12000,14,0.1
-    """
-
-  order = """
-    0 of 28 passed
-    Step 1: 16 in, 0 out, 16 would pass
-      Robot R1: 12 mm back (shared)
-      Robot R2: 12 mm back (shared)
-    Step 2: 12 in, 0 out, 28 would pass
-      Robot R7: 15 mm right (shared)
-    """
-
-  with_tool(() => expect_shared_order("robots", dock_rows, rows, order))
-}
-
-test "a group is inspected as a whole, even if its docks took its correction" with scenarios {
-  dock_rows = "D1,0,0,0 D2,3000,0,90"
-  rows = """
-    R1,D1,25,0,0 R1,D1,-1,0,0 R1,D1,17,0,0 R1,D1,7,0,0 R1,D1,13,0,0 R1,D1,11,0,0 R1,D1,25,0,0
-    R1,D1,-1,0,0 R1,D1,17,0,0 R1,D1,7,0,0 R1,D1,13,0,0 R1,D1,11,0,0 R1,D2,3000,25,90
-    R1,D2,3000,-1,90 R1,D2,3000,17,90 R1,D2,3000,7,90 R1,D2,3000,13,90 R1,D2,3000,11,90
-    R1,D2,3000,25,90 R1,D2,3000,-1,90 R1,D2,3000,17,90 R1,D2,3000,7,90 R1,D2,3000,13,90
-    R1,D2,3000,11,90 R2,D1,25,0,0 R2,D1,-1,0,0 R2,D1,17,0,0 R2,D1,7,0,0 R2,D1,13,0,0 R2,D1,11,0,0
-    R2,D1,25,0,0 R2,D1,-1,0,0 R2,D1,17,0,0 R2,D1,7,0,0 R2,D1,13,0,0 R2,D1,11,0,0 R2,D2,3000,25,90
-    R2,D2,3000,-1,90 R2,D2,3000,17,90 R2,D2,3000,7,90 R2,D2,3000,13,90 R2,D2,3000,11,90
-    R2,D2,3000,25,90 R2,D2,3000,-1,90 R2,D2,3000,17,90 R2,D2,3000,7,90 R2,D2,3000,13,90
-    R2,D2,3000,11,90
-    """
-
-  order = """
-    16 of 48 passed
-    Step 1: 24 in, 8 out, 32 would pass
-      Dock D1: 12 mm back (shared)
-      Dock D2: 12 mm back (shared)
-    Inspect 2 robots + 2 docks (with R1): wide scatter
-    Line 2: R1 at D1, 13 mm forward
-    Line 3: R1 at D1, 13 mm back (passed before)
-    Line 8: R1 at D1, 13 mm forward
-    Line 9: R1 at D1, 13 mm back (passed before)
-    Line 14: R1 at D2, 13 mm forward
-    Line 15: R1 at D2, 13 mm back (passed before)
-    Line 20: R1 at D2, 13 mm forward
-    Line 21: R1 at D2, 13 mm back (passed before)
-    Line 26: R2 at D1, 13 mm forward
-    Line 27: R2 at D1, 13 mm back (passed before)
-    Line 32: R2 at D1, 13 mm forward
-    Line 33: R2 at D1, 13 mm back (passed before)
-    Line 38: R2 at D2, 13 mm forward
-    Line 39: R2 at D2, 13 mm back (passed before)
-    Line 44: R2 at D2, 13 mm forward
-    Line 45: R2 at D2, 13 mm back (passed before)
-    """
-
-  with_tool(() => expect_shared_order("docks", dock_rows, rows, order))
-}
-
 // Returns a row for each of these misses along the dock, in millimeters, as many times as asked.
 fn repeated(robot: Int, dock: Int, times: Int, misses: [Int]) -> Text {
   misses.map(miss => "R{robot},D{dock},{miss},0,0\n").join("").repeat(times)

@@ -27,3 +27,18 @@ pub fn jittered(stops: [Stop], draw: Str = long_draw) -> List<Stop> {
 
   List.filled_by(stops.size, at => moved(stops[at], errors[at]))
 }
+
+// Each pairing's stops take these errors in turn. Any four in a row add up to nothing.
+const wobble = [
+  Pose { forward: 1000, turn: 100 },
+  Pose { forward: -1000, turn: -100 },
+  Pose { left: 1000, turn: -100 },
+  Pose { left: -1000, turn: 100 },
+]
+
+pub fn wobbled(stops: [Stop]) -> List<Stop> {
+  stops
+    .chunks_by(stop => (stop.robot[..], stop.dock[..]))
+    .list()
+    .flat_map(own => List.filled_by(own.size, at => moved(own[at], wobble[at % 4])))
+}
