@@ -8,14 +8,16 @@ pub fn stop(robot: Str, dock: Str, forward: Int) -> Stop {
   Stop { robot, dock, pose: Pose { forward } }
 }
 
-// Each miss is how many millimeters long the robot stopped.
-pub fn stops_at(robot: Int, dock: Int, misses: [Int]) -> List<Stop> {
-  misses.map(mm => Stop { robot: "R{robot}", dock: "D{dock}", pose: Pose { forward: mm * 1000 } })
+// Each miss is how many millimeters long the robot stopped. It goes through them this many times.
+pub fn stops_at(robot: Int, dock: Int, misses: [Int], times: Int = 1) -> List<Stop> {
+  List.filled_by(
+    times * misses.size,
+    at => stop("R{robot}", "D{dock}", misses[at % misses.size] * 1000),
+  )
 }
 
-// The robot has those misses this many times at each of D1 to D4.
 pub fn at_four_docks(robot: Int, times: Int, misses: [Int]) -> List<Stop> {
-  List.filled_by(4 * times, at => stops_at(robot, at / times + 1, misses)).flat_map(it => it)
+  [1, 2, 3, 4].flat_map(dock => stops_at(robot, dock, misses, times))
 }
 
 // Robots are named R1, R2 and so on, and docks D1, D2. Each has the offset at its place in the

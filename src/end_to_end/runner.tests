@@ -41,7 +41,10 @@ pub fn Site.stops_file(self, stops: [Stop]) -> Text {
   "robot,dock,x_mm,y_mm,heading_deg\n" + rows.join("")
 }
 
+// The work order is without its last line break.
 pub data Output { picture: Text, order: Text }
+
+pub fn Output.lines(self) -> List<Text> { @order.split('\n').map(line => Text(line)) }
 
 // `shared` is the side for --shared, if there is one.
 pub fn run_trial(stops: [Stop], site: Site = in_a_row, shared: Str? = none) -> Output {
@@ -67,4 +70,9 @@ pub fn run_files(docks: Str, stops: Str, across: Int, shared: Str? = none) -> Ou
   })
 
   output
+}
+
+// Returns the work order's lines for these rows of the file, which take turns at the misses.
+pub fn listed(first: Int, count: Int, pairing: Str, misses: [Str]) -> List<Text> {
+  List.filled_by(count, at => "Line {first + at}: {pairing}, {misses[at % misses.size]}")
 }
