@@ -139,3 +139,57 @@ test "a wrong command line, or a file that can't be used, has its own exit code"
     expect run_command("docks stops {limits} -o missing/plot.svg").exit_code == 3
   })
 }
+
+const with_plan = "docks stops --along 10 --across 8 --heading 1 --plan"
+
+test "a spreadsheet's file is read, and each stop is judged in its dock's frame to a thousandth"
+    with scenarios {
+  with_tool(() => {
+    write_file("docks", docks + "West,9000,0,-180\nSouth,0,9000,270\nUnused,1,1,1\n")
+    rows = [
+      "\u{feff}Run, Dock ,ROBOT,heading_deg,X_mm,y_mm",
+      "1,East,R1,359,10,-8",
+      `2, North ,"R,2",90,491.999,500`,
+      ",,,,,",
+      "3,West,R3,178.999,9000,0",
+      "4,South,R4,-90,0,9010.001",
+    ]
+
+    write_file("stops", rows.join("\r\n") + "\r\n")
+    order = """
+      1 of 4 passed
+      Line 3: R,2 at North, 8.001 mm left
+      Line 5: R3 at West, 1.001° clockwise
+      Line 6: R4 at South, 10.001 mm back
+      """
+
+    expect run_command(with_plan) == CommandResult { stdout: "{order}\n" }
+  })
+}
+
+test "a bad row's line counts a blank one" with scenarios {
+  with_tool(() => {
+    write_file("docks", "dock,x_mm,y_mm,heading_deg\nD1,0,0,0\n")
+    write_file("stops", header + "R1,D1,1,0,0\n\nR1,D7,0,0,0\n")
+    expect run_command(with_plan) == CommandResult {
+      exit_code: 1,
+      stderr: "dockscatter: stops: line 4: dock D7 isn't in the list of docks\n",
+    }
+  })
+}
+
+test "no work order is printed if the picture would overwrite an input, or can't be saved"
+    with scenarios {
+  with_tool(() => {
+    one_stop = header + "R1,D1,1,0,0\n"
+    write_file("docks", "dock,x_mm,y_mm,heading_deg\nD1,0,0,0\n")
+    write_file("stops", one_stop)
+    expect run_command("{with_plan} -o ./stops")
+      == CommandResult { exit_code: 2, stderr: "dockscatter: --out would overwrite stops\n" }
+    expect read_file("stops") == one_stop
+
+    unsaved = run_command("{with_plan} -o missing/plot.svg")
+    expect unsaved.exit_code == 3 and unsaved.stdout == ""
+    expect unsaved.stderr.starts_with("dockscatter: the picture wasn't written: ")
+  })
+}

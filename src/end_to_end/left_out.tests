@@ -4,7 +4,7 @@ import ../made_up { full_trial, stop, stops_at }
 import ../pose { Pose }
 import ../svg_text { card_of, words_of, warned_of }
 import ./jitter { jittered, short_draw }
-import ./runner { run_trial }
+import ./runner { in_one_place, run_trial }
 
 const good = Pose {}
 const long = Pose { forward: 12_000 }
@@ -105,4 +105,16 @@ test "one bad pairing doesn't hide a robot's fault, or make good docks uneven" w
   expect card_of(picture, "Dock D4").contains(">Its offset changes from robot to robot<")
   expect picture.count("offset changes") == 2
   expect picture.contains(">Some robot and dock pairings are off<")
+}
+
+test "a robot that's far off keeps its step, and its one pass is wild" with scenarios {
+  stops = stops_at(1, 1, [59, 61, 0])
+    + stops_at(1, 2, [59, 60, 61])
+    + [1, 2].flat_map(dock => stops_at(2, dock, [-1, 0, 1]))
+  expect run_trial(stops, in_one_place).order == """
+    7 of 12 passed
+    Step 1: 5 in, 1 out, 11 would pass
+      Robot R1: 60 mm back
+    Line 4: R1 at D1, 60 mm back (wild) (passed before)
+    """
 }

@@ -4,7 +4,7 @@ import ../made_up { full_trial, stops_at }
 import ../pose { Pose }
 import ../trial { Stop }
 import ./jitter { wobbled }
-import ./runner { Dock, Site, run_trial }
+import ./runner { Dock, Site, in_one_place, run_trial }
 
 const good = Pose {}
 const long = Pose { forward: 12_000 }
@@ -108,5 +108,35 @@ test "a group is inspected as a whole, even if its docks took its correction" wi
     Line 39: R2 at D2, 13 mm back (passed before)
     Line 44: R2 at D2, 13 mm forward
     Line 45: R2 at D2, 13 mm back (passed before)
+    """
+}
+
+test "a visitor takes its group's shared correction, and a lone pair keeps its one line"
+    with scenarios {
+  stops = [1, 2].flat_map(robot => stops_at(robot, 1, [11, 13], 2))
+    + stops_at(3, 1, [-700])
+    + stops_at(9, 9, [-19, -21], 2)
+  expect run_trial(stops, in_one_place, shared: "robots").order == """
+    0 of 13 passed
+    Step 1: 8 in, 0 out, 8 would pass
+      Robot R1: 12 mm back (shared)
+      Robot R2: 12 mm back (shared)
+      Robot R3: 12 mm back (shared)
+    Step 2: 4 in, 0 out, 12 would pass
+      R9 + D9: 20 mm forward (shared: adjust one side only)
+    Line 10: R3 at D1, 712 mm back (wild)
+    """
+}
+
+test "another group's wild stop moves with the dock that's adjusted" with scenarios {
+  stops = [1, 2].flat_map(robot => [1, 2].flat_map(dock => stops_at(robot, dock, [11, 13], 2)))
+    + [3, 4].flat_map(robot => [3, 4].flat_map(dock => stops_at(robot, dock, [-1, 1], 2)))
+    + stops_at(3, 1, [-700])
+  expect run_trial(stops, in_one_place, shared: "docks").order == """
+    16 of 33 passed
+    Step 1: 16 in, 0 out, 32 would pass
+      Dock D1: 12 mm back (shared)
+      Dock D2: 12 mm back (shared)
+    Line 34: R3 at D1, 712 mm back (wild)
     """
 }

@@ -146,3 +146,21 @@ test "a shaky robot doesn't hide another that scatters less" with scenarios {
   expect picture.count(">Robot at fault: wide scatter<") == 2
   expect not picture.contains("far off")
 }
+
+test "a shaky dock doesn't hide a robot's steady offset" with scenarios {
+  stops = [1, 2, 3].flat_map(dock => stops_at(1, dock, [11, 13], 2))
+    + [2, 3, 4].flat_map(robot => [1, 2, 3].flat_map(dock => stops_at(robot, dock, [-1, 1], 2)))
+    + stops_at(1, 4, [-20, 36], 2)
+    + [2, 3, 4].flat_map(robot => stops_at(robot, 4, [-28, 28], 2))
+  expect run_trial(stops, in_one_place).lines()
+    == [
+      "36 of 64 passed",
+      "Step 1: 12 in, 0 out, 48 would pass",
+      "  Robot R1: 12 mm back",
+      "Inspect Dock D4: wide scatter",
+    ]
+      + listed(50, 4, "R1 at D4", ["32 mm back", "24 mm forward"])
+      + [2, 3, 4].flat_map(robot => listed(46 + 4 * robot, 4, "R{robot} at D4", [
+        "28 mm back", "28 mm forward",
+      ]))
+}
