@@ -12,7 +12,7 @@ fn kept(poses: [Pose]) -> Int {
   stops.count(stop => not found.has(stop))
 }
 
-test "in a lone pair, only a stop that's far from its own repeats is wild" {
+test "but for a split, a lone pair's stop is only wild if it's far from its own repeats" {
   expect kept([0, 1000, 2_000_000].map(forward => Pose { forward })) == 2
   expect kept([180_000, 100, -100].map(turn => Pose { turn })) == 2
   expect kept([0, 0, 30_000].map(left => Pose { left })) == 3

@@ -181,18 +181,22 @@ test "visitors' stops don't count against their dock" {
   expect report.wild_count == 4 and not report.findings.any(it => it.is_at_fault())
 }
 
-// At D1 the misses are half of R1's stops, so they aren't wild there.
+// The bad robots miss by 40 mm in 4 stops of 10 at D2 and D3, which is wild. At D1 they miss by
+// 25 mm in half their stops, which isn't. One such pairing is too little to blame D1 for in any
+// case. With two, it's only cleared because their robots often go astray.
 test "a robot that often goes astray doesn't get a dock blamed for the misses that aren't wild" {
-  var stops = scattered(
-    full_trial(List.filled(4, Pose {}), List.filled(3, Pose {}), 10),
-    Pose { forward: 1000 },
-    1,
-  )
-  for at, edit stop in stops[..30] {
-    if at < 5 or at % 10 < 4 { stop.pose.forward += 40_000 }
+  (robots, bad, titles) = each((4, 1, "Robot R1"), (8, 2, "Robot R1, Robot R2"))
+  sound = full_trial(List.filled(robots, Pose {}), List.filled(3, Pose {}), 10)
+  var stops = scattered(sound, Pose { forward: 1000 }, 1)
+  for at, edit stop in stops[..30 * bad] {
+    (count, miss) = if stop.dock == "D1" { (5, 25_000) } else { (4, 40_000) }
+    if at % 10 < count { stop.pose.forward += miss }
   }
 
-  expect blamed(stops) == "Robot R1"
+  report = Report.of(stops, tolerance)
+  expect report.wild_count == 8 * bad and report.off_count == 0
+  expect report.left_out.wild.all(stop => stop.dock != "D1")
+  expect blamed(stops) == titles
 }
 
 test "one that misses by 40 mm at random gets a good one blamed in under one trial in 50" {

@@ -37,12 +37,13 @@ test "a shaky dock isn't cleared for a good robot that missed most there" {
   expect blamed(stops) == "Dock D1"
 }
 
-// R1's one stop at D1 bears out its aborts, so they aren't wild, and they bend the whole fit.
+// R1's one stop at D1 bears out its aborts at D3, so they aren't wild, and they bend the whole fit.
 test "a robot whose aborts stay in the fit doesn't get a dock blamed for scatter" {
   stops = stops_at(1, 1, [-700])
     + stops_at(1, 2, [-700, 0, 0])
     + stops_at(1, 3, List.filled(5, -700) + List.filled(5, 0))
     + good_trial(4, 3, 5).filter(it => it.robot != "R1")
+  expect card(stops, "Dock D3").wild_count == 0
   expect blamed(stops) == "Robot R1"
 }
 
