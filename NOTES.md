@@ -20,10 +20,10 @@ What's said of a robot and its docks goes for a dock and its robots too. README.
    offset.
 9. A robot is never at fault for an offset if all its stops that aren't wild passed. Where it would
    have been, it reads "Differs from its peers, but passed".
-10. A wild stop is left out of the fit, and every card that has any says how many. A robot whose only
-    comparison is a wild stop reads "Nothing to compare it with", unless it's a visitor. Each robot but
-    a visitor keeps a stop in the fit. A stop is wild in four ways, which are tried in this order.
-    *Far* is over three tolerances on some axis, and over ten times as far as is usual.
+10. A wild stop is left out of the fit. The picture, and every card that has any, says how many. A robot
+    whose only comparison is a wild stop reads "Nothing to compare it with", unless it's a visitor. Each
+    robot but a visitor keeps a stop in the fit. A stop is wild in four ways, which are tried in this
+    order. *Far* is over three tolerances on some axis, and over ten times as far as is usual.
     - **It's a visit:** a robot's only stop, over three tolerances both from its dock's pose and from
       every other stop at that dock, unless that would leave the dock no stop. The farthest is found
       first, and everyone else gets the verdict that they'd have without that row. The visitor reads
@@ -155,7 +155,7 @@ What's said of a robot and its docks goes for a dock and its robots too. README.
 
 ### The work order
 - A step is a card's rounded correction, made to all of that card's stops, wild or not. Each is used
-  once at most.
+  once at most. A group's is chosen and counted on the stops of the side that's adjusted.
 - Of steps that gain alike, the one that pushes fewer out is next, and then the cards' order decides.
   If none gains alone, the best two that share a stop and gain together are one step. Their tie goes by
   the first one's card, and then the second's.

@@ -1,262 +1,200 @@
 # Robot Docking Scatter
 
-`dockscatter` turns the stops measured in a docking trial into one SVG. It shows where robots really
-stop, separates steady offsets from random scatter, and says whether a robot or a dock is at fault.
+`dockscatter` reads where robots stopped in a docking trial, and tells you what to fix. It separates
+steady offsets from random scatter, and says whether a robot or a dock is at fault. It makes a picture
+for the engineer, and a work order for the technician. Read the [known limits](#known-limits) before
+you act on either.
+
+## Try it on the sample
+The sample is made up. R2 stops long, R4 stops turned, R3 scatters, the Conveyor dock is off to one
+side, and R5 and Cold-store were only tested with each other. From this folder, build the program and
+make the picture:
 
     stet build
     tmp/main sample/docks.csv sample/stops.csv --along 10 --across 8 --heading 1 -o plot.svg
 
-`--along` and `--across` are the tolerance in millimeters, and `--heading` in degrees, each to either
-side. Without `-o`, the SVG is printed. With `--plan`, a work order is printed, and the picture is
-only made with `-o`. `--shared docks` or `--shared robots` says which side takes the work order's
-shared corrections. The exit code is 1 for bad data, 2 for a wrong command line or a file that can't
-be read, and 3 if the picture or the work order can't be written.
+The second command prints nothing. Open plot.svg in a browser. Its title is "Robot docking: 106 of 144
+passed", and it finds these faults:
 
-## The files
-Both are CSV, and other columns are ignored. A dock's row is the pose of a perfectly parked robot,
-and a stop's row is the pose that was measured. Headings turn counterclockwise from the x axis, and
-y is 90° counterclockwise from x.
+| Card | Verdict |
+|-|-|
+| Robot R2 | Robot at fault: steady offset |
+| Robot R3 | Robot at fault: wide scatter |
+| Robot R4 | Robot at fault: steady offset |
+| Dock Conveyor | Dock at fault: steady offset |
+| R5 + Cold-store | Shared offset: can’t tell robot from dock |
+
+Now ask for the work order:
+
+    tmp/main sample/docks.csv sample/stops.csv --along 10 --across 8 --heading 1 --plan
+
+It prints this:
+
+    106 of 144 passed
+    Step 1: 15 in, 0 out, 121 would pass
+      Robot R2: 9.9 mm back, 0.03° counterclockwise
+    Step 2: 11 in, 0 out, 132 would pass
+      Dock Conveyor: 0.1 mm back, 7.5 mm left, 0.03° clockwise
+    Step 3: 6 in, 0 out, 138 would pass
+      R5 + Cold-store: 8.5 mm forward, 7 mm right, 0.04° clockwise (shared: adjust one side only)
+    Step 4: 4 in, 0 out, 142 would pass
+      Robot R4: 0.2 mm forward, 0.84° clockwise
+    Inspect Robot R3: wide scatter
+    Line 75: R3 at Conveyor, 10.6 mm back
+    Line 78: R3 at Conveyor, 8.1 mm right
+
+## Run your own trial
+You need two CSV files with these columns. Any others are ignored.
 
     dock,x_mm,y_mm,heading_deg          robot,dock,x_mm,y_mm,heading_deg
-    Pack-1,9000,14200,90                R1,Pack-1,9001.2,14197.5,90.31
+    Charger,1200,800,180                R1,Charger,1202.2,800.2,180.20
 
-**Every row is taken as a stop of its own.** Rows that are pasted in twice count as repeats, with no
-warning, so one abort can become a pairing that's far off. Ditto marks lose stops: if two rows each have
-just `"` in a column of notes, CSV makes all that's between them one cell.
+A dock's row is the pose of a perfectly parked robot, and a stop's row is the pose that was measured.
+Headings turn counterclockwise from the x axis, and y is 90° counterclockwise from x. A dock may face
+any way, but one that can be entered two ways needs two names.
 
-The sample is made up. R2 stops long, R4 stops turned, R3 scatters, the Conveyor dock is off to one
-side, and R5 and Cold-store were only tested with each other.
+- `--along` and `--across` are the tolerance in millimeters, and `--heading` in degrees. Each is to
+  either side, and applies to all the docks. A stop on the edge passes.
+- `-o FILE` saves the picture, which is otherwise printed.
+- `--plan` prints the work order, and then the picture is only made with `-o`.
+- `--shared docks` or `--shared robots` says which side takes shared corrections. It needs `--plan`.
 
-## The picture
-- **The corrections** are ranked by how many failed stops each alone would have brought inside,
-  beside how many passes it would have lost. A gray one may be chance.
-- **Each robot and dock has a target,** in the dock's frame. It has the stops with their heading
-  ticks, the tolerance box, the smallest enclosing circle, an arrow for its own offset, and an
-  ellipse for its scatter. Stops far from the ellipse usually show a partner's offset.
-- **A stop that's left out of the fit doesn't set the scale.** If it's beyond the rim, a red pointer
-  on the rim shows its direction. The circle and its stated radius still take it in, and the circle is
-  cut off at the rim.
-- **Robots and docks that are linked by stops also have a target together,** for any offset that
-  they share. A robot or a dock with nothing to be compared with appears only there. A stop that's
-  left out of the fit isn't a link, and is drawn with its robot's group. One whose only comparison is
-  such a stop keeps its own target, but is never blamed or corrected alone. One whose only stop is
-  wild is drawn with its partner's group.
+The exit code is 1 for bad data, 2 for a wrong command line or a file that can't be read, and 3 if
+the output can't be written.
 
-Each stop is fitted by least squares as its robot's offset, plus its dock's, plus a shared one.
-NOTES.md says how those are told apart, and what counts as a fault.
+## Read the results
+A *pairing* is one robot at one dock, and a *group* is the robots and docks that stops link together.
+Each stop is fitted as its robot's offset, plus its dock's, plus one that its group shares. No trial
+can tell "every robot stops 5 mm long" from "every dock is 5 mm off", so that offset goes to the group.
+A robot is only judged alone if a *peer*, another robot, stopped at one of its docks. The same goes for
+a dock. A *lone pair* is a robot and a dock that were only tested together.
 
-**A shaky robot or dock is set aside,** and the others are fitted and judged without its stops, so their
-faults get the steps that they would without its rows. Its stops are still in their plots, counts and
-ellipses. With too few repeats it can be set aside without being blamed, and then only its group may be
-inspected. If it's the only peer of one that's off, that offset is shared with the group, unless the
-shaky one has enough stops to show whose it is.
+A *wild* stop, such as an aborted approach, is left out of the fit, and so is a whole pairing that's
+far off. Both are still drawn and counted. A robot or a dock with too many wild stops "often goes
+astray". One that scatters widely is *shaky*, and the others are fitted and judged without it.
+[NOTES.md](NOTES.md) has the exact rules.
 
-**A shaky robot or dock can mislead a sparse trial.** If it has few stops, or is the only link
-between others, its scatter can hide their faults, or pass for an offset, its own or theirs. In drawn
-sparse trials with one shaky member, about one good robot or dock in 400 was blamed. Two that are shaky
-can still hide each other, where they have few repeats. More stops settle it.
+**The picture** ranks the corrections by how many failed stops each alone would have brought inside,
+beside how many passes it would have lost. A gray one may be chance. Below that, each robot, dock and
+group has a card with a target, in the dock's frame. It shows the stops with their heading ticks, the
+tolerance box, the smallest enclosing circle, an arrow for the offset, and an ellipse for the scatter.
+Stops far from the ellipse usually show a partner's offset. A red pointer on the rim shows the
+direction of a left-out stop that's beyond it.
 
-**One stop or one pairing isn't enough for blame,** if there are others to go by. An offset has to be
-clear without a busy pairing that the rest disagree with, and the other stops have to bear out wide
-scatter. The cards say if a repeated pairing is off. One that only scatters is held against its group.
-So a robot that really is shaky, but has nearly all its stops at one dock, may only get its group
-inspected.
-
-**Without repeats, scatter goes by how far the stops lie from the fit.** That takes misses at three
-partners, and two peers or more. One that's plainly shaky at 20 partners was found in 7 trials of 10
-with two peers, and nearly always with more. With few partners it's often missed. An offset that
-changes with the partner looks the same, until there are repeats.
-
-Some trials get less of a verdict than they seem to deserve:
-- **One stop each gets no step, however plain.** A robot that stops once at each of 50 docks, always
-  20 mm long, leaves every card at "Too few stops to judge". So do 50 robots at one dock.
-- **A tie is silent.** With two robots at two docks, one robot 12 mm long and one dock 12 mm short, half
-  the stops fail, and no card has a fault.
-- **The only good robot can be the one at fault.** If three are 15 mm long, a perfect fourth differs
-  from its peers. One failed stop, on any axis, makes that a fault.
-
-## The work order
-`--plan` prints what a technician should do, in order:
-
-    40 of 64 passed
-    Step 1: 12 in, 0 out, 52 would pass
-      Robot R1: 12 mm back
-    Inspect Robot R2: wide scatter
-    Inspect R5 at D3: far off
-    Line 42: R4 at D1, 700 mm back (wild)
-
-- **A step** moves all of one card's stops by its correction. It's counted on the measured stops, with
-  the earlier steps made, and always brings in more than it pushes out. The greatest gain comes first.
-  If none gains alone, two that share a stop may make one step. An offset that's slight, or may be
-  chance, is never a step. For a group, adjust its robots or its docks, and not both.
+**The work order** has three kinds of entry, in this order:
+- A **step** says how to move a robot's, a dock's or a group's stops. It's counted on the measured
+  stops, with the earlier steps made, and the greatest gain comes first. An offset that's slight, or
+  may be chance, is never a step. For a group, adjust its robots or its docks, and not both. With
+  `--shared`, each one on that side gets a line with the whole movement. One that also has a
+  correction of its own needs both.
 - **Inspect** lists each fault that no step mends, and then each pairing that's far off.
-- **A line** is a row of the stops' file that would still fail, with where it would then be on the
+- A **line** is a row of the stops' file that would still fail, with where it would then be on the
   axes that are out. It says if the stop is wild, is in a far pairing, or passed before the steps.
-
-**The steps are chosen one at a time,** so another set of them may pass more stops, and three
-corrections that only gain together aren't found. Their faults are inspected, with no amounts.
-
-### Choosing a side
-With `--plan --shared docks`, a group's line is replaced by one for each of its docks, and with
-`--shared robots`, for each of its robots. Any other value, or `--shared` without `--plan`, is a wrong
-command line.
-
-    Step 1: 24 in, 0 out, 24 would pass
-      Dock D1: 12 mm back (shared)
-      Dock D2: 12 mm back (shared)
-
-- Each line has the group's whole movement. A robot or a dock that also has a correction of its own
-  keeps that line, and needs both. Inspections are worded the same, and the picture doesn't change.
-- **A pair that was only tested together keeps its one line,** since neither is adjusted alone.
-  That's so even if a visitor, whose only stop was wild, has joined its group.
-- In any other group a visitor takes the shared correction too, though nothing shows that it's off.
-- The steps are chosen and counted on the stops of the side that's adjusted. The two sides only differ
-  where a stop between two groups was left out of the fit.
-
-A line that says "adjust one side only" is counted on its group's robots' stops. If its docks are
-adjusted instead, such a stop won't end up where its line says.
-
-## Wild stops and bad pairings
-A stop that went astray, such as an aborted approach, is left out of the offsets and scatter. It's
-still drawn, circled and counted, and the picture says how many there were. It has to be over three
-tolerances, and ten times the usual distance, from its own repeats or from where the rest of the
-trial puts that robot at that dock. A robot or a dock that's far off at every stop has an offset,
-unless it has just one. That's wild if it's over three tolerances from the dock's pose and from all
-its partner's other stops. **So one that's really far off, and was tried once, goes unblamed.**
-
-If a pairing has three or more stops, and at least a quarter passed, those that are far from the passes
-are wild, however many. That's unless the pairings with no such split put that robot at that dock where
-the far stops are. **So aborts can still become a large step,** if under a quarter of a pairing's stops
-passed, or it has only one or two. One such pairing can be enough: a robot that aborts 8 stops of 10
-at one dock, and 6 at each of the others, all at the same spot, is taken to be far off. Check a step
-of many tolerances before you make it. In turn, one that really is far off gets no step if a quarter
-of its stops passed at each of its partners.
-
-Each card counts its own wild stops. A robot or a dock is at fault, as "often goes astray", if it has
-at least four, they're at least a tenth of its stops, and that's over five times its peers' share.
-If it has several partners, it also has to have wild stops at two or more.
-**A robot and a dock that both go astray can hide each other,** since each raises the share of the
-other's peers. With four of each, and 4 stops of 10 aborted, neither is blamed.
-**A dock whose wild stops are all one robot's still excuses that robot.** With two robots at eight
-docks, one that aborts 4 stops of 10 at two of them goes unblamed, as those docks seem to go astray by
-its stops alone. The work order still lists the stops.
-**A robot that aborts at just one dock, and scatters at just one other, is blamed for neither,** and
-the same goes for a dock.
-
-A pairing of a robot and a dock is left out too, and counted apart, if its repeats' median is as far
-out as a wild stop has to be. Its stops aren't wild. Its robot and its dock, unless at fault, say that
-their offsets change with the partner. **That goes for a pairing that's the only link, too.** So a
-robot that was tuned to its own dock, and is 60 mm off at the only other one it tried, isn't blamed.
-
-**Where the stops can't settle which stop or pairing is off, the smaller offsets are believed.** A
-robot whose only two stops were perfect and 700 mm short is taken to be good. That's wrong if the
-robot really is far off, and its good stop was the accident. Likewise, a robot and its own dock whose
-faults cancel aren't blamed if just one pairing elsewhere says otherwise. More pairings settle it.
-
-Some strays can't be recognized:
-- A robot's or a dock's only stop is taken as its offset if another of its partner's stops, even a
-  wild one, landed near it. It then counts as a comparison, and can get others blamed. If a visitor
-  and one of two good robots each abort at the same spot, at a dock that's off, all three are blamed.
-- A pair that was only tested together, twice, has nothing else to go by, and keeps both stops.
-- Two strays that land together, as a pairing's only stops, look like a pairing that's off. So do
-  three or more, and if it's a robot's or a dock's only pairing, that's taken as its offset. In
-  turn, a pairing that really is far off, but was tried just once, looks like a stray.
-- In a sparse trial, strays in different pairings can vouch for each other, by looking like links
-  that agree. Where each robot kept to its own dock, three strays in pairings drawn at random
-  changed the blame in 9% to 18% of trials. Two can be enough, but one never was.
-- A stop or a pairing that's the only link is believed as far as its robot's usual stop and its
-  dock's could add up to. Where they share a large offset, that lets a bad one get others blamed.
-- Where a robot and a dock are both turned a quarter turn or more, and pairings weren't repeated, one
-  stop that's turned astray can hide their faults or get another blamed.
-- A smaller miss, by a stop or by a whole pairing, stays in the fit, which is plain least squares.
-  It can still hide a fault, or change a step's amount, most of all in a small trial or a busy pairing.
-  With one stop for each of three robots at three docks, one 20 mm miss hides another robot's steady
-  12 mm, and nothing is inspected. If it's a robot's or a dock's only pairing, it's taken as its offset.
-- Where stops are equally suspect, the names can settle which is wild, and so, very rarely, who is
-  blamed.
 
 ## What's proved, and what's tested
 The counts are proved, and so are some limits on who can be blamed. **That the right robot or dock is
-blamed is only tested,** and the limits above are cases where it isn't.
+blamed is only tested.** The proofs start from stops that are already in their docks' frames, and
+rounded to 0.001 mm and 0.001°. They hold whichever stops are left out of the fit, and those don't
+count against being a lone pair.
 
-The proofs start from stops that are already in their docks' frames, and rounded to 0.001 mm and
-0.001°. They hold whichever stops are left out of the fit. A *lone pair* is a robot and a dock that
-were only tested together, not counting stops that were left out.
-
-**Proved of the picture:**
-- A stop passes, and gets the mark of a pass, exactly when both its position and its heading are in
+**These are proved of the picture:**
+- A stop passes, and gets the mark of a pass, exactly when its position and its heading are in
   tolerance.
-- The pass counts and the counts of wild stops are exact, overall and for each plot. The wild stops
-  and the stops of bad pairings add up to the number that were left out of the fit.
-- The count that would fail with every fitted offset taken away is exact, and includes left-out stops.
-- A robot has its own plot exactly when another robot stopped at one of its docks, and likewise for
-  a dock.
-- A robot's or a dock's plot has all of its stops and no others. A group's has its robots' stops, and
-  no stop is in two groups' plots.
-- Each enclosing circle contains every stop in its plot.
-- A robot or a dock is only blamed, ranked or given a correction of its own if stops in the fit
-  compare it with a peer. So neither of a lone pair is.
-- A robot or a dock is only at fault for an offset if one of its stops in the fit failed.
-- A robot's or a dock's verdict says "at fault" exactly when it was judged to be, and names the right
-  side.
+- The counts of passes and of wild stops are exact, overall and on each card. So are the total that
+  were left out, and the count of all the stops that would fail with every fitted offset taken away.
+- A robot or a dock has a card exactly when it has a peer. It has all of its stops and no others. A
+  group's has its robots' stops, and no stop is in two groups'.
+- Each enclosing circle contains all of its card's stops.
+- A robot or a dock is only blamed, ranked or corrected alone if stops in the fit compare it with a
+  peer, so neither of a lone pair is. It's only at fault for an offset if one of its stops in the fit
+  failed. Its verdict says "at fault" exactly when it was judged to be, and names the right side.
 - A group's verdict never says "at fault" or mentions just one side, and its correction is noted as
-  shared. The verdicts for a lone pair never mention just one side either, unless it has a bad pairing
-  elsewhere.
+  shared. A lone pair's verdicts never mention just one side, unless it has a far pairing elsewhere.
 - The correction for a group, or for a robot or a dock that was compared, is its fitted offset,
-  rounded. The counts of its plot's stops that it would bring inside and push outside are exact.
-- Every correction that brings a stop inside is ranked, and none above one that brings in more.
+  rounded, and its two counts are exact. Every correction that brings a stop inside is ranked, and none
+  above one that brings in more.
 
-**Proved of the work order:**
-- Each step is made of corrections from the picture, for offsets that were judged to be a fault,
-  steady, or different from their peers'.
-- A step's three counts are exact for the measured stops, with the earlier steps made. The stops
-  that are listed are exactly those that would fail after all the steps, in order and where they would
-  then be. Both assume that a group's robots are adjusted, unless `--shared` gave its step to its docks.
-- With `--shared`, each group's step goes to the chosen side alone, but a lone pair's group's goes to
-  neither. Without `--shared`, no step goes to a side.
-- Each robot, dock or group that's judged to be at fault is adjusted or inspected, and nothing else
-  is inspected but bad pairings. An inspection lists all of its faults, except an offset that has its
-  own step. That counts as mended, even if stops still fail.
-- Neither of a lone pair is adjusted or inspected alone.
+**These are proved of the work order:**
+- Each step is made of the picture's corrections, for offsets that were judged to be a fault, steady,
+  or different from their peers'.
+- A step's three counts are exact. The stops that are listed are exactly those that would still fail,
+  in order and where they would then be. Both assume that a group's robots are adjusted, unless
+  `--shared` gave its step to its docks.
+- A group's step goes to the side that `--shared` chose, and to no other. Without it, or for a lone
+  pair's group, it goes to neither. Neither of a lone pair is adjusted or inspected alone.
+- Each robot, dock or group that's judged to be at fault is adjusted or inspected, and nothing else is
+  inspected but far pairings. An inspection lists all of its faults, except an offset that has its own
+  step. That counts as mended, even if stops still fail.
 
-**Checked on every run:**
-- Every step brings in more stops than it pushes out.
-- With `--shared`, no robot or dock is offered two groups' corrections.
-- Leaving stops out puts no robot or dock outside every group. Given that, it's proved that every
-  robot, dock and stop is in a group's plot.
-- No number overflows, and no index is out of range.
-
-A failed check stops the run, with no work order, and with no picture unless it was already saved.
+**Every run checks** that each step gains, that nobody is offered two groups' corrections, that no
+number overflows and that no index is out of range. It also checks that leaving stops out puts nobody
+outside every group. Given that, it's proved that every robot, dock and stop is on a group's card. A
+failed check stops the run, with no work order, and with no picture unless it was already saved.
 
 **The rest is only tested:**
-- Reading the files and the options, and rotating stops into their docks' frames.
-- Which robots and docks make a group, which stops are wild, and which pairings are bad and how many.
-- The fit and its rounding, who is set aside as shaky, the ellipses, and who is judged to be at
-  fault or to differ.
-- That a circle is the smallest, to 0.002 mm.
-- That the best step is taken, none that gains is left, and no correction is used twice. Also the
-  inspections of bad pairings, and the order of all inspections.
-- Drawing the picture and writing the work order's text. That includes each movement's amount and
-  direction as printed, each line's number and notes, and the lines for a shared correction.
+- The tests cover reading the files and the options, rotating the stops, drawing the picture and wording
+  the work order, with its amounts and line numbers. A script that shares no code with the program
+  recounts the picture and carries out the work order, for the sample and for 300 drawn trials.
+- They cover the groups, which stops are left out, the fit and its rounding, the ellipses, who is shaky
+  and who is at fault. Blame is tried on every table of three robots and three docks, and on thousands
+  of drawn trials with an offset, a shaky member, aborts, a stray or a bad pairing. Who often goes
+  astray is compared with a plain model.
+- They cover the order of the inspections, the far pairings among them, and that a circle is the
+  smallest, to 0.002 mm. The choice of steps is compared with a plain model.
 
-These are the main tests:
-- That good equipment isn't blamed is tested on every table of three robots and three docks, and on
-  thousands of drawn sparse trials with one member that's off or shaky.
-- Drawn trials of many shapes check that one stray, one bad pairing or one aborted visit changes no
-  blame, and that neither does the order of the rows, or a small offset on an axis where nothing fails.
-- Drawn trials in five layouts of repeats, for robots and for docks, check that up to three aborts in
-  four are all wild, that one smaller miss or bad pairing gets nobody blamed, and that a busy one is
-  reported. One more shaky member has to leave the others' verdicts and steps the same in 19 trials
-  of 20.
-- Who often goes astray is checked against a plain model of the rule, on 1,000 drawn trials.
-- The choice of steps is checked against a plain model too, on 2,000 drawn trials, for either side.
-- A script that shares no code with the program works out the plots, marks, counts and ranking from
-  the CSV files, and checks them against the SVG, for the sample and for 300 drawn trials. It also
-  carries out each one's work order, with and without `--shared`, and checks that nobody takes a shared
-  correction twice, and that neither option changes the picture.
+## Known limits
+What's said of a robot goes for a dock too. More stops and more pairings settle most of these.
 
-A million stops take 4 to 11 seconds, and make an SVG of about 110 MB. A work order takes about as
-long, even with hundreds of steps. The time also grows with the cube of a group's robots or docks,
-whichever are fewer: 1 second for 1,000 of each, and 50 for 3,000. A group with shaky members is
-fitted again without them, which can take two or three times as long. With aborts or shaky members,
-3,000 of each took four to six minutes.
+**These could send a technician to good equipment, or give a wrong amount:**
+- **Aborts can become a large step, so check any step of many tolerances.** It can happen if under a
+  quarter of a pairing's stops passed, or it has only one or two. A robot that aborts at one spot, in 8
+  stops of 10 at one dock and 6 at the others, is taken to be far off.
+- The only good robot can be blamed. If three are 15 mm long, a perfect fourth differs from its peers,
+  and one failed stop on any axis makes that a fault.
+- A shaky robot with few stops, or that's the only link, can hide faults or make false offsets. In drawn
+  sparse trials, that got about one good robot or dock in 400 blamed.
+- A miss that's too small to be wild can change a step's amount or hide a fault, most of all in a small
+  trial or a busy pairing. With three robots once each at three docks, one 20 mm miss hides another's
+  steady 12 mm. In a robot's only pairing, such a miss is taken as its offset.
+- A robot's only stop is taken as its offset if any other at that dock landed near it, even a wild
+  one. If it and one of two good robots abort alike, at a dock that's off, all three are blamed.
+- Strays that land together, as a pairing's only stops, look like a far pairing, or like an offset if
+  it's a robot's only pairing. A far pairing that was tried once looks like a stray.
+- Two strays or more can vouch for each other in a sparse trial. Where each robot kept to its own dock,
+  three changed the blame in 9% to 18% of trials.
+- A bad stop or pairing that's the only link can get others blamed, where they share a large offset.
+- Where a robot and a dock are both turned a quarter turn or more, and nothing was repeated, one turned
+  stray can hide their faults or get another blamed.
+- Where stops are equally suspect, the names can settle which is wild, and very rarely who is blamed.
+- With `--shared`, a robot whose only stop was wild takes its group's correction, though nothing shows
+  that it's off. "Adjust one side only" is counted on the robots, so if you adjust the docks, a left-out
+  stop between two groups won't end up where its line says.
+- Rows that are pasted in twice count as repeats, so one abort can become a far pairing. Two rows with
+  a ditto mark, `"`, in a column of notes lose the stops between them. Neither gets a warning.
+
+**These can leave a fault unreported:**
+- One stop each gets no step, even if one robot is 20 mm long at 50 docks. A robot that's far off, and
+  was tried once, goes unblamed. A lone pair with just two stops keeps both, even if one is a stray.
+- A tie is silent. With two robots at two docks, one robot 12 mm long and one dock 12 mm short, no card
+  has a fault.
+- Where the stops can't say what's off, the smaller offsets are believed. A robot with one perfect stop
+  and one 700 mm short is taken to be good. So is one whose fault cancels its own dock's, if just one
+  other pairing says otherwise, even as the only link.
+- A robot that really is far off gets no step if a quarter of its stops passed at each dock.
+- A robot and a dock that both abort can hide each other, as with 4 stops of 10 among four of each.
+  Docks that only seem to go astray by one robot's stops can excuse it, as when one of two robots aborts
+  that often at two of eight docks. One that aborts at just one dock, and scatters at just one other, is
+  blamed for neither. The work order still lists the stops.
+- A shaky robot with few repeats, or with nearly all its stops at one dock, may only get its group
+  inspected, as does one pairing that scatters. Two with few repeats can hide each other. If it's the
+  only peer of one that's off, that offset may go to the group.
+- Without repeats, scatter takes misses at three docks, and two peers. With two peers and 20 docks it
+  was found 7 times in 10, and with few docks it's often missed. An offset that changes from dock to
+  dock looks the same.
+- Steps are chosen one or two at a time, so another set may pass more stops. Three corrections that
+  only gain together are inspected, with no amounts.
+
+**Large trials are slow.** A million stops take 4 to 11 seconds, for the work order or for an SVG of
+about 110 MB. The time grows with the cube of a group's robots or docks, whichever are fewer: 1 second
+for 1,000 of each, and 50 for 3,000. Shaky members can make it two or three times as long. With them or
+with aborts, 3,000 of each took four to six minutes.
